@@ -1,0 +1,24 @@
+# Notes
+
+## Open questions about the spec
+- **Should a code record each crossing's handedness?** The spec gives only over and under, so that is all
+  that's read, and `O1+` is refused. Such a code can't tell the left trefoil from the right one, or a granny
+  knot from a square knot, so each pair shares a number. "Mirror image" means the code with every over and
+  under exchanged. When that is the same code, the program says "same code", and never that the knot is its
+  own mirror image.
+- **Is O10 alphabetically before O2?** Here it isn't. O comes before U, and then crossings compare as numbers.
+- **Which final steps are "forced"?** Both kinds are left out of the tree. A code's last step follows from
+  the others, and isn't stored at all. The steps after a code's last branch are forced only by what else is
+  registered, so they get no nodes but are kept beside the tree. Without them a diagram couldn't be rebuilt,
+  and an unregistered one could be given another's number.
+- **Should a code that can't be drawn in the plane be refused,** such as `O1 O2 U1 U2`? The spec names only one
+  reason to refuse a code, so these virtual diagrams are accepted.
+- **May numbers change when the register grows?** The spec doesn't say. People cite them, so they never do.
+
+## Rules that must always hold
+1. My diagram has one number, wherever I start tracing, whichever way I go and however I label the crossings.
+2. A code is refused unless each crossing appears once over and once under, and no other code is.
+3. A number gives me back the diagram that it was given to, and no other diagram gets that number.
+4. Adding diagrams never loses or renumbers an earlier one, even if the add crashes or runs beside another.
+5. A diagram that isn't found is never called a new knot.
+6. A damaged register is reported. It isn't answered from or overwritten.
