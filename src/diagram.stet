@@ -1,0 +1,105 @@
+// A knot diagram with its crossing labels forgotten. Making one is the only check that a code gets.
+
+// One passage of the string through a crossing, as the user wrote it.
+pub data Visit { crossing: u64, is_over: Bool }
+
+// One passage, and the position of the other passage through the same crossing.
+pub data Passage { partner: Size, is_over: Bool }
+
+pub type Diagram { pub readonly passages: List<Passage> }
+
+// Holds the position of a visit whose crossing doesn't appear once over and once under.
+pub data Unpaired { at: Size }
+
+// Every crossing appears once over and once under: no visit is repeated, and each has its opposite.
+pub spec fn is_paired(visits: [Visit]) -> Bool {
+  every i in 0..visits.size { is_paired_at(visits, i) }
+}
+
+spec fn is_paired_at(visits: [Visit], at: Int) -> Bool {
+  0 <= at < visits.size
+    and (every i in 0..visits.size {
+      if visits[i] == visits[at] { i == at }
+    })
+    and any i in 0..visits.size {
+      visits[i].crossing == visits[at].crossing and visits[i].is_over != visits[at].is_over
+    }
+}
+
+pub fn Diagram.of(visits: [Visit]) -> Diagram fails Unpaired {
+  claim succeeds == is_paired(visits)
+  claim if succeeds { joins(result.passages, visits) }
+
+  var largest = u64(0)
+  for visit in visits { largest = max(largest, visit.crossing) }
+
+  // Labels are nearly always small enough to index a table, which is much quicker than a Map.
+  if largest < u64(visits.size + 256) {
+    Diagram { passages: pair_by_table(visits, Int(largest) + 1) }
+  } else {
+    Diagram { passages: pair_by_map(visits) }
+  }
+}
+
+// Each passage is over or under as its visit is, and leads to the other visit to its crossing.
+spec fn joins(passages: [Passage], visits: [Visit]) -> Bool {
+  passages.size == visits.size and every i in 0..passages.size {
+    passages[i].is_over == visits[i].is_over
+      and passages[i].partner < visits.size
+      and visits[passages[i].partner].crossing == visits[i].crossing
+      and visits[passages[i].partner].is_over != visits[i].is_over
+  }
+}
+
+fn Visit.opposite(self) -> Visit { Visit { crossing: @crossing, is_over: not @is_over } }
+
+fn Visit.slot(self) -> Int { 2 * Int(@crossing) + Int(@is_over) }
+
+fn pair_by_table(visits: [Visit], label_count: Size) -> List<Passage> fails Unpaired {
+  proved require every visit in visits { visit.crossing < label_count }
+  claim succeeds == is_paired(visits)
+  claim if succeeds { joins(result, visits) }
+
+  var positions = List.filled(2 * label_count, -1)
+  for at, visit in visits {
+    invariant every i in 0..at { positions[visits[i].slot()] == i }
+    invariant every slot, i in positions {
+      i < at and if i >= 0 { visits[i].slot() == slot }
+    }
+
+    if positions[visit.slot()] >= 0 { fail Unpaired { at } }
+    positions[visit.slot()] = at
+  }
+
+  List.filled_by(visits.size, at => {
+    partner = positions[visits[at].opposite().slot()]
+    if partner < 0 { fail Unpaired { at } }
+    Passage { partner, is_over: visits[at].is_over }
+  })
+}
+
+fn pair_by_map(visits: [Visit]) -> List<Passage> fails Unpaired {
+  claim succeeds == is_paired(visits)
+  claim if succeeds { joins(result, visits) }
+
+  var positions = Map<Visit, Size>()
+  for at, visit in visits {
+    invariant every i in 0..at { positions.get(visits[i]) == i }
+    invariant every seen, i in positions { i < at and visits[i] == seen }
+
+    if positions.has(visit) { fail Unpaired { at } }
+    positions[visit] = at
+  }
+
+  List.filled_by(visits.size, at => {
+    partner = positions.get(visits[at].opposite()) else fail Unpaired { at }
+    Passage { partner, is_over: visits[at].is_over }
+  })
+}
+
+// The diagram with every over and under exchanged.
+pub fn Diagram.mirrored(self) -> Diagram {
+  Diagram {
+    passages: @passages.map(passage => Passage { ..passage, is_over: not passage.is_over }),
+  }
+}
