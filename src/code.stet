@@ -1,0 +1,92 @@
+// A diagram's standard code: of all its tracings, each renumbered in the order that it meets the
+// crossings, the alphabetically first.
+import ./diagram { Diagram }
+
+// With n crossings, the steps O1 to On are 0 to n - 1, and U1 to Un are n to 2n - 1. So
+// alphabetical order is the order of the numbers, and a code has each number below 2n once.
+pub type Code { pub readonly steps: List<Int> }
+
+pub fn Code.crossings(self) -> Size { @steps.size / 2 }
+
+pub fn Code.of(diagram: Diagram) -> Code {
+  size = diagram.passages.size
+  if size == 0 { return Code { steps: [] } }
+
+  track = track_of(diagram)
+  start = first_start(track, size)
+  var steps = List.filled(size, 0), crossings_met = 0
+  for distance, stop in track[start..start + size] {
+    // On a first visit this reads a step that isn't used, which is cheaper than a branch.
+    is_new = stop.gap > distance
+    earlier = steps[max(distance - stop.gap, 0)]
+    other_pass = if stop.is_under { earlier + size / 2 } else { earlier - size / 2 }
+    steps[distance] = if is_new {
+      crossings_met + Int(stop.is_under) * (size / 2)
+    } else {
+      other_pass
+    }
+
+    crossings_met += Int(is_new)
+  }
+
+  Code { steps }
+}
+
+// A passage as it's seen in one direction: the string last met its crossing `gap` steps earlier.
+data Stop { gap: Size, is_under: Bool }
+
+// Lays out two laps forward and then two laps backward, so that every tracing is a slice that
+// starts in the first lap or the third.
+fn track_of(diagram: Diagram) -> List<Stop> {
+  size = diagram.passages.size
+  var track = List.filled(4 * size, Stop { gap: 0, is_under: false })
+  for at, passage in diagram.passages {
+    gap = at - passage.partner + if passage.partner > at { size } else { 0 }
+    forward = Stop { gap, is_under: not passage.is_over }
+    backward = Stop { ..forward, gap: size - gap }
+    track[at] = forward
+    track[size + at] = forward
+    track[3 * size - 1 - at] = backward
+    track[4 * size - 1 - at] = backward
+  }
+
+  track
+}
+
+// Sorts the steps that come after `distance` equal ones, just as renumbering them would. Over is
+// before under, a crossing that was met longer ago has a lower number, and a new one has the
+// highest.
+fn Stop.order(self, distance: Int) -> Int {
+  (Int(@is_under) << 57) - if @gap <= distance { @gap } else { 0 }
+}
+
+// Runs all the tracings side by side, and at each step drops those that aren't first. Any that are
+// left at the end have the same code.
+fn first_start(track: [Stop], size: Size) -> Int {
+  var starts = List.filled_by(2 * size, i => if i < size { i } else { size + i })
+  for distance in 0..size {
+    var least = Int.max_value(), kept = 0
+    for start in starts { least = min(least, track[start + distance].order(distance)) }
+    for i in 0..starts.size {
+      start = starts[i]
+      starts[kept] = start
+      kept += Int(track[start + distance].order(distance) == least)
+    }
+
+    starts.truncate(kept)
+    if kept == 1 { break }
+  }
+
+  starts[0]
+}
+
+// Appends the code as text, such as O1 U2 O3 U1 O2 U3.
+pub fn Code.write(self, edit output: List<u8>) {
+  if @steps.is_empty() { output.extend("[]") }
+  for at, step in @steps {
+    if at > 0 { output.push(' ') }
+    is_over = step < @crossings()
+    output.push(if is_over { 'O' } else { 'U' })
+    output.extend_number(1 + if is_over { step } else { step - @crossings() }, 10)
+  }
+}

@@ -1,0 +1,70 @@
+// The spec's words, done slowly and plainly, and diagrams to try. Nothing here calls the program.
+import random
+
+pub data Step { is_under: Bool, label: Int }
+pub Step is Ordered
+
+pub fn text_of(steps: [Step]) -> Text {
+  if steps.is_empty() { return "[]" }
+  steps.map(step => "{if step.is_under { "U" } else { "O" }}{step.label}").join(" ")
+}
+
+// Tries every starting point and direction, renumbers, and keeps the alphabetically first.
+pub fn standard(steps: [Step]) -> List<Step> {
+  var first = renumbered(steps)
+  for start in 0..steps.size {
+    for is_backward in [false, true] {
+      candidate = renumbered(traced(steps, start, is_backward))
+      if candidate < first { first = candidate }
+    }
+  }
+
+  first
+}
+
+pub fn mirrored(steps: [Step]) -> List<Step> {
+  steps.map(step => Step { ..step, is_under: not step.is_under })
+}
+
+fn traced(steps: [Step], start: Int, is_backward: Bool) -> List<Step> {
+  rotated = steps[start..].list() + steps[..start].list()
+  if is_backward { rotated.reversed() } else { rotated }
+}
+
+fn renumbered(steps: [Step]) -> List<Step> {
+  var numbers = Map<Int, Int>()
+  steps.map(step => Step { ..step, label: numbers.get_or_insert(step.label, numbers.size + 1) })
+}
+
+pub fn random_diagram(crossings: Size, edit rng: random.Rng) -> List<Step> {
+  var steps = List.filled_by(2 * crossings, i => Step { is_under: i % 2 == 1, label: 1 + i / 2 })
+  rng.shuffle(edit steps)
+  steps
+}
+
+// The same diagram from a random start, in a random direction, and with other labels.
+pub fn retraced(steps: [Step], edit rng: random.Rng) -> List<Step> {
+  spacing = if rng.chance(0.5) { 1 } else { 1_000_003 }
+  var labels = List.filled_by(steps.size / 2, i => i * spacing)
+  rng.shuffle(edit labels)
+  tracing = traced(steps, rng.below(steps.size + 1), rng.chance(0.5))
+  renumbered(tracing).map(step => Step { ..step, label: labels[step.label - 1] })
+}
+
+// Every tracing of every diagram with this many crossings.
+pub fn all_tracings(crossings: Size) -> List<List<Step>> {
+  if crossings == 0 { return [[]] }
+  var tracings = List<List<Step>>()
+  for shorter in all_tracings(crossings - 1) {
+    for at in 0..=shorter.size {
+      for is_under in [false, true] {
+        var longer = copy shorter
+        longer.insert(at, Step { is_under, label: crossings })
+        longer.push(Step { is_under: not is_under, label: crossings })
+        tracings.push(longer)
+      }
+    }
+  }
+
+  tracings
+}
