@@ -120,6 +120,70 @@ pub inline fn Tree.each_key(self, visit: fn([u64])) {
   }
 }
 
+// Returns the key that has `rank` keys before it.
+pub fn Tree.key_at(self, rank: Size) -> List<u64> {
+  require rank < @size
+
+  var key = @bookmark_key(rank / bookmark_spacing).list()
+  var leaf = @bookmarks[rank / bookmark_spacing]
+  for _ in 0..rank % bookmark_spacing {
+    leaf = @after(leaf) else panic("the tree has as many leaves as were counted")
+    @read_labels(leaf, edit key)
+  }
+
+  @read_tail(leaf, edit key)
+  key
+}
+
+// Returns how many keys come before this one, or none if it isn't in the tree.
+pub fn Tree.find(self, key: [u64]) -> Size? {
+  require key.size == @layout.key_words()
+
+  bookmark = @last_bookmark_up_to(key)
+  first = bookmark * bookmark_spacing
+  var matched = bits.common_length(@bookmark_key(bookmark), 0, key, 0, @layout.key_bits())
+  if matched == @layout.key_bits() { return first }
+
+  // `matched` is how far the key has followed the current path. Only a path that leaves the current
+  // one within the step where the key did can follow it further.
+  var leaf = @bookmarks[bookmark]
+  for rank in first + 1..min(first + bookmark_spacing, @size) {
+    leaf = @after(leaf) else panic("the tree has as many leaves as were counted")
+    if leaf.shared > matched { continue }
+    if leaf.shared + @layout.width <= matched { return none }
+
+    labels = @strings.labels.words
+    count = leaf.path - leaf.shared
+    matched = leaf.shared + bits.common_length(labels, leaf.labels_start(), key, leaf.shared, count)
+    if matched == leaf.path {
+      return if @tail_matches(leaf, key) { rank } else { none }
+    }
+  }
+
+  none
+}
+
+fn Tree.tail_matches(self, leaf: Leaf, key: [u64]) -> Bool {
+  count = @layout.key_bits() - leaf.path
+  bits.common_length(@strings.tails.words, leaf.tails_end - count, key, leaf.path, count) == count
+}
+
+// Returns 0 for a key that's before every bookmark.
+fn Tree.last_bookmark_up_to(self, key: [u64]) -> Size {
+  var low = 0, count = @bookmarks.size
+  while count > 1 {
+    half = count / 2
+    if @bookmark_key(low + half) <= key { low += half }
+    count -= half
+  }
+
+  low
+}
+
+inline fn Tree.bookmark_key(self, bookmark: Size) -> [u64] {
+  @bookmark_keys[bookmark * @layout.key_words()..(bookmark + 1) * @layout.key_words()]
+}
+
 // Builds a tree from keys in increasing order. A key is held back until the next one comes, because
 // its path has to be long enough to part from both of its neighbors.
 pub type Builder { layout: Layout, strings: Strings, held: List<u64> = [], shared_steps: Size = 0 }

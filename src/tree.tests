@@ -83,3 +83,32 @@ test "any strings are refused, or hold increasing keys" (shape: List<Bool>, seed
     strings.tails.push(rng.next() >> 61, 3)
   }
 }
+
+test "a key is found at its rank, and a near miss isn't found" (
+  steps: Steps,
+  width: StepWidth,
+  count: u8,
+  seed: u16,
+) {
+  var rng = random.new(seed)
+  layout = Layout { steps, width }
+  keys = related_keys(layout, count, edit rng)
+  stored = keys.filter(_ => rng.chance(0.7))
+  if stored.is_empty() { return }
+
+  tree = tree_of(layout, stored)
+  for key in keys { expect tree.find(key) == stored.find(key) }
+  for rank, key in stored { expect tree.key_at(rank) == key }
+}
+
+test "a full tree, whose runs cross words" {
+  size = each(1, 31, 32, 33, 64, 256)
+  prefix = List.filled(each(0, 70), u64(1))
+  keys = List.filled_by(256, i => key_of(prefix + List.filled_by(8, k => u64(i >> (7 - k)) & 1), 1))
+  tree = tree_of(Layout { steps: prefix.size + 8, width: 1 }, keys[..size])
+  for rank, key in keys {
+    expect tree.find(key) == if rank < size { rank } else { none }
+  }
+
+  for rank in 0..size { expect tree.key_at(rank) == keys[rank] }
+}
