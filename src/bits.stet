@@ -57,7 +57,10 @@ pub inline fn field(words: [u64], at: Size, width: Width) -> u64 {
   aligned >> (64 - width)
 }
 
-inline fn set_field(edit words: [u64], at: Size, width: Width, value: u64) {
+// Replaces the `width` bits that start at `at`.
+pub inline fn set_field(edit words: [u64], at: Size, width: Width, value: u64) {
+  require value.bit_width() <= width
+
   offset = at & 63
   mask = u64.max_value() <<% (64 - width)
   aligned = value <<% (64 - width)

@@ -10,7 +10,7 @@ pub fn Code.crossings(self) -> Size { @steps.size / 2 }
 
 pub fn Code.of(diagram: Diagram) -> Code {
   size = diagram.passages.size
-  if size == 0 { return Code { steps: [] } }
+  if size == 0 { return Code.without_crossings() }
 
   track = track_of(diagram)
   start = first_start(track, size)
@@ -31,6 +31,23 @@ pub fn Code.of(diagram: Diagram) -> Code {
 
   Code { steps }
 }
+
+// A code's last step is forced: it's the only one that hasn't been taken. This restores it, or
+// returns none if the other steps aren't those of a code with this many crossings.
+pub fn Code.completed(take steps: List<Int>, crossings: Size) -> Code? {
+  require steps.size + 1 == 2 * crossings
+
+  var is_taken = List.filled(2 * crossings, false)
+  for step in steps {
+    if is_taken.get(step) != false { return none }
+    is_taken[step] = true
+  }
+
+  steps.push(is_taken.find(false) else panic("there's one more step than has been taken"))
+  Code { steps }
+}
+
+pub fn Code.without_crossings() -> Code { Code { steps: [] } }
 
 // A passage as it's seen in one direction: the string last met its crossing `gap` steps earlier.
 data Stop { gap: Size, is_under: Bool }
