@@ -9,6 +9,13 @@ pub type Width = Int where 1 <= it <= 64
 
 pub fn Bits.new() -> Bits { Bits {} }
 
+// Returns none unless the words hold just `size` bits, and then zeros.
+pub fn Bits.of(take words: List<u64>, size: Size) -> Bits? {
+  if words.size != (size + 63) / 64 { return none }
+  if size % 64 != 0 and words[size / 64] <<% (size % 64) != 0 { return none }
+  Bits { words, size }
+}
+
 // Appends `value` as a field of `width` bits.
 pub inline fn Bits.push(edit self, value: u64, width: Width) {
   require value.bit_width() <= width

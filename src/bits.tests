@@ -59,3 +59,9 @@ test "common_length stops at the first difference" (seed: u16, at: u8, count: u8
   shifted[position / 64] ^= u64(1) << (63 - position % 64)
   expect common_length(original, 0, shifted, at, count) == min(count, flipped)
 }
+
+test "saved words have to fit their size" {
+  expect Bits.of([u64(1) << 63], each(1, 64)) is not none
+  expect Bits.of([u64(1) << 63], each(0, 65)) is none
+  expect Bits.of([u64(1) << 62], 1) is none
+}

@@ -3,6 +3,7 @@
 // The tree first branches on the number of crossings. Each of those branches is a shelf, whose keys
 // are all the same length. A diagram's rank is its place among the leaves of all the shelves.
 import parallel
+import ./bits { Bits }
 import ./code { Code }
 import ./keys { Group, Keys }
 import ./numbering { Numbering }
@@ -20,6 +21,17 @@ pub type Register {
 pub data Damaged {}
 
 pub fn Register.new() -> Register { Register {} }
+
+// Puts a register together from what was saved.
+pub fn Register.of(take shelves: List<Shelf>, take choices: List<Bits>) -> Register fails Damaged {
+  for at in 1..shelves.size {
+    if shelves[at - 1].crossings >= shelves[at].crossings { fail Damaged {} }
+  }
+
+  first_ranks = first_ranks_of(shelves)
+  numbering = Numbering.from_choices(choices, first_ranks[shelves.size]) else fail Damaged {}
+  Register { shelves, first_ranks, numbering }
+}
 
 // The numbers in use are 1 to this.
 pub fn Register.size(self) -> Size { @first_ranks[@shelves.size] }
