@@ -1,10 +1,15 @@
 // The command line: reads the input, prints the answers, and chooses the exit code.
 import cli
 import io
+import parallel
 import system
+import ./answers { Answers, addition_summary, missing_summary }
 import ./code { Code }
+import ./keys { Keys }
 import ./lines
 import ./notation
+import ./register { Damaged, Register }
+import ./register_file { NotARegister }
 
 // Keeps a register of knot diagrams. Write one diagram on each line, as the crossings that are met
 // along the string, over or under: O1 U2 O3 U1 O2 U3, or 1 -2 3 -1 2 -3. With no FILE, diagrams are
@@ -12,10 +17,13 @@ import ./notation
 data Knots { command: Command }
 
 type Command =
-  | code(file: cli.FileOrDash?)  // print each diagram's standard code
+  | code(file: cli.FileOrDash?)                      // print each diagram's standard code
+  | add(register: cli.File, file: cli.FileOrDash?)   // register each diagram, and print its number
+  | find(register: cli.File, file: cli.FileOrDash?)  // print each diagram's number
 
 Knots is cli.Cli { command as "COMMAND" }
 
+const exit_not_registered = 1
 const exit_refused = 2
 const exit_file_trouble = 3
 
@@ -25,24 +33,69 @@ fn open(file: cli.FileOrDash?) -> io.Reader {
 
 fn read_code(line: [u8]) -> Code { Code.of(notation.read_diagram(line)) }
 
+fn load(path: Path) -> Register { register_file.decode(io.read(path)) }
+
+// Prints the answer to each line, and returns how many were about something that isn't registered.
+fn answer_each<R: Shown>(
+  take input: io.Reader,
+  answer: pure fn([u8], edit Answers) fails R,
+) -> Int {
+  var missing = 0
+  lines.process(input, Answers(), answer, (take answers) => {
+    io.write_stdout(answers.text)
+    missing += answers.missing
+  })
+
+  missing
+}
+
 fn print_codes(file: cli.FileOrDash?) -> u8 {
+  _ = answer_each(open(file), (line, edit answers) => answers.add_code(read_code(line)))
+  0
+}
+
+// Nothing is saved unless every line is accepted, and no number is printed until it's saved.
+fn add(path: Path, file: cli.FileOrDash?) -> u8 {
+  var parts = List<Keys>()
   lines.process(
     open(file),
-    List<u8>(),
-    (line, edit output) => {
-      read_code(line).write(edit output)
-      output.push('\n')
-    },
-    (take output) => io.write_stdout(output),
+    Keys(),
+    (line, edit part) => part.push(read_code(line)),
+    (take part) => parts.push(part),
   )
 
-  0
+  var contents = Register(), old_size = 0
+  io.update(path, saved => {
+    contents = if saved is some(file_bytes) { register_file.decode(file_bytes) } else { Register() }
+    old_size = contents.size()
+    contents.add(parts)
+    register_file.encode(contents)
+  })
+
+  for answers in parallel.map(parts, part => Answers.numbers_of(part, contents)) {
+    io.write_stdout(answers.text)
+  }
+
+  report(0, addition_summary(old_size, contents.size()))
+}
+
+fn find(path: Path, file: cli.FileOrDash?) -> u8 {
+  contents = load(path)
+  report_missing(answer_each(open(file), (line, edit answers) => {
+    answers.add_number(contents.number_of(read_code(line)))
+  }))
 }
 
 fn run(command: Command) -> u8 {
   match command {
     :code(file) => print_codes(file)
+    :add(path, file) => add(path.path(), file)
+    :find(path, file) => find(path.path(), file)
   }
+}
+
+fn report_missing(count: Int) -> u8 {
+  if count == 0 { 0 } else { report(exit_not_registered, missing_summary(count)) }
 }
 
 fn report(exit_code: u8, message: Str) -> u8 {
@@ -54,6 +107,9 @@ fn main() -> u8 {
   run(knots.command) catch failure {
     match failure {
       lines.BadLine(line) => report(exit_refused, "line {line.number}: {line.reason}")
+      NotARegister(_) =>
+        report(exit_file_trouble, "the file named as REGISTER isn't a knot register")
+      Damaged(_) => report(exit_file_trouble, "the register is damaged")
       // The reader has gone, as after `| head`, so end quietly with SIGPIPE's code.
       io.Error(e) if e.reason is :closed => 141
       io.Error(e) => report(exit_file_trouble, "{e}")

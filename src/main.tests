@@ -1,5 +1,8 @@
 // These tests run the real main on a simulated machine.
-import server/scenarios { CommandResult, run_command, start_command, write_file }
+import server/scenarios {
+  CommandResult, check_all_or_nothing, check_concurrent, read_file, read_file_bytes, run_command,
+  start_command, write_file,
+}
 
 const trefoil = "O1 U2 O3 U1 O2 U3\n"
 const figure_eight = "O1 U2 O3 U1 O4 U3 O2 U4\n"
@@ -52,4 +55,85 @@ test "a reader that goes away ends the tool with 141" with scenarios {
     process.close_output()
     expect process.wait_for_exit(1m) == 141
   })
+}
+
+const one_missing =
+  "knots: 1 diagram not registered; the same knot may be there as another diagram\n"
+
+test "add numbers each line, and find gives the same numbers after later adds" with scenarios {
+  with_tool(() => {
+    expect run_command("add r two")
+      == CommandResult { stdout: "2\n1\n", stderr: "knots: 2 diagrams added, 2 in the register\n" }
+    expect run_command("add r", input: "U3 O3\n-5 8 -2 5 -8 2\n1 -1\n") == CommandResult {
+      stdout: "3\n1\n3\n",
+      stderr: "knots: 1 diagram added, 3 in the register\n",
+    }
+
+    expect run_command("find r two") == CommandResult { stdout: "2\n1\n" }
+  })
+}
+
+test "another diagram of a registered knot is only said not to be registered" with scenarios {
+  with_tool(() => {
+    _ = run_command("add r two")
+    trefoil_with_kink = "O1 U2 O3 U1 O2 U3 O4 U4\n"
+    expect run_command("find r", input: trefoil_with_kink + trefoil)
+      == CommandResult { exit_code: 1, stdout: "not registered\n1\n", stderr: one_missing }
+  })
+}
+
+test "an add with a refused line, or with nothing to add, changes nothing" with scenarios {
+  with_tool(() => {
+    refused = run_command("add r", input: "O1 U1\nO1\n")
+    expect refused.exit_code == 2 and refused.stdout == "" and read_file_bytes("r") is none
+
+    _ = run_command("add r two")
+    before = read_file_bytes("r")
+    expect run_command("add r", input: "O1 U1\nO1\n").exit_code == 2
+    expect run_command("add r two").stderr == "knots: 0 diagrams added, 2 in the register\n"
+    expect read_file_bytes("r") == before
+  })
+}
+
+test "a missing, mistaken or damaged register is reported and left alone" with scenarios {
+  with_tool(() => {
+    expect run_command("find r two")
+      == CommandResult { exit_code: 3, stderr: "knots: \"r\": no such file or folder\n" }
+
+    command = each("add", "find")
+    expect run_command("{command} two two") == CommandResult {
+      exit_code: 3,
+      stderr: "knots: the file named as REGISTER isn't a knot register\n",
+    }
+
+    expect read_file("two") == figure_eight + trefoil
+
+    _ = run_command("add r two")
+    var damaged = read_file_bytes("r") else panic("add made it")
+    damaged[40] ^= 1
+    write_file("r", damaged)
+    expect run_command("{command} r two")
+      == CommandResult { exit_code: 3, stderr: "knots: the register is damaged\n" }
+    expect read_file_bytes("r") == damaged
+  })
+}
+
+fn with_register(scene: fn()) {
+  with_tool(() => {
+    write_file("kink", "O1 U1\n")
+    write_file("all", "O1 U1\n[]\n" + trefoil + figure_eight)
+    _ = run_command("add r", input: "[]")
+    scene()
+  })
+}
+
+test "two commands at once act as if one ran after the other" with scenarios {
+  with_register(() => {
+    first = each("add r two", "find r all")
+    check_concurrent(first, "add r kink", reads: ["find r all"])
+  })
+}
+
+test "whatever fails during an add, the register is the old one or the new one" with scenarios {
+  with_register(() => check_all_or_nothing("add r two", reads: ["find r all"]))
 }
