@@ -1,6 +1,7 @@
 // All the wording of answers. A register knows diagrams and not knots, so nothing here may call a
 // knot new.
 import ./code { Code }
+import ./diagram { Diagram }
 import ./keys { Keys }
 import ./register { Register }
 
@@ -26,14 +27,31 @@ pub fn Answers.add_code(edit self, code: Code) {
 }
 
 pub fn Answers.add_number(edit self, number: Int?) {
-  found = number else return @add_missing()
-  @text.extend_number(found, 10)
+  @write_number(number)
   @text.push('\n')
 }
 
-fn Answers.add_missing(edit self) {
-  @text.extend("not registered\n")
-  @missing += 1
+pub fn Answers.add_diagram(edit self, number: Int, contents: Register) {
+  if contents.code_of(number) is some(code) { @add_code(code) } else { @add_number(none) }
+}
+
+// A code has no handedness, so having the same one doesn't make a knot its own mirror image.
+pub fn Answers.add_mirror(edit self, diagram: Diagram, contents: Register) {
+  image = Code.of(diagram.mirrored())
+  @write_number(contents.number_of(image))
+  @text.push('\t')
+  image.write(edit @text)
+  if image.steps == Code.of(diagram).steps { @text.extend("\tsame code") }
+  @text.push('\n')
+}
+
+fn Answers.write_number(edit self, number: Int?) {
+  if number is some(found) {
+    @text.extend_number(found, 10)
+  } else {
+    @text.extend("not registered")
+    @missing += 1
+  }
 }
 
 pub fn missing_summary(count: Int) -> Text {
@@ -43,4 +61,9 @@ pub fn missing_summary(count: Int) -> Text {
 
 pub fn addition_summary(old_size: Size, size: Size) -> Text {
   "{(size - old_size).with_noun("diagram", "diagrams")} added, {size} in the register"
+}
+
+pub fn unused_summary(count: Int, size: Size) -> Text {
+  "{count.with_noun("number", "numbers")} not in use; "
+    + "the register has {size.with_noun("diagram", "diagrams")}"
 }

@@ -3,7 +3,7 @@ import cli
 import io
 import parallel
 import system
-import ./answers { Answers, addition_summary, missing_summary }
+import ./answers { Answers, addition_summary, missing_summary, unused_summary }
 import ./code { Code }
 import ./keys { Keys }
 import ./lines
@@ -12,14 +12,16 @@ import ./register { Damaged, Register }
 import ./register_file { NotARegister }
 
 // Keeps a register of knot diagrams. Write one diagram on each line, as the crossings that are met
-// along the string, over or under: O1 U2 O3 U1 O2 U3, or 1 -2 3 -1 2 -3. With no FILE, diagrams are
-// read from standard input.
+// along the string, over or under: O1 U2 O3 U1 O2 U3, or 1 -2 3 -1 2 -3. With no FILE or NUMBERS,
+// they're read from standard input.
 data Knots { command: Command }
 
 type Command =
-  | code(file: cli.FileOrDash?)                      // print each diagram's standard code
-  | add(register: cli.File, file: cli.FileOrDash?)   // register each diagram, and print its number
+  | code(file: cli.FileOrDash?)  // print each diagram's standard code
+  | add(register: cli.File, file: cli.FileOrDash?)  // register each diagram, and print its number
   | find(register: cli.File, file: cli.FileOrDash?)  // print each diagram's number
+  | mirror(register: cli.File, file: cli.FileOrDash?)  // print each mirror image's number and code
+  | show(register: cli.File, numbers: List<Int>)  // rebuild the diagram with each number
 
 Knots is cli.Cli { command as "COMMAND" }
 
@@ -86,11 +88,40 @@ fn find(path: Path, file: cli.FileOrDash?) -> u8 {
   }))
 }
 
+fn mirror(path: Path, file: cli.FileOrDash?) -> u8 {
+  contents = load(path)
+  report_missing(answer_each(open(file), (line, edit answers) => {
+    answers.add_mirror(notation.read_diagram(line), contents)
+  }))
+}
+
+fn show(path: Path, numbers: [Int]) -> u8 {
+  contents = load(path)
+  unused = if numbers.is_empty() {
+    answer_each(io.stdin(), (line, edit answers) => {
+      answers.add_diagram(notation.read_number(line), contents)
+    })
+  } else {
+    var answers = Answers()
+    for number in numbers { answers.add_diagram(number, contents) }
+    io.write_stdout(answers.text)
+    answers.missing
+  }
+
+  if unused == 0 {
+    0
+  } else {
+    report(exit_not_registered, unused_summary(unused, contents.size()))
+  }
+}
+
 fn run(command: Command) -> u8 {
   match command {
     :code(file) => print_codes(file)
     :add(path, file) => add(path.path(), file)
     :find(path, file) => find(path.path(), file)
+    :mirror(path, file) => mirror(path.path(), file)
+    :show(path, numbers) => show(path.path(), numbers)
   }
 }
 

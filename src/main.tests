@@ -1,4 +1,6 @@
 // These tests run the real main on a simulated machine.
+import random
+import ./model
 import server/scenarios {
   CommandResult, check_all_or_nothing, check_concurrent, read_file, read_file_bytes, run_command,
   start_command, write_file,
@@ -115,6 +117,75 @@ test "a missing, mistaken or damaged register is reported and left alone" with s
     expect run_command("{command} r two")
       == CommandResult { exit_code: 3, stderr: "knots: the register is damaged\n" }
     expect read_file_bytes("r") == damaged
+  })
+}
+
+test "show rebuilds diagrams from numbers that are given as operands or as lines" with scenarios {
+  with_tool(() => {
+    _ = run_command("add r two")
+    expect run_command("show r 2 1") == CommandResult { stdout: figure_eight + trefoil }
+    expect run_command("show r", input: " 2\r\n1")
+      == CommandResult { stdout: figure_eight + trefoil }
+    expect run_command("show r 0 1 3") == CommandResult {
+      exit_code: 1,
+      stdout: "not registered\n" + trefoil + "not registered\n",
+      stderr: "knots: 2 numbers not in use; the register has 2 diagrams\n",
+    }
+
+    expect run_command("show r", input: "1\nO1\n") == CommandResult {
+      exit_code: 2,
+      stdout: trefoil,
+      stderr: "knots: line 2: expected a register number\n",
+    }
+  })
+}
+
+test "mirror looks up the diagram with over and under exchanged" with scenarios {
+  with_tool(() => {
+    _ = run_command("add r two")
+    expect run_command("mirror r", input: trefoil)
+      == CommandResult { stdout: "1\tO1 U2 O3 U1 O2 U3\tsame code\n" }
+
+    (left, right) = ("O1 O2 U2 O3 U1 U3", "U1 U2 O2 U3 O1 O3")
+    _ = run_command("add r", input: left)
+    expect run_command("mirror r", input: right)
+      == CommandResult { stdout: "3\tO1 O2 U2 O3 U1 U3\n" }
+    expect run_command("mirror r", input: left) == CommandResult {
+      exit_code: 1,
+      stdout: "not registered\tO1 O2 U1 O3 U3 U2\n",
+      stderr: one_missing,
+    }
+  })
+}
+
+type Crossings = Int where 0 <= it <= 5
+
+fn as_lines(diagrams: [List<model.Step>]) -> Text {
+  diagrams.map(steps => model.text_of(steps) + "\n").join("")
+}
+
+test "mirror and show match the model" (sizes: List<Crossings>, seed: u16) with scenarios {
+  var rng = random.new(seed), listed = List<List<model.Step>>()
+  diagrams = sizes.map(crossings => model.random_diagram(crossings, edit rng))
+  added = diagrams + diagrams.filter(_ => rng.chance(0.5)).map(steps => model.mirrored(steps))
+  for steps in added { listed.push_unique(model.standard(steps)) }
+  listed.sort_by(steps => (steps.size, steps[..]))
+
+  images = diagrams.map(steps => {
+    image = model.standard(model.mirrored(steps))
+    number = if listed.find(image) is some(index) { "{index + 1}" } else { "not registered" }
+    remark = if image == model.standard(steps) { "\tsame code" } else { "" }
+    "{number}\t{model.text_of(image)}{remark}\n"
+  })
+
+  with_tool(() => {
+    numbers = run_command("add r", input: as_lines(added)).stdout
+    expect run_command("show r", input: numbers)
+      == CommandResult { stdout: as_lines(added.map(steps => model.standard(steps))) }
+
+    mirrors = run_command("mirror r", input: as_lines(diagrams))
+    expect mirrors.stdout == images.join("")
+    expect Int(mirrors.exit_code) == Int(images.any(line => line.starts_with("not")))
   })
 }
 

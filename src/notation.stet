@@ -5,13 +5,14 @@
 // `[]` is the diagram with no crossings.
 import ./diagram { Diagram, Visit }
 
-// Why a line isn't a diagram. A column counts bytes from 1.
+// Why a line is refused. A column counts bytes from 1.
 pub type Refusal =
   | not_a_step(column: Int)
   | has_handedness(column: Int)
   | label_too_large(column: Int)
   | no_steps
   | unpaired(crossing: u64, overs: Int, unders: Int)
+  | not_a_number
 
 pub Refusal is Shown {
   fn text(self) -> Text {
@@ -24,8 +25,13 @@ pub Refusal is Shown {
       :unpaired(crossing, overs, unders) =>
         "crossing {crossing} has to appear once over and once under, "
           + "but has {overs} over and {unders} under"
+      :not_a_number => "expected a register number"
     }
   }
+}
+
+pub fn read_number(line: [u8]) -> Int fails Refusal {
+  line.trim().to_int() else fail Refusal.not_a_number
 }
 
 pub fn read_diagram(line: [u8]) -> Diagram fails Refusal {
