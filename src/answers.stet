@@ -60,7 +60,7 @@ pub fn missing_summary(count: Int) -> Text {
 }
 
 pub fn addition_summary(old_size: Size, size: Size) -> Text {
-  "{(size - old_size).with_noun("diagram", "diagrams")} added, {size} in the register"
+  "{(size - old_size).with_noun("diagram", "diagrams")} added, {size.with_commas()} in the register"
 }
 
 pub fn unused_summary(count: Int, size: Size) -> Text {

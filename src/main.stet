@@ -10,6 +10,7 @@ import ./lines
 import ./notation
 import ./register { Damaged, Register }
 import ./register_file { NotARegister }
+import ./stats
 
 // Keeps a register of knot diagrams. Write one diagram on each line, as the crossings that are met
 // along the string, over or under: O1 U2 O3 U1 O2 U3, or 1 -2 3 -1 2 -3. With no FILE or NUMBERS,
@@ -22,6 +23,7 @@ type Command =
   | find(register: cli.File, file: cli.FileOrDash?)  // print each diagram's number
   | mirror(register: cli.File, file: cli.FileOrDash?)  // print each mirror image's number and code
   | show(register: cli.File, numbers: List<Int>)  // rebuild the diagram with each number
+  | stats(register: cli.File)  // print how many diagrams there are, and the room they take
 
 Knots is cli.Cli { command as "COMMAND" }
 
@@ -115,6 +117,11 @@ fn show(path: Path, numbers: [Int]) -> u8 {
   }
 }
 
+fn print_stats(path: Path) -> u8 {
+  io.write_stdout(stats.table_of(load(path)))
+  0
+}
+
 fn run(command: Command) -> u8 {
   match command {
     :code(file) => print_codes(file)
@@ -122,6 +129,7 @@ fn run(command: Command) -> u8 {
     :find(path, file) => find(path.path(), file)
     :mirror(path, file) => mirror(path.path(), file)
     :show(path, numbers) => show(path.path(), numbers)
+    :stats(path) => print_stats(path.path())
   }
 }
 

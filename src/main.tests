@@ -158,6 +158,23 @@ test "mirror looks up the diagram with over and under exchanged" with scenarios 
   })
 }
 
+test "stats counts the diagrams, nodes and bits on each shelf" with scenarios {
+  with_tool(() => {
+    _ = run_command("add r two")
+    _ = run_command("add r", input: "O1 O2 U2 O3 U1 U3")
+    expect run_command("stats r") == CommandResult {
+      stdout: """
+        crossings  diagrams  nodes  shape bits  label bits  tail bits
+                3         2      3           6           9         18
+                4         1      1           2           3         18
+              all         3      4           8          12         36
+        Keeping the numbers fixed takes 3 more bits.
+
+        """,
+    }
+  })
+}
+
 type Crossings = Int where 0 <= it <= 5
 
 fn as_lines(diagrams: [List<model.Step>]) -> Text {
