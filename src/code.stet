@@ -12,20 +12,17 @@ pub fn Code.of(diagram: Diagram) -> Code {
   size = diagram.passages.size
   if size == 0 { return Code.without_crossings() }
 
+  crossings = size / 2
   track = track_of(diagram)
   start = first_start(track, size)
   var steps = List.filled(size, 0), crossings_met = 0
   for distance, stop in track[start..start + size] {
-    // On a first visit this reads a step that isn't used, which is cheaper than a branch.
+    // This works out both cases and picks one by arithmetic, since a branch would be unpredictable.
     is_new = stop.gap > distance
     earlier = steps[max(distance - stop.gap, 0)]
-    other_pass = if stop.is_under { earlier + size / 2 } else { earlier - size / 2 }
-    steps[distance] = if is_new {
-      crossings_met + Int(stop.is_under) * (size / 2)
-    } else {
-      other_pass
-    }
-
+    offset = Int(stop.is_under) * crossings
+    other_pass = earlier + 2 * offset - crossings
+    steps[distance] = other_pass + Int(is_new) * (crossings_met + offset - other_pass)
     crossings_met += Int(is_new)
   }
 

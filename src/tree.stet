@@ -30,6 +30,7 @@ pub type Tree {
   pub readonly size: Size = 0,
   bookmarks: List<Leaf> = [],
   bookmark_keys: List<u64> = [],
+  bookmark_heads: List<u64> = [],  // Each key's first word again, so that a search stays in cache.
 }
 
 // Where a leaf ends in each string. `shared` is how many bits of its path it has in common with the
@@ -58,6 +59,7 @@ pub fn Tree.of(layout: Layout, take strings: Strings) -> Tree? {
       tree.read_tail(leaf, edit key)
       tree.bookmarks.push(leaf)
       tree.bookmark_keys.extend(key)
+      tree.bookmark_heads.push(key[0])
     }
 
     tree.size += 1
@@ -141,12 +143,13 @@ pub fn Tree.find(self, key: [u64]) -> Size? {
 
   bookmark = @last_bookmark_up_to(key)
   first = bookmark * bookmark_spacing
+  var leaf = @bookmarks[bookmark]
+  @prefetch_after(leaf)
   var matched = bits.common_length(@bookmark_key(bookmark), 0, key, 0, @layout.key_bits())
   if matched == @layout.key_bits() { return first }
 
   // `matched` is how far the key has followed the current path. Only a path that leaves the current
   // one within the step where the key did can follow it further.
-  var leaf = @bookmarks[bookmark]
   for rank in first + 1..min(first + bookmark_spacing, @size) {
     leaf = @after(leaf) else panic("the tree has as many leaves as were counted")
     if leaf.shared > matched { continue }
@@ -163,6 +166,15 @@ pub fn Tree.find(self, key: [u64]) -> Size? {
   none
 }
 
+// Starts the cache misses of a walk from this leaf all at once.
+inline fn Tree.prefetch_after(self, leaf: Leaf) {
+  @strings.shape.words.prefetch(leaf.shape_end / 64)
+  @strings.labels.words.prefetch(leaf.labels_end / 64)
+  for line in 0..8 {
+    @strings.tails.words.prefetch(leaf.tails_end / 64 + 8 * line)
+  }
+}
+
 fn Tree.tail_matches(self, leaf: Leaf, key: [u64]) -> Bool {
   count = @layout.key_bits() - leaf.path
   bits.common_length(@strings.tails.words, leaf.tails_end - count, key, leaf.path, count) == count
@@ -173,7 +185,9 @@ fn Tree.last_bookmark_up_to(self, key: [u64]) -> Size {
   var low = 0, count = @bookmarks.size
   while count > 1 {
     half = count / 2
-    if @bookmark_key(low + half) <= key { low += half }
+    head = @bookmark_heads[low + half]
+    is_up_to = if head == key[0] { @bookmark_key(low + half) <= key } else { head < key[0] }
+    low += half * Int(is_up_to)
     count -= half
   }
 
