@@ -34,14 +34,36 @@ pub fn Code.of(diagram: Diagram) -> Code {
 pub fn Code.completed(take steps: List<Int>, crossings: Size) -> Code? {
   require steps.size + 1 == 2 * crossings
 
+  // The steps that were kept are unchanged, and with the last one each step is there exactly once.
+  claim if result is some(code) {
+    code.steps.size == 2 * crossings
+      and code.steps[..2 * crossings - 1] == old steps
+      and are_different_steps(code.steps, crossings)
+  }
+
+  claim (result is not none) == are_different_steps(old steps, crossings)
+
   var is_taken = List.filled(2 * crossings, false)
-  for step in steps {
+  for at, step in steps {
+    invariant every i in 0..at { is_taken.get(steps[i]) == true }
+    invariant every taken in 0..is_taken.size {
+      if is_taken[taken] { steps[..at].has(taken) }
+    }
+
+    invariant are_different_steps(steps[..at], crossings)
+
     if is_taken.get(step) != false { return none }
     is_taken[step] = true
   }
 
   steps.push(is_taken.find(false) else panic("there's one more step than has been taken"))
   Code { steps }
+}
+
+spec fn are_different_steps(steps: [Int], crossings: Int) -> Bool {
+  every i in 0..steps.size {
+    0 <= steps[i] < 2 * crossings and every j in 0..i { steps[j] != steps[i] }
+  }
 }
 
 pub fn Code.without_crossings() -> Code { Code { steps: [] } }

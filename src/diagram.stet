@@ -99,6 +99,11 @@ fn pair_by_map(visits: [Visit]) -> List<Passage> fails Unpaired {
 
 // The diagram with every over and under exchanged.
 pub fn Diagram.mirrored(self) -> Diagram {
+  claim result.passages.size == @passages.size
+  claim every at, passage in result.passages {
+    passage.partner == @passages[at].partner and passage.is_over != @passages[at].is_over
+  }
+
   Diagram {
     passages: @passages.map(passage => Passage { ..passage, is_over: not passage.is_over }),
   }
