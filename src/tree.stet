@@ -206,6 +206,7 @@ pub fn Builder.new(layout: Layout) -> Builder {
   Builder { layout, strings: Strings { shape: Bits.new(), labels: Bits.new(), tails: Bits.new() } }
 }
 
+// allow(slow-guard): it goes through the key anyway.
 pub fn Builder.push(edit self, key: [u64]) {
   require key.size == @layout.key_words(), @held[..] < key
 

@@ -1,0 +1,86 @@
+#!/usr/bin/env python3
+# Runs the built program on millions of diagrams and on huge ones, and compares a sample of its
+# codes with a plain version's.
+import os
+import random
+import subprocess
+
+rng = random.Random(1)
+
+
+def knots(*arguments, text="", exit_code=0):
+    run = subprocess.run([os.environ["PROGRAM"], *arguments], input=text, capture_output=True, text=True)
+    assert run.returncode == exit_code, (arguments, run.returncode, run.stderr)
+    return run.stdout
+
+
+def plain_code(line):
+    steps = [(word[0], word[1:]) for word in line.split()]
+    tracings = []
+    for way in (steps, steps[::-1]):
+        for start in range(len(way)):
+            numbers = {}
+            tracing = way[start:] + way[:start]
+            tracings.append([(side, numbers.setdefault(label, len(numbers) + 1)) for side, label in tracing])
+    return " ".join(f"{side}{number}" for side, number in min(tracings))
+
+
+def relabeled_backward(steps):
+    return " ".join(f"{step[0]}{100 - int(step[1:])}" for step in reversed(steps))
+
+
+def write_diagrams(name, crossings, halves):
+    """Writes every first half with every second half, and the same diagrams traced another way."""
+    steps = [f"{side}{label}" for label in range(1, crossings + 1) for side in "OU"]
+    rng.shuffle(steps)
+    firsts = [rng.sample(steps[:crossings], crossings) for _ in range(halves)]
+    seconds = [rng.sample(steps[crossings:], crossings) for _ in range(halves)]
+    for path, spell in ((name, " ".join), (name + ".retraced", relabeled_backward)):
+        endings = [spell(second) + "\n" for second in seconds]
+        with open(path, "w") as file:
+            for first in firsts:
+                start = spell(first) + " "
+                file.write(start + start.join(endings))
+
+
+def check_millions():
+    write_diagrams("first", 16, 1450)
+    write_diagrams("second", 16, 500)
+    first_numbers = knots("add", "register", "first")
+    knots("find", "register", "second", exit_code=1)
+    second_numbers = knots("add", "register", "second")
+
+    assert knots("find", "register", "first.retraced") == first_numbers
+    assert knots("find", "register", "second.retraced") == second_numbers
+
+    numbers = first_numbers + second_numbers
+    codes = knots("code", "first") + knots("code", "second")
+    assert knots("show", "register", text=numbers) == codes
+
+    codes = codes.splitlines()
+    count = len(set(codes))
+    assert count > 2_000_000
+    assert set(map(int, numbers.split())) == set(range(1, count + 1))
+    assert os.path.getsize("register") < 14 * count
+
+    with open("first") as file:
+        for at, line in enumerate(file):
+            if at % 2000 == 0:
+                assert codes[at] == plain_code(line), line
+
+
+def check_huge_diagrams():
+    tangle = [f"{side}{label}" for label in range(1, 300_001) for side in "OU"]
+    rng.shuffle(tangle)
+    text = " ".join(tangle)
+    assert knots("add", "huge", text=text) == "1\n"
+    assert knots("find", "huge", text=" ".join(tangle[:777][::-1] + tangle[777:][::-1])) == "1\n"
+    assert knots("show", "huge", "1") == knots("code", text=text)
+
+    # Every tracing of a torus knot that starts with an over ties to the end, which is the slowest case.
+    torus = " ".join(f"{'OU'[at % 2]}{at % 5001 + 1}" for at in range(2 * 5001)) + "\n"
+    assert knots("code", text=torus) == torus
+
+
+check_millions()
+check_huge_diagrams()
