@@ -22,3 +22,13 @@
 4. Adding diagrams never loses or renumbers an earlier one, even if the add crashes or runs beside another.
 5. A diagram that isn't found is never called a new knot.
 6. A damaged register is reported. It isn't answered from or overwritten.
+
+## Other rules that a user would notice
+- Numbers start at 1 and have no gaps. One `add` numbers its unregistered diagrams by their number of crossings
+  and then alphabetically, and not in the order of the input.
+- The first refused line ends a run. The answers to earlier lines are still printed, but `add` saves nothing.
+- `add` prints numbers only once they're saved. If that output is lost, adding the same input again prints them.
+- Commands other than `add` answer each line from a pipe as it arrives, from the register as it was at the start.
+- `add` refuses an existing file that isn't a register, even an empty one.
+- `mirror` doesn't need the diagram itself to be registered, and never adds its image.
+- Steps may be in lower case or run together, as in `o1u1`. Leading zeros don't change a label.
