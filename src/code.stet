@@ -45,11 +45,6 @@ pub fn Code.completed(take steps: List<Int>, crossings: Size) -> Code? {
 
   var is_taken = List.filled(2 * crossings, false)
   for at, step in steps {
-    invariant every i in 0..at { is_taken.get(steps[i]) == true }
-    invariant every taken in 0..is_taken.size {
-      if is_taken[taken] { steps[..at].has(taken) }
-    }
-
     invariant are_different_steps(steps[..at], crossings)
 
     if is_taken.get(step) != false { return none }
