@@ -38,18 +38,8 @@ test "a symmetric or nearly symmetric diagram gets the model's code" (
   has_flaw: Bool,
   seed: u16,
 ) {
-  var rng = random.new(seed), steps = List<model.Step>()
-  pattern = model.random_diagram(crossings, edit rng)
-  reach = rng.below(copies)
-  for turn in 0..copies {
-    for step in pattern {
-      owner = if step.is_under { (turn + reach) % copies } else { turn }
-      steps.push(model.Step { ..step, label: owner * crossings + step.label })
-    }
-  }
-
-  if has_flaw { steps.swap(0, 1) }
-  expect_as_model(model.retraced(steps, edit rng))
+  var rng = random.new(seed)
+  expect_as_model(model.symmetric_diagram(crossings, copies, has_flaw, edit rng))
 }
 
 test "the start, the direction and the labels don't matter" (crossings: u8, seed: u16) {

@@ -42,6 +42,27 @@ pub fn random_diagram(crossings: Size, edit rng: random.Rng) -> List<Step> {
   steps
 }
 
+// A pattern that's repeated around the string. A flaw spoils the symmetry at just one place.
+pub fn symmetric_diagram(
+  crossings: Size,
+  copies: Size,
+  has_flaw: Bool,
+  edit rng: random.Rng,
+) -> List<Step> {
+  var steps = List<Step>()
+  pattern = random_diagram(crossings, edit rng)
+  reach = rng.below(copies)
+  for turn in 0..copies {
+    for step in pattern {
+      owner = if step.is_under { (turn + reach) % copies } else { turn }
+      steps.push(Step { ..step, label: owner * crossings + step.label })
+    }
+  }
+
+  if has_flaw { steps.swap(0, 1) }
+  retraced(steps, edit rng)
+}
+
 // The same diagram from a random start, in a random direction, and with other labels.
 pub fn retraced(steps: [Step], edit rng: random.Rng) -> List<Step> {
   spacing = if rng.chance(0.5) { 1 } else { 1_000_003 }
