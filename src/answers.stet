@@ -1,24 +1,29 @@
 // All the wording of answers. A register knows diagrams and not knots, so nothing here may call a
 // knot new.
 import ./code { Code }
-import ./diagram { Diagram }
 import ./keys { Keys }
 import ./register { Register }
+import ./scanner { Reading }
 
 // A line for each question, and how many of them were about something that isn't registered.
 pub type Answers { pub readonly text: List<u8> = [], pub readonly missing: Size = 0 }
 
 pub fn Answers.new() -> Answers { Answers {} }
 
-// The numbers of diagrams that have just been added.
-pub fn Answers.numbers_of(added: Keys, contents: Register) -> Answers {
+pub fn Answers.numbers_of(asked: Keys, contents: Register) -> Answers {
   var answers = Answers()
-  added.each_key((crossings, key) => {
-    number = contents.number_of_key(crossings, key) else panic("an added diagram has a number")
-    answers.add_number(number)
-  })
-
+  asked.each_key((crossings, key) => answers.add_number(contents.number_of_key(crossings, key)))
   answers
+}
+
+pub fn Answers.codes_of(asked: Keys) -> Answers {
+  var answers = Answers()
+  asked.each_key((crossings, key) => answers.add_code(code_of(key, crossings)))
+  answers
+}
+
+fn code_of(key: [u64], crossings: Size) -> Code {
+  keys.code_of(key, crossings) else panic("the key was made from a code")
 }
 
 pub fn Answers.add_code(edit self, code: Code) {
@@ -36,13 +41,18 @@ pub fn Answers.add_diagram(edit self, number: Int, contents: Register) {
 }
 
 // A code has no handedness, so having the same one doesn't make a knot its own mirror image.
-pub fn Answers.add_mirror(edit self, diagram: Diagram, contents: Register) {
-  image = Code.of(diagram.mirrored())
-  @write_number(contents.number_of(image))
-  @text.push('\t')
-  image.write(edit @text)
-  if image.steps == Code.of(diagram).steps { @text.extend("\tsame code") }
-  @text.push('\n')
+pub fn Answers.mirrors_of(images: Reading, contents: Register) -> Answers {
+  var answers = Answers(), at = 0
+  images.keys.each_key((crossings, key) => {
+    answers.write_number(contents.number_of_key(crossings, key))
+    answers.text.push('\t')
+    code_of(key, crossings).write(edit answers.text)
+    if images.is_same_code[at] { answers.text.extend("\tsame code") }
+    answers.text.push('\n')
+    at += 1
+  })
+
+  answers
 }
 
 fn Answers.write_number(edit self, number: Int?) {

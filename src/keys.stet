@@ -3,6 +3,8 @@
 import parallel
 import ./bits
 import ./code { Code }
+import ./rows { Row }
+import ./small
 import ./tree { Layout }
 
 // The diagram with no crossings has no steps, so its key is a single 0.
@@ -12,18 +14,13 @@ pub fn layout_for(crossings: Size) -> Layout {
 }
 
 pub fn key_of(code: Code) -> List<u64> {
-  var key = List<u64>()
-  append_key(code, edit key)
-  key
-}
-
-fn append_key(code: Code, edit words: List<u64>) {
   layout = layout_for(code.crossings())
-  start = words.size
-  words.grow_by(layout.key_words(), 0)
+  var words = List.filled(layout.key_words(), u64(0))
   for at, step in code.steps.first_items(layout.steps) {
-    bits.set_field(edit words[start..], at * layout.width, layout.width, u64(step))
+    bits.set_field(edit words, at * layout.width, layout.width, u64(step))
   }
+
+  words
 }
 
 // Returns none if the key isn't a code's.
@@ -37,24 +34,47 @@ pub fn code_of(key: [u64], crossings: Size) -> Code? {
   Code.completed(steps, crossings)
 }
 
-// Any number of keys in the order that they came, each after a word with its number of crossings.
-pub type Keys { words: List<u64> = [] }
+// Any number of keys in the order that they came, each in whole rows.
+pub type Keys { entries: List<Entry> = [], rows: List<Row> = [] }
+pub Keys is Equal
+
+data Entry { crossings: Size, first_row: Size, end_row: Size }
 
 pub fn Keys.new() -> Keys { Keys {} }
 
-pub fn Keys.push(edit self, code: Code) {
-  @words.push(u64(code.crossings()))
-  append_key(code, edit @words)
+pub fn Keys.with_room(count: Size) -> Keys {
+  var keys = Keys {}
+  keys.entries.reserve(count)
+  keys.rows.reserve(count)
+  keys
 }
 
-// Visits each key's number of crossings, and the key.
+pub inline fn Keys.size(self) -> Size { @entries.size }
+pub inline fn Keys.crossings(self, at: Size) -> Size { @entries[at].crossings }
+
+pub inline fn Keys.key(self, at: Size) -> [Row] {
+  @rows[@entries[at].first_row..@entries[at].end_row]
+}
+
+pub fn Keys.push(edit self, code: Code) {
+  first_row = @rows.size
+  for words in key_of(code).chunks(8) { @rows.push(rows.row_of(k => words.get(k) else 0)) }
+  @entries.push(Entry { crossings: code.crossings(), first_row, end_row: @rows.size })
+}
+
+pub inline fn Keys.push_small(edit self, crossings: small.Crossings, key: Row) {
+  @entries.push(Entry { crossings, first_row: @rows.size, end_row: @rows.size + 1 })
+  @rows.push(key)
+}
+
+// Visits each key's number of crossings, and its words.
 pub inline fn Keys.each_key(self, visit: fn(Size, [u64])) {
-  var at = 0
-  while at < @words.size {
-    crossings = Size(@words[at])
-    end = at + 1 + layout_for(crossings).key_words()
-    visit(crossings, @words[at + 1..end])
-    at = end
+  for at in 0..@size() {
+    key = @key(at)
+    visit(
+      @crossings(at),
+      List.filled_by(layout_for(@crossings(at)).key_words(), i => key[i / 8][i % 8]),
+    )
   }
 }
 

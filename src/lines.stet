@@ -7,19 +7,18 @@ import parallel
 const block_bytes = 4 << 20
 
 // One core takes about this much at a time.
-const part_bytes = 8 << 10
+const part_bytes = 64 << 10
 
 pub data BadLine { number: Int, reason: Text }
 
-// What came of one part's lines. If one was refused, it's the last that's counted.
-data Part<T> { result: T, line_count: Int = 0, refusal: Text? = none }
+// How many of a part's lines were read. If one was refused, it's the last that's counted.
+pub data Progress { line_count: Int = 0, refusal: Text? = none }
 
-// Calls `handle` on each line that isn't blank or a comment. Neighboring lines share a result,
-// which starts as `empty`. If a line is refused, the results before it are still delivered.
-pub fn process<T: Owned + Copy, R: Shown>(
+// Calls `handle` on parts of the input that are whole lines. If a line is refused, the results
+// before it are still delivered.
+pub fn process<T: Owned + Copy, E>(
   take input: io.Reader,
-  empty: T,
-  handle: pure fn([u8], edit T) fails R,
+  handle: pure fn([u8]) -> (T, Progress) fails E,
   deliver: fn(take T) fails io.Error,
 ) {
   var reader = input, line_count = 0
@@ -27,12 +26,11 @@ pub fn process<T: Owned + Copy, R: Shown>(
     size = fill_with_lines(edit reader)
     if size == 0 { return }
 
-    parts =
-      parallel.map(split(reader.buffered()[..size]), text => process_part(text, empty, handle))
-    for part in take parts {
-      deliver(take part.result)
-      line_count += part.line_count
-      if part.refusal is some(reason) { fail BadLine { number: line_count, reason } }
+    parts = parallel.map(split(reader.buffered()[..size]), text => handle(text))
+    for (result, progress) in take parts {
+      deliver(result)
+      line_count += progress.line_count
+      if progress.refusal is some(reason) { fail BadLine { number: line_count, reason } }
     }
 
     reader.skip(size)
@@ -64,20 +62,18 @@ fn split(text: [u8]) -> List<[u8]> {
   parts
 }
 
-fn process_part<T: Owned + Copy, R: Shown>(
-  text: [u8],
-  empty: T,
-  handle: pure fn([u8], edit T) fails R,
-) -> Part<T> {
-  var part = Part { result: empty }
-  for line in (text.strip_suffix("\n") else text).split('\n') {
-    part.line_count += 1
-    if line.trim_start().first() is none | some('#') { continue }
-    handle(line, edit part.result) catch refusal {
-      part.refusal = "{refusal}"
-      break
-    }
+pub fn is_skipped(line: [u8]) -> Bool { line.trim_start().first() is none | some('#') }
+
+// Calls `handle` on each line that isn't blank or a comment, until it refuses one.
+pub fn each_line<R: Shown>(text: [u8], handle: fn([u8]) fails R) -> Progress {
+  var line_count = 0, rest = text
+  while not rest.is_empty() {
+    (line, after) = rest.cut('\n')
+    rest = after else []
+    line_count += 1
+    if is_skipped(line) { continue }
+    handle(line) catch refusal { return Progress { line_count, refusal: "{refusal}" } }
   }
 
-  part
+  Progress { line_count }
 }

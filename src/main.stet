@@ -4,12 +4,12 @@ import io
 import parallel
 import system
 import ./answers { Answers, addition_summary, missing_summary, unused_summary }
-import ./code { Code }
 import ./keys { Keys }
-import ./lines
+import ./lines { Progress }
 import ./notation
 import ./register { Damaged, Register }
 import ./register_file { NotARegister }
+import ./scanner
 import ./stats
 
 // Keeps a register of knot diagrams. Write one diagram on each line, as the crossings that are met
@@ -35,17 +35,15 @@ fn open(file: cli.FileOrDash?) -> io.Reader {
   io.reader_or_stdin(if file is some(named) { named.path() } else { none })
 }
 
-fn read_code(line: [u8]) -> Code { Code.of(notation.read_diagram(line)) }
-
 fn load(path: Path) -> Register { register_file.decode(io.read(path)) }
 
 // Prints the answer to each line, and returns how many were about something that isn't registered.
-fn answer_each<R: Shown>(
+fn answer_each<E>(
   take input: io.Reader,
-  answer: pure fn([u8], edit Answers) fails R,
+  answer: pure fn([u8]) -> (Answers, Progress) fails E,
 ) -> Int {
   var missing = 0
-  lines.process(input, Answers(), answer, (take answers) => {
+  lines.process(input, answer, (take answers) => {
     io.write_stdout(answers.text)
     missing += answers.missing
   })
@@ -54,19 +52,18 @@ fn answer_each<R: Shown>(
 }
 
 fn print_codes(file: cli.FileOrDash?) -> u8 {
-  _ = answer_each(open(file), (line, edit answers) => answers.add_code(read_code(line)))
+  _ = answer_each(open(file), text => {
+    (asked, progress) = scanner.read_keys(text)
+    (Answers.codes_of(asked), progress)
+  })
+
   0
 }
 
 // Nothing is saved unless every line is accepted, and no number is printed until it's saved.
 fn add(path: Path, file: cli.FileOrDash?) -> u8 {
   var parts = List<Keys>()
-  lines.process(
-    open(file),
-    Keys(),
-    (line, edit part) => part.push(read_code(line)),
-    (take part) => parts.push(part),
-  )
+  lines.process(open(file), text => scanner.read_keys(text), (take part) => parts.push(part))
 
   var contents = Register(), old_size = 0
   io.update(path, saved => {
@@ -85,23 +82,28 @@ fn add(path: Path, file: cli.FileOrDash?) -> u8 {
 
 fn find(path: Path, file: cli.FileOrDash?) -> u8 {
   contents = load(path)
-  report_missing(answer_each(open(file), (line, edit answers) => {
-    answers.add_number(contents.number_of(read_code(line)))
+  report_missing(answer_each(open(file), text => {
+    (asked, progress) = scanner.read_keys(text)
+    (Answers.numbers_of(asked, contents), progress)
   }))
 }
 
 fn mirror(path: Path, file: cli.FileOrDash?) -> u8 {
   contents = load(path)
-  report_missing(answer_each(open(file), (line, edit answers) => {
-    answers.add_mirror(notation.read_diagram(line), contents)
+  report_missing(answer_each(open(file), text => {
+    (images, progress) = scanner.read_images(text)
+    (Answers.mirrors_of(images, contents), progress)
   }))
 }
 
 fn show(path: Path, numbers: [Int]) -> u8 {
   contents = load(path)
   unused = if numbers.is_empty() {
-    answer_each(io.stdin(), (line, edit answers) => {
-      answers.add_diagram(notation.read_number(line), contents)
+    answer_each(io.stdin(), text => {
+      (asked, progress) = notation.read_numbers(text)
+      var answers = Answers()
+      for number in asked { answers.add_diagram(number, contents) }
+      (answers, progress)
     })
   } else {
     var answers = Answers()

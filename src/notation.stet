@@ -4,6 +4,7 @@
 //
 // `[]` is the diagram with no crossings.
 import ./diagram { Diagram, Visit }
+import ./lines { Progress }
 
 // Why a line is refused. A column counts bytes from 1.
 pub type Refusal =
@@ -30,7 +31,13 @@ pub Refusal is Shown {
   }
 }
 
-pub fn read_number(line: [u8]) -> Int fails Refusal {
+pub fn read_numbers(text: [u8]) -> (List<Int>, Progress) {
+  var numbers = List<Int>()
+  progress = lines.each_line(text, line => numbers.push(read_number(line)))
+  (numbers, progress)
+}
+
+fn read_number(line: [u8]) -> Int fails Refusal {
   line.trim().to_int() else fail Refusal.not_a_number
 }
 

@@ -35,3 +35,15 @@ pub inline fn picked(table: Lanes, places: Lanes) -> Lanes {
 }
 
 pub inline fn has_bit(mask: u64, at: Int) -> Bool { (mask >> at) & 1 == 1 }
+
+// Has a bit for each word that differs, with the first word's lowest.
+pub inline fn differences(a: Row, b: Row) -> u8 { mask_of(k => a[k] != b[k]) }
+
+inline fn mask_of(is_set: fn(Int) -> Bool) -> u8 {
+  var mask: u8 = 0
+  for k in 0..8 {
+    mask |= if is_set(k) { u8(1) << k } else { 0 }
+  }
+
+  mask
+}

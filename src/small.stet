@@ -1,7 +1,8 @@
 // Finds the standard code of a small diagram with vector instructions, one step to a lane. The
 // plain versions, for any size, are in code.stet and keys.stet.
 import masks
-import ./rows { Lanes, Row, as_lanes, as_row, lanes_of, picked, row_of }
+import cpu/simd512
+import ./rows { Lanes, Row, as_lanes, as_row, has_bit, lanes_of, picked, row_of }
 
 pub const max_crossings = 31
 
@@ -16,19 +17,33 @@ pub const under = u8(128)
 // number.
 const first_meeting = u8(127)
 
-// The lanes past the last step hold anything.
-pub type Diagram { pub readonly crossings: Crossings, forward: Lanes, backward: Lanes }
+// Each stage of the work is a loop over a batch. That lets the processor overlap many diagrams,
+// where one diagram's stages would each have to wait for the last.
+pub const batch_size = 64
+
+// Each diagram's stops. The lanes past its last step hold anything.
+pub type Batch {
+  forward: [Lanes; batch_size] = [[0; 64]; batch_size],
+  backward: [Lanes; batch_size] = [[0; 64]; batch_size],
+  crossings: [Crossings; batch_size] = [1; batch_size],
+  pub readonly size: Size = 0,
+} where size <= batch_size
+
+pub fn Batch.new() -> Batch { Batch {} }
+pub inline fn Batch.clear(edit self) { @size = 0 }
+pub inline fn Batch.crossings_of(self, at: Size) -> Crossings { @crossings[at] }
 
 // For each step, `partners` has the place of the other one at its crossing, and `sides` has the
 // bit `under` if it's under.
-pub inline fn Diagram.of(crossings: Crossings, partners: Lanes, sides: Lanes) -> Diagram {
+pub inline fn Batch.push(edit self, crossings: Crossings, partners: Lanes, sides: Lanes) {
+  require @size < batch_size
+
   size = u8(2 * crossings)
   gaps = wrapped(lanes_of(k => u8(k) +% size -% partners[k]), size)
-  Diagram {
-    crossings,
-    forward: lanes_of(k => (sides[k] & under) | (64 -% gaps[k])),
-    backward: lanes_of(k => (sides[k] & under) | (64 -% size +% gaps[k])),
-  }
+  @forward[@size] = lanes_of(k => (sides[k] & under) | (64 -% gaps[k]))
+  @backward[@size] = lanes_of(k => (sides[k] & under) | (64 -% size +% gaps[k]))
+  @crossings[@size] = crossings
+  @size += 1
 }
 
 // Takes places that are less than two laps on, and returns them within the first lap.
@@ -36,45 +51,74 @@ inline fn wrapped(places: Lanes, size: u8) -> Lanes {
   lanes_of(k => min(places[k], places[k] -% size))
 }
 
-pub inline fn Diagram.mirrored(self) -> Diagram {
-  Diagram {
-    crossings: @crossings,
-    forward: lanes_of(k => @forward[k] ^ under),
-    backward: lanes_of(k => @backward[k] ^ under),
+pub simd fn Batch.mirror(edit self) {
+  simd512.enable()
+  for i in 0..@size {
+    @forward[i] = lanes_of(k => @forward[i][k] ^ under)
+    @backward[i] = lanes_of(k => @backward[i][k] ^ under)
   }
 }
 
-// The stops from one start in one direction. Tracings sort as their renumbered codes do.
-pub type Tracing { crossings: Crossings, stops: Lanes }
+// A tracing is the stops from one start in one direction. They sort as their renumbered codes do.
+type Tracings = [Lanes; batch_size]
+
+// Sets the first `size` keys to those of the diagrams' standard codes.
+pub simd fn Batch.write_keys(self, edit keys: [Row; batch_size]) {
+  simd512.enable()
+  var tracings: Tracings = [[0; 64]; batch_size]
+  @find_first_tracings(edit tracings)
+  for i in 0..@size { tracings[i] = renumbered(tracings[i], @crossings[i]) }
+  for i in 0..@size {
+    keys[i] = packed(tracings[i], (2 * @crossings[i] - 1).bit_width())
+  }
+}
 
 // A run of overs never meets a crossing twice, so it reads O1 O2 O3 and so on, and a longer one
 // sorts first. So every other start loses to those at either end of a longest run.
-pub inline fn Diagram.first_tracing(self) -> Tracing {
-  size = 2 * @crossings
-  all = (u64(1) << size) - 1
-  overs = masks.bitmask_x64(k => @forward[k] < under) & all
+inline fn Batch.find_first_tracings(self, edit tracings: Tracings) {
+  var overs = [u64(1); batch_size], origins = [u64(0); batch_size]
+  for i in 0..@size {
+    size = 2 * @crossings[i]
+    all = (u64(1) << size) - 1
+    in_place = masks.bitmask_x64(k => @forward[i][k] < under) & all
 
-  // Counting from an under keeps a run from going around the end.
-  origin = (~overs).trailing_zeros() & 63
-  turned = ((overs >> origin) | (overs <<% ((size - origin) & 63))) & all
-  (starts, length) = longest_runs(turned)
-
-  var first = @first_along(origin + starts.trailing_zeros(), length)
-  var others = masks.clear_first_set_bit(starts)
-  while others != 0 {
-    first = earlier(first, @first_along(origin + others.trailing_zeros(), length))
-    others = masks.clear_first_set_bit(others)
+    // Counting from an under keeps a run from going around the end.
+    origin = (~in_place).trailing_zeros() & 63
+    overs[i] = ((in_place >> origin) | (in_place <<% ((size - origin) & 63))) & all
+    origins[i] = u64(origin)
   }
 
-  Tracing { crossings: @crossings, stops: first }
+  var starts = [u64(0); batch_size], lengths = [u64(0); batch_size]
+  for i in 0..batch_size { (starts[i], lengths[i]) = longest_runs(overs[i]) }
+
+  // Each round tries one more run of the diagrams that have any left, with no branch to mispredict.
+  var waiting = [u8(0); batch_size], count = 0
+  for i in 0..@size {
+    left = masks.clear_first_set_bit(starts[i])
+    waiting[count] = u8(i)
+    count += Int(left != 0)
+    tracings[i] = @first_along(i, origins[i], starts[i], lengths[i])
+    starts[i] = left
+  }
+
+  while count > 0 {
+    for turn in 0..replace(edit count, 0) {
+      i = Int(waiting[turn])
+      left = masks.clear_first_set_bit(starts[i])
+      waiting[count] = u8(i)
+      count += Int(left != 0)
+      tracings[i] = earlier(tracings[i], @first_along(i, origins[i], starts[i], lengths[i]))
+      starts[i] = left
+    }
+  }
 }
 
 // Returns the lowest bit of each longest run of ones, and their length, which is from 1 to 31.
-inline fn longest_runs(ones: u64) -> (u64, Int) {
+inline fn longest_runs(ones: u64) -> (u64, u64) {
   two = ones & (ones >> 1)
   four = two & (two >> 2)
   eight = four & (four >> 4)
-  var starts = ones, length = 1
+  var starts = ones, length = u64(1)
   lengthen(edit starts, edit length, eight & (eight >> 8), 16)
   lengthen(edit starts, edit length, eight, 8)
   lengthen(edit starts, edit length, four, 4)
@@ -85,20 +129,22 @@ inline fn longest_runs(ones: u64) -> (u64, Int) {
 
 // `runs` has a bit wherever `extra` ones begin. This keeps the starts that go on for that many
 // more, if any do.
-inline fn lengthen(edit starts: u64, edit length: Int, runs: u64, extra: Int) {
-  longer = starts & (runs >> length)
-  length += extra * Int(longer != 0)
+inline fn lengthen(edit starts: u64, edit length: u64, runs: u64, extra: u64) {
+  longer = starts & (runs >> Int(length))
+  length = if longer != 0 { length + extra } else { length }
   starts = if longer != 0 { longer } else { starts }
 }
 
-// The earlier of the two tracings that begin with this run. It may start in the second lap.
-inline fn Diagram.first_along(self, start: Int, length: Int) -> Lanes {
-  size = u8(2 * @crossings)
-  first = wrapped(lanes_of(_ => u8.wrap(start)), size)
-  last = wrapped(lanes_of(k => first[k] +% u8.wrap(length - 1)), size)
+// The earlier of the two tracings that begin with the first of these runs.
+inline fn Batch.first_along(self, at: Size, origin: u64, starts: u64, length: u64) -> Lanes {
+  size = u8(2 * @crossings[at])
+  start = u8.wrap(origin) +% u8(starts.trailing_zeros())
+  first = min(start, start -% size)
+  end = first +% u8.wrap(length) -% 1
+  last = min(end, end -% size)
   earlier(
-    as_traced(picked(@forward, wrapped(lanes_of(k => first[k] +% u8(k)), size))),
-    as_traced(picked(@backward, wrapped(lanes_of(k => last[k] +% size -% u8(k)), size))),
+    as_traced(picked(@forward[at], wrapped(lanes_of(k => first +% u8(k)), size))),
+    as_traced(picked(@backward[at], wrapped(lanes_of(k => last +% size -% u8(k)), size))),
   )
 }
 
@@ -111,22 +157,16 @@ inline fn earlier(a: Lanes, b: Lanes) -> Lanes {
   lower = masks.bitmask_x64(k => a[k] < b[k])
   higher = masks.bitmask_x64(k => a[k] > b[k])
   choice = u64(0) -% u64(Int(lower.trailing_zeros() < higher.trailing_zeros()))
-  lanes_of(k => if rows.has_bit(choice, k) { a[k] } else { b[k] })
+  lanes_of(k => if has_bit(choice, k) { a[k] } else { b[k] })
 }
 
-pub inline fn Tracing.has_same_code(self, other: Tracing) -> Bool {
-  @crossings == other.crossings
-    and masks.bitmask_x64(k => @stops[k] != other.stops[k]).trailing_zeros() >= 2 * @crossings
-}
-
-// Renumbers the crossings, and packs all the steps but the last.
-pub inline fn Tracing.key(self) -> Row {
-  met = running_totals(lanes_of(k => u8(Int(@stops[k] & ~under == first_meeting))))
-  met_earlier = picked(met, lanes_of(k => u8(k) +% @stops[k]))
-  labels = lanes_of(k => if @stops[k] & ~under == first_meeting { met[k] } else { met_earlier[k] })
-  steps = lanes_of(k => labels[k] -% 1 +% if @stops[k] >= under { u8(@crossings) } else { 0 })
-  last = u8(2 * @crossings - 1)
-  packed(lanes_of(k => if u8(k) < last { steps[k] } else { 0 }), last.bit_width())
+// The steps as code.stet has them, with zeros in place of the last and after it.
+inline fn renumbered(stops: Lanes, crossings: Crossings) -> Lanes {
+  met = running_totals(lanes_of(k => u8(Int(stops[k] & ~under == first_meeting))))
+  met_earlier = picked(met, lanes_of(k => u8(k) +% stops[k]))
+  labels = lanes_of(k => if stops[k] & ~under == first_meeting { met[k] } else { met_earlier[k] })
+  steps = lanes_of(k => labels[k] -% 1 +% if stops[k] >= under { u8(crossings) } else { 0 })
+  lanes_of(k => if u8(k) < u8(2 * crossings - 1) { steps[k] } else { 0 })
 }
 
 // The totals have to fit in a byte.
@@ -137,13 +177,19 @@ inline fn running_totals(counts: Lanes) -> Lanes {
   var totals = as_lanes(words)
   for round in 0..3 {
     carried = picked(totals, carriers[round])
-    totals = lanes_of(k => if k & (8 << round) != 0 { totals[k] +% carried[k] } else { totals[k] })
+    totals =
+      lanes_of(k => totals[k] +% if has_bit(second_blocks[round], k) { carried[k] } else { 0 })
   }
 
   totals
 }
 
-// For blocks of 8, 16 and 32 lanes, the last lane of the block before.
+// For blocks of 8, 16 and 32 lanes: the lanes of every second one, and the last lane of the block
+// before each.
+const second_blocks: [u64; 3] = [
+  0xff00_ff00_ff00_ff00, 0xffff_0000_ffff_0000, 0xffff_ffff_0000_0000,
+]
+
 const carriers = List.filled_by(3, round => lanes_of(k => u8.wrap((k & ~((8 << round) - 1)) - 1)))
 
 // Squeezes each eight steps into `width` bytes of their word, and then closes the gaps.
