@@ -1,66 +1,89 @@
 // All the wording of answers. A register knows diagrams and not knots, so nothing here may call a
 // knot new.
-import ./code { Code }
+import cpu/simd512
 import ./keys { Keys }
-import ./register { Register }
+import ./output { Output }
+import ./register { Damaged }
 import ./scanner { Reading }
 
 // A line for each question, and how many of them were about something that isn't registered.
-pub type Answers { pub readonly text: List<u8> = [], pub readonly missing: Size = 0 }
+pub type Answers { output: Output, pub readonly missing: Size = 0 }
 
-pub fn Answers.new() -> Answers { Answers {} }
+pub fn Answers.text(self) -> [u8] { @output.text() }
 
-pub fn Answers.numbers_of(asked: Keys, contents: Register) -> Answers {
-  var answers = Answers()
-  asked.each_key((crossings, key) => answers.add_number(contents.number_of_key(crossings, key)))
+const not_registered = "not registered"
+
+// Takes 0 for a diagram that isn't registered.
+pub simd fn Answers.of_numbers(numbers: [Size]) -> Answers {
+  var answers = Answers { output: Output.with_room(12 * numbers.size) }
+  for number in numbers {
+    answers.add_number(number)
+    answers.output.add("\n")
+  }
+
   answers
 }
 
-pub fn Answers.codes_of(asked: Keys) -> Answers {
-  var answers = Answers()
-  asked.each_key((crossings, key) => answers.add_code(code_of(key, crossings)))
-  answers
-}
+pub simd fn Answers.of_codes(asked: Keys) -> Answers {
+  simd512.enable()
+  var output = Output.with_room(code_bytes(asked))
+  for at in 0..asked.size() {
+    if not output.add_code(asked.key(at), asked.crossings(at)) { panic("it's a code's key") }
+    output.add("\n")
+  }
 
-fn code_of(key: [u64], crossings: Size) -> Code {
-  keys.code_of(key, crossings) else panic("the key was made from a code")
-}
-
-pub fn Answers.add_code(edit self, code: Code) {
-  code.write(edit @text)
-  @text.push('\n')
-}
-
-pub fn Answers.add_number(edit self, number: Int?) {
-  @write_number(number)
-  @text.push('\n')
-}
-
-pub fn Answers.add_diagram(edit self, number: Int, contents: Register) {
-  if contents.code_of(number) is some(code) { @add_code(code) } else { @add_number(none) }
+  Answers { output }
 }
 
 // A code has no handedness, so having the same one doesn't make a knot its own mirror image.
-pub fn Answers.mirrors_of(images: Reading, contents: Register) -> Answers {
-  var answers = Answers(), at = 0
-  images.keys.each_key((crossings, key) => {
-    answers.write_number(contents.number_of_key(crossings, key))
-    answers.text.push('\t')
-    code_of(key, crossings).write(edit answers.text)
-    if images.is_same_code[at] { answers.text.extend("\tsame code") }
-    answers.text.push('\n')
-    at += 1
-  })
+pub simd fn Answers.of_mirrors(images: Reading, numbers: [Size]) -> Answers {
+  simd512.enable()
+  var answers = Answers { output: Output.with_room(code_bytes(images.keys) + 16 * numbers.size) }
+  for at, number in numbers {
+    answers.add_number(number)
+    answers.output.add("\t")
+    if not answers.output.add_code(images.keys.key(at), images.keys.crossings(at)) {
+      panic("it's a code's key")
+    }
+
+    if images.is_same_code[at] { answers.output.add("\tsame code") }
+    answers.output.add("\n")
+  }
 
   answers
 }
 
-fn Answers.write_number(edit self, number: Int?) {
-  if number is some(found) {
-    @text.extend_number(found, 10)
-  } else {
-    @text.extend("not registered")
+// `found` has the key for each of the numbers that's in use, which are those from 1 to `size`.
+pub simd fn Answers.of_diagrams(numbers: [Int], size: Size, found: Keys) -> Answers fails Damaged {
+  simd512.enable()
+  var answers = Answers { output: Output.with_room(code_bytes(found)) }, at = 0
+  for number in numbers {
+    if 1 <= number <= size {
+      if not answers.output.add_code(found.key(at), found.crossings(at)) { fail Damaged {} }
+      at += 1
+    } else {
+      answers.add_number(0)
+    }
+
+    answers.output.add("\n")
+  }
+
+  answers
+}
+
+// About how much room the codes take.
+fn code_bytes(codes: Keys) -> Size {
+  var crossings = 0
+  for at in 0..codes.size() { crossings += codes.crossings(at) }
+  15 * crossings / 2
+}
+
+inline fn Answers.add_number(edit self, number: Size) {
+  if number == 0 {
+    @output.add(not_registered)
     @missing += 1
+  } else {
+    @output.add_number(number)
   }
 }
 

@@ -26,7 +26,7 @@ pub fn key_of(code: Code) -> List<u64> {
 // Returns none if the key isn't a code's.
 pub fn code_of(key: [u64], crossings: Size) -> Code? {
   if crossings == 0 {
-    return if key == [0] { Code.without_crossings() } else { none }
+    return if key.all(word => word == 0) { Code.without_crossings() } else { none }
   }
 
   layout = layout_for(crossings)

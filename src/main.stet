@@ -44,7 +44,7 @@ fn answer_each<E>(
 ) -> Int {
   var missing = 0
   lines.process(input, answer, (take answers) => {
-    io.write_stdout(answers.text)
+    io.write_stdout(answers.text())
     missing += answers.missing
   })
 
@@ -54,7 +54,7 @@ fn answer_each<E>(
 fn print_codes(file: cli.FileOrDash?) -> u8 {
   _ = answer_each(open(file), text => {
     (asked, progress) = scanner.read_keys(text)
-    (Answers.codes_of(asked), progress)
+    (Answers.of_codes(asked), progress)
   })
 
   0
@@ -73,8 +73,8 @@ fn add(path: Path, file: cli.FileOrDash?) -> u8 {
     register_file.encode(contents)
   })
 
-  for answers in parallel.map(parts, part => Answers.numbers_of(part, contents)) {
-    io.write_stdout(answers.text)
+  for answers in parallel.map(parts, part => Answers.of_numbers(contents.numbers_of(part))) {
+    io.write_stdout(answers.text())
   }
 
   report(0, addition_summary(old_size, contents.size()))
@@ -84,7 +84,7 @@ fn find(path: Path, file: cli.FileOrDash?) -> u8 {
   contents = load(path)
   report_missing(answer_each(open(file), text => {
     (asked, progress) = scanner.read_keys(text)
-    (Answers.numbers_of(asked, contents), progress)
+    (Answers.of_numbers(contents.numbers_of(asked)), progress)
   }))
 }
 
@@ -92,7 +92,7 @@ fn mirror(path: Path, file: cli.FileOrDash?) -> u8 {
   contents = load(path)
   report_missing(answer_each(open(file), text => {
     (images, progress) = scanner.read_images(text)
-    (Answers.mirrors_of(images, contents), progress)
+    (Answers.of_mirrors(images, contents.numbers_of(images.keys)), progress)
   }))
 }
 
@@ -101,14 +101,11 @@ fn show(path: Path, numbers: [Int]) -> u8 {
   unused = if numbers.is_empty() {
     answer_each(io.stdin(), text => {
       (asked, progress) = notation.read_numbers(text)
-      var answers = Answers()
-      for number in asked { answers.add_diagram(number, contents) }
-      (answers, progress)
+      (Answers.of_diagrams(asked, contents.size(), contents.keys_of(asked)), progress)
     })
   } else {
-    var answers = Answers()
-    for number in numbers { answers.add_diagram(number, contents) }
-    io.write_stdout(answers.text)
+    answers = Answers.of_diagrams(numbers, contents.size(), contents.keys_of(numbers))
+    io.write_stdout(answers.text())
     answers.missing
   }
 

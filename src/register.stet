@@ -57,6 +57,23 @@ pub fn Register.code_of(self, number: Int) -> Code? fails Damaged {
   code
 }
 
+// Has 0 for each diagram that isn't registered.
+pub fn Register.numbers_of(self, asked: Keys) -> List<Size> {
+  var numbers = List<Size>()
+  asked.each_key((crossings, key) => numbers.push(@number_of_key(crossings, key) else 0))
+  numbers
+}
+
+// Skips the numbers that aren't in use.
+pub fn Register.keys_of(self, numbers: [Int]) -> Keys fails Damaged {
+  var found = Keys()
+  for number in numbers {
+    if @code_of(number) is some(code) { found.push(code) }
+  }
+
+  found
+}
+
 // Gives the next numbers to the diagrams that don't have one.
 pub fn Register.add(edit self, diagrams: [Keys]) {
   old_batches = @numbering.batches(@size())

@@ -1,5 +1,6 @@
 // Finds the standard code of a small diagram with vector instructions, one step to a lane. The
 // plain versions, for any size, are in code.stet and keys.stet.
+import arrays
 import masks
 import cpu/simd512
 import ./rows { Lanes, Row, as_lanes, as_row, has_bit, lanes_of, picked, row_of }
@@ -211,4 +212,51 @@ const low_halves: [u64; 3] = [0x00ff_00ff_00ff_00ff, 0x0000_ffff_0000_ffff, 0x00
 const packings = List.filled_by(7, width => lanes_of(k => {
   byte = k ^ 7
   if byte < 8 * width { u8(byte / width * 8 + width - 1 - byte % width) } else { 7 }
+}))
+
+// A key's steps, with the forced last one restored. Returns none if the key isn't a code's.
+pub inline fn steps_of(key: Row, crossings: Crossings) -> Lanes? {
+  last = u8(2 * crossings - 1)
+  steps = unpacked(key, last.bit_width())
+
+  // With the lanes past the end filled in, a code lacks only one number below 64.
+  first = picked(steps, [0; 64])
+  words = as_row(lanes_of(k => if u8(k) < last {
+    steps[k]
+  } else if u8(k) == last {
+    first[k]
+  } else {
+    u8(k)
+  }))
+
+  var taken_in_word = rows.blank, taken = u64(0)
+  for byte in 0..8 {
+    taken_in_word =
+      row_of(k => taken_in_word[k] | u64(1).rotate_left(Int((words[k] >> (8 * byte)) & 63)))
+  }
+
+  for k in 0..8 { taken |= taken_in_word[k] }
+  if taken.count_ones() != 63 { return none }
+  missing = u8((~taken).trailing_zeros())
+  lanes_of(k => if u8(k) == last { missing } else { steps[k] })
+}
+
+inline fn unpacked(key: Row, width: Int) -> Lanes {
+  var words = as_row(picked(as_lanes(key), unpackings[width]))
+  for round in reverse 0..3 {
+    field = fields[width][round]
+    words =
+      row_of(k => ((words[k] >> (width << round)) & field) | ((words[k] & field) <<% (8 << round)))
+  }
+
+  as_lanes(words)
+}
+
+// For each width, the byte of a key that each lane comes from.
+const unpackings =
+  List.filled_by(7, width => lanes_of(k => u8.wrap(k / 8 * width + width - 1 - k % 8) ^ 7))
+
+// For each width, the bits that one, two or four steps take at the bottom of each `low_halves`.
+const fields = List.filled_by(7, width => arrays.map([0, 1, 2], round => {
+  (low_halves[round] & ~(low_halves[round] <<% 1)) * ((u64(1) << (width << round)) - 1)
 }))
