@@ -1,40 +1,125 @@
 // Works through an input's lines on all cores, and hands over the results in order.
+import cores
 import io
-import parallel
 
-// A file is read this much at a time. A pipe or a terminal is handled as it arrives, so that
-// whoever is writing to it can wait for each answer.
-const block_bytes = 4 << 20
-
-// One core takes about this much at a time.
-const part_bytes = 64 << 10
+// One core takes about this much of a file at a time, which fits in its cache.
+const block_bytes = 256 << 10
 
 pub data BadLine { number: Int, reason: Text }
 
-// How many of a part's lines were read. If one was refused, it's the last that's counted.
+// How many of a block's lines were read. If one was refused, it's the last that's counted.
 pub data Progress { line_count: Int = 0, refusal: Text? = none }
 
-// Calls `handle` on parts of the input that are whole lines. If a line is refused, the results
-// before it are still delivered.
-pub fn process<T: Owned + Copy, E>(
-  take input: io.Reader,
-  handle: pure fn([u8]) -> (T, Progress) fails E,
-  deliver: fn(take T) fails io.Error,
-) {
-  var reader = input, line_count = 0
-  loop {
-    size = fill_with_lines(edit reader)
-    if size == 0 { return }
+// Each core reads its own blocks of a long file. A pipe or a terminal is handled as it arrives, so
+// that whoever is writing to it can wait for each answer.
+pub type Input = long_file(io.File, size: Size) | stream(io.Reader)
 
-    parts = parallel.map(split(reader.buffered()[..size]), text => handle(text))
-    for (result, progress) in take parts {
-      deliver(result)
-      line_count += progress.line_count
-      if progress.refusal is some(reason) { fail BadLine { number: line_count, reason } }
+// Opens standard input if there's no path.
+pub fn open(path: Path?) -> Input {
+  if path is some(named) {
+    reader = io.reader(named)
+    is_long = reader.position() == 0 and reader.size() is some(size) and size > block_bytes
+    if is_long { of_file(io.open(named)) } else { :stream(reader) }
+  } else if io.open_stdin() is some(file) {
+    of_file(file)
+  } else {
+    :stream(io.stdin())
+  }
+}
+
+fn of_file(take file: io.File) -> Input {
+  size = file.size()
+  if size > block_bytes { :long_file(file, size) } else { :stream(file.into_reader()) }
+}
+
+data Tally<S> { state: S, line_count: Int }
+
+// Calls `handle` on blocks of whole lines, and `add` on each result in order. If a line is refused,
+// the results before it are still added.
+pub inline fn fold<S: Owned, T: Owned + Copy, E: Copy>(
+  take input: Input,
+  take state: S,
+  handle: concurrent fn([u8]) -> (T, Progress) fails E | io.Error | BadLine,
+  add: concurrent fn(edit S, take T) fails E | io.Error | BadLine,
+) -> S {
+  start = Tally { state, line_count: 0 }
+  tally = match take input {
+    :long_file(file, size) => cores.fold(
+      List.filled_by(size.ceil_div(block_bytes), i => i * block_bytes),
+      :in_order,
+      start,
+      at => {
+        (text, first) = read_block(file, size, at, block_bytes)
+        handle(text[first..])
+      },
+      (edit tally, take part) => {
+        (result, progress) = take part
+        add(edit tally.state, result)
+        count_lines(edit tally.line_count, progress)
+      },
+    )
+    :stream(reader) => cores.fold_stream(
+      reader,
+      (edit source) => next_block(edit source),
+      :in_order,
+      start,
+      (take text) => handle(text),
+      (edit tally, take part) => {
+        (result, progress) = take part
+        add(edit tally.state, result)
+        count_lines(edit tally.line_count, progress)
+      },
+    ).0
+  }
+
+  take tally.state
+}
+
+fn count_lines(edit line_count: Int, progress: Progress) {
+  line_count += progress.line_count
+  if progress.refusal is some(reason) { fail BadLine { number: line_count, reason } }
+}
+
+// Reads the lines that begin in the `length` bytes from `at`. Returns them with some bytes in
+// front, and how many those are.
+fn read_block(file: io.File, size: Size, at: Size, length: Size) -> (List<u8>, Size) {
+  from = max(at - 1, 0)
+  last = min(at + length, size) - 1 - from
+  var text = List<u8>()
+  read_more(file, from, min(last + 1 + length / 256, size - from), edit text)
+  first = if at == 0 { 0 } else { text[..last].find_or_end('\n') + 1 }
+  if first > last { return ([], 0) }
+
+  var searched = last
+  loop {
+    if text[searched..].find('\n') is some(end) {
+      text.truncate(searched + end + 1)
+      return (text, first)
     }
 
-    reader.skip(size)
+    searched = text.size
+    if from + searched == size { return (text, first) }
+    read_more(file, from, min(2 * searched, size - from), edit text)
   }
+}
+
+// Makes `text` the file's `length` bytes from `from`, of which it may have the first already.
+fn read_more(file: io.File, from: Size, length: Size, edit text: List<u8>) {
+  had = text.size
+  text.grow_to(length, 0)
+
+  // The file has become shorter.
+  if had + file.read_at(from + had, edit text[had..]) < length { fail file.error(:busy) }
+}
+
+// Waits for at least one whole line, and returns all those that have arrived.
+fn next_block(edit reader: io.Reader) -> List<u8>? {
+  size = fill_with_lines(edit reader)
+  if size == 0 { return none }
+
+  text = reader.buffered()[..size].list()
+  reader.skip(size)
+  text
 }
 
 // Reads until there's at least one whole line, and returns the size of the whole lines, which is 0
@@ -48,18 +133,6 @@ fn fill_with_lines(edit reader: io.Reader) -> Size {
     if reader.buffered()[searched..].find_last('\n') is some(at) { return searched + at + 1 }
     searched = size
   }
-}
-
-fn split(text: [u8]) -> List<[u8]> {
-  var parts = List<[u8]>(), rest = text
-  while not rest.is_empty() {
-    least = min(part_bytes, rest.size)
-    end = min(least + rest[least..].find_or_end('\n') + 1, rest.size)
-    parts.push(rest[..end])
-    rest = rest[end..]
-  }
-
-  parts
 }
 
 pub fn is_skipped(line: [u8]) -> Bool { line.trim_start().first() is none | some('#') }

@@ -5,7 +5,7 @@ import parallel
 import system
 import ./answers { Answers, addition_summary, missing_summary, unused_summary }
 import ./keys { Keys }
-import ./lines { Progress }
+import ./lines { Input, Progress }
 import ./notation
 import ./register { Damaged, Register }
 import ./register_file { NotARegister }
@@ -31,24 +31,26 @@ const exit_not_registered = 1
 const exit_refused = 2
 const exit_file_trouble = 3
 
-fn open(file: cli.FileOrDash?) -> io.Reader {
-  io.reader_or_stdin(if file is some(named) { named.path() } else { none })
+fn open(file: cli.FileOrDash?) -> Input {
+  lines.open(if file is some(named) { named.path() } else { none })
 }
 
 fn load(path: Path) -> Register { register_file.decode(io.read(path)) }
 
 // Prints the answer to each line, and returns how many were about something that isn't registered.
-fn answer_each<E>(
-  take input: io.Reader,
-  answer: pure fn([u8]) -> (Answers, Progress) fails E,
+fn answer_each<E: Copy>(
+  take input: Input,
+  answer: concurrent fn([u8]) -> (Answers, Progress) fails E,
 ) -> Int {
-  var missing = 0
-  lines.process(input, answer, (take answers) => {
-    io.write_stdout(answers.text())
-    missing += answers.missing
-  })
-
-  missing
+  lines.fold(
+    input,
+    0,
+    text => answer(text),
+    (edit missing, take answers) => {
+      io.write_stdout(answers.text())
+      missing += answers.missing
+    },
+  )
 }
 
 fn print_codes(file: cli.FileOrDash?) -> u8 {
@@ -62,8 +64,12 @@ fn print_codes(file: cli.FileOrDash?) -> u8 {
 
 // Nothing is saved unless every line is accepted, and no number is printed until it's saved.
 fn add(path: Path, file: cli.FileOrDash?) -> u8 {
-  var parts = List<Keys>()
-  lines.process(open(file), text => scanner.read_keys(text), (take part) => parts.push(part))
+  parts = lines.fold(
+    open(file),
+    List<Keys>(),
+    text => scanner.read_keys(text),
+    (edit all, take part) => all.push(part),
+  )
 
   var contents = Register(), old_size = 0
   io.update(path, saved => {
@@ -99,7 +105,7 @@ fn mirror(path: Path, file: cli.FileOrDash?) -> u8 {
 fn show(path: Path, numbers: [Int]) -> u8 {
   contents = load(path)
   unused = if numbers.is_empty() {
-    answer_each(io.stdin(), text => {
+    answer_each(lines.open(none), text => {
       (asked, progress) = notation.read_numbers(text)
       (Answers.of_diagrams(asked, contents.size(), contents.keys_of(asked)), progress)
     })

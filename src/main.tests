@@ -37,6 +37,17 @@ test "a refused line ends the run, after the answers to those before it" with sc
   })
 }
 
+test "lines are counted across the blocks of a long file" with scenarios {
+  with_tool(() => {
+    write_file("in", "{trefoil}#{"-".repeat(100_000)}\n".repeat(6) + "junk\n" + trefoil)
+    expect run_command("code in") == CommandResult {
+      exit_code: 2,
+      stdout: trefoil.repeat(6),
+      stderr: "knots: line 13: column 1: expected a step such as O1, U1, 1 or -1\n",
+    }
+  })
+}
+
 test "a line may be longer than one read" with scenarios {
   with_tool(() => {
     expect run_command("code", input: "U4{" ".repeat(100_000)}O4\n" + trefoil)
