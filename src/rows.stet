@@ -1,6 +1,8 @@
 // Eight words that are worked on together, as one vector. A key is one or more rows, with zeros
 // after its last bit, and nearly every key fits in one.
 
+import arrays
+
 pub type Row = [u64; 8]
 
 pub const row_bits = 512
@@ -46,4 +48,44 @@ inline fn mask_of(is_set: fn(Int) -> Bool) -> u8 {
   }
 
   mask
+}
+
+pub inline fn row_at(words: [u64], at: Size) -> Row {
+  require at + 8 <= words.size
+
+  row_of(k => words[at + k])
+}
+
+// The bits from `offset` on of the nine words that `word` gives.
+pub inline fn shifted(offset: Int, word: fn(Int) -> u64) -> Row {
+  require 0 <= offset < 64
+
+  row_of(k => (word(k) <<% offset) | ((word(k + 1) >> 1) >> (63 - offset)))
+}
+
+// The first `count` bits of `head`, and then those of `rest`. The count may be out of range.
+pub inline fn spliced(head: Row, count: Int, rest: Row) -> Row {
+  mask = head_masks[count.clamp(0, row_bits)]
+  row_of(k => (head[k] & mask[k]) | (rest[k] & ~mask[k]))
+}
+
+const head_masks: [Row; 513] = arrays.filled_by(count => row_of(k => {
+  ones = (count - 64 * k).clamp(0, 64)
+  if ones == 0 { 0 } else { u64.max_value() <<% (64 - ones) }
+}))
+
+// This is negative if `a` sorts first, and 0 if they're equal.
+pub inline fn compare(a: Row, b: Row) -> Int {
+  mask_of(k => a[k] < b[k]).trailing_zeros() - mask_of(k => a[k] > b[k]).trailing_zeros()
+}
+
+// Compares keys that are `count` rows long, and that `a` and `b` give a row at a time.
+pub inline fn compare_keys(count: Size, a: fn(Size) -> Row, b: fn(Size) -> Row) -> Int {
+  var order = 0
+  for at in 0..count {
+    order = compare(a(at), b(at))
+    if at + 1 == count or order != 0 { break }
+  }
+
+  order
 }

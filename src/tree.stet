@@ -21,6 +21,7 @@ pub data Layout { steps: Size, width: Width } where steps > 0
 
 pub fn Layout.key_bits(self) -> Size { @steps * @width }
 pub fn Layout.key_words(self) -> Size { (@key_bits() + 63) / 64 }
+pub fn Layout.key_rows(self) -> Size { (@key_bits() + 511) / 512 }
 
 pub data Strings { shape: Bits, labels: Bits, tails: Bits }
 

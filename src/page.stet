@@ -1,0 +1,276 @@
+// A page is a succinct prefix tree of some neighboring keys, which all have the same layout.
+//
+// A key's path ends as soon as no other key shares it. The tree is three strings of bits, each in
+// depth-first order, which is also the keys' sorted order:
+//
+//   shape   a 1 on entering each node below the root, and a 0 on leaving it: two bits per node
+//   labels  the step that leads to each of those nodes
+//   tails   for each leaf, the rest of its key
+//
+// So the keys 0120, 0131 and 2000 have the shape 11101000 10, the labels 0 1 2 3 2, and the tails
+// 0, 1 and 000.
+//
+// Each string is padded to whole words. The shape begins at a word's lowest bit, and has one more
+// 1 to mark its end. The others begin at the highest, as keys do.
+import cpu/simd512
+import ./rows { Row, row_bits, spliced }
+import ./tree { Layout }
+
+// A page is read, checked and searched as a whole, so it's kept small enough to stay in cache.
+pub const max_leaves = 4096
+const max_key_bits = 1 << 20
+
+pub fn capacity(layout: Layout) -> Size { (max_key_bits / layout.key_bits()).clamp(1, max_leaves) }
+
+// A row that begins near the end of a list of keys, or of a page, runs into this much padding.
+pub const slack_words = 10
+
+// All that has to be known to find the strings in a page's bytes.
+pub data Outline { layout: Layout, leaves: Size, nodes: Size, tail_bits: Size }
+
+pub fn Outline.label_bits(self) -> Size { @nodes * @layout.width }
+fn Outline.labels_start(self) -> Size { (2 * @nodes + 1).round_up(64) }
+fn Outline.tails_start(self) -> Size { @labels_start() + @label_bits().round_up(64) }
+pub fn Outline.byte_size(self) -> Size { (@tails_start() + @tail_bits.round_up(64)) / 8 }
+
+pub type Page {
+  pub readonly outline: Outline,
+  labels_start: Size,
+  tails_start: Size,
+  padded: List<u8>,
+}
+
+pub fn Page.bytes(self) -> [u8] { @padded[..@outline.byte_size()] }
+
+// The page that `fill` writes the bytes of. They aren't checked until it's unpacked.
+pub inline fn Page.filled_by<E>(outline: Outline, fill: fn(edit [u8]) fails E) -> Page {
+  var padded = List.filled(outline.byte_size() + 8 * slack_words, u8(0))
+  fill(edit padded[..outline.byte_size()])
+  Page { outline, labels_start: outline.labels_start(), tails_start: outline.tails_start(), padded }
+}
+
+// How many steps each key has in common with the one before, and then a 0. The keys begin at these
+// places in `words`, and are different.
+pub simd fn shared_steps(layout: Layout, words: [u64], starts: [Size]) -> List<Size> {
+  simd512.enable()
+  var shared: List<Size> = List.filled(starts.size + 1, 0)
+  for i in 1..starts.size {
+    if starts.get(i + 16) is some(ahead) {
+      words.prefetch(ahead)
+      words.prefetch(ahead + 8)
+    }
+
+    (a, b) = (starts[i - 1], starts[i])
+    var word = 0
+    loop {
+      equal = rows.differences(rows.row_at(words, a + word), rows.row_at(words, b + word))
+        .trailing_zeros()
+      word += equal
+      if equal < 8 { break }
+    }
+
+    shared[i] = (64 * word + (words[a + word] ^ words[b + word]).leading_zeros()) / layout.width
+  }
+
+  shared
+}
+
+// A key's path has to be long enough to part from both of its neighbors.
+inline fn depth_of(shared: [Size], leaf: Size) -> Size { max(shared[leaf], shared[leaf + 1]) + 1 }
+
+pub fn Outline.of(layout: Layout, shared: [Size]) -> Outline {
+  var nodes = 0, tail_steps = 0
+  for leaf in 0..shared.size - 1 {
+    nodes += depth_of(shared, leaf) - shared[leaf]
+    tail_steps += layout.steps - depth_of(shared, leaf)
+  }
+
+  Outline { layout, leaves: shared.size - 1, nodes, tail_bits: tail_steps * layout.width }
+}
+
+// Takes keys in increasing order, by where they begin in `words`, which ends with `slack_words`.
+pub simd fn Page.of(layout: Layout, words: [u64], starts: [Size]) -> Page {
+  require not starts.is_empty()
+
+  simd512.enable()
+  shared = shared_steps(layout, words, starts)
+  outline = Outline.of(layout, shared)
+  var page = Page.filled_by(
+    outline,
+    (edit bytes) => write_shape(shared, edit bytes[..outline.labels_start() / 8]),
+  )
+
+  var end = page.labels_start
+  for leaf, start in starts {
+    count = (depth_of(shared, leaf) - shared[leaf]) * layout.width
+    page.write_bits(end, words, 64 * start + shared[leaf] * layout.width, count)
+    end += count
+  }
+
+  page.clear_word_from(end)
+  end = page.tails_start
+  for leaf, start in starts {
+    path = depth_of(shared, leaf) * layout.width
+    page.write_bits(end, words, 64 * start + path, layout.key_bits() - path)
+    end += layout.key_bits() - path
+  }
+
+  page.clear_word_from(end)
+  page
+}
+
+// Marks where each run begins, and then fills the runs in.
+fn write_shape(shared: [Size], edit bytes: [u8]) {
+  var changes = List.filled(bytes.size / 8, u64(0)), at = 0
+  for leaf in 0..shared.size - 1 {
+    changes[at >> 6] |= u64(1) << (at & 63)
+    at += depth_of(shared, leaf) - shared[leaf]
+    changes[at >> 6] |= u64(1) << (at & 63)
+    at += depth_of(shared, leaf) - shared[leaf + 1]
+  }
+
+  var carry = u64(0)
+  for i, change in changes {
+    var word = change ^ carry
+    for round in 0..6 { word ^= word <<% (1 << round) }
+    bytes.store_le64(8 * i, word)
+    carry = word >> 63
+  }
+
+  bytes[at >> 3] |= u8(1) << (at & 7)
+}
+
+// Copies at least `count` bits to `to`, and may spoil the row after them.
+inline fn Page.write_bits(edit self, to: Size, words: [u64], from: Size, count: Size) {
+  used = to & 63
+  at = 8 * (to >> 6)
+  first = (words[from >> 6] <<% (from & 63)) | ((words[(from >> 6) + 1] >> 1) >> (63 - (from & 63)))
+  @padded.store_le64(at, (@padded.load_le64(at) & ~(u64.max_value() >> used)) | (first >> used))
+  for done in 0..=count by row_bits {
+    next = from + 64 - used + done
+    source = words[next >> 6..(next >> 6) + 9]
+    row = rows.shifted(next & 63, k => source[k])
+    edit target = @padded[at + 8 + done / 8..at + 72 + done / 8]
+    for k in 0..8 { target.store_le64(8 * k, row[k]) }
+  }
+}
+
+fn Page.clear_word_from(edit self, bit: Size) {
+  at = 8 * (bit >> 6)
+  @padded.store_le64(at, @padded.load_le64(at) & ~(u64.max_value() >> (bit & 63)))
+}
+
+inline fn Page.row_from(self, bit: Size) -> Row {
+  window = @padded[8 * (bit >> 6)..8 * (bit >> 6) + 72]
+  rows.shifted(bit & 63, k => window.load_le64(8 * k))
+}
+
+// A run of ones and then a run of zeros lead to each leaf and away from it. A walk is between two
+// leaves: it has left `closed` nodes, and the next leaf has `shared` steps in common with the last.
+// `run_ends` has a bit for each run that's yet to end among the shape's bits from `window` on.
+data Walk { closed: Int, shared: Int, tail: Int, window: Int, run_ends: u64 }
+
+const window_bits = 56
+
+// A leaf's key is that of the leaf before for `shared_bits`, then its labels as far as `path_bits`,
+// and then its tail. Each origin is where the whole key would begin in the page, if it were there.
+data Leaf { shared_bits: Int, path_bits: Int, labels_origin: Int, tail_origin: Int }
+
+inline fn Page.walk_from(self, closed: Int, shared: Int, tail: Int) -> Walk {
+  window = 2 * closed + shared
+  Walk { closed, shared, tail, window, run_ends: @run_ends_from(window) }
+}
+
+inline fn Page.run_ends_from(self, window: Size) -> u64 {
+  shape = @padded.load_le64(window >> 3) >> (window & 7)
+  (shape ^ (shape >> 1)) & ((u64(1) << window_bits) - 1)
+}
+
+inline fn Page.end_run(self, edit walk: Walk) -> Int {
+  while walk.run_ends == 0 {
+    walk.window += window_bits
+    walk.run_ends = @run_ends_from(walk.window)
+  }
+
+  end = walk.window + walk.run_ends.trailing_zeros() + 1
+  walk.run_ends &= walk.run_ends - 1
+  end
+}
+
+inline fn Page.next_leaf(self, edit walk: Walk) -> Leaf {
+  width = @outline.layout.width
+  top = @end_run(edit walk)
+  ups = @end_run(edit walk) - top
+  depth = top - 2 * walk.closed
+  leaf = Leaf {
+    shared_bits: walk.shared * width,
+    path_bits: depth * width,
+    labels_origin: @labels_start + walk.closed * width,
+    tail_origin: walk.tail - depth * width,
+  }
+
+  walk.closed += ups
+  walk.shared = depth - ups
+  walk.tail = leaf.tail_origin + @outline.layout.key_bits()
+  leaf
+}
+
+// Puts the keys at the start of `keys`. Returns false unless the page has just as many as its
+// outline says, in increasing order.
+pub simd fn Page.unpack(self, edit keys: List<Row>) -> Bool {
+  simd512.enable()
+  if not @has_whole_shape() { return false }
+
+  key_rows = @outline.layout.key_rows()
+  keys.grow_to(@outline.leaves * key_rows, rows.blank)
+  if key_rows == 1 { @unpack_rows(1, edit keys) } else { @unpack_rows(key_rows, edit keys) }
+}
+
+// Whether the shape has a pair of runs for each leaf, and enters and leaves each node, so that a
+// walk can't go past its end.
+inline fn Page.has_whole_shape(self) -> Bool {
+  var ones = 0, rises = 0, carry = u64(0), last = u64(0)
+  for at in 0..@labels_start / 64 {
+    last = @padded.load_le64(8 * at)
+    ones += last.count_ones()
+    rises += (last & ~((last <<% 1) | carry)).count_ones()
+    carry = last >> 63
+  }
+
+  end = 2 * @outline.nodes
+  @outline.leaves > 0
+    and end > 0
+    and @padded[0] & 1 == 1
+    and (@padded[(end - 1) >> 3] >> ((end - 1) & 7)) & 1 == 0
+    and last >> (end & 63) == 1
+    and ones == @outline.nodes + 1
+    and rises == @outline.leaves + 1
+}
+
+// Each row of the keys comes from a walk of its own.
+inline fn Page.unpack_rows(self, key_rows: Size, edit keys: [Row]) -> Bool {
+  key_bits = @outline.layout.key_bits()
+  tails_end = @tails_start + @outline.tail_bits
+  for column in 0..key_rows {
+    skipped = column * row_bits
+    var walk = @walk_from(0, 0, @tails_start), path = rows.blank
+    for at in 0..@outline.leaves {
+      leaf = @next_leaf(edit walk)
+      if walk.shared < 0 or leaf.path_bits > key_bits or walk.tail > tails_end { return false }
+
+      path = spliced(path, leaf.shared_bits - skipped, @row_from(leaf.labels_origin + skipped))
+      key = spliced(path, leaf.path_bits - skipped, @row_from(leaf.tail_origin + skipped))
+      keys[at * key_rows + column] = spliced(key, key_bits - skipped, rows.blank)
+    }
+
+    if walk.tail != tails_end { return false }
+  }
+
+  for at in 1..@outline.leaves {
+    order =
+      rows.compare_keys(key_rows, i => keys[(at - 1) * key_rows + i], i => keys[at * key_rows + i])
+    if order >= 0 { return false }
+  }
+
+  true
+}
