@@ -12,6 +12,8 @@
 //
 // Each string is padded to whole words. The shape begins at a word's lowest bit, and has one more
 // 1 to mark its end. The others begin at the highest, as keys do.
+part bookmarks
+
 import cpu/simd512
 import ./rows { Row, row_bits, spliced }
 import ./tree { Layout }

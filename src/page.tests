@@ -25,6 +25,12 @@ fn Page.unpacked(self) -> List<Row>? {
   if @unpack(edit keys) { keys } else { none }
 }
 
+fn Page.keys_by_leaf(self) -> List<Row> {
+  marked = MarkedPage.of(self, @unpacked() else panic("it was just built"))
+  key_rows = @outline.layout.key_rows()
+  List.filled_by(@outline.leaves * key_rows, at => marked.key_row(at / key_rows, at % key_rows))
+}
+
 // Each key is an earlier one with a step changed, so that paths branch at every depth.
 fn related_keys(layout: Layout, count: Size, edit rng: random.Rng) -> List<List<u64>> {
   var made = [List.filled_by(layout.steps, _ => rng.next() >> (64 - layout.width))].list()
@@ -88,6 +94,7 @@ test "a page is the plain tree of its keys, and gives them back" (
   expect page.bytes() == strings.bytes(width)
   expect strings.shape.size == 2 * page.outline.nodes
   expect page.unpacked() == keys.flat_map(key => rows_of(key, width))
+  expect page.keys_by_leaf() == keys.flat_map(key => rows_of(key, width))
 }
 
 test "any strings are refused, or hold increasing keys" (shape: List<Bool>, seed: u16) {
@@ -135,4 +142,14 @@ test "a full tree, whose runs cross words" {
   keys = List.filled_by(size, i => prefix + List.filled_by(8, k => u64(i >> (7 - k)) & 1))
   page = page_of(Layout { steps: prefix.size + 8, width: 1 }, keys)
   expect page.unpacked() == keys.flat_map(key => rows_of(key, 1))
+  expect page.keys_by_leaf() == keys.flat_map(key => rows_of(key, 1))
+}
+
+test "a page that's full to its capacity gives each key back" {
+  var rng = random.new(1)
+  layout = Layout { steps: each(40, 512, 20_000), width: 8 }
+  keys = List
+    .filled_by(capacity(layout), _ => List.filled_by(layout.steps, _ => rng.next() >> 56))
+    .sorted()
+  expect page_of(layout, keys).keys_by_leaf() == keys.flat_map(key => rows_of(key, 8))
 }
