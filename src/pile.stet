@@ -1,0 +1,152 @@
+// Keys that have the same number of crossings, packed without gaps, to be sorted and then searched
+// for or made into pages. A key's index says when it was put on the pile.
+import sorted/numbers
+import ./bits
+import ./keys
+import ./page { Page, slack_words }
+import ./rows { Row, row_bits }
+import ./tree { Layout }
+
+pub type Pile {
+  pub readonly crossings: Size,
+  key_words: Size,
+  words: List<u64> = [],
+  pub readonly size: Size = 0,
+}
+
+pub fn Pile.new(crossings: Size) -> Pile {
+  Pile { crossings, key_words: keys.layout_for(crossings).key_words() }
+}
+
+pub inline fn Pile.push(edit self, key: [Row]) {
+  for row in key { @words.extend(row) }
+  @size += 1
+  @words.truncate(@size * @key_words)
+}
+
+// `order` has the index of each different key, in the keys' order. Each repeat has the index of a
+// key that's left out of it, and that of the same key in it.
+pub type SortedPile {
+  pub readonly crossings: Size,
+  pub readonly layout: Layout,
+  words: List<u64>,
+  pub readonly size: Size,
+  pub readonly order: List<Int>,
+  pub readonly repeats: List<(Size, Size)>,
+}
+
+// Part of the order whose keys all have the same first `bit` bits.
+data Tie { from: Size, to: Size, bit: Size }
+
+// Sorts plain numbers, each of which is as much of a key as fits above its index. The keys that tie
+// are then sorted by their next bits.
+pub fn Pile.sorted(take self) -> SortedPile {
+  layout = keys.layout_for(@crossings)
+  index_bits = @size.bit_width()
+  index_mask = (1 << index_bits) - 1
+  @words.grow_by(slack_words, 0)
+
+  var order = List.filled_by(@size, i => i), repeats = List<(Size, Size)>()
+  var ties = [Tie { from: 0, to: @size, bit: 0 }].list()
+  while ties.pop() is some(tie) {
+    width = min(63 - index_bits, layout.key_bits() - tie.bit)
+    for i in reverse tie.from..tie.to {
+      if i >= 16 {
+        @words.prefetch((order[i - 16] & index_mask) * @key_words + (tie.bit >> 6))
+      }
+
+      index = order[i] & index_mask
+      digit = bits.field(@words, 64 * index * @key_words + tie.bit, width)
+      order[i] = (Int(digit) << index_bits) | index
+    }
+
+    numbers.sort_ints(edit order[tie.from..tie.to])
+
+    var first = tie.from
+    while first < tie.to {
+      var end = first + 1
+      while end < tie.to and order[end] ^ order[first] <= index_mask { end += 1 }
+      if end > first + 1 and tie.bit + width < layout.key_bits() {
+        ties.push(Tie { from: first, to: end, bit: tie.bit + width })
+      } else {
+        for edit entry in order[first + 1..end] { entry = ~entry }
+      }
+
+      first = end
+    }
+  }
+
+  var kept = 0
+  for i in 0..order.size {
+    if order[i] < 0 {
+      repeats.push((~order[i] & index_mask, order[kept - 1]))
+    } else {
+      order[kept] = order[i] & index_mask
+      kept += 1
+    }
+  }
+
+  order.truncate(kept)
+  SortedPile { crossings: @crossings, layout, words: take @words, size: @size, order, repeats }
+}
+
+inline fn SortedPile.row(self, index: Size, column: Size) -> Row {
+  row = rows.row_at(@words, index * @layout.key_words() + 8 * column)
+  rows.spliced(row, @layout.key_bits() - column * row_bits, rows.blank)
+}
+
+// The first word of the key at this place in the order.
+pub fn SortedPile.head(self, place: Size) -> u64 { @words[@order[place] * @layout.key_words()] }
+
+pub fn SortedPile.has_head_between(self, low: u64, high: u64) -> Bool {
+  key_words = @layout.key_words()
+  place = @order.partition_point(index => @words[index * key_words] < low)
+  place < @order.size and @head(place) <= high
+}
+
+// Visits each key that's both here and among these increasing ones, by its place in each.
+pub inline fn SortedPile.each_match(self, others: [Row], visit: fn(Size, Size)) {
+  key_rows = @layout.key_rows()
+  if key_rows == 1 {
+    @each_match_of(1, others, visit)
+  } else {
+    @each_match_of(key_rows, others, visit)
+  }
+}
+
+inline fn SortedPile.each_match_of(self, key_rows: Size, others: [Row], visit: fn(Size, Size)) {
+  count = others.size / key_rows
+  first = @order.partition_point(index => {
+    rows.compare_keys(key_rows, i => @row(index, i), i => others[i]) < 0
+  })
+
+  var other = 0
+  for place in first..@order.size {
+    if @order.get(place + 8) is some(ahead) { @words.prefetch(ahead * @layout.key_words()) }
+    index = @order[place]
+    head = @head(place)
+    while other + 8 < count and others[(other + 8) * key_rows][0] < head { other += 8 }
+    loop {
+      if other == count { return }
+      order = rows.compare_keys(key_rows, i => others[other * key_rows + i], i => @row(index, i))
+      if order == 0 { visit(place, other) }
+      if order >= 0 { break }
+      other += 1
+    }
+  }
+}
+
+// Takes the keys at these places out of the order.
+pub fn SortedPile.remove(edit self, places: [Size]) {
+  if places.is_empty() { return }
+  for place in places { @order[place] = -1 }
+  @order.retain(index => index >= 0)
+}
+
+pub fn SortedPile.page_count(self) -> Size { @order.size.ceil_div(page.capacity(@layout)) }
+
+pub fn SortedPile.page(self, at: Size) -> Page {
+  key_words = @layout.key_words()
+  indexes = @order.chunk_up_to(at, page.capacity(@layout))
+  Page.of(@layout, @words, indexes.map(index => Size(index * key_words)))
+}
