@@ -3,7 +3,7 @@
 import cpu/simd512
 import ./keys { Keys }
 import ./output { Output }
-import ./register { Damaged }
+import ./catalog { Damaged }
 import ./scanner { Reading }
 
 // A line for each question, and how many of them were about something that isn't registered.

@@ -7,7 +7,8 @@ import ./answers { Answers, addition_summary, missing_summary, unused_summary }
 import ./keys { Keys }
 import ./lines { Input, Progress }
 import ./notation
-import ./register { Damaged, Register }
+import ./catalog { Damaged }
+import ./register { Register }
 import ./register_file { NotARegister }
 import ./scanner
 import ./stats

@@ -2,6 +2,7 @@
 // for or made into pages. A key's index says when it was put on the pile.
 import sorted/numbers
 import ./bits
+import ./catalog { Entry }
 import ./keys
 import ./page { Page, slack_words }
 import ./rows { Row, row_bits }
@@ -145,8 +146,8 @@ pub fn SortedPile.remove(edit self, places: [Size]) {
 
 pub fn SortedPile.page_count(self) -> Size { @order.size.ceil_div(page.capacity(@layout)) }
 
-pub fn SortedPile.page(self, at: Size) -> Page {
+pub fn SortedPile.page(self, at: Size) -> (Entry, Page) {
   key_words = @layout.key_words()
-  indexes = @order.chunk_up_to(at, page.capacity(@layout))
-  Page.of(@layout, @words, indexes.map(index => Size(index * key_words)))
+  starts = @order.chunk_up_to(at, page.capacity(@layout)).map(index => Size(index * key_words))
+  catalog.entered_page(@crossings, @words, starts)
 }

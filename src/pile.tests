@@ -77,7 +77,7 @@ test "the pages hold the keys that weren't removed" {
   pile.remove([1, 0])
   for at in 0..pile.page_count() {
     var unpacked = List<Row>()
-    expect pile.page(at).unpack(edit unpacked)
+    expect pile.page(at).1.unpack(edit unpacked)
     found.extend(unpacked)
   }
 

@@ -4,6 +4,7 @@
 // are all the same length. A diagram's rank is its place among the leaves of all the shelves.
 import parallel
 import ./bits { Bits }
+import ./catalog { Damaged }
 import ./code { Code }
 import ./keys { Group, Keys }
 import ./numbering { Numbering }
@@ -16,9 +17,6 @@ pub type Register {
   first_ranks: List<Size> = [0],           // One for each shelf, and then the number of diagrams.
   pub readonly numbering: Numbering = Numbering.of([]),
 }
-
-// What's stored isn't a register, or isn't the one that was saved.
-pub data Damaged {}
 
 pub fn Register.new() -> Register { Register {} }
 

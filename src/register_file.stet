@@ -4,7 +4,8 @@ import parallel
 import xxh
 import ./bits { Bits }
 import ./keys
-import ./register { Damaged, Register, Shelf }
+import ./catalog { Damaged }
+import ./register { Register, Shelf }
 import ./tree { Strings, Tree }
 
 const magic = "KNOTREG1"

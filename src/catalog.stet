@@ -1,0 +1,231 @@
+// The layout of a register's file, and what its directories say about its pages.
+//
+//   head     the magic bytes, a link to the last directory, whether an add is under way, and a checksum
+//   segment  a marker, some pages, and a directory that lists them and links to the one before
+//   segment  …
+//
+// A segment is one tree, which first branches on the number of crossings. Each add appends one, and
+// now and then they're all merged into the first. A diagram's rank is its place among the leaves of
+// all the pages. That gives its number, except in a merged segment, which has a Numbering.
+//
+// A link has its directory's checksum, and a directory has its pages', so every byte is covered.
+import bytes { Bytes }
+import crc
+import ./bits { Bits }
+import ./keys
+import ./numbering { Numbering }
+import ./page { Outline, Page }
+
+pub const magic = "KNOTREG2"
+pub const marker = "SEGMENT\n"
+pub const head_size = 48
+
+// What's stored isn't a register, or isn't the one that was saved.
+pub data Damaged {}
+
+pub fn checksum_of(stored: [u8]) -> u64 { crc.crc64(0, stored) }
+
+// Where a directory is. The default stands for none, and ends where the first segment begins.
+pub data Link { start: Size = head_size, end: Size = head_size, checksum: u64 = 0 }
+
+pub data Head { last: Link, is_adding: Bool = false }
+
+pub fn Head.encoded(self) -> List<u8> {
+  var encoded = copy magic.bytes
+  for word in [u64(@last.start), u64(@last.end), @last.checksum, u64(Int(@is_adding))] {
+    encoded.put_le64(word)
+  }
+
+  encoded.put_le64(checksum_of(encoded))
+  encoded
+}
+
+pub fn Head.decode(stored: [u8]) -> Head fails Damaged {
+  if stored.size != head_size { fail Damaged {} }
+  start = Size.of(stored.load_le64(8)) else fail Damaged {}
+  end = Size.of(stored.load_le64(16)) else fail Damaged {}
+  head = Head {
+    last: Link { start, end, checksum: stored.load_le64(24) },
+    is_adding: stored[32] == 1,
+  }
+
+  if head.encoded() != stored { fail Damaged {} }
+  head
+}
+
+// The words are the first of the page's lowest key, and of its highest.
+pub data Entry {
+  crossings: Size,
+  leaves: Size,
+  nodes: Size,
+  tail_bits: Size,
+  low_word: u64,
+  high_word: u64,
+  checksum: u64,
+}
+
+// Makes a page as `Page.of` does, along with its entry.
+pub fn entered_page(crossings: Size, words: [u64], starts: [Size]) -> (Entry, Page) {
+  made = Page.of(keys.layout_for(crossings), words, starts)
+  entry = Entry {
+    crossings,
+    leaves: starts.size,
+    nodes: made.outline.nodes,
+    tail_bits: made.outline.tail_bits,
+    low_word: words[starts[0]],
+    high_word: words[starts[starts.size - 1]],
+    checksum: checksum_of(made.bytes()),
+  }
+
+  (entry, made)
+}
+
+pub fn Entry.outline(self) -> Outline {
+  Outline {
+    layout: keys.layout_for(@crossings),
+    leaves: @leaves,
+    nodes: @nodes,
+    tail_bits: @tail_bits,
+  }
+}
+
+// Keeps a wild count from overflowing, or from asking for more memory than the file's size
+// warrants.
+fn Entry.could_fit(self, room: Size) -> Bool {
+  if max(max(@crossings, @nodes), @tail_bits) / 8 > room { return false }
+
+  outline = @outline()
+  outline.byte_size() <= room
+    and outline.layout.key_bits() <= outline.label_bits() + @tail_bits
+    and 1 <= @leaves <= min(@nodes, page.capacity(outline.layout))
+}
+
+fn Entry.can_follow(self, before: Entry) -> Bool {
+  (before.crossings, before.high_word) <= (@crossings, @low_word)
+}
+
+pub data SavedBits { words: List<u64>, size: Size }
+
+pub fn SavedBits.of(string: Bits) -> SavedBits {
+  SavedBits { words: string.words, size: string.size }
+}
+
+pub data Directory { previous: Link, pages: List<Entry> = [], numbering: List<SavedBits> = [] }
+Directory is Bytes { is_saved = true }
+
+pub fn Directory.encoded(self) -> List<u8> { bytes.encode(self) }
+
+pub fn Link.to(encoded: [u8], start: Size) -> Link {
+  Link { start, end: start + encoded.size, checksum: checksum_of(encoded) }
+}
+
+// A whole file that has just one segment.
+pub fn file_of(pages: [(Entry, Page)], numbering: Numbering) -> List<u8> {
+  if pages.is_empty() { return Head { last: Link {} }.encoded() }
+
+  directory = Directory {
+    previous: Link {},
+    pages: pages.map(((entry, _)) => entry),
+    numbering: numbering.choices().map(pass => SavedBits.of(pass)),
+  }.encoded()
+
+  last = Link.to(directory, head_size + marker.size + pages.sum(((_, made)) => made.bytes().size))
+  var file = Head { last }.encoded()
+  file.reserve_exact(last.end - head_size)
+  file.extend(marker)
+  for (_, made) in pages { file.extend(made.bytes()) }
+  file.extend(directory)
+  file
+}
+
+// A page, where its bytes begin, and the rank of its first leaf.
+pub data Listing { entry: Entry, start: Size, first_rank: Size }
+
+// The numbers in use are 1 to `size`. The first segment has `merged_size` of them.
+pub type Catalog {
+  pub readonly last: Link,
+  segment_ends: List<Size> = [],  // These are ranks.
+  pub readonly pages: List<Listing> = [],
+  pub readonly size: Size = 0,
+  merged_size: Size = 0,
+  numbering: Numbering = Numbering.of([]),
+}
+
+// Follows the links back from the last directory. `bytes_at` takes a start and a size, which are
+// never beyond the last directory's end.
+pub fn Catalog.read<E>(
+  last: Link,
+  bytes_at: fn(Size, Size) -> List<u8> fails E | Damaged,
+) -> Catalog fails E | Damaged {
+  var segments = List<(Link, Directory)>(), link = last
+  while link != Link {} {
+    if link.end < link.start { fail Damaged {} }
+    stored = bytes_at(link.start, link.end - link.start)
+    if checksum_of(stored) != link.checksum { fail Damaged {} }
+
+    directory = bytes.try_decode<Directory>(stored) else fail Damaged {}
+    previous = directory.previous
+    if previous.end > link.start - marker.size
+        or bytes_at(previous.end, marker.size) != marker.bytes {
+      fail Damaged {}
+    }
+
+    segments.push((link, directory))
+    link = previous
+  }
+
+  var catalog = Catalog { last }
+  while segments.pop() is some((own, directory)) { catalog.add_segment(directory, own.start) }
+  catalog
+}
+
+fn Catalog.add_segment(edit self, take directory: Directory, pages_end: Size) fails Damaged {
+  var start = directory.previous.end + marker.size
+  for at, entry in directory.pages {
+    if not entry.could_fit(pages_end - start) { fail Damaged {} }
+    if at > 0 and not entry.can_follow(directory.pages[at - 1]) { fail Damaged {} }
+    @pages.push(Listing { entry, start, first_rank: @size })
+    @size += entry.leaves
+    start += entry.outline().byte_size()
+  }
+
+  if start != pages_end or directory.pages.is_empty() { fail Damaged {} }
+  @segment_ends.push(@size)
+  if directory.previous == Link {} {
+    var choices = List<Bits>()
+    for pass in take directory.numbering {
+      choices.push(Bits.of(take pass.words, pass.size) else fail Damaged {})
+    }
+
+    @numbering = Numbering.from_choices(choices, @size) else fail Damaged {}
+    @merged_size = @size
+  } else if not directory.numbering.is_empty() {
+    fail Damaged {}
+  }
+}
+
+pub fn Catalog.segment_count(self) -> Size { @segment_ends.size }
+
+pub inline fn Catalog.number_at(self, rank: Size) -> Size {
+  1 + if rank < @merged_size { @numbering.index_of(rank) } else { rank }
+}
+
+pub inline fn Catalog.rank_of(self, number: Int) -> Size {
+  require 1 <= number <= @size
+
+  if number <= @merged_size { @numbering.rank_of(number - 1) } else { number - 1 }
+}
+
+pub fn Catalog.page_with(self, rank: Size) -> Size {
+  require rank < @size
+
+  @pages.partition_point(listing => listing.first_rank <= rank) - 1
+}
+
+// For each rank, the add that brought its diagram, counting from 0.
+pub fn Catalog.batches(self) -> List<Size> {
+  var batches = @numbering.batches(@merged_size)
+  last_merged = batches.max() else 0
+  for segment, end in @segment_ends { batches.grow_to(end, last_merged + segment) }
+  batches
+}

@@ -1,0 +1,75 @@
+// A page of three-crossing keys that begin with these steps.
+fn page_of(first_steps: [u64]) -> (Entry, Page) {
+  words = first_steps.map(step => step << 61) + List.filled(page.slack_words, u64(0))
+  entered_page(3, words, List.filled_by(first_steps.size, at => Size(at)))
+}
+
+fn catalog_in(file: [u8]) -> Catalog {
+  Catalog.read(
+    Head.decode(file[..head_size]).last,
+    (start, size) => file[start..start + size].list(),
+  )
+}
+
+// Appends a segment, whose directory `change` may spoil.
+fn with_segment(file: [u8], pages: [(Entry, Page)], change: fn(edit Directory)) -> List<u8> {
+  var directory = Directory {
+    previous: catalog_in(file).last,
+    pages: pages.map(((entry, _)) => entry),
+  }
+
+  change(edit directory)
+  var longer = concat([file, marker]) + pages.flat_map(((_, made)) => made.bytes().list())
+  head = Head { last: Link.to(directory.encoded(), longer.size) }
+  longer[..head_size].copy_from(head.encoded())
+  longer + directory.encoded()
+}
+
+test "a head reads back, unless a bit of it is flipped" (head: Head) {
+  expect Head.decode(head.encoded()) == head
+  for at in 0..8 * head_size {
+    var flipped = head.encoded()
+    flipped[at / 8] ^= u8(1) << (at % 8)
+    expect Head.decode(flipped) fails Damaged {}
+  }
+}
+
+test "an empty register is just a head" {
+  file = file_of([], Numbering.of([]))
+  expect file.size == head_size
+    and catalog_in(file).size == 0
+    and catalog_in(file).batches().is_empty()
+}
+
+test "later segments are numbered after a merged one" {
+  merged = file_of([page_of([0, 1]), page_of([2])], Numbering.of([1, 0, 1]))
+  file = with_segment(merged, [page_of([3, 4])], (edit _directory) => {})
+  catalog = catalog_in(file)
+  expect catalog.size == 5 and catalog.segment_count() == 2
+  expect catalog.batches() == [1, 0, 1, 2, 2]
+  expect List.filled_by(5, rank => catalog.number_at(rank)) == [2, 1, 3, 4, 5]
+  expect List.filled_by(5, at => catalog.rank_of(at + 1)) == [1, 0, 2, 3, 4]
+  expect List.filled_by(5, rank => catalog.page_with(rank)) == [0, 0, 1, 2, 2]
+  for listing in catalog.pages {
+    stored = file[listing.start..listing.start + listing.entry.outline().byte_size()]
+    expect checksum_of(stored) == listing.entry.checksum
+  }
+}
+
+test "a directory that doesn't fit its segment is damage, even with a good checksum" {
+  (flaw, wild) = (each(0..9), each(1 << 20, 1 << 56))
+  first = file_of([page_of([0])], Numbering.of([]))
+  file = with_segment(first, [page_of([1, 2]), page_of([3])], (edit directory) => match flaw {
+    0 => directory.pages[1].crossings = wild
+    1 => directory.pages[1].leaves = wild
+    2 => directory.pages[1].nodes = wild
+    3 => directory.pages[1].tail_bits = wild
+    4 => directory.previous.end = wild
+    5 => directory.previous.start = wild
+    6 => directory.pages.reverse()
+    7 => directory.pages.truncate(1)
+    else => directory.numbering.push(SavedBits { words: [0], size: 3 })
+  })
+
+  expect catalog_in(file) fails Damaged {}
+}
