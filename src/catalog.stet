@@ -222,6 +222,12 @@ pub fn Catalog.page_with(self, rank: Size) -> Size {
   @pages.partition_point(listing => listing.first_rank <= rank) - 1
 }
 
+// The pages' positions, in a list for each number of crossings, from the fewest.
+pub fn Catalog.pages_by_crossings(self) -> List<List<Size>> {
+  sorted = List.filled_by(@pages.size, at => Size(at)).sorted_by(at => @pages[at].entry.crossings)
+  sorted.chunks_by(at => @pages[at].entry.crossings).map(same => same.list())
+}
+
 // For each rank, the add that brought its diagram, counting from 0.
 pub fn Catalog.batches(self) -> List<Size> {
   var batches = @numbering.batches(@merged_size)

@@ -4,7 +4,6 @@ import parallel
 import ./bits
 import ./code { Code }
 import ./rows { Row }
-import ./small
 import ./tree { Layout }
 
 // The diagram with no crossings has no steps, so its key is a single 0.
@@ -57,14 +56,17 @@ pub inline fn Keys.key(self, at: Size) -> [Row] {
 }
 
 pub fn Keys.push(edit self, code: Code) {
-  first_row = @rows.size
-  for words in key_of(code).chunks(8) { @rows.push(rows.row_of(k => words.get(k) else 0)) }
-  @entries.push(Entry { crossings: code.crossings(), first_row, end_row: @rows.size })
+  words = key_of(code)
+  @push_rows(
+    code.crossings(),
+    words.size.ceil_div(8),
+    i => rows.row_of(k => words.get(8 * i + k) else 0),
+  )
 }
 
-pub inline fn Keys.push_small(edit self, crossings: small.Crossings, key: Row) {
-  @entries.push(Entry { crossings, first_row: @rows.size, end_row: @rows.size + 1 })
-  @rows.push(key)
+pub inline fn Keys.push_rows(edit self, crossings: Size, count: Size, row: fn(Size) -> Row) {
+  @entries.push(Entry { crossings, first_row: @rows.size, end_row: @rows.size + count })
+  for i in 0..count { @rows.push(row(i)) }
 }
 
 // Visits each key's number of crossings, and its words.

@@ -6,12 +6,14 @@ import system
 import ./answers { Answers, addition_summary, missing_summary, unused_summary }
 import ./keys { Keys }
 import ./lines { Input, Progress }
+import ./loaded { Loaded }
 import ./notation
 import ./catalog { Damaged }
 import ./register { Register }
 import ./register_file { NotARegister }
 import ./scanner
 import ./stats
+import ./stored { Stored }
 
 // Keeps a register of knot diagrams. Write one diagram on each line, as the crossings that are met
 // along the string, over or under: O1 U2 O3 U1 O2 U3, or 1 -2 3 -1 2 -3. With no FILE or NUMBERS,
@@ -88,7 +90,7 @@ fn add(path: Path, file: cli.FileOrDash?) -> u8 {
 }
 
 fn find(path: Path, file: cli.FileOrDash?) -> u8 {
-  contents = load(path)
+  contents = Loaded.of(Stored.open(path), :finding_numbers)
   report_missing(answer_each(open(file), text => {
     (asked, progress) = scanner.read_keys(text)
     (Answers.of_numbers(contents.numbers_of(asked)), progress)
@@ -96,7 +98,7 @@ fn find(path: Path, file: cli.FileOrDash?) -> u8 {
 }
 
 fn mirror(path: Path, file: cli.FileOrDash?) -> u8 {
-  contents = load(path)
+  contents = Loaded.of(Stored.open(path), :finding_numbers)
   report_missing(answer_each(open(file), text => {
     (images, progress) = scanner.read_images(text)
     (Answers.of_mirrors(images, contents.numbers_of(images.keys)), progress)
@@ -104,14 +106,14 @@ fn mirror(path: Path, file: cli.FileOrDash?) -> u8 {
 }
 
 fn show(path: Path, numbers: [Int]) -> u8 {
-  contents = load(path)
+  contents = Loaded.of(Stored.open(path), :finding_keys)
   unused = if numbers.is_empty() {
     answer_each(lines.open(none), text => {
       (asked, progress) = notation.read_numbers(text)
-      (Answers.of_diagrams(asked, contents.size(), contents.keys_of(asked)), progress)
+      (Answers.of_diagrams(asked, contents.catalog.size, contents.keys_of(asked)), progress)
     })
   } else {
-    answers = Answers.of_diagrams(numbers, contents.size(), contents.keys_of(numbers))
+    answers = Answers.of_diagrams(numbers, contents.catalog.size, contents.keys_of(numbers))
     io.write_stdout(answers.text())
     answers.missing
   }
@@ -119,7 +121,7 @@ fn show(path: Path, numbers: [Int]) -> u8 {
   if unused == 0 {
     0
   } else {
-    report(exit_not_registered, unused_summary(unused, contents.size()))
+    report(exit_not_registered, unused_summary(unused, contents.catalog.size))
   }
 }
 

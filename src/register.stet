@@ -62,16 +62,6 @@ pub fn Register.numbers_of(self, asked: Keys) -> List<Size> {
   numbers
 }
 
-// Skips the numbers that aren't in use.
-pub fn Register.keys_of(self, numbers: [Int]) -> Keys fails Damaged {
-  var found = Keys()
-  for number in numbers {
-    if @code_of(number) is some(code) { found.push(code) }
-  }
-
-  found
-}
-
 // Gives the next numbers to the diagrams that don't have one.
 pub fn Register.add(edit self, diagrams: [Keys]) {
   old_batches = @numbering.batches(@size())

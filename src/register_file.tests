@@ -1,6 +1,9 @@
 import codec
 import ./code { Code }
+import ./loaded { Loaded }
 import ./notation
+import ./scanner
+import ./stored { Stored }
 
 const first_add: List<Text> = ["1 -2 3 -1 2 -3", "1 -2 3 -4 2 -1 4 -3", "[]"]
 const second_add: List<Text> = ["1 -1", "1 -1 2 -2 3 -3", "1 2 3 -1 -2 -3"]
@@ -26,6 +29,14 @@ test "a register reads back with the same numbers" {
   expect numbers == [2, 3, 1, 4, 6, 5]
   expect encode(loaded) == sample()
   expect decode(encode(Register())).size() == 0
+}
+
+test "a converted register has the same numbers" {
+  loaded = Loaded.of(Stored.of_bytes(sample()), :finding_numbers)
+  (asked, _) = scanner.read_keys((first_add + second_add).join("\n"))
+  expect loaded.numbers_of(asked) == [2, 3, 1, 4, 6, 5]
+  expect loaded.keys_of([2, 3, 1, 4, 6, 5]) == asked
+  expect Stored.of_bytes(encode(Register())).catalog.size == 0
 }
 
 // Saved registers depend on the order of steps, the keys, the tree and the numbering.
@@ -56,6 +67,7 @@ fn expect_refused(file: [u8], damage_at: Size) {
     expect decode(file) fails NotARegister {}
   } else {
     expect decode(file) fails Damaged {}
+    expect converted(file) fails Damaged {}
   }
 }
 
@@ -68,6 +80,7 @@ test "damage behind a good checksum never causes a panic" {
       forged[at] ^= u8(1) << bit
       forged.put_le64(xxh.xxh64(forged))
       use_fully(forged) catch Damaged {} {}
+      _ = converted(forged) catch Damaged {} { continue }
     }
   }
 }

@@ -1,0 +1,182 @@
+// A whole register in memory, for answering many questions. The keys stay in the tree's pages.
+//
+// Nearly every step of a lookup misses the cache. So questions come in blocks, and each loop starts
+// the misses of the questions that are some way ahead.
+import cores
+import cpu/simd512
+import ./catalog { Catalog }
+import ./index { Index, hash_of }
+import ./keys { Keys }
+import ./page { MarkedPage, max_leaves }
+import ./rows { Row }
+import ./stored { Stored }
+
+const lookahead = 8
+
+// Some pages that have the same number of crossings, from any segments, and an index of them. A
+// place in the index counts `max_leaves` for each page.
+data Shelf { crossings: Size, pages: List<Size>, index: Index }
+
+const max_shelf_pages = (1 << index.place_bits) / max_leaves
+
+// `page_hints` has the page of every so many ranks, and `shelf_hints` the first shelf that has at
+// least so many crossings.
+pub type Loaded {
+  pub readonly catalog: Catalog,
+  pages: List<MarkedPage>,
+  shelves: List<Shelf>,
+  page_hints: List<Size>,
+  shelf_hints: List<Size>,
+}
+
+const ranks_per_hint = 256
+const hinted_crossings = 64
+
+// Only `numbers_of` needs the index.
+pub table Purpose | is_indexed: Bool {
+  finding_numbers | true
+  finding_keys    | false
+}
+
+pub fn Loaded.of(stored: Stored, purpose: Purpose) -> Loaded {
+  catalog = stored.catalog
+
+  // The largest keys go first, so that the cores finish together.
+  groups = catalog.pages_by_crossings()
+    .flat_map(same => same.chunks(max_shelf_pages).map(some_pages => some_pages.list()))
+  var results = cores.map(groups.reversed(), group => load_shelf(stored, group, purpose))
+
+  var shelves = List<Shelf>(), found = List<(Size, MarkedPage)>()
+  while results.pop() is some(result) {
+    (shelf, pages) = take result
+    for at, page in take pages { found.push((shelf.pages[at], page)) }
+    shelves.push(shelf)
+  }
+
+  found.sort_by(((at, _)) => at)
+  var pages = List<MarkedPage>(), page_hints = List<Size>()
+  for (at, page) in take found {
+    page_hints.grow_to(
+      (catalog.pages[at].first_rank + page.page.outline.leaves).ceil_div(ranks_per_hint),
+      at,
+    )
+    pages.push(page)
+  }
+
+  shelf_hints = List.filled_by(
+    hinted_crossings + 1,
+    least => Size(shelves.count(shelf => shelf.crossings < least)),
+  )
+  Loaded { catalog, pages, shelves, page_hints, shelf_hints }
+}
+
+fn load_shelf(stored: Stored, group: [Size], purpose: Purpose) -> (Shelf, List<MarkedPage>) {
+  leaves = group.sum(at => stored.catalog.pages[at].entry.leaves)
+  var table = Index.with_room(if purpose.is_indexed { leaves } else { 0 })
+  var pages = List<MarkedPage>(), unpacked = List<Row>()
+  for place, at in group {
+    page = stored.unpack(at, edit unpacked)
+    if purpose.is_indexed {
+      add_keys(edit table, unpacked, page.outline.layout.key_rows(), place * max_leaves)
+    }
+
+    pages.push(MarkedPage.of(page, unpacked))
+  }
+
+  (
+    Shelf { crossings: stored.catalog.pages[group[0]].entry.crossings, pages: group, index: table },
+    pages,
+  )
+}
+
+simd fn add_keys(edit table: Index, unpacked: [Row], key_rows: Size, first_place: Size) {
+  simd512.enable()
+  hashes = List.filled_by(unpacked.size / key_rows, leaf => hash_of(unpacked.chunk(leaf, key_rows)))
+  for leaf, hash in hashes {
+    if hashes.get(leaf + 2 * lookahead) is some(ahead) { table.prefetch(ahead) }
+    table.add(hash, first_place + leaf)
+  }
+}
+
+// A leaf to look at, and the question that it's for.
+data Visit { page: Size, leaf: Size, question: Size }
+
+inline fn Loaded.each_leaf(self, visits: [Visit], visit: fn(Visit, MarkedPage)) {
+  for at in -2 * lookahead..visits.size {
+    if visits.get(at + 2 * lookahead) is some(far) { @pages[far.page].prefetch_bookmark(far.leaf) }
+    if visits.get(at + lookahead) is some(near) { @pages[near.page].prefetch_strings(near.leaf) }
+    if at >= 0 { visit(visits[at], @pages[visits[at].page]) }
+  }
+}
+
+data Probe { shelf: Size, hash: u64, question: Size }
+
+// Has 0 for each diagram that isn't registered.
+pub simd fn Loaded.numbers_of(self, asked: Keys) -> List<Size> {
+  simd512.enable()
+  var probes = List<Probe>()
+  probes.reserve(asked.size())
+  for question in 0..asked.size() {
+    crossings = asked.crossings(question)
+    hash = hash_of(asked.key(question))
+    for shelf in @shelf_hints[min(crossings, hinted_crossings)]..@shelves.size {
+      if @shelves[shelf].crossings == crossings { probes.push(Probe { shelf, hash, question }) }
+      if @shelves.get(shelf + 1) is some(next) and next.crossings > crossings { break }
+    }
+  }
+
+  var visits = List<Visit>()
+  visits.reserve(asked.size())
+  for at, probe in probes {
+    if probes.get(at + 2 * lookahead) is some(ahead) {
+      @shelves[ahead.shelf].index.prefetch(ahead.hash)
+    }
+
+    shelf = @shelves[probe.shelf]
+    shelf.index.each_candidate(probe.hash, place => {
+      visits.push(Visit {
+        page: shelf.pages[place / max_leaves],
+        leaf: place % max_leaves,
+        question: probe.question,
+      })
+    })
+  }
+
+  var numbers: List<Size> = List.filled(asked.size(), 0)
+  @each_leaf(visits, (visit, page) => {
+    key = asked.key(visit.question)
+    if rows.compare_keys(key.size, i => key[i], i => page.key_row(visit.leaf, i)) == 0 {
+      numbers[visit.question] =
+        @catalog.number_at(@catalog.pages[visit.page].first_rank + visit.leaf)
+    }
+  })
+
+  numbers
+}
+
+// Skips the numbers that aren't in use.
+pub simd fn Loaded.keys_of(self, numbers: [Int]) -> Keys {
+  simd512.enable()
+  var visits = List<Visit>()
+  visits.reserve(numbers.size)
+  for question, number in numbers {
+    if not 1 <= number <= @catalog.size { continue }
+
+    rank = @catalog.rank_of(number)
+    var page = @page_hints[rank / ranks_per_hint]
+    while rank - @catalog.pages[page].first_rank >= @catalog.pages[page].entry.leaves { page += 1 }
+    visits.push(Visit { page, leaf: rank - @catalog.pages[page].first_rank, question })
+  }
+
+  var found = Keys.with_room(visits.size)
+  @each_leaf(visits, (visit, page) => {
+    crossings = @catalog.pages[visit.page].entry.crossings
+    found.push_rows(
+      crossings,
+      page.page.outline.layout.key_rows(),
+      i => page.key_row(visit.leaf, i),
+    )
+  })
+
+  found
+}

@@ -1,0 +1,95 @@
+// A register that's read from its file a page at a time. An add never changes the pages that are
+// there, so this stays as it was when it was opened.
+import io
+import ./catalog { Catalog, Damaged, Head, checksum_of, head_size, magic, marker }
+import ./page { Page }
+import ./register_file { NotARegister }
+import ./rows { Row }
+
+// A register in the old format, or one from a pipe, is held as the bytes of a new one.
+type Source = file(io.File) | image(List<u8>)
+
+pub type Stored { source: Source, pub readonly catalog: Catalog }
+
+pub fn Stored.open(path: Path) -> Stored {
+  if io.stat(path)?.kind is not some(:file) { return Stored.of_bytes(io.read(path)) }
+
+  file = io.open(path)
+  if not has_magic(file) { return Stored.of_bytes(file.read_all()) }
+
+  // An add may have been writing the head, so look again when none is.
+  head = head_of(file) catch Damaged {} {
+    file.lock(shared: true)
+    settled = head_of(file)
+    file.unlock()
+    settled
+  }
+
+  Stored.of(:file(file), head)
+}
+
+pub fn Stored.of_bytes(take file: List<u8>) -> Stored {
+  image = if file.starts_with(magic) { file } else { register_file.converted(file) }
+  head = Head.decode(image.first_items(head_size))
+  check_ending(head, image.size, image[min(head.last.end, image.size)..].first_items(marker.size))
+  Stored.of(:image(image), head)
+}
+
+fn Stored.of(take source: Source, head: Head) -> Stored {
+  catalog = Catalog.read(head.last, (start, size) => {
+    var found = List.filled(size, u8(0))
+    source.read(start, edit found)
+    found
+  })
+
+  Stored { source, catalog }
+}
+
+fn has_magic(file: io.File) -> Bool { up_to(magic.size, file, 0) == magic.bytes }
+
+fn head_of(file: io.File) -> Head {
+  head = Head.decode(up_to(head_size, file, 0))
+  check_ending(head, file.size(), up_to(marker.size, file, head.last.end))
+  head
+}
+
+fn up_to(size: Size, file: io.File, start: Size) -> List<u8> {
+  var found = List.filled(size, u8(0))
+  found.truncate(file.read_at(start, edit found))
+  found
+}
+
+// Only an add that hasn't finished may have left anything after the last directory. A copy that
+// was made during one can have the head from before it, but then the marker comes next.
+fn check_ending(head: Head, file_size: Size, next: [u8]) {
+  if file_size < head.last.end { fail Damaged {} }
+  if not head.is_adding and not marker.starts_with(next) { fail Damaged {} }
+}
+
+fn Source.read(self, start: Size, edit into: [u8]) {
+  match self {
+    :file(file) => if file.read_at(start, edit into) < into.size { fail Damaged {} }
+    :image(image) => into.copy_from(image[start..start + into.size])
+  }
+}
+
+fn Stored.read_checked(self, at: Size, edit into: [u8]) {
+  listing = @catalog.pages[at]
+  @source.read(listing.start, edit into)
+  if checksum_of(into) != listing.entry.checksum { fail Damaged {} }
+}
+
+// Reads and checks a page, and makes `keys` its keys.
+pub fn Stored.unpack(self, at: Size, edit keys: List<Row>) -> Page {
+  entry = @catalog.pages[at].entry
+  page = Page.filled_by(entry.outline(), (edit into) => @read_checked(at, edit into))
+  if not page.unpack(edit keys) { fail Damaged {} }
+
+  key_rows = page.outline.layout.key_rows()
+  keys.truncate(entry.leaves * key_rows)
+  if keys[0][0] != entry.low_word or keys[keys.size - key_rows][0] != entry.high_word {
+    fail Damaged {}
+  }
+
+  page
+}
