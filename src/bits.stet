@@ -32,30 +32,6 @@ pub inline fn Bits.push(edit self, value: u64, width: Width) {
   @size += width
 }
 
-pub fn Bits.push_run(edit self, bit: Bool, count: Size) {
-  each_piece(count, (_, width) => @push(if bit { low_ones(width) } else { 0 }, width))
-}
-
-// Appends `count` bits of `source`, starting with the one at `from`.
-pub fn Bits.extend(edit self, source: [u64], from: Size, count: Size) {
-  each_piece(count, (done, width) => @push(field(source, from + done, width), width))
-}
-
-// Counts how many bits in a row, from `at` on, are equal to `bit`.
-pub inline fn Bits.run_length(self, at: Size, bit: Bool) -> Size {
-  require at <= @size
-
-  flip = if bit { u64.max_value() } else { 0 }
-  var end = at
-  while end < @size {
-    others = (@words[end >> 6] ^ flip) <<% (end & 63)
-    if others != 0 { return min(end + others.leading_zeros(), @size) - at }
-    end = (end | 63) + 1
-  }
-
-  @size - at
-}
-
 // Reads the `width` bits that start at `at`.
 pub inline fn field(words: [u64], at: Size, width: Width) -> u64 {
   offset = at & 63
@@ -77,28 +53,4 @@ pub inline fn set_field(edit words: [u64], at: Size, width: Width, value: u64) {
     edit second = words[(at >> 6) + 1]
     second = (second & ~(mask <<% (64 - offset))) | (aligned <<% (64 - offset))
   }
-}
-
-// Replaces `count` bits of `target`, from `to` on, with those of `source` from `from` on.
-pub inline fn overwrite(edit target: [u64], to: Size, source: [u64], from: Size, count: Size) {
-  each_piece(count, (done, width) => {
-    set_field(edit target, to + done, width, field(source, from + done, width))
-  })
-}
-
-// Compares `count` bits of two strings, and returns how many are equal before the first that isn't.
-pub inline fn common_length(a: [u64], a_at: Size, b: [u64], b_at: Size, count: Size) -> Size {
-  for done in 0..count by 64 {
-    width = min(count - done, 64)
-    difference = field(a, a_at + done, width) ^ field(b, b_at + done, width)
-    if difference != 0 { return done + width - difference.bit_width() }
-  }
-
-  count
-}
-
-fn low_ones(width: Width) -> u64 { u64.max_value() >> (64 - width) }
-
-inline fn each_piece(count: Size, visit: fn(Size, Width)) {
-  for done in 0..count by 64 { visit(done, min(count - done, 64)) }
 }

@@ -1,6 +1,6 @@
 // The layout of a register's file, and what its directories say about its pages.
 //
-//   head     the magic bytes, a link to the last directory, whether an add is under way, and a checksum
+//   head     the magic bytes, a state byte, and two slots, one of which links to the last directory
 //   segment  a marker, some pages, and a directory that lists them and links to the one before
 //   segment  …
 //
@@ -18,39 +18,63 @@ import ./page { Outline, Page }
 
 pub const magic = "KNOTREG2"
 pub const marker = "SEGMENT\n"
-pub const head_size = 48
+pub const state_start = magic.size
+const slot_size = 32
+pub const head_size = state_start + 1 + 2 * slot_size
 
 // What's stored isn't a register, or isn't the one that was saved.
 pub data Damaged {}
 
 pub fn checksum_of(stored: [u8]) -> u64 { crc.crc64(0, stored) }
 
-// Where a directory is. The default stands for none, and ends where the first segment begins.
-pub data Link { start: Size = head_size, end: Size = head_size, checksum: u64 = 0 }
+// Where a directory is.
+pub data Link { start: Size, end: Size, checksum: u64 }
 
-pub data Head { last: Link, is_adding: Bool = false }
+// This ends where the first segment begins.
+const no_link = Link { start: head_size, end: head_size, checksum: 0 }
 
-pub fn Head.encoded(self) -> List<u8> {
-  var encoded = copy magic.bytes
-  for word in [u64(@last.start), u64(@last.end), @last.checksum, u64(Int(@is_adding))] {
-    encoded.put_le64(word)
-  }
+pub type Slot = Int where 0 <= it <= 1
 
+pub fn slot_start(slot: Slot) -> Size { state_start + 1 + slot * slot_size }
+
+// What a slot holds.
+pub fn Link.encoded(self) -> List<u8> {
+  var encoded = List<u8>()
+  for word in [u64(@start), u64(@end), @checksum] { encoded.put_le64(word) }
   encoded.put_le64(checksum_of(encoded))
   encoded
 }
 
+fn link_in(head: [u8], slot: Slot) -> Link fails Damaged {
+  stored = head[slot_start(slot)..slot_start(slot) + slot_size]
+  start = Size.of(stored.load_le64(0)) else fail Damaged {}
+  end = Size.of(stored.load_le64(8)) else fail Damaged {}
+  link = Link { start, end, checksum: stored.load_le64(16) }
+  if link.encoded() != stored { fail Damaged {} }
+  link
+}
+
+// Which slot counts, and whether an add may be writing the other one and the end of the file. This
+// is one byte, so that its write can't be torn.
+pub data State { slot: Slot, is_adding: Bool = false }
+
+// No few flipped bits turn one of these into another.
+const state_bytes: [u8; 4] = [0x0f, 0x33, 0x55, 0x96]
+
+pub fn State.encoded(self) -> u8 { state_bytes[2 * @slot + Int(@is_adding)] }
+
+pub data Head { state: State, last: Link }
+
 pub fn Head.decode(stored: [u8]) -> Head fails Damaged {
   if stored.size != head_size { fail Damaged {} }
-  start = Size.of(stored.load_le64(8)) else fail Damaged {}
-  end = Size.of(stored.load_le64(16)) else fail Damaged {}
-  head = Head {
-    last: Link { start, end, checksum: stored.load_le64(24) },
-    is_adding: stored[32] == 1,
-  }
+  at = state_bytes.find(stored[state_start]) else fail Damaged {}
+  state = State { slot: at / 2, is_adding: at % 2 == 1 }
+  if not state.is_adding { _ = link_in(stored, 1 - state.slot) }
+  Head { state, last: link_in(stored, state.slot) }
+}
 
-  if head.encoded() != stored { fail Damaged {} }
-  head
+fn new_head(last: Link) -> List<u8> {
+  concat([magic, [State { slot: 0 }.encoded()], last.encoded(), last.encoded()])
 }
 
 // The words are the first of the page's lowest key, and of its highest.
@@ -121,16 +145,16 @@ pub fn Link.to(encoded: [u8], start: Size) -> Link {
 
 // A whole file that has just one segment.
 pub fn file_of(pages: [(Entry, Page)], numbering: Numbering) -> List<u8> {
-  if pages.is_empty() { return Head { last: Link {} }.encoded() }
+  if pages.is_empty() { return new_head(no_link) }
 
   directory = Directory {
-    previous: Link {},
+    previous: no_link,
     pages: pages.map(((entry, _)) => entry),
     numbering: numbering.choices().map(pass => SavedBits.of(pass)),
   }.encoded()
 
   last = Link.to(directory, head_size + marker.size + pages.sum(((_, made)) => made.bytes().size))
-  var file = Head { last }.encoded()
+  var file = new_head(last)
   file.reserve_exact(last.end - head_size)
   file.extend(marker)
   for (_, made) in pages { file.extend(made.bytes()) }
@@ -143,7 +167,6 @@ pub data Listing { entry: Entry, start: Size, first_rank: Size }
 
 // The numbers in use are 1 to `size`. The first segment has `merged_size` of them.
 pub type Catalog {
-  pub readonly last: Link,
   segment_ends: List<Size> = [],  // These are ranks.
   pub readonly pages: List<Listing> = [],
   pub readonly size: Size = 0,
@@ -158,7 +181,7 @@ pub fn Catalog.read<E>(
   bytes_at: fn(Size, Size) -> List<u8> fails E | Damaged,
 ) -> Catalog fails E | Damaged {
   var segments = List<(Link, Directory)>(), link = last
-  while link != Link {} {
+  while link != no_link {
     if link.end < link.start { fail Damaged {} }
     stored = bytes_at(link.start, link.end - link.start)
     if checksum_of(stored) != link.checksum { fail Damaged {} }
@@ -174,7 +197,7 @@ pub fn Catalog.read<E>(
     link = previous
   }
 
-  var catalog = Catalog { last }
+  var catalog = Catalog {}
   while segments.pop() is some((own, directory)) { catalog.add_segment(directory, own.start) }
   catalog
 }
@@ -191,7 +214,7 @@ fn Catalog.add_segment(edit self, take directory: Directory, pages_end: Size) fa
 
   if start != pages_end or directory.pages.is_empty() { fail Damaged {} }
   @segment_ends.push(@size)
-  if directory.previous == Link {} {
+  if directory.previous == no_link {
     var choices = List<Bits>()
     for pass in take directory.numbering {
       choices.push(Bits.of(take pass.words, pass.size) else fail Damaged {})

@@ -14,23 +14,32 @@ fn catalog_in(file: [u8]) -> Catalog {
 // Appends a segment, whose directory `change` may spoil.
 fn with_segment(file: [u8], pages: [(Entry, Page)], change: fn(edit Directory)) -> List<u8> {
   var directory = Directory {
-    previous: catalog_in(file).last,
+    previous: Head.decode(file[..head_size]).last,
     pages: pages.map(((entry, _)) => entry),
   }
 
   change(edit directory)
   var longer = concat([file, marker]) + pages.flat_map(((_, made)) => made.bytes().list())
-  head = Head { last: Link.to(directory.encoded(), longer.size) }
-  longer[..head_size].copy_from(head.encoded())
+  head = new_head(Link.to(directory.encoded(), longer.size))
+  longer[..head_size].copy_from(head)
   longer + directory.encoded()
 }
 
-test "a head reads back, unless a bit of it is flipped" (head: Head) {
-  expect Head.decode(head.encoded()) == head
-  for at in 0..8 * head_size {
-    var flipped = head.encoded()
+test "a head reads back, unless a bit flips that an add couldn't have been writing" (head: Head) {
+  var stored = new_head(no_link)
+  stored[state_start] = head.state.encoded()
+  stored[slot_start(head.state.slot)..][..slot_size].copy_from(head.last.encoded())
+  expect Head.decode(stored) == head
+
+  spare = slot_start(1 - head.state.slot)
+  for at in 8 * state_start..8 * head_size {
+    var flipped = copy stored
     flipped[at / 8] ^= u8(1) << (at % 8)
-    expect Head.decode(flipped) fails Damaged {}
+    if head.state.is_adding and spare <= at / 8 < spare + slot_size {
+      expect Head.decode(flipped) == head
+    } else {
+      expect Head.decode(flipped) fails Damaged {}
+    }
   }
 }
 

@@ -1,10 +1,15 @@
 // Standard codes packed as the tree's keys: every step but the forced last one, each in as few bits
 // as the number of crossings allows.
-import parallel
-import ./bits
+import ./bits { Width }
 import ./code { Code }
-import ./rows { Row }
-import ./tree { Layout }
+import ./rows { Row, row_bits }
+
+// A key is a string of bits: `steps` fields of `width` bits, padded with zeros to whole words.
+pub data Layout { steps: Size, width: Width } where steps > 0
+
+pub fn Layout.key_bits(self) -> Size { @steps * @width }
+pub fn Layout.key_words(self) -> Size { @key_bits().ceil_div(64) }
+pub fn Layout.key_rows(self) -> Size { @key_bits().ceil_div(row_bits) }
 
 // The diagram with no crossings has no steps, so its key is a single 0.
 pub fn layout_for(crossings: Size) -> Layout {
@@ -67,61 +72,4 @@ pub fn Keys.push(edit self, code: Code) {
 pub inline fn Keys.push_rows(edit self, crossings: Size, count: Size, row: fn(Size) -> Row) {
   @entries.push(Entry { crossings, first_row: @rows.size, end_row: @rows.size + count })
   for i in 0..count { @rows.push(row(i)) }
-}
-
-// Visits each key's number of crossings, and its words.
-pub inline fn Keys.each_key(self, visit: fn(Size, [u64])) {
-  for at in 0..@size() {
-    key = @key(at)
-    visit(
-      @crossings(at),
-      List.filled_by(layout_for(@crossings(at)).key_words(), i => key[i / 8][i % 8]),
-    )
-  }
-}
-
-// Different keys in increasing order, all with the same number of crossings.
-pub type Group { pub readonly crossings: Size, words: List<u64> }
-
-pub fn Group.layout(self) -> Layout { layout_for(@crossings) }
-pub fn Group.size(self) -> Size { @words.size / @layout().key_words() }
-pub fn Group.key(self, at: Size) -> [u64] { @words.chunk(at, @layout().key_words()) }
-
-// Returns the groups in order of their number of crossings.
-pub fn sorted_groups(parts: [Keys]) -> List<Group> {
-  var by_crossings = Map<Size, List<u64>>()
-  for part in parts {
-    part.each_key((crossings, key) => by_crossings.get_or_insert(crossings, []).extend(key))
-  }
-
-  var groups = List<Group>()
-  for crossings in by_crossings.keys().sorted() {
-    words = by_crossings.swap_remove(crossings) else panic("it's one of the map's keys")
-    groups.push(Group { crossings, words: sorted_set(words, layout_for(crossings).key_words()) })
-  }
-
-  groups
-}
-
-// Having its first word at hand saves most comparisons a cache miss.
-data SortEntry { first_word: u64, at: Size }
-
-fn sorted_set(words: [u64], key_words: Size) -> List<u64> {
-  var entries = List.filled_by(words.size / key_words, at => {
-    SortEntry { first_word: words[at * key_words], at }
-  })
-
-  parallel.sort_with(edit entries, (a, b) => {
-    if a.first_word != b.first_word { return a.first_word < b.first_word }
-    words.chunk(a.at, key_words) < words.chunk(b.at, key_words)
-  })
-
-  var sorted = List<u64>()
-  sorted.reserve(words.size)
-  for entry in entries {
-    key = words.chunk(entry.at, key_words)
-    if not sorted.ends_with(key) { sorted.extend(key) }
-  }
-
-  sorted
 }

@@ -1,15 +1,15 @@
 // The command line: reads the input, prints the answers, and chooses the exit code.
 import cli
+import cores
 import io
-import parallel
 import system
+import ./adding { Addition }
 import ./answers { Answers, addition_summary, missing_summary, unused_summary }
-import ./keys { Keys }
 import ./lines { Input, Progress }
 import ./loaded { Loaded }
 import ./notation
 import ./catalog { Damaged }
-import ./register { Register }
+import ./questions { Gathering }
 import ./register_file { NotARegister }
 import ./scanner
 import ./stats
@@ -30,6 +30,8 @@ type Command =
 
 Knots is cli.Cli { command as "COMMAND" }
 
+const numbers_per_write = 16 << 10
+
 const exit_not_registered = 1
 const exit_refused = 2
 const exit_file_trouble = 3
@@ -37,8 +39,6 @@ const exit_file_trouble = 3
 fn open(file: cli.FileOrDash?) -> Input {
   lines.open(if file is some(named) { named.path() } else { none })
 }
-
-fn load(path: Path) -> Register { register_file.decode(io.read(path)) }
 
 // Prints the answer to each line, and returns how many were about something that isn't registered.
 fn answer_each<E: Copy>(
@@ -67,26 +67,26 @@ fn print_codes(file: cli.FileOrDash?) -> u8 {
 
 // Nothing is saved unless every line is accepted, and no number is printed until it's saved.
 fn add(path: Path, file: cli.FileOrDash?) -> u8 {
-  parts = lines.fold(
+  gathered = lines.fold(
     open(file),
-    List<Keys>(),
+    Gathering(),
     text => scanner.read_keys(text),
-    (edit all, take part) => all.push(part),
+    (edit all, take part) => all.add(part),
+  )
+  Addition { numbers, old_size, size } = adding.add(path, gathered.sorted())
+  _ = cores.fold_stream(
+    numbers,
+    (edit source) => {
+      next = source.next(numbers_per_write)
+      if next.is_empty() { none } else { next }
+    },
+    :in_order,
+    (),
+    (take next) => Answers.of_numbers(next),
+    (edit _state, take answers) => io.write_stdout(answers.text()),
   )
 
-  var contents = Register(), old_size = 0
-  io.update(path, saved => {
-    contents = if saved is some(file_bytes) { register_file.decode(file_bytes) } else { Register() }
-    old_size = contents.size()
-    contents.add(parts)
-    register_file.encode(contents)
-  })
-
-  for answers in parallel.map(parts, part => Answers.of_numbers(contents.numbers_of(part))) {
-    io.write_stdout(answers.text())
-  }
-
-  report(0, addition_summary(old_size, contents.size()))
+  report(0, addition_summary(old_size, size))
 }
 
 fn find(path: Path, file: cli.FileOrDash?) -> u8 {
@@ -126,7 +126,7 @@ fn show(path: Path, numbers: [Int]) -> u8 {
 }
 
 fn print_stats(path: Path) -> u8 {
-  io.write_stdout(stats.table_of(load(path)))
+  io.write_stdout(stats.table_of(Stored.open(path)))
   0
 }
 

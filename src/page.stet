@@ -15,8 +15,8 @@
 part bookmarks
 
 import cpu/simd512
+import ./keys { Layout }
 import ./rows { Row, row_bits, spliced }
-import ./tree { Layout }
 
 // A page is read, checked and searched as a whole, so it's kept small enough to stay in cache.
 pub const max_leaves = 4096

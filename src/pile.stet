@@ -1,12 +1,12 @@
 // Keys that have the same number of crossings, packed without gaps, to be sorted and then searched
 // for or made into pages. A key's index says when it was put on the pile.
+import cpu/simd512
 import sorted/numbers
 import ./bits
 import ./catalog { Entry }
-import ./keys
-import ./page { Page, slack_words }
+import ./keys { Layout }
+import ./page { Outline, Page, slack_words }
 import ./rows { Row, row_bits }
-import ./tree { Layout }
 
 pub type Pile {
   pub readonly crossings: Size,
@@ -105,36 +105,35 @@ pub fn SortedPile.has_head_between(self, low: u64, high: u64) -> Bool {
   place < @order.size and @head(place) <= high
 }
 
-// Visits each key that's both here and among these increasing ones, by its place in each.
-pub inline fn SortedPile.each_match(self, others: [Row], visit: fn(Size, Size)) {
+// Returns each key that's both here and among these increasing ones, by its place in each.
+pub simd fn SortedPile.matches(self, others: [Row]) -> List<(Size, Size)> {
+  simd512.enable()
   key_rows = @layout.key_rows()
-  if key_rows == 1 {
-    @each_match_of(1, others, visit)
-  } else {
-    @each_match_of(key_rows, others, visit)
-  }
+  if key_rows == 1 { @matches_of(1, others) } else { @matches_of(key_rows, others) }
 }
 
-inline fn SortedPile.each_match_of(self, key_rows: Size, others: [Row], visit: fn(Size, Size)) {
+inline fn SortedPile.matches_of(self, key_rows: Size, others: [Row]) -> List<(Size, Size)> {
   count = others.size / key_rows
   first = @order.partition_point(index => {
     rows.compare_keys(key_rows, i => @row(index, i), i => others[i]) < 0
   })
 
-  var other = 0
+  var found = List<(Size, Size)>(), other = 0
   for place in first..@order.size {
     if @order.get(place + 8) is some(ahead) { @words.prefetch(ahead * @layout.key_words()) }
     index = @order[place]
     head = @head(place)
     while other + 8 < count and others[(other + 8) * key_rows][0] < head { other += 8 }
     loop {
-      if other == count { return }
+      if other == count { return found }
       order = rows.compare_keys(key_rows, i => others[other * key_rows + i], i => @row(index, i))
-      if order == 0 { visit(place, other) }
+      if order == 0 { found.push((place, other)) }
       if order >= 0 { break }
       other += 1
     }
   }
+
+  found
 }
 
 // Takes the keys at these places out of the order.
@@ -144,10 +143,21 @@ pub fn SortedPile.remove(edit self, places: [Size]) {
   @order.retain(index => index >= 0)
 }
 
+pub fn SortedPile.drop_keys(edit self) { @words = [] }
+
+// What the keys would take as one page.
+pub fn SortedPile.outline(self) -> Outline {
+  Outline.of(@layout, page.shared_steps(@layout, @words, @starts_of(@order)))
+}
+
+fn SortedPile.starts_of(self, indexes: [Int]) -> List<Size> {
+  key_words = @layout.key_words()
+  indexes.map(index => Size(index * key_words))
+}
+
 pub fn SortedPile.page_count(self) -> Size { @order.size.ceil_div(page.capacity(@layout)) }
 
 pub fn SortedPile.page(self, at: Size) -> (Entry, Page) {
-  key_words = @layout.key_words()
-  starts = @order.chunk_up_to(at, page.capacity(@layout)).map(index => Size(index * key_words))
+  starts = @starts_of(@order.chunk_up_to(at, page.capacity(@layout)))
   catalog.entered_page(@crossings, @words, starts)
 }

@@ -48,7 +48,7 @@ test "the order has each key once, and the rest are its repeats" (
 }
 
 test "just the keys in both lists match" (crossings: Crossings, count: u8, seed: u16) {
-  var rng = random.new(seed), found = List<(Int, Int)>(), expected = List<(Int, Int)>()
+  var rng = random.new(seed), expected = List<(Size, Size)>()
   all = different(related_keys(keys.layout_for(crossings), count, edit rng))
   share = rng.float()
   mine = all.filter(_ => rng.chance(share))
@@ -56,10 +56,7 @@ test "just the keys in both lists match" (crossings: Crossings, count: u8, seed:
   if others.is_empty() { return }
 
   pile = sorted_pile(crossings, mine)
-  pile.each_match(
-    others.flat_map(key => rows_of(key)),
-    (place, other) => found.push((place, other)),
-  )
+  found = pile.matches(others.flat_map(key => rows_of(key)))
   for place, key in mine {
     if others.find(key) is some(other) { expected.push((place, other)) }
   }

@@ -1,52 +1,65 @@
 import codec
-import ./code { Code }
+import ./answers
+import ./merging
 import ./loaded { Loaded }
-import ./notation
 import ./scanner
 import ./stored { Stored }
 
-const first_add: List<Text> = ["1 -2 3 -1 2 -3", "1 -2 3 -4 2 -1 4 -3", "[]"]
-const second_add: List<Text> = ["1 -1", "1 -1 2 -2 3 -3", "1 2 3 -1 -2 -3"]
+// The old program made the sample, by adding the first three of these and then the rest.
+const diagrams = "1 -2 3 -1 2 -3\n1 -2 3 -4 2 -1 4 -3\n[]\n1 -1\n1 -1 2 -2 3 -3\n1 2 3 -1 -2 -3"
 
-fn code_for(line: Str) -> Code { Code.of(notation.read_diagram(line)) }
+const sample_hex =
+  "4b4e4f545245473182e05df2b8a1023df6fcfaeb01000000000000007006a404e544877bf39650a9823df6fc"
+    + "faeb0100000000000000800200823df6fcfa4000823df6fcfa410001823df6fcfaeb01000000000000008002"
+    + "01823df6fcfa4000823df6fcfa410001823df6fcfaeb0100000000000000d40803823df6fcfaeb0100000000"
+    + "2093184e181b823df6fcfaeb01000000000000c0050c823df6fcfaeb0100000000000000800204823df6fcfa"
+    + "eb010000000000403caa12823df6fcfa4100035de6a0d2ef5834a3"
 
-fn Register.add_lines(edit self, lines: [Text]) {
-  var packed = keys.Keys.new()
-  for line in lines { packed.push(code_for(line)) }
-  @add([packed])
+fn sample() -> List<u8> { codec.from_hex(sample_hex) else panic("it's hex") }
+
+fn sealed(saved: SavedRegister) -> List<u8> {
+  var file = copy magic.bytes
+  bytes.encode_to(saved, edit file)
+  file.put_le64(xxh.xxh64(file))
+  file
 }
 
-fn sample() -> List<u8> {
-  var contents = Register()
-  contents.add_lines(first_add)
-  contents.add_lines(second_add)
-  encode(contents)
-}
-
-test "a register reads back with the same numbers" {
-  loaded = decode(sample())
-  numbers = (first_add + second_add).map(line => loaded.number_of(code_for(line)))
-  expect numbers == [2, 3, 1, 4, 6, 5]
-  expect encode(loaded) == sample()
-  expect decode(encode(Register())).size() == 0
-}
+fn loaded(file: [u8]) -> Loaded { Loaded.of(Stored.of_bytes(file), :finding_numbers) }
 
 test "a converted register has the same numbers" {
-  loaded = Loaded.of(Stored.of_bytes(sample()), :finding_numbers)
-  (asked, _) = scanner.read_keys((first_add + second_add).join("\n"))
-  expect loaded.numbers_of(asked) == [2, 3, 1, 4, 6, 5]
-  expect loaded.keys_of([2, 3, 1, 4, 6, 5]) == asked
-  expect Stored.of_bytes(encode(Register())).catalog.size == 0
+  (asked, _) = scanner.read_keys(diagrams)
+  expect loaded(sample()).numbers_of(asked) == [2, 3, 1, 4, 6, 5]
+  expect loaded(sample()).keys_of([2, 3, 1, 4, 6, 5]) == asked
+  expect loaded(sealed(SavedRegister { shelves: [], numbering: [] })).catalog.size == 0
 }
 
-// Saved registers depend on the order of steps, the keys, the tree and the numbering.
-test "the format hasn't changed" {
-  expect codec.hex(sample())
-    == "4b4e4f545245473182e05df2b8a1023df6fcfaeb01000000000000007006a404e544877bf39650a9823df6fc"
-      + "faeb0100000000000000800200823df6fcfa4000823df6fcfa410001823df6fcfaeb01000000000000008002"
-      + "01823df6fcfa4000823df6fcfa410001823df6fcfaeb0100000000000000d40803823df6fcfaeb0100000000"
-      + "2093184e181b823df6fcfaeb01000000000000c0050c823df6fcfaeb0100000000000000800204823df6fcfa"
-      + "eb010000000000403caa12823df6fcfa4100035de6a0d2ef5834a3"
+fn saved_bits(fields: [u64], width: bits.Width) -> SavedBits {
+  var string = Bits.new()
+  for field in fields { string.push(field, width) }
+  SavedBits { words: string.words, size: string.size }
+}
+
+// Key `i` is the steps `i / 64` and `i % 64`, and then `i % 61` over and over.
+test "a long shelf is cut into pages" {
+  steps = keys.layout_for(32).steps
+  shape = ([u64(1)].list() + [u64(1), 0].repeat(64) + [u64(0)].list()).repeat(64)
+  labels = List.filled_by(64 * 65, at => u64(if at % 65 == 0 { at / 65 } else { at % 65 - 1 }))
+  tails = List.filled_by(4096 * (steps - 2), at => u64(at / (steps - 2) % 61))
+  shelf = SavedShelf {
+    crossings: 32,
+    shape: saved_bits(shape, 1),
+    labels: saved_bits(labels, 6),
+    tails: saved_bits(tails, 6),
+  }
+
+  contents = loaded(sealed(SavedRegister { shelves: [shelf], numbering: [] }))
+  expect contents.catalog.pages.size == 2 and contents.catalog.size == 4096
+
+  found = contents.keys_of(List.filled_by(4096, i => i + 1))
+  for i in 0..4096 {
+    expect bits.field(found.key(i)[0], 0, 18) == u64(i * 64 + i % 61)
+    expect bits.field(found.key(i)[0], 6 * (steps - 1), 6) == u64(i % 61)
+  }
 }
 
 test "any flipped bit or lost ending is noticed" {
@@ -64,9 +77,8 @@ test "any flipped bit or lost ending is noticed" {
 
 fn expect_refused(file: [u8], damage_at: Size) {
   if damage_at < magic.size {
-    expect decode(file) fails NotARegister {}
+    expect converted(file) fails NotARegister {}
   } else {
-    expect decode(file) fails Damaged {}
     expect converted(file) fails Damaged {}
   }
 }
@@ -80,23 +92,21 @@ test "damage behind a good checksum never causes a panic" {
       forged[at] ^= u8(1) << bit
       forged.put_le64(xxh.xxh64(forged))
       use_fully(forged) catch Damaged {} {}
-      _ = converted(forged) catch Damaged {} { continue }
     }
   }
 }
 
 fn use_fully(file: [u8]) {
-  var loaded = decode(file)
-  for number in 1..=loaded.size() {
-    code = loaded.code_of(number) else panic("the number is in use")
-    expect loaded.number_of(code) == number
-  }
-
-  loaded.add_lines(first_add + ["1 2 -1 3 -2 -3"])
+  contents = loaded(file)
+  numbers = List.filled_by(contents.catalog.size, at => at + 1)
+  found = contents.keys_of(numbers)
+  expect contents.numbers_of(found).map(number => Int(number)) == numbers
+  _ = answers.Answers.of_diagrams(numbers, numbers.size, found)
+  _ = merging.merged(Stored.of_bytes(file))
 }
 
 test "a wild number of crossings is damage" {
   empty = SavedBits { words: [], size: 0 }
   shelf = SavedShelf { crossings: each(0, 3, 1 << 55), shape: empty, labels: empty, tails: empty }
-  expect decode(sealed(SavedRegister { shelves: [shelf], numbering: [] })) fails Damaged {}
+  expect converted(sealed(SavedRegister { shelves: [shelf], numbering: [] })) fails Damaged {}
 }

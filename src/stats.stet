@@ -1,17 +1,18 @@
-// Describes what a register holds, and the room that each part of its tree takes.
-import ./register { Register, Shelf }
+// Describes what a register holds, and the room that each part of its tree takes. That's the one
+// tree which its segments make when they're merged, so the answer doesn't depend on when they were.
+import ./merging { Branch }
+import ./stored { Stored }
 
 const headings: List<Text> = [
   "crossings", "diagrams", "nodes", "shape bits", "label bits", "tail bits",
 ]
 
-pub fn table_of(contents: Register) -> Text {
+pub fn table_of(stored: Stored) -> Text {
+  branches = merging.branches(stored)
   var rows: List<List<Text>> = [headings]
-  for at, shelf in contents.shelves {
-    rows.push(row("{shelf.crossings}", contents.shelves[at..at + 1]))
-  }
+  for at, branch in branches { rows.push(row("{branch.crossings}", branches[at..at + 1])) }
 
-  rows.push(row("all", contents.shelves))
+  rows.push(row("all", branches))
 
   widths =
     List.filled_by(headings.size, column => rows.map(cells => cells[column].size).max() else 0)
@@ -23,17 +24,17 @@ pub fn table_of(contents: Register) -> Text {
     text.push('\n')
   }
 
-  numbering_bits = contents.numbering.choices().sum(pass => pass.size)
+  numbering_bits = stored.catalog.size * (stored.catalog.batches().max() else 0).bit_width()
   text + "Keeping the numbers fixed takes {numbering_bits.with_commas()} more bits.\n"
 }
 
-fn row(name: Str, shelves: [Shelf]) -> List<Text> {
+fn row(name: Str, branches: [Branch]) -> List<Text> {
   [
     name,
-    shelves.sum(shelf => shelf.tree.size).with_commas(),
-    shelves.sum(shelf => shelf.tree.strings.labels.size / shelf.tree.layout.width).with_commas(),
-    shelves.sum(shelf => shelf.tree.strings.shape.size).with_commas(),
-    shelves.sum(shelf => shelf.tree.strings.labels.size).with_commas(),
-    shelves.sum(shelf => shelf.tree.strings.tails.size).with_commas(),
+    branches.sum(branch => branch.outline.leaves).with_commas(),
+    branches.sum(branch => branch.outline.nodes).with_commas(),
+    branches.sum(branch => 2 * branch.outline.nodes).with_commas(),
+    branches.sum(branch => branch.outline.label_bits()).with_commas(),
+    branches.sum(branch => branch.outline.tail_bits).with_commas(),
   ]
 }

@@ -9,7 +9,7 @@ import ./rows { Row }
 // A register in the old format, or one from a pipe, is held as the bytes of a new one.
 type Source = file(io.File) | image(List<u8>)
 
-pub type Stored { source: Source, pub readonly catalog: Catalog }
+pub type Stored { source: Source, pub readonly head: Head, pub readonly catalog: Catalog }
 
 pub fn Stored.open(path: Path) -> Stored {
   if io.stat(path)?.kind is not some(:file) { return Stored.of_bytes(io.read(path)) }
@@ -28,6 +28,16 @@ pub fn Stored.open(path: Path) -> Stored {
   Stored.of(:file(file), head)
 }
 
+// Takes a file that begins with the magic bytes, and that no add is changing.
+pub fn Stored.of_locked(take file: io.File) -> Stored {
+  head = head_of(file)
+  Stored.of(:file(file), head)
+}
+
+pub fn Stored.file(self) -> read io.File? {
+  if @source is :file(file) { file } else { none }
+}
+
 pub fn Stored.of_bytes(take file: List<u8>) -> Stored {
   image = if file.starts_with(magic) { file } else { register_file.converted(file) }
   head = Head.decode(image.first_items(head_size))
@@ -42,10 +52,10 @@ fn Stored.of(take source: Source, head: Head) -> Stored {
     found
   })
 
-  Stored { source, catalog }
+  Stored { source, head, catalog }
 }
 
-fn has_magic(file: io.File) -> Bool { up_to(magic.size, file, 0) == magic.bytes }
+pub fn has_magic(file: io.File) -> Bool { up_to(magic.size, file, 0) == magic.bytes }
 
 fn head_of(file: io.File) -> Head {
   head = Head.decode(up_to(head_size, file, 0))
@@ -63,7 +73,7 @@ fn up_to(size: Size, file: io.File, start: Size) -> List<u8> {
 // was made during one can have the head from before it, but then the marker comes next.
 fn check_ending(head: Head, file_size: Size, next: [u8]) {
   if file_size < head.last.end { fail Damaged {} }
-  if not head.is_adding and not marker.starts_with(next) { fail Damaged {} }
+  if not head.state.is_adding and not marker.starts_with(next) { fail Damaged {} }
 }
 
 fn Source.read(self, start: Size, edit into: [u8]) {
@@ -77,6 +87,13 @@ fn Stored.read_checked(self, at: Size, edit into: [u8]) {
   listing = @catalog.pages[at]
   @source.read(listing.start, edit into)
   if checksum_of(into) != listing.entry.checksum { fail Damaged {} }
+}
+
+// Reads a page just to compare its checksum.
+pub fn Stored.check(self, at: Size, edit buffer: List<u8>) {
+  size = @catalog.pages[at].entry.outline().byte_size()
+  buffer.grow_to(size, 0)
+  @read_checked(at, edit buffer[..size])
 }
 
 // Reads and checks a page, and makes `keys` its keys.

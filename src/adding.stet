@@ -1,0 +1,127 @@
+// Adds diagrams to a register's file, so that a crash or another add can't lose any.
+//
+// An add locks the file, says in the head that it has begun, and writes a segment and the slot that
+// isn't in use. Once those are saved, it changes the one byte that makes that slot count.
+import cores
+import io
+import ./catalog { Directory, Entry, Head, Link, State, magic, marker }
+import ./merging
+import ./numbering { Numbering }
+import ./questions { Numbers, Questions }
+import ./register_file
+import ./stored { Stored }
+
+// Every segment slows an add and a small lookup, and repeats the top of the tree.
+const usual_max_segments = 32
+
+pub data Addition { numbers: Numbers, old_size: Size, size: Size }
+
+// Gives the next numbers to the diagrams that don't have one. They're saved when this returns.
+pub fn add(
+  path: Path,
+  take diagrams: Questions,
+  max_segments: Size = usual_max_segments,
+) -> Addition {
+  require max_segments >= 2
+
+  contents = open_locked(path, max_segments)
+  diagrams.look_up(contents)
+  append(contents.file() else panic("it was opened as a file"), contents.head, diagrams)
+
+  // Whoever made or replaced the file may have been stopped before its name was saved.
+  io.sync_parent(path)
+
+  old_size = contents.catalog.size
+  size = old_size + diagrams.piles.sum(pile => pile.order.size)
+  Addition { numbers: diagrams.into_numbers(old_size + 1), old_size, size }
+}
+
+// Returns a register that has room for a segment. No other add changes it until it's dropped.
+fn open_locked(path: Path, max_segments: Size) -> Stored {
+  loop {
+    file = io.open_to_write(path, create: false) catch io.Error { reason: :missing, .. } {
+      create_or_convert(path)
+      continue
+    }
+
+    if not stored.has_magic(file) {
+      create_or_convert(path)
+      continue
+    }
+
+    // The add that had the lock may have replaced the file.
+    file.lock()
+    if not (io.stat(path) is some(named) and named.is_same_file(file.stat())) { continue }
+
+    contents = Stored.of_locked(file)
+    if contents.catalog.segment_count() < max_segments { return contents }
+    io.save(path, merging.merged(contents))
+  }
+}
+
+data AlreadyDone {}
+
+// This takes turns with the adds of the old format, which also used `io.update`.
+fn create_or_convert(path: Path) {
+  io.update(path, saved => {
+    file = saved else return catalog.file_of([], Numbering.of([]))
+    if file.starts_with(magic) { fail AlreadyDone {} }
+    register_file.converted(file)
+  }) catch AlreadyDone {} {}
+}
+
+fn append(file: io.File, head: Head, diagrams: Questions) {
+  // The last add's final sync may have failed, and then only a new write saves its diagrams.
+  if diagrams.piles.all(pile => pile.order.is_empty()) { return save_state(file, head.state) }
+
+  save_state(file, State { ..head.state, is_adding: true })
+  file.resize(head.last.end)
+  last = write_segment(file, head.last, diagrams) catch io.Error(failure) {
+    file.resize(head.last.end) catch _ {}  // This only frees the room, as the next add would.
+    fail failure
+  }
+
+  slot = 1 - head.state.slot
+  file.write_at(catalog.slot_start(slot), last.encoded())
+  file.sync()
+  save_state(file, State { slot })
+}
+
+fn save_state(file: io.File, state: State) {
+  file.write_at(catalog.state_start, [state.encoded()])
+  file.sync()
+}
+
+// Pages are written this many at a time, while the next ones are made.
+const pages_per_write = 8
+
+data Written { end: Size, entries: List<Entry> = [] }
+
+fn write_segment(file: io.File, previous: Link, diagrams: Questions) -> Link {
+  var jobs = List<(Size, Size)>()
+  for pile in diagrams.piles_in_order() {
+    for first in 0..diagrams.piles[pile].page_count() by pages_per_write {
+      jobs.push((pile, first))
+    }
+  }
+
+  file.write_at(previous.end, marker)
+  written = cores.fold(
+    jobs,
+    :in_order,
+    Written { end: previous.end + marker.size },
+    ((at, first)) => {
+      pile = diagrams.piles[at]
+      List.filled_by(min(pages_per_write, pile.page_count() - first), i => pile.page(first + i))
+    },
+    (edit so_far, take pages) => for (entry, page) in pages {
+      file.write_at(so_far.end, page.bytes())
+      so_far.end += page.bytes().size
+      so_far.entries.push(entry)
+    },
+  )
+
+  directory = Directory { previous, pages: written.entries }.encoded()
+  file.write_at(written.end, directory)
+  Link.to(directory, written.end)
+}

@@ -1,0 +1,118 @@
+import random
+import system { FakeDisk }
+import ./answers { Answers }
+import ./keys { Keys }
+import ./loaded { Loaded }
+import ./model
+import ./questions { Gathering }
+import ./scanner
+
+with Fs, Disk, FileInfo, FileControl = FakeDisk.new()
+
+// With so few crossings, the same diagram often comes twice.
+type Crossings = Int where 0 <= it <= 5
+type MaxSegments = Int where 2 <= it <= 5
+
+fn keys_for(diagrams: [List<model.Step>]) -> Keys {
+  scanner.read_keys(diagrams.map(steps => model.text_of(steps)).join("\n")).0
+}
+
+fn add_steps(diagrams: [List<model.Step>], max_segments: Size = usual_max_segments) -> List<Size> {
+  var gathering = Gathering()
+  gathering.add(keys_for(diagrams))
+  var addition = add("r", gathering.sorted(), max_segments)
+  addition.numbers.next(diagrams.size)
+}
+
+fn numbers_of(diagrams: [List<model.Step>]) -> List<Size> {
+  Loaded.of(Stored.open("r"), :finding_numbers).numbers_of(keys_for(diagrams))
+}
+
+fn text_of(numbers: [Int]) -> Text {
+  contents = Loaded.of(Stored.open("r"), :finding_keys)
+  Answers.of_diagrams(numbers, contents.catalog.size, contents.keys_of(numbers)).text().utf8_lossy()
+}
+
+// The model is a list of standard codes that only ever grows at its end.
+type Listed { codes: List<List<model.Step>> = [] }
+
+fn Listed.add(edit self, diagrams: [List<model.Step>]) {
+  for steps in diagrams
+      .map(steps => model.standard(steps))
+      .sorted_by(steps => (steps.size, steps)) {
+    @codes.push_unique(steps)
+  }
+}
+
+fn Listed.numbers_of(self, diagrams: [List<model.Step>]) -> List<Size> {
+  diagrams.map(steps => Size(1 + (@codes.find(model.standard(steps)) else -1)))
+}
+
+fn expect_as_listed(adds: [List<List<model.Step>>], max_segments: Size, edit rng: random.Rng) {
+  var listed = Listed {}
+  for diagrams in adds {
+    listed.add(diagrams)
+    expect add_steps(diagrams, max_segments) == listed.numbers_of(diagrams)
+
+    all = List.filled_by(listed.codes.size, at => at + 1)
+    contents = Stored.open("r")
+    expect contents.catalog.size == all.size and contents.catalog.segment_count() <= max_segments
+    expect numbers_of(listed.codes.map(steps => model.retraced(steps, edit rng)))
+        .map(number => Int(number))
+      == all
+    expect text_of(all) == listed.codes.map(steps => model.text_of(steps) + "\n").join("")
+
+    other = model.random_diagram(rng.below(7), edit rng)
+    expect numbers_of([other]) == listed.numbers_of([other])
+  }
+}
+
+test "matches a plain list, after every add" (
+  adds: List<List<Crossings>>,
+  max_segments: MaxSegments,
+  seed: u16,
+) {
+  var rng = random.new(seed)
+  diagrams = adds.map(sizes => sizes.map(crossings => model.random_diagram(crossings, edit rng)))
+  expect_as_listed(diagrams, max_segments, edit rng)
+}
+
+test "large diagrams match a plain list too" {
+  var rng = random.new(1)
+  sizes: List<Size> = [24, 31, 32, 36, 37, 64, 70]
+  first = sizes.map(crossings => model.random_diagram(crossings, edit rng))
+  second = first.map(steps => model.mirrored(steps))
+  expect_as_listed([first, second + first, [first[0]].list()], 2, edit rng)
+}
+
+test "each of hundreds of sizes keeps its place in the input" {
+  kinks = List.filled_by(260, crossings => List.filled_by(2 * crossings, i => model.Step {
+    is_under: i % 2 == 1,
+    label: i / 2,
+  }))
+
+  numbers = List.filled_by(260, at => Size(at + 1))
+  expect add_steps(kinks.reversed() + kinks[..6].list()) == numbers.reversed() + numbers[..6].list()
+}
+
+test "of all diagrams with four crossings, just those that were added are found" {
+  tracings = model.all_tracings(4)
+  var listed = Listed {}
+  for start in 0..3 {
+    batch = List.filled_by(80, i => tracings[21 * i + start])
+    _ = add_steps(batch, each(2, 3))
+    listed.add(batch)
+  }
+
+  expected = listed.numbers_of(tracings)
+  expect listed.codes.size > 64 and expected.has(0)
+  expect numbers_of(tracings) == expected
+}
+
+test "a number that isn't in use has no diagram" {
+  _ = add_steps([])
+  expect text_of([1]) == "not registered\n"
+  _ = add_steps([[]])
+  expect text_of([1]) == "[]\n"
+  expect text_of([each(Int.min_value(), -1, 0, 2, Int.max_value())]) == "not registered\n"
+}
