@@ -25,7 +25,7 @@ pub fn add(
   require max_segments >= 2
 
   contents = open_locked(path, max_segments)
-  diagrams.look_up(contents)
+  diagrams.look_up(contents, :check)
   append(contents.file() else panic("it was opened as a file"), contents.head, diagrams)
 
   // Whoever made or replaced the file may have been stopped before its name was saved.

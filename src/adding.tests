@@ -5,6 +5,7 @@ import ./keys { Keys }
 import ./loaded { Loaded }
 import ./model
 import ./questions { Gathering }
+import ./register { Register }
 import ./scanner
 
 with Fs, Disk, FileInfo, FileControl = FakeDisk.new()
@@ -25,11 +26,16 @@ fn add_steps(diagrams: [List<model.Step>], max_segments: Size = usual_max_segmen
 }
 
 fn numbers_of(diagrams: [List<model.Step>]) -> List<Size> {
-  Loaded.of(Stored.open("r"), :finding_numbers).numbers_of(keys_for(diagrams))
+  file = Stored.open("r")
+  numbers = Loaded.of(file, :finding_numbers).numbers_of(keys_for(diagrams))
+  expect Register.in_file(file).numbers_of(keys_for(diagrams)) == numbers
+  numbers
 }
 
 fn text_of(numbers: [Int]) -> Text {
-  contents = Loaded.of(Stored.open("r"), :finding_keys)
+  file = Stored.open("r")
+  contents = Loaded.of(file, :finding_keys)
+  expect Register.in_file(file).keys_of(numbers) == contents.keys_of(numbers)
   Answers.of_diagrams(numbers, contents.catalog.size, contents.keys_of(numbers)).text().utf8_lossy()
 }
 
@@ -72,6 +78,7 @@ test "matches a plain list, after every add" (
   max_segments: MaxSegments,
   seed: u16,
 ) {
+  set_time_limit(120s)
   var rng = random.new(seed)
   diagrams = adds.map(sizes => sizes.map(crossings => model.random_diagram(crossings, edit rng)))
   expect_as_listed(diagrams, max_segments, edit rng)

@@ -12,10 +12,17 @@ pub data Progress { line_count: Int = 0, refusal: Text? = none }
 
 // Each core reads its own blocks of a long file. A pipe or a terminal is handled as it arrives, so
 // that whoever is writing to it can wait for each answer.
-pub type Input = long_file(io.File, size: Size) | stream(io.Reader)
+type Source = long_file(io.File, size: Size) | stream(io.Reader)
+
+// The input that's left after `line_count` lines.
+pub type Input { source: Source, line_count: Int = 0 }
+
+pub fn Input.is_long_file(self) -> Bool { @source is :long_file(_, _) }
 
 // Opens standard input if there's no path.
-pub fn open(path: Path?) -> Input {
+pub fn open(path: Path?) -> Input { Input { source: source_of(path) } }
+
+fn source_of(path: Path?) -> Source {
   if path is some(named) {
     reader = io.reader(named)
     is_long = reader.position() == 0 and reader.size() is some(size) and size > block_bytes
@@ -27,9 +34,40 @@ pub fn open(path: Path?) -> Input {
   }
 }
 
-fn of_file(take file: io.File) -> Input {
+fn of_file(take file: io.File) -> Source {
   size = file.size()
   if size > block_bytes { :long_file(file, size) } else { :stream(file.into_reader()) }
+}
+
+// Each block counts for this many more lines, since handling one has costs of its own.
+const lines_per_block = 16
+
+// Works through the start of a stream as `fold` would, but on this core, and stops short of about
+// `max_lines`. Returns whether that was all of the input.
+pub fn Input.take_first<T: Owned, E>(
+  edit self,
+  max_lines: Size,
+  handle: fn([u8]) -> (T, Progress) fails E | io.Error | BadLine,
+  deliver: fn(take T) fails E | io.Error | BadLine,
+) -> Bool {
+  if edit @source is :stream(reader) {
+    var spent = 0
+    loop {
+      size = fill_with_lines(edit reader)
+      if size == 0 { return true }
+
+      text = reader.buffered()[..size]
+      spent += lines_per_block + text.count(byte => byte == '\n')
+      if spent > max_lines { break }
+
+      (result, progress) = handle(text)
+      deliver(result)
+      count_lines(edit @line_count, progress)
+      reader.skip(size)
+    }
+  }
+
+  false
 }
 
 data Tally<S> { state: S, line_count: Int }
@@ -42,8 +80,8 @@ pub inline fn fold<S: Owned, T: Owned + Copy, E: Copy>(
   handle: concurrent fn([u8]) -> (T, Progress) fails E | io.Error | BadLine,
   add: concurrent fn(edit S, take T) fails E | io.Error | BadLine,
 ) -> S {
-  start = Tally { state, line_count: 0 }
-  tally = match take input {
+  start = Tally { state, line_count: input.line_count }
+  tally = match take input.source {
     :long_file(file, size) => cores.fold(
       List.filled_by(size.ceil_div(block_bytes), i => i * block_bytes),
       :in_order,

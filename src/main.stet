@@ -6,10 +6,11 @@ import system
 import ./adding { Addition }
 import ./answers { Answers, addition_summary, missing_summary, unused_summary }
 import ./lines { Input, Progress }
-import ./loaded { Loaded }
+import ./loaded { Loaded, Purpose }
 import ./notation
 import ./catalog { Damaged }
 import ./questions { Gathering }
+import ./register { Register }
 import ./register_file { NotARegister }
 import ./scanner
 import ./stats
@@ -40,7 +41,12 @@ fn open(file: cli.FileOrDash?) -> Input {
   lines.open(if file is some(named) { named.path() } else { none })
 }
 
-// Prints the answer to each line, and returns how many were about something that isn't registered.
+// Prints the answers, and counts those about something that isn't registered.
+fn print(edit missing: Int, answers: Answers) {
+  io.write_stdout(answers.text())
+  missing += answers.missing
+}
+
 fn answer_each<E: Copy>(
   take input: Input,
   answer: concurrent fn([u8]) -> (Answers, Progress) fails E,
@@ -49,11 +55,39 @@ fn answer_each<E: Copy>(
     input,
     0,
     text => answer(text),
-    (edit missing, take answers) => {
-      io.write_stdout(answers.text())
-      missing += answers.missing
-    },
+    (edit missing, take answers) => print(edit missing, answers),
   )
+}
+
+// About this many questions are answered from the register's file, before it's loaded.
+const few_questions = 256
+
+// Answers each line, and returns how many were about something that isn't registered. The whole
+// register is checked before any answer, and before any trouble with the input is reported.
+fn answer_from(
+  stored: Stored,
+  purpose: Purpose,
+  file: cli.FileOrDash?,
+  answer: concurrent fn(Register, [u8]) -> (Answers, Progress) fails io.Error | Damaged,
+) -> Int {
+  var input = open(file) catch failure {
+    stored.check_all()
+    fail failure
+  }
+
+  var missing = 0
+  if not input.is_long_file() {
+    stored.check_all()
+    is_all = input.take_first(
+      few_questions,
+      text => answer(:in_file(stored), text),
+      (take answers) => print(edit missing, answers),
+    )
+    if is_all { return missing }
+  }
+
+  contents = Loaded.of(stored, purpose)
+  missing + answer_each(input, text => answer(:in_memory(contents), text))
 }
 
 fn print_codes(file: cli.FileOrDash?) -> u8 {
@@ -90,38 +124,43 @@ fn add(path: Path, file: cli.FileOrDash?) -> u8 {
 }
 
 fn find(path: Path, file: cli.FileOrDash?) -> u8 {
-  contents = Loaded.of(Stored.open(path), :finding_numbers)
-  report_missing(answer_each(open(file), text => {
+  report_missing(answer_from(Stored.open(path), :finding_numbers, file, (register, text) => {
     (asked, progress) = scanner.read_keys(text)
-    (Answers.of_numbers(contents.numbers_of(asked)), progress)
+    (Answers.of_numbers(register.numbers_of(asked)), progress)
   }))
 }
 
 fn mirror(path: Path, file: cli.FileOrDash?) -> u8 {
-  contents = Loaded.of(Stored.open(path), :finding_numbers)
-  report_missing(answer_each(open(file), text => {
+  report_missing(answer_from(Stored.open(path), :finding_numbers, file, (register, text) => {
     (images, progress) = scanner.read_images(text)
-    (Answers.of_mirrors(images, contents.numbers_of(images.keys)), progress)
+    (Answers.of_mirrors(images, register.numbers_of(images.keys)), progress)
   }))
 }
 
+fn diagrams_of(register: Register, numbers: [Int]) -> Answers {
+  Answers.of_diagrams(numbers, register.size(), register.keys_of(numbers))
+}
+
 fn show(path: Path, numbers: [Int]) -> u8 {
-  contents = Loaded.of(Stored.open(path), :finding_keys)
-  unused = if numbers.is_empty() {
-    answer_each(lines.open(none), text => {
+  stored = Stored.open(path)
+  var unused = 0
+  if numbers.is_empty() {
+    unused = answer_from(stored, :finding_keys, none, (register, text) => {
       (asked, progress) = notation.read_numbers(text)
-      (Answers.of_diagrams(asked, contents.catalog.size, contents.keys_of(asked)), progress)
+      (diagrams_of(register, asked), progress)
     })
+  } else if numbers.size <= few_questions {
+    stored.check_all()
+    print(edit unused, diagrams_of(:in_file(stored), numbers))
   } else {
-    answers = Answers.of_diagrams(numbers, contents.catalog.size, contents.keys_of(numbers))
-    io.write_stdout(answers.text())
-    answers.missing
+    contents = Loaded.of(stored, :finding_keys)
+    print(edit unused, diagrams_of(:in_memory(contents), numbers))
   }
 
   if unused == 0 {
     0
   } else {
-    report(exit_not_registered, unused_summary(unused, contents.catalog.size))
+    report(exit_not_registered, unused_summary(unused, stored.catalog.size))
   }
 }
 

@@ -169,6 +169,23 @@ test "mirror looks up the diagram with over and under exchanged" with scenarios 
   })
 }
 
+test "the answers go on in order when there are too many to give from the file" with scenarios {
+  with_tool(() => {
+    _ = run_command("add r two")
+    questions = ("O1 U1\n" + trefoil).repeat(1000)
+    expect run_command("find r", input: questions + "O1\n") == CommandResult {
+      exit_code: 2,
+      stdout: "not registered\n1\n".repeat(1000),
+      stderr: "knots: line 2001: crossing 1 has to appear once over and once under, "
+        + "but has 1 over and 0 under\n",
+    }
+
+    expect run_command("find r", input: questions).stderr.starts_with("knots: 1,000 diagrams not")
+    expect run_command("show r{" 2 1".repeat(200)}")
+      == CommandResult { stdout: (figure_eight + trefoil).repeat(200) }
+  })
+}
+
 test "stats counts the diagrams, nodes and bits on each shelf" with scenarios {
   with_tool(() => {
     _ = run_command("add r two")

@@ -1,5 +1,4 @@
 // Diagrams that are gathered and sorted, so that one pass over a register can look them all up.
-import cores
 import parallel
 import cpu/simd512
 import ./keys { Keys }
@@ -66,13 +65,15 @@ pub fn Questions.piles_in_order(self) -> List<Size> {
   List.filled_by(@piles.size, at => Size(at)).sorted_by(at => @piles[at].crossings)
 }
 
+// What to do with the pages that can't have any of the diagrams.
+pub type OtherPages = check | skip
+
 data Match { pile: Size, place: Size, number: Size }
 
-// Checks every page, and searches those that might have one of the diagrams. Afterward, each
-// pile's order has just the diagrams that aren't registered.
-pub fn Questions.look_up(edit self, stored: Stored) {
-  pages = List.filled_by(stored.catalog.pages.size, at => Size(at))
-  matches = cores.map(pages.chunks(16).list(), run => @matches_in(stored, run))
+// Searches the pages that might have one of the diagrams. Afterward, each pile's order has just the
+// diagrams that aren't registered.
+pub fn Questions.look_up(edit self, stored: Stored, others: OtherPages) {
+  matches = stored.map_runs(run => @matches_in(stored, run, others))
 
   var places = List.filled(@piles.size, List<Size>())
   for found in matches.flatten() {
@@ -83,7 +84,7 @@ pub fn Questions.look_up(edit self, stored: Stored) {
   @piles.parallel_each((at, edit pile) => pile.remove(places[at]))
 }
 
-fn Questions.matches_in(self, stored: Stored, pages: [Size]) -> List<Match> {
+fn Questions.matches_in(self, stored: Stored, pages: [Size], others: OtherPages) -> List<Match> {
   var matches = List<Match>(), unpacked = List<Row>(), buffer = List<u8>()
   for at in pages {
     listing = stored.catalog.pages[at]
@@ -97,7 +98,7 @@ fn Questions.matches_in(self, stored: Stored, pages: [Size]) -> List<Match> {
           number: stored.catalog.number_at(listing.first_rank + leaf),
         })
       }
-    } else {
+    } else if others is :check {
       stored.check(at, edit buffer)
     }
   }

@@ -1,5 +1,6 @@
 // A register that's read from its file a page at a time. An add never changes the pages that are
 // there, so this stays as it was when it was opened.
+import cores
 import io
 import ./catalog { Catalog, Damaged, Head, checksum_of, head_size, magic, marker }
 import ./page { Page }
@@ -87,6 +88,24 @@ fn Stored.read_checked(self, at: Size, edit into: [u8]) {
   listing = @catalog.pages[at]
   @source.read(listing.start, edit into)
   if checksum_of(into) != listing.entry.checksum { fail Damaged {} }
+}
+
+const pages_per_run = 16
+
+// Shares the pages among the cores, by their positions.
+pub inline fn Stored.map_runs<R: Copy + Owned, E: Copy>(
+  self,
+  visit: concurrent fn([Size]) -> R fails E,
+) -> List<R> {
+  pages = List.filled_by(@catalog.pages.size, at => Size(at))
+  cores.map(pages.chunks(pages_per_run).list(), run => visit(run))
+}
+
+pub fn Stored.check_all(self) {
+  _ = @map_runs(run => {
+    var buffer = List<u8>()
+    for at in run { @check(at, edit buffer) }
+  })
 }
 
 // Reads a page just to compare its checksum.

@@ -1,0 +1,55 @@
+// Answers questions about a register: a few from its file, and many from memory. Loading it takes
+// several times as long as checking it, and far more memory.
+import ./keys { Keys }
+import ./loaded { Loaded }
+import ./questions { Gathering }
+import ./rows { Row }
+import ./stored { Stored }
+
+// A file's pages are checked as they're used, but call `check_all` first, to report damage
+// anywhere.
+pub type Register = in_file(read Stored) | in_memory(read Loaded)
+
+// The numbers in use are 1 to this.
+pub fn Register.size(self) -> Size {
+  match self {
+    :in_file(stored) => stored.catalog.size
+    :in_memory(contents) => contents.catalog.size
+  }
+}
+
+// Has 0 for each diagram that isn't registered.
+pub fn Register.numbers_of(self, asked: Keys) -> List<Size> {
+  match self {
+    :in_file(stored) => {
+      var gathering = Gathering()
+      gathering.add(asked)
+      var sorted = gathering.sorted()
+      sorted.look_up(stored, :skip)
+      var numbers = sorted.into_numbers(none)
+      numbers.next(asked.size())
+    }
+    :in_memory(contents) => contents.numbers_of(asked)
+  }
+}
+
+// Skips the numbers that aren't in use.
+pub fn Register.keys_of(self, numbers: [Int]) -> Keys {
+  match self {
+    :in_file(stored) => {
+      var found = Keys(), unpacked = List<Row>()
+      for number in numbers {
+        if not 1 <= number <= stored.catalog.size { continue }
+
+        rank = stored.catalog.rank_of(number)
+        at = stored.catalog.page_with(rank)
+        key_rows = stored.unpack(at, edit unpacked).outline.layout.key_rows()
+        key = unpacked.chunk(rank - stored.catalog.pages[at].first_rank, key_rows)
+        found.push_rows(stored.catalog.pages[at].entry.crossings, key_rows, i => key[i])
+      }
+
+      found
+    }
+    :in_memory(contents) => contents.keys_of(numbers)
+  }
+}
