@@ -1,6 +1,7 @@
 // These tests run the real main on a simulated machine.
 import random
 import ./model
+import ./samples
 import server/scenarios {
   CommandResult, check_all_or_nothing, check_concurrent, read_file, read_file_bytes, run_command,
   start_command, write_file,
@@ -234,22 +235,57 @@ test "mirror and show match the model" (sizes: List<Crossings>, seed: u16) with 
   })
 }
 
-fn with_register(scene: fn()) {
+// Each of these makes an add take another path.
+type Starting = one_segment | most_segments | old_format
+
+fn with_register(starting: Starting, scene: fn()) {
   with_tool(() => {
-    write_file("kink", "O1 U1\n")
-    write_file("all", "O1 U1\n[]\n" + trefoil + figure_eight)
-    _ = run_command("add r", input: "[]")
+    write_file("kink", "O1 O2 U1 U2\n")
+    write_file("all", "O1 O2 U1 U2\n[]\n" + trefoil + figure_eight + five_crossings)
+    write_file("more", five_crossings + trefoil)
+    match starting {
+      :one_segment => _ = run_command("add r", input: "[]")
+      :most_segments => for count in 1..=32 {
+        _ = run_command("add r", input: List.filled_by(count, i => "O{i} U{i} ").join(""))
+      }
+      :old_format => write_file("r", samples.old_register())
+    }
+
     scene()
   })
 }
 
+const five_crossings = "O1 U2 O3 U4 O5 U1 O2 U3 O4 U5\n"
+
 test "two commands at once act as if one ran after the other" with scenarios {
-  with_register(() => {
-    first = each("add r two", "find r all")
+  with_register(each(Starting.all), () => {
+    first = each("add r more", "find r all")
     check_concurrent(first, "add r kink", reads: ["find r all"])
   })
 }
 
+test "two adds at once can make a register" with scenarios {
+  with_tool(() => {
+    write_file("kink", "O1 U1\n")
+    check_concurrent("add r two", "add r kink", reads: ["show r 1 2 3"])
+  })
+}
+
 test "whatever fails during an add, the register is the old one or the new one" with scenarios {
-  with_register(() => check_all_or_nothing("add r two", reads: ["find r all"]))
+  with_register(each(Starting.all), () => check_all_or_nothing("add r more", reads: ["find r all"]))
+}
+
+test "a register in the old format keeps its numbers and its statistics" with scenarios {
+  with_register(:old_format, () => {
+    numbers = CommandResult { stdout: "2\n3\n1\n4\n6\n5\n" }
+    expect run_command("find r", input: samples.old_diagrams) == numbers
+    expect read_file_bytes("r") == samples.old_register()
+
+    stats = run_command("stats r")
+    expect stats.stdout.ends_with(
+      "all         6      7          14          17         45\nKeeping the numbers fixed takes 6 more bits.\n"
+    )
+    expect run_command("add r more").stdout == "7\n2\n"
+    expect run_command("find r", input: samples.old_diagrams) == numbers
+  })
 }

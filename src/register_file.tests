@@ -1,21 +1,9 @@
-import codec
 import ./answers
 import ./merging
 import ./loaded { Loaded }
+import ./samples { old_diagrams, old_register }
 import ./scanner
 import ./stored { Stored }
-
-// The old program made the sample, by adding the first three of these and then the rest.
-const diagrams = "1 -2 3 -1 2 -3\n1 -2 3 -4 2 -1 4 -3\n[]\n1 -1\n1 -1 2 -2 3 -3\n1 2 3 -1 -2 -3"
-
-const sample_hex =
-  "4b4e4f545245473182e05df2b8a1023df6fcfaeb01000000000000007006a404e544877bf39650a9823df6fc"
-    + "faeb0100000000000000800200823df6fcfa4000823df6fcfa410001823df6fcfaeb01000000000000008002"
-    + "01823df6fcfa4000823df6fcfa410001823df6fcfaeb0100000000000000d40803823df6fcfaeb0100000000"
-    + "2093184e181b823df6fcfaeb01000000000000c0050c823df6fcfaeb0100000000000000800204823df6fcfa"
-    + "eb010000000000403caa12823df6fcfa4100035de6a0d2ef5834a3"
-
-fn sample() -> List<u8> { codec.from_hex(sample_hex) else panic("it's hex") }
 
 fn sealed(saved: SavedRegister) -> List<u8> {
   var file = copy magic.bytes
@@ -27,9 +15,9 @@ fn sealed(saved: SavedRegister) -> List<u8> {
 fn loaded(file: [u8]) -> Loaded { Loaded.of(Stored.of_bytes(file), :finding_numbers) }
 
 test "a converted register has the same numbers" {
-  (asked, _) = scanner.read_keys(diagrams)
-  expect loaded(sample()).numbers_of(asked) == [2, 3, 1, 4, 6, 5]
-  expect loaded(sample()).keys_of([2, 3, 1, 4, 6, 5]) == asked
+  (asked, _) = scanner.read_keys(old_diagrams)
+  expect loaded(old_register()).numbers_of(asked) == [2, 3, 1, 4, 6, 5]
+  expect loaded(old_register()).keys_of([2, 3, 1, 4, 6, 5]) == asked
   expect loaded(sealed(SavedRegister { shelves: [], numbering: [] })).catalog.size == 0
 }
 
@@ -63,7 +51,7 @@ test "a long shelf is cut into pages" {
 }
 
 test "any flipped bit or lost ending is noticed" {
-  file = sample()
+  file = old_register()
   for at in 0..file.size {
     for bit in 0..8 {
       var flipped = copy file
@@ -84,7 +72,7 @@ fn expect_refused(file: [u8], damage_at: Size) {
 }
 
 test "damage behind a good checksum never causes a panic" {
-  file = sample()
+  file = old_register()
   end = file.size - checksum_bytes
   for at in magic.size..end {
     for bit in 0..8 {
