@@ -9,82 +9,102 @@ const bookmark_spacing = 8
 pub type MarkedPage {
   pub readonly page: Page,
   bookmarks: List<u64>,
-  stride: Size,
+  stride: Count,
+  key_bits: Size,
+  pub readonly key_rows: Size,
   mean_tail_bits: Size,
 }
 
 // No count in a page of several keys is larger than `max_key_bits`.
 const count_bits = 21
 const count_mask = (1 << count_bits) - 1
+type Count = Int where 0 <= it <= count_mask
+
+pub type Leaf = Int where 0 <= it < max_leaves
 
 // Takes a page that's within its capacity, and the keys that it has been unpacked to.
 pub simd fn MarkedPage.of(take page: Page, keys: [Row]) -> MarkedPage {
-  leaves = page.outline.leaves
-  var walk = page.walk_from(0, 0, 0), positions = List<u64>(), deepest = 0
-  for at in 0..leaves by bookmark_spacing {
-    if at > 0 {
-      for _ in 0..bookmark_spacing { _ = page.next_leaf(edit walk) }
+  simd512.enable()
+  Outline { layout, leaves, .. } = page.outline
+  count = leaves.ceil_div(bookmark_spacing)
+
+  // This walk counts in steps.
+  var walk = page.walk_from(0, 0, 0), positions = List.filled(count, u64(0)), deepest = 0
+  for edit position in positions[1..] {
+    for _ in 0..bookmark_spacing {
+      walk.ascend(page.padded, 1, layout.steps, walk.descend(page.padded, 1))
     }
 
-    positions.push(u64(walk.closed | (walk.shared << count_bits) | (walk.tail << (2 * count_bits))))
-    deepest = max(deepest, walk.shared)
+    closed = walk.labels_origin - page.labels_start
+    position = u64(
+      walk.shared_bits | (closed << count_bits) | ((walk.tail * layout.width) << (2 * count_bits))
+    )
+    deepest = max(deepest, walk.shared_bits)
   }
 
-  stride = 1 + (deepest * page.outline.layout.width).ceil_div(64)
-  key_rows = page.outline.layout.key_rows()
-  var bookmarks = List.filled(positions.size * stride + 8 * key_rows, u64(0))
+  stride = 1 + (deepest * layout.width).ceil_div(64)
+  key_rows = layout.key_rows()
+  var bookmarks = List.filled(count * stride + 8 * key_rows, u64(0))
   for i, position in positions {
     bookmarks[i * stride] = position
-    first = i * bookmark_spacing * key_rows
-    for word in 0..stride - 1 {
-      bookmarks[i * stride + 1 + word] = keys[first + word / 8][word % 8]
+    for column in 0..(stride - 1).ceil_div(8) {
+      at = i * stride + 1 + 8 * column
+      bookmarks[at..at + 8].copy_from(keys[i * bookmark_spacing * key_rows + column])
     }
   }
 
-  MarkedPage { mean_tail_bits: page.outline.tail_bits / leaves, page, bookmarks, stride }
+  mean_tail_bits = page.outline.tail_bits / leaves
+  MarkedPage { page, bookmarks, stride, key_bits: layout.key_bits(), key_rows, mean_tail_bits }
 }
 
 // One row of a leaf's key.
-pub inline fn MarkedPage.key_row(self, leaf: Size, column: Size) -> Row {
+pub inline fn MarkedPage.key_row(self, leaf: Leaf, column: Column) -> Row {
+  (bytes, width, key_bits) = (@page.padded[..], @page.outline.layout.width, @key_bits)
   at = leaf / bookmark_spacing * @stride
-  position = Int(@bookmarks[at])
-  var walk = @page.walk_from(
-    position & count_mask,
-    (position >> count_bits) & count_mask,
-    @page.tails_start + (position >> (2 * count_bits)),
-  )
+  (shared, closed, tail) = position_in(@bookmarks[at])
+  var walk = @page.walk_from(shared, closed, @page.tails_start + tail)
 
   // Whatever comes after the bookmark's own words is replaced by the first leaf's labels.
-  skipped = column * row_bits
-  var path = rows.row_at(@bookmarks, at + 1 + 8 * column), left = leaf % bookmark_spacing
+  var path = rows.row_at(@bookmarks, at + 1 + 8 * column.at), left = leaf % bookmark_spacing
   loop {
-    next = @page.next_leaf(edit walk)
-    path = spliced(path, next.shared_bits - skipped, @page.row_from(next.labels_origin + skipped))
+    path_bits = walk.descend(bytes, width)
+    path = walk.path_after(bytes, column, path)
     if left == 0 {
-      key = spliced(path, next.path_bits - skipped, @page.row_from(next.tail_origin + skipped))
-      return spliced(key, @page.outline.layout.key_bits() - skipped, rows.blank)
+      return spliced(
+        walk.with_tail(bytes, column, path, path_bits),
+        column.share_of(key_bits),
+        rows.blank,
+      )
     }
 
+    walk.ascend(bytes, width, key_bits, path_bits)
     left -= 1
   }
 }
 
+inline fn position_in(word: u64) -> (Count, Count, Count) {
+  (
+    Int(word & count_mask),
+    Int((word >> count_bits) & count_mask),
+    Int((word >> (2 * count_bits)) & count_mask),
+  )
+}
+
 // These start the cache misses of `key_row`. The second needs what the first fetches.
-pub inline fn MarkedPage.prefetch_bookmark(self, leaf: Size) {
+pub inline fn MarkedPage.prefetch_bookmark(self, leaf: Leaf) {
   at = leaf / bookmark_spacing * @stride
   @bookmarks.prefetch(at)
   @bookmarks.prefetch(at + 8)
 }
 
-pub inline fn MarkedPage.prefetch_strings(self, leaf: Size) {
-  position = Int(@bookmarks[leaf / bookmark_spacing * @stride])
-  closed = position & count_mask
+pub inline fn MarkedPage.prefetch_strings(self, leaf: Leaf) {
+  (_, closed, tail) = position_in(@bookmarks[leaf / bookmark_spacing * @stride])
   labels = (@page.labels_start + closed * @page.outline.layout.width) >> 3
-  tail_bits = (position >> (2 * count_bits)) + leaf % bookmark_spacing * @mean_tail_bits
-  tail = (@page.tails_start + tail_bits - @page.outline.layout.key_bits() + @mean_tail_bits) >> 3
+  likely_end = @page.tails_start + tail + (leaf % bookmark_spacing + 1) * @mean_tail_bits
+  key = (likely_end - @key_bits) >> 3
   @page.padded.prefetch(closed >> 2)
   @page.padded.prefetch(labels)
   @page.padded.prefetch(labels + 64)
-  @page.padded.prefetch(tail)
-  @page.padded.prefetch(tail + 64)
+  @page.padded.prefetch(key)
+  @page.padded.prefetch(key + 64)
 }

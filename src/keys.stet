@@ -61,15 +61,16 @@ pub inline fn Keys.key(self, at: Size) -> [Row] {
 }
 
 pub fn Keys.push(edit self, code: Code) {
-  words = key_of(code)
-  @push_rows(
-    code.crossings(),
-    words.size.ceil_div(8),
-    i => rows.row_of(k => words.get(8 * i + k) else 0),
-  )
+  key = key_of(code).chunks(8).map(words => rows.row_of(k => words.get(k) else 0))
+  @push_rows(code.crossings(), key)
 }
 
-pub inline fn Keys.push_rows(edit self, crossings: Size, count: Size, row: fn(Size) -> Row) {
-  @entries.push(Entry { crossings, first_row: @rows.size, end_row: @rows.size + count })
-  for i in 0..count { @rows.push(row(i)) }
+pub fn Keys.push_rows(edit self, crossings: Size, key: [Row]) {
+  @entries.push(Entry { crossings, first_row: @rows.size, end_row: @rows.size + key.size })
+  @rows.extend(key)
+}
+
+pub inline fn Keys.push_row(edit self, crossings: Size, key: Row) {
+  @entries.push(Entry { crossings, first_row: @rows.size, end_row: @rows.size + 1 })
+  @rows.push(key)
 }

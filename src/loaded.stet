@@ -3,15 +3,16 @@
 // Nearly every step of a lookup misses the cache. So questions come in blocks, and each loop starts
 // the misses of the questions that are some way ahead.
 import cores
+import hint
 import cpu/simd512
 import ./catalog { Catalog }
 import ./index { Index, hash_of }
 import ./keys { Keys }
-import ./page { MarkedPage, max_leaves }
-import ./rows { Row }
+import ./page { Leaf, MarkedPage, max_leaves }
+import ./rows { Column, Row, only_row }
 import ./stored { Stored }
 
-const lookahead = 8
+const lookahead = 4
 
 // Some pages that have the same number of crossings, from any segments, and an index of them. A
 // place in the index counts `max_leaves` for each page.
@@ -39,6 +40,7 @@ pub table Purpose | is_indexed: Bool {
 }
 
 pub fn Loaded.of(stored: Stored, purpose: Purpose) -> Loaded {
+  cores.use_huge_pages()
   catalog = stored.catalog
 
   // The largest keys go first, so that the cores finish together.
@@ -93,13 +95,13 @@ simd fn add_keys(edit table: Index, unpacked: [Row], key_rows: Size, first_place
   simd512.enable()
   hashes = List.filled_by(unpacked.size / key_rows, leaf => hash_of(unpacked.chunk(leaf, key_rows)))
   for leaf, hash in hashes {
-    if hashes.get(leaf + 2 * lookahead) is some(ahead) { table.prefetch(ahead) }
+    if hashes.get(leaf + 4 * lookahead) is some(ahead) { table.prefetch(ahead) }
     table.add(hash, first_place + leaf)
   }
 }
 
 // A leaf to look at, and the question that it's for.
-data Visit { page: Size, leaf: Size, question: Size }
+data Visit { page: Size, leaf: Leaf, question: Size }
 
 inline fn Loaded.each_leaf(self, visits: [Visit], visit: fn(Visit, MarkedPage)) {
   for at in -2 * lookahead..visits.size {
@@ -107,6 +109,11 @@ inline fn Loaded.each_leaf(self, visits: [Visit], visit: fn(Visit, MarkedPage)) 
     if visits.get(at + lookahead) is some(near) { @pages[near.page].prefetch_strings(near.leaf) }
     if at >= 0 { visit(visits[at], @pages[visits[at].page]) }
   }
+}
+
+fn long_key(page: MarkedPage, leaf: Leaf) -> List<Row> {
+  hint.no_inline()
+  List.filled_by(page.key_rows, at => page.key_row(leaf, Column { at, of: page.key_rows }))
 }
 
 data Probe { shelf: Size, hash: u64, question: Size }
@@ -128,7 +135,7 @@ pub simd fn Loaded.numbers_of(self, asked: Keys) -> List<Size> {
   var visits = List<Visit>()
   visits.reserve(asked.size())
   for at, probe in probes {
-    if probes.get(at + 2 * lookahead) is some(ahead) {
+    if probes.get(at + 4 * lookahead) is some(ahead) {
       @shelves[ahead.shelf].index.prefetch(ahead.hash)
     }
 
@@ -145,7 +152,13 @@ pub simd fn Loaded.numbers_of(self, asked: Keys) -> List<Size> {
   var numbers: List<Size> = List.filled(asked.size(), 0)
   @each_leaf(visits, (visit, page) => {
     key = asked.key(visit.question)
-    if rows.compare_keys(key.size, i => key[i], i => page.key_row(visit.leaf, i)) == 0 {
+    is_same = if key.size == 1 {
+      rows.differences(key[0], page.key_row(visit.leaf, only_row)) == 0
+    } else {
+      long_key(page, visit.leaf) == key
+    }
+
+    if is_same {
       numbers[visit.question] =
         @catalog.number_at(@catalog.pages[visit.page].first_rank + visit.leaf)
     }
@@ -171,11 +184,11 @@ pub simd fn Loaded.keys_of(self, numbers: [Int]) -> Keys {
   var found = Keys.with_room(visits.size)
   @each_leaf(visits, (visit, page) => {
     crossings = @catalog.pages[visit.page].entry.crossings
-    found.push_rows(
-      crossings,
-      page.page.outline.layout.key_rows(),
-      i => page.key_row(visit.leaf, i),
-    )
+    if page.key_rows == 1 {
+      found.push_row(crossings, page.key_row(visit.leaf, only_row))
+    } else {
+      found.push_rows(crossings, long_key(page, visit.leaf))
+    }
   })
 
   found

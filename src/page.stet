@@ -14,9 +14,11 @@
 // 1 to mark its end. The others begin at the highest, as keys do.
 part bookmarks
 
+import hint
 import cpu/simd512
+import ./bits { Width }
 import ./keys { Layout }
-import ./rows { Row, row_bits, spliced }
+import ./rows { Column, Row, only_row, row_bits, spliced }
 
 // A page is read, checked and searched as a whole, so it's kept small enough to stay in cache.
 pub const max_leaves = 4096
@@ -151,7 +153,7 @@ inline fn Page.write_bits(edit self, to: Size, words: [u64], from: Size, count: 
   for done in 0..=count by row_bits {
     next = from + 64 - used + done
     source = words[next >> 6..(next >> 6) + 9]
-    row = rows.shifted(next & 63, k => source[k])
+    row = rows.shifted(next & 63, rows.row_at(source, 0), rows.row_at(source, 1))
     edit target = @padded[at + 8 + done / 8..at + 72 + done / 8]
     for k in 0..8 { target.store_le64(8 * k, row[k]) }
   }
@@ -162,59 +164,87 @@ fn Page.clear_word_from(edit self, bit: Size) {
   @padded.store_le64(at, @padded.load_le64(at) & ~(u64.max_value() >> (bit & 63)))
 }
 
-inline fn Page.row_from(self, bit: Size) -> Row {
-  window = @padded[8 * (bit >> 6)..8 * (bit >> 6) + 72]
-  rows.shifted(bit & 63, k => window.load_le64(8 * k))
+inline fn row_from(bytes: [u8], bit: Int) -> Row {
+  window = bytes[8 * (bit >> 6)..8 * (bit >> 6) + 72]
+  rows.shifted(
+    bit & 63,
+    rows.row_of(k => window.load_le64(8 * k)),
+    rows.row_of(k => window.load_le64(8 * k + 8)),
+  )
 }
 
 // A run of ones and then a run of zeros lead to each leaf and away from it. A walk is between two
-// leaves: it has left `closed` nodes, and the next leaf has `shared` steps in common with the last.
-// `run_ends` has a bit for each run that's yet to end among the shape's bits from `window` on.
-data Walk { closed: Int, shared: Int, tail: Int, window: Int, run_ends: u64 }
-
-const window_bits = 56
-
-// A leaf's key is that of the leaf before for `shared_bits`, then its labels as far as `path_bits`,
-// and then its tail. Each origin is where the whole key would begin in the page, if it were there.
-data Leaf { shared_bits: Int, path_bits: Int, labels_origin: Int, tail_origin: Int }
-
-inline fn Page.walk_from(self, closed: Int, shared: Int, tail: Int) -> Walk {
-  window = 2 * closed + shared
-  Walk { closed, shared, tail, window, run_ends: @run_ends_from(window) }
+// leaves. The next one's key is that of the last for `shared_bits`, then its labels, and then its
+// tail, which begins at `tail`. If the whole key were among the labels, it would begin at
+// `labels_origin`.
+//
+// `run_ends` marks the last bit of each run that's yet to end in the shape's seven bytes from
+// `window`, and the last run ended at their bit `last_end`.
+data Walk {
+  shared_bits: Int,
+  labels_origin: Int,
+  tail: Int,
+  window: Int,
+  last_end: Int,
+  run_ends: u64,
 }
 
-inline fn Page.run_ends_from(self, window: Size) -> u64 {
-  shape = @padded.load_le64(window >> 3) >> (window & 7)
-  (shape ^ (shape >> 1)) & ((u64(1) << window_bits) - 1)
+// Starts at a leaf that has this many steps in common with the last, after leaving `closed` nodes.
+inline fn Page.walk_from(self, shared: Int, closed: Int, tail: Int) -> Walk {
+  start = 2 * closed + shared
+  Walk {
+    shared_bits: shared * @outline.layout.width,
+    labels_origin: @labels_start + closed * @outline.layout.width,
+    tail,
+    window: start >> 3,
+    last_end: (start & 7) - 1,
+    run_ends: run_ends_at(@padded, start >> 3) & (u64.max_value() <<% (start & 7)),
+  }
 }
 
-inline fn Page.end_run(self, edit walk: Walk) -> Int {
-  while walk.run_ends == 0 {
-    walk.window += window_bits
-    walk.run_ends = @run_ends_from(walk.window)
+inline fn run_ends_at(bytes: [u8], window: Int) -> u64 {
+  shape = bytes.load_le64(window)
+  (shape ^ (shape >> 1)) & ((u64(1) << 56) - 1)
+}
+
+// Returns the length of the next run.
+inline fn Walk.pass_run(edit self, bytes: [u8]) -> Int {
+  while @run_ends == 0 {
+    hint.cold_path()
+    @window += 7
+    @last_end -= 56
+    @run_ends = run_ends_at(bytes, @window)
   }
 
-  end = walk.window + walk.run_ends.trailing_zeros() + 1
-  walk.run_ends &= walk.run_ends - 1
-  end
+  end = @run_ends.trailing_zeros()
+  @run_ends &= @run_ends - 1
+  end - replace(edit @last_end, end)
 }
 
-inline fn Page.next_leaf(self, edit walk: Walk) -> Leaf {
-  width = @outline.layout.width
-  top = @end_run(edit walk)
-  ups = @end_run(edit walk) - top
-  depth = top - 2 * walk.closed
-  leaf = Leaf {
-    shared_bits: walk.shared * width,
-    path_bits: depth * width,
-    labels_origin: @labels_start + walk.closed * width,
-    tail_origin: walk.tail - depth * width,
-  }
+// Goes down to the next leaf, and returns how many bits of its key are in its path.
+inline fn Walk.descend(edit self, bytes: [u8], width: Width) -> Int {
+  @shared_bits + @pass_run(bytes) * width
+}
 
-  walk.closed += ups
-  walk.shared = depth - ups
-  walk.tail = leaf.tail_origin + @outline.layout.key_bits()
-  leaf
+// Turns the path of the leaf before into that of the one that the walk has come down to.
+inline fn Walk.path_after(self, bytes: [u8], column: Column, before: Row) -> Row {
+  spliced(
+    before,
+    column.share_of(@shared_bits),
+    row_from(bytes, @labels_origin + column.first_bit()),
+  )
+}
+
+// What comes after the key's last bit is left as it happens to be.
+inline fn Walk.with_tail(self, bytes: [u8], column: Column, path: Row, path_bits: Int) -> Row {
+  spliced(path, column.share_of(path_bits), row_from(bytes, @tail - path_bits + column.first_bit()))
+}
+
+inline fn Walk.ascend(edit self, bytes: [u8], width: Width, key_bits: Int, path_bits: Int) {
+  climbed = @pass_run(bytes) * width
+  @shared_bits = path_bits - climbed
+  @labels_origin += climbed
+  @tail += key_bits - path_bits
 }
 
 // Puts the keys at the start of `keys`. Returns false unless the page has just as many as its
@@ -225,7 +255,23 @@ pub simd fn Page.unpack(self, edit keys: List<Row>) -> Bool {
 
   key_rows = @outline.layout.key_rows()
   keys.grow_to(@outline.leaves * key_rows, rows.blank)
-  if key_rows == 1 { @unpack_rows(1, edit keys) } else { @unpack_rows(key_rows, edit keys) }
+  if key_rows == 1 { return @unpack_column(only_row, edit keys) }
+
+  for at in 0..key_rows {
+    if not @unpack_column(Column { at, of: key_rows }, edit keys) { return false }
+  }
+
+  for at in 1..@outline.leaves {
+    if not rows.is_key_before(
+      key_rows,
+      i => keys[(at - 1) * key_rows + i],
+      i => keys[at * key_rows + i],
+    ) {
+      return false
+    }
+  }
+
+  true
 }
 
 // Whether the shape has a pair of runs for each leaf, and enters and leaves each node, so that a
@@ -249,30 +295,25 @@ inline fn Page.has_whole_shape(self) -> Bool {
     and rises == @outline.leaves + 1
 }
 
-// Each row of the keys comes from a walk of its own.
-inline fn Page.unpack_rows(self, key_rows: Size, edit keys: [Row]) -> Bool {
-  key_bits = @outline.layout.key_bits()
+// Each row of the keys comes from a walk of its own. If there's only one, this checks their order.
+inline fn Page.unpack_column(self, column: Column, edit keys: [Row]) -> Bool {
+  (bytes, width, key_bits) = (@padded[..], @outline.layout.width, @outline.layout.key_bits())
   tails_end = @tails_start + @outline.tail_bits
-  for column in 0..key_rows {
-    skipped = column * row_bits
-    var walk = @walk_from(0, 0, @tails_start), path = rows.blank
-    for at in 0..@outline.leaves {
-      leaf = @next_leaf(edit walk)
-      if walk.shared < 0 or leaf.path_bits > key_bits or walk.tail > tails_end { return false }
+  in_key = spliced([u64.max_value(); 8], column.share_of(key_bits), rows.blank)
+  var walk = @walk_from(0, 0, @tails_start), last = rows.blank
+  for at in 0..@outline.leaves {
+    path_bits = walk.descend(bytes, width)
+    if path_bits > key_bits or walk.tail + key_bits - path_bits > tails_end { return false }
 
-      path = spliced(path, leaf.shared_bits - skipped, @row_from(leaf.labels_origin + skipped))
-      key = spliced(path, leaf.path_bits - skipped, @row_from(leaf.tail_origin + skipped))
-      keys[at * key_rows + column] = spliced(key, key_bits - skipped, rows.blank)
-    }
+    whole = walk.with_tail(bytes, column, walk.path_after(bytes, column, last), path_bits)
+    key = rows.row_of(k => whole[k] & in_key[k])
+    if column.of == 1 and not rows.is_before(last, key) and at > 0 { return false }
+    keys[at * column.of + column.at] = key
+    last = key
 
-    if walk.tail != tails_end { return false }
+    walk.ascend(bytes, width, key_bits, path_bits)
+    if walk.shared_bits < 0 { return false }
   }
 
-  for at in 1..@outline.leaves {
-    order =
-      rows.compare_keys(key_rows, i => keys[(at - 1) * key_rows + i], i => keys[at * key_rows + i])
-    if order >= 0 { return false }
-  }
-
-  true
+  walk.tail == tails_end
 }

@@ -28,7 +28,10 @@ fn Page.unpacked(self) -> List<Row>? {
 fn Page.keys_by_leaf(self) -> List<Row> {
   marked = MarkedPage.of(self, @unpacked() else panic("it was just built"))
   key_rows = @outline.layout.key_rows()
-  List.filled_by(@outline.leaves * key_rows, at => marked.key_row(at / key_rows, at % key_rows))
+  List.filled_by(@outline.leaves * key_rows, at => marked.key_row(at / key_rows, Column {
+    at: at % key_rows,
+    of: key_rows,
+  }))
 }
 
 // Each key is an earlier one with a step changed, so that paths branch at every depth.

@@ -6,7 +6,7 @@ import ./bits
 import ./catalog { Entry }
 import ./keys { Layout }
 import ./page { Outline, Page, slack_words }
-import ./rows { Row, row_bits }
+import ./rows { Column, Row }
 
 pub type Pile {
   pub readonly crossings: Size,
@@ -91,11 +91,6 @@ pub fn Pile.sorted(take self) -> SortedPile {
   SortedPile { crossings: @crossings, layout, words: take @words, size: @size, order, repeats }
 }
 
-inline fn SortedPile.row(self, index: Size, column: Size) -> Row {
-  row = rows.row_at(@words, index * @layout.key_words() + 8 * column)
-  rows.spliced(row, @layout.key_bits() - column * row_bits, rows.blank)
-}
-
 // The first word of the key at this place in the order.
 pub fn SortedPile.head(self, place: Size) -> u64 { @words[@order[place] * @layout.key_words()] }
 
@@ -113,27 +108,50 @@ pub simd fn SortedPile.matches(self, others: [Row]) -> List<(Size, Size)> {
 }
 
 inline fn SortedPile.matches_of(self, key_rows: Size, others: [Row]) -> List<(Size, Size)> {
+  (words, key_words, key_bits) = (@words[..], @layout.key_words(), @layout.key_bits())
   count = others.size / key_rows
   first = @order.partition_point(index => {
-    rows.compare_keys(key_rows, i => @row(index, i), i => others[i]) < 0
+    rows.is_key_before(
+      key_rows,
+      at => row_of_key(words, index * key_words, key_bits, Column { at, of: key_rows }),
+      at => others[at],
+    )
   })
 
-  var found = List<(Size, Size)>(), other = 0
+  var found = List<(Size, Size)>(), key = List.filled(key_rows, rows.blank), other = 0
   for place in first..@order.size {
-    if @order.get(place + 8) is some(ahead) { @words.prefetch(ahead * @layout.key_words()) }
-    index = @order[place]
-    head = @head(place)
-    while other + 8 < count and others[(other + 8) * key_rows][0] < head { other += 8 }
+    if @order.get(place + 8) is some(ahead) { words.prefetch(ahead * key_words) }
+    for at in 0..key_rows {
+      key[at] = row_of_key(words, @order[place] * key_words, key_bits, Column { at, of: key_rows })
+    }
+
+    // The next few are all compared, which is quicker than branching on each.
+    while other + 16 < count and is_before(others, other + 16, key, key_rows) { other += 16 }
     loop {
-      if other == count { return found }
-      order = rows.compare_keys(key_rows, i => others[other * key_rows + i], i => @row(index, i))
-      if order == 0 { found.push((place, other)) }
-      if order >= 0 { break }
-      other += 1
+      var passed = 0
+      for k in 0..4 {
+        passed += Int(is_before(others, min(other + k, count - 1), key, key_rows))
+      }
+
+      other += passed
+      if other >= count { return found }
+      if passed < 4 { break }
+    }
+
+    if rows.is_same_key(key_rows, at => others[other * key_rows + at], at => key[at]) {
+      found.push((place, other))
     }
   }
 
   found
+}
+
+inline fn row_of_key(words: [u64], start: Int, key_bits: Int, column: Column) -> Row {
+  rows.spliced(rows.row_at(words, start + 8 * column.at), column.share_of(key_bits), rows.blank)
+}
+
+inline fn is_before(others: [Row], other: Int, key: [Row], key_rows: Size) -> Bool {
+  rows.is_key_before(key_rows, at => others[other * key_rows + at], at => key[at])
 }
 
 // Takes the keys at these places out of the order.

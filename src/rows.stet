@@ -56,17 +56,36 @@ pub inline fn row_at(words: [u64], at: Size) -> Row {
   row_of(k => words[at + k])
 }
 
-// The bits from `offset` on of the nine words that `word` gives.
-pub inline fn shifted(offset: Int, word: fn(Int) -> u64) -> Row {
-  require 0 <= offset < 64
-
-  row_of(k => (word(k) <<% offset) | ((word(k + 1) >> 1) >> (63 - offset)))
+// The bits from `offset` on of nine words, given as the first eight and the last eight.
+pub inline fn shifted(offset: Int, first: Row, last: Row) -> Row {
+  shift = shifts[offset]
+  row_of(
+    k => (last[k] ^ ((first[k] ^ last[k]) & shift.kept[k])).rotate_left(Int(shift.count[k] & 63))
+  )
 }
 
-// The first `count` bits of `head`, and then those of `rest`. The count may be out of range.
+// Loading these is quicker than working them out and spreading them over a row.
+data Shift { kept: Row, count: Row }
+
+const shifts: [Shift; 64] =
+  arrays.filled_by(count => Shift { kept: [u64.max_value() >> count; 8], count: [u64(count); 8] })
+
+// The first `count` bits of `head`, and then those of `rest`.
 pub inline fn spliced(head: Row, count: Int, rest: Row) -> Row {
-  mask = head_masks[count.clamp(0, row_bits)]
+  mask = head_masks[count]
   row_of(k => (head[k] & mask[k]) | (rest[k] & ~mask[k]))
+}
+
+// Which row of a key is being worked on, and how many it has. Hot loops get a copy for `only_row`,
+// which needs much less arithmetic.
+pub data Column { at: Size, of: Size }
+pub const only_row = Column { at: 0, of: 1 }
+
+pub inline fn Column.first_bit(self) -> Int { @at * row_bits }
+
+// How many of a key's first `count` bits are in this row.
+pub inline fn Column.share_of(self, count: Int) -> Int {
+  if @of == 1 { count } else { (count - @first_bit()).clamp(0, row_bits) }
 }
 
 const head_masks: [Row; 513] = arrays.filled_by(count => row_of(k => {
@@ -74,18 +93,22 @@ const head_masks: [Row; 513] = arrays.filled_by(count => row_of(k => {
   if ones == 0 { 0 } else { u64.max_value() <<% (64 - ones) }
 }))
 
-// This is negative if `a` sorts first, and 0 if they're equal.
-pub inline fn compare(a: Row, b: Row) -> Int {
-  mask_of(k => a[k] < b[k]).trailing_zeros() - mask_of(k => a[k] > b[k]).trailing_zeros()
+pub inline fn is_before(a: Row, b: Row) -> Bool {
+  higher = u32(mask_of(k => a[k] > b[k]))
+  u32(mask_of(k => a[k] < b[k])) & (higher ^ (higher -% 1)) != 0
 }
 
-// Compares keys that are `count` rows long, and that `a` and `b` give a row at a time.
-pub inline fn compare_keys(count: Size, a: fn(Size) -> Row, b: fn(Size) -> Row) -> Int {
-  var order = 0
+// These compare keys that are `count` rows long, and that `a` and `b` give a row at a time.
+pub inline fn is_key_before(count: Size, a: fn(Size) -> Row, b: fn(Size) -> Row) -> Bool {
+  var at = 0
+  while at + 1 < count and differences(a(at), b(at)) == 0 { at += 1 }
+  is_before(a(at), b(at))
+}
+
+pub inline fn is_same_key(count: Size, a: fn(Size) -> Row, b: fn(Size) -> Row) -> Bool {
   for at in 0..count {
-    order = compare(a(at), b(at))
-    if at + 1 == count or order != 0 { break }
+    if differences(a(at), b(at)) != 0 { return false }
   }
 
-  order
+  true
 }

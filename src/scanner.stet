@@ -93,10 +93,10 @@ simd fn Reading.add_batch(edit self, edit batch: Batch, is_mirrored: Bool) {
     batch.write_keys(edit images)
     for i in 0..batch.size {
       @is_same_code.push(rows.differences(images[i], found[i]) == 0)
-      @keys.push_rows(batch.crossings_of(i), 1, _ => images[i])
+      @keys.push_row(batch.crossings_of(i), images[i])
     }
   } else {
-    for i in 0..batch.size { @keys.push_rows(batch.crossings_of(i), 1, _ => found[i]) }
+    for i in 0..batch.size { @keys.push_row(batch.crossings_of(i), found[i]) }
   }
 
   batch.clear()
