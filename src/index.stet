@@ -1,6 +1,7 @@
 // A hash table that says which leaves might have a key, so that a lookup needn't search the tree
 // of every add. It holds no keys, and isn't saved: the tree always has the last word.
 import masks
+import cpu/simd512
 import ./rows { Row }
 
 // A slot is 0 if it's free. Otherwise it has a place, and above that some bits of the key's hash.
@@ -45,12 +46,27 @@ inline fn tag_of(hash: u64) -> u32 { max(u32.wrap(hash) >> place_bits, 1) }
 pub inline fn Index.prefetch(self, hash: u64) { @buckets.prefetch(@home_of(hash)) }
 
 // There has to be room.
-pub inline fn Index.add(edit self, hash: u64, place: Place) {
+inline fn Index.add(edit self, hash: u64, place: Place) {
   var bucket = @home_of(hash)
   while @counts[bucket] == 16 { bucket = @after(bucket) }
   count = @counts[bucket]
   @counts[bucket] = count + 1
   @buckets[bucket][count] = (tag_of(hash) << place_bits) | u32(place)
+}
+
+// Adds keys that have `key_rows` rows each, at the places from `first` on.
+pub simd fn Index.add_keys(edit self, keys: [Row], key_rows: Size, first: Size) {
+  simd512.enable()
+  hashes = if key_rows == 1 {
+    List.filled_by(keys.size, at => hash_of(keys[at..at + 1]))
+  } else {
+    keys.chunks(key_rows).map(key => hash_of(key))
+  }
+
+  for at, hash in hashes {
+    if hashes.get(at + 16) is some(ahead) { @prefetch(ahead) }
+    @add(hash, first + at)
+  }
 }
 
 // Visits every place that was added with this hash, and about one other in a hundred calls.

@@ -79,7 +79,7 @@ fn load_shelf(stored: Stored, group: [Size], purpose: Purpose) -> (Shelf, List<M
   for place, at in group {
     page = stored.unpack(at, edit unpacked)
     if purpose.is_indexed {
-      add_keys(edit table, unpacked, page.outline.layout.key_rows(), place * max_leaves)
+      table.add_keys(unpacked, page.outline.layout.key_rows(), place * max_leaves)
     }
 
     pages.push(MarkedPage.of(page, unpacked))
@@ -89,15 +89,6 @@ fn load_shelf(stored: Stored, group: [Size], purpose: Purpose) -> (Shelf, List<M
     Shelf { crossings: stored.catalog.pages[group[0]].entry.crossings, pages: group, index: table },
     pages,
   )
-}
-
-simd fn add_keys(edit table: Index, unpacked: [Row], key_rows: Size, first_place: Size) {
-  simd512.enable()
-  hashes = List.filled_by(unpacked.size / key_rows, leaf => hash_of(unpacked.chunk(leaf, key_rows)))
-  for leaf, hash in hashes {
-    if hashes.get(leaf + 4 * lookahead) is some(ahead) { table.prefetch(ahead) }
-    table.add(hash, first_place + leaf)
-  }
 }
 
 // A leaf to look at, and the question that it's for.

@@ -12,7 +12,7 @@
 //
 // Each string is padded to whole words. The shape begins at a word's lowest bit, and has one more
 // 1 to mark its end. The others begin at the highest, as keys do.
-part bookmarks
+part bookmarks, searching
 
 import hint
 import cpu/simd512

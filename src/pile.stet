@@ -3,10 +3,11 @@
 import cpu/simd512
 import sorted/numbers
 import ./bits
-import ./catalog { Entry }
+import ./catalog { Damaged, Entry }
+import ./index { Index, hash_of }
 import ./keys { Layout }
 import ./page { Outline, Page, slack_words }
-import ./rows { Column, Row }
+import ./rows { Column, Row, only_row }
 
 pub type Pile {
   pub readonly crossings: Size,
@@ -29,7 +30,9 @@ pub inline fn Pile.push(edit self, key: [Row]) {
 // key that's left out of it, and that of the same key in it.
 pub type SortedPile {
   pub readonly crossings: Size,
-  pub readonly layout: Layout,
+  layout: Layout,
+  key_bits: Size,
+  key_words: Size,
   words: List<u64>,
   pub readonly size: Size,
   pub readonly order: List<Int>,
@@ -88,70 +91,95 @@ pub fn Pile.sorted(take self) -> SortedPile {
   }
 
   order.truncate(kept)
-  SortedPile { crossings: @crossings, layout, words: take @words, size: @size, order, repeats }
+  SortedPile {
+    crossings: @crossings,
+    layout,
+    key_bits: layout.key_bits(),
+    key_words: @key_words,
+    words: take @words,
+    size: @size,
+    order,
+    repeats,
+  }
 }
 
-// The first word of the key at this place in the order.
-pub fn SortedPile.head(self, place: Size) -> u64 { @words[@order[place] * @layout.key_words()] }
-
-pub fn SortedPile.has_head_between(self, low: u64, high: u64) -> Bool {
-  key_words = @layout.key_words()
-  place = @order.partition_point(index => @words[index * key_words] < low)
-  place < @order.size and @head(place) <= high
+// The places in the order of the keys whose first word is from `low` to `high`, if any are.
+pub fn SortedPile.places_between(self, low: u64, high: u64) -> Places? {
+  from = @order.partition_point(index => @words[index * @key_words] < low)
+  count = @order[from..].partition_point(index => @words[index * @key_words] <= high)
+  if count == 0 { none } else { Places { from, to: from + count } }
 }
 
-// Returns each key that's both here and among these increasing ones, by its place in each.
-pub simd fn SortedPile.matches(self, others: [Row]) -> List<(Size, Size)> {
+pub data Places { from: Size, to: Size }
+
+// A place in the order, and the leaf of a page that has the same key.
+pub data Match { place: Size, leaf: Size }
+
+// Searching is quicker than unpacking if it can pass over about this many leaves for each key.
+const leaves_per_search = 8
+
+// Looks for the keys at these places in the page.
+pub fn SortedPile.matches(self, places: Places, other: Page) -> List<Match> fails Damaged {
+  if @layout.key_rows() == 1
+      and (places.to - places.from) * leaves_per_search <= other.outline.leaves {
+    @matches_by_search(places, other)
+  } else {
+    @matches_by_hash(places, other)
+  }
+}
+
+simd fn SortedPile.matches_by_search(self, places: Places, other: Page) -> List<Match>
+    fails Damaged {
   simd512.enable()
-  key_rows = @layout.key_rows()
-  if key_rows == 1 { @matches_of(1, others) } else { @matches_of(key_rows, others) }
-}
-
-inline fn SortedPile.matches_of(self, key_rows: Size, others: [Row]) -> List<(Size, Size)> {
-  (words, key_words, key_bits) = (@words[..], @layout.key_words(), @layout.key_bits())
-  count = others.size / key_rows
-  first = @order.partition_point(index => {
-    rows.is_key_before(
-      key_rows,
-      at => row_of_key(words, index * key_words, key_bits, Column { at, of: key_rows }),
-      at => others[at],
-    )
-  })
-
-  var found = List<(Size, Size)>(), key = List.filled(key_rows, rows.blank), other = 0
-  for place in first..@order.size {
-    if @order.get(place + 8) is some(ahead) { words.prefetch(ahead * key_words) }
-    for at in 0..key_rows {
-      key[at] = row_of_key(words, @order[place] * key_words, key_bits, Column { at, of: key_rows })
-    }
-
-    // The next few are all compared, which is quicker than branching on each.
-    while other + 16 < count and is_before(others, other + 16, key, key_rows) { other += 16 }
-    loop {
-      var passed = 0
-      for k in 0..4 {
-        passed += Int(is_before(others, min(other + k, count - 1), key, key_rows))
-      }
-
-      other += passed
-      if other >= count { return found }
-      if passed < 4 { break }
-    }
-
-    if rows.is_same_key(key_rows, at => others[other * key_rows + at], at => key[at]) {
-      found.push((place, other))
-    }
+  wanted = @order[places.from..places.to].map(index => @row(index, only_row))
+  var found = List<Match>()
+  for at, leaf in other.search(wanted) else fail Damaged {} {
+    if leaf is some(own) { found.push(Match { place: places.from + at, leaf: own }) }
   }
 
   found
 }
 
-inline fn row_of_key(words: [u64], start: Int, key_bits: Int, column: Column) -> Row {
-  rows.spliced(rows.row_at(words, start + 8 * column.at), column.share_of(key_bits), rows.blank)
+simd fn SortedPile.matches_by_hash(self, places: Places, other: Page) -> List<Match> fails Damaged {
+  simd512.enable()
+  var unpacked = List<Row>(), table = Index.with_room(2 * other.outline.leaves)
+  if not other.unpack(edit unpacked) { fail Damaged {} }
+
+  key_rows = @layout.key_rows()
+  table.add_keys(unpacked, key_rows, 0)
+
+  // A great many keys may have the same first word.
+  (first, last) = (unpacked[..key_rows], unpacked[unpacked.size - key_rows..])
+  from = places.from + @order[places.from..places.to].partition_point(index => {
+    rows.is_key_before(key_rows, at => @row(index, Column { at, of: key_rows }), at => first[at])
+  })
+
+  to = from + @order[from..places.to].partition_point(index => {
+    not rows.is_key_before(key_rows, at => last[at], at => @row(index, Column { at, of: key_rows }))
+  })
+
+  hashes = if key_rows == 1 {
+    @order[from..to].map(index => hash_of([@row(index, only_row)]))
+  } else {
+    @order[from..to].map(index => hash_of(@key(index)))
+  }
+
+  var candidates = List<Match>()
+  for at, hash in hashes {
+    table.each_candidate(hash, leaf => candidates.push(Match { place: from + at, leaf }))
+  }
+
+  found = candidates.filter(pair => unpacked.chunk(pair.leaf, key_rows) == @key(@order[pair.place]))
+  found
 }
 
-inline fn is_before(others: [Row], other: Int, key: [Row], key_rows: Size) -> Bool {
-  rows.is_key_before(key_rows, at => others[other * key_rows + at], at => key[at])
+fn SortedPile.key(self, index: Int) -> List<Row> {
+  List.filled_by(@layout.key_rows(), at => @row(index, Column { at, of: @layout.key_rows() }))
+}
+
+inline fn SortedPile.row(self, index: Int, column: Column) -> Row {
+  row = rows.row_at(@words, index * @key_words + 8 * column.at)
+  rows.spliced(row, column.share_of(@key_bits), rows.blank)
 }
 
 // Takes the keys at these places out of the order.
@@ -169,8 +197,7 @@ pub fn SortedPile.outline(self) -> Outline {
 }
 
 fn SortedPile.starts_of(self, indexes: [Int]) -> List<Size> {
-  key_words = @layout.key_words()
-  indexes.map(index => Size(index * key_words))
+  indexes.map(index => Size(index * @key_words))
 }
 
 pub fn SortedPile.page_count(self) -> Size { @order.size.ceil_div(page.capacity(@layout)) }

@@ -48,7 +48,7 @@ test "the order has each key once, and the rest are its repeats" (
 }
 
 test "just the keys in both lists match" (crossings: Crossings, count: u8, seed: u16) {
-  var rng = random.new(seed), expected = List<(Size, Size)>()
+  var rng = random.new(seed), expected = List<Match>()
   all = different(related_keys(keys.layout_for(crossings), count, edit rng))
   share = rng.float()
   mine = all.filter(_ => rng.chance(share))
@@ -56,14 +56,46 @@ test "just the keys in both lists match" (crossings: Crossings, count: u8, seed:
   if others.is_empty() { return }
 
   pile = sorted_pile(crossings, mine)
-  found = pile.matches(others.flat_map(key => rows_of(key)))
+  (_, other_page) = sorted_pile(crossings, others).page(0)
   for place, key in mine {
-    if others.find(key) is some(other) { expected.push((place, other)) }
+    if others.find(key) is some(other) { expected.push(Match { place, leaf: other }) }
   }
 
-  expect found == expected
+  everywhere = Places { from: 0, to: mine.size }
+  expect pile.matches_by_hash(everywhere, other_page) == expected
+  if pile.layout.key_rows() == 1 {
+    expect pile.matches_by_search(everywhere, other_page) == expected
+  }
+
   (low, high) = (others[0][0], others[others.size / 2][0])
-  expect pile.has_head_between(low, high) == mine.any(key => low <= key[0] <= high)
+  between = if pile.places_between(low, high) is some(places) {
+    mine[places.from..places.to].list()
+  } else {
+    []
+  }
+
+  expect between == mine.filter(key => low <= key[0] <= high)
+}
+
+test "a search of a page with a flipped bit never panics, or finds a key that isn't there" {
+  var rng = random.new(1)
+  pile = sorted_pile(12, related_keys(keys.layout_for(12), 12, edit rng))
+  (_, good) = pile.page(0)
+  flips_two = each(false, true)
+  for at in 0..8 * good.bytes().size {
+    flipped = Page.filled_by(good.outline, (edit bytes) => {
+      bytes.copy_from(good.bytes())
+      bytes[at / 8] ^= u8(1) << (at % 8)
+
+      // Most single flips in the shape leave it with too many ones or too few.
+      if flips_two and at % 8 < 7 { bytes[at / 8] ^= u8(2) << (at % 8) }
+    })
+
+    everywhere = Places { from: 0, to: pile.order.size }
+    searched = pile.matches_by_search(everywhere, flipped) catch Damaged {} { [] }
+    hashed = pile.matches_by_hash(everywhere, flipped) catch Damaged {} { continue }
+    expect searched.all(same => hashed.has(same))
+  }
 }
 
 test "the pages hold the keys that weren't removed" {

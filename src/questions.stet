@@ -1,9 +1,9 @@
 // Diagrams that are gathered and sorted, so that one pass over a register can look them all up.
 import parallel
 import cpu/simd512
+import ./catalog { Listing }
 import ./keys { Keys }
 import ./pile { Pile, SortedPile }
-import ./rows { Row }
 import ./stored { Stored }
 
 // Which pile each diagram went to, in the order that they came. It's nearly always a byte, and
@@ -68,12 +68,12 @@ pub fn Questions.piles_in_order(self) -> List<Size> {
 // What to do with the pages that can't have any of the diagrams.
 pub type OtherPages = check | skip
 
-data Match { pile: Size, place: Size, number: Size }
+data Found { pile: Size, place: Size, number: Size }
 
 // Searches the pages that might have one of the diagrams. Afterward, each pile's order has just the
 // diagrams that aren't registered.
 pub fn Questions.look_up(edit self, stored: Stored, others: OtherPages) {
-  matches = stored.map_runs(run => @matches_in(stored, run, others))
+  matches = stored.map_runs(run => @found_in(stored, run, others))
 
   var places = List.filled(@piles.size, List<Size>())
   for found in matches.flatten() {
@@ -84,18 +84,17 @@ pub fn Questions.look_up(edit self, stored: Stored, others: OtherPages) {
   @piles.parallel_each((at, edit pile) => pile.remove(places[at]))
 }
 
-fn Questions.matches_in(self, stored: Stored, pages: [Size], others: OtherPages) -> List<Match> {
-  var matches = List<Match>(), unpacked = List<Row>(), buffer = List<u8>()
+fn Questions.found_in(self, stored: Stored, pages: [Size], others: OtherPages) -> List<Found> {
+  var found = List<Found>(), buffer = List<u8>()
   for at in pages {
-    listing = stored.catalog.pages[at]
-    if @pile_by_crossings.get(listing.entry.crossings) is some(pile)
-        and @piles[pile].has_head_between(listing.entry.low_word, listing.entry.high_word) {
-      _ = stored.unpack(at, edit unpacked)
-      for (place, leaf) in @piles[pile].matches(unpacked) {
-        matches.push(Match {
+    Listing { entry, first_rank, .. } = stored.catalog.pages[at]
+    if @pile_by_crossings.get(entry.crossings) is some(pile)
+        and @piles[pile].places_between(entry.low_word, entry.high_word) is some(places) {
+      for same in @piles[pile].matches(places, stored.page(at)) {
+        found.push(Found {
           pile,
-          place,
-          number: stored.catalog.number_at(listing.first_rank + leaf),
+          place: same.place,
+          number: stored.catalog.number_at(first_rank + same.leaf),
         })
       }
     } else if others is :check {
@@ -103,7 +102,7 @@ fn Questions.matches_in(self, stored: Stored, pages: [Size], others: OtherPages)
     }
   }
 
-  matches
+  found
 }
 
 // Gives out each diagram's number, in the order that they came.

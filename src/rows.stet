@@ -98,17 +98,15 @@ pub inline fn is_before(a: Row, b: Row) -> Bool {
   u32(mask_of(k => a[k] < b[k])) & (higher ^ (higher -% 1)) != 0
 }
 
-// These compare keys that are `count` rows long, and that `a` and `b` give a row at a time.
+// How many bits two different rows begin with in common.
+pub inline fn common_bits(a: Row, b: Row) -> Int {
+  word = differences(a, b).trailing_zeros()
+  64 * word + row_of(k => a[k] ^ b[k])[word].leading_zeros()
+}
+
+// Compares keys that are `count` rows long, and that `a` and `b` give a row at a time.
 pub inline fn is_key_before(count: Size, a: fn(Size) -> Row, b: fn(Size) -> Row) -> Bool {
   var at = 0
   while at + 1 < count and differences(a(at), b(at)) == 0 { at += 1 }
   is_before(a(at), b(at))
-}
-
-pub inline fn is_same_key(count: Size, a: fn(Size) -> Row, b: fn(Size) -> Row) -> Bool {
-  for at in 0..count {
-    if differences(a(at), b(at)) != 0 { return false }
-  }
-
-  true
 }

@@ -115,10 +115,14 @@ pub fn Stored.check(self, at: Size, edit buffer: List<u8>) {
   @read_checked(at, edit buffer[..size])
 }
 
-// Reads and checks a page, and makes `keys` its keys.
+pub fn Stored.page(self, at: Size) -> Page {
+  Page.filled_by(@catalog.pages[at].entry.outline(), (edit into) => @read_checked(at, edit into))
+}
+
+// Reads a page, checks its structure too, and makes `keys` its keys.
 pub fn Stored.unpack(self, at: Size, edit keys: List<Row>) -> Page {
   entry = @catalog.pages[at].entry
-  page = Page.filled_by(entry.outline(), (edit into) => @read_checked(at, edit into))
+  page = @page(at)
   if not page.unpack(edit keys) { fail Damaged {} }
 
   key_rows = page.outline.layout.key_rows()
