@@ -3,7 +3,7 @@ import cores
 import io
 
 // One core takes about this much of a file at a time, which fits in its cache.
-const block_bytes = 256 << 10
+const block_bytes = 96 << 10
 
 pub data BadLine { number: Int, reason: Text }
 

@@ -104,22 +104,21 @@ pub simd fn Page.of(layout: Layout, words: [u64], starts: [Size]) -> Page {
     (edit bytes) => write_shape(shared, edit bytes[..outline.labels_start() / 8]),
   )
 
-  var end = page.labels_start
+  (width, key_bits) = (layout.width, layout.key_bits())
+  var labels = Pen { end: page.labels_start }
   for leaf, start in starts {
-    count = (depth_of(shared, leaf) - shared[leaf]) * layout.width
-    page.write_bits(end, words, 64 * start + shared[leaf] * layout.width, count)
-    end += count
+    count = (depth_of(shared, leaf) - shared[leaf]) * width
+    labels.write(edit page.padded, words, 64 * start + shared[leaf] * width, count, count > 64)
   }
 
-  page.clear_word_from(end)
-  end = page.tails_start
+  labels.finish(edit page.padded)
+  var tails = Pen { end: page.tails_start }
   for leaf, start in starts {
-    path = depth_of(shared, leaf) * layout.width
-    page.write_bits(end, words, 64 * start + path, layout.key_bits() - path)
-    end += layout.key_bits() - path
+    path_bits = depth_of(shared, leaf) * width
+    tails.write(edit page.padded, words, 64 * start + path_bits, key_bits - path_bits, true)
   }
 
-  page.clear_word_from(end)
+  tails.finish(edit page.padded)
   page
 }
 
@@ -144,24 +143,49 @@ fn write_shape(shared: [Size], edit bytes: [u8]) {
   bytes[at >> 3] |= u8(1) << (at & 7)
 }
 
-// Copies at least `count` bits to `to`, and may spoil the row after them.
-inline fn Page.write_bits(edit self, to: Size, words: [u64], from: Size, count: Size) {
-  used = to & 63
-  at = 8 * (to >> 6)
-  first = (words[from >> 6] <<% (from & 63)) | ((words[(from >> 6) + 1] >> 1) >> (63 - (from & 63)))
-  @padded.store_le64(at, (@padded.load_le64(at) & ~(u64.max_value() >> used)) | (first >> used))
-  for done in 0..=count by row_bits {
-    next = from + 64 - used + done
-    source = words[next >> 6..(next >> 6) + 9]
-    row = rows.shifted(next & 63, rows.row_at(source, 0), rows.row_at(source, 1))
-    edit target = @padded[at + 8 + done / 8..at + 72 + done / 8]
-    for k in 0..8 { target.store_le64(8 * k, row[k]) }
+// Appends to a string of bits. It keeps the word that `end` is in, since loading that back from a
+// row which has just been stored would stall.
+data Pen { end: Int, last_word: u64 = 0 }
+
+// Copies `count` bits, and may spoil the row after them. Unless they `may_be_many`, they're at
+// most 64.
+inline fn Pen.write(
+  edit self,
+  edit bytes: [u8],
+  words: [u64],
+  from: Int,
+  count: Int,
+  may_be_many: Bool,
+) {
+  used = @end & 63
+  at = 8 * (@end >> 6)
+  first = (@last_word & ~(u64.max_value() >> used)) | (word_from(words, from) >> used)
+  bytes.store_le64(at, first)
+  if may_be_many {
+    var done = 0
+    loop {
+      next = from + 64 - used + done
+      source = words[next >> 6..(next >> 6) + 9]
+      row = rows.shifted(next & 63, rows.row_at(source, 0), rows.row_at(source, 1))
+      edit target = bytes[at + 8 + (done >> 3)..at + 72 + (done >> 3)]
+      for k in 0..8 { target.store_le64(8 * k, row[k]) }
+      done += row_bits
+      if done > count { break }
+    }
   }
+
+  @end += count
+  later = word_from(words, from + max(count - (@end & 63), 0))
+  @last_word = if used + count < 64 { first } else { later }
 }
 
-fn Page.clear_word_from(edit self, bit: Size) {
-  at = 8 * (bit >> 6)
-  @padded.store_le64(at, @padded.load_le64(at) & ~(u64.max_value() >> (bit & 63)))
+fn Pen.finish(self, edit bytes: [u8]) {
+  bytes.store_le64(8 * (@end >> 6), @last_word & ~(u64.max_value() >> (@end & 63)))
+}
+
+inline fn word_from(words: [u64], bit: Int) -> u64 {
+  pair = words[bit >> 6..(bit >> 6) + 2]
+  (pair[0] <<% (bit & 63)) | ((pair[1] >> 1) >> (63 - (bit & 63)))
 }
 
 inline fn row_from(bytes: [u8], bit: Int) -> Row {
