@@ -165,13 +165,12 @@ pub fn file_of(pages: [(Entry, Page)], numbering: Numbering) -> List<u8> {
 // A page, where its bytes begin, and the rank of its first leaf.
 pub data Listing { entry: Entry, start: Size, first_rank: Size }
 
-// The numbers in use are 1 to `size`. The first segment has `merged_size` of them.
+// The numbers in use are 1 to `size`.
 pub type Catalog {
   segment_ends: List<Size> = [],  // These are ranks.
   pub readonly pages: List<Listing> = [],
   pub readonly size: Size = 0,
-  merged_size: Size = 0,
-  numbering: Numbering = Numbering.of([]),
+  pub readonly numbering: Numbering = Numbering.of([]),
 }
 
 // Follows the links back from the last directory. `bytes_at` takes a start and a size, which are
@@ -221,7 +220,6 @@ fn Catalog.add_segment(edit self, take directory: Directory, pages_end: Size) fa
     }
 
     @numbering = Numbering.from_choices(choices, @size) else fail Damaged {}
-    @merged_size = @size
   } else if not directory.numbering.is_empty() {
     fail Damaged {}
   }
@@ -229,14 +227,21 @@ fn Catalog.add_segment(edit self, take directory: Directory, pages_end: Size) fa
 
 pub fn Catalog.segment_count(self) -> Size { @segment_ends.size }
 
-pub inline fn Catalog.number_at(self, rank: Size) -> Size {
-  1 + if rank < @merged_size { @numbering.index_of(rank) } else { rank }
+pub fn Catalog.numbers_at(self, take ranks: List<Int>) -> List<Size> {
+  @numbering.to_indexes(edit ranks)
+  ranks.map(index => Size(index + 1))
 }
 
-pub inline fn Catalog.rank_of(self, number: Int) -> Size {
-  require 1 <= number <= @size
+// Skips the numbers that aren't in use.
+pub fn Catalog.ranks_of(self, numbers: [Int]) -> List<Int> {
+  var ranks = List<Int>()
+  ranks.reserve(numbers.size)
+  for number in numbers {
+    if 1 <= number <= @size { ranks.push(number - 1) }
+  }
 
-  if number <= @merged_size { @numbering.rank_of(number - 1) } else { number - 1 }
+  @numbering.to_ranks(edit ranks)
+  ranks
 }
 
 pub fn Catalog.page_with(self, rank: Size) -> Size {
@@ -253,7 +258,7 @@ pub fn Catalog.pages_by_crossings(self) -> List<List<Size>> {
 
 // For each rank, the add that brought its diagram, counting from 0.
 pub fn Catalog.batches(self) -> List<Size> {
-  var batches = @numbering.batches(@merged_size)
+  var batches = @numbering.batches(@segment_ends.first() else 0)
   last_merged = batches.max() else 0
   for segment, end in @segment_ends { batches.grow_to(end, last_merged + segment) }
   batches

@@ -56,8 +56,8 @@ test "later segments are numbered after a merged one" {
   catalog = catalog_in(file)
   expect catalog.size == 5 and catalog.segment_count() == 2
   expect catalog.batches() == [1, 0, 1, 2, 2]
-  expect List.filled_by(5, rank => catalog.number_at(rank)) == [2, 1, 3, 4, 5]
-  expect List.filled_by(5, at => catalog.rank_of(at + 1)) == [1, 0, 2, 3, 4]
+  expect catalog.numbers_at([0, 1, 2, 3, 4]) == [2, 1, 3, 4, 5]
+  expect catalog.ranks_of([0, 1, 2, 3, 4, 5, 6]) == [1, 0, 2, 3, 4]
   expect List.filled_by(5, rank => catalog.page_with(rank)) == [0, 0, 1, 2, 2]
   for listing in catalog.pages {
     stored = file[listing.start..listing.start + listing.entry.outline().byte_size()]

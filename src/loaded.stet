@@ -21,27 +21,31 @@ data Shelf { crossings: Size, pages: List<Size>, index: Index }
 const max_shelf_pages = (1 << index.place_bits) / max_leaves
 
 // `page_hints` has the page of every so many ranks, and `shelf_hints` the first shelf that has at
-// least so many crossings.
+// least so many crossings. `merged_ranks` has the rank of each number in a merged segment.
 pub type Loaded {
   pub readonly catalog: Catalog,
   pages: List<MarkedPage>,
   shelves: List<Shelf>,
   page_hints: List<Size>,
   shelf_hints: List<Size>,
+  merged_ranks: List<Int>,
+  pub readonly purpose: Purpose,
 }
 
 const ranks_per_hint = 256
 const hinted_crossings = 64
 
-// Only `numbers_of` needs the index.
-pub table Purpose | is_indexed: Bool {
-  finding_numbers | true
-  finding_keys    | false
+// Only `numbers_of` needs the index, and only `keys_of` needs the ranks.
+pub table Purpose | is_indexed: Bool | has_ranks: Bool {
+  finding_numbers | true             | false
+  finding_keys    | false            | true
 }
 
 pub fn Loaded.of(stored: Stored, purpose: Purpose) -> Loaded {
   cores.use_huge_pages()
   catalog = stored.catalog
+
+  merged_ranks = if purpose.has_ranks { catalog.numbering.all_ranks() } else { [] }
 
   // The largest keys go first, so that the cores finish together.
   groups = catalog.pages_by_crossings()
@@ -69,7 +73,7 @@ pub fn Loaded.of(stored: Stored, purpose: Purpose) -> Loaded {
     hinted_crossings + 1,
     least => Size(shelves.count(shelf => shelf.crossings < least)),
   )
-  Loaded { catalog, pages, shelves, page_hints, shelf_hints }
+  Loaded { catalog, pages, shelves, page_hints, shelf_hints, merged_ranks, purpose }
 }
 
 fn load_shelf(stored: Stored, group: [Size], purpose: Purpose) -> (Shelf, List<MarkedPage>) {
@@ -111,6 +115,8 @@ data Probe { shelf: Size, hash: u64, question: Size }
 
 // Has 0 for each diagram that isn't registered.
 pub simd fn Loaded.numbers_of(self, asked: Keys) -> List<Size> {
+  require @purpose.is_indexed
+
   simd512.enable()
   var probes = List<Probe>()
   probes.reserve(asked.size())
@@ -140,7 +146,9 @@ pub simd fn Loaded.numbers_of(self, asked: Keys) -> List<Size> {
     })
   }
 
-  var numbers: List<Size> = List.filled(asked.size(), 0)
+  var answered = List<Size>(), ranks = List<Int>()
+  answered.reserve(visits.size)
+  ranks.reserve(visits.size)
   @each_leaf(visits, (visit, page) => {
     key = asked.key(visit.question)
     is_same = if key.size == 1 {
@@ -150,23 +158,28 @@ pub simd fn Loaded.numbers_of(self, asked: Keys) -> List<Size> {
     }
 
     if is_same {
-      numbers[visit.question] =
-        @catalog.number_at(@catalog.pages[visit.page].first_rank + visit.leaf)
+      answered.push(visit.question)
+      ranks.push(@catalog.pages[visit.page].first_rank + visit.leaf)
     }
   })
 
+  var numbers: List<Size> = List.filled(asked.size(), 0)
+  for at, number in @catalog.numbers_at(ranks) { numbers[answered[at]] = number }
   numbers
 }
 
 // Skips the numbers that aren't in use.
 pub simd fn Loaded.keys_of(self, numbers: [Int]) -> Keys {
+  require @purpose.has_ranks
+
   simd512.enable()
   var visits = List<Visit>()
   visits.reserve(numbers.size)
   for question, number in numbers {
     if not 1 <= number <= @catalog.size { continue }
+    if numbers.get(question + 4 * lookahead) is some(ahead) { @merged_ranks.prefetch(ahead) }
 
-    rank = @catalog.rank_of(number)
+    rank = @merged_ranks.get(number - 1) else number - 1
     var page = @page_hints[rank / ranks_per_hint]
     while rank - @catalog.pages[page].first_rank >= @catalog.pages[page].entry.leaves { page += 1 }
     visits.push(Visit { page, leaf: rank - @catalog.pages[page].first_rank, question })

@@ -56,16 +56,43 @@ pub fn Numbering.batches(self, leaf_count: Size) -> List<Size> {
   batches
 }
 
-pub fn Numbering.index_of(self, rank: Size) -> Size {
-  var at = rank
-  for pass in @passes { at = pass.forward(at) }
-  at
+// These change ranks to indexes and back, and leave alone any that's past the last leaf. Taking
+// many through each pass together lets their cache misses overlap.
+pub simd fn Numbering.to_indexes(self, edit ranks: [Int]) {
+  for pass in @passes {
+    for edit at in ranks {
+      if at < pass.choices.size { at = pass.forward(at) }
+    }
+  }
 }
 
-pub fn Numbering.rank_of(self, index: Size) -> Size {
-  var at = index
-  for pass in reverse @passes { at = pass.backward(at) }
-  at
+pub fn Numbering.to_ranks(self, edit indexes: [Int]) {
+  for pass in reverse @passes {
+    for edit at in indexes {
+      if at < pass.choices.size { at = pass.backward(at) }
+    }
+  }
+}
+
+// The rank of every index, which is far quicker than `to_ranks` for many. It's empty if they're
+// equal.
+pub fn Numbering.all_ranks(self) -> List<Int> {
+  var ranks = List.filled_by(@passes.first()?.choices.size else 0, rank => rank), ones = List<Int>()
+  for pass in @passes {
+    // Each rank is stored in both places, and only counted in one.
+    ones.grow_to(ranks.size - pass.zeros + 1, 0)
+    var zeros = 0
+    for at in 0..ranks.size {
+      (rank, choice) = (ranks[at], pass.choice(at))
+      ranks[zeros] = rank
+      ones[at - zeros] = rank
+      zeros += 1 - choice
+    }
+
+    ranks[zeros..].copy_from(ones[..ranks.size - zeros])
+  }
+
+  ranks
 }
 
 // What has to be saved.
@@ -80,19 +107,19 @@ pub fn Numbering.from_choices(take choices: List<Bits>, leaf_count: Size) -> Num
   Numbering { passes: choices.map(pass => Pass.of(pass)) }
 }
 
-fn Pass.of(take choices: Bits) -> Pass {
+simd fn Pass.of(take choices: Bits) -> Pass {
   var ones = 0
   ones_before_word = choices.words.map(word => replace(edit ones, ones + word.count_ones()))
   Pass { zeros: choices.size - ones, choices, ones_before_word }
 }
 
-fn Pass.choice(self, at: Size) -> Int { Int(bits.field(@choices.words, at, 1)) }
+inline fn Pass.choice(self, at: Size) -> Int { Int(bits.field(@choices.words, at, 1)) }
 
 // Where the pass moves the item at `at`.
-fn Pass.forward(self, at: Size) -> Size {
+inline fn Pass.forward(self, at: Size) -> Size {
   earlier = @choices.words[at / 64] & ~(u64.max_value() >> (at % 64))
   ones = @ones_before_word[at / 64] + earlier.count_ones()
-  if @choice(at) == 1 { @zeros + ones } else { at - ones }
+  at - ones + @choice(at) * (@zeros + 2 * ones - at)
 }
 
 // Where the item that the pass moved to `at` came from.

@@ -17,9 +17,14 @@ test "leaves are numbered by batch, and then by rank" (
   numbering = Numbering.of(batches)
   expect numbering.batches(leaf_count) == batches
   ranks = List.filled_by(leaf_count, rank => rank).sorted_by(rank => (batches[rank], rank))
-  for index, rank in ranks {
-    expect numbering.index_of(rank) == index and numbering.rank_of(index) == rank
-  }
+  expect numbering.all_ranks() == if batches.all(batch => batch == 0) { [] } else { ranks }
+
+  indexes = List.filled_by(leaf_count + 1, index => index)
+  var changed = ranks + [Int(leaf_count)].list()
+  numbering.to_indexes(edit changed)
+  expect changed == indexes
+  numbering.to_ranks(edit changed)
+  expect changed == ranks + [Int(leaf_count)].list()
 }
 
 test "one batch takes no room, and a thousand take ten bits for each leaf" {

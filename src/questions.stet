@@ -90,12 +90,9 @@ fn Questions.found_in(self, stored: Stored, pages: [Size], others: OtherPages) -
     Listing { entry, first_rank, .. } = stored.catalog.pages[at]
     if @pile_by_crossings.get(entry.crossings) is some(pile)
         and @piles[pile].places_between(entry.low_word, entry.high_word) is some(places) {
-      for same in @piles[pile].matches(places, stored.page(at)) {
-        found.push(Found {
-          pile,
-          place: same.place,
-          number: stored.catalog.number_at(first_rank + same.leaf),
-        })
+      matches = @piles[pile].matches(places, stored.page(at))
+      for i, number in stored.catalog.numbers_at(matches.map(same => first_rank + same.leaf)) {
+        found.push(Found { pile, place: matches[i].place, number })
       }
     } else if others is :check {
       stored.check(at, edit buffer)

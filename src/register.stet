@@ -38,10 +38,7 @@ pub fn Register.keys_of(self, numbers: [Int]) -> Keys {
   match self {
     :in_file(stored) => {
       var found = Keys(), unpacked = List<Row>()
-      for number in numbers {
-        if not 1 <= number <= stored.catalog.size { continue }
-
-        rank = stored.catalog.rank_of(number)
+      for rank in stored.catalog.ranks_of(numbers) {
         at = stored.catalog.page_with(rank)
         key_rows = stored.unpack(at, edit unpacked).outline.layout.key_rows()
         key = unpacked.chunk(rank - stored.catalog.pages[at].first_rank, key_rows)

@@ -1,6 +1,6 @@
 import ./answers
 import ./merging
-import ./loaded { Loaded }
+import ./loaded { Loaded, Purpose }
 import ./samples { old_diagrams, old_register }
 import ./scanner
 import ./stored { Stored }
@@ -12,11 +12,13 @@ fn sealed(saved: SavedRegister) -> List<u8> {
   file
 }
 
-fn loaded(file: [u8]) -> Loaded { Loaded.of(Stored.of_bytes(file), :finding_numbers) }
+fn loaded(file: [u8], purpose: Purpose = :finding_keys) -> Loaded {
+  Loaded.of(Stored.of_bytes(file), purpose)
+}
 
 test "a converted register has the same numbers" {
   (asked, _) = scanner.read_keys(old_diagrams)
-  expect loaded(old_register()).numbers_of(asked) == [2, 3, 1, 4, 6, 5]
+  expect loaded(old_register(), :finding_numbers).numbers_of(asked) == [2, 3, 1, 4, 6, 5]
   expect loaded(old_register()).keys_of([2, 3, 1, 4, 6, 5]) == asked
   expect loaded(sealed(SavedRegister { shelves: [], numbering: [] })).catalog.size == 0
 }
@@ -88,7 +90,7 @@ fn use_fully(file: [u8]) {
   contents = loaded(file)
   numbers = List.filled_by(contents.catalog.size, at => at + 1)
   found = contents.keys_of(numbers)
-  expect contents.numbers_of(found).map(number => Int(number)) == numbers
+  expect loaded(file, :finding_numbers).numbers_of(found).map(number => Int(number)) == numbers
   _ = answers.Answers.of_diagrams(numbers, numbers.size, found)
   _ = merging.merged(Stored.of_bytes(file))
 }

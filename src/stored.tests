@@ -123,10 +123,11 @@ test "damage behind a good checksum never causes a panic" {
 }
 
 fn use_fully(file: [u8]) {
-  contents = Loaded.of(Stored.of_bytes(file), :finding_numbers)
+  stored = Stored.of_bytes(file)
+  contents = Loaded.of(stored, :finding_keys)
   numbers = List.filled_by(contents.catalog.size, at => at + 1)
   found = contents.keys_of(numbers)
-  expect contents.numbers_of(found).map(number => Int(number)) == numbers
+  expect Loaded.of(stored, :finding_numbers).numbers_of(found).map(number => Int(number)) == numbers
   _ = Answers.of_diagrams(numbers, numbers.size, found)
-  _ = merging.merged(Stored.of_bytes(file))
+  _ = merging.merged(stored)
 }
