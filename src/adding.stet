@@ -7,9 +7,9 @@ import io
 import ./catalog { Directory, Entry, Head, Link, State, magic, marker }
 import ./merging
 import ./numbering { Numbering }
+import ./old_format
 import ./page { Page }
 import ./questions { Numbers, Questions }
-import ./register_file
 import ./stored { Stored }
 
 // Every segment slows an add and a small lookup, and repeats the top of the tree.
@@ -67,7 +67,7 @@ fn create_or_convert(path: Path) {
   io.update(path, saved => {
     file = saved else return catalog.file_of([], Numbering.of([]))
     if file.starts_with(magic) { fail AlreadyDone {} }
-    register_file.converted(file)
+    old_format.converted(file)
   }) catch AlreadyDone {} {}
 }
 

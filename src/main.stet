@@ -5,13 +5,13 @@ import io
 import system
 import ./adding { Addition }
 import ./answers { Answers, addition_summary, missing_summary, unused_summary }
+import ./catalog { Damaged }
 import ./lines { Input, Progress }
 import ./loaded { Loaded, Purpose }
 import ./notation
-import ./catalog { Damaged }
+import ./old_format { NotARegister }
 import ./questions { Gathering }
 import ./register { Register }
-import ./register_file { NotARegister }
 import ./scanner
 import ./stats
 import ./stored { Stored }

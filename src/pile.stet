@@ -169,8 +169,7 @@ simd fn SortedPile.matches_by_hash(self, places: Places, other: Page) -> List<Ma
     table.each_candidate(hash, leaf => candidates.push(Match { place: from + at, leaf }))
   }
 
-  found = candidates.filter(pair => unpacked.chunk(pair.leaf, key_rows) == @key(@order[pair.place]))
-  found
+  candidates.filter(pair => unpacked.chunk(pair.leaf, key_rows) == @key(@order[pair.place]))
 }
 
 fn SortedPile.key(self, index: Int) -> List<Row> {

@@ -3,8 +3,8 @@
 import cores
 import io
 import ./catalog { Catalog, Damaged, Head, checksum_of, head_size, magic, marker }
+import ./old_format { NotARegister }
 import ./page { Page }
-import ./register_file { NotARegister }
 import ./rows { Row }
 
 // A register in the old format, or one from a pipe, is held as the bytes of a new one.
@@ -40,7 +40,7 @@ pub fn Stored.file(self) -> read io.File? {
 }
 
 pub fn Stored.of_bytes(take file: List<u8>) -> Stored {
-  image = if file.starts_with(magic) { file } else { register_file.converted(file) }
+  image = if file.starts_with(magic) { file } else { old_format.converted(file) }
   head = Head.decode(image.first_items(head_size))
   check_ending(head, image.size, image[min(head.last.end, image.size)..].first_items(marker.size))
   Stored.of(:image(image), head)
