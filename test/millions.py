@@ -1,9 +1,10 @@
 #!/usr/bin/env python3
-# Runs the built program on millions of diagrams and on huge ones, and compares a sample of its
-# codes with a plain version's.
+# Runs the built program on millions of diagrams, on huge ones and beside itself, and compares a
+# sample of its codes with a plain version's.
 import os
 import random
 import subprocess
+from concurrent.futures import ThreadPoolExecutor
 
 rng = random.Random(1)
 
@@ -69,6 +70,27 @@ def check_millions():
                 assert codes[at] == plain_code(line), line
 
 
+def check_adds_at_once():
+    """Makes enough overlapping adds for two merges, four at a time, with lookups among them."""
+    write_diagrams("batches", 12, 200)
+    with open("batches.retraced") as file:
+        lines = file.readlines()
+    batches = ["".join(rng.sample(lines, 1000)) for _ in range(70)]
+
+    def add_and_find(batch):
+        numbers = knots("add", "shared", text=batch)
+        assert knots("find", "shared", text=batch) == numbers
+        return numbers
+
+    with ThreadPoolExecutor(4) as pool:
+        numbers = "".join(pool.map(add_and_find, batches))
+
+    codes = knots("code", text="".join(batches))
+    assert knots("find", "shared", text=codes) == numbers
+    assert knots("show", "shared", text=numbers) == codes
+    assert set(map(int, numbers.split())) == set(range(1, len(set(codes.splitlines())) + 1))
+
+
 def check_huge_diagrams():
     tangle = [f"{side}{label}" for label in range(1, 300_001) for side in "OU"]
     rng.shuffle(tangle)
@@ -83,4 +105,5 @@ def check_huge_diagrams():
 
 
 check_millions()
+check_adds_at_once()
 check_huge_diagrams()

@@ -35,3 +35,26 @@ read -r answer <&4
 [ "$answer" = 'O1 U1' ]
 exec 3>&-
 wait $!
+
+# A long session begins by reading the register's file, and goes on from memory. It doesn't see an
+# add that comes after its start, and a refusal ends it though the pipe is still open.
+expect_exit 0 "$PROGRAM" add register trefoil
+echo 'O1 U1' > kink
+timeout 60 "$PROGRAM" find register < questions > answers 2> session_err &
+session=$!
+exec 3> questions 4< answers
+for round in $(seq 40); do
+  cat trefoil >&3
+  read -r answer <&4
+  [ "$answer" = 1 ]
+  if [ "$round" = 1 ]; then expect_exit 0 "$PROGRAM" add register kink; fi
+  cat kink >&3
+  read -r answer <&4
+  [ "$answer" = 'not registered' ]
+done
+cat bad >&3
+code=0
+wait $session || code=$?
+[ "$code" = 2 ]
+expect_text session_err 'line 81:'
+exec 3>&-
