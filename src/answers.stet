@@ -1,6 +1,5 @@
 // All the wording of answers. A register knows diagrams and not knots, so nothing here may call a
 // knot new.
-import cpu/simd512
 import ./keys { Keys }
 import ./output { Output }
 import ./catalog { Damaged }
@@ -25,7 +24,6 @@ pub simd fn Answers.of_numbers(numbers: [Size]) -> Answers {
 }
 
 pub simd fn Answers.of_codes(asked: Keys) -> Answers {
-  simd512.enable()
   var output = Output.with_room(code_bytes(asked))
   for at in 0..asked.size() {
     if not output.add_code(asked.key(at), asked.crossings(at)) { panic("it's a code's key") }
@@ -37,7 +35,6 @@ pub simd fn Answers.of_codes(asked: Keys) -> Answers {
 
 // A code has no handedness, so having the same one doesn't make a knot its own mirror image.
 pub simd fn Answers.of_mirrors(images: Reading, numbers: [Size]) -> Answers {
-  simd512.enable()
   var answers = Answers { output: Output.with_room(code_bytes(images.keys) + 16 * numbers.size) }
   for at, number in numbers {
     answers.add_number(number)
@@ -55,7 +52,6 @@ pub simd fn Answers.of_mirrors(images: Reading, numbers: [Size]) -> Answers {
 
 // `found` has the key for each of the numbers that's in use, which are those from 1 to `size`.
 pub simd fn Answers.of_diagrams(numbers: [Int], size: Size, found: Keys) -> Answers fails Damaged {
-  simd512.enable()
   var answers = Answers { output: Output.with_room(code_bytes(found)) }, at = 0
   for number in numbers {
     if 1 <= number <= size {

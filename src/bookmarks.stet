@@ -24,7 +24,6 @@ pub type Leaf = Int where 0 <= it < max_leaves
 
 // Takes a page that's within its capacity, and the keys that it has been unpacked to.
 pub simd fn MarkedPage.of(take page: Page, keys: [Row]) -> MarkedPage {
-  simd512.enable()
   Outline { layout, leaves, .. } = page.outline
   count = leaves.ceil_div(bookmark_spacing)
 

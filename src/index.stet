@@ -1,7 +1,6 @@
 // A hash table that says which leaves might have a key, so that a lookup needn't search the tree
 // of every add. It holds no keys, and isn't saved: the tree always has the last word.
 import masks
-import cpu/simd512
 import ./rows { Row }
 
 // A slot is 0 if it's free. Otherwise it has a place, and above that some bits of the key's hash.
@@ -56,7 +55,6 @@ inline fn Index.add(edit self, hash: u64, place: Place) {
 
 // Adds keys that have `key_rows` rows each, at the places from `first` on.
 pub simd fn Index.add_keys(edit self, keys: [Row], key_rows: Size, first: Size) {
-  simd512.enable()
   hashes = if key_rows == 1 {
     List.filled_by(keys.size, at => hash_of(keys[at..at + 1]))
   } else {

@@ -3,8 +3,6 @@
 // Nearly every step of a lookup misses the cache. So questions come in blocks, and each loop starts
 // the misses of the questions that are some way ahead.
 import cores
-import hint
-import cpu/simd512
 import ./catalog { Catalog }
 import ./index { Index, hash_of }
 import ./keys { Keys }
@@ -107,7 +105,6 @@ inline fn Loaded.each_leaf(self, visits: [Visit], visit: fn(Visit, MarkedPage)) 
 }
 
 fn long_key(page: MarkedPage, leaf: Leaf) -> List<Row> {
-  hint.no_inline()
   List.filled_by(page.key_rows, at => page.key_row(leaf, Column { at, of: page.key_rows }))
 }
 
@@ -117,7 +114,6 @@ data Probe { shelf: Size, hash: u64, question: Size }
 pub simd fn Loaded.numbers_of(self, asked: Keys) -> List<Size> {
   require @purpose.is_indexed
 
-  simd512.enable()
   var probes = List<Probe>()
   probes.reserve(asked.size())
   for question in 0..asked.size() {
@@ -172,7 +168,6 @@ pub simd fn Loaded.numbers_of(self, asked: Keys) -> List<Size> {
 pub simd fn Loaded.keys_of(self, numbers: [Int]) -> Keys {
   require @purpose.has_ranks
 
-  simd512.enable()
   var visits = List<Visit>()
   visits.reserve(numbers.size)
   for question, number in numbers {

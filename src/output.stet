@@ -1,8 +1,6 @@
 // Text that's being put together. It keeps spare room at its end, so that numbers and codes can be
 // written a word or a vector at a time.
-import hint
 import masks
-import cpu/filters
 import ./keys
 import ./rows { Lanes, Row, has_bit, lanes_of, picked }
 import ./small
@@ -50,7 +48,6 @@ pub inline fn Output.add_code(edit self, key: [Row], crossings: Size) -> Bool {
 }
 
 fn Output.add_plainly(edit self, key: [Row], crossings: Size) -> Bool {
-  hint.no_inline()
   code = keys.code_of(key.flat_map(row => row.list()), crossings) else return false
   var text = List<u8>()
   code.write(edit text)
@@ -82,7 +79,7 @@ inline fn Output.add_steps(edit self, steps: Lanes, crossings: small.Crossings) 
     })
 
     kept = masks.bitmask_x64(k => (text[k] != 0) & (places[k] < 2 * count))
-    end = filters.append_selected_u8(text, kept, edit @buffer, end)
+    end = rows.put_selected(text, kept, edit @buffer, end)
   }
 
   @end = end - 1  // The last step has no space after it.

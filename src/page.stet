@@ -14,8 +14,6 @@
 // 1 to mark its end. The others begin at the highest, as keys do.
 part bookmarks, searching
 
-import hint
-import cpu/simd512
 import ./bits { Width }
 import ./keys { Layout }
 import ./rows { Column, Row, only_row, row_bits, spliced }
@@ -56,7 +54,6 @@ pub inline fn Page.filled_by<E>(outline: Outline, fill: fn(edit [u8]) fails E) -
 // How many steps each key has in common with the one before, and then a 0. The keys begin at these
 // places in `words`, and are different.
 pub simd fn shared_steps(layout: Layout, words: [u64], starts: [Size]) -> List<Size> {
-  simd512.enable()
   var shared: List<Size> = List.filled(starts.size + 1, 0)
   for i in 1..starts.size {
     if starts.get(i + 16) is some(ahead) {
@@ -96,7 +93,6 @@ pub fn Outline.of(layout: Layout, shared: [Size]) -> Outline {
 pub simd fn Page.of(layout: Layout, words: [u64], starts: [Size]) -> Page {
   require not starts.is_empty()
 
-  simd512.enable()
   shared = shared_steps(layout, words, starts)
   outline = Outline.of(layout, shared)
   var page = Page.filled_by(
@@ -234,7 +230,6 @@ inline fn run_ends_at(bytes: [u8], window: Int) -> u64 {
 // Returns the length of the next run.
 inline fn Walk.pass_run(edit self, bytes: [u8]) -> Int {
   while @run_ends == 0 {
-    hint.cold_path()
     @window += 7
     @last_end -= 56
     @run_ends = run_ends_at(bytes, @window)
@@ -274,7 +269,6 @@ inline fn Walk.ascend(edit self, bytes: [u8], width: Width, key_bits: Int, path_
 // Puts the keys at the start of `keys`. Returns false unless the page has just as many as its
 // outline says, in increasing order.
 pub simd fn Page.unpack(self, edit keys: List<Row>) -> Bool {
-  simd512.enable()
   if not @has_whole_shape() { return false }
 
   key_rows = @outline.layout.key_rows()

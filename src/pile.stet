@@ -1,6 +1,5 @@
 // Keys that have the same number of crossings, packed without gaps, to be sorted and then searched
 // for or made into pages. A key's index says when it was put on the pile.
-import cpu/simd512
 import sorted/numbers
 import ./bits
 import ./catalog { Damaged, Entry }
@@ -130,7 +129,6 @@ pub fn SortedPile.matches(self, places: Places, other: Page) -> List<Match> fail
 
 simd fn SortedPile.matches_by_search(self, places: Places, other: Page) -> List<Match>
     fails Damaged {
-  simd512.enable()
   wanted = @order[places.from..places.to].map(index => @row(index, only_row))
   var found = List<Match>()
   for at, leaf in other.search(wanted) else fail Damaged {} {
@@ -141,7 +139,6 @@ simd fn SortedPile.matches_by_search(self, places: Places, other: Page) -> List<
 }
 
 simd fn SortedPile.matches_by_hash(self, places: Places, other: Page) -> List<Match> fails Damaged {
-  simd512.enable()
   var unpacked = List<Row>(), table = Index.with_room(2 * other.outline.leaves)
   if not other.unpack(edit unpacked) { fail Damaged {} }
 

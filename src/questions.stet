@@ -1,6 +1,5 @@
 // Diagrams that are gathered and sorted, so that one pass over a register can look them all up.
 import parallel
-import cpu/simd512
 import ./catalog { Listing }
 import ./keys { Keys }
 import ./pile { Pile, SortedPile }
@@ -22,7 +21,6 @@ pub type Gathering {
 pub fn Gathering.new() -> Gathering { Gathering {} }
 
 pub simd fn Gathering.add(edit self, asked: Keys) {
-  simd512.enable()
   for question in 0..asked.size() {
     at = @pile_for(asked.crossings(question))
     @piles[at].push(asked.key(question))

@@ -1,8 +1,6 @@
 // Eight words that are worked on together, as one vector. A key is one or more rows, with zeros
 // after its last bit, and nearly every key fits in one.
 
-import arrays
-
 pub type Row = [u64; 8]
 
 pub const row_bits = 512
@@ -36,6 +34,32 @@ pub inline fn picked(table: Lanes, places: Lanes) -> Lanes {
   lanes_of(k => table[Int(places[k] & 63)])
 }
 
+// Stores the lanes that have a bit in `mask` from `start` on, and returns where they end. It may
+// overwrite a vector's length.
+pub inline fn put_selected(lanes: Lanes, mask: u64, edit into: [u8], start: Size) -> Size {
+  var places = [u8(0); 64], count = 0
+  for k in 0..8 {
+    byte = (mask >> (8 * k)) & 255
+    places.store_le64(count, set_places[Int(byte)] | (0x0808_0808_0808_0808 * u64(k)))
+    count += byte.count_ones()
+  }
+
+  front = picked(lanes, places)
+  edit room = into[start..start + 64]
+  for k in 0..64 { room[k] = front[k] }
+  start + count
+}
+
+// For each byte, the places of its set bits, in a word's lowest bytes.
+const set_places = List.filled_by(256, byte => {
+  var places = u64(0)
+  for bit in reverse 0..8 {
+    if has_bit(u64(byte), bit) { places = (places << 8) | u64(bit) }
+  }
+
+  places
+})
+
 pub inline fn has_bit(mask: u64, at: Int) -> Bool { (mask >> at) & 1 == 1 }
 
 // Has a bit for each word that differs, with the first word's lowest.
@@ -67,8 +91,8 @@ pub inline fn shifted(offset: Int, first: Row, last: Row) -> Row {
 // Loading these is quicker than working them out and spreading them over a row.
 data Shift { kept: Row, count: Row }
 
-const shifts: [Shift; 64] =
-  arrays.filled_by(count => Shift { kept: [u64.max_value() >> count; 8], count: [u64(count); 8] })
+const shifts =
+  List.filled_by(64, count => Shift { kept: [u64.max_value() >> count; 8], count: [u64(count); 8] })
 
 // The first `count` bits of `head`, and then those of `rest`.
 pub inline fn spliced(head: Row, count: Int, rest: Row) -> Row {
@@ -88,7 +112,7 @@ pub inline fn Column.share_of(self, count: Int) -> Int {
   if @of == 1 { count } else { (count - @first_bit()).clamp(0, row_bits) }
 }
 
-const head_masks: [Row; 513] = arrays.filled_by(count => row_of(k => {
+const head_masks = List.filled_by(513, count => row_of(k => {
   ones = (count - 64 * k).clamp(0, 64)
   if ones == 0 { 0 } else { u64.max_value() <<% (64 - ones) }
 }))

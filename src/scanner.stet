@@ -1,9 +1,6 @@
 // Reads a block of diagrams. Vector code takes the lines that are small, correct and plainly
 // written, and leaves every other line to notation.stet, which alone refuses any.
-import hint
 import masks
-import cpu/filters
-import cpu/simd512
 import ./code { Code }
 import ./keys { Keys }
 import ./lines { Progress }
@@ -38,7 +35,6 @@ data Located {
 }
 
 simd fn read(text: [u8], is_mirrored: Bool) -> (Reading, Progress) {
-  simd512.enable()
   (tokens, end) = tokens_of(text)
   var reading = Reading { keys: Keys.with_room(text.size / usual_line_bytes) }
   var located = Located {}, batch = Batch(), at: Size = 0, line_count = 0
@@ -66,7 +62,6 @@ simd fn read(text: [u8], is_mirrored: Bool) -> (Reading, Progress) {
 }
 
 fn Reading.add_line(edit self, line: [u8], is_mirrored: Bool) fails notation.Refusal {
-  hint.no_inline()
   if lines.is_skipped(line) { return }
 
   diagram = notation.read_diagram(line)
@@ -82,7 +77,6 @@ fn Reading.add_line(edit self, line: [u8], is_mirrored: Bool) fails notation.Ref
 
 // Empties the batch.
 simd fn Reading.add_batch(edit self, edit batch: Batch, is_mirrored: Bool) {
-  simd512.enable()
   if batch.size == 0 { return }
 
   var found = [rows.blank; batch_size]
@@ -104,7 +98,6 @@ simd fn Reading.add_batch(edit self, edit batch: Batch, is_mirrored: Bool) {
 
 // Takes up to a batch of lines, and returns how many.
 simd fn Located.fill(edit self, tokens: [u8], edit at: Size, end: Size) -> Size {
-  simd512.enable()
   var slots: [Row; batch_size] = [rows.blank; batch_size], count = 0, start = at
   while count < batch_size and start < end {
     ahead = tokens[start..start + 64]
@@ -164,7 +157,6 @@ inline fn Located.push_if_paired(self, at: Size, edit batch: Batch) -> Bool {
 
 // Returns the tokens and how many there are. The list goes on for a vector's length after them.
 simd fn tokens_of(text: [u8]) -> (List<u8>, Size) {
-  simd512.enable()
   var tokens = List.filled(text.size / 2 + 128, u8(0)), end = 0, before = Before {}, at = 0
   while at + window_size <= text.size {
     end = add_tokens(text[at..at + window_size], edit before, edit tokens, end)
@@ -217,7 +209,7 @@ inline fn add_tokens(window: [u8], edit before: Before, edit tokens: List<u8>, e
   })
 
   if end + 64 > tokens.size { tokens.grow_by(end, 0) }
-  filters.append_selected_u8(row, ~(marks | spaces | last_digits), edit tokens, end)
+  rows.put_selected(row, ~(marks | spaces | last_digits), edit tokens, end)
 }
 
 const tens: [u8; 16] = [0, 10, 20, 30, 40, 50, 60, 70, 80, 90, 0, 0, 0, 0, 0, 0]

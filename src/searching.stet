@@ -5,7 +5,6 @@ part of page
 // Takes increasing keys of one row, and returns the leaf of each that's here. Returns none if the
 // part of the page that it needed makes no sense.
 pub simd fn Page.search(self, keys: [Row]) -> List<Size?>? {
-  simd512.enable()
   if not @has_whole_shape() { return none }
 
   var found: List<Size?> = List.filled(keys.size, none)

@@ -1,8 +1,6 @@
 // Finds the standard code of a small diagram with vector instructions, one step to a lane. The
 // plain versions, for any size, are in code.stet and keys.stet.
-import arrays
 import masks
-import cpu/simd512
 import ./rows { Lanes, Row, as_lanes, as_row, has_bit, lanes_of, picked, row_of }
 
 pub const max_crossings = 31
@@ -52,8 +50,7 @@ inline fn wrapped(places: Lanes, size: u8) -> Lanes {
   lanes_of(k => min(places[k], places[k] -% size))
 }
 
-pub simd fn Batch.mirror(edit self) {
-  simd512.enable()
+pub inline fn Batch.mirror(edit self) {
   for i in 0..@size {
     @forward[i] = lanes_of(k => @forward[i][k] ^ under)
     @backward[i] = lanes_of(k => @backward[i][k] ^ under)
@@ -65,7 +62,6 @@ type Tracings = [Lanes; batch_size]
 
 // Sets the first `size` keys to those of the diagrams' standard codes.
 pub simd fn Batch.write_keys(self, edit keys: [Row; batch_size]) {
-  simd512.enable()
   var tracings: Tracings = [[0; 64]; batch_size]
   @find_first_tracings(edit tracings)
   for i in 0..@size { tracings[i] = renumbered(tracings[i], @crossings[i]) }
@@ -257,6 +253,8 @@ const unpackings =
   List.filled_by(7, width => lanes_of(k => u8.wrap(k / 8 * width + width - 1 - k % 8) ^ 7))
 
 // For each width, the bits that one, two or four steps take at the bottom of each `low_halves`.
-const fields = List.filled_by(7, width => arrays.map([0, 1, 2], round => {
+const fields = List.filled_by(7, width => [field(width, 0), field(width, 1), field(width, 2)])
+
+fn field(width: Int, round: Int) -> u64 {
   (low_halves[round] & ~(low_halves[round] <<% 1)) * ((u64(1) << (width << round)) - 1)
-}))
+}
