@@ -14,6 +14,8 @@
 - **Should a code that can't be drawn in the plane be refused,** such as `O1 O2 U1 U2`? The spec names only one
   reason to refuse a code, so these virtual diagrams are accepted.
 - **May numbers change when the register grows?** The spec doesn't say. People cite them, so they never do.
+- **Must a lookup notice damage in a part of the register that it doesn't use?** Here it does, by rule 6. Reading
+  the whole file for that is about two thirds of the time that a `find` of one diagram takes.
 
 ## Rules that must always hold
 1. My diagram has one number, wherever I start tracing, whichever way I go and however I label the crossings.
@@ -30,5 +32,12 @@
 - `add` prints numbers only once they're saved. If that output is lost, adding the same input again prints them.
 - Commands other than `add` answer each line from a pipe as it arrives, from the register as it was at the start.
 - `add` refuses an existing file that isn't a register, even an empty one.
+- `add` writes to the register in place, so it needs permission to write the file, and changes its time even when
+  nothing is new. Only a merge or a conversion replaces the file, which parts it from any hard links.
+- If the first `add` crashes or the disk fails, it may leave an empty register.
+- What an unfinished `add` left at the file's end is ignored, so a copy made during one opens. Anything else there
+  is damage.
+- If another program overwrites a register while a lookup has it open, the lookup may report damage.
+- Once an `add` has converted a register from the old format, the old program can't read it.
 - `mirror` doesn't need the diagram itself to be registered, and never adds its image.
 - Steps may be in lower case or run together, as in `o1u1`. Leading zeros don't change a label.
