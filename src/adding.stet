@@ -3,6 +3,7 @@
 // An add locks the file, says in the head that it has begun, and writes a segment and the slot that
 // isn't in use. Once those are saved, it changes the one byte that makes that slot count.
 import cores
+import file_details
 import io
 import ./catalog { Directory, Entry, Head, Link, State, magic, marker }
 import ./merging
@@ -29,8 +30,9 @@ pub fn add(
   diagrams.look_up(contents, :check)
   append(contents.file() else panic("it was opened as a file"), contents.head, diagrams)
 
-  // Whoever made or replaced the file may have been stopped before its name was saved.
-  io.sync_parent(path)
+  // Whoever made or replaced the file may have been stopped before its name was saved. If the path
+  // is a link, that name is in the target's folder.
+  io.sync_parent(file_details.resolve_link(path))
 
   old_size = contents.catalog.size
   size = old_size + diagrams.piles.sum(pile => pile.order.size)

@@ -1,3 +1,4 @@
+import file_details
 import random
 import system { FakeDisk }
 import ./answers { Answers }
@@ -122,4 +123,17 @@ test "a number that isn't in use has no diagram" {
   _ = add_steps([[]])
   expect text_of([1]) == "[]\n"
   expect text_of([each(Int.min_value(), -1, 0, 2, Int.max_value())]) == "not registered\n"
+}
+
+test "a power cut loses nothing that was added through a link to another folder" {
+  io.make_folders("elsewhere")
+  file_details.make_symlink("elsewhere/r", "r")
+  io.sync_parent("r")
+
+  // This is what's left by an add that was killed just after it made or replaced the file.
+  io.save("elsewhere/r", catalog.file_of([], Numbering.of([])), durable: false)
+
+  expect add_steps([[]]) == [1]
+  Disk.restart(each(0..10))
+  expect text_of([1]) == "[]\n"
 }

@@ -58,3 +58,12 @@ wait $session || code=$?
 [ "$code" = 2 ]
 expect_text session_err 'line 81:'
 exec 3>&-
+
+# The program's limits let it make a register, and sync its folder, at the far end of a link.
+mkdir elsewhere
+ln -s elsewhere/register link
+expect_exit 0 "$PROGRAM" add link trefoil
+expect_exit 0 "$PROGRAM" add link kink
+expect_exit 0 "$PROGRAM" show elsewhere/register 2
+expect_text out 'O1 U1'
+[ -L link ]
