@@ -1,11 +1,12 @@
 // Adds diagrams to a register's file, so that a crash or another add can't lose any.
 //
 // An add locks the file, says in the head that it has begun, and writes a segment and the slot that
-// isn't in use. Once those are saved, it changes the one byte that makes that slot count.
+// isn't in use. Once those are saved, it changes the one byte that makes that slot count. Last,
+// it retires the other slot, so that damage to that byte can't bring the old register back.
 import cores
 import file_details
 import io
-import ./catalog { Directory, Entry, Head, Link, State, magic, marker }
+import ./catalog { Directory, Entry, Head, Link, Slot, State, magic, marker }
 import ./merging
 import ./numbering { Numbering }
 import ./old_format
@@ -75,19 +76,35 @@ fn create_or_convert(path: Path) {
 
 fn append(file: io.File, head: Head, diagrams: Questions) {
   // The last add's final sync may have failed, and then only a new write saves its diagrams.
-  if diagrams.piles.all(pile => pile.order.is_empty()) { return save_state(file, head.state) }
+  is_nothing_new = diagrams.piles.all(pile => pile.order.is_empty())
+  if is_nothing_new and head.is_finished() { return save_state(file, head.state) }
 
   save_state(file, State { ..head.state, is_adding: true })
   file.resize(head.last.end)
+  if is_nothing_new { return finish(file, head.state.slot) }
+
   last = write_segment(file, head.last, diagrams) catch io.Error(failure) {
     file.resize(head.last.end) catch _ {}  // This only frees the room, as the next add would.
     fail failure
   }
 
   slot = 1 - head.state.slot
-  file.write_at(catalog.slot_start(slot), last.encoded())
+  save_link(file, slot, last)
+  save_state(file, State { slot, is_adding: true })
+  finish(file, slot)
+}
+
+// Takes the slot that counts.
+fn finish(file: io.File, slot: Slot) {
+  save_link(file, 1 - slot, catalog.retired)
+
+  // This needs no sync, since the register is the same without it.
+  file.write_at(catalog.state_start, [State { slot }.encoded()])
+}
+
+fn save_link(file: io.File, slot: Slot, link: Link) {
+  file.write_at(catalog.slot_start(slot), link.encoded())
   file.sync()
-  save_state(file, State { slot })
 }
 
 fn save_state(file: io.File, state: State) {

@@ -8,7 +8,8 @@
 // now and then they're all merged into the first. A diagram's rank is its place among the leaves of
 // all the pages. That gives its number, except in a merged segment, which has a Numbering.
 //
-// A link has its directory's checksum, and a directory has its pages', so every byte is covered.
+// A link has its directory's checksum, and a directory has its pages', so every byte is covered
+// but the state byte. That one has to agree with the slots, as `Head.decode` describes.
 import bytes { Bytes }
 import crc
 import ./bits { Bits }
@@ -33,6 +34,9 @@ pub data Link { start: Size, end: Size, checksum: u64 }
 // This ends where the first segment begins.
 const no_link = Link { start: head_size, end: head_size, checksum: 0 }
 
+// What a finished add leaves in the slot that doesn't count.
+pub const retired = Link { start: 0, end: 0, checksum: 0 }
+
 pub type Slot = Int where 0 <= it <= 1
 
 pub fn slot_start(slot: Slot) -> Size { state_start + 1 + slot * slot_size }
@@ -45,13 +49,12 @@ pub fn Link.encoded(self) -> List<u8> {
   encoded
 }
 
-fn link_in(head: [u8], slot: Slot) -> Link fails Damaged {
+fn link_in(head: [u8], slot: Slot) -> Link? {
   stored = head[slot_start(slot)..slot_start(slot) + slot_size]
-  start = Size.of(stored.load_le64(0)) else fail Damaged {}
-  end = Size.of(stored.load_le64(8)) else fail Damaged {}
+  start = try Size.of(stored.load_le64(0))
+  end = try Size.of(stored.load_le64(8))
   link = Link { start, end, checksum: stored.load_le64(16) }
-  if link.encoded() != stored { fail Damaged {} }
-  link
+  if link.encoded() == stored { link } else { none }
 }
 
 // Which slot counts, and whether an add may be writing the other one and the end of the file. This
@@ -63,18 +66,34 @@ const state_bytes: [u8; 4] = [0x0f, 0x33, 0x55, 0x96]
 
 pub fn State.encoded(self) -> u8 { state_bytes[2 * @slot + Int(@is_adding)] }
 
-pub data Head { state: State, last: Link }
+// `spare` is the link in the slot that doesn't count, or none if an add left it half written.
+pub data Head { state: State, last: Link, spare: Link? }
 
+// A changed state byte can't pass a retired slot off as the last link. Earlier versions of this
+// program left the link before the last in its place, so that has to be the older of the two. In a
+// new file, they left the same link in both, with the first counting.
 pub fn Head.decode(stored: [u8]) -> Head fails Damaged {
   if stored.size != head_size { fail Damaged {} }
   at = state_bytes.find(stored[state_start]) else fail Damaged {}
   state = State { slot: at / 2, is_adding: at % 2 == 1 }
-  if not state.is_adding { _ = link_in(stored, 1 - state.slot) }
-  Head { state, last: link_in(stored, state.slot) }
+  last = link_in(stored, state.slot) else fail Damaged {}
+  spare = link_in(stored, 1 - state.slot)
+  if last == retired or (state.slot == 1 and spare == last) { fail Damaged {} }
+
+  is_older = spare is some(other) and (other.end < last.end or other == last)
+  if not is_older and not state.is_adding { fail Damaged {} }
+  Head { state, last, spare }
+}
+
+pub fn Head.is_finished(self) -> Bool { not @state.is_adding and @spare == retired }
+
+// The link that an add had written, but not yet made to count.
+pub fn Head.pending(self) -> Link? {
+  if @spare is some(link) and link.end > @last.end { link } else { none }
 }
 
 fn new_head(last: Link) -> List<u8> {
-  concat([magic, [State { slot: 0 }.encoded()], last.encoded(), last.encoded()])
+  concat([magic, [State { slot: 0 }.encoded()], last.encoded(), retired.encoded()])
 }
 
 // The words are the first of the page's lowest key, and of its highest.

@@ -25,10 +25,19 @@ fn with_segment(file: [u8], pages: [(Entry, Page)], change: fn(edit Directory)) 
   longer + directory.encoded()
 }
 
-test "a head reads back, unless a bit flips that an add couldn't have been writing" (head: Head) {
-  var stored = new_head(no_link)
-  stored[state_start] = head.state.encoded()
-  stored[slot_start(head.state.slot)..][..slot_size].copy_from(head.last.encoded())
+type DirectoryLink = Link where it.end >= head_size
+
+fn head_bytes(state: State, last: Link, spare: Link) -> List<u8> {
+  (first, second) = if state.slot == 0 { (last, spare) } else { (spare, last) }
+  concat([magic, [state.encoded()], first.encoded(), second.encoded()])
+}
+
+test "a head reads back, unless a bit flips that an add couldn't have been writing" (
+  state: State,
+  last: DirectoryLink,
+) {
+  head = Head { state, last, spare: retired }
+  stored = head_bytes(state, last, retired)
   expect Head.decode(stored) == head
 
   spare = slot_start(1 - head.state.slot)
@@ -36,7 +45,7 @@ test "a head reads back, unless a bit flips that an add couldn't have been writi
     var flipped = copy stored
     flipped[at / 8] ^= u8(1) << (at % 8)
     if head.state.is_adding and spare <= at / 8 < spare + slot_size {
-      expect Head.decode(flipped) == head
+      expect Head.decode(flipped) == Head { ..head, spare: none }
     } else {
       expect Head.decode(flipped) fails Damaged {}
     }

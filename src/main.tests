@@ -132,6 +132,23 @@ test "a missing, mistaken or damaged register is reported and left alone" with s
   })
 }
 
+test "a changed state byte doesn't undo the last add" with scenarios {
+  with_tool(() => {
+    _ = run_command("add r", input: trefoil)
+    _ = run_command("add r", input: "1 -2 3 -4 2 -1 4 -3")
+    var damaged = read_file_bytes("r") else panic("add made it")
+    expect damaged[8] == 0x0f
+    damaged[8] = each(0x55, 0x96)
+    write_file("r", damaged)
+    for command in ["show r 2", "find r", "mirror r", "stats r", "add r"] {
+      expect run_command(command, input: "1 -1")
+        == CommandResult { exit_code: 3, stderr: "knots: the register is damaged\n" }
+    }
+
+    expect read_file_bytes("r") == damaged
+  })
+}
+
 test "show rebuilds diagrams from numbers that are given as operands or as lines" with scenarios {
   with_tool(() => {
     _ = run_command("add r two")

@@ -13,3 +13,18 @@ const old_hex =
     + "eb010000000000403caa12823df6fcfa4100035de6a0d2ef5834a3"
 
 pub fn old_register() -> List<u8> { codec.from_hex(old_hex) else panic("it's hex") }
+
+// A register from before adds retired a slot. Its second slot counts, and has the last of the adds
+// in stored.tests.
+const unretired_hex =
+  "4b4e4f5452454732558900000000000000fa00000000000000b7ea097ca7727dc68018e76324c7da401a0100"
+    + "0000000000650100000000000087986f9357ab5fb54918d01376dfa4545345474d454e540a05000000000000"
+    + "000000000000000000050000000000000000000000000000004b000000000000000000000000000006000000"
+    + "000040264e8373112f3ee05d83241ff46187ab1849184900a307d61a7d1c877b87abdeab14c1f1fc0000001f"
+    + "1dcfab4788e73aad0001010000011f1dcfab4788e73aad0001011f00000000000032111f0000000000003805"
+    + "031f8e1029c1709535e1120302a1023df6fcfaeb010000000000000060045345474d454e540a050000000000"
+    + "000000000000000000000000000000403caa8373112f3ee05d83241ff46187ab18fa18891fb7ea097ca7727d"
+    + "c6a107d61a7d1c877b87abdeab14c1f1fc1f00000000008847151f0000000000884715041f728cc2973eb688"
+    + "9312010160"
+
+pub fn unretired_register() -> List<u8> { codec.from_hex(unretired_hex) else panic("it's hex") }

@@ -5,6 +5,7 @@ import ./answers { Answers }
 import ./loaded { Loaded }
 import ./merging
 import ./questions { Gathering }
+import ./samples
 import ./scanner
 
 with Fs, Disk, FileInfo, FileControl = FakeDisk.new()
@@ -29,16 +30,10 @@ fn numbers_in(stored: Stored) -> List<Size> {
 
 // Saved registers depend on the order of steps, the keys, the pages and the numbering.
 test "the format hasn't changed" {
-  expect codec.hex(sample())
-    == "4b4e4f5452454732558900000000000000fa00000000000000b7ea097ca7727dc68018e76324c7da401a0100"
-      + "0000000000650100000000000087986f9357ab5fb54918d01376dfa4545345474d454e540a05000000000000"
-      + "000000000000000000050000000000000000000000000000004b000000000000000000000000000006000000"
-      + "000040264e8373112f3ee05d83241ff46187ab1849184900a307d61a7d1c877b87abdeab14c1f1fc0000001f"
-      + "1dcfab4788e73aad0001010000011f1dcfab4788e73aad0001011f00000000000032111f0000000000003805"
-      + "031f8e1029c1709535e1120302a1023df6fcfaeb010000000000000060045345474d454e540a050000000000"
-      + "000000000000000000000000000000403caa8373112f3ee05d83241ff46187ab18fa18891fb7ea097ca7727d"
-      + "c6a107d61a7d1c877b87abdeab14c1f1fc1f00000000008847151f0000000000884715041f728cc2973eb688"
-      + "9312010160"
+  retired_slot = codec.from_hex("00".repeat(24) + "6c734843ec8296b6") else panic("it's hex")
+  var expected = samples.unretired_register()
+  expected[catalog.slot_start(0)..catalog.slot_start(1)].copy_from(retired_slot)
+  expect sample() == expected
   expect numbers_in(Stored.open("r")) == [2, 1, 3, 4, 5]
   expect numbers_in(Stored.of_bytes(io.read("r"))) == [2, 1, 3, 4, 5]
 }
@@ -53,6 +48,31 @@ test "any flipped bit or lost ending is noticed" {
   }
 
   expect_refused(file[..at], at)
+}
+
+test "a state byte that's changed is noticed, unless it only says that an add has begun" {
+  var file = if each(false, true) { sample() } else { new_register() }
+  state = Stored.of_bytes(file).head.state
+  for byte in 0..256 {
+    file[catalog.state_start] = u8(byte)
+    if byte == state.encoded() or byte == catalog.State { ..state, is_adding: true }.encoded() {
+      expect Stored.of_bytes(file).catalog.size == if file.size == head_size { 0 } else { 5 }
+    } else {
+      expect_refused(file, catalog.state_start)
+    }
+  }
+}
+
+fn new_register() -> List<u8> {
+  _ = add("")
+  io.read("r")
+}
+
+test "an earlier version's register opens, and any add retires its slot" {
+  Fs.files["r"] = samples.unretired_register()
+  expect numbers_in(Stored.open("r")) == [2, 1, 3, 4, 5]
+  expect adding.add("r", Gathering().sorted()).size == 5 and Stored.open("r").head.is_finished()
+  expect numbers_in(Stored.open("r")) == [2, 1, 3, 4, 5]
 }
 
 fn check_file() {
