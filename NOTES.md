@@ -14,8 +14,6 @@
 - **Should a code that can't be drawn in the plane be refused,** such as `O1 O2 U1 U2`? The spec names only one
   reason to refuse a code, so these virtual diagrams are accepted.
 - **May numbers change when the register grows?** The spec doesn't say. People cite them, so they never do.
-- **Must a lookup notice damage in a part of the register that it doesn't use?** Here it does, by rule 6. Reading
-  the whole file for that is about two thirds of the time that a `find` of one diagram takes.
 
 ## Rules that must always hold
 1. My diagram has one number, wherever I start tracing, whichever way I go and however I label the crossings.
@@ -23,7 +21,8 @@
 3. A number gives me back the diagram that it was given to, and no other diagram gets that number.
 4. Adding diagrams never loses or renumbers an earlier one, even if the add crashes or runs beside another.
 5. A diagram that isn't found is never called a new knot.
-6. A damaged register is reported. It isn't answered from or overwritten.
+6. A damaged register is reported, even by a lookup that doesn't use the damaged part. It isn't answered from or
+   overwritten.
 
 ## Other rules that a user would notice
 - Numbers start at 1 and have no gaps. One `add` numbers its unregistered diagrams by their number of crossings
@@ -36,7 +35,10 @@
   nothing is new. Only a merge or a conversion replaces the file, which parts it from any hard links.
 - If the first `add` crashes or the disk fails, it may leave an empty register.
 - What an unfinished `add` left at the file's end is ignored, so a copy made during one opens. Anything else there
-  is damage.
+  is damage. If it had written all of its diagrams and the link to them, they count as added.
+- A change that leaves just what an unfinished `add` would can't be told from one, so it isn't reported. One value
+  of the state byte does that, or two if an earlier version made the last `add`. They change no answer.
+- A lookup that starts while an `add` is saving its diagrams may wait for it.
 - If another program overwrites a register while a lookup has it open, the lookup may report damage.
 - Once an `add` has converted a register from the old format, the old program can't read it.
 - `mirror` doesn't need the diagram itself to be registered, and never adds its image.

@@ -57,8 +57,12 @@ fn open_locked(path: Path, max_segments: Size) -> Stored {
     file.lock()
     if not (io.stat(path) is some(named) and named.is_same_file(file.stat())) { continue }
 
+    // A segment that was recovered may never have reached the disk, so it's written again.
     contents = Stored.of_locked(file)
-    if contents.catalog.segment_count() < max_segments { return contents }
+    if contents.catalog.segment_count() < max_segments and not contents.is_recovered {
+      return contents
+    }
+
     io.save(path, merging.merged(contents))
   }
 }

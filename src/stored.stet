@@ -2,7 +2,7 @@
 // there, so this stays as it was when it was opened.
 import cores
 import io
-import ./catalog { Catalog, Damaged, Head, checksum_of, head_size, magic, marker }
+import ./catalog { Catalog, Damaged, Head, Link, checksum_of, head_size, magic, marker }
 import ./old_format { NotARegister }
 import ./page { Page }
 import ./rows { Row }
@@ -10,7 +10,13 @@ import ./rows { Row }
 // A register in the old format, or one from a pipe, is held as the bytes of a new one.
 type Source = file(io.File) | image(List<u8>)
 
-pub type Stored { source: Source, pub readonly head: Head, pub readonly catalog: Catalog }
+// If it `is_recovered`, the catalog is that of the head's pending link.
+pub type Stored {
+  source: Source,
+  pub readonly head: Head,
+  pub readonly catalog: Catalog,
+  pub readonly is_recovered: Bool = false,
+}
 
 pub fn Stored.open(path: Path) -> Stored {
   if io.stat(path)?.kind is not some(:file) { return Stored.of_bytes(io.read(path)) }
@@ -18,22 +24,22 @@ pub fn Stored.open(path: Path) -> Stored {
   file = io.open(path)
   if not has_magic(file) { return Stored.of_bytes(file.read_all()) }
 
-  // An add may have been writing the head, so look again when none is.
-  head = head_of(file) catch Damaged {} {
-    file.lock(shared: true)
-    settled = head_of(file)
-    file.unlock()
-    settled
-  }
+  Stored.of(settled_head_of(file), :file(file))
+}
 
-  Stored.of(:file(file), head)
+// If an add may be writing the head, or still saving what it links to, this waits for it to end.
+fn settled_head_of(file: io.File) -> Head {
+  glimpse: Head? = head_of(file) catch Damaged {} { none }
+  if glimpse is some(head) and head.pending() is none { return head }
+
+  file.lock(shared: true)
+  settled = head_of(file)
+  file.unlock()
+  settled
 }
 
 // Takes a file that begins with the magic bytes, and that no add is changing.
-pub fn Stored.of_locked(take file: io.File) -> Stored {
-  head = head_of(file)
-  Stored.of(:file(file), head)
-}
+pub fn Stored.of_locked(take file: io.File) -> Stored { Stored.of(head_of(file), :file(file)) }
 
 pub fn Stored.file(self) -> read io.File? {
   if @source is :file(file) { file } else { none }
@@ -43,17 +49,43 @@ pub fn Stored.of_bytes(take file: List<u8>) -> Stored {
   image = if file.starts_with(magic) { file } else { old_format.converted(file) }
   head = Head.decode(image.first_items(head_size))
   check_ending(head, image.size, image[min(head.last.end, image.size)..].first_items(marker.size))
-  Stored.of(:image(image), head)
+  Stored.of(head, :image(image))
 }
 
-fn Stored.of(take source: Source, head: Head) -> Stored {
-  catalog = Catalog.read(head.last, (start, size) => {
+fn Stored.of(head: Head, take source: Source) -> Stored {
+  var stored = Stored { catalog: source.catalog_at(head.last), source, head }
+  if head.pending() is some(link) { stored.recover(link) }
+  stored
+}
+
+// An add that was stopped just before its link counted looks the same as one that an earlier
+// version finished, if the state byte has changed since. So its segment is kept, if it's whole.
+fn Stored.recover(edit self, pending: Link) {
+  if pending.end > @source.size() { return }
+
+  longer = @source.catalog_at(pending) catch Damaged {} { return }
+  shorter = replace(edit @catalog, longer)
+  @check_all() catch Damaged {} {
+    @catalog = shorter
+    return
+  }
+
+  @is_recovered = true
+}
+
+fn Source.catalog_at(self, last: Link) -> Catalog {
+  Catalog.read(last, (start, size) => {
     var found = List.filled(size, u8(0))
-    source.read(start, edit found)
+    @read(start, edit found)
     found
   })
+}
 
-  Stored { source, head, catalog }
+fn Source.size(self) -> Size {
+  match self {
+    :file(file) => file.size()
+    :image(image) => image.size
+  }
 }
 
 pub fn has_magic(file: io.File) -> Bool { up_to(magic.size, file, 0) == magic.bytes }

@@ -75,6 +75,46 @@ test "an earlier version's register opens, and any add retires its slot" {
   expect numbers_in(Stored.open("r")) == [2, 1, 3, 4, 5]
 }
 
+test "no state byte makes an earlier version's register lose its last add" {
+  var file = samples.unretired_register()
+  byte = each(0..256)
+  file[catalog.state_start] = u8(byte)
+  if byte is not 0x33 | 0x55 | 0x96 { return expect_refused(file, catalog.state_start) }
+
+  Fs.files["r"] = file
+  expect numbers_in(Stored.open("r")) == [2, 1, 3, 4, 5]
+  expect numbers_in(Stored.of_bytes(file)) == [2, 1, 3, 4, 5]
+  expect add("1 2 -1 -2") == 6 and numbers_in(Stored.open("r")) == [2, 1, 3, 4, 5]
+}
+
+test "a link that doesn't count yet is ignored, unless all of its segment was saved" {
+  var file = samples.unretired_register()
+  file[catalog.state_start] = catalog.State { slot: 0, is_adding: true }.encoded()
+  at = each(Stored.of_bytes(file).head.last.end..file.size)
+  if each(false, true) { file.truncate(at) } else { file[at] ^= 1 }
+
+  Fs.files["r"] = file
+  expect numbers_in(Stored.open("r")) == [2, 1, 3, 4, 0]
+  expect add(adds[2]) == 5 and numbers_in(Stored.open("r")) == [2, 1, 3, 4, 5]
+}
+
+test "any other byte is noticed, whatever it's changed to" {
+  set_time_limit(120s)
+  var file = sample()
+  for at in catalog.state_start + 1..file.size {
+    for change in 1..256 {
+      file[at] ^= u8(change)
+      expect check_bytes(file) fails Damaged {}
+      file[at] ^= u8(change)
+    }
+  }
+}
+
+fn check_bytes(file: [u8]) {
+  stored = Stored.of_bytes(file)
+  stored.check_all()
+}
+
 fn check_file() {
   stored = Stored.open("r")
   stored.check_all()
