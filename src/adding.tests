@@ -137,3 +137,17 @@ test "a power cut loses nothing that was added through a link to another folder"
   Disk.restart(each(0..10))
   expect text_of([1]) == "[]\n"
 }
+
+// A failed sync leaves bytes that read back, but aren't on the disk.
+test "after an add that the disk failed, the next one's numbers survive a power cut" {
+  diagrams = List.filled_by(4, crossings => model.standard(model.all_tracings(crossings)[0]))
+  _ = add_steps(diagrams[..1])
+  Fs.failing_changes = [each(0..14)]
+  _ = add_steps(diagrams[1..3]) catch io.Error(_) { [] }
+  Fs.failing_changes = []
+
+  asked = diagrams[..each(3, 4)]
+  numbers = add_steps(asked)
+  Disk.restart(each(0..10))
+  expect numbers_of(asked) == numbers and numbers == List.filled_by(asked.size, at => Size(at + 1))
+}
