@@ -7,6 +7,16 @@ pub data Visit { crossing: u64, is_over: Bool }
 pub data Passage { partner: Size, is_over: Bool }
 
 pub type Diagram { pub readonly passages: List<Passage> }
+  claim is_diagram(@passages)
+
+// The passages come in pairs that lead to each other, one over and one under.
+pub spec fn is_diagram(passages: [Passage]) -> Bool {
+  every i in 0..passages.size {
+    passages[i].partner < passages.size
+      and passages[passages[i].partner].partner == i
+      and passages[passages[i].partner].is_over != passages[i].is_over
+  }
+}
 
 // Holds the position of a visit whose crossing doesn't appear once over and once under.
 pub data Unpaired { at: Size }
@@ -42,7 +52,7 @@ pub fn Diagram.of(visits: [Visit]) -> Diagram fails Unpaired {
 }
 
 // Each passage is over or under as its visit is, and leads to the other visit to its crossing.
-spec fn joins(passages: [Passage], visits: [Visit]) -> Bool {
+pub spec fn joins(passages: [Passage], visits: [Visit]) -> Bool {
   passages.size == visits.size and every i in 0..passages.size {
     passages[i].is_over == visits[i].is_over
       and passages[i].partner < visits.size

@@ -1,0 +1,302 @@
+part of standard
+
+pub proof fn order_is_total(a: [Int], b: [Int]) {
+  require a.size == b.size
+  claim is_at_most(a, b) or is_at_most(b, a)
+  claim if is_at_most(a, b) and is_at_most(b, a) { a == b }
+
+  prove parting(a, b, 0) == parting(b, a, 0)
+}
+
+pub proof fn order_is_transitive(a: [Int], b: [Int], c: [Int]) {
+  require a.size == b.size == c.size, is_at_most(a, b), is_at_most(b, c)
+  claim is_at_most(a, c)
+
+  prove parting(a, c, 0) == min(parting(a, b, 0), parting(b, c, 0))
+}
+
+pub spec fn code_from(passages: [Passage], tracing: Int) -> [Int] {
+  renumbered(traced(passages, tracing))
+}
+
+proof fn first_tracing_is_first(passages: [Passage], last: Int, other: Int) {
+  require 0 <= other <= last
+  decreases last
+  claim is_at_most(code_from(passages, first_tracing(passages, last)), code_from(passages, other))
+
+  if last > 0 {
+    so_far = code_from(passages, first_tracing(passages, last - 1))
+    order_is_total(so_far, code_from(passages, last))
+    if other < last {
+      first_tracing_is_first(passages, last - 1, other)
+      if not is_at_most(so_far, code_from(passages, last)) {
+        order_is_transitive(code_from(passages, last), so_far, code_from(passages, other))
+      }
+    }
+  }
+}
+
+pub spec fn standard_tracing(passages: [Passage]) -> Int {
+  claim standard_code(passages) == code_from(passages, result) by { unfold standard_code(passages) }
+
+  first_tracing(passages, 2 * passages.size - 1)
+}
+
+// `other` has the same passages, in the order that a tracing meets them.
+spec fn is_moved(other: [Passage], passages: [Passage], tracing: Int) -> Bool {
+  size = passages.size
+  other.size == size and 0 <= tracing < 2 * size and every i in 0..size {
+    other[i].is_over == passages[place(size, tracing, i)].is_over
+      and other[i].partner < size
+      and passages[place(size, tracing, i)].partner < size
+      and other[i].partner == distance_to(size, tracing, passages[place(size, tracing, i)].partner)
+  }
+}
+
+pub spec fn tracing_from(size: Int, start: Int, is_backward: Bool) -> Int {
+  if is_backward { 2 * size - 1 - start } else { start }
+}
+
+// A tracing of the moved passages is a tracing of the first ones.
+proof fn tracings_match(other: [Passage], passages: [Passage], moved_by: Int, own: Int, same: Int) {
+  require is_moved(other, passages, moved_by)
+  require 0 <= own < 2 * passages.size, 0 <= same < 2 * passages.size
+  require place(passages.size, same, 0)
+    == place(passages.size, moved_by, place(passages.size, own, 0))
+  require (same >= passages.size) == ((own >= passages.size) != (moved_by >= passages.size))
+  claim traced(other, own) == traced(passages, same)
+
+  size = passages.size
+  prove every k in 0..size { turn_at(other, own, k) == turn_at(passages, same, k) } by {
+    places_compose(size, moved_by, own, same, k)
+    distances_compose(size, moved_by, own, same, passages[place(size, same, k)].partner)
+  }
+}
+
+proof fn places_compose(size: Int, moved_by: Int, own: Int, same: Int, k: Int) {
+  require 0 <= moved_by < 2 * size, 0 <= own < 2 * size, 0 <= same < 2 * size, 0 <= k < size
+  require place(size, same, 0) == place(size, moved_by, place(size, own, 0))
+  require (same >= size) == ((own >= size) != (moved_by >= size))
+  claim place(size, same, k) == place(size, moved_by, place(size, own, k))
+}
+
+proof fn distances_compose(size: Int, moved_by: Int, own: Int, same: Int, at: Int) {
+  require 0 <= moved_by < 2 * size, 0 <= own < 2 * size, 0 <= same < 2 * size, 0 <= at < size
+  require place(size, same, 0) == place(size, moved_by, place(size, own, 0))
+  require (same >= size) == ((own >= size) != (moved_by >= size))
+  claim distance_to(size, same, at) == distance_to(size, own, distance_to(size, moved_by, at))
+}
+
+// Each diagram has a tracing that gives the other's standard code, so neither code is later.
+proof fn moving_keeps_code(other: [Passage], passages: [Passage], moved_by: Int) {
+  require is_moved(other, passages, moved_by)
+  claim standard_code(other) == standard_code(passages)
+
+  size = passages.size
+  is_turned = moved_by >= size
+  (own, first) = (standard_tracing(other), standard_tracing(passages))
+
+  same = tracing_from(size, place(size, moved_by, place(size, own, 0)), (own >= size) != is_turned)
+  tracings_match(other, passages, moved_by, own, same)
+  first_tracing_is_first(passages, 2 * size - 1, same)
+
+  start = distance_to(size, moved_by, place(size, first, 0))
+  back = tracing_from(size, start, (first >= size) != is_turned)
+  tracings_match(other, passages, moved_by, back, first)
+  first_tracing_is_first(other, 2 * size - 1, back)
+
+  order_is_total(standard_code(other), standard_code(passages))
+}
+
+// The turns come in pairs that lead to each other, one over and one under.
+pub spec fn is_whole(turns: [Turn]) -> Bool {
+  every k in 0..turns.size {
+    0 <= turns[k].partner < turns.size
+      and turns[turns[k].partner].partner == k
+      and turns[turns[k].partner].is_over != turns[k].is_over
+  }
+}
+
+pub proof fn tracing_is_whole(passages: [Passage], tracing: Int) {
+  require is_diagram(passages), 0 <= tracing < 2 * passages.size
+  claim is_whole(traced(passages, tracing))
+}
+
+pub proof fn met_grows(turns: [Turn], from: Int, to: Int) {
+  require 0 <= from <= to <= turns.size
+  decreases to
+  claim met_before(turns, from) <= met_before(turns, to)
+  claim if from < to and turns[from].partner > from {
+    met_before(turns, from) < met_before(turns, to)
+  }
+
+  if from < to { met_grows(turns, from, to - 1) }
+}
+
+// How many of the first `count` steps have a partner from `from` on.
+spec fn reaching(turns: [Turn], count: Int, from: Int) -> Int {
+  decreases count
+
+  if not 0 < count <= turns.size { return 0 }
+  reaching(turns, count - 1, from) + Int(turns[count - 1].partner >= from)
+}
+
+proof fn one_reaches_each_place(turns: [Turn], count: Int, from: Int) {
+  require is_whole(turns), 0 <= count <= turns.size, 0 <= from < turns.size
+  decreases count
+  claim reaching(turns, count, from)
+    == reaching(turns, count, from + 1) + Int(turns[from].partner < count)
+
+  if count > 0 { one_reaches_each_place(turns, count - 1, from) }
+}
+
+// Each crossing that has been met has taken two steps, or has one still to come.
+proof fn met_takes_two_steps(turns: [Turn], count: Int) {
+  require is_whole(turns), 0 <= count <= turns.size
+  decreases count
+  claim 2 * met_before(turns, count) == count + reaching(turns, count, count)
+
+  if count > 0 {
+    met_takes_two_steps(turns, count - 1)
+    one_reaches_each_place(turns, count - 1, count - 1)
+  }
+}
+
+pub proof fn half_are_new(turns: [Turn]) {
+  require is_whole(turns)
+  claim 2 * met_before(turns, turns.size) == turns.size
+
+  met_takes_two_steps(turns, turns.size)
+  prove every count in 0..turns.size + 1 { reaching(turns, count, turns.size) == 0 }
+}
+
+pub proof fn label_is_in_range(turns: [Turn], at: Int) {
+  require is_whole(turns), 0 <= at < turns.size
+  claim turns.size % 2 == 0
+  claim 0 <= met_before(turns, min(at, turns[at].partner)) < turns.size / 2
+
+  half_are_new(turns)
+  met_grows(turns, min(at, turns[at].partner), turns.size)
+}
+
+// A rank sorts a step without renumbering it: by its side, and then by when its crossing was first
+// met.
+pub spec fn rank_at(turns: [Turn], at: Int) -> Int {
+  if not 0 <= at < turns.size { return 0 }
+  min(at, turns[at].partner) + if turns[at].is_over { 0 } else { turns.size }
+}
+
+pub spec fn agree_before(a: [Turn], b: [Turn], count: Int) -> Bool {
+  every k in 0..count { rank_at(a, k) == rank_at(b, k) }
+}
+
+proof fn same_ranks_meet_alike(a: [Turn], b: [Turn], count: Int) {
+  require is_whole(a), is_whole(b), 0 <= count <= a.size == b.size, agree_before(a, b, count)
+  decreases count
+  claim every k in 0..count + 1 { met_before(a, k) == met_before(b, k) }
+
+  if count > 0 {
+    same_ranks_meet_alike(a, b, count - 1)
+    prove rank_at(a, count - 1) == rank_at(b, count - 1)
+  }
+}
+
+// After equal ranks, the next steps compare as their ranks do.
+proof fn ranks_sort_as_steps(a: [Turn], b: [Turn], at: Int) {
+  require is_whole(a), is_whole(b), 0 <= at < a.size == b.size, agree_before(a, b, at)
+  claim if rank_at(a, at) == rank_at(b, at) { step_at(a, at) == step_at(b, at) }
+  claim if rank_at(a, at) < rank_at(b, at) { step_at(a, at) < step_at(b, at) }
+
+  same_ranks_meet_alike(a, b, at)
+  label_is_in_range(a, at)
+  label_is_in_range(b, at)
+  (first, other) = (min(at, a[at].partner), min(at, b[at].partner))
+  if first < other { met_grows(a, first, other) }
+}
+
+proof fn same_ranks_same_steps(a: [Turn], b: [Turn], count: Int) {
+  require is_whole(a), is_whole(b), 0 <= count <= a.size == b.size, agree_before(a, b, count)
+  claim every k in 0..count { step_at(a, k) == step_at(b, k) } by { ranks_sort_as_steps(a, b, k) }
+}
+
+pub proof fn same_ranks_same_code(a: [Turn], b: [Turn]) {
+  require is_whole(a), is_whole(b), a.size == b.size, agree_before(a, b, a.size)
+  claim renumbered(a) == renumbered(b)
+
+  same_ranks_same_steps(a, b, a.size)
+}
+
+// The tracing that gives the standard code.
+pub spec fn best(passages: [Passage]) -> [Turn] { traced(passages, standard_tracing(passages)) }
+
+// No tracing that has matched the best one so far has a lower rank at the next step.
+pub proof fn best_is_never_beaten(passages: [Passage], tracing: Int, at: Int) {
+  require is_diagram(passages), 0 <= tracing < 2 * passages.size, 0 <= at < passages.size
+  require agree_before(traced(passages, tracing), best(passages), at)
+  claim rank_at(best(passages), at) <= rank_at(traced(passages, tracing), at)
+
+  tracing_is_whole(passages, tracing)
+  tracing_is_whole(passages, standard_tracing(passages))
+  first_tracing_is_first(passages, 2 * passages.size - 1, tracing)
+  same_ranks_same_steps(traced(passages, tracing), best(passages), at)
+  ranks_sort_as_steps(traced(passages, tracing), best(passages), at)
+}
+
+proof fn same_code_same_turns(a: [Turn], b: [Turn]) {
+  require is_whole(a), is_whole(b), renumbered(a) == renumbered(b)
+  claim a == b
+
+  prove every count in 0..a.size + 1 { agree_before(a, b, count) } by {
+    if count > 0 {
+      prove agree_before(a, b, count - 1)
+      prove renumbered(a)[count - 1] == renumbered(b)[count - 1]
+      ranks_sort_as_steps(a, b, count - 1)
+      ranks_sort_as_steps(b, a, count - 1)
+    }
+  }
+
+  prove agree_before(a, b, a.size)
+  prove every k in 0..a.size { a[k] == b[k] } by {
+    prove rank_at(a, k) == rank_at(b, k)
+    prove rank_at(a, a[k].partner) == rank_at(b, a[k].partner)
+  }
+}
+
+// If the diagrams have the same code, this tracing of `passages` is `other`.
+spec fn tracing_between(other: [Passage], passages: [Passage]) -> Int {
+  size = passages.size
+  (own, first) = (standard_tracing(other), standard_tracing(passages))
+  start = place(size, first, distance_to(size, own, 0))
+  if size == 0 { 0 } else { tracing_from(size, start, (own >= size) != (first >= size)) }
+}
+
+proof fn same_code_is_moved(other: [Passage], passages: [Passage]) {
+  require is_diagram(other), is_diagram(passages), other.size == passages.size > 0
+  require standard_code(other) == standard_code(passages)
+  claim is_moved(other, passages, tracing_between(other, passages))
+
+  size = passages.size
+  (own, first) = (standard_tracing(other), standard_tracing(passages))
+  moved_by = tracing_between(other, passages)
+  tracing_is_whole(other, own)
+  tracing_is_whole(passages, first)
+  same_code_same_turns(best(other), best(passages))
+  prove 0 <= moved_by < 2 * size and (first >= size) == ((own >= size) != (moved_by >= size))
+  prove place(size, first, 0) == place(size, moved_by, place(size, own, 0))
+  prove every i in 0..size {
+    other[i].is_over == passages[place(size, moved_by, i)].is_over
+      and other[i].partner
+        == distance_to(size, moved_by, passages[place(size, moved_by, i)].partner)
+  } by {
+    k = distance_to(size, own, i)
+    prove place(size, own, k) == i
+    prove best(other)[k] == best(passages)[k]
+    places_compose(size, moved_by, own, first, k)
+    distances_compose(size, moved_by, own, first, passages[place(size, first, k)].partner)
+  }
+}
+
+proof fn partners_share_crossings(visits: [Visit], passages: [Passage], i: Int, j: Int) {
+  require is_paired(visits), joins(passages, visits), 0 <= i < visits.size, 0 <= j < visits.size
+  claim (visits[i].crossing == visits[j].crossing) == (i == j or passages[i].partner == j)
+}
