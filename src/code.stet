@@ -1,6 +1,9 @@
 // A diagram's standard code: of all its tracings, each renumbered in the order that it meets the
 // crossings, the alphabetically first.
-import ./diagram { Diagram }
+part proofs/code
+
+import ./diagram { Diagram, Passage, is_diagram }
+import ./standard { best, met_before, rank_at, standard_code, standard_tracing, step_at, traced }
 
 // With n crossings, the steps O1 to On are 0 to n - 1, and U1 to Un are n to 2n - 1. So
 // alphabetical order is the order of the numbers, and a code has each number below 2n once.
@@ -9,14 +12,26 @@ pub type Code { pub readonly steps: List<Int> }
 pub fn Code.crossings(self) -> Size { @steps.size / 2 }
 
 pub fn Code.of(diagram: Diagram) -> Code {
+  claim result.steps == standard_code(diagram.passages)
+
   size = diagram.passages.size
+  proof standard.code_is_best(diagram.passages)
   if size == 0 { return Code.without_crossings() }
 
   crossings = size / 2
   track = track_of(diagram)
-  start = first_start(track, size)
+  start = first_start(track, size, proof_only(diagram.passages))
+  spec turns = traced(diagram.passages, tracing_at(start, size))
+  proof standard.tracing_is_whole(diagram.passages, tracing_at(start, size))
+  proof standard.same_ranks_same_code(turns, best(diagram.passages))
+
   var steps = List.filled(size, 0), crossings_met = 0
   for distance, stop in track[start..start + size] {
+    invariant crossings_met == met_before(turns, distance)
+    invariant every k in 0..distance { steps[k] == step_at(turns, k) }
+
+    proof stop_is_turn(track, diagram.passages, start, distance)
+
     // This works out both cases and picks one by arithmetic, since a branch would be unpredictable.
     is_new = stop.gap > distance
     earlier = steps[max(distance - stop.gap, 0)]
@@ -69,9 +84,15 @@ data Stop { gap: Size, is_under: Bool }
 // Lays out two laps forward and then two laps backward, so that every tracing is a slice that
 // starts in the first lap or the third.
 fn track_of(diagram: Diagram) -> List<Stop> {
+  claim is_track(result, diagram.passages)
+
   size = diagram.passages.size
   var track = List.filled(4 * size, Stop { gap: 0, is_under: false })
   for at, passage in diagram.passages {
+    invariant every i in 0..4 * size {
+      if passage_at(i, size) < at { is_stop(track[i], diagram.passages, i) }
+    }
+
     gap = at - passage.partner + if passage.partner > at { size } else { 0 }
     forward = Stop { gap, is_under: not passage.is_over }
     backward = Stop { ..forward, gap: size - gap }
@@ -93,14 +114,44 @@ fn Stop.order(self, distance: Int) -> Int {
 
 // Runs all the tracings side by side, and at each step drops those that aren't first. Any that are
 // left at the end have the same code.
-fn first_start(track: [Stop], size: Size) -> Int {
+fn first_start(track: [Stop], size: Size, passages: ProofOnly<List<Passage>>) -> Int {
+  proved require is_diagram(passages) and size == passages.size > 0 and is_track(track, passages)
+  claim ties_with_best(passages, result, size)
+
   var starts = List.filled_by(2 * size, i => if i < size { i } else { size + i })
+  spec winner = start_of(standard_tracing(passages), size)
+  spec var winner_at = standard_tracing(passages)
   for distance in 0..size {
+    invariant 0 <= winner_at < starts.size and starts[winner_at] == winner
+    invariant every start in starts { ties_with_best(passages, start, distance) }
+
+    spec lowest = track[winner + distance].order(distance)
+    prove every start in starts {
+      lowest <= track[start + distance].order(distance)
+        and if track[start + distance].order(distance) == lowest {
+          ties_with_best(passages, start, distance + 1)
+        }
+    } by {
+      orders_follow_ranks(track, passages, start, distance)
+    }
+
     var least = Int.max_value(), kept = 0
-    for start in starts { least = min(least, track[start + distance].order(distance)) }
+    for i, start in starts {
+      invariant lowest <= least and (i <= winner_at or least == lowest)
+
+      least = min(least, track[start + distance].order(distance))
+    }
+
+    spec (before, was_at) = (starts, winner_at)
     for i in 0..starts.size {
+      invariant starts.size == before.size and 0 <= kept <= i
+      invariant every j in i..starts.size { starts[j] == before[j] }
+      invariant every j in 0..kept { ties_with_best(passages, starts[j], distance + 1) }
+      invariant if was_at < i { 0 <= winner_at < kept and starts[winner_at] == winner }
+
       start = starts[i]
       starts[kept] = start
+      spec winner_at = if i == was_at { kept } else { winner_at }
       kept += Int(track[start + distance].order(distance) == least)
     }
 

@@ -37,6 +37,7 @@ proof fn first_tracing_is_first(passages: [Passage], last: Int, other: Int) {
 }
 
 pub spec fn standard_tracing(passages: [Passage]) -> Int {
+  claim 0 <= result < max(2 * passages.size, 1)
   claim standard_code(passages) == code_from(passages, result) by { unfold standard_code(passages) }
 
   first_tracing(passages, 2 * passages.size - 1)
@@ -228,6 +229,14 @@ pub proof fn same_ranks_same_code(a: [Turn], b: [Turn]) {
 
 // The tracing that gives the standard code.
 pub spec fn best(passages: [Passage]) -> [Turn] { traced(passages, standard_tracing(passages)) }
+
+pub proof fn code_is_best(passages: [Passage]) {
+  require is_diagram(passages)
+  claim standard_code(passages) == renumbered(best(passages))
+  claim is_whole(best(passages))
+
+  if passages.size > 0 { tracing_is_whole(passages, standard_tracing(passages)) }
+}
 
 // No tracing that has matched the best one so far has a lower rank at the next step.
 pub proof fn best_is_never_beaten(passages: [Passage], tracing: Int, at: Int) {
