@@ -1,11 +1,18 @@
 // Strings of bits in 64-bit words. The first bit is a word's highest, so that strings of equal
 // length sort as their words do.
 
+part proofs/bits
+
 // The bits past `size` are zero.
 pub type Bits { pub readonly words: List<u64> = [], pub readonly size: Size = 0 }
   where words.size == (size + 63) / 64
 
 pub type Width = Int where 1 <= it <= 64
+
+// Whether a bit of the string is set. Those outside the words aren't.
+pub spec fn bit_at(words: [u64], at: Int) -> Bool {
+  0 <= at < 64 * words.size and has_bit(words[at / 64], 63 - at % 64)
+}
 
 pub fn Bits.new() -> Bits { Bits {} }
 
@@ -34,6 +41,8 @@ pub inline fn Bits.push(edit self, value: u64, width: Width) {
 
 // Reads the `width` bits that start at `at`.
 pub inline fn field(words: [u64], at: Size, width: Width) -> u64 {
+  claim result == field_at(words, at, width)
+
   offset = at & 63
   var aligned = words[at >> 6] <<% offset
   if offset + width > 64 { aligned |= words[(at >> 6) + 1] >> (64 - offset) }
@@ -43,7 +52,17 @@ pub inline fn field(words: [u64], at: Size, width: Width) -> u64 {
 // Replaces the `width` bits that start at `at`.
 pub inline fn set_field(edit words: [u64], at: Size, width: Width, value: u64) {
   require value.bit_width() <= width
+  claim words.size == old words.size
+  claim every i in 0..64 * words.size {
+    bit_at(words, i)
+      == if at <= i < at + width {
+        has_bit(value, at + width - 1 - i)
+      } else {
+        bit_at(old words, i)
+      }
+  }
 
+  proof set_bits(word_at(words, at / 64), word_at(words, at / 64 + 1), at & 63, width, value)
   offset = at & 63
   mask = u64.max_value() <<% (64 - width)
   aligned = value <<% (64 - width)

@@ -8,6 +8,7 @@ import ./standard { best, met_before, rank_at, standard_code, standard_tracing, 
 // With n crossings, the steps O1 to On are 0 to n - 1, and U1 to Un are n to 2n - 1. So
 // alphabetical order is the order of the numbers, and a code has each number below 2n once.
 pub type Code { pub readonly steps: List<Int> }
+  claim is_code(@steps)
 
 pub fn Code.crossings(self) -> Size { @steps.size / 2 }
 
@@ -16,6 +17,7 @@ pub fn Code.of(diagram: Diagram) -> Code {
 
   size = diagram.passages.size
   proof standard.code_is_best(diagram.passages)
+  proof standard_code_is_code(diagram.passages)
   if size == 0 { return Code.without_crossings() }
 
   crossings = size / 2
@@ -70,7 +72,11 @@ pub fn Code.completed(take steps: List<Int>, crossings: Size) -> Code? {
   Code { steps }
 }
 
-spec fn are_different_steps(steps: [Int], crossings: Int) -> Bool {
+pub spec fn is_code(steps: [Int]) -> Bool {
+  steps.size % 2 == 0 and are_different_steps(steps, steps.size / 2)
+}
+
+pub spec fn are_different_steps(steps: [Int], crossings: Int) -> Bool {
   every i in 0..steps.size {
     0 <= steps[i] < 2 * crossings and every j in 0..i { steps[j] != steps[i] }
   }

@@ -1,7 +1,9 @@
 // Standard codes packed as the tree's keys: every step but the forced last one, each in as few bits
 // as the number of crossings allows.
-import ./bits { Width }
-import ./code { Code }
+part proofs/keys
+
+import ./bits { Width, bit_at, field_at }
+import ./code { Code, are_different_steps, is_code }
 import ./rows { Row, row_bits }
 
 // A key is a string of bits: `steps` fields of `width` bits, padded with zeros to whole words.
@@ -13,15 +15,41 @@ pub fn Layout.key_rows(self) -> Size { @key_bits().ceil_div(row_bits) }
 
 // The diagram with no crossings has no steps, so its key is a single 0.
 pub fn layout_for(crossings: Size) -> Layout {
+  claim result.steps == max(2 * crossings - 1, 1) and result.width == width_for(2 * crossings)
+
   highest_step = max(2 * crossings - 1, 1)
   Layout { steps: highest_step, width: highest_step.bit_width() }
 }
 
+// The words have each of the code's steps but the last, and then zeros.
+pub spec fn is_key(words: [u64], steps: [Int]) -> Bool {
+  (kept, width) = (max(steps.size - 1, 0), width_for(steps.size))
+  kept * width <= 64 * words.size
+    and (every k in 0..kept { field_at(words, k * width, width) == steps[k] })
+    and every i in kept * width..64 * words.size { not bit_at(words, i) }
+}
+
+// How many bits a step takes, in a code that has this many.
+pub spec fn width_for(size: Int) -> Int {
+  claim 1 <= result <= 57
+
+  u64((size - 1).clamp(1, (1 << 57) - 1)).bit_width()
+}
+
+pub spec fn key_bits_for(size: Int) -> Int { max(size - 1, 1) * width_for(size) }
+
 pub fn key_of(code: Code) -> List<u64> {
+  claim is_key(result, code.steps) and result.size == (key_bits_for(code.steps.size) + 63) / 64
+
   layout = layout_for(code.crossings())
   var words = List.filled(layout.key_words(), u64(0))
+  proof zero_has_no_bits()
   for at, step in code.steps.first_items(layout.steps) {
+    invariant words.size == layout.key_words() and has_steps(words, code.steps, at, layout.width)
+
+    spec before = words
     bits.set_field(edit words, at * layout.width, layout.width, u64(step))
+    proof one_more_step(before, words, code.steps, at, layout.width)
   }
 
   words
@@ -29,18 +57,70 @@ pub fn key_of(code: Code) -> List<u64> {
 
 // Returns none if the key isn't a code's.
 pub fn code_of(key: [u64], crossings: Size) -> Code? {
+  // A code's key gives back that code, with its last step.
+  claim every steps: List<Int> {
+    if is_code(steps) and steps.size == 2 * crossings and is_key(key, steps) {
+      result is some(found) and found.steps == steps
+    }
+  }
+
   if crossings == 0 {
+    prove every steps: List<Int> {
+      if steps.size == 0 and is_key(key, steps) { key.all(word => word == 0) }
+    } by {
+      empty_key_is_zero(key, steps)
+    }
+
     return if key.all(word => word == 0) { Code.without_crossings() } else { none }
   }
 
   layout = layout_for(crossings)
   steps = List.filled_by(layout.steps, at => Int(bits.field(key, at * layout.width, layout.width)))
-  Code.completed(steps, crossings)
+  completed = Code.completed(steps, crossings)
+  prove every whole: List<Int> {
+    if is_code(whole) and whole.size == 2 * crossings and is_key(key, whole) {
+      completed is some(found) and found.steps == whole
+    }
+  } by {
+    if completed is some(found) { code.last_step_is_forced(found.steps, whole) }
+  }
+
+  completed
 }
 
 // Any number of keys in the order that they came, each in whole rows.
 pub type Keys { entries: List<Entry> = [], rows: List<Row> = [] }
+  claim every entry in @entries { entry.first_row <= entry.end_row <= @rows.size }
+
 pub Keys is Equal
+
+// What stands for a diagram wherever it's stored or looked for.
+pub spec data Key { crossings: Int, rows: List<Row> }
+
+pub spec fn Key.is_of(self, steps: [Int]) -> Bool {
+  2 * @crossings == steps.size
+    and @rows.size == (key_bits_for(steps.size) + row_bits - 1) / row_bits
+    and is_key(words_of(@rows), steps)
+}
+
+pub spec fn Keys.listed(self) -> [Key] {
+  @entries.map(entry => Key {
+    crossings: entry.crossings,
+    rows: @rows.slice(entry.first_row, entry.end_row) else [],
+  })
+}
+
+// A key stands for just one code, and a code has just one key, whichever code packed it.
+pub proof fn keys_match_codes(key: Key, steps: [Int], other_key: Key, other_steps: [Int]) {
+  require is_code(steps), key.is_of(steps), is_code(other_steps), other_key.is_of(other_steps)
+  claim (key == other_key) == (steps == other_steps)
+
+  if key == other_key { code.last_step_is_forced(steps, other_steps) }
+  if steps == other_steps {
+    one_key_per_code(words_of(key.rows), words_of(other_key.rows), steps)
+    same_words_same_rows(key.rows, other_key.rows)
+  }
+}
 
 data Entry { crossings: Size, first_row: Size, end_row: Size }
 
@@ -61,16 +141,26 @@ pub inline fn Keys.key(self, at: Size) -> [Row] {
 }
 
 pub fn Keys.push(edit self, code: Code) {
-  key = key_of(code).chunks(8).map(words => rows.row_of(k => words.get(k) else 0))
+  claim @listed().size == (old self).listed().size + 1
+    and (old self).listed().is_prefix_of(@listed())
+  claim @listed()[@listed().size - 1].is_of(code.steps)
+
+  words = key_of(code)
+  key = List.filled_by(words.size.ceil_div(8), at => rows.row_of(k => words.get(8 * at + k) else 0))
+  proof padding_keeps_key(words, words_of(key), code.steps)
   @push_rows(code.crossings(), key)
 }
 
 pub fn Keys.push_rows(edit self, crossings: Size, key: [Row]) {
+  claim @listed() == (old self).listed() + [Key { crossings, rows: key }]
+
   @entries.push(Entry { crossings, first_row: @rows.size, end_row: @rows.size + key.size })
   @rows.extend(key)
 }
 
 pub inline fn Keys.push_row(edit self, crossings: Size, key: Row) {
+  claim @listed() == (old self).listed() + [Key { crossings, rows: [key] }]
+
   @entries.push(Entry { crossings, first_row: @rows.size, end_row: @rows.size + 1 })
   @rows.push(key)
 }

@@ -71,3 +71,36 @@ proof fn orders_follow_ranks(track: [Stop], passages: [Passage], start: Int, dis
   standard.tracing_is_whole(passages, tracing_at(start, passages.size))
   standard.best_is_never_beaten(passages, tracing_at(start, passages.size), distance)
 }
+
+pub proof fn standard_code_is_code(passages: [Passage]) {
+  require is_diagram(passages)
+  claim is_code(standard_code(passages)) and standard_code(passages).size == passages.size
+
+  turns = best(passages)
+  standard.code_is_best(passages)
+  standard.half_are_new(turns)
+  prove every i in 0..turns.size { 0 <= step_at(turns, i) < turns.size } by {
+    standard.label_is_in_range(turns, i)
+  }
+
+  prove every i in 0..turns.size {
+    every j in 0..i { step_at(turns, j) != step_at(turns, i) }
+  } by {
+    standard.label_is_in_range(turns, i)
+    standard.label_is_in_range(turns, j)
+    (one, other) = (min(i, turns[i].partner), min(j, turns[j].partner))
+    standard.met_grows(turns, min(one, other), max(one, other))
+  }
+}
+
+// Two codes can't differ in just their last step.
+pub proof fn last_step_is_forced(a: [Int], b: [Int]) {
+  require is_code(a), is_code(b), a.size == b.size, every k in 0..a.size - 1 { a[k] == b[k] }
+  claim a == b
+
+  if a.size > 0 {
+    pigeonhole_in_range(a, step => step, 0, a.size)
+    prove any step in a { step == b[a.size - 1] }
+    prove a[a.size - 1] == b[a.size - 1]
+  }
+}
