@@ -107,12 +107,15 @@ fn pair_by_map(visits: [Visit]) -> List<Passage> fails Unpaired {
   })
 }
 
-// The diagram with every over and under exchanged.
-pub fn Diagram.mirrored(self) -> Diagram {
-  claim result.passages.size == @passages.size
-  claim every at, passage in result.passages {
-    passage.partner == @passages[at].partner and passage.is_over != @passages[at].is_over
+// Every over and under is exchanged, and the pairing is the same.
+pub spec fn is_mirror(image: [Passage], passages: [Passage]) -> Bool {
+  image.size == passages.size and every at in 0..image.size {
+    image[at].partner == passages[at].partner and image[at].is_over != passages[at].is_over
   }
+}
+
+pub fn Diagram.mirrored(self) -> Diagram {
+  claim is_mirror(result.passages, @passages)
 
   Diagram {
     passages: @passages.map(passage => Passage { ..passage, is_over: not passage.is_over }),

@@ -2,6 +2,7 @@
 // written, and leaves every other line to notation.stet, which alone refuses any.
 import masks
 import ./code { Code }
+import ./diagram { Visit, is_paired, joins }
 import ./keys { Keys }
 import ./lines { Progress }
 import ./notation
@@ -137,8 +138,53 @@ inline fn slots_of(tokens: Lanes) -> Lanes {
   lanes_of(k => (tokens[k] & 31) | if tokens[k] >= under { 32 } else { 0 })
 }
 
+// The steps that a line's tokens stand for.
+spec fn Located.visits(self, at: Int) -> [Visit] {
+  if 0 <= at < batch_size and @sizes[at] <= 64 { visits_in(@tokens[at], @sizes[at]) } else { [] }
+}
+
+spec fn visits_in(tokens: Lanes, size: Int) -> [Visit] {
+  require 0 <= size <= 64
+
+  tokens[..size].map(token => Visit { crossing: u64(token % under), is_over: token < under })
+}
+
+proof fn opposites_pair_up(tokens: Lanes, partners: Lanes, size: Int) {
+  require 0 < size < 64
+  require every k in 0..size {
+    partners[k] < size and tokens[partners[k]] == tokens[k] ^ under
+  }
+
+  require every k in 0..size {
+    every j in 0..size { tokens[j] != tokens[k] or j == k }
+  }
+
+  spec passages = small.passages_in(partners, tokens, size)
+  claim is_paired(visits_in(tokens, size)) and joins(passages, visits_in(tokens, size))
+  claim diagram.is_diagram(passages) and size % 2 == 0
+
+  visits = visits_in(tokens, size)
+  prove every k in 0..size {
+    visits[partners[k]].crossing == visits[k].crossing
+      and visits[partners[k]].is_over != visits[k].is_over
+  }
+
+  prove diagram.is_diagram(passages)
+  code.standard_code_is_code(passages)
+}
+
 // Returns false unless every token is the only one of its kind, and has its opposite in the line.
 inline fn Located.push_if_paired(self, at: Size, edit batch: Batch) -> Bool {
+  // It only takes steps that `Diagram.of` would, and pairs them in the same way.
+  claim if result {
+    is_paired(@visits(at))
+      and batch.size == old batch.size + 1
+      and (old batch.diagrams).is_prefix_of(batch.diagrams)
+      and joins(batch.diagrams[old batch.size], @visits(at))
+  } else {
+    identical(batch, old batch)
+  }
+
   size = @sizes[at]
   crossings = small.Crossings.of(size / 2) else return false
   tokens = @tokens[at]
@@ -146,11 +192,17 @@ inline fn Located.push_if_paired(self, at: Size, edit batch: Batch) -> Bool {
   places = picked(@places[at], slots)
   partners = picked(@places[at], lanes_of(k => slots[k] ^ 32))
   opposites = picked(tokens, partners)
-  is_paired = masks.bitmask_x64(k => {
+  paired = masks.bitmask_x64(k => {
     (places[k] == u8(k)) & (partners[k] < u8(size)) & (opposites[k] == tokens[k] ^ under)
   })
 
-  if (~is_paired).trailing_zeros() < size { return false }
+  if (~paired).trailing_zeros() < size { return false }
+  prove every k in 0..size { has_bit(paired, k) }
+  prove every k in 0..size {
+    @places[at][slots[k]] == k and partners[k] < size and tokens[partners[k]] == tokens[k] ^ under
+  }
+
+  proof opposites_pair_up(tokens, partners, size)
   batch.push(crossings, partners, tokens)
   true
 }

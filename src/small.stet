@@ -1,7 +1,11 @@
 // Finds the standard code of a small diagram with vector instructions, one step to a lane. The
 // plain versions, for any size, are in code.stet and keys.stet.
+part proofs/small
+
 import masks
+import ./diagram { Passage, is_diagram, is_mirror }
 import ./rows { Lanes, Row, as_lanes, as_row, has_bit, lanes_of, picked, row_of }
+import ./standard { in_lap }
 
 pub const max_crossings = 31
 
@@ -26,23 +30,34 @@ pub type Batch {
   backward: [Lanes; batch_size] = [[0; 64]; batch_size],
   crossings: [Crossings; batch_size] = [1; batch_size],
   pub readonly size: Size = 0,
+  pub readonly diagrams: ProofOnly<List<List<Passage>>> = proof_only([]),
 } where size <= batch_size
+  claim @diagrams.size == @size
+  claim every i in 0..@size {
+    are_stops(@forward[i], @backward[i], @crossings[i], @diagrams[i])
+  }
 
 pub fn Batch.new() -> Batch { Batch {} }
-pub inline fn Batch.clear(edit self) { @size = 0 }
+
+pub inline fn Batch.clear(edit self) { (@size, @diagrams) = (0, proof_only([])) }
 pub inline fn Batch.crossings_of(self, at: Size) -> Crossings { @crossings[at] }
 
 // For each step, `partners` has the place of the other one at its crossing, and `sides` has the
 // bit `under` if it's under.
 pub inline fn Batch.push(edit self, crossings: Crossings, partners: Lanes, sides: Lanes) {
   require @size < batch_size
+  spec passages = passages_in(partners, sides, 2 * crossings)
+  proved require is_diagram(passages)
+  claim @diagrams == old @diagrams + [passages]
 
   size = u8(2 * crossings)
   gaps = wrapped(lanes_of(k => u8(k) +% size -% partners[k]), size)
   @forward[@size] = lanes_of(k => (sides[k] & under) | (64 -% gaps[k]))
   @backward[@size] = lanes_of(k => (sides[k] & under) | (64 -% size +% gaps[k]))
   @crossings[@size] = crossings
+  prove are_stops(@forward[@size], @backward[@size], crossings, passages)
   @size += 1
+  @diagrams = proof_only(@diagrams + [passages])
 }
 
 // Takes places that are less than two laps on, and returns them within the first lap.
@@ -51,9 +66,31 @@ inline fn wrapped(places: Lanes, size: u8) -> Lanes {
 }
 
 pub inline fn Batch.mirror(edit self) {
+  claim @size == old @size
+  claim every i in 0..@size { is_mirror(@diagrams[i], (old @diagrams)[i]) }
+
   for i in 0..@size {
+    invariant @diagrams.size == @size
+    invariant every j in 0..@size {
+      are_stops(@forward[j], @backward[j], @crossings[j], @diagrams[j])
+    }
+
+    invariant every j in 0..@size {
+      @diagrams[j] == if j < i { mirror_of((old @diagrams)[j]) } else { (old @diagrams)[j] }
+    }
+
+    spec (forward, backward) = (@forward[i], @backward[i])
     @forward[i] = lanes_of(k => @forward[i][k] ^ under)
     @backward[i] = lanes_of(k => @backward[i][k] ^ under)
+    proof flipping_mirrors(
+      forward,
+      backward,
+      @forward[i],
+      @backward[i],
+      @crossings[i],
+      @diagrams[i],
+    )
+    @diagrams = proof_only(@diagrams.with_item_at(i, mirror_of(@diagrams[i])))
   }
 }
 
