@@ -1,11 +1,11 @@
 // Finds the standard code of a small diagram with vector instructions, one step to a lane. The
 // plain versions, for any size, are in code.stet and keys.stet.
-part proofs/small
+part proofs/small, proofs/tracings
 
 import masks
 import ./diagram { Passage, is_diagram, is_mirror }
 import ./rows { Lanes, Row, as_lanes, as_row, has_bit, lanes_of, picked, row_of }
-import ./standard { in_lap }
+import ./standard { Turn, best, in_lap, place, rank_at, standard_tracing, traced }
 
 pub const max_crossings = 31
 
@@ -110,8 +110,12 @@ pub simd fn Batch.write_keys(self, edit keys: [Row; batch_size]) {
 // A run of overs never meets a crossing twice, so it reads O1 O2 O3 and so on, and a longer one
 // sorts first. So every other start loses to those at either end of a longest run.
 inline fn Batch.find_first_tracings(self, edit tracings: Tracings) {
+  claim every i in 0..@size { is_tracing(tracings[i], best(@diagrams[i])) }
+
   var overs = [u64(1); batch_size], origins = [u64(0); batch_size]
   for i in 0..@size {
+    invariant every j in 0..i { are_overs(overs[j], origins[j], @diagrams[j]) }
+
     size = 2 * @crossings[i]
     all = (u64(1) << size) - 1
     in_place = masks.bitmask_x64(k => @forward[i][k] < under) & all
@@ -120,38 +124,116 @@ inline fn Batch.find_first_tracings(self, edit tracings: Tracings) {
     origin = (~in_place).trailing_zeros() & 63
     overs[i] = ((in_place >> origin) | (in_place <<% ((size - origin) & 63))) & all
     origins[i] = u64(origin)
+    proof overs_are_rotated(in_place, origin, overs[i], @diagrams[i])
   }
 
   var starts = [u64(0); batch_size], lengths = [u64(0); batch_size]
-  for i in 0..batch_size { (starts[i], lengths[i]) = longest_runs(overs[i]) }
+  for i in 0..batch_size {
+    invariant every j in 0..i {
+      are_runs(starts[j], overs[j], lengths[j])
+        and lengths[j] > 0
+        and (starts[j] != 0 or overs[j] == 0)
+    }
+
+    (starts[i], lengths[i]) = longest_runs(overs[i])
+  }
+
+  prove every i in 0..@size {
+    is_unsearched(@diagrams[i], origins[i], lengths[i], starts[i])
+  } by {
+    best_begins_with_run(@diagrams[i], overs[i], origins[i], lengths[i], starts[i])
+  }
 
   // Each round tries one more run of the diagrams that have any left, with no branch to mispredict.
   var waiting = [u8(0); batch_size], count = 0
   for i in 0..@size {
+    invariant every j in 0..i {
+      is_searched(@diagrams[j], origins[j], lengths[j], starts[j], tracings[j])
+    }
+
+    invariant every j in i..@size {
+      is_unsearched(@diagrams[j], origins[j], lengths[j], starts[j])
+    }
+
+    invariant 0 <= count <= i and are_waiting(waiting, count, starts, i)
+
+    spec (was_waiting, was_count, were_left) = (waiting, count, starts)
     left = masks.clear_first_set_bit(starts[i])
     waiting[count] = u8(i)
     count += Int(left != 0)
     tracings[i] = @first_along(i, origins[i], starts[i], lengths[i])
+    proof first_run_is_searched(@diagrams[i], origins[i], lengths[i], starts[i], left, tracings[i])
     starts[i] = left
+    proof one_more_waits(was_waiting, was_count, were_left, i, waiting, count, starts, i)
   }
 
   while count > 0 {
+    invariant every j in 0..@size {
+      is_searched(@diagrams[j], origins[j], lengths[j], starts[j], tracings[j])
+    }
+
+    invariant 0 <= count <= @size and are_waiting(waiting, count, starts, @size)
+
+    spec (queue, queue_size, at_first) = (waiting, count, starts)
+    spec var done = 0
     for turn in 0..replace(edit count, 0) {
+      invariant every j in 0..@size {
+        is_searched(@diagrams[j], origins[j], lengths[j], starts[j], tracings[j])
+      }
+
+      invariant 0 <= count <= turn and are_waiting(waiting, count, starts, done)
+      invariant done == if turn == 0 { 0 } else { queue[turn - 1] + 1 }
+      invariant every t in turn..64 { waiting[t] == queue[t] }
+      invariant every j in done..64 { starts[j] == at_first[j] }
+
       i = Int(waiting[turn])
+      spec (was_waiting, was_count, were_left, so_far) = (waiting, count, starts, tracings[i])
+      prove done <= i < @size and starts[i] != 0 and every j in done..i { starts[j] == 0 } by {
+        none_wait_between(queue, queue_size, at_first, @size, turn)
+      }
+
       left = masks.clear_first_set_bit(starts[i])
       waiting[count] = u8(i)
       count += Int(left != 0)
-      tracings[i] = earlier(tracings[i], @first_along(i, origins[i], starts[i], lengths[i]))
+      next = @first_along(i, origins[i], starts[i], lengths[i])
+      tracings[i] = earlier(tracings[i], next)
+      proof next_run_is_searched(
+        @diagrams[i],
+        origins[i],
+        lengths[i],
+        starts[i],
+        left,
+        so_far,
+        next,
+        tracings[i],
+      )
       starts[i] = left
+      proof one_more_waits(was_waiting, was_count, were_left, done, waiting, count, starts, i)
+      spec done = i + 1
     }
+
+    proof none_wait_between(queue, queue_size, at_first, @size, queue_size)
+  }
+
+  prove every i in 0..@size { is_tracing(tracings[i], best(@diagrams[i])) } by {
+    prove starts[i] == 0
+    search_is_over(@diagrams[i], origins[i], lengths[i], tracings[i])
   }
 }
 
 // Returns the lowest bit of each longest run of ones, and their length, which is from 1 to 31.
 inline fn longest_runs(ones: u64) -> (u64, u64) {
+  claim are_runs(result.0, ones, result.1) and result.1 > 0 and (result.0 != 0 or ones == 0)
+
   two = ones & (ones >> 1)
   four = two & (two >> 2)
   eight = four & (four >> 4)
+  prove are_runs(ones, ones, 1) by { unfold are_runs(ones, ones, 1) }
+  proof runs_join(ones, ones, 1, ones, 1)
+  proof runs_join(ones, two, 2, two, 2)
+  proof runs_join(ones, four, 4, four, 4)
+  proof runs_join(ones, eight, 8, eight, 8)
+
   var starts = ones, length = u64(1)
   lengthen(edit starts, edit length, eight & (eight >> 8), 16)
   lengthen(edit starts, edit length, eight, 8)
@@ -164,6 +246,22 @@ inline fn longest_runs(ones: u64) -> (u64, u64) {
 // `runs` has a bit wherever `extra` ones begin. This keeps the starts that go on for that many
 // more, if any do.
 inline fn lengthen(edit starts: u64, edit length: u64, runs: u64, extra: u64) {
+  proved require 0 < length <= 32 and 0 < extra <= 16
+  claim old length <= length <= old length + extra and (starts != 0 or old starts == 0)
+  claim every ones: u64 {
+    if are_runs(old starts, ones, old length) and are_runs(runs, ones, extra) {
+      are_runs(starts, ones, length)
+    }
+  }
+
+  prove every ones: u64 {
+    if are_runs(starts, ones, length) and are_runs(runs, ones, extra) {
+      are_runs(starts & (runs >> Int(length)), ones, length + extra)
+    }
+  } by {
+    runs_join(ones, starts, length, runs, extra)
+  }
+
   longer = starts & (runs >> Int(length))
   length = if longer != 0 { length + extra } else { length }
   starts = if longer != 0 { longer } else { starts }
@@ -171,25 +269,52 @@ inline fn lengthen(edit starts: u64, edit length: u64, runs: u64, extra: u64) {
 
 // The earlier of the two tracings that begin with the first of these runs.
 inline fn Batch.first_along(self, at: Size, origin: u64, starts: u64, length: u64) -> Lanes {
+  proved require at < @size and starts != 0 and are_starts(@diagrams[at], origin, length, starts)
+  claim is_first_along(result, @diagrams[at], origin, length, starts)
+
+  spec passages = @diagrams[at]
+  prove starts.trailing_zeros() < passages.size by {
+    first_start_is_inside(passages, origin, length, starts)
+  }
+
   size = u8(2 * @crossings[at])
   start = u8.wrap(origin) +% u8(starts.trailing_zeros())
   first = min(start, start -% size)
   end = first +% u8.wrap(length) -% 1
   last = min(end, end -% size)
-  earlier(
-    as_traced(picked(@forward[at], wrapped(lanes_of(k => first +% u8(k)), size))),
-    as_traced(picked(@backward[at], wrapped(lanes_of(k => last +% size -% u8(k)), size))),
-  )
+  prove first == in_lap(origin + starts.trailing_zeros(), size)
+    and last == in_lap(first + length - 1, size)
+
+  onward = picked(@forward[at], wrapped(lanes_of(k => first +% u8(k)), size))
+  prove every k in 0..passages.size { onward[k] == @forward[at][place(size, first, k)] }
+  back = picked(@backward[at], wrapped(lanes_of(k => last +% size -% u8(k)), size))
+  prove every k in 0..passages.size {
+    back[k] == @backward[at][place(size, 2 * size - 1 - last, k)]
+  }
+
+  (forward, backward) = (as_traced(onward), as_traced(back))
+  proof stops_are_traced(@forward[at], @backward[at], passages, first, onward, forward)
+  proof stops_are_traced(@forward[at], @backward[at], passages, 2 * size - 1 - last, back, backward)
+  chosen = earlier(forward, backward)
+  proof both_ends_are_tried(passages, origin, length, starts, forward, backward, chosen)
+  chosen
 }
 
 // Marks the stops whose crossing was last met before the tracing began.
 inline fn as_traced(stops: Lanes) -> Lanes {
+  claim is_marked(result, stops)
+
   lanes_of(k => if stops[k] & ~under < u8(64 - k) { stops[k] | first_meeting } else { stops[k] })
 }
 
 inline fn earlier(a: Lanes, b: Lanes) -> Lanes {
+  claim is_earlier(result, a, b)
+
   lower = masks.bitmask_x64(k => a[k] < b[k])
   higher = masks.bitmask_x64(k => a[k] > b[k])
+  proof lowest_bit(lower)
+  proof lowest_bit(higher)
+  prove is_earlier(if lower.trailing_zeros() < higher.trailing_zeros() { a } else { b }, a, b)
   choice = u64(0) -% u64(Int(lower.trailing_zeros() < higher.trailing_zeros()))
   lanes_of(k => if has_bit(choice, k) { a[k] } else { b[k] })
 }
