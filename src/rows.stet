@@ -21,9 +21,22 @@ pub inline fn lanes_of(lane: fn(Int) -> u8) -> Lanes {
   lanes
 }
 
-pub inline fn as_row(lanes: Lanes) -> Row { row_of(k => lanes.load_le64(8 * k)) }
+// Each word has eight of the lanes, from its lowest byte.
+pub spec fn are_same_bytes(row: Row, lanes: Lanes) -> Bool {
+  every k in 0..8 {
+    every byte in 0..8 { byte_of(row[k], byte) == lanes[8 * k + byte] }
+  }
+}
+
+pub inline fn as_row(lanes: Lanes) -> Row {
+  claim are_same_bytes(result, lanes)
+
+  row_of(k => lanes.load_le64(8 * k))
+}
 
 pub inline fn as_lanes(row: Row) -> Lanes {
+  claim are_same_bytes(row, result)
+
   var lanes = [u8(0); 64]
   for k in 0..8 { lanes.store_le64(8 * k, row[k]) }
   lanes

@@ -1,11 +1,16 @@
 // Finds the standard code of a small diagram with vector instructions, one step to a lane. The
 // plain versions, for any size, are in code.stet and keys.stet.
-part proofs/small, proofs/tracings
+part proofs/small, proofs/tracings, proofs/packing
 
 import masks
+import ./bits { bit_at, field_at }
+import ./code { are_different_steps, is_code }
 import ./diagram { Passage, is_diagram, is_mirror }
+import ./keys { Key }
 import ./rows { Lanes, Row, as_lanes, as_row, has_bit, lanes_of, picked, row_of }
-import ./standard { Turn, best, in_lap, place, rank_at, standard_tracing, traced }
+import ./standard {
+  Turn, best, in_lap, met_before, place, rank_at, standard_code, standard_tracing, traced,
+}
 
 pub const max_crossings = 31
 
@@ -99,11 +104,29 @@ type Tracings = [Lanes; batch_size]
 
 // Sets the first `size` keys to those of the diagrams' standard codes.
 pub simd fn Batch.write_keys(self, edit keys: [Row; batch_size]) {
+  claim every i in 0..@size {
+    Key { crossings: @crossings_of(i), rows: [keys[i]] }.is_of(standard_code(@diagrams[i]))
+  }
+
   var tracings: Tracings = [[0; 64]; batch_size]
   @find_first_tracings(edit tracings)
-  for i in 0..@size { tracings[i] = renumbered(tracings[i], @crossings[i]) }
   for i in 0..@size {
+    invariant every j in 0..i { are_kept_steps(tracings[j], standard_code(@diagrams[j])) }
+    invariant every j in i..@size { is_tracing(tracings[j], best(@diagrams[j])) }
+
+    proof standard.code_is_best(@diagrams[i])
+    tracings[i] = renumbered(tracings[i], @crossings[i], proof_only(best(@diagrams[i])))
+  }
+
+  for i in 0..@size {
+    invariant every j in 0..i {
+      Key { crossings: @crossings[j], rows: [keys[j]] }.is_of(standard_code(@diagrams[j]))
+    }
+
+    proof code.standard_code_is_code(@diagrams[i])
+    proof kept_steps_fit(tracings[i], standard_code(@diagrams[i]), @crossings[i])
     keys[i] = packed(tracings[i], (2 * @crossings[i] - 1).bit_width())
+    proof packed_is_key(keys[i], tracings[i], standard_code(@diagrams[i]), @crossings[i])
   }
 }
 
@@ -320,24 +343,44 @@ inline fn earlier(a: Lanes, b: Lanes) -> Lanes {
 }
 
 // The steps as code.stet has them, with zeros in place of the last and after it.
-inline fn renumbered(stops: Lanes, crossings: Crossings) -> Lanes {
-  met = running_totals(lanes_of(k => u8(Int(stops[k] & ~under == first_meeting))))
+inline fn renumbered(stops: Lanes, crossings: Crossings, turns: ProofOnly<List<Turn>>) -> Lanes {
+  proved require turns.size == 2 * crossings
+    and standard.is_whole(turns)
+    and is_tracing(stops, turns)
+  claim are_kept_steps(result, standard.renumbered(turns))
+
+  is_new = lanes_of(k => u8(Int(stops[k] & ~under == first_meeting)))
+  met = running_totals(is_new)
+  prove every k in 0..turns.size { is_new[k] == Int(turns[k].partner > k) }
+  proof totals_count_crossings(met, is_new, turns, turns.size)
   met_earlier = picked(met, lanes_of(k => u8(k) +% stops[k]))
   labels = lanes_of(k => if stops[k] & ~under == first_meeting { met[k] } else { met_earlier[k] })
+  prove every k in 0..turns.size { labels[k] == 1 + met_before(turns, min(k, turns[k].partner)) }
   steps = lanes_of(k => labels[k] -% 1 +% if stops[k] >= under { u8(crossings) } else { 0 })
+  prove every k in 0..turns.size { steps[k] == standard.step_at(turns, k) }
   lanes_of(k => if u8(k) < u8(2 * crossings - 1) { steps[k] } else { 0 })
 }
 
 // The totals have to fit in a byte.
 inline fn running_totals(counts: Lanes) -> Lanes {
+  proved require every k in 0..64 { counts[k] <= 1 }
+  claim are_totals(result, counts, 64)
+
   var words = as_row(counts)
+  spec at_first = words
   for round in 0..3 { words = row_of(k => words[k] +% (words[k] <<% (8 << round))) }
 
   var totals = as_lanes(words)
+  prove every k in 0..8 { words[k] == summed(at_first[k]) }
+  proof words_are_summed(counts, at_first, words, totals)
   for round in 0..3 {
+    invariant are_totals(totals, counts, 8 << round)
+
+    spec before = totals
     carried = picked(totals, carriers[round])
     totals =
       lanes_of(k => totals[k] +% if has_bit(second_blocks[round], k) { carried[k] } else { 0 })
+    proof blocks_join(totals, before, counts, round)
   }
 
   totals
@@ -353,14 +396,23 @@ const carriers = List.filled_by(3, round => lanes_of(k => u8.wrap((k & ~((8 << r
 
 // Squeezes each eight steps into `width` bytes of their word, and then closes the gaps.
 inline fn packed(steps: Lanes, width: Int) -> Row {
+  proved require 1 <= width <= 6 and every k in 0..64 { steps[k] < 1 << width }
+  claim is_packed(result, steps, width)
+
   var words = as_row(steps)
+  spec at_first = words
   for round in 0..3 {
     half = low_halves[round]
     words =
       row_of(k => ((words[k] & half) <<% (width << round)) | ((words[k] >> (8 << round)) & half))
   }
 
-  as_row(picked(as_lanes(words), packings[width]))
+  prove every k in 0..8 { words[k] == squeezed(at_first[k], width) }
+  bytes = as_lanes(words)
+  closed = picked(bytes, packings[width])
+  key = as_row(closed)
+  proof gaps_are_closed(key, closed, bytes, words, at_first, steps, width)
+  key
 }
 
 const low_halves: [u64; 3] = [0x00ff_00ff_00ff_00ff, 0x0000_ffff_0000_ffff, 0x0000_0000_ffff_ffff]
