@@ -1,6 +1,6 @@
 // Finds the standard code of a small diagram with vector instructions, one step to a lane. The
 // plain versions, for any size, are in code.stet and keys.stet.
-part proofs/small, proofs/tracings, proofs/packing
+part proofs/small, proofs/tracings, proofs/packing, proofs/unpacking
 
 import masks
 import ./bits { bit_at, field_at }
@@ -424,42 +424,98 @@ const packings = List.filled_by(7, width => lanes_of(k => {
   if byte < 8 * width { u8(byte / width * 8 + width - 1 - byte % width) } else { 7 }
 }))
 
+// The steps that a key has.
+pub spec fn kept_in(key: Row, crossings: Crossings) -> [Int] {
+  width = keys.width_for(2 * crossings)
+  range_list(0, 2 * crossings - 1).map(k => Int(field_at(key, k * width, width)))
+}
+
+pub spec fn first_lanes(lanes: Lanes, count: Int) -> [Int] {
+  require 0 <= count <= 64
+
+  lanes[..count].map(lane => Int(lane))
+}
+
 // A key's steps, with the forced last one restored. Returns none if the key isn't a code's.
 pub inline fn steps_of(key: Row, crossings: Crossings) -> Lanes? {
+  // As in `Code.completed`, the kept steps are unchanged, and each step is there exactly once.
+  spec kept = kept_in(key, crossings)
+  claim (result is not none) == are_different_steps(kept, crossings)
+  claim if result is some(lanes) {
+    first_lanes(lanes, 2 * crossings - 1) == kept and is_code(first_lanes(lanes, 2 * crossings))
+  }
+
   last = u8(2 * crossings - 1)
   steps = unpacked(key, last.bit_width())
+  prove last.bit_width() == keys.width_for(2 * crossings)
+  prove first_lanes(steps, last) == kept
 
   // With the lanes past the end filled in, a code lacks only one number below 64.
   first = picked(steps, [0; 64])
-  words = as_row(lanes_of(k => if u8(k) < last {
-    steps[k]
-  } else if u8(k) == last {
-    first[k]
-  } else {
-    u8(k)
-  }))
+  filled =
+    lanes_of(k => if u8(k) < last { steps[k] } else if u8(k) == last { first[k] } else { u8(k) })
 
+  taken = numbers_in(filled)
+  proof one_is_missing(taken, filled, kept, crossings)
+  if taken.count_ones() != 63 { return none }
+
+  missing = u8((~taken).trailing_zeros())
+  whole = lanes_of(k => if u8(k) == last { missing } else { steps[k] })
+  prove first_lanes(whole, 2 * crossings) == kept + [Int(missing)]
+  whole
+}
+
+// Has a bit for each number that's in a lane.
+inline fn numbers_in(lanes: Lanes) -> u64 {
+  proved require every k in 0..64 { lanes[k] < 64 }
+  claim has_numbers(result, lanes, 0, 64)
+
+  words = as_row(lanes)
   var taken_in_word = rows.blank, taken = u64(0)
+  proof no_numbers(lanes)
   for byte in 0..8 {
+    invariant every k in 0..8 { has_numbers(taken_in_word[k], lanes, 8 * k, 8 * k + byte) }
+
+    spec before = taken_in_word
     taken_in_word =
       row_of(k => taken_in_word[k] | u64(1).rotate_left(Int((words[k] >> (8 * byte)) & 63)))
+    prove every k in 0..8 {
+      has_numbers(taken_in_word[k], lanes, 8 * k, 8 * k + byte + 1)
+    } by {
+      one_more_number(before[k], lanes, words[k], k, byte)
+    }
   }
 
-  for k in 0..8 { taken |= taken_in_word[k] }
-  if taken.count_ones() != 63 { return none }
-  missing = u8((~taken).trailing_zeros())
-  lanes_of(k => if u8(k) == last { missing } else { steps[k] })
+  for k in 0..8 {
+    invariant has_numbers(taken, lanes, 0, 8 * k)
+
+    proof numbers_join(taken, taken_in_word[k], lanes, 0, 8 * k, 8 * k + 8)
+    taken |= taken_in_word[k]
+  }
+
+  taken
 }
 
 inline fn unpacked(key: Row, width: Int) -> Lanes {
-  var words = as_row(picked(as_lanes(key), unpackings[width]))
+  proved require 1 <= width <= 6
+  claim every k in 0..64 {
+    result[k] == field_at(key, k * width, width) and result[k] < 64
+  }
+
+  bytes = as_lanes(key)
+  opened = picked(bytes, unpackings[width])
+  var words = as_row(opened)
+  spec at_first = words
   for round in reverse 0..3 {
     field = fields[width][round]
     words =
       row_of(k => ((words[k] >> (width << round)) & field) | ((words[k] & field) <<% (8 << round)))
   }
 
-  as_lanes(words)
+  prove every k in 0..8 { words[k] == spread(at_first[k], width) }
+  steps = as_lanes(words)
+  proof gaps_are_opened(steps, words, at_first, opened, bytes, key, width)
+  steps
 }
 
 // For each width, the byte of a key that each lane comes from.
