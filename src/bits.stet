@@ -3,9 +3,9 @@
 
 part proofs/bits
 
-// The bits past `size` are zero.
 pub type Bits { pub readonly words: List<u64> = [], pub readonly size: Size = 0 }
   where words.size == (size + 63) / 64
+  claim every i in @size..64 * @words.size { not bit_at(@words, i) }
 
 pub type Width = Int where 1 <= it <= 64
 
@@ -18,15 +18,24 @@ pub fn Bits.new() -> Bits { Bits {} }
 
 // Returns none unless the words hold just `size` bits, and then zeros.
 pub fn Bits.of(take words: List<u64>, size: Size) -> Bits? {
+  claim if result is some(string) { string.words == old words and string.size == size }
+
   if words.size != (size + 63) / 64 { return none }
   if size % 64 != 0 and words[size / 64] <<% (size % 64) != 0 { return none }
+  proof padding_is_clear(word_at(words, size / 64), size % 64)
   Bits { words, size }
 }
 
 // Appends `value` as a field of `width` bits.
 pub inline fn Bits.push(edit self, value: u64, width: Width) {
   require value.bit_width() <= width
+  claim @size == old @size + width
+  claim every i in 0..@size {
+    bit_at(@words, i)
+      == if i < old @size { bit_at(old @words, i) } else { has_bit(value, @size - 1 - i) }
+  }
 
+  proof pushed_bits(word_at(@words, @size / 64), @size & 63, width, value)
   used = @size & 63
   aligned = value <<% (64 - width)
   if used == 0 {

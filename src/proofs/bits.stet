@@ -108,3 +108,30 @@ pub proof fn same_field(a: [u64], b: [u64], at: Int, width: Int) {
     same_bits(field_at(a, at, width), field_at(b, at, width))
   }
 }
+
+proof fn padding_is_clear(word: u64, used: Int) {
+  require 0 <= used < 64
+  claim every j in 0..64 { word <<% used != 0 or 63 - j < used or not has_bit(word, j) } by bits
+}
+
+// What `push` leaves in the last word, and in a new one.
+proof fn pushed_bits(last: u64, used: Int, width: Int, value: u64) {
+  require 0 <= used < 64, 1 <= width <= 64
+
+  spec aligned = value <<% (64 - width)
+  claim every j in 0..64 {
+    has_bit(last | (aligned >> used), j)
+      == (has_bit(last, j)
+        or (used <= 63 - j < used + width and has_bit(value, used + width - 64 + j)))
+  } by bits
+
+  claim every j in 0..64 {
+    has_bit(aligned, j) == (63 - j < width and has_bit(value, width - 64 + j))
+  } by bits
+
+  claim every j in 0..64 {
+    used == 0
+      or has_bit(aligned <<% (64 - used), j)
+        == (127 - j < used + width and has_bit(value, used + width - 128 + j))
+  } by bits
+}
