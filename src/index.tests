@@ -1,6 +1,6 @@
 fn Index.candidates(self, hash: u64) -> List<Int> {
   var places = List<Int>()
-  @each_candidate(hash, place => places.push(place))
+  @push_candidates(hash, edit places, place => Int(place))
   places
 }
 

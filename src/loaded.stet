@@ -133,12 +133,10 @@ pub simd fn Loaded.numbers_of(self, asked: Keys) -> List<Size> {
     }
 
     shelf = @shelves[probe.shelf]
-    shelf.index.each_candidate(probe.hash, place => {
-      visits.push(Visit {
-        page: shelf.pages[place / max_leaves],
-        leaf: place % max_leaves,
-        question: probe.question,
-      })
+    shelf.index.push_candidates(probe.hash, edit visits, place => Visit {
+      page: shelf.pages[place / max_leaves],
+      leaf: place % max_leaves,
+      question: probe.question,
     })
   }
 

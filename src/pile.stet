@@ -163,7 +163,7 @@ simd fn SortedPile.matches_by_hash(self, places: Places, other: Page) -> List<Ma
 
   var candidates = List<Match>()
   for at, hash in hashes {
-    table.each_candidate(hash, leaf => candidates.push(Match { place: from + at, leaf }))
+    table.push_candidates(hash, edit candidates, leaf => Match { place: from + at, leaf })
   }
 
   candidates.filter(pair => unpacked.chunk(pair.leaf, key_rows) == @key(@order[pair.place]))
