@@ -12,9 +12,9 @@
 //
 // Each string is padded to whole words. The shape begins at a word's lowest bit, and has one more
 // 1 to mark its end. The others begin at the highest, as keys do.
-part bookmarks, searching
+part bookmarks, searching, page_format, proofs/walking
 
-import ./bits { Width }
+import ./bits { Width, bit_at, field_at }
 import ./keys { Layout }
 import ./rows { Column, Row, only_row, row_bits, spliced }
 
@@ -41,6 +41,8 @@ pub type Page {
   tails_start: Size,
   padded: List<u8>,
 }
+  claim @padded.size % 8 == 0
+  claim @labels_start == labels_start_of(@outline) and @tails_start == tails_start_of(@outline)
 
 pub fn Page.bytes(self) -> [u8] { @padded[..@outline.byte_size()] }
 
@@ -185,12 +187,18 @@ inline fn word_from(words: [u64], bit: Int) -> u64 {
 }
 
 inline fn row_from(bytes: [u8], bit: Int) -> Row {
+  claim has_bits_from(result, words_in(bytes), bit)
+
   window = bytes[8 * (bit >> 6)..8 * (bit >> 6) + 72]
-  rows.shifted(
-    bit & 63,
-    rows.row_of(k => window.load_le64(8 * k)),
-    rows.row_of(k => window.load_le64(8 * k + 8)),
-  )
+  first = rows.row_of(k => window.load_le64(8 * k))
+  last = rows.row_of(k => window.load_le64(8 * k + 8))
+  prove every k in 0..8 {
+    first[k] == words_in(bytes)[bit / 64 + k] and last[k] == words_in(bytes)[bit / 64 + k + 1]
+  }
+
+  row = rows.shifted(bit & 63, first, last)
+  proof fields_make_row(row, words_in(bytes), bit)
+  row
 }
 
 // A run of ones and then a run of zeros lead to each leaf and away from it. A walk is between two
@@ -211,30 +219,54 @@ data Walk {
 
 // Starts at a leaf that has this many steps in common with the last, after leaving `closed` nodes.
 inline fn Page.walk_from(self, shared: Int, closed: Int, tail: Int) -> Walk {
+  claim result.is_at_bit(@words(), 2 * closed + shared)
+  claim result.shared_bits == shared * @outline.layout.width and result.tail == tail
+  claim result.labels_origin == @labels_start + closed * @outline.layout.width
+
   start = 2 * closed + shared
+  run_ends = run_ends_at(@padded, start >> 3)
+  proof low_bits_are_dropped(run_ends, start & 7)
   Walk {
     shared_bits: shared * @outline.layout.width,
     labels_origin: @labels_start + closed * @outline.layout.width,
     tail,
     window: start >> 3,
     last_end: (start & 7) - 1,
-    run_ends: run_ends_at(@padded, start >> 3) & (u64.max_value() <<% (start & 7)),
+    run_ends: run_ends & (u64.max_value() <<% (start & 7)),
   }
 }
 
 inline fn run_ends_at(bytes: [u8], window: Int) -> u64 {
+  proved require bytes.size % 8 == 0
+  claim 0 <= window and are_run_ends(result, words_in(bytes), window, 8 * window)
+
   shape = bytes.load_le64(window)
+  proof window_has_run_ends(bytes, window)
   (shape ^ (shape >> 1)) & ((u64(1) << 56) - 1)
 }
 
 // Returns the length of the next run.
 inline fn Walk.pass_run(edit self, bytes: [u8]) -> Int {
+  spec from = (old self).next_bit()
+  proved require bytes.size % 8 == 0 and @is_at_bit(words_in(bytes), from)
+  claim result == run_end(words_in(bytes), from) - from
+    and @is_at_bit(words_in(bytes), from + result)
+  claim @shared_bits == old @shared_bits
+    and @labels_origin == old @labels_origin
+    and @tail == old @tail
+
   while @run_ends == 0 {
+    invariant @next_bit() == from and 0 <= @window and from <= 8 * @window + 56
+    invariant are_run_ends(@run_ends, words_in(bytes), @window, from)
+    invariant every at in from..8 * @window { not is_run_end(words_in(bytes), at) }
+
+    proof window_is_passed(words_in(bytes), @window, from)
     @window += 7
     @last_end -= 56
     @run_ends = run_ends_at(bytes, @window)
   }
 
+  proof lowest_ends_run(@run_ends, words_in(bytes), @window, from)
   end = @run_ends.trailing_zeros()
   @run_ends &= @run_ends - 1
   end - replace(edit @last_end, end)
@@ -242,11 +274,17 @@ inline fn Walk.pass_run(edit self, bytes: [u8]) -> Int {
 
 // Goes down to the next leaf, and returns how many bits of its key are in its path.
 inline fn Walk.descend(edit self, bytes: [u8], width: Width) -> Int {
+  proved require bytes.size % 8 == 0 and @is_at_bit(words_in(bytes), @next_bit())
+  claim is_descent(words_in(bytes), old self, self, width, result)
+
   @shared_bits + @pass_run(bytes) * width
 }
 
 // Turns the path of the leaf before into that of the one that the walk has come down to.
 inline fn Walk.path_after(self, bytes: [u8], column: Column, before: Row) -> Row {
+  proved require column.at < column.of and bytes.size % 8 == 0
+  claim is_path_after(result, before, words_in(bytes), self, column)
+
   spliced(
     before,
     column.share_of(@shared_bits),
@@ -256,10 +294,16 @@ inline fn Walk.path_after(self, bytes: [u8], column: Column, before: Row) -> Row
 
 // What comes after the key's last bit is left as it happens to be.
 inline fn Walk.with_tail(self, bytes: [u8], column: Column, path: Row, path_bits: Int) -> Row {
+  proved require column.at < column.of and bytes.size % 8 == 0
+  claim is_with_tail(result, path, words_in(bytes), self, column, path_bits)
+
   spliced(path, column.share_of(path_bits), row_from(bytes, @tail - path_bits + column.first_bit()))
 }
 
 inline fn Walk.ascend(edit self, bytes: [u8], width: Width, key_bits: Int, path_bits: Int) {
+  proved require bytes.size % 8 == 0 and @is_at_bit(words_in(bytes), @next_bit())
+  claim is_ascent(words_in(bytes), old self, self, width, key_bits, path_bits)
+
   climbed = @pass_run(bytes) * width
   @shared_bits = path_bits - climbed
   @labels_origin += climbed
@@ -269,6 +313,8 @@ inline fn Walk.ascend(edit self, bytes: [u8], width: Width, key_bits: Int, path_
 // Puts the keys at the start of `keys`. Returns false unless the page has just as many as its
 // outline says, in increasing order.
 pub simd fn Page.unpack(self, edit keys: List<Row>) -> Bool {
+  claim if result { @is_unpacked_to(keys) }
+
   if not @has_whole_shape() { return false }
 
   key_rows = @outline.layout.key_rows()
@@ -276,7 +322,14 @@ pub simd fn Page.unpack(self, edit keys: List<Row>) -> Bool {
   if key_rows == 1 { return @unpack_column(only_row, edit keys) }
 
   for at in 0..key_rows {
+    invariant at == 0 or @is_sound()
+    invariant every done in 0..at { @has_column(Column { at: done, of: key_rows }, keys) }
+
+    spec before = keys
     if not @unpack_column(Column { at, of: key_rows }, edit keys) { return false }
+    prove every done in 0..at { @has_column(Column { at: done, of: key_rows }, keys) } by {
+      other_columns_stay(self, before, keys, Column { at, of: key_rows }, done)
+    }
   }
 
   for at in 1..@outline.leaves {
@@ -315,21 +368,41 @@ inline fn Page.has_whole_shape(self) -> Bool {
 
 // Each row of the keys comes from a walk of its own. If there's only one, this checks their order.
 inline fn Page.unpack_column(self, column: Column, edit keys: [Row]) -> Bool {
+  proved require column.at < column.of
+  claim if result { @is_sound() and @has_column(column, keys) }
+  claim every i in 0..keys.size { i % column.of == column.at or keys[i] == (old keys)[i] }
+
   (bytes, width, key_bits) = (@padded[..], @outline.layout.width, @outline.layout.key_bits())
   tails_end = @tails_start + @outline.tail_bits
   in_key = spliced([u64.max_value(); 8], column.share_of(key_bits), rows.blank)
+  proof mask_is_key(in_key, column, key_bits)
   var walk = @walk_from(0, 0, @tails_start), last = rows.blank
   for at in 0..@outline.leaves {
+    invariant walk.is_before_leaf(self, at)
+      and @has_row(at - 1, column.at, last)
+      and shared_at(@words(), at) >= 0
+    invariant every leaf in 0..at { @is_sound_at(leaf) and @has_row_in(leaf, column, keys) }
+    invariant every i in 0..keys.size { i % column.of == column.at or keys[i] == (old keys)[i] }
+
+    spec above = walk
     path_bits = walk.descend(bytes, width)
+    proof walk_descends(self, at, above, walk, path_bits)
     if path_bits > key_bits or walk.tail + key_bits - path_bits > tails_end { return false }
 
-    whole = walk.with_tail(bytes, column, walk.path_after(bytes, column, last), path_bits)
+    path = walk.path_after(bytes, column, last)
+    whole = walk.with_tail(bytes, column, path, path_bits)
     key = rows.row_of(k => whole[k] & in_key[k])
+    proof key_follows(self, at, column.at, last)
+    proof path_is_rebuilt(self, at, walk, column, last, path)
+    proof key_is_rebuilt(self, at, walk, column, path, whole)
+    proof rest_is_masked(self, at, column.at, whole, in_key, key)
     if column.of == 1 and not rows.is_before(last, key) and at > 0 { return false }
     keys[at * column.of + column.at] = key
     last = key
 
+    spec below = walk
     walk.ascend(bytes, width, key_bits, path_bits)
+    proof walk_ascends(self, at, below, walk)
     if walk.shared_bits < 0 { return false }
   }
 

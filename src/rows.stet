@@ -1,5 +1,8 @@
 // Eight words that are worked on together, as one vector. A key is one or more rows, with zeros
 // after its last bit, and nearly every key fits in one.
+part proofs/rows
+
+import ./bits { bit_at, field_in }
 
 pub type Row = [u64; 8]
 
@@ -95,6 +98,18 @@ pub inline fn row_at(words: [u64], at: Size) -> Row {
 
 // The bits from `offset` on of nine words, given as the first eight and the last eight.
 pub inline fn shifted(offset: Int, first: Row, last: Row) -> Row {
+  claim 0 <= offset < 64
+    and every k in 0..8 { result[k] == field_in(first[k], last[k], offset, 64) }
+
+  prove if 0 <= offset < 64 {
+    every k in 0..8 {
+      rotated(first[k], last[k], shifts[offset].kept[k], shifts[offset].count[k])
+        == field_in(first[k], last[k], offset, 64)
+    }
+  } by {
+    shifts_join_words(first, last, offset)
+  }
+
   shift = shifts[offset]
   row_of(
     k => (last[k] ^ ((first[k] ^ last[k]) & shift.kept[k])).rotate_left(Int(shift.count[k] & 63))
@@ -109,8 +124,15 @@ const shifts =
 
 // The first `count` bits of `head`, and then those of `rest`.
 pub inline fn spliced(head: Row, count: Int, rest: Row) -> Row {
+  claim 0 <= count <= row_bits
+  claim every i in 0..row_bits {
+    bit_at(result, i) == bit_at(if i < count { head } else { rest }, i)
+  }
+
   mask = head_masks[count]
-  row_of(k => (head[k] & mask[k]) | (rest[k] & ~mask[k]))
+  joined = row_of(k => (head[k] & mask[k]) | (rest[k] & ~mask[k]))
+  proof masks_splice(joined, head, count, rest)
+  joined
 }
 
 // Which row of a key is being worked on, and how many it has. Hot loops get a copy for `only_row`,
@@ -125,10 +147,11 @@ pub inline fn Column.share_of(self, count: Int) -> Int {
   if @of == 1 { count } else { (count - @first_bit()).clamp(0, row_bits) }
 }
 
-const head_masks = List.filled_by(513, count => row_of(k => {
-  ones = (count - 64 * k).clamp(0, 64)
-  if ones == 0 { 0 } else { u64.max_value() <<% (64 - ones) }
-}))
+const head_masks: HeadMasks = List.filled_by(513, count => row_of(k => first_ones(count - 64 * k)))
+
+fn first_ones(count: Int) -> u64 {
+  if count <= 0 { 0 } else { u64.max_value() <<% (64 - min(count, 64)) }
+}
 
 pub inline fn is_before(a: Row, b: Row) -> Bool {
   higher = u32(mask_of(k => a[k] > b[k]))

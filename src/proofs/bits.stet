@@ -135,3 +135,6 @@ proof fn pushed_bits(last: u64, used: Int, width: Int, value: u64) {
         == (127 - j < used + width and has_bit(value, used + width - 128 + j))
   } by bits
 }
+
+// This is std's `has_bit`, for the modules where that name is rows.stet's.
+pub spec fn is_set(word: u64, at: Int) -> Bool { has_bit(word, at) }
