@@ -12,7 +12,7 @@
 //
 // Each string is padded to whole words. The shape begins at a word's lowest bit, and has one more
 // 1 to mark its end. The others begin at the highest, as keys do.
-part bookmarks, searching, page_format, proofs/walking
+part bookmarks, searching, page_format, proofs/walking, proofs/writing
 
 import ./bits { Width, bit_at, field_at }
 import ./keys { Layout }
@@ -56,8 +56,12 @@ pub inline fn Page.filled_by<E>(outline: Outline, fill: fn(edit [u8]) fails E) -
 // How many steps each key has in common with the one before, and then a 0. The keys begin at these
 // places in `words`, and are different.
 pub simd fn shared_steps(layout: Layout, words: [u64], starts: [Size]) -> List<Size> {
+  claim are_shared(result, words, starts, layout.width, starts.size)
+
   var shared: List<Size> = List.filled(starts.size + 1, 0)
   for i in 1..starts.size {
+    invariant are_shared(shared, words, starts, layout.width, i)
+
     if starts.get(i + 16) is some(ahead) {
       words.prefetch(ahead)
       words.prefetch(ahead + 8)
@@ -66,6 +70,9 @@ pub simd fn shared_steps(layout: Layout, words: [u64], starts: [Size]) -> List<S
     (a, b) = (starts[i - 1], starts[i])
     var word = 0
     loop {
+      invariant word >= 0
+        and every k in a..a + word { bits.word_at(words, k) == bits.word_at(words, k - a + b) }
+
       equal = rows.differences(rows.row_at(words, a + word), rows.row_at(words, b + word))
         .trailing_zeros()
       word += equal
@@ -73,6 +80,7 @@ pub simd fn shared_steps(layout: Layout, words: [u64], starts: [Size]) -> List<S
     }
 
     shared[i] = (64 * word + (words[a + word] ^ words[b + word]).leading_zeros()) / layout.width
+    proof equal_words_are_shared(words, a, b, word, shared[i] * layout.width)
   }
 
   shared
@@ -82,8 +90,16 @@ pub simd fn shared_steps(layout: Layout, words: [u64], starts: [Size]) -> List<S
 inline fn depth_of(shared: [Size], leaf: Size) -> Size { max(shared[leaf], shared[leaf + 1]) + 1 }
 
 pub fn Outline.of(layout: Layout, shared: [Size]) -> Outline {
+  proved require shared.size > 0
+  claim result.layout == layout and result.leaves == shared.size - 1
+  claim result.nodes == closed_in(shared, result.leaves) + shared[result.leaves] - shared[0]
+  claim result.tail_bits == tails_in(shared, layout.steps, result.leaves) * layout.width
+
   var nodes = 0, tail_steps = 0
   for leaf in 0..shared.size - 1 {
+    invariant nodes == closed_in(shared, leaf) + shared[leaf] - shared[0]
+    invariant tail_steps == tails_in(shared, layout.steps, leaf)
+
     nodes += depth_of(shared, leaf) - shared[leaf]
     tail_steps += layout.steps - depth_of(shared, leaf)
   }
@@ -95,50 +111,112 @@ pub fn Outline.of(layout: Layout, shared: [Size]) -> Outline {
 pub simd fn Page.of(layout: Layout, words: [u64], starts: [Size]) -> Page {
   require not starts.is_empty()
 
+  // Its bytes stand for just these keys, in this order, wherever they're read back.
+  claim result.outline.layout == layout and result.outline.leaves == starts.size
+  claim every other: Page {
+    if other.is_copy_of(result) { other.has_keys(words, starts) }
+  }
+
   shared = shared_steps(layout, words, starts)
   outline = Outline.of(layout, shared)
-  var page = Page.filled_by(
-    outline,
-    (edit bytes) => write_shape(shared, edit bytes[..outline.labels_start() / 8]),
-  )
+  var page = Page.filled_by(outline, (edit _bytes) => {})
+  write_shape(shared, edit page.padded[..page.labels_start / 8])
+  spec plan = Plan { outline, shared, source: words, starts }
+  proof shape_begins_page(page.padded, plan)
 
   (width, key_bits) = (layout.width, layout.key_bits())
   var labels = Pen { end: page.labels_start }
+  proof pen_begins(page.words(), labels, plan, 0, page.labels_start)
   for leaf, start in starts {
+    invariant labels.end == plan.label_piece(leaf).to
+      and plan.is_built(labels.view(page.words()), leaf, labels.end)
+
+    spec before = labels.view(page.words())
     count = (depth_of(shared, leaf) - shared[leaf]) * width
     labels.write(edit page.padded, words, 64 * start + shared[leaf] * width, count, count > 64)
+    proof one_more_piece(before, labels.view(page.words()), plan, leaf)
   }
 
+  spec with_labels = labels.view(page.words())
   labels.finish(edit page.padded)
+  proof pieces_stay(with_labels, page.words(), plan, starts.size, labels.end)
+
   var tails = Pen { end: page.tails_start }
+  proof pen_begins(page.words(), tails, plan, starts.size, labels.end)
   for leaf, start in starts {
+    invariant tails.end == plan.tail_piece(leaf).to
+      and plan.is_built(tails.view(page.words()), starts.size + leaf, tails.end)
+
+    spec before = tails.view(page.words())
     path_bits = depth_of(shared, leaf) * width
     tails.write(edit page.padded, words, 64 * start + path_bits, key_bits - path_bits, true)
+    proof one_more_piece(before, tails.view(page.words()), plan, starts.size + leaf)
   }
 
+  spec with_tails = tails.view(page.words())
   tails.finish(edit page.padded)
+  proof pieces_stay(with_tails, page.words(), plan, 2 * starts.size, tails.end)
+  prove every other: Page {
+    if other.is_copy_of(page) { other.has_keys(words, starts) }
+  } by {
+    copy_has_keys(other, page, plan)
+  }
+
   page
 }
 
 // Marks where each run begins, and then fills the runs in.
 fn write_shape(shared: [Size], edit bytes: [u8]) {
+  proved require bytes.size % 8 == 0 and shared.size > 0 and shared[0] == 0
+  claim has_shape(words_in(bytes), shared, 8 * bytes.size)
+
   var changes = List.filled(bytes.size / 8, u64(0)), at = 0
+  proof zero_has_no_bits()
   for leaf in 0..shared.size - 1 {
-    changes[at >> 6] |= u64(1) << (at & 63)
+    invariant at == down_in(shared, leaf) >= 0 and are_changes(changes, shared, leaf)
+
+    spec before = changes
+    mark(edit changes, at)
     at += depth_of(shared, leaf) - shared[leaf]
-    changes[at >> 6] |= u64(1) << (at & 63)
+    mark(edit changes, at)
     at += depth_of(shared, leaf) - shared[leaf + 1]
+    proof one_more_leaf(before, changes, shared, leaf)
   }
 
   var carry = u64(0)
   for i, change in changes {
+    invariant carry == Int(shape_bit(words_in(bytes), 64 * i - 1))
+      and follows_changes(words_in(bytes), changes, 64 * i)
+
+    spec before = words_in(bytes)
     var word = change ^ carry
     for round in 0..6 { word ^= word <<% (1 << round) }
-    bytes.store_le64(8 * i, word)
+    store_word(edit bytes, i, word)
+    proof word_follows_changes(before, words_in(bytes), changes, i, carry)
     carry = word >> 63
   }
 
+  spec unended = bytes
   bytes[at >> 3] |= u8(1) << (at & 7)
+  proof end_is_marked(unended, bytes, at)
+  proof changes_make_shape(words_in(unended), words_in(bytes), changes, shared)
+}
+
+inline fn mark(edit words: [u64], at: Int) {
+  claim every i in 0..64 * words.size {
+    shape_bit(words, i) == (i == at or shape_bit(old words, i))
+  }
+
+  claim 0 <= at < 64 * words.size
+
+  proof one_bit_is_set(bits.word_at(words, at >> 6), at & 63)
+  words[at >> 6] |= u64(1) << (at & 63)
+}
+
+inline fn store_word(edit bytes: [u8], at: Int, word: u64) {
+  claim 0 <= at < bytes.size / 8 and words_in(bytes) == words_in(old bytes).with_item_at(at, word)
+
+  bytes.store_le64(8 * at, word)
 }
 
 // Appends to a string of bits. It keeps the word that `end` is in, since loading that back from a
@@ -155,18 +233,32 @@ inline fn Pen.write(
   count: Int,
   may_be_many: Bool,
 ) {
+  require count >= 0
+  proved require may_be_many or count <= 64
+  claim @end == old @end + count
+  claim is_extended(@view(words_in(bytes)), (old self).view(words_in(old bytes)), words, Piece {
+    to: old @end,
+    from,
+    count,
+  })
+
   used = @end & 63
-  at = 8 * (@end >> 6)
+  at = @end >> 6
   first = (@last_word & ~(u64.max_value() >> used)) | (word_from(words, from) >> used)
-  bytes.store_le64(at, first)
+  store_word(edit bytes, at, first)
+  spec var stored = 1
   if may_be_many {
     var done = 0
     loop {
+      invariant done == 64 * (stored - 1)
+        and has_stored(words_in(bytes), words_in(old bytes), at, stored, first, words, from - used)
+
       next = from + 64 - used + done
       source = words[next >> 6..(next >> 6) + 9]
       row = rows.shifted(next & 63, rows.row_at(source, 0), rows.row_at(source, 1))
-      edit target = bytes[at + 8 + (done >> 3)..at + 72 + (done >> 3)]
-      for k in 0..8 { target.store_le64(8 * k, row[k]) }
+      prove every k in 0..8 { row[k] == field_at(words, next + 64 * k, 64) }
+      store_row(edit bytes, at + 1 + (done >> 6), row)
+      spec stored += 8
       done += row_bits
       if done > count { break }
     }
@@ -175,14 +267,40 @@ inline fn Pen.write(
   @end += count
   later = word_from(words, from + max(count - (@end & 63), 0))
   @last_word = if used + count < 64 { first } else { later }
+  proof pen_extends(
+    self,
+    words_in(bytes),
+    old self,
+    words_in(old bytes),
+    words,
+    from,
+    first,
+    stored,
+  )
+}
+
+inline fn store_row(edit bytes: [u8], at: Int, row: Row) {
+  claim 0 <= at and at + 8 <= bytes.size / 8
+  claim every k in 0..at + 8 {
+    words_in(bytes)[k] == if k < at { words_in(old bytes)[k] } else { row[k - at] }
+  }
+
+  edit target = bytes[8 * at..8 * at + 64]
+  for k in 0..8 { target.store_le64(8 * k, row[k]) }
 }
 
 fn Pen.finish(self, edit bytes: [u8]) {
-  bytes.store_le64(8 * (@end >> 6), @last_word & ~(u64.max_value() >> (@end & 63)))
+  claim agree_below(words_in(bytes), @view(words_in(old bytes)), @end)
+
+  store_word(edit bytes, @end >> 6, @last_word & ~(u64.max_value() >> (@end & 63)))
+  proof last_word_is_kept(words_in(bytes), self, words_in(old bytes))
 }
 
 inline fn word_from(words: [u64], bit: Int) -> u64 {
+  claim bit >= 0 and result == field_at(words, bit, 64)
+
   pair = words[bit >> 6..(bit >> 6) + 2]
+  proof two_shifts_make_one(pair[0], pair[1], bit & 63)
   (pair[0] <<% (bit & 63)) | ((pair[1] >> 1) >> (63 - (bit & 63)))
 }
 

@@ -22,6 +22,22 @@ pub spec fn Page.key_bit(self, leaf: Int, at: Int) -> Bool {
   bit_at(words, @tails_start + tails_before(words, steps, leaf) * width + at - path_bits)
 }
 
+// Each leaf has the key that begins at that one of the `starts`.
+pub spec fn Page.has_keys(self, words: [u64], starts: [Size]) -> Bool {
+  every leaf, start in starts {
+    every at in 0..@key_bits() { @key_bit(leaf, at) == bit_at(words, 64 * start + at) }
+  }
+}
+
+// It has all that's saved of the other page.
+pub spec fn Page.is_copy_of(self, other: Page) -> Bool {
+  size = (tails_start_of(@outline) + whole_words(@outline.tail_bits)) / 8
+  @outline == other.outline
+    and @padded.size >= size
+    and other.padded.size >= size
+    and @padded[..size] == other.padded[..size]
+}
+
 // The row is this one of the leaf's key.
 pub spec fn Page.has_row(self, leaf: Int, column: Int, row: Row) -> Bool {
   opaque

@@ -79,7 +79,12 @@ const set_places = List.filled_by(256, byte => {
 pub inline fn has_bit(mask: u64, at: Int) -> Bool { (mask >> at) & 1 == 1 }
 
 // Has a bit for each word that differs, with the first word's lowest.
-pub inline fn differences(a: Row, b: Row) -> u8 { mask_of(k => a[k] != b[k]) }
+pub inline fn differences(a: Row, b: Row) -> u8 {
+  claim (result == 0) == (a == b)
+  claim are_equal_until(a, b, result.trailing_zeros())
+
+  mask_of(k => a[k] != b[k])
+}
 
 inline fn mask_of(is_set: fn(Int) -> Bool) -> u8 {
   var mask: u8 = 0

@@ -72,3 +72,8 @@ proof fn masks_splice(joined: Row, head: Row, count: Int, rest: Row) {
     mask_splices(head[i / 64], rest[i / 64], count - 64 * (i / 64), i % 64)
   }
 }
+
+// This is the first word that differs, or 8 if none does.
+pub spec fn are_equal_until(a: Row, b: Row, word: Int) -> Bool {
+  0 <= word <= 8 and (every k in 0..word { a[k] == b[k] }) and (word == 8 or a[word] != b[word])
+}
