@@ -12,7 +12,7 @@
 //
 // Each string is padded to whole words. The shape begins at a word's lowest bit, and has one more
 // 1 to mark its end. The others begin at the highest, as keys do.
-part bookmarks, searching, page_format, proofs/walking, proofs/writing
+part bookmarks, searching, page_format, proofs/walking, proofs/writing, proofs/bookmarks
 
 import ./bits { Width, bit_at, field_at }
 import ./keys { Layout }
@@ -22,7 +22,11 @@ import ./rows { Column, Row, only_row, row_bits, spliced }
 pub const max_leaves = 4096
 const max_key_bits = 1 << 20
 
-pub fn capacity(layout: Layout) -> Size { (max_key_bits / layout.key_bits()).clamp(1, max_leaves) }
+pub fn capacity(layout: Layout) -> Size {
+  claim result == 1 or result * layout.steps * layout.width <= max_key_bits
+
+  (max_key_bits / layout.key_bits()).clamp(1, max_leaves)
+}
 
 // A row that begins near the end of a list of keys, or of a page, runs into this much padding.
 pub const slack_words = 10
