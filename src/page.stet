@@ -12,11 +12,18 @@
 //
 // Each string is padded to whole words. The shape begins at a word's lowest bit, and has one more
 // 1 to mark its end. The others begin at the highest, as keys do.
-part bookmarks, searching, page_format, proofs/walking, proofs/writing, proofs/bookmarks
+part bookmarks
+part searching
+part page_format
+part proofs/walking
+part proofs/writing
+part proofs/bookmarks
+part proofs/searching
 
 import ./bits { Width, bit_at, field_at }
 import ./keys { Layout }
-import ./rows { Column, Row, only_row, row_bits, spliced }
+import ./rows { Column, Row, only_row, row_bits, spliced, digits_of }
+import ./standard { is_at_most, parting }
 
 // A page is read, checked and searched as a whole, so it's kept small enough to stay in cache.
 pub const max_leaves = 4096

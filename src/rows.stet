@@ -3,6 +3,7 @@
 part proofs/rows
 
 import ./bits { bit_at, field_in }
+import ./standard { is_at_most, parting }
 
 pub type Row = [u64; 8]
 
@@ -158,14 +159,35 @@ fn first_ones(count: Int) -> u64 {
   if count <= 0 { 0 } else { u64.max_value() <<% (64 - min(count, 64)) }
 }
 
+// A row's bits, as a list that sorts as the row does.
+pub spec fn digits_of(row: Row) -> [Int] {
+  opaque
+
+  claim result.size == row_bits and every at in 0..row_bits { result[at] == Int(bit_at(row, at)) }
+
+  range_list(0, row_bits).map(at => Int(bit_at(row, at)))
+}
+
 pub inline fn is_before(a: Row, b: Row) -> Bool {
+  claim result == not is_at_most(digits_of(b), digits_of(a))
+
   higher = u32(mask_of(k => a[k] > b[k]))
-  u32(mask_of(k => a[k] < b[k])) & (higher ^ (higher -% 1)) != 0
+  lower = u32(mask_of(k => a[k] < b[k]))
+  prove every k in 0..8 {
+    bits.is_set(higher, k) == (a[k] > b[k]) and bits.is_set(lower, k) == (a[k] < b[k])
+  }
+
+  proof first_word_decides(a, b, first_difference(a, b, 0))
+  proof lowest_bit_decides(lower, higher, first_difference(a, b, 0))
+  lower & (higher ^ (higher -% 1)) != 0
 }
 
 // How many bits two different rows begin with in common.
 pub inline fn common_bits(a: Row, b: Row) -> Int {
+  claim result == parting(digits_of(a), digits_of(b), 0)
+
   word = differences(a, b).trailing_zeros()
+  proof first_word_decides(a, b, word)
   64 * word + row_of(k => a[k] ^ b[k])[word].leading_zeros()
 }
 

@@ -77,3 +77,47 @@ proof fn masks_splice(joined: Row, head: Row, count: Int, rest: Row) {
 pub spec fn are_equal_until(a: Row, b: Row, word: Int) -> Bool {
   0 <= word <= 8 and (every k in 0..word { a[k] == b[k] }) and (word == 8 or a[word] != b[word])
 }
+
+spec fn first_difference(a: Row, b: Row, from: Int) -> Int {
+  require 0 <= from <= 8, every k in 0..from { a[k] == b[k] }
+  decreases 8 - from
+  claim are_equal_until(a, b, result)
+
+  if from == 8 or a[from] != b[from] { from } else { first_difference(a, b, from + 1) }
+}
+
+proof fn first_bit_decides(a: u64, b: u64) {
+  require a != b
+
+  spec at = (a ^ b).leading_zeros()
+  claim at < 64
+    and bits.is_set(a, 63 - at) == (a > b)
+    and bits.is_set(b, 63 - at) == (a < b) by bits
+  claim every k in 0..64 { 63 - k >= at or bits.is_set(a, k) == bits.is_set(b, k) } by bits
+}
+
+proof fn first_word_decides(a: Row, b: Row, word: Int) {
+  require are_equal_until(a, b, word)
+  claim word == 8
+    or parting(digits_of(a), digits_of(b), 0) == 64 * word + (a[word] ^ b[word]).leading_zeros()
+  claim is_at_most(digits_of(b), digits_of(a)) == (word == 8 or a[word] > b[word])
+
+  if word < 8 {
+    first_bit_decides(a[word], b[word])
+    at = 64 * word + (a[word] ^ b[word]).leading_zeros()
+    prove every i in 0..at { digits_of(a)[i] == digits_of(b)[i] }
+    prove digits_of(a)[at] == Int(a[word] > b[word]) and digits_of(b)[at] == Int(a[word] < b[word])
+    prove parting(digits_of(a), digits_of(b), 0) == at
+      and parting(digits_of(b), digits_of(a), 0) == at
+  }
+}
+
+proof fn lowest_bit_decides(lower: u32, higher: u32, first: Int) {
+  require lower < 256, higher < 256, 0 <= first <= 8
+  require every k in 0..8 {
+    k >= first or (not bits.is_set(lower, k) and not bits.is_set(higher, k))
+  }
+
+  require first == 8 or bits.is_set(lower, first) != bits.is_set(higher, first)
+  claim (lower & (higher ^ (higher -% 1)) != 0) == (first < 8 and bits.is_set(lower, first)) by bits
+}
