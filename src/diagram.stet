@@ -61,6 +61,32 @@ pub spec fn joins(passages: [Passage], visits: [Visit]) -> Bool {
   }
 }
 
+// The diagram that `Diagram.of` makes of some paired visits.
+pub spec fn passages_of(visits: [Visit]) -> [Passage] {
+  opaque
+
+  claim result.size == visits.size
+  claim every at in 0..visits.size { result[at] == passage_of(visits, visits[at]) }
+
+  visits.map(visit => passage_of(visits, visit))
+}
+
+spec fn passage_of(visits: [Visit], visit: Visit) -> Passage {
+  partner = visits.find_where(
+    other => other.crossing == visit.crossing and other.is_over != visit.is_over
+  ) else 0
+  Passage { partner: min(partner, 1 << 56), is_over: visit.is_over }
+}
+
+pub proof fn one_way_to_join(passages: [Passage], visits: [Visit]) {
+  require is_paired(visits), joins(passages, visits)
+  claim passages == passages_of(visits)
+
+  prove every at in 0..visits.size { passages[at] == passage_of(visits, visits[at]) } by {
+    prove is_paired_at(visits, passages[at].partner)
+  }
+}
+
 fn Visit.opposite(self) -> Visit { Visit { crossing: @crossing, is_over: not @is_over } }
 
 fn Visit.slot(self) -> Int { 2 * Int(@crossing) + Int(@is_over) }
