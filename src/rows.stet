@@ -51,13 +51,36 @@ pub inline fn picked(table: Lanes, places: Lanes) -> Lanes {
   lanes_of(k => table[Int(places[k] & 63)])
 }
 
+// How many of the lanes before `end` have a bit in the mask.
+pub spec fn selected_before(mask: u64, end: Int) -> Int {
+  decreases end
+  claim 0 <= result <= max(end, 0)
+
+  if end <= 0 {
+    0
+  } else {
+    selected_before(mask, end - 1) + Int(bits.is_set(mask, end - 1))
+  }
+}
+
 // Stores the lanes that have a bit in `mask` from `start` on, and returns where they end. It may
 // overwrite a vector's length.
 pub inline fn put_selected(lanes: Lanes, mask: u64, edit into: [u8], start: Size) -> Size {
+  claim result == start + selected_before(mask, 64) and start + 64 <= into.size
+  claim every k in 0..64 {
+    not bits.is_set(mask, k) or into[start + selected_before(mask, k)] == lanes[k]
+  }
+
+  claim every at in 0..start { into[at] == (old into)[at] }
+
   var places = [u8(0); 64], count = 0
   for k in 0..8 {
+    invariant count == selected_before(mask, 8 * k) and has_places(places, mask, 8 * k)
+
+    spec before = places
     byte = (mask >> (8 * k)) & 255
     places.store_le64(count, set_places[Int(byte)] | (0x0808_0808_0808_0808 * u64(k)))
+    proof eight_more_places(before, places, mask, k)
     count += byte.count_ones()
   }
 
@@ -68,7 +91,7 @@ pub inline fn put_selected(lanes: Lanes, mask: u64, edit into: [u8], start: Size
 }
 
 // For each byte, the places of its set bits, in a word's lowest bytes.
-const set_places = List.filled_by(256, byte => {
+const set_places: SetPlaces = List.filled_by(256, byte => {
   var places = u64(0)
   for bit in reverse 0..8 {
     if has_bit(u64(byte), bit) { places = (places << 8) | u64(bit) }

@@ -1,6 +1,9 @@
 // Reads a block of diagrams. Vector code takes the lines that are small, correct and plainly
 // written, and leaves every other line to notation.stet, which alone refuses any.
+part proofs/tokens
+
 import masks
+import ./bits { is_set }
 import ./code { Code }
 import ./diagram { Visit, is_paired, joins }
 import ./keys { Keys }
@@ -209,9 +212,20 @@ inline fn Located.push_if_paired(self, at: Size, edit batch: Batch) -> Bool {
 
 // Returns the tokens and how many there are. The list goes on for a vector's length after them.
 simd fn tokens_of(text: [u8]) -> (List<u8>, Size) {
+  claim are_tokens(result.0, text, ended_size(text))
+    and result.1 == tokens_before(text, ended_size(text))
+
   var tokens = List.filled(text.size / 2 + 128, u8(0)), end = 0, before = Before {}, at = 0
   while at + window_size <= text.size {
-    end = add_tokens(text[at..at + window_size], edit before, edit tokens, end)
+    invariant 0 <= at <= text.size and is_scanned(text, at, before, tokens, end)
+
+    end = add_tokens(
+      text[at..at + window_size],
+      edit before,
+      edit tokens,
+      end,
+      proof_only(Spot { text, at }),
+    )
     at += 64
   }
 
@@ -219,8 +233,22 @@ simd fn tokens_of(text: [u8]) -> (List<u8>, Size) {
   var rest = [u8(' '); 2 * window_size]
   rest[..text.size - at].copy_from(text[at..])
   if text.last() is some(last) and last != '\n' { rest[text.size - at] = '\n' }
-  end = add_tokens(rest[..window_size], edit before, edit tokens, end)
-  end = add_tokens(rest[64..64 + window_size], edit before, edit tokens, end)
+  prove every k in 0..2 * window_size { rest[k] == byte_at(text, at + k) }
+  end = add_tokens(
+    rest[..window_size],
+    edit before,
+    edit tokens,
+    end,
+    proof_only(Spot { text, at }),
+  )
+  end = add_tokens(
+    rest[64..64 + window_size],
+    edit before,
+    edit tokens,
+    end,
+    proof_only(Spot { text, at: at + 64 }),
+  )
+  proof spaces_have_no_tokens(text, at + 128)
   tokens.grow_to(end + 64, 0)
   (tokens, end)
 }
@@ -232,17 +260,38 @@ const window_size = 65
 data Before { digits: u64 = 0, unders: u64 = 0 }
 
 // A step's token comes from its label's first digit.
-inline fn add_tokens(window: [u8], edit before: Before, edit tokens: List<u8>, end: Size) -> Size {
+inline fn add_tokens(
+  window: [u8],
+  edit before: Before,
+  edit tokens: List<u8>,
+  end: Size,
+  spot: ProofOnly<Spot>,
+) -> Size {
   require window.size == window_size
+  proved require every k in 0..window_size { window[k] == byte_at(spot.text, spot.at + k) }
+  proved require is_scanned(spot.text, spot.at, before, tokens, end)
+  claim is_scanned(spot.text, spot.at + 64, before, tokens, result)
 
   bytes = lanes_of(k => window[k])
   next = lanes_of(k => window[k + 1])
   digits = masks.bitmask_x64(k => bytes[k] -% '0' < 10)
   before_digit = masks.bitmask_x64(k => next[k] -% '0' < 10)
   after_digit = (digits <<% 1) | (before.digits >> 63)
+  spec (text, at) = (spot.text, spot.at)
+  proof bits_move_up(digits, before.digits)
+  prove every k in 0..64 {
+    is_set(digits, k) == is_digit_at(text, at + k)
+      and is_set(before_digit, k) == is_digit_at(text, at + k + 1)
+  }
+
+  prove every k in 0..64 { is_set(after_digit, k) == is_digit_at(text, at + k - 1) }
+
   minuses = masks.bitmask_x64(k => bytes[k] == '-') & ~after_digit
   unders = masks.bitmask_x64(k => bytes[k] | 0x20 == 'u') | minuses
   after_under = (unders <<% 1) | (before.unders >> 63)
+  proof bits_move_up(unders, before.unders)
+  prove every k in 0..64 { is_set(unders, k) == is_under_mark(text, at + k) }
+  prove every k in 0..64 { is_set(after_under, k) == is_under_mark(text, at + k - 1) }
   before = Before { digits, unders }
 
   marks = (masks.bitmask_x64(k => bytes[k] | 0x20 == 'o') | unders) & before_digit
@@ -260,8 +309,16 @@ inline fn add_tokens(window: [u8], edit before: Before, edit tokens: List<u8>, e
     if has_bit(first_digits, k) { step } else if bytes[k] == '\n' { end_of_line } else { unusual }
   })
 
+  kept = ~(marks | spaces | last_digits)
+  prove every k in 0..64 { is_set(kept, k) == has_token(text, at + k) }
+  prove every k in 0..64 { row[k] == token_at(text, at + k) }
+  proof kept_are_counted(kept, text, at, 64)
+
   if end + 64 > tokens.size { tokens.grow_by(end, 0) }
-  rows.put_selected(row, ~(marks | spaces | last_digits), edit tokens, end)
+  spec earlier = tokens
+  new_end = rows.put_selected(row, kept, edit tokens, end)
+  proof more_tokens(earlier, tokens, kept, row, text, at)
+  new_end
 }
 
 const tens: [u8; 16] = [0, 10, 20, 30, 40, 50, 60, 70, 80, 90, 0, 0, 0, 0, 0, 0]

@@ -121,3 +121,91 @@ proof fn lowest_bit_decides(lower: u32, higher: u32, first: Int) {
   require first == 8 or bits.is_set(lower, first) != bits.is_set(higher, first)
   claim (lower & (higher ^ (higher -% 1)) != 0) == (first < 8 and bits.is_set(lower, first)) by bits
 }
+
+// The build checks this table too.
+type SetPlaces = List<u64> where it.size == 256 and are_set_places(it)
+
+fn are_set_places(table: [u64]) -> Bool {
+  claim if result {
+    every byte in 0..table.size {
+      every bit in 0..8 { has_set_place(table[byte], u64(byte), bit) }
+    }
+  }
+
+  for byte, places in table {
+    for bit in 0..8 {
+      if not has_set_place(places, u64(byte), bit) { return false }
+    }
+  }
+
+  true
+}
+
+inline fn has_set_place(places: u64, byte: u64, bit: Int) -> Bool {
+  lower = (byte & ((u64(1) << (bit & 7)) - 1)).count_ones()
+  not has_bit(byte, bit & 7) or (places >> (8 * (lower & 7))) & 255 == u64(bit & 7)
+}
+
+spec fn has_places(places: Lanes, mask: u64, end: Int) -> Bool {
+  end <= 64 and every k in 0..end {
+    not bits.is_set(mask, k)
+      or (selected_before(mask, k) < selected_before(mask, end)
+        and places[selected_before(mask, k)] == k)
+  }
+}
+
+proof fn byte_is_counted(mask: u64, k: Int, count: Int) {
+  require 0 <= k < 8, 0 <= count <= 8
+  decreases count
+
+  spec byte = (mask >> (8 * k)) & 255
+  claim selected_before(mask, 8 * k + count)
+    == selected_before(mask, 8 * k) + (byte & ((u64(1) << count) - 1)).count_ones()
+
+  if count > 0 {
+    byte_is_counted(mask, k, count - 1)
+    prove (byte & ((u64(1) << count) - 1)).count_ones()
+      == (byte & ((u64(1) << (count - 1)) - 1)).count_ones()
+        + Int(bits.is_set(byte, count - 1)) by bits
+    prove bits.is_set(byte, count - 1) == bits.is_set(mask, 8 * k + count - 1) by bits
+  }
+}
+
+proof fn place_is_offset(places: u64, byte: u64, k: Int, bit: Int) {
+  require byte < 256,
+    0 <= k < 8,
+    0 <= bit < 8,
+    bits.is_set(byte, bit),
+    has_set_place(places, byte, bit)
+
+  spec lower = (byte & ((u64(1) << bit) - 1)).count_ones()
+  claim lower < byte.count_ones() <= 8 by bits
+  claim byte_of(places | (0x0808_0808_0808_0808 * u64(k)), lower & 7) == 8 * k + bit by { cases k }
+}
+
+proof fn eight_more_places(before: Lanes, after: Lanes, mask: u64, k: Int) {
+  spec (byte, count) = ((mask >> (8 * (k & 7))) & 255, selected_before(mask, 8 * k))
+
+  require 0 <= k < 8,
+    has_places(before, mask, 8 * k),
+    every at in 0..count { after[at] == before[at] }
+  require after.load_le64(count) == set_places[Int(byte)] | (0x0808_0808_0808_0808 * u64(k))
+
+  claim selected_before(mask, 8 * k + 8) == count + byte.count_ones()
+    and has_places(after, mask, 8 * k + 8)
+
+  byte_is_counted(mask, k, 8)
+  prove byte & ((u64(1) << 8) - 1) == byte
+  loaded_word_has_bytes(after, count)
+  prove are_set_places(set_places)
+  prove every at in 8 * k..8 * k + 8 {
+    not bits.is_set(mask, at)
+      or (selected_before(mask, at) < count + byte.count_ones()
+        and after[selected_before(mask, at)] == at)
+  } by {
+    bit = at - 8 * k
+    byte_is_counted(mask, k, bit)
+    prove bits.is_set(byte, bit) == bits.is_set(mask, 8 * k + bit) by bits
+    if bits.is_set(mask, at) { place_is_offset(set_places[Int(byte)], byte, k, bit) }
+  }
+}
