@@ -140,6 +140,12 @@ pub spec fn is_mirror(image: [Passage], passages: [Passage]) -> Bool {
   }
 }
 
+pub spec fn mirror_of(passages: [Passage]) -> [Passage] {
+  claim is_mirror(result, passages)
+
+  passages.map(passage => Passage { ..passage, is_over: not passage.is_over })
+}
+
 pub fn Diagram.mirrored(self) -> Diagram {
   claim is_mirror(result.passages, @passages)
 

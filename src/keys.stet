@@ -127,6 +127,8 @@ data Entry { crossings: Size, first_row: Size, end_row: Size }
 pub fn Keys.new() -> Keys { Keys {} }
 
 pub fn Keys.with_room(count: Size) -> Keys {
+  claim result.listed().size == 0
+
   var keys = Keys {}
   keys.entries.reserve(count)
   keys.rows.reserve(count)

@@ -1,14 +1,15 @@
 // Reads a block of diagrams. Vector code takes the lines that are small, correct and plainly
 // written, and leaves every other line to notation.stet, which alone refuses any.
-part proofs/tokens
+part reading_rules, proofs/tokens, proofs/reading
 
 import masks
 import ./bits { is_set }
 import ./code { Code }
-import ./diagram { Visit, is_paired, joins }
-import ./keys { Keys }
+import ./diagram { Passage, Visit, is_paired, joins, mirror_of }
+import ./keys { Key, Keys }
 import ./lines { Progress }
-import ./notation
+import ./notation { diagram_on }
+import ./standard { standard_code }
 import ./rows { Lanes, Row, has_bit, lanes_of, picked }
 import ./small { Batch, batch_size, under }
 
@@ -16,13 +17,21 @@ import ./small { Batch, batch_size, under }
 // code as its diagram.
 pub data Reading { keys: Keys, is_same_code: List<Bool> = [] }
 
-// These stop at the first line that's refused.
+// Whichever code reads a line, it's refused just when it isn't a diagram, and otherwise gets the
+// key of its standard code. These stop at the first line that's refused.
 pub fn read_keys(text: [u8]) -> (Keys, Progress) {
+  claim is_progress(result.1, text)
+    and are_keys(result.0.listed(), diagrams_read(text, result.1), false)
+
   (reading, progress) = read(text, false)
   (take reading.keys, progress)
 }
 
-pub fn read_images(text: [u8]) -> (Reading, Progress) { read(text, true) }
+pub fn read_images(text: [u8]) -> (Reading, Progress) {
+  claim is_progress(result.1, text) and result.0.is_of(diagrams_read(text, result.1), true)
+
+  read(text, true)
+}
 
 const usual_line_bytes = 100
 
@@ -39,39 +48,80 @@ data Located {
 }
 
 simd fn read(text: [u8], is_mirrored: Bool) -> (Reading, Progress) {
+  claim is_progress(result.1, text) and result.0.is_of(diagrams_read(text, result.1), is_mirrored)
+
   (tokens, end) = tokens_of(text)
   var reading = Reading { keys: Keys.with_room(text.size / usual_line_bytes) }
   var located = Located {}, batch = Batch(), at: Size = 0, line_count = 0
 
   // This only catches up when a line's text is needed.
   var unread = text, unread_line = 0
+  spec var done: List<List<Passage>> = []
   while at < end {
+    invariant is_caught_up(text, line_count, at, unread_line, unread) and batch.size == 0
+    invariant done == diagrams_in(text, line_count) and reading.is_of(done, is_mirrored)
+
+    spec first = at
     for i in 0..located.fill(tokens, edit at, end) {
-      if not located.push_if_paired(i, edit batch) {
-        reading.add_batch(edit batch, is_mirrored)
-        for _ in unread_line..line_count { unread = unread[unread.find_or_end('\n') + 1..] }
+      invariant is_caught_up(text, line_count, tokens_start(tokens, first, i), unread_line, unread)
+      invariant done + batch.diagrams == diagrams_in(text, line_count)
+        and reading.is_of(done, is_mirrored)
+
+      spec (start, waiting) = (tokens_start(tokens, first, i), batch.diagrams)
+      proof line_is_located(text, tokens, line_count, start)
+      if located.push_if_paired(i, edit batch) {
+        proof paired_line_is_read(
+          text,
+          tokens,
+          line_count,
+          located,
+          i,
+          batch.diagrams[waiting.size],
+        )
+        prove batch.diagrams == waiting + diagrams_on(line_in(text, line_count))
+      } else {
+        reading.add_batch(edit batch, is_mirrored, proof_only(done))
+        spec done = diagrams_in(text, line_count)
+        for passed in unread_line..line_count {
+          invariant is_rest(unread, text, passed)
+
+          unread = unread[unread.find_or_end('\n') + 1..]
+        }
+
         unread_line = line_count
-        reading.add_line(unread[..unread.find_or_end('\n')], is_mirrored) catch refusal {
+        line = unread[..unread.find_or_end('\n')]
+        prove line == line_in(text, line_count)
+        reading.add_line(line, is_mirrored, proof_only(done)) catch refusal {
           return (reading, Progress { line_count: line_count + 1, refusal: "{refusal}" })
         }
+
+        spec done = diagrams_in(text, line_count + 1)
       }
 
       line_count += 1
     }
 
-    reading.add_batch(edit batch, is_mirrored)
+    reading.add_batch(edit batch, is_mirrored, proof_only(done))
+    spec done = diagrams_in(text, line_count)
   }
 
+  proof last_line_has_token(text, line_start(text, line_count))
   (reading, Progress { line_count })
 }
 
-fn Reading.add_line(edit self, line: [u8], is_mirrored: Bool) fails notation.Refusal {
+fn Reading.add_line(edit self, line: [u8], is_mirrored: Bool, done: ProofOnly<List<List<Passage>>>)
+    fails notation.Refusal {
+  proved require @is_of(done, is_mirrored)
+  claim succeeds == is_accepted(line) and @is_of(done + diagrams_on(line), is_mirrored)
+
   if lines.is_skipped(line) { return }
 
   diagram = notation.read_diagram(line)
   code = Code.of(diagram)
   if is_mirrored {
-    image = Code.of(diagram.mirrored())
+    mirrored = diagram.mirrored()
+    prove mirrored.passages == mirror_of(diagram.passages)
+    image = Code.of(mirrored)
     @keys.push(image)
     @is_same_code.push(image.steps == code.steps)
   } else {
@@ -80,7 +130,16 @@ fn Reading.add_line(edit self, line: [u8], is_mirrored: Bool) fails notation.Ref
 }
 
 // Empties the batch.
-simd fn Reading.add_batch(edit self, edit batch: Batch, is_mirrored: Bool) {
+simd fn Reading.add_batch(
+  edit self,
+  edit batch: Batch,
+  is_mirrored: Bool,
+  done: ProofOnly<List<List<Passage>>>,
+) {
+  proved require @is_of(done, is_mirrored)
+  claim batch.size == 0 and @is_of(done + old batch.diagrams, is_mirrored)
+
+  spec diagrams = batch.diagrams
   if batch.size == 0 { return }
 
   var found = [rows.blank; batch_size]
@@ -90,11 +149,19 @@ simd fn Reading.add_batch(edit self, edit batch: Batch, is_mirrored: Bool) {
     batch.mirror()
     batch.write_keys(edit images)
     for i in 0..batch.size {
+      invariant @is_of(done + diagrams[..i], true)
+
+      prove batch.diagrams[i] == mirror_of(diagrams[i])
+      proof same_key_is_same_code(images[i], found[i], batch.crossings_of(i), diagrams[i])
       @is_same_code.push(rows.differences(images[i], found[i]) == 0)
       @keys.push_row(batch.crossings_of(i), images[i])
     }
   } else {
-    for i in 0..batch.size { @keys.push_row(batch.crossings_of(i), found[i]) }
+    for i in 0..batch.size {
+      invariant @is_of(done + diagrams[..i], false)
+
+      @keys.push_row(batch.crossings_of(i), found[i])
+    }
   }
 
   batch.clear()
@@ -102,12 +169,23 @@ simd fn Reading.add_batch(edit self, edit batch: Batch, is_mirrored: Bool) {
 
 // Takes up to a batch of lines, and returns how many.
 simd fn Located.fill(edit self, tokens: [u8], edit at: Size, end: Size) -> Size {
+  claim result <= batch_size and at == tokens_start(tokens, old at, result)
+  claim every i in 0..result {
+    tokens_start(tokens, old at, i) < end and @has_line(i, tokens, tokens_start(tokens, old at, i))
+  }
+
   var slots: [Row; batch_size] = [rows.blank; batch_size], count = 0, start = at
   while count < batch_size and start < end {
+    invariant 0 <= count <= batch_size and start == tokens_start(tokens, at, count)
+    invariant every i in 0..count {
+      tokens_start(tokens, at, i) < end and @has_line(i, tokens, tokens_start(tokens, at, i))
+    }
+
     ahead = tokens[start..start + 64]
     row = lanes_of(k => ahead[k])
     ends = masks.bitmask_x64(k => row[k] == end_of_line)
     size = if ends != 0 { ends.trailing_zeros() } else { tokens[start..].find_or_end(end_of_line) }
+    proof first_end_is_found(tokens, start, ends)
     @tokens[count] = row
     @sizes[count] = size
     slots[count] = rows.as_row(slots_of(row))
@@ -152,35 +230,13 @@ spec fn visits_in(tokens: Lanes, size: Int) -> [Visit] {
   tokens[..size].map(token => Visit { crossing: u64(token % under), is_over: token < under })
 }
 
-proof fn opposites_pair_up(tokens: Lanes, partners: Lanes, size: Int) {
-  require 0 < size < 64
-  require every k in 0..size {
-    partners[k] < size and tokens[partners[k]] == tokens[k] ^ under
-  }
-
-  require every k in 0..size {
-    every j in 0..size { tokens[j] != tokens[k] or j == k }
-  }
-
-  spec passages = small.passages_in(partners, tokens, size)
-  claim is_paired(visits_in(tokens, size)) and joins(passages, visits_in(tokens, size))
-  claim diagram.is_diagram(passages) and size % 2 == 0
-
-  visits = visits_in(tokens, size)
-  prove every k in 0..size {
-    visits[partners[k]].crossing == visits[k].crossing
-      and visits[partners[k]].is_over != visits[k].is_over
-  }
-
-  prove diagram.is_diagram(passages)
-  code.standard_code_is_code(passages)
-}
-
 // Returns false unless every token is the only one of its kind, and has its opposite in the line.
 inline fn Located.push_if_paired(self, at: Size, edit batch: Batch) -> Bool {
   // It only takes steps that `Diagram.of` would, and pairs them in the same way.
+  proved require at < batch_size
   claim if result {
-    is_paired(@visits(at))
+    0 < @sizes[at] < 64
+      and is_paired(@visits(at))
       and batch.size == old batch.size + 1
       and (old batch.diagrams).is_prefix_of(batch.diagrams)
       and joins(batch.diagrams[old batch.size], @visits(at))

@@ -5,7 +5,7 @@ part proofs/small, proofs/tracings, proofs/packing, proofs/unpacking
 import masks
 import ./bits { bit_at, field_at }
 import ./code { are_different_steps, is_code }
-import ./diagram { Passage, is_diagram, is_mirror }
+import ./diagram { Passage, is_diagram, is_mirror, mirror_of }
 import ./keys { Key }
 import ./rows { Lanes, Row, as_lanes, as_row, has_bit, lanes_of, picked, row_of }
 import ./standard {
@@ -72,6 +72,7 @@ inline fn wrapped(places: Lanes, size: u8) -> Lanes {
 
 pub inline fn Batch.mirror(edit self) {
   claim @size == old @size
+    and every i in 0..@size { @crossings_of(i) == (old self).crossings_of(i) }
   claim every i in 0..@size { is_mirror(@diagrams[i], (old @diagrams)[i]) }
 
   for i in 0..@size {

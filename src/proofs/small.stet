@@ -11,12 +11,6 @@ pub spec fn passages_in(partners: Lanes, sides: Lanes, size: Int) -> [Passage] {
     .map(k => Passage { partner: partners[k % 64], is_over: sides[k % 64] < under })
 }
 
-spec fn mirror_of(passages: [Passage]) -> [Passage] {
-  claim is_mirror(result, passages)
-
-  passages.map(passage => Passage { ..passage, is_over: not passage.is_over })
-}
-
 spec fn side_of(is_over: Bool) -> Int {
   if is_over { 0 } else { under }
 }

@@ -1,0 +1,88 @@
+part of scanner
+
+// What reading a block has to give, a line at a time. None of this is compiled.
+
+pub spec fn are_keys(found: [Key], diagrams: [[Passage]], is_mirrored: Bool) -> Bool {
+  found.size == diagrams.size and every at, passages in diagrams {
+    found[at].is_of(standard_code(if is_mirrored { mirror_of(passages) } else { passages }))
+  }
+}
+
+pub spec fn Reading.is_of(self, diagrams: [[Passage]], is_mirrored: Bool) -> Bool {
+  are_keys(@keys.listed(), diagrams, is_mirrored)
+    and (not is_mirrored or are_same_codes(@is_same_code, diagrams))
+}
+
+spec fn are_same_codes(is_same: [Bool], diagrams: [[Passage]]) -> Bool {
+  is_same.size == diagrams.size and every at, passages in diagrams {
+    is_same[at] == (standard_code(mirror_of(passages)) == standard_code(passages))
+  }
+}
+
+// It got to the end of the text, or to the first line that has to be refused.
+pub spec fn is_progress(progress: Progress, text: [u8]) -> Bool {
+  count = accepted_count(progress)
+  count >= 0
+    and are_accepted(text, count)
+    and if progress.refusal is none {
+      line_start(text, count) == ended_size(text)
+    } else {
+      line_start(text, count) < text.size and not is_accepted(line_in(text, count))
+    }
+}
+
+pub spec fn diagrams_read(text: [u8], progress: Progress) -> [[Passage]] {
+  diagrams_in(text, accepted_count(progress))
+}
+
+spec fn accepted_count(progress: Progress) -> Int {
+  progress.line_count - Int(progress.refusal is not none)
+}
+
+spec fn is_ignored(line: [u8]) -> Bool {
+  line.trim_start().size == 0 or line.trim_start()[0] == '#'
+}
+
+spec fn is_accepted(line: [u8]) -> Bool { is_ignored(line) or diagram_on(line) is not none }
+
+spec fn are_accepted(text: [u8], count: Int) -> Bool {
+  every at in 0..count { is_accepted(line_in(text, at)) }
+}
+
+// The diagrams on the first `count` lines.
+spec fn diagrams_in(text: [u8], count: Int) -> [[Passage]] {
+  require text.size <= Size.max_items()
+  decreases count
+
+  if count <= 0 {
+    []
+  } else {
+    diagrams_in(text, count - 1) + diagrams_on(line_in(text, count - 1))
+  }
+}
+
+spec fn diagrams_on(line: [u8]) -> [[Passage]] {
+  if not is_ignored(line) and diagram_on(line) is some(passages) { [passages] } else { [] }
+}
+
+spec fn line_in(text: [u8], at: Int) -> [u8] {
+  claim result.size <= text.size
+
+  rest = text[min(line_start(text, at), text.size)..]
+  rest[..rest.find_or_end('\n')]
+}
+
+spec fn line_start(text: [u8], at: Int) -> Int {
+  decreases at
+  claim result >= 0
+
+  if at <= 0 {
+    0
+  } else {
+    line_start(text, at - 1) + length_from(text, line_start(text, at - 1), '\n') + 1
+  }
+}
+
+spec fn length_from(bytes: [u8], start: Int, ending: u8) -> Int {
+  bytes[start.clamp(0, bytes.size)..].find_or_end(ending)
+}
