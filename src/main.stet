@@ -101,6 +101,8 @@ fn print_codes(file: cli.FileOrDash?) -> u8 {
 
 // Nothing is saved unless every line is accepted, and no number is printed until it's saved.
 fn add(path: Path, file: cli.FileOrDash?) -> u8 {
+  claim before io.write_stdout(_) { adding.add returned _ }
+
   gathered = lines.fold(
     open(file),
     Gathering(),
@@ -170,6 +172,11 @@ fn print_stats(path: Path) -> u8 {
 }
 
 fn run(command: Command) -> u8 {
+  // A lookup prints nothing until the whole register has been checked or loaded.
+  claim before print(_, _) {
+    command is :code(_) or Stored.check_all returned _ or Loaded.of returned _
+  }
+
   match command {
     :code(file) => print_codes(file)
     :add(path, file) => add(path.path(), file)

@@ -132,6 +132,40 @@ test "a missing, mistaken or damaged register is reported and left alone" with s
   })
 }
 
+// The damage is in the page of the diagram with no crossings, which none of these asks about.
+test "every way of asking reports damage in a page that it doesn't need" with scenarios {
+  with_tool(() => {
+    _ = run_command("add r", input: "[]")
+    _ = run_command("add r two")
+    var damaged = read_file_bytes("r") else panic("add made it")
+    damaged[catalog.head_size + catalog.marker.size + 7] ^= 1
+    write_file("r", damaged)
+    write_file("long", trefoil.repeat(6000))
+    (command, input) = each(
+      ("find r", trefoil),
+      ("find r", ""),
+      ("find r", trefoil.repeat(300)),
+      ("find r", "junk"),
+      ("find r long", ""),
+      ("find r missing", ""),
+      ("mirror r", trefoil),
+      ("mirror r long", ""),
+      ("show r", "2"),
+      ("show r 2", ""),
+      ("show r 9", ""),
+      ("show r{" 2".repeat(300)}", ""),
+      ("stats r", ""),
+      ("add r", ""),
+      ("add r", trefoil),
+      ("add r", "O1 U1"),
+    )
+
+    expect run_command(command, input: input)
+      == CommandResult { exit_code: 3, stderr: "knots: the register is damaged\n" }
+    expect read_file_bytes("r") == damaged
+  })
+}
+
 test "a changed state byte doesn't undo the last add" with scenarios {
   with_tool(() => {
     _ = run_command("add r", input: trefoil)
