@@ -92,6 +92,19 @@ pub fn Head.pending(self) -> Link? {
   if @spare is some(link) and link.end > @last.end { link } else { none }
 }
 
+// Whatever the state byte is changed to, the head is refused or still has the newest link. If it
+// was finished, then it's refused unless the same slot counts.
+pub proof fn state_byte_loses_nothing(stored: [u8], head: Head, byte: u8, changed: Head) {
+  require stored.size == head_size, Head.decode(stored) returns first and first == head
+  require Head.decode(stored.with_item_at(state_start, byte)) returns second and second == changed
+  claim (changed.pending() else changed.last).end == (head.pending() else head.last).end
+  claim if head.is_finished() {
+    changed.last == head.last
+      and changed.state.slot == head.state.slot
+      and changed.pending() is none
+  }
+}
+
 fn new_head(last: Link) -> List<u8> {
   concat([magic, [State { slot: 0 }.encoded()], last.encoded(), retired.encoded()])
 }
@@ -247,12 +260,20 @@ fn Catalog.add_segment(edit self, take directory: Directory, pages_end: Size) fa
 pub fn Catalog.segment_count(self) -> Size { @segment_ends.size }
 
 pub fn Catalog.numbers_at(self, take ranks: List<Int>) -> List<Size> {
+  claim result.size == old ranks.size
+  claim every at, rank in old ranks { rank < 0 or result[at] == @numbering.index_of(rank) + 1 }
+
   @numbering.to_indexes(edit ranks)
   ranks.map(index => Size(index + 1))
 }
 
 // Skips the numbers that aren't in use.
 pub fn Catalog.ranks_of(self, numbers: [Int]) -> List<Int> {
+  // These are the ranks that `numbers_at` gives those numbers for.
+  spec in_use = numbers.filter(number => 1 <= number <= @size)
+  claim result.size == in_use.size
+  claim every at, rank in result { rank >= 0 and @numbering.index_of(rank) + 1 == in_use[at] }
+
   var ranks = List<Int>()
   ranks.reserve(numbers.size)
   for number in numbers {
