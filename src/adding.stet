@@ -79,7 +79,7 @@ fn create_or_convert(path: Path) {
 }
 
 fn append(file: io.File, head: Head, diagrams: Questions) {
-  // The last add's final sync may have failed, and then only a new write saves its diagrams.
+  // Even if nothing is new, the numbers can't be given until the file is on the disk.
   is_nothing_new = diagrams.piles.all(pile => pile.order.is_empty())
   if is_nothing_new and head.is_finished() { return save_state(file, head.state) }
 

@@ -2,11 +2,13 @@ import file_details
 import random
 import system { FakeDisk }
 import ./answers { Answers }
+import ./bits
 import ./keys { Keys }
 import ./loaded { Loaded }
 import ./model
 import ./questions { Gathering }
 import ./register { Register }
+import ./rows
 import ./scanner
 
 with Fs, Disk, FileInfo, FileControl = FakeDisk.new()
@@ -150,4 +152,65 @@ test "after an add that the disk failed, the next one's numbers survive a power 
   numbers = add_steps(asked)
   Disk.restart(each(0..10))
   expect numbers_of(asked) == numbers and numbers == List.filled_by(asked.size, at => Size(at + 1))
+}
+
+test "an add with nothing new still saves a register that was only just copied" {
+  _ = add_steps([[]])
+  io.save("r", io.read("r"), durable: false)
+  expect add_steps([[]]) == [1]
+  Disk.restart(each(0..10))
+  expect text_of([1]) == "[]\n"
+}
+
+test "an add removes what an unfinished one left, even if that's longer than its own segment" {
+  _ = add_steps([[]])
+  var file = io.read("r")
+  file[catalog.state_start] = State { ..Stored.open("r").head.state, is_adding: true }.encoded()
+  io.save("r", file + List.filled(5000, u8(7)))
+
+  _ = add_steps(model.all_tracings(each(0, 1)))
+  expect Stored.open("r").head.is_finished() and Stored.open("r").head.last.end == io.read("r").size
+}
+
+test "a merge refuses a register that has one diagram under two numbers" {
+  _ = add_steps([[]])
+  var gathering = Gathering()
+  gathering.add(keys_for([[]]))
+  append(io.open_to_write("r"), Stored.open("r").head, gathering.sorted())
+  before = io.read("r")
+  expect add_steps([], 2) fails catalog.Damaged {}
+  expect io.read("r") == before
+}
+
+// The index keeps ten bits of a hash, so it offers the registered leaf for some of these keys.
+test "a key that differs only at its end never gets a registered one's number" {
+  var rng = random.new(1), near = Keys()
+  crossings = each(24, 50)
+  diagram = model.random_diagram(crossings, edit rng)
+  _ = add_steps([diagram])
+
+  key = keys_for([diagram]).key(0).list()
+  last_bits = keys.layout_for(crossings).key_bits() - 14
+  for change in 0..1 << 14 {
+    var other = copy key
+    edit row = other[last_bits / 512]
+    bits.set_field(
+      edit row,
+      last_bits % 512,
+      14,
+      bits.field(row, last_bits % 512, 14) ^ u64(change),
+    )
+    near.push_rows(crossings, other)
+  }
+
+  file = Stored.open("r")
+  numbers = Loaded.of(file, :finding_numbers).numbers_of(near)
+  expect numbers[0] == 1 and numbers[1..].all(number => number == 0)
+  expect Register.in_file(file).numbers_of(near) == numbers
+}
+
+test "a key that isn't a code's is reported as damage, and not shown" {
+  var found = Keys()
+  found.push_row(each(3, 32), rows.blank)
+  expect Answers.of_diagrams([1], 1, found) fails catalog.Damaged {}
 }

@@ -5,6 +5,7 @@ import ./answers { Answers }
 import ./loaded { Loaded }
 import ./merging
 import ./questions { Gathering }
+import ./register { Register }
 import ./samples
 import ./scanner
 
@@ -110,6 +111,41 @@ test "any other byte is noticed, whatever it's changed to" {
   }
 }
 
+test "an earlier version's new register has the same link twice, and only the first may count" {
+  _ = add(adds[0])
+  var file = merging.merged(Stored.open("r"))
+  first = file[catalog.slot_start(0)..catalog.slot_start(1)].list()
+  file[catalog.slot_start(1)..head_size].copy_from(first)
+  expect numbers_in(Stored.of_bytes(file)) == [2, 1, 0, 0, 0]
+
+  file[catalog.state_start] = catalog.State { slot: 1, is_adding: each(false, true) }.encoded()
+  expect_refused(file, catalog.state_start)
+}
+
+test "a link that doesn't count yet is ignored if it leads far past the file's end" {
+  var file = sample()
+  file[catalog.state_start] = catalog.State { slot: 1, is_adding: true }.encoded()
+  wild = Link { start: file.size, end: 1 << 50, checksum: 0 }
+  file[catalog.slot_start(0)..catalog.slot_start(1)].copy_from(wild.encoded())
+  expect numbers_in(Stored.of_bytes(file)) == [2, 1, 3, 4, 5]
+}
+
+// These are enough pages to be shared among the cores.
+test "damage is noticed in each of many pages" {
+  _ = add(
+    List.filled_by(40, size => List.filled_by(size + 1, i => "O{i} U{i} ").join("")).join("\n")
+  )
+  file = io.read("r")
+  stored = Stored.open("r")
+  pages = stored.catalog.pages
+  expect pages.size == 40
+  for listing in pages {
+    var damaged = copy file
+    damaged[listing.start + 7] ^= 1
+    expect_refused(damaged, listing.start)
+  }
+}
+
 fn check_bytes(file: [u8]) {
   stored = Stored.of_bytes(file)
   stored.check_all()
@@ -188,6 +224,7 @@ fn use_fully(file: [u8]) {
   numbers = List.filled_by(contents.catalog.size, at => at + 1)
   found = contents.keys_of(numbers)
   expect Loaded.of(stored, :finding_numbers).numbers_of(found).map(number => Int(number)) == numbers
+  expect Register.in_file(stored).numbers_of(found).map(number => Int(number)) == numbers
   _ = Answers.of_diagrams(numbers, numbers.size, found)
   _ = merging.merged(stored)
 }

@@ -1,9 +1,11 @@
 #!/usr/bin/env python3
 # Runs the built program on millions of diagrams, on huge ones and beside itself, and compares a
 # sample of its codes with a plain version's.
+import fcntl
 import os
 import random
 import subprocess
+import time
 from concurrent.futures import ThreadPoolExecutor
 
 rng = random.Random(1)
@@ -91,6 +93,29 @@ def check_adds_at_once():
     assert set(map(int, numbers.split())) == set(range(1, len(set(codes.splitlines())) + 1))
 
 
+def check_lookup_waits_for_add():
+    """Plays an add that has the lock and is writing its link, or has yet to save it, and then gives up."""
+    knots("add", "waiting", text="[]")
+    with open("waiting", "rb") as file:
+        before = file.read()
+    knots("add", "waiting", text="O1 U1")
+    with open("waiting", "rb") as file:
+        after = file.read()
+
+    unsaved = before[:8] + b"\x96" + after[9:41] + before[41:73] + after[73:]
+    torn = before[:9] + after[9:25] + before[25:]
+    for meanwhile in (unsaved, torn):
+        with open("waiting", "r+b", buffering=0) as file:
+            fcntl.flock(file, fcntl.LOCK_EX)
+            file.write(meanwhile)
+            show = subprocess.Popen([os.environ["PROGRAM"], "show", "waiting", "1", "2"], stdout=subprocess.PIPE)
+            time.sleep(0.5)
+            file.seek(0)
+            file.write(before)
+            file.truncate()
+        assert show.communicate(timeout=60)[0] == b"[]\nnot registered\n"
+
+
 def check_huge_diagrams():
     tangle = [f"{side}{label}" for label in range(1, 300_001) for side in "OU"]
     rng.shuffle(tangle)
@@ -106,4 +131,5 @@ def check_huge_diagrams():
 
 check_millions()
 check_adds_at_once()
+check_lookup_waits_for_add()
 check_huge_diagrams()
