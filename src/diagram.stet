@@ -67,6 +67,7 @@ pub spec fn passages_of(visits: [Visit]) -> [Passage] {
 
   claim result.size == visits.size
   claim every at in 0..visits.size { result[at] == passage_of(visits, visits[at]) }
+  claim if visits.size <= Size.max_items() and is_paired(visits) { joins(result, visits) }
 
   visits.map(visit => passage_of(visits, visit))
 }

@@ -86,3 +86,46 @@ spec fn line_start(text: [u8], at: Int) -> Int {
 spec fn length_from(bytes: [u8], start: Int, ending: u8) -> Int {
   bytes[start.clamp(0, bytes.size)..].find_or_end(ending)
 }
+
+// The line is accepted with these steps, and `read_keys` would give it this key.
+pub spec fn is_read_as(line: [u8], visits: [Visit], key: Key) -> Bool {
+  notation.visits_on(line) == visits
+    and diagram_on(line) is some(passages)
+    and key.is_of(standard_code(passages))
+}
+
+// Two lines get the same key just when one is the other from another start, in either direction,
+// and with any labels, however each is written.
+pub proof fn one_key_for_each_diagram(
+  line: [u8],
+  visits: [Visit],
+  key: Key,
+  other_line: [u8],
+  other: [Visit],
+  other_key: Key,
+) {
+  require visits.size <= Size.max_items(), other.size <= Size.max_items()
+  require is_read_as(line, visits, key), is_read_as(other_line, other, other_key)
+  claim (key == other_key)
+    == any tracing in 0..max(2 * visits.size, 1) { standard.is_retracing(other, visits, tracing) }
+
+  unfold diagram_on(line)
+  unfold diagram_on(other_line)
+  (passages, other_passages) = (diagram.passages_of(visits), diagram.passages_of(other))
+  prove is_paired(visits)
+    and joins(passages, visits)
+    and is_paired(other)
+    and joins(other_passages, other)
+  code.standard_code_is_code(passages)
+  code.standard_code_is_code(other_passages)
+  keys.keys_match_codes(key, standard_code(passages), other_key, standard_code(other_passages))
+  if key == other_key {
+    standard.same_code_is_retracing(visits, passages, other, other_passages)
+  }
+
+  prove every tracing in 0..max(2 * visits.size, 1) {
+    if standard.is_retracing(other, visits, tracing) { key == other_key }
+  } by {
+    standard.retracing_keeps_code(visits, passages, other, other_passages, tracing)
+  }
+}
