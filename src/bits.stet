@@ -22,7 +22,6 @@ pub fn Bits.of(take words: List<u64>, size: Size) -> Bits? {
 
   if words.size != (size + 63) / 64 { return none }
   if size % 64 != 0 and words[size / 64] <<% (size % 64) != 0 { return none }
-  proof padding_is_clear(word_at(words, size / 64), size % 64)
   Bits { words, size }
 }
 
@@ -35,7 +34,6 @@ pub inline fn Bits.push(edit self, value: u64, width: Width) {
       == if i < old @size { bit_at(old @words, i) } else { has_bit(value, @size - 1 - i) }
   }
 
-  proof pushed_bits(word_at(@words, @size / 64), @size & 63, width, value)
   used = @size & 63
   aligned = value <<% (64 - width)
   if used == 0 {

@@ -64,18 +64,9 @@ pub simd fn MarkedPage.of(take page: Page, keys: [Row]) -> MarkedPage {
   key_rows = layout.key_rows()
   var bookmarks = List.filled(count * stride + 8 * key_rows, u64(0))
   for i, position in positions {
-    invariant if is_good {
-      every j in 0..i { is_bookmark(bookmarks, page, j, stride) }
-    }
-
     spec before = bookmarks
     bookmarks[i * stride] = position
     for column in 0..(stride - 1).ceil_div(8) {
-      invariant bookmarks.size == before.size
-        and bookmarks[i * stride] == position
-        and every j in 0..i * stride { bookmarks[j] == before[j] }
-      invariant has_path(bookmarks, i * stride + 1, keys, i * bookmark_spacing * key_rows, column)
-
       at = i * stride + 1 + 8 * column
       bookmarks[at..at + 8].copy_from(keys[i * bookmark_spacing * key_rows + column])
     }
@@ -120,7 +111,7 @@ pub inline fn MarkedPage.key_row(self, leaf: Leaf, column: Column) -> Row {
   loop {
     spec own = leaf - left
 
-    invariant left >= 0 and walk.is_at_bit(@page.words(), walk.next_bit())
+    // The path has all that the next leaf shares with the one before it.
     invariant if is_good {
       walk.is_before_leaf(@page, own)
         and @page.has_start(own, column.at, path, @page.shared_bits(own))
@@ -139,7 +130,6 @@ pub inline fn MarkedPage.key_row(self, leaf: Leaf, column: Column) -> Row {
       key = spliced(whole, column.share_of(key_bits), rows.blank)
       proof if is_good {
         key_is_rebuilt(@page, own, walk, column, path, whole)
-        zero_has_no_bits()
         rest_is_cleared(@page, own, column.at, whole, key)
       }
 

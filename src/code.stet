@@ -16,7 +16,6 @@ pub fn Code.of(diagram: Diagram) -> Code {
   claim result.steps == standard_code(diagram.passages)
 
   size = diagram.passages.size
-  proof standard.code_is_best(diagram.passages)
   proof standard_code_is_code(diagram.passages)
   if size == 0 { return Code.without_crossings() }
 
@@ -152,7 +151,6 @@ fn first_start(track: [Stop], size: Size, passages: ProofOnly<List<Passage>>) ->
     for i in 0..starts.size {
       invariant starts.size == before.size and 0 <= kept <= i
       invariant every j in i..starts.size { starts[j] == before[j] }
-      invariant every j in 0..kept { ties_with_best(passages, starts[j], distance + 1) }
       invariant if was_at < i { 0 <= winner_at < kept and starts[winner_at] == winner }
 
       start = starts[i]

@@ -82,10 +82,6 @@ spec fn passage_of(visits: [Visit], visit: Visit) -> Passage {
 pub proof fn one_way_to_join(passages: [Passage], visits: [Visit]) {
   require is_paired(visits), joins(passages, visits)
   claim passages == passages_of(visits)
-
-  prove every at in 0..visits.size { passages[at] == passage_of(visits, visits[at]) } by {
-    prove is_paired_at(visits, passages[at].partner)
-  }
 }
 
 fn Visit.opposite(self) -> Visit { Visit { crossing: @crossing, is_over: not @is_over } }

@@ -43,7 +43,6 @@ pub fn key_of(code: Code) -> List<u64> {
 
   layout = layout_for(code.crossings())
   var words = List.filled(layout.key_words(), u64(0))
-  proof zero_has_no_bits()
   for at, step in code.steps.first_items(layout.steps) {
     invariant words.size == layout.key_words() and has_steps(words, code.steps, at, layout.width)
 
@@ -65,12 +64,6 @@ pub fn code_of(key: [u64], crossings: Size) -> Code? {
   }
 
   if crossings == 0 {
-    prove every steps: List<Int> {
-      if steps.size == 0 and is_key(key, steps) { key.all(word => word == 0) }
-    } by {
-      empty_key_is_zero(key, steps)
-    }
-
     return if key.all(word => word == 0) { Code.without_crossings() } else { none }
   }
 

@@ -105,17 +105,13 @@ pub fn read_diagram(line: [u8]) -> Diagram fails Refusal {
   claim succeeds == (diagram_on(line) is not none)
   claim if succeeds { diagram_on(line) == result.passages }
 
-  proof unfold diagram_on(line)
   visits = read_visits(line)
-  made = Diagram.of(visits) catch unpaired {
+  Diagram.of(visits) catch unpaired {
     crossing = visits[unpaired.at].crossing
     overs = visits.count(visit => visit.crossing == crossing and visit.is_over)
     unders = visits.count(visit => visit.crossing == crossing and not visit.is_over)
     fail Refusal.unpaired(crossing, overs, unders)
   }
-
-  proof diagram.one_way_to_join(made.passages, visits)
-  made
 }
 
 fn read_visits(line: [u8]) -> List<Visit> fails Refusal {

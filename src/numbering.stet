@@ -63,14 +63,9 @@ pub proof fn merging_keeps_indexes(numbering: Numbering, had: [Int]) {
     indexes_go_by_batch(numbering, had.size, a, b)
   }
 
-  prove every a in 0..had.size {
-    every b in 0..a { had[a] != had[b] and now[a] != now[b] }
-  }
-
   prove every rank in 0..had.size { now[rank] == had[rank] } by {
-    prove 0 <= now[rank] < had.size
     order_sets_a_floor(had, now, rank)
-    order_sets_a_floor(now, had, rank)
+    order_sets_a_floor(now, had, rank)  // So neither index is the lower.
   }
 }
 
@@ -116,13 +111,12 @@ pub fn Numbering.of(take batches: List<Size>) -> Numbering {
     sorted[zeros..].copy_from(ones)
     ones.clear()
     proof choices_count_ones(choices, before, bit, sorted.size)
-    prove is_pass(choices, before, sorted, bit) by { unfold is_pass(choices, before, sorted, bit) }
+    prove is_pass(choices, before, sorted, bit)
     passes.push(Pass.of(choices))
     spec stages = stages + [sorted]
   }
 
   prove every rank, batch in old batches { batch_after(passes, 0, rank) == batch } by {
-    prove batch >> passes.size == 0 by { highest_has_most_bits(batch, highest) }
     stages_have_batches(stages, passes, sorted.size, 0, rank)
   }
 
@@ -137,7 +131,6 @@ pub fn Numbering.batches(self, leaf_count: Size) -> List<Size> {
 
   var batches: List<Size> = List.filled(leaf_count, 0), after = List<Size>()
   for bit, pass in reverse @passes {
-    invariant batches.size == leaf_count
     invariant if @is_for(leaf_count) {
       every at in 0..leaf_count { is_shifted(batches[at], batch_after(@passes, bit, at), bit) }
     }
@@ -179,10 +172,6 @@ pub simd fn Numbering.to_indexes(self, edit ranks: [Int]) {
   claim every i, rank in old ranks { rank < 0 or ranks[i] == @index_of(rank) }
 
   for done, pass in @passes {
-    invariant every i, rank in old ranks {
-      is_on_its_way(@passes, done, ranks[i], @index_of(rank)) or rank < 0
-    }
-
     for i, edit at in ranks {
       invariant every j, rank in old ranks {
         is_on_its_way(@passes, done + Int(j < i), ranks[j], @index_of(rank)) or rank < 0
@@ -199,10 +188,6 @@ pub fn Numbering.to_ranks(self, edit indexes: [Int]) {
   }
 
   for left, pass in reverse @passes {
-    invariant every i, index in old indexes {
-      is_on_its_way(@passes, left, indexes[i], index) or index < 0
-    }
-
     for i, edit at in indexes {
       invariant every j, index in old indexes {
         is_on_its_way(@passes, left + Int(j >= i), indexes[j], index) or index < 0
@@ -221,9 +206,6 @@ pub fn Numbering.all_ranks(self) -> List<Int> {
 
   var ranks = List.filled_by(@passes.first()?.choices.size else 0, rank => rank), ones = List<Int>()
   for done, pass in @passes {
-    invariant ranks.size == size_of(@passes)
-    invariant every at, rank in ranks { is_from(@passes, done, at, rank) }
-
     // Each rank is stored in both places, and only counted in one.
     ones.grow_to(ranks.size - pass.zeros + 1, 0)
     var zeros = 0
@@ -272,14 +254,12 @@ simd fn Pass.of(take choices: Bits) -> Pass {
   var ones = 0, ones_before_word = List.filled(choices.words.size, 0)
   for at, word in choices.words {
     invariant ones == ones_before(choices, 64 * at) and ones_before_word.size == choices.words.size
-    invariant every j in 0..at { ones_before_word[j] == ones_before(choices, 64 * j) }
 
     proof word_has_ones(choices, at, 64)
     ones_before_word[at] = ones
     ones += word.count_ones()
   }
 
-  proof padding_has_no_ones(choices, 64 * choices.words.size)
   Pass { zeros: choices.size - ones, choices, ones_before_word }
 }
 

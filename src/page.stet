@@ -71,8 +71,6 @@ pub simd fn shared_steps(layout: Layout, words: [u64], starts: [Size]) -> List<S
 
   var shared: List<Size> = List.filled(starts.size + 1, 0)
   for i in 1..starts.size {
-    invariant are_shared(shared, words, starts, layout.width, i)
-
     if starts.get(i + 16) is some(ahead) {
       words.prefetch(ahead)
       words.prefetch(ahead + 8)
@@ -108,9 +106,6 @@ pub fn Outline.of(layout: Layout, shared: [Size]) -> Outline {
 
   var nodes = 0, tail_steps = 0
   for leaf in 0..shared.size - 1 {
-    invariant nodes == closed_in(shared, leaf) + shared[leaf] - shared[0]
-    invariant tail_steps == tails_in(shared, layout.steps, leaf)
-
     nodes += depth_of(shared, leaf) - shared[leaf]
     tail_steps += layout.steps - depth_of(shared, leaf)
   }
@@ -153,7 +148,6 @@ pub simd fn Page.of(layout: Layout, words: [u64], starts: [Size]) -> Page {
   proof pieces_stay(with_labels, page.words(), plan, starts.size, labels.end)
 
   var tails = Pen { end: page.tails_start }
-  proof pen_begins(page.words(), tails, plan, starts.size, labels.end)
   for leaf, start in starts {
     invariant tails.end == plan.tail_piece(leaf).to
       and plan.is_built(tails.view(page.words()), starts.size + leaf, tails.end)
@@ -182,23 +176,17 @@ fn write_shape(shared: [Size], edit bytes: [u8]) {
   claim has_shape(words_in(bytes), shared, 8 * bytes.size)
 
   var changes = List.filled(bytes.size / 8, u64(0)), at = 0
-  proof zero_has_no_bits()
   for leaf in 0..shared.size - 1 {
     invariant at == down_in(shared, leaf) >= 0 and are_changes(changes, shared, leaf)
 
-    spec before = changes
     mark(edit changes, at)
     at += depth_of(shared, leaf) - shared[leaf]
     mark(edit changes, at)
     at += depth_of(shared, leaf) - shared[leaf + 1]
-    proof one_more_leaf(before, changes, shared, leaf)
   }
 
   var carry = u64(0)
   for i, change in changes {
-    invariant carry == Int(shape_bit(words_in(bytes), 64 * i - 1))
-      and follows_changes(words_in(bytes), changes, 64 * i)
-
     spec before = words_in(bytes)
     var word = change ^ carry
     for round in 0..6 { word ^= word <<% (1 << round) }
@@ -220,7 +208,6 @@ inline fn mark(edit words: [u64], at: Int) {
 
   claim 0 <= at < 64 * words.size
 
-  proof one_bit_is_set(bits.word_at(words, at >> 6), at & 63)
   words[at >> 6] |= u64(1) << (at & 63)
 }
 
@@ -321,9 +308,6 @@ inline fn row_from(bytes: [u8], bit: Int) -> Row {
   window = bytes[8 * (bit >> 6)..8 * (bit >> 6) + 72]
   first = rows.row_of(k => window.load_le64(8 * k))
   last = rows.row_of(k => window.load_le64(8 * k + 8))
-  prove every k in 0..8 {
-    first[k] == words_in(bytes)[bit / 64 + k] and last[k] == words_in(bytes)[bit / 64 + k + 1]
-  }
 
   row = rows.shifted(bit & 63, first, last)
   proof fields_make_row(row, words_in(bytes), bit)
@@ -354,7 +338,6 @@ inline fn Page.walk_from(self, shared: Int, closed: Int, tail: Int) -> Walk {
 
   start = 2 * closed + shared
   run_ends = run_ends_at(@padded, start >> 3)
-  proof low_bits_are_dropped(run_ends, start & 7)
   Walk {
     shared_bits: shared * @outline.layout.width,
     labels_origin: @labels_start + closed * @outline.layout.width,
@@ -385,11 +368,9 @@ inline fn Walk.pass_run(edit self, bytes: [u8]) -> Int {
     and @tail == old @tail
 
   while @run_ends == 0 {
-    invariant @next_bit() == from and 0 <= @window and from <= 8 * @window + 56
-    invariant are_run_ends(@run_ends, words_in(bytes), @window, from)
+    // The run goes on through every window that has been passed.
     invariant every at in from..8 * @window { not is_run_end(words_in(bytes), at) }
 
-    proof window_is_passed(words_in(bytes), @window, from)
     @window += 7
     @last_end -= 56
     @run_ends = run_ends_at(bytes, @window)
@@ -454,11 +435,7 @@ pub simd fn Page.unpack(self, edit keys: List<Row>) -> Bool {
     invariant at == 0 or @is_sound()
     invariant every done in 0..at { @has_column(Column { at: done, of: key_rows }, keys) }
 
-    spec before = keys
     if not @unpack_column(Column { at, of: key_rows }, edit keys) { return false }
-    prove every done in 0..at { @has_column(Column { at: done, of: key_rows }, keys) } by {
-      other_columns_stay(self, before, keys, Column { at, of: key_rows }, done)
-    }
   }
 
   for at in 1..@outline.leaves {
@@ -511,7 +488,6 @@ inline fn Page.unpack_column(self, column: Column, edit keys: [Row]) -> Bool {
       and @has_row(at - 1, column.at, last)
       and shared_at(@words(), at) >= 0
     invariant every leaf in 0..at { @is_sound_at(leaf) and @has_row_in(leaf, column, keys) }
-    invariant every i in 0..keys.size { i % column.of == column.at or keys[i] == (old keys)[i] }
 
     spec above = walk
     path_bits = walk.descend(bytes, width)

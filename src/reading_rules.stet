@@ -112,10 +112,6 @@ pub proof fn one_key_for_each_diagram(
   unfold diagram_on(line)
   unfold diagram_on(other_line)
   (passages, other_passages) = (diagram.passages_of(visits), diagram.passages_of(other))
-  prove is_paired(visits)
-    and joins(passages, visits)
-    and is_paired(other)
-    and joins(other_passages, other)
   code.standard_code_is_code(passages)
   code.standard_code_is_code(other_passages)
   keys.keys_match_codes(key, standard_code(passages), other_key, standard_code(other_passages))

@@ -176,11 +176,6 @@ simd fn Located.fill(edit self, tokens: [u8], edit at: Size, end: Size) -> Size 
 
   var slots: [Row; batch_size] = [rows.blank; batch_size], count = 0, start = at
   while count < batch_size and start < end {
-    invariant 0 <= count <= batch_size and start == tokens_start(tokens, at, count)
-    invariant every i in 0..count {
-      tokens_start(tokens, at, i) < end and @has_line(i, tokens, tokens_start(tokens, at, i))
-    }
-
     ahead = tokens[start..start + 64]
     row = lanes_of(k => ahead[k])
     ends = masks.bitmask_x64(k => row[k] == end_of_line)
@@ -273,8 +268,6 @@ simd fn tokens_of(text: [u8]) -> (List<u8>, Size) {
 
   var tokens = List.filled(text.size / 2 + 128, u8(0)), end = 0, before = Before {}, at = 0
   while at + window_size <= text.size {
-    invariant 0 <= at <= text.size and is_scanned(text, at, before, tokens, end)
-
     end = add_tokens(
       text[at..at + window_size],
       edit before,
@@ -289,7 +282,6 @@ simd fn tokens_of(text: [u8]) -> (List<u8>, Size) {
   var rest = [u8(' '); 2 * window_size]
   rest[..text.size - at].copy_from(text[at..])
   if text.last() is some(last) and last != '\n' { rest[text.size - at] = '\n' }
-  prove every k in 0..2 * window_size { rest[k] == byte_at(text, at + k) }
   end = add_tokens(
     rest[..window_size],
     edit before,
@@ -334,7 +326,6 @@ inline fn add_tokens(
   before_digit = masks.bitmask_x64(k => next[k] -% '0' < 10)
   after_digit = (digits <<% 1) | (before.digits >> 63)
   spec (text, at) = (spot.text, spot.at)
-  proof bits_move_up(digits, before.digits)
   prove every k in 0..64 {
     is_set(digits, k) == is_digit_at(text, at + k)
       and is_set(before_digit, k) == is_digit_at(text, at + k + 1)
@@ -345,7 +336,6 @@ inline fn add_tokens(
   minuses = masks.bitmask_x64(k => bytes[k] == '-') & ~after_digit
   unders = masks.bitmask_x64(k => bytes[k] | 0x20 == 'u') | minuses
   after_under = (unders <<% 1) | (before.unders >> 63)
-  proof bits_move_up(unders, before.unders)
   prove every k in 0..64 { is_set(unders, k) == is_under_mark(text, at + k) }
   prove every k in 0..64 { is_set(after_under, k) == is_under_mark(text, at + k - 1) }
   before = Before { digits, unders }

@@ -37,7 +37,6 @@ pub simd fn Page.search(self, keys: [Row]) -> List<Size?>? {
   (leaves, tails_end) = (@outline.leaves, @tails_start + @outline.tail_bits)
   in_key = spliced([u64.max_value(); 8], key_bits, rows.blank)
   proof mask_is_key(in_key, only_row, key_bits)
-  proof nothing_is_shared(self, rows.blank)
   var walk = @walk_from(0, 0, @tails_start), leaf = 0, own = rows.blank, at = 0, wanted = keys[0]
   loop {
     invariant leaf < leaves
@@ -61,8 +60,6 @@ pub simd fn Page.search(self, keys: [Row]) -> List<Size?>? {
     }
 
     while not rows.is_before(own, wanted) {
-      invariant @is_searched(keys, found, at, leaf, is_ordered) and wanted == keys[at]
-
       spec so_far = found
       if rows.differences(own, wanted) == 0 { found[at] = leaf }
       proof key_is_settled(self, keys, so_far, found, at, leaf, own, is_ordered)
@@ -73,10 +70,10 @@ pub simd fn Page.search(self, keys: [Row]) -> List<Size?>? {
 
     // A leaf that shares the bit where this one falls short of the key falls short there too.
     matched = rows.common_bits(own, wanted)
-    proof key_has_start(self, leaf, 0, own, matched + 1)
-    proof row_is_leaf(self, leaf, own)
     loop {
       invariant leaf < leaves and walk.is_at_leaf(self, leaf) and path_bits == @path_bits(leaf)
+
+      // Each leaf that's passed over has `own`'s bits, up to the one that falls short.
       invariant @has_start(leaf, 0, own, matched + 1)
         and @is_searched(keys, found, at, leaf, is_ordered)
 

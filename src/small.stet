@@ -76,15 +76,6 @@ pub inline fn Batch.mirror(edit self) {
   claim every i in 0..@size { is_mirror(@diagrams[i], (old @diagrams)[i]) }
 
   for i in 0..@size {
-    invariant @diagrams.size == @size
-    invariant every j in 0..@size {
-      are_stops(@forward[j], @backward[j], @crossings[j], @diagrams[j])
-    }
-
-    invariant every j in 0..@size {
-      @diagrams[j] == if j < i { mirror_of((old @diagrams)[j]) } else { (old @diagrams)[j] }
-    }
-
     spec (forward, backward) = (@forward[i], @backward[i])
     @forward[i] = lanes_of(k => @forward[i][k] ^ under)
     @backward[i] = lanes_of(k => @backward[i][k] ^ under)
@@ -113,7 +104,6 @@ pub simd fn Batch.write_keys(self, edit keys: [Row; batch_size]) {
   @find_first_tracings(edit tracings)
   for i in 0..@size {
     invariant every j in 0..i { are_kept_steps(tracings[j], standard_code(@diagrams[j])) }
-    invariant every j in i..@size { is_tracing(tracings[j], best(@diagrams[j])) }
 
     proof standard.code_is_best(@diagrams[i])
     tracings[i] = renumbered(tracings[i], @crossings[i], proof_only(best(@diagrams[i])))
@@ -125,7 +115,6 @@ pub simd fn Batch.write_keys(self, edit keys: [Row; batch_size]) {
     }
 
     proof code.standard_code_is_code(@diagrams[i])
-    proof kept_steps_fit(tracings[i], standard_code(@diagrams[i]), @crossings[i])
     keys[i] = packed(tracings[i], (2 * @crossings[i] - 1).bit_width())
     proof packed_is_key(keys[i], tracings[i], standard_code(@diagrams[i]), @crossings[i])
   }
@@ -181,17 +170,16 @@ inline fn Batch.find_first_tracings(self, edit tracings: Tracings) {
 
     invariant 0 <= count <= i and are_waiting(waiting, count, starts, i)
 
-    spec (was_waiting, was_count, were_left) = (waiting, count, starts)
     left = masks.clear_first_set_bit(starts[i])
     waiting[count] = u8(i)
     count += Int(left != 0)
     tracings[i] = @first_along(i, origins[i], starts[i], lengths[i])
     proof first_run_is_searched(@diagrams[i], origins[i], lengths[i], starts[i], left, tracings[i])
     starts[i] = left
-    proof one_more_waits(was_waiting, was_count, were_left, i, waiting, count, starts, i)
   }
 
   while count > 0 {
+    // Each diagram has its best tracing, or that's along a run that it has left.
     invariant every j in 0..@size {
       is_searched(@diagrams[j], origins[j], lengths[j], starts[j], tracings[j])
     }
@@ -212,9 +200,6 @@ inline fn Batch.find_first_tracings(self, edit tracings: Tracings) {
 
       i = Int(waiting[turn])
       spec (was_waiting, was_count, were_left, so_far) = (waiting, count, starts, tracings[i])
-      prove done <= i < @size and starts[i] != 0 and every j in done..i { starts[j] == 0 } by {
-        none_wait_between(queue, queue_size, at_first, @size, turn)
-      }
 
       left = masks.clear_first_set_bit(starts[i])
       waiting[count] = u8(i)
@@ -232,16 +217,12 @@ inline fn Batch.find_first_tracings(self, edit tracings: Tracings) {
         tracings[i],
       )
       starts[i] = left
-      proof one_more_waits(was_waiting, was_count, were_left, done, waiting, count, starts, i)
       spec done = i + 1
     }
-
-    proof none_wait_between(queue, queue_size, at_first, @size, queue_size)
   }
 
   prove every i in 0..@size { is_tracing(tracings[i], best(@diagrams[i])) } by {
     prove starts[i] == 0
-    search_is_over(@diagrams[i], origins[i], lengths[i], tracings[i])
   }
 }
 
@@ -252,11 +233,15 @@ inline fn longest_runs(ones: u64) -> (u64, u64) {
   two = ones & (ones >> 1)
   four = two & (two >> 2)
   eight = four & (four >> 4)
-  prove are_runs(ones, ones, 1) by { unfold are_runs(ones, ones, 1) }
-  proof runs_join(ones, ones, 1, ones, 1)
-  proof runs_join(ones, two, 2, two, 2)
-  proof runs_join(ones, four, 4, four, 4)
-  proof runs_join(ones, eight, 8, eight, 8)
+  prove are_runs(ones, ones, 1)
+
+  // Each mask has the runs that are twice as long as the last one's.
+  proof {
+    runs_join(ones, ones, 1, ones, 1)
+    runs_join(ones, two, 2, two, 2)
+    runs_join(ones, four, 4, four, 4)
+    runs_join(ones, eight, 8, eight, 8)
+  }
 
   var starts = ones, length = u64(1)
   lengthen(edit starts, edit length, eight & (eight >> 8), 16)
@@ -282,8 +267,6 @@ inline fn lengthen(edit starts: u64, edit length: u64, runs: u64, extra: u64) {
     if are_runs(starts, ones, length) and are_runs(runs, ones, extra) {
       are_runs(starts & (runs >> Int(length)), ones, length + extra)
     }
-  } by {
-    runs_join(ones, starts, length, runs, extra)
   }
 
   longer = starts & (runs >> Int(length))
@@ -297,9 +280,7 @@ inline fn Batch.first_along(self, at: Size, origin: u64, starts: u64, length: u6
   claim is_first_along(result, @diagrams[at], origin, length, starts)
 
   spec passages = @diagrams[at]
-  prove starts.trailing_zeros() < passages.size by {
-    first_start_is_inside(passages, origin, length, starts)
-  }
+  prove starts.trailing_zeros() < passages.size
 
   size = u8(2 * @crossings[at])
   start = u8.wrap(origin) +% u8(starts.trailing_zeros())
@@ -336,8 +317,6 @@ inline fn earlier(a: Lanes, b: Lanes) -> Lanes {
 
   lower = masks.bitmask_x64(k => a[k] < b[k])
   higher = masks.bitmask_x64(k => a[k] > b[k])
-  proof lowest_bit(lower)
-  proof lowest_bit(higher)
   prove is_earlier(if lower.trailing_zeros() < higher.trailing_zeros() { a } else { b }, a, b)
   choice = u64(0) -% u64(Int(lower.trailing_zeros() < higher.trailing_zeros()))
   lanes_of(k => if has_bit(choice, k) { a[k] } else { b[k] })
@@ -352,13 +331,11 @@ inline fn renumbered(stops: Lanes, crossings: Crossings, turns: ProofOnly<List<T
 
   is_new = lanes_of(k => u8(Int(stops[k] & ~under == first_meeting)))
   met = running_totals(is_new)
-  prove every k in 0..turns.size { is_new[k] == Int(turns[k].partner > k) }
   proof totals_count_crossings(met, is_new, turns, turns.size)
   met_earlier = picked(met, lanes_of(k => u8(k) +% stops[k]))
   labels = lanes_of(k => if stops[k] & ~under == first_meeting { met[k] } else { met_earlier[k] })
   prove every k in 0..turns.size { labels[k] == 1 + met_before(turns, min(k, turns[k].partner)) }
   steps = lanes_of(k => labels[k] -% 1 +% if stops[k] >= under { u8(crossings) } else { 0 })
-  prove every k in 0..turns.size { steps[k] == standard.step_at(turns, k) }
   lanes_of(k => if u8(k) < u8(2 * crossings - 1) { steps[k] } else { 0 })
 }
 
@@ -372,11 +349,8 @@ inline fn running_totals(counts: Lanes) -> Lanes {
   for round in 0..3 { words = row_of(k => words[k] +% (words[k] <<% (8 << round))) }
 
   var totals = as_lanes(words)
-  prove every k in 0..8 { words[k] == summed(at_first[k]) }
   proof words_are_summed(counts, at_first, words, totals)
   for round in 0..3 {
-    invariant are_totals(totals, counts, 8 << round)
-
     spec before = totals
     carried = picked(totals, carriers[round])
     totals =
@@ -408,7 +382,6 @@ inline fn packed(steps: Lanes, width: Int) -> Row {
       row_of(k => ((words[k] & half) <<% (width << round)) | ((words[k] >> (8 << round)) & half))
   }
 
-  prove every k in 0..8 { words[k] == squeezed(at_first[k], width) }
   bytes = as_lanes(words)
   closed = picked(bytes, packings[width])
   key = as_row(closed)
@@ -448,7 +421,6 @@ pub inline fn steps_of(key: Row, crossings: Crossings) -> Lanes? {
 
   last = u8(2 * crossings - 1)
   steps = unpacked(key, last.bit_width())
-  prove last.bit_width() == keys.width_for(2 * crossings)
   prove first_lanes(steps, last) == kept
 
   // With the lanes past the end filled in, a code lacks only one number below 64.
@@ -473,7 +445,6 @@ inline fn numbers_in(lanes: Lanes) -> u64 {
 
   words = as_row(lanes)
   var taken_in_word = rows.blank, taken = u64(0)
-  proof no_numbers(lanes)
   for byte in 0..8 {
     invariant every k in 0..8 { has_numbers(taken_in_word[k], lanes, 8 * k, 8 * k + byte) }
 
@@ -490,7 +461,6 @@ inline fn numbers_in(lanes: Lanes) -> u64 {
   for k in 0..8 {
     invariant has_numbers(taken, lanes, 0, 8 * k)
 
-    proof numbers_join(taken, taken_in_word[k], lanes, 0, 8 * k, 8 * k + 8)
     taken |= taken_in_word[k]
   }
 
@@ -513,7 +483,6 @@ inline fn unpacked(key: Row, width: Int) -> Lanes {
       row_of(k => ((words[k] >> (width << round)) & field) | ((words[k] & field) <<% (8 << round)))
   }
 
-  prove every k in 0..8 { words[k] == spread(at_first[k], width) }
   steps = as_lanes(words)
   proof gaps_are_opened(steps, words, at_first, opened, bytes, key, width)
   steps

@@ -126,24 +126,7 @@ pub proof fn retracing_keeps_code(
   claim standard_code(other_passages) == standard_code(passages)
 
   size = passages.size
-  if size > 0 {
-    prove is_moved(other_passages, passages, tracing) by {
-      prove every i in 0..size {
-        other_passages[i].partner
-          == distance_to(size, tracing, passages[place(size, tracing, i)].partner)
-      } by {
-        at = place(size, tracing, i)
-        prove visits[place(size, tracing, other_passages[i].partner)]
-          == visits[passages[at].partner]
-        prove place(size, tracing, other_passages[i].partner) == passages[at].partner
-      }
-    }
-
-    moving_keeps_code(other_passages, passages, tracing)
-  } else {
-    unfold standard_code(passages)
-    unfold standard_code(other_passages)
-  }
+  if size > 0 { moving_keeps_code(other_passages, passages, tracing) }
 }
 
 // Nothing else is forgotten: two diagrams have the same code only if one is the other retraced.
@@ -159,24 +142,6 @@ pub proof fn same_code_is_retracing(
   claim is_retracing(other, visits, tracing_between(other_passages, passages))
 
   size = passages.size
-  tracing = tracing_between(other_passages, passages)
-  prove is_diagram(passages) and is_diagram(other_passages)
-  prove other_passages.size == size by {
-    prove standard_code(passages) == code_from(passages, standard_tracing(passages))
-    prove standard_code(other_passages)
-      == code_from(other_passages, standard_tracing(other_passages))
-  }
 
-  if size > 0 {
-    same_code_is_moved(other_passages, passages)
-    prove every i in 0..size {
-      every j in 0..size {
-        (other[i].crossing == other[j].crossing)
-          == (visits[place(size, tracing, i)].crossing == visits[place(size, tracing, j)].crossing)
-      }
-    } by {
-      partners_share_crossings(other, other_passages, i, j)
-      partners_share_crossings(visits, passages, place(size, tracing, i), place(size, tracing, j))
-    }
-  }
+  if size > 0 { same_code_is_moved(other_passages, passages) }
 }

@@ -29,18 +29,7 @@ proof fn counts_are_small(page: Page, leaf: Int) {
     and closed_before(words, leaf) + shared_at(words, leaf) <= leaf * steps
   claim 0 <= tails_before(words, steps, leaf) <= leaf * steps
 
-  prove page.is_sound_at(leaf)
-  if leaf > 0 {
-    counts_are_small(page, leaf - 1)
-    prove page.is_sound_at(leaf - 1)
-  }
-}
-
-proof fn counts_are_packed(a: Count, b: Count, c: Count) {
-  spec word = u64(a | (b << count_bits) | (c << (2 * count_bits)))
-  claim word & count_mask == a
-    and (word >> count_bits) & count_mask == b
-    and (word >> (2 * count_bits)) & count_mask == c by bits
+  if leaf > 0 { counts_are_small(page, leaf - 1) }
 }
 
 proof fn position_fits(page: Page, leaf: Int) {
@@ -53,10 +42,6 @@ proof fn position_fits(page: Page, leaf: Int) {
   claim has_counts_of(u64(shared | (closed << count_bits) | (tail << (2 * count_bits))), page, leaf)
 
   counts_are_small(page, leaf)
-  prove page.is_sound_at(leaf)
-  prove leaf * steps <= leaf * steps * width <= max_key_bits
-  prove tail <= leaf * steps * width
-  counts_are_packed(shared, closed, tail)
 }
 
 // The words from `start` are `count` of the rows from `first`.
@@ -88,10 +73,6 @@ proof fn bookmark_stays(before: [u64], after: [u64], page: Page, at: Int, stride
     at * stride + stride <= end <= before.size == after.size
   require every j in 0..end { after[j] == before[j] }
   claim is_bookmark(after, page, at, stride)
-
-  unfold is_bookmark(before, page, at, stride)
-  unfold is_bookmark(after, page, at, stride)
-  prove agree_below(before, after, 64 * end)
 }
 
 proof fn one_more_bookmark(
@@ -120,19 +101,12 @@ proof fn one_more_bookmark(
     bookmark_stays(before, after, page, j, stride, at * stride)
   }
 
-  prove 0 <= page.shared_bits(leaf) <= 64 * (stride - 1)
   prove every i in 0..min(page.shared_bits(leaf), page.key_bits()) {
     bit_at(after, 64 * (at * stride + 1) + i) == page.key_bit(leaf, i)
   } by {
     column = i / row_bits
     prove page.has_row_in(leaf, Column { at: column, of: page.key_rows() }, keys)
-    row = keys[leaf * page.key_rows() + column]
-    unfold page.has_row(leaf, column, row)
-    prove after[at * stride + 1 + i / 64] == row[i / 64 % 8]
-    prove bit_at(row, i % row_bits) == page.key_bit(leaf, i)
   }
-
-  unfold is_bookmark(after, page, at, stride)
 }
 
 proof fn bookmark_is_read(
@@ -154,11 +128,4 @@ proof fn bookmark_is_read(
 
   claim has_counts_of(bookmarks[at * stride], page, leaf)
     and page.has_start(leaf, column, row, page.shared_bits(leaf))
-
-  unfold is_bookmark(bookmarks, page, at, stride)
-  prove every i in 0..row_bits {
-    bit_at(row, i) == bit_at(bookmarks, 64 * (at * stride + 1) + column * row_bits + i)
-  }
-
-  unfold page.has_start(leaf, column, row, page.shared_bits(leaf))
 }

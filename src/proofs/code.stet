@@ -49,10 +49,6 @@ proof fn stop_is_turn(track: [Stop], passages: [Passage], start: Int, distance: 
   claim track[start + distance].is_under != turn.is_over
   claim track[start + distance].gap
     == distance - turn.partner + if turn.partner > distance { passages.size } else { 0 }
-
-  prove is_stop(track[start + distance], passages, start + distance)
-  prove passage_at(start + distance, passages.size)
-    == standard.place(passages.size, tracing_at(start, passages.size), distance)
 }
 
 proof fn orders_follow_ranks(track: [Stop], passages: [Passage], start: Int, distance: Int) {
@@ -67,7 +63,6 @@ proof fn orders_follow_ranks(track: [Stop], passages: [Passage], start: Int, dis
 
   stop_is_turn(track, passages, start, distance)
   stop_is_turn(track, passages, winner, distance)
-  standard.code_is_best(passages)
   standard.tracing_is_whole(passages, tracing_at(start, passages.size))
   standard.best_is_never_beaten(passages, tracing_at(start, passages.size), distance)
 }
@@ -77,7 +72,6 @@ pub proof fn standard_code_is_code(passages: [Passage]) {
   claim is_code(standard_code(passages)) and standard_code(passages).size == passages.size
 
   turns = best(passages)
-  standard.code_is_best(passages)
   standard.half_are_new(turns)
   prove every i in 0..turns.size { 0 <= step_at(turns, i) < turns.size } by {
     standard.label_is_in_range(turns, i)
@@ -86,8 +80,6 @@ pub proof fn standard_code_is_code(passages: [Passage]) {
   prove every i in 0..turns.size {
     every j in 0..i { step_at(turns, j) != step_at(turns, i) }
   } by {
-    standard.label_is_in_range(turns, i)
-    standard.label_is_in_range(turns, j)
     (one, other) = (min(i, turns[i].partner), min(j, turns[j].partner))
     standard.met_grows(turns, min(one, other), max(one, other))
   }
@@ -101,6 +93,5 @@ pub proof fn last_step_is_forced(a: [Int], b: [Int]) {
   if a.size > 0 {
     pigeonhole_in_range(a, step => step, 0, a.size)
     prove any step in a { step == b[a.size - 1] }
-    prove a[a.size - 1] == b[a.size - 1]
   }
 }

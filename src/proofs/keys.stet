@@ -47,34 +47,17 @@ proof fn one_more_step(before: [u64], after: [u64], steps: [Int], at: Int, width
   claim has_steps(after, steps, at + 1, width)
 
   prove every k in 0..at { field_at(after, k * width, width) == steps[k] } by {
-    prove k * width + width <= at * width
     bits.same_field(before, after, k * width, width)
   }
 
-  bits.field_has_bits(after, at * width, width)
   bits.high_bits_are_clear(u64(steps[at]), width)
   bits.same_bits(field_at(after, at * width, width), u64(steps[at]))
-}
-
-proof fn empty_key_is_zero(words: [u64], steps: [Int]) {
-  require steps.size == 0, is_key(words, steps)
-  claim every k in 0..words.size { words[k] == 0 } by {
-    prove every j in 0..64 { not has_bit(words[k], j) } by {
-      prove not bit_at(words, 64 * k + 63 - j)
-    }
-
-    zero_has_no_bits()
-    bits.same_bits(words[k], 0)
-  }
 }
 
 proof fn padding_keeps_key(words: [u64], padded: [u64], steps: [Int]) {
   require is_key(words, steps), padded.size >= words.size
   require every k in 0..padded.size { padded[k] == bits.word_at(words, k) }
   claim is_key(padded, steps)
-
-  zero_has_no_bits()
-  prove every i in 0..64 * padded.size { bit_at(padded, i) == bit_at(words, i) }
 }
 
 proof fn same_fields_same_bits(a: [u64], b: [u64], count: Int, width: Int) {

@@ -90,7 +90,6 @@ proof fn passes_sort(passes: [Pass], size: Int, done: Int, a: Int, b: Int) {
   if done < passes.size {
     choices = passes[done].choices
     pass_sorts(choices, a, b)
-    pass_sorts(choices, b, a)
     passes_sort(passes, size, done + 1, moved(choices, a), moved(choices, b))
   }
 }
@@ -108,7 +107,6 @@ proof fn order_sets_a_floor(a: [Int], b: [Int], at: Int) {
 
   if a[at] > 0 {
     pigeonhole_in_range(a, number => number, 0, a.size)
-    prove any number in a { number == a[at] - 1 }
     if a.find_where(number => number == a[at] - 1) is some(lower) {
       order_sets_a_floor(a, b, lower)
     }
@@ -118,9 +116,6 @@ proof fn order_sets_a_floor(a: [Int], b: [Int], at: Int) {
 proof fn single_bit(words: [u64], at: Int) {
   require 0 <= at
   claim bits.field_at(words, at, 1) == Int(bit_at(words, at))
-
-  bits.field_has_bits(words, at, 1)
-  prove has_bit(bits.field_at(words, at, 1), 0) == bit_at(words, at)
 }
 
 spec fn highest_bits(word: u64, count: Int) -> u64 {
@@ -143,14 +138,6 @@ proof fn word_has_ones(choices: Bits, word: Int, count: Int) {
     word_has_ones(choices, word, count - 1)
     one_more_is_counted(choices.words[word], count - 1)
   }
-}
-
-proof fn padding_has_no_ones(choices: Bits, end: Int) {
-  require choices.size <= end
-  decreases end
-  claim ones_before(choices, end) == ones_before(choices, choices.size)
-
-  if end > choices.size { padding_has_no_ones(choices, end - 1) }
 }
 
 // The mask has a bit for each choice of this kind in the word, from its bit `from` on.
@@ -180,16 +167,12 @@ proof fn next_is_lowest(mask: u64, choices: Bits, is_one: Bool, word: Int, from:
   claim count_of(choices, is_one, 64 * word + next) == count_of(choices, is_one, 64 * word + from)
   claim are_left(mask & (mask -% 1), choices, is_one, word, next + 1)
 
-  prove every k in 0..64 { k >= next or not has_bit(mask, k) } by bits
-  prove next == 64 or has_bit(mask, next) by bits
   prove every k in 0..64 {
     has_bit(mask & (mask -% 1), k) == (has_bit(mask, k) and k > next)
   } by bits
 
   prove every k in from..next + 1 {
     count_of(choices, is_one, 64 * word + k) == count_of(choices, is_one, 64 * word + from)
-  } by {
-    prove k == from or not has_bit(mask, k - 1)
   }
 }
 
@@ -233,11 +216,6 @@ spec fn are_stages(stages: [[Int]], passes: [Pass], size: Int) -> Bool {
     }
 }
 
-proof fn highest_has_most_bits(batch: Size, highest: Size) {
-  require batch <= highest
-  claim highest.bit_width() < 64 and batch >> highest.bit_width() == 0 by bits
-}
-
 proof fn stages_have_batches(stages: [[Int]], passes: [Pass], size: Int, done: Int, at: Int) {
   require are_stages(stages, passes, size), 0 <= done <= passes.size < 64, 0 <= at < size
   require 0 <= stages[done][at] <= 1 << 56, stages[done][at] >> passes.size == 0
@@ -246,8 +224,6 @@ proof fn stages_have_batches(stages: [[Int]], passes: [Pass], size: Int, done: I
 
   if done < passes.size {
     choices = passes[done].choices
-    unfold is_pass(choices, stages[done], stages[done + 1], done)
-    pass_sorts(choices, at, at)
     stages_have_batches(stages, passes, size, done + 1, moved(choices, at))
     lowest_bit_comes_off(stages[done][at], done)
   }
@@ -265,7 +241,4 @@ spec fn is_shifted(batch: Int, high_part: Int, bit: Int) -> Bool {
 proof fn one_more_bit(batch: Size, high_part: Int, choice: Int, bit: Int) {
   require 0 <= bit < 62, 0 <= choice <= 1, is_shifted(batch, high_part, bit + 1)
   claim is_shifted(batch | (choice << bit), choice + 2 * high_part, bit)
-
-  prove batch % (2 << bit) == 0
-  prove batch | (choice << bit) == batch + (choice << bit) by bits
 }

@@ -49,8 +49,6 @@ proof fn words_are_summed(counts: Lanes, before: Row, after: Row, totals: Lanes)
   } by {
     only_lowest_bits(before[k / 8])
     word_is_summed(before[k / 8])
-    prove totals[k] == byte_of(after[k / 8], k % 8) and counts[k] == byte_of(before[k / 8], k % 8)
-    prove k % 8 == 0 or totals[k - 1] == byte_of(after[k / 8], k % 8 - 1)
   }
 }
 
@@ -125,8 +123,6 @@ spec fn key_byte(key: Row, at: Int) -> u8 {
 proof fn key_bytes_have_bits(key: Row, at: Int) {
   require 0 <= at < 512
   claim bit_at(key, at) == is_set(key_byte(key, at / 8), 7 - at % 8)
-
-  bytes_have_bits(key[at / 64], 63 - at % 64)
 }
 
 proof fn low_bytes_have_bits(key: Row, words: Row, width: Int, k: Int, at: Int) {
@@ -138,27 +134,16 @@ proof fn low_bytes_have_bits(key: Row, words: Row, width: Int, k: Int, at: Int) 
   prove key_byte(key, k * width + at / 8) == byte_of(words[k], width - 1 - at / 8)
 }
 
-proof fn eighth_has_bits(word: u64, at: Int, width: Int) {
-  require 0 <= at < 8, 1 <= width <= 6
-  claim every j in 0..64 {
-    is_set(eighth(word, at, width), j) == (j < width and is_set(word, (7 - at) * width + j))
-  } by bits
-}
-
 proof fn low_bytes_have_fields(key: Row, words: Row, width: Int, k: Int, at: Int) {
   require has_low_bytes(key, words, width), 0 <= k < 8, 0 <= at < 8
   claim field_at(key, (8 * k + at) * width, width) == eighth(words[k], at, width)
 
   (found, wanted) = (field_at(key, (8 * k + at) * width, width), eighth(words[k], at, width))
-  bits.field_has_bits(key, (8 * k + at) * width, width)
-  eighth_has_bits(words[k], at, width)
   prove every j in 0..64 { is_set(found, j) == is_set(wanted, j) } by {
     if j < width {
       low_bytes_have_bits(key, words, width, k, at * width + width - 1 - j)
     }
   }
-
-  bits.same_bits(found, wanted)
 }
 
 proof fn gaps_are_closed(
@@ -177,7 +162,6 @@ proof fn gaps_are_closed(
   require every k in 0..64 { closed[k] == bytes[packings[width][k] & 63] }
   claim is_packed(key, steps, width)
 
-  prove every at in 0..64 { key_byte(key, at) == closed[at / 8 * 8 + 7 - at % 8] }
   prove every k in 0..8 {
     every byte in 0..width {
       key_byte(key, k * width + byte) == byte_of(words[k], width - 1 - byte)
@@ -189,37 +173,25 @@ proof fn gaps_are_closed(
   prove every k in 0..64 { field_at(key, k * width, width) == steps[k] } by {
     low_bytes_have_fields(key, words, width, k / 8, k % 8)
     word_is_squeezed(at_first[k / 8], width)
-    prove byte_of(at_first[k / 8], k % 8) == steps[k]
   }
 
   word_is_squeezed(at_first[0], width)
   prove every i in 64 * width..512 { not bit_at(key, i) } by {
-    key_bytes_have_bits(key, i)
     packings_pad(width, i / 8)
     prove key_byte(key, i / 8) == 0
   }
-
-  unfold is_packed(key, steps, width)
 }
 
 proof fn packings_pick(width: Int, k: Int, byte: Int) {
   require 1 <= width <= 6, 0 <= k < 8, 0 <= byte < width
 
   spec at = k * width + byte
-  claim packings[width][at / 8 * 8 + 7 - at % 8] == 8 * k + width - 1 - byte by { cases width }
+  claim packings[width][at / 8 * 8 + 7 - at % 8] == 8 * k + width - 1 - byte
 }
 
 proof fn packings_pad(width: Int, at: Int) {
   require 1 <= width <= 6, 8 * width <= at < 64
-  claim packings[width][at / 8 * 8 + 7 - at % 8] == 7 by { cases width }
-}
-
-proof fn kept_steps_fit(lanes: Lanes, steps: [Int], crossings: Crossings) {
-  require is_code(steps), steps.size == 2 * crossings, are_kept_steps(lanes, steps)
-
-  spec width = keys.width_for(steps.size)
-  claim width == (2 * crossings - 1).bit_width() and width <= 6
-  claim every k in 0..64 { lanes[k] < 1 << width }
+  claim packings[width][at / 8 * 8 + 7 - at % 8] == 7
 }
 
 proof fn packed_is_key(key: Row, lanes: Lanes, steps: [Int], crossings: Crossings) {
@@ -232,13 +204,10 @@ proof fn packed_is_key(key: Row, lanes: Lanes, steps: [Int], crossings: Crossing
 
   claim Key { crossings, rows: [key] }.is_of(steps)
 
-  unfold is_packed(key, lanes, width)
   prove keys.words_of([key]) == key[..]
   prove every i in (steps.size - 1) * width..64 * width { not bit_at(key, i) } by {
     k = i / width
     prove steps.size - 1 <= k < 64 and k * width <= i < k * width + width
-    prove field_at(key, k * width, width) == 0
     bits.field_has_bits(key, k * width, width)
-    prove not is_set(field_at(key, k * width, width), k * width + width - 1 - i)
   }
 }

@@ -14,13 +14,6 @@ proof fn opposites_pair_up(tokens: Lanes, partners: Lanes, size: Int) {
   claim is_paired(visits_in(tokens, size)) and joins(passages, visits_in(tokens, size))
   claim diagram.is_diagram(passages) and size % 2 == 0
 
-  visits = visits_in(tokens, size)
-  prove every k in 0..size {
-    visits[partners[k]].crossing == visits[k].crossing
-      and visits[partners[k]].is_over != visits[k].is_over
-  }
-
-  prove diagram.is_diagram(passages)
   code.standard_code_is_code(passages)
 }
 
@@ -30,7 +23,6 @@ proof fn same_key_is_same_code(image: Row, own: Row, crossings: Int, passages: [
   require Key { crossings, rows: [image] }.is_of(standard_code(mirror_of(passages)))
   claim (image == own) == (standard_code(mirror_of(passages)) == standard_code(passages))
 
-  code.standard_code_is_code(passages)
   code.standard_code_is_code(mirror_of(passages))
   keys.keys_match_codes(
     Key { crossings, rows: [image] },
@@ -63,9 +55,6 @@ proof fn first_end_is_found(tokens: [u8], start: Int, ends: u64) {
     start + 64 <= tokens.size,
     every k in 0..64 { is_set(ends, k) == (tokens[start + k] == end_of_line) }
   claim ends == 0 or ends.trailing_zeros() == length_from(tokens, start, end_of_line)
-
-  prove ends == 0 or is_set(ends, ends.trailing_zeros()) by bits
-  prove every k in 0..64 { k >= ends.trailing_zeros() or not is_set(ends, k) } by bits
 }
 
 spec fn is_rest(rest: [u8], text: [u8], line: Int) -> Bool {
@@ -89,8 +78,6 @@ spec fn is_caught_up(
 proof fn last_line_has_token(text: [u8], at: Int) {
   require 0 <= at
   claim at >= ended_size(text) or tokens_before(text, at) < tokens_before(text, ended_size(text))
-
-  if at < ended_size(text) - 1 { tokens_grow(text, at, ended_size(text) - 1) }
 }
 
 // No token is the opposite of an unusual one, or of the end of a line.
@@ -106,10 +93,7 @@ proof fn tokens_are_in_line(tokens: [u8], text: [u8], from: Int, to: Int) {
     at < tokens.size and is_in_line(tokens[at])
   }
 
-  if from < to {
-    tokens_are_in_line(tokens, text, from, to - 1)
-    prove is_stored(tokens, text, to - 1)
-  }
+  if from < to { tokens_are_in_line(tokens, text, from, to - 1) }
 }
 
 proof fn line_is_located(text: [u8], tokens: [u8], line: Int, start: Int) {
@@ -123,17 +107,7 @@ proof fn line_is_located(text: [u8], tokens: [u8], line: Int, start: Int) {
   claim tokens_before(text, to) == start + length_from(tokens, start, end_of_line)
   claim tokens_before(text, to + 1) == tokens_before(text, to) + 1
 
-  line_follows_ending(text, line)
-  prove from < text.size
-  prove byte_at(text, to) == '\n' and is_stored(tokens, text, to)
   tokens_are_in_line(tokens, text, from, to)
-  prove tokens[start..][tokens_before(text, to) - start] == end_of_line
-}
-
-proof fn line_follows_ending(text: [u8], line: Int) {
-  claim line_start(text, line) == 0
-    or line_start(text, line) > text.size
-    or text[line_start(text, line) - 1] == '\n'
 }
 
 spec fn visit_of(token: u8) -> Visit {
@@ -174,7 +148,6 @@ proof fn steps_are_tokens(text: [u8], tokens: [u8], from: Int, line: [u8], at: I
       prove is_digit_at(text, start) and start < end and not is_digit_at(text, start - 1)
       next = start + 1 + Int(is_digit_at(text, start + 1))
       prove next <= end
-      prove start + 1 == end or is_usual(text, start + 1)
       prove next == end or is_usual(text, next)
       prove not is_digit_at(text, next)
       prove notation.label_start(line, at - from) == start - from
@@ -182,9 +155,7 @@ proof fn steps_are_tokens(text: [u8], tokens: [u8], from: Int, line: [u8], at: I
       prove is_stored(tokens, text, start)
         and tokens_before(text, start) == first
         and tokens_before(text, start + 1) == first + 1
-      prove tokens_before(text, next) == first + 1
       prove value_of_digits(line[start - from..next - from], 10) == tokens[first] % under
-      prove notation.visit_at(line, at - from) == visit_of(tokens[first])
       steps_are_tokens(text, tokens, from, line, next)
     }
   }
@@ -215,12 +186,8 @@ proof fn usual_line_is_read(text: [u8], tokens: [u8], from: Int, to: Int, visits
 
   line = text[from..to]
   (start, end) = (to - line.trim_start().size, from + line.trim_end().size)
-  prove every at in from..start { text[at].is_space() } by { prove line[at - from].is_space() }
-  prove every at in end..to { text[at].is_space() } by { prove line[at - from].is_space() }
   blanks_have_no_tokens(text, from, start)
   blanks_have_no_tokens(text, end, to)
-  prove start < to and not text[start].is_space() and start < end and not text[end - 1].is_space()
-  prove is_usual(text, start)
   steps_are_tokens(text, tokens, from, line.trim_end(), start)
 }
 
@@ -246,9 +213,7 @@ proof fn paired_line_is_read(
 
   (to, visits) = (from + length_from(text, from, '\n'), located.visits(at))
   line_is_located(text, tokens, line, start)
-  line_follows_ending(text, line)
   tokens_are_in_line(tokens, text, from, to)
-  prove every k in 0..visits.size { visits[k] == visit_of(tokens[start + k]) }
   prove every k in 0..visits.size { tokens[start + k] < unusual } by {
     prove is_in_line(tokens[start + k]) and is_in_line(tokens[start + passages[k].partner])
   }
@@ -256,12 +221,8 @@ proof fn paired_line_is_read(
   prove every i in from..to { is_usual(text, i) } by {
     tokens_grow(text, i, to)
     if from < i { tokens_grow(text, from, i) }
-    prove is_stored(tokens, text, i)
-    prove not has_token(text, i) or tokens[start + (tokens_before(text, i) - start)] < unusual
   }
 
   usual_line_is_read(text, tokens, from, to, visits)
-  prove line_in(text, line) == text[from..to]
   diagram.one_way_to_join(passages, visits)
-  unfold diagram_on(line_in(text, line))
 }

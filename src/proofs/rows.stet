@@ -7,9 +7,7 @@ spec fn rotated(first: u64, last: u64, kept: u64, count: u64) -> u64 {
 proof fn rotation_joins_words(first: u64, last: u64, offset: Int) {
   require 0 <= offset < 64
   claim rotated(first, last, u64.max_value() >> offset, u64(offset))
-      == field_in(first, last, offset, 64) by {
-    cases offset
-  }
+    == field_in(first, last, offset, 64)
 }
 
 proof fn shifts_join_words(first: Row, last: Row, offset: Int) {
@@ -52,13 +50,6 @@ fn are_head_masks(table: [Row]) -> Bool {
   true
 }
 
-proof fn table_has_masks(count: Int, k: Int) {
-  require 0 <= count <= row_bits, 0 <= k < 8
-  claim head_masks[count][k] == head_mask(count - 64 * k)
-
-  prove are_head_masks(head_masks)
-}
-
 proof fn masks_splice(joined: Row, head: Row, count: Int, rest: Row) {
   require 0 <= count <= row_bits
   require every k in 0..8 {
@@ -68,7 +59,6 @@ proof fn masks_splice(joined: Row, head: Row, count: Int, rest: Row) {
   claim every i in 0..row_bits {
     bit_at(joined, i) == bit_at(if i < count { head } else { rest }, i)
   } by {
-    table_has_masks(count, i / 64)
     mask_splices(head[i / 64], rest[i / 64], count - 64 * (i / 64), i % 64)
   }
 }
@@ -106,9 +96,6 @@ proof fn first_word_decides(a: Row, b: Row, word: Int) {
     first_bit_decides(a[word], b[word])
     at = 64 * word + (a[word] ^ b[word]).leading_zeros()
     prove every i in 0..at { digits_of(a)[i] == digits_of(b)[i] }
-    prove digits_of(a)[at] == Int(a[word] > b[word]) and digits_of(b)[at] == Int(a[word] < b[word])
-    prove parting(digits_of(a), digits_of(b), 0) == at
-      and parting(digits_of(b), digits_of(a), 0) == at
   }
 }
 
@@ -162,13 +149,7 @@ proof fn byte_is_counted(mask: u64, k: Int, count: Int) {
   claim selected_before(mask, 8 * k + count)
     == selected_before(mask, 8 * k) + (byte & ((u64(1) << count) - 1)).count_ones()
 
-  if count > 0 {
-    byte_is_counted(mask, k, count - 1)
-    prove (byte & ((u64(1) << count) - 1)).count_ones()
-      == (byte & ((u64(1) << (count - 1)) - 1)).count_ones()
-        + Int(bits.is_set(byte, count - 1)) by bits
-    prove bits.is_set(byte, count - 1) == bits.is_set(mask, 8 * k + count - 1) by bits
-  }
+  if count > 0 { byte_is_counted(mask, k, count - 1) }
 }
 
 proof fn place_is_offset(places: u64, byte: u64, k: Int, bit: Int) {
@@ -180,7 +161,7 @@ proof fn place_is_offset(places: u64, byte: u64, k: Int, bit: Int) {
 
   spec lower = (byte & ((u64(1) << bit) - 1)).count_ones()
   claim lower < byte.count_ones() <= 8 by bits
-  claim byte_of(places | (0x0808_0808_0808_0808 * u64(k)), lower & 7) == 8 * k + bit by { cases k }
+  claim byte_of(places | (0x0808_0808_0808_0808 * u64(k)), lower & 7) == 8 * k + bit
 }
 
 proof fn eight_more_places(before: Lanes, after: Lanes, mask: u64, k: Int) {
@@ -195,7 +176,6 @@ proof fn eight_more_places(before: Lanes, after: Lanes, mask: u64, k: Int) {
     and has_places(after, mask, 8 * k + 8)
 
   byte_is_counted(mask, k, 8)
-  prove byte & ((u64(1) << 8) - 1) == byte
   loaded_word_has_bytes(after, count)
   prove are_set_places(set_places)
   prove every at in 8 * k..8 * k + 8 {
@@ -205,7 +185,6 @@ proof fn eight_more_places(before: Lanes, after: Lanes, mask: u64, k: Int) {
   } by {
     bit = at - 8 * k
     byte_is_counted(mask, k, bit)
-    prove bits.is_set(byte, bit) == bits.is_set(mask, 8 * k + bit) by bits
     if bits.is_set(mask, at) { place_is_offset(set_places[Int(byte)], byte, k, bit) }
   }
 }

@@ -13,25 +13,10 @@ spec fn Page.digits_of(self, leaf: Int) -> [Int] {
 proof fn row_is_leaf(page: Page, leaf: Int, row: Row) {
   claim page.has_row(leaf, 0, row) == (digits_of(row) == page.digits_of(leaf))
   claim if page.has_row(leaf, 0, row) { ends_by(row, page.key_bits()) }
-
-  unfold page.has_row(leaf, 0, row)
-  if digits_of(row) == page.digits_of(leaf) {
-    prove every at in 0..row_bits { bit_at(row, at) == page.key_bit(leaf, at) } by {
-      prove digits_of(row)[at] == page.digits_of(leaf)[at]
-    }
-
-    prove every at in page.key_bits()..row_bits { not bit_at(row, at) } by {
-      unfold page.key_bit(leaf, at)
-    }
-  }
 }
 
 spec fn ends_by(row: Row, count: Int) -> Bool {
   every at in count..row_bits { not bit_at(row, at) }
-}
-
-spec fn Page.falls_short(self, leaf: Int, key: Row) -> Bool {
-  not is_at_most(digits_of(key), @digits_of(leaf))
 }
 
 // The keys before `at` are answered, and the leaves before `leaf` are before all the other keys.
@@ -63,12 +48,6 @@ spec fn Page.is_answered(
     })
 }
 
-proof fn nothing_is_shared(page: Page, row: Row) {
-  claim page.has_start(0, 0, row, page.shared_bits(0))
-
-  unfold page.has_start(0, 0, row, page.shared_bits(0))
-}
-
 proof fn key_is_settled(
   page: Page,
   keys: [Row],
@@ -89,14 +68,7 @@ proof fn key_is_settled(
     prove every later in leaf..page.outline.leaves { not page.has_row(later, 0, keys[at]) } by {
       row_is_leaf(page, leaf, own)
       row_is_leaf(page, later, keys[at])
-      standard.order_is_total(digits_of(own), digits_of(keys[at]))
-      if digits_of(own) == digits_of(keys[at]) {
-        prove every i in 0..row_bits { bit_at(own, i) == bit_at(keys[at], i) } by {
-          prove digits_of(own)[i] == digits_of(keys[at])[i]
-        }
-
-        bits.same_string(own, keys[at])
-      }
+      if digits_of(own) == digits_of(keys[at]) { bits.same_string(own, keys[at]) }
     }
   }
 }
@@ -116,14 +88,9 @@ proof fn leaf_falls_short(
   claim page.is_searched(keys, found, at, leaf + 1, is_ordered)
 
   matched = parting(digits_of(own), digits_of(keys[at]), 0)
-  prove parting(digits_of(keys[at]), digits_of(own), 0) == matched
-  unfold page.has_start(leaf, 0, own, matched + 1)
-  prove every i in 0..matched + 1 { page.digits_of(leaf)[i] == digits_of(own)[i] } by {
-    unfold page.key_bit(leaf, i)
-  }
+  prove every i in 0..matched + 1 { page.digits_of(leaf)[i] == digits_of(own)[i] }
 
   prove parting(digits_of(keys[at]), page.digits_of(leaf), 0) == matched
-  prove page.falls_short(leaf, keys[at])
   if is_ordered {
     prove every i in at..keys.size { not page.has_row(leaf, 0, keys[i]) } by {
       row_is_leaf(page, leaf, keys[i])
@@ -134,13 +101,4 @@ proof fn leaf_falls_short(
 proof fn start_carries_on(page: Page, leaf: Int, row: Row, count: Int) {
   require 0 < leaf, page.has_start(leaf - 1, 0, row, count)
   claim page.has_start(leaf, 0, row, min(count, page.shared_bits(leaf)))
-
-  kept = min(count, page.shared_bits(leaf))
-  unfold page.has_start(leaf - 1, 0, row, count)
-  unfold page.has_start(leaf, 0, row, kept)
-  prove every i in 0..row_bits {
-    i >= min(kept, page.key_bits()) or bit_at(row, i) == page.key_bit(leaf, i)
-  } by {
-    unfold page.key_bit(leaf, i)
-  }
 }

@@ -4,15 +4,11 @@ pub proof fn order_is_total(a: [Int], b: [Int]) {
   require a.size == b.size
   claim is_at_most(a, b) or is_at_most(b, a)
   claim if is_at_most(a, b) and is_at_most(b, a) { a == b }
-
-  prove parting(a, b, 0) == parting(b, a, 0)
 }
 
 pub proof fn order_is_transitive(a: [Int], b: [Int], c: [Int]) {
   require a.size == b.size == c.size, is_at_most(a, b), is_at_most(b, c)
   claim is_at_most(a, c)
-
-  prove parting(a, c, 0) == min(parting(a, b, 0), parting(b, c, 0))
 }
 
 pub spec fn code_from(passages: [Passage], tracing: Int) -> [Int] {
@@ -25,14 +21,7 @@ proof fn first_tracing_is_first(passages: [Passage], last: Int, other: Int) {
   claim is_at_most(code_from(passages, first_tracing(passages, last)), code_from(passages, other))
 
   if last > 0 {
-    so_far = code_from(passages, first_tracing(passages, last - 1))
-    order_is_total(so_far, code_from(passages, last))
-    if other < last {
-      first_tracing_is_first(passages, last - 1, other)
-      if not is_at_most(so_far, code_from(passages, last)) {
-        order_is_transitive(code_from(passages, last), so_far, code_from(passages, other))
-      }
-    }
+    if other < last { first_tracing_is_first(passages, last - 1, other) }
   }
 }
 
@@ -105,8 +94,6 @@ proof fn moving_keeps_code(other: [Passage], passages: [Passage], moved_by: Int)
   back = tracing_from(size, start, (first >= size) != is_turned)
   tracings_match(other, passages, moved_by, back, first)
   first_tracing_is_first(other, 2 * size - 1, back)
-
-  order_is_total(standard_code(other), standard_code(passages))
 }
 
 // The turns come in pairs that lead to each other, one over and one under.
@@ -168,7 +155,6 @@ pub proof fn half_are_new(turns: [Turn]) {
   claim 2 * met_before(turns, turns.size) == turns.size
 
   met_takes_two_steps(turns, turns.size)
-  prove every count in 0..turns.size + 1 { reaching(turns, count, turns.size) == 0 }
 }
 
 pub proof fn label_is_in_range(turns: [Turn], at: Int) {
@@ -196,10 +182,7 @@ proof fn same_ranks_meet_alike(a: [Turn], b: [Turn], count: Int) {
   decreases count
   claim every k in 0..count + 1 { met_before(a, k) == met_before(b, k) }
 
-  if count > 0 {
-    same_ranks_meet_alike(a, b, count - 1)
-    prove rank_at(a, count - 1) == rank_at(b, count - 1)
-  }
+  if count > 0 { same_ranks_meet_alike(a, b, count - 1) }
 }
 
 // After equal ranks, the next steps compare as their ranks do.
@@ -210,14 +193,11 @@ proof fn ranks_sort_as_steps(a: [Turn], b: [Turn], at: Int) {
 
   same_ranks_meet_alike(a, b, at)
   label_is_in_range(a, at)
-  label_is_in_range(b, at)
-  (first, other) = (min(at, a[at].partner), min(at, b[at].partner))
-  if first < other { met_grows(a, first, other) }
 }
 
 proof fn same_ranks_same_steps(a: [Turn], b: [Turn], count: Int) {
   require is_whole(a), is_whole(b), 0 <= count <= a.size == b.size, agree_before(a, b, count)
-  claim every k in 0..count { step_at(a, k) == step_at(b, k) } by { ranks_sort_as_steps(a, b, k) }
+  claim every k in 0..count { step_at(a, k) == step_at(b, k) }
 }
 
 pub proof fn same_ranks_same_code(a: [Turn], b: [Turn]) {
@@ -234,8 +214,6 @@ pub proof fn code_is_best(passages: [Passage]) {
   require is_diagram(passages)
   claim standard_code(passages) == renumbered(best(passages))
   claim is_whole(best(passages))
-
-  if passages.size > 0 { tracing_is_whole(passages, standard_tracing(passages)) }
 }
 
 // No tracing that has matched the best one so far has a lower rank at the next step.
@@ -245,7 +223,6 @@ pub proof fn best_is_never_beaten(passages: [Passage], tracing: Int, at: Int) {
   claim rank_at(best(passages), at) <= rank_at(traced(passages, tracing), at)
 
   tracing_is_whole(passages, tracing)
-  tracing_is_whole(passages, standard_tracing(passages))
   first_tracing_is_first(passages, 2 * passages.size - 1, tracing)
   same_ranks_same_steps(traced(passages, tracing), best(passages), at)
   ranks_sort_as_steps(traced(passages, tracing), best(passages), at)
@@ -257,18 +234,12 @@ proof fn same_code_same_turns(a: [Turn], b: [Turn]) {
 
   prove every count in 0..a.size + 1 { agree_before(a, b, count) } by {
     if count > 0 {
-      prove agree_before(a, b, count - 1)
-      prove renumbered(a)[count - 1] == renumbered(b)[count - 1]
       ranks_sort_as_steps(a, b, count - 1)
       ranks_sort_as_steps(b, a, count - 1)
     }
   }
 
   prove agree_before(a, b, a.size)
-  prove every k in 0..a.size { a[k] == b[k] } by {
-    prove rank_at(a, k) == rank_at(b, k)
-    prove rank_at(a, a[k].partner) == rank_at(b, a[k].partner)
-  }
 }
 
 // If the diagrams have the same code, this tracing of `passages` is `other`.
@@ -291,7 +262,6 @@ proof fn same_code_is_moved(other: [Passage], passages: [Passage]) {
   tracing_is_whole(passages, first)
   same_code_same_turns(best(other), best(passages))
   prove 0 <= moved_by < 2 * size and (first >= size) == ((own >= size) != (moved_by >= size))
-  prove place(size, first, 0) == place(size, moved_by, place(size, own, 0))
   prove every i in 0..size {
     other[i].is_over == passages[place(size, moved_by, i)].is_over
       and other[i].partner
@@ -299,13 +269,7 @@ proof fn same_code_is_moved(other: [Passage], passages: [Passage]) {
   } by {
     k = distance_to(size, own, i)
     prove place(size, own, k) == i
-    prove best(other)[k] == best(passages)[k]
     places_compose(size, moved_by, own, first, k)
     distances_compose(size, moved_by, own, first, passages[place(size, first, k)].partner)
   }
-}
-
-proof fn partners_share_crossings(visits: [Visit], passages: [Passage], i: Int, j: Int) {
-  require is_paired(visits), joins(passages, visits), 0 <= i < visits.size, 0 <= j < visits.size
-  claim (visits[i].crossing == visits[j].crossing) == (i == j or passages[i].partner == j)
 }

@@ -67,13 +67,6 @@ spec fn is_scanned(text: [u8], at: Int, before: Before, tokens: [u8], end: Int) 
     and is_set(before.unders, 63) == is_under_mark(text, at - 1)
 }
 
-proof fn bits_move_up(mask: u64, before: u64) {
-  claim every k in 0..64 {
-    is_set((mask <<% 1) | (before >> 63), k)
-      == if k == 0 { is_set(before, 63) } else { is_set(mask, k - 1) }
-  } by bits
-}
-
 proof fn kept_are_counted(kept: u64, text: [u8], at: Int, count: Int) {
   require 0 <= at, 0 <= count <= 64, every k in 0..64 { is_set(kept, k) == has_token(text, at + k) }
   decreases count

@@ -37,12 +37,6 @@ spec fn is_earlier(chosen: Lanes, a: Lanes, b: Lanes) -> Bool {
   }
 }
 
-proof fn lowest_bit(mask: u64) {
-  claim (mask.trailing_zeros() == 64) == (mask == 0) by bits
-  claim mask == 0 or (mask >> (mask.trailing_zeros() & 63)) & 1 == 1 by bits
-  claim every k in 0..64 { k >= mask.trailing_zeros() or (mask >> k) & 1 == 0 } by bits
-}
-
 spec fn is_set(mask: u64, at: Int) -> Bool { 0 <= at < 64 and (mask >> at) & 1 == 1 }
 
 proof fn stops_are_traced(
@@ -72,22 +66,12 @@ proof fn no_tracing_is_earlier(lanes: Lanes, passages: [Passage], tracing: Int) 
   claim is_no_earlier(lanes, best(passages))
 
   turns = traced(passages, tracing)
-  standard.code_is_best(passages)
-  standard.tracing_is_whole(passages, tracing)
-  prove every k in 0..turns.size {
-    (mark_at(turns, k) == mark_at(best(passages), k))
-        == (rank_at(turns, k) == rank_at(best(passages), k))
-      and (mark_at(turns, k) < mark_at(best(passages), k))
-        == (rank_at(turns, k) < rank_at(best(passages), k))
-  }
 
   prove every k in 0..turns.size {
     if has_marks(lanes, best(passages), k) { lanes[k] >= mark_at(best(passages), k) }
   } by {
     standard.best_is_never_beaten(passages, tracing, k)
   }
-
-  unfold is_no_earlier(lanes, best(passages))
 }
 
 proof fn earlier_keeps_best(chosen: Lanes, a: Lanes, b: Lanes, turns: [Turn]) {
@@ -95,14 +79,9 @@ proof fn earlier_keeps_best(chosen: Lanes, a: Lanes, b: Lanes, turns: [Turn]) {
   claim is_no_earlier(chosen, turns)
   claim if is_tracing(a, turns) or is_tracing(b, turns) { is_tracing(chosen, turns) }
 
-  unfold is_no_earlier(a, turns)
-  unfold is_no_earlier(b, turns)
   if is_tracing(a, turns) or is_tracing(b, turns) {
     prove every count in 0..turns.size + 1 { has_marks(chosen, turns, count) } by {
-      if count > 0 {
-        prove has_marks(chosen, turns, count - 1)
-        prove chosen[count - 1] == mark_at(turns, count - 1)
-      }
+      if count > 0 { prove has_marks(chosen, turns, count - 1) }
     }
   }
 }
@@ -116,14 +95,6 @@ spec fn are_overs(overs: u64, origin: Int, passages: [Passage]) -> Bool {
   }
 }
 
-proof fn rotation_moves_bits(mask: u64, by_count: Int, size: Int) {
-  require 0 <= by_count < size < 64, mask >> size == 0
-  claim every k in 0..64 {
-    is_set(((mask >> by_count) | (mask <<% ((size - by_count) & 63))) & ((u64(1) << size) - 1), k)
-      == (k < size and is_set(mask, in_lap(by_count + k, size)))
-  } by bits
-}
-
 proof fn overs_are_rotated(in_place: u64, origin: Int, overs: u64, passages: [Passage]) {
   require is_diagram(passages), 0 < passages.size < 64, in_place >> passages.size == 0
   require every k in 0..passages.size { is_set(in_place, k) == passages[k].is_over }
@@ -135,9 +106,6 @@ proof fn overs_are_rotated(in_place: u64, origin: Int, overs: u64, passages: [Pa
 
   an_under = if passages[0].is_over { Int(passages[0].partner) } else { 0 }
   prove not is_set(in_place, an_under)
-  prove origin <= an_under and not is_set(in_place, origin) by bits
-  rotation_moves_bits(in_place, origin, passages.size)
-  unfold are_overs(overs, origin, passages)
 }
 
 spec fn is_run(ones: u64, from: Int, length: Int) -> Bool {
@@ -153,22 +121,6 @@ spec fn are_runs(starts: u64, ones: u64, length: Int) -> Bool {
 proof fn runs_join(ones: u64, starts: u64, length: Int, runs: u64, extra: Int) {
   require 0 < length < 64, 0 < extra, are_runs(starts, ones, length), are_runs(runs, ones, extra)
   claim are_runs(starts & (runs >> length), ones, length + extra)
-
-  joined = starts & (runs >> length)
-  unfold are_runs(starts, ones, length)
-  unfold are_runs(runs, ones, extra)
-  unfold are_runs(joined, ones, length + extra)
-  prove every k in 0..64 {
-    is_set(joined, k) == (is_set(starts, k) and is_set(runs, k + length))
-  } by bits
-
-  prove every k in 0..64 { is_set(joined, k) == is_run(ones, k, length + extra) } by {
-    prove is_run(ones, k, length + extra)
-      == (is_run(ones, k, length) and is_run(ones, k + length, extra))
-    prove k + length < 64 or not is_run(ones, k + length, extra) by {
-      prove not is_set(ones, k + length) or k + length < 64
-    }
-  }
 }
 
 // The bit for the run that the best tracing begins along.
@@ -221,10 +173,7 @@ proof fn best_begins_with_overs(passages: [Passage], tracing: Int, count: Int) {
 
   if count > 0 {
     best_begins_with_overs(passages, tracing, count - 1)
-    standard.code_is_best(passages)
     standard.tracing_is_whole(passages, tracing)
-    prove every k in 0..count { rank_at(traced(passages, tracing), k) == k }
-    prove every k in 0..count - 1 { rank_at(best(passages), k) == k }
     standard.best_is_never_beaten(passages, tracing, count - 1)
   }
 }
@@ -241,18 +190,9 @@ proof fn best_begins_with_run(
   claim is_unsearched(passages, origin, length, starts)
 
   size = passages.size
-  unfold are_overs(overs, origin, passages)
-  unfold are_runs(starts, overs, length)
   prove is_set(overs, in_lap(passages[origin].partner + size - origin, size))
-  prove overs != 0
-  lowest_bit(starts)
   first = starts.trailing_zeros()
-  prove is_run(overs, first, length)
   prove is_set(overs, first + length - 1)
-  prove first + length <= size
-  prove every k in 0..64 { k < size or not is_set(starts, k) } by {
-    prove k < size or not is_set(overs, k)
-  }
 
   nothing_is_above(starts, size)
 
@@ -267,8 +207,6 @@ proof fn best_begins_with_run(
 proof fn nothing_is_above(mask: u64, size: Int) {
   require 0 <= size < 64, every k in 0..64 { k < size or not is_set(mask, k) }
   claim mask >> size == 0
-
-  prove mask >> size == 0 or is_set(mask, size + (mask >> size).trailing_zeros()) by bits
 }
 
 // It can't go around the end, where there's an under.
@@ -280,22 +218,11 @@ proof fn best_is_along_run(passages: [Passage], overs: u64, origin: Int, length:
 
   (size, tracing) = (passages.size, standard_tracing(passages))
   run = best_run(passages, origin, length)
-  unfold are_overs(overs, origin, passages)
   prove not best(passages)[standard.distance_to(size, tracing, origin)].is_over
-  prove 0 <= run <= size - length
   prove every k in run..run + length { is_set(overs, k) } by {
     distance = if tracing < size { k - run } else { run + length - 1 - k }
     prove place(size, tracing, distance) == in_lap(origin + k, size)
-    prove best(passages)[distance].is_over
   }
-}
-
-proof fn first_start_is_inside(passages: [Passage], origin: Int, length: Int, starts: u64) {
-  require are_starts(passages, origin, length, starts), starts != 0
-  claim starts.trailing_zeros() < passages.size
-
-  size = passages.size
-  prove starts.trailing_zeros() < size by bits
 }
 
 spec fn is_first_along(
@@ -333,13 +260,7 @@ proof fn both_ends_are_tried(
   claim is_first_along(chosen, passages, origin, length, starts)
 
   no_tracing_is_earlier(forward, passages, first)
-  no_tracing_is_earlier(backward, passages, back)
   earlier_keeps_best(chosen, forward, backward, best(passages))
-  prove if starts.trailing_zeros() == best_run(passages, origin, length) {
-    standard_tracing(passages) == first or standard_tracing(passages) == back
-  }
-
-  unfold is_first_along(chosen, passages, origin, length, starts)
 }
 
 proof fn clearing_keeps_others(starts: u64, left: u64, size: Int, other: Int) {
@@ -363,8 +284,6 @@ proof fn first_run_is_searched(
   claim is_searched(passages, origin, length, left, found)
 
   clearing_keeps_others(starts, left, passages.size, best_run(passages, origin, length))
-  unfold is_first_along(found, passages, origin, length, starts)
-  unfold may_find_best(passages, origin, length, left, found)
 }
 
 proof fn next_run_is_searched(
@@ -382,17 +301,7 @@ proof fn next_run_is_searched(
   claim is_searched(passages, origin, length, left, chosen)
 
   clearing_keeps_others(starts, left, passages.size, best_run(passages, origin, length))
-  unfold is_first_along(next, passages, origin, length, starts)
-  unfold may_find_best(passages, origin, length, starts, so_far)
   earlier_keeps_best(chosen, so_far, next, best(passages))
-  unfold may_find_best(passages, origin, length, left, chosen)
-}
-
-proof fn search_is_over(passages: [Passage], origin: Int, length: Int, found: Lanes) {
-  require is_searched(passages, origin, length, 0, found)
-  claim is_tracing(found, best(passages))
-
-  unfold may_find_best(passages, origin, length, 0, found)
 }
 
 // Of the diagrams below `end`, those that have runs left are waiting, in order.
@@ -406,35 +315,4 @@ spec fn are_waiting(waiting: Lanes, count: Int, left: [u64; batch_size], end: In
     and every i in 0..end {
       left[i] == 0 or any t in 0..count { waiting[t] == i }
     }
-}
-
-proof fn none_wait_between(
-  waiting: Lanes,
-  count: Int,
-  left: [u64; batch_size],
-  end: Int,
-  turn: Int,
-) {
-  require are_waiting(waiting, count, left, end), 0 <= turn <= count
-
-  spec from = if turn == 0 { 0 } else { waiting[turn - 1] + 1 }
-  claim every i in from..(if turn == count { end } else { Int(waiting[turn]) }) { left[i] == 0 }
-}
-
-proof fn one_more_waits(
-  was_waiting: Lanes,
-  was_count: Int,
-  were_left: [u64; batch_size],
-  end: Int,
-  waiting: Lanes,
-  count: Int,
-  left: [u64; batch_size],
-  at: Int,
-) {
-  require are_waiting(was_waiting, was_count, were_left, end), end <= at < 64, was_count < 64
-  require every i in end..at { were_left[i] == 0 }
-  require every i in 0..at { left[i] == were_left[i] }
-  require every t in 0..was_count { waiting[t] == was_waiting[t] }
-  require waiting[was_count] == at, count == was_count + Int(left[at] != 0)
-  claim are_waiting(waiting, count, left, at + 1)
 }

@@ -18,7 +18,7 @@ proof fn unpackings_pick(width: Int, k: Int, byte: Int) {
   require 1 <= width <= 6, 0 <= k < 8, 0 <= byte < width
 
   spec at = k * width + byte
-  claim unpackings[width][8 * k + width - 1 - byte] == at / 8 * 8 + 7 - at % 8 by { cases width }
+  claim unpackings[width][8 * k + width - 1 - byte] == at / 8 * 8 + 7 - at % 8
 }
 
 proof fn gaps_are_opened(
@@ -38,7 +38,6 @@ proof fn gaps_are_opened(
     steps[k] == field_at(key, k * width, width) and steps[k] < 64
   }
 
-  prove every at in 0..64 { key_byte(key, at) == bytes[at / 8 * 8 + 7 - at % 8] }
   prove every k in 0..8 {
     every byte in 0..width {
       key_byte(key, k * width + byte) == byte_of(at_first[k], width - 1 - byte)
@@ -52,7 +51,6 @@ proof fn gaps_are_opened(
   } by {
     low_bytes_have_fields(key, at_first, width, k / 8, k % 8)
     word_is_spread(at_first[k / 8], width)
-    prove byte_of(words[k / 8], k % 8) == steps[k]
   }
 }
 
@@ -64,34 +62,12 @@ spec fn has_numbers(mask: u64, lanes: Lanes, from: Int, to: Int) -> Bool {
   }
 }
 
-proof fn no_numbers(lanes: Lanes) {
-  claim every k in 0..8 { has_numbers(0, lanes, 8 * k, 8 * k) } by {
-    unfold has_numbers(0, lanes, 8 * k, 8 * k)
-  }
-}
-
-proof fn numbers_join(a: u64, b: u64, lanes: Lanes, from: Int, middle: Int, to: Int) {
-  require has_numbers(a, lanes, from, middle), has_numbers(b, lanes, middle, to)
-  claim has_numbers(a | b, lanes, from, to)
-
-  unfold has_numbers(a, lanes, from, middle)
-  unfold has_numbers(b, lanes, middle, to)
-  unfold has_numbers(a | b, lanes, from, to)
-  prove every number in 0..64 {
-    is_set(a | b, number) == (is_set(a, number) or is_set(b, number))
-  } by bits
-}
-
 proof fn one_more_number(mask: u64, lanes: Lanes, word: u64, k: Int, byte: Int) {
   require 0 <= k < 8, 0 <= byte < 8, has_numbers(mask, lanes, 8 * k, 8 * k + byte)
   require byte_of(word, byte) == lanes[8 * k + byte] < 64
 
   spec bit = u64(1).rotate_left(Int((word >> (8 * byte)) & 63))
   claim has_numbers(mask | bit, lanes, 8 * k, 8 * k + byte + 1)
-
-  prove every number in 0..64 { is_set(bit, number) == (number == byte_of(word, byte)) } by bits
-  unfold has_numbers(bit, lanes, 8 * k + byte, 8 * k + byte + 1)
-  numbers_join(mask, bit, lanes, 8 * k, 8 * k + byte, 8 * k + byte + 1)
 }
 
 proof fn one_bit_is_clear(mask: u64) {
@@ -129,7 +105,6 @@ proof fn one_is_missing(taken: u64, filled: Lanes, kept: [Int], crossings: Cross
   claim (taken.count_ones() == 63) == are_different_steps(kept, crossings)
   claim if taken.count_ones() == 63 { is_code(kept + [missing]) }
 
-  unfold has_numbers(taken, filled, 0, 64)
   one_bit_is_clear(taken)
   numbers = first_lanes(filled, 64)
   prove missing < 64 by {
@@ -145,22 +120,17 @@ proof fn one_is_missing(taken: u64, filled: Lanes, kept: [Int], crossings: Cross
   different_means_all(whole)
   if taken.count_ones() == 63 {
     prove every number in 0..64 { whole.has(number) } by {
-      prove whole[last] == missing and whole[0] == numbers[last]
       prove number == missing or is_set(taken, number)
-      prove every k in 0..64 { k == last or whole[k] == filled[k] }
     }
 
     prove every k in 0..last + 1 { whole[k] <= last } by {
       prove whole[k] <= last or whole[whole[k]] == whole[k]
     }
 
-    prove whole[..last + 1] == kept + [missing]
     prove is_code(whole[..last + 1])
-    prove are_different_steps(kept, crossings)
   }
 
   if are_different_steps(kept, crossings) {
-    prove whole.all_distinct(number => number)
     prove every number in 0..64 { number == missing or is_set(taken, number) } by {
       prove whole.has(number)
     }

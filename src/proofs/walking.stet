@@ -11,7 +11,6 @@ proof fn fields_make_row(row: Row, words: [u64], from: Int) {
   }
 
   claim every i in 0..row_bits { bit_at(row, i) == bit_at(words, from + i) } by {
-    prove row[i / 64] == field_at(words, from + 64 * (i / 64), 64)
     bits.field_has_bits(words, from + 64 * (i / 64), 64)
   }
 }
@@ -21,7 +20,6 @@ proof fn loads_have_bits(bytes: [u8], at: Int, k: Int) {
   claim has_bit(bytes.load_le64(at), k) == has_bit(bytes[at + k / 8], k % 8)
 
   word = bytes.load_le64(at)
-  loaded_word_has_bytes(bytes, at)
   prove has_bit(word, k) == has_bit(byte_of(word, k / 8), k % 8) by bits
 }
 
@@ -61,24 +59,6 @@ proof fn window_has_run_ends(bytes: [u8], window: Int) {
     loads_have_bits(bytes, window, k)
     shape_is_in_bytes(bytes, 8 * window + k)
   }
-
-  prove every k in 0..64 {
-    has_bit(mask, k) == (k < 56 and has_bit(shape, k) != has_bit(shape, k + 1))
-  } by bits
-}
-
-proof fn low_bits_are_dropped(mask: u64, count: Int) {
-  require 0 <= count < 8
-  claim every k in 0..64 {
-    has_bit(mask & (u64.max_value() <<% count), k) == (k >= count and has_bit(mask, k))
-  } by bits
-}
-
-proof fn window_is_passed(words: [u64], window: Int, from: Int) {
-  require are_run_ends(0, words, window, from)
-  claim every at in max(from, 8 * window)..8 * window + 56 { not is_run_end(words, at) } by {
-    prove not has_bit(0, at - 8 * window)
-  }
 }
 
 proof fn run_ends_after(words: [u64], from: Int, last: Int) {
@@ -88,7 +68,6 @@ proof fn run_ends_after(words: [u64], from: Int, last: Int) {
   decreases last - from
   claim run_end(words, from) == last + 1
 
-  unfold run_end(words, from)
   if from < last { run_ends_after(words, from + 1, last) }
 }
 
@@ -100,15 +79,9 @@ proof fn lowest_ends_run(mask: u64, words: [u64], window: Int, from: Int) {
   claim end < 56 and run_end(words, from) == 8 * window + end + 1
   claim are_run_ends(mask & (mask - 1), words, window, 8 * window + end + 1)
 
-  prove has_bit(mask, end) by bits
-  prove every k in 0..64 { k >= end or not has_bit(mask, k) } by bits
   prove every k in 0..64 {
     has_bit(mask & (mask - 1), k) == (has_bit(mask, k) and k > end)
   } by bits
-
-  prove every at in from..8 * window + end { not is_run_end(words, at) } by {
-    prove at < 8 * window or not has_bit(mask, at - 8 * window)
-  }
 
   run_ends_after(words, from, 8 * window + end)
 }
@@ -225,31 +198,11 @@ proof fn start_is_shared(page: Page, leaf: Int, column: Int, row: Row, count: In
     page.has_start(leaf - 1, column, row, count),
     page.shared_bits(leaf) <= count
   claim page.has_start(leaf, column, row, page.shared_bits(leaf))
-
-  unfold page.has_start(leaf - 1, column, row, count)
-  unfold page.has_start(leaf, column, row, page.shared_bits(leaf))
-  prove every i in 0..row_bits {
-    column * row_bits + i >= min(page.shared_bits(leaf), page.key_bits())
-      or bit_at(row, i) == page.key_bit(leaf, column * row_bits + i)
-  } by {
-    unfold page.key_bit(leaf, column * row_bits + i)
-  }
-}
-
-proof fn key_has_start(page: Page, leaf: Int, column: Int, row: Row, count: Int) {
-  require page.has_row(leaf, column, row)
-  claim page.has_start(leaf, column, row, count)
-
-  unfold page.has_row(leaf, column, row)
-  unfold page.has_start(leaf, column, row, count)
 }
 
 proof fn key_follows(page: Page, leaf: Int, column: Int, before: Row) {
   require 0 <= leaf, 0 <= column, page.has_row(leaf - 1, column, before)
   claim page.has_start(leaf, column, before, page.shared_bits(leaf))
-
-  key_has_start(page, leaf - 1, column, before, page.shared_bits(leaf))
-  start_is_shared(page, leaf, column, before, page.shared_bits(leaf))
 }
 
 proof fn path_is_rebuilt(
@@ -264,32 +217,12 @@ proof fn path_is_rebuilt(
     page.has_start(leaf, column.at, before, page.shared_bits(leaf))
   require is_path_after(path, before, page.words(), walk, column)
   claim page.has_start(leaf, column.at, path, page.path_bits(leaf))
-
-  first = column.at * row_bits
-  unfold page.has_start(leaf, column.at, before, page.shared_bits(leaf))
-  unfold page.has_start(leaf, column.at, path, page.path_bits(leaf))
-  prove every i in 0..row_bits {
-    first + i >= min(page.path_bits(leaf), page.key_bits())
-      or bit_at(path, i) == page.key_bit(leaf, first + i)
-  } by {
-    unfold page.key_bit(leaf, first + i)
-  }
 }
 
 proof fn key_is_rebuilt(page: Page, leaf: Int, walk: Walk, column: Column, path: Row, whole: Row) {
   require walk.has_counts(page, leaf), page.has_start(leaf, column.at, path, page.path_bits(leaf))
   require is_with_tail(whole, path, page.words(), walk, column, page.path_bits(leaf))
   claim page.has_start(leaf, column.at, whole, page.key_bits())
-
-  first = column.at * row_bits
-  prove page.shared_bits(leaf) < page.path_bits(leaf)
-  unfold page.has_start(leaf, column.at, path, page.path_bits(leaf))
-  unfold page.has_start(leaf, column.at, whole, page.key_bits())
-  prove every i in 0..row_bits {
-    first + i >= page.key_bits() or bit_at(whole, i) == page.key_bit(leaf, first + i)
-  } by {
-    unfold page.key_bit(leaf, first + i)
-  }
 }
 
 spec fn is_key_mask(mask: Row, column: Int, key_bits: Int) -> Bool {
@@ -306,10 +239,6 @@ proof fn mask_is_key(mask: Row, column: Column, key_bits: Int) {
   }
 
   claim is_key_mask(mask, column.at, key_bits)
-
-  prove every k in 0..64 { has_bit(u64.max_value(), k) and not has_bit(0, k) } by bits
-
-  unfold is_key_mask(mask, column.at, key_bits)
 }
 
 proof fn rest_is_cleared(page: Page, leaf: Int, column: Int, whole: Row, key: Row) {
@@ -319,16 +248,6 @@ proof fn rest_is_cleared(page: Page, leaf: Int, column: Int, whole: Row, key: Ro
   }
 
   claim page.has_row(leaf, column, key)
-
-  unfold page.has_start(leaf, column, whole, page.key_bits())
-  unfold page.has_row(leaf, column, key)
-  prove every i in 0..row_bits { bit_at(key, i) == page.key_bit(leaf, column * row_bits + i) } by {
-    unfold page.key_bit(leaf, column * row_bits + i)
-  }
-}
-
-proof fn and_has_bits(a: u64, b: u64) {
-  claim every k in 0..64 { has_bit(a & b, k) == (has_bit(a, k) and has_bit(b, k)) } by bits
 }
 
 proof fn rest_is_masked(page: Page, leaf: Int, column: Int, whole: Row, mask: Row, key: Row) {
@@ -337,23 +256,5 @@ proof fn rest_is_masked(page: Page, leaf: Int, column: Int, whole: Row, mask: Ro
   require every k in 0..8 { key[k] == whole[k] & mask[k] }
   claim page.has_row(leaf, column, key)
 
-  unfold is_key_mask(mask, column, page.key_bits())
-  prove every i in 0..row_bits { bit_at(key, i) == (bit_at(whole, i) and bit_at(mask, i)) } by {
-    and_has_bits(whole[i / 64], mask[i / 64])
-  }
-
-  rest_is_cleared(page, leaf, column, whole, key)
-}
-
-proof fn other_columns_stay(page: Page, before: [Row], after: [Row], changed: Column, at: Int) {
-  require 0 <= at < changed.at < changed.of, before.size == after.size
-  require page.has_column(Column { at, of: changed.of }, before)
-  require every i in 0..after.size { i % changed.of == changed.at or after[i] == before[i] }
-  claim page.has_column(Column { at, of: changed.of }, after)
-
-  prove every leaf in 0..page.outline.leaves {
-    page.has_row_in(leaf, Column { at, of: changed.of }, after)
-  } by {
-    prove (leaf * changed.of + at) % changed.of == at
-  }
+  prove every i in 0..row_bits { bit_at(key, i) == (bit_at(whole, i) and bit_at(mask, i)) }
 }

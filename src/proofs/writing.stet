@@ -79,14 +79,6 @@ proof fn equal_words_are_shared(words: [u64], a: Int, b: Int, word: Int, count: 
   claim is_copied(words, words, Piece { to: 64 * a, from: 64 * b, count })
 
   leading_bits_agree(words[a + word], words[b + word])
-  prove every at in 64 * a..64 * a + count {
-    bit_at(words, at) == bit_at(words, at - 64 * a + 64 * b)
-  } by {
-    prove at / 64 == a + word
-      or bits.word_at(words, at / 64) == bits.word_at(words, at / 64 - a + b)
-  }
-
-  unfold is_copied(words, words, Piece { to: 64 * a, from: 64 * b, count })
 }
 
 // The shape
@@ -116,26 +108,6 @@ spec fn are_changes(changes: [u64], shared: [Size], count: Int) -> Bool {
   (every leaf in 0..count {
     down_in(shared, leaf + 1) <= down_in(shared, count) and marks_runs(changes, shared, leaf)
   }) and every at in down_in(shared, count)..64 * changes.size { not shape_bit(changes, at) }
-}
-
-proof fn one_bit_is_set(word: u64, at: Int) {
-  require 0 <= at < 64
-  claim every k in 0..64 {
-    has_bit(word | (u64(1) << at), k) == (k == at or has_bit(word, k))
-  } by bits
-}
-
-proof fn one_more_leaf(before: [u64], after: [u64], shared: [Size], leaf: Int) {
-  require 0 <= leaf,
-    are_changes(before, shared, leaf),
-    before.size == after.size,
-    up_in(shared, leaf) < 64 * after.size
-  require every at in 0..64 * after.size {
-    shape_bit(after, at)
-      == (at == down_in(shared, leaf) or at == up_in(shared, leaf) or shape_bit(before, at))
-  }
-
-  claim are_changes(after, shared, leaf + 1)
 }
 
 spec fn follows_changes(words: [u64], changes: [u64], end: Int) -> Bool {
@@ -173,7 +145,6 @@ proof fn word_follows_changes(before: [u64], after: [u64], changes: [u64], at: I
     and after[at] >> 63 == Int(shape_bit(after, 64 * at + 63))
 
   runs_are_filled_in(changes[at], carry)
-  prove every i in 0..64 * at { shape_bit(after, i) == shape_bit(before, i) }
 }
 
 proof fn end_is_marked(before: [u8], after: [u8], end: Int) {
@@ -183,8 +154,6 @@ proof fn end_is_marked(before: [u8], after: [u8], end: Int) {
     shape_bit(words_in(after), at) == (at == end or shape_bit(words_in(before), at))
   } by {
     shape_is_in_bytes(before, at)
-    shape_is_in_bytes(after, at)
-    one_bit_is_set(before[end / 8], end % 8)
   }
 }
 
@@ -196,10 +165,6 @@ proof fn changes_make_runs(words: [u64], changes: [u64], shared: [Size], leaf: I
 
   if leaf > 0 { changes_make_runs(words, changes, shared, leaf - 1) }
   prove not shape_bit(words, down_in(shared, leaf) - 1)
-  prove marks_runs(changes, shared, leaf)
-  prove every at in down_in(shared, leaf)..down_in(shared, leaf + 1) {
-    shape_bit(words, at) == (at < up_in(shared, leaf))
-  }
 }
 
 proof fn changes_make_shape(unended: [u64], words: [u64], changes: [u64], shared: [Size]) {
@@ -219,8 +184,6 @@ proof fn changes_make_shape(unended: [u64], words: [u64], changes: [u64], shared
   prove every leaf in 0..shared.size - 1 { has_runs(words, shared, leaf) } by {
     changes_make_runs(unended, changes, shared, leaf)
   }
-
-  unfold has_shape(words, shared, 64 * words.size)
 }
 
 proof fn shape_stays(before: [u64], after: [u64], shared: [Size], end: Int) {
@@ -230,9 +193,6 @@ proof fn shape_stays(before: [u64], after: [u64], shared: [Size], end: Int) {
   prove every at in 0..end { shape_bit(after, at) == shape_bit(before, at) } by {
     prove bit_at(before, at / 64 * 64 + 63 - at % 64) == bit_at(after, at / 64 * 64 + 63 - at % 64)
   }
-
-  unfold has_shape(before, shared, end)
-  unfold has_shape(after, shared, end)
 }
 
 // The pen
@@ -274,17 +234,7 @@ spec fn has_stored(
 proof fn two_shifts_make_one(first: u64, second: u64, offset: Int) {
   require 0 <= offset < 64
   claim (first <<% offset) | ((second >> 1) >> (63 - offset))
-      == bits.field_in(first, second, offset, 64) by {
-    cases offset
-  }
-}
-
-proof fn kept_bits_come_first(kept: u64, added: u64, used: Int) {
-  require 0 <= used < 64
-  claim every k in 0..64 {
-    has_bit((kept & ~(u64.max_value() >> used)) | (added >> used), k)
-      == if 63 - k < used { has_bit(kept, k) } else { has_bit(added, k + used) }
-  } by bits
+    == bits.field_in(first, second, offset, 64)
 }
 
 proof fn pen_extends(
@@ -313,20 +263,11 @@ proof fn pen_extends(
   claim is_extended(pen.view(words), was.view(before), source, Piece { to: was.end, from, count })
 
   view = pen.view(words)
-  kept_bits_come_first(was.last_word, field_at(source, from, 64), used)
-  prove view[at] == first
-  prove agree_below(was.view(before), view, was.end)
   prove every i in was.end..pen.end { bit_at(view, i) == bit_at(source, i - was.end + from) } by {
-    if i / 64 == at {
-      bits.field_has_bits(source, from, 64)
-      prove bit_at(view, i) == has_bit(field_at(source, from, 64), 63 - i % 64 + used)
-    } else {
+    if i / 64 == at {} else {
       prove view[i / 64] == field_at(source, from - used + 64 * (i / 64 - at), 64)
-      bits.field_has_bits(source, from - used + 64 * (i / 64 - at), 64)
     }
   }
-
-  unfold is_copied(view, source, Piece { to: was.end, from, count })
 }
 
 proof fn last_word_is_kept(words: [u64], pen: Pen, before: [u64]) {
@@ -334,8 +275,6 @@ proof fn last_word_is_kept(words: [u64], pen: Pen, before: [u64]) {
   require words
     == before.with_item_at(pen.end / 64, pen.last_word & ~(u64.max_value() >> (pen.end % 64)))
   claim agree_below(words, pen.view(before), pen.end)
-
-  kept_bits_come_first(pen.last_word, 0, pen.end % 64)
 }
 
 // The page
@@ -390,18 +329,7 @@ proof fn shape_begins_page(bytes: [u8], plan: Plan) {
 
   claim plan.is_built(words_in(bytes), 0, end)
 
-  same_bytes_agree(bytes[..end / 8], bytes, end / 8)
   shape_stays(words_in(bytes[..end / 8]), words_in(bytes), plan.shared, end)
-  unfold plan.is_built(words_in(bytes), 0, end)
-}
-
-proof fn same_bytes_agree(a: [u8], b: [u8], size: Int) {
-  require 0 <= size <= min(a.size, b.size), size % 8 == 0, a[..size] == b[..size]
-  claim agree_below(words_in(a), words_in(b), 8 * size)
-
-  prove every at in 0..size / 8 { words_in(a)[at] == words_in(b)[at] } by {
-    loads_same(a, 8 * at, b, 8 * at)
-  }
 }
 
 proof fn pieces_stay(before: [u64], after: [u64], plan: Plan, count: Int, end: Int) {
@@ -410,29 +338,13 @@ proof fn pieces_stay(before: [u64], after: [u64], plan: Plan, count: Int, end: I
 
   unfold plan.is_built(before, count, end)
   shape_stays(before, after, plan.shared, labels_start_of(plan.outline))
-  prove every at in 0..count { is_placed(after, plan.source, plan.piece(at), end) } by {
-    piece_stays(before, after, plan.source, plan.piece(at), end)
-  }
-
-  unfold plan.is_built(after, count, end)
-}
-
-proof fn piece_stays(before: [u64], after: [u64], source: [u64], piece: Piece, end: Int) {
-  require is_placed(before, source, piece, end), agree_below(before, after, end)
-  claim is_placed(after, source, piece, end)
-
-  unfold is_copied(before, source, piece)
-  unfold is_copied(after, source, piece)
 }
 
 proof fn pen_begins(words: [u64], pen: Pen, plan: Plan, count: Int, end: Int) {
   require plan.is_built(words, count, end), end <= pen.end, pen.end % 64 == 0
   claim plan.is_built(pen.view(words), count, pen.end)
 
-  zero_has_no_bits()
   pieces_stay(words, pen.view(words), plan, count, end)
-  unfold plan.is_built(pen.view(words), count, end)
-  unfold plan.is_built(pen.view(words), count, pen.end)
 }
 
 proof fn one_more_piece(before: [u64], after: [u64], plan: Plan, at: Int) {
@@ -445,8 +357,6 @@ proof fn one_more_piece(before: [u64], after: [u64], plan: Plan, at: Int) {
   claim plan.is_built(after, at + 1, piece.to + piece.count)
 
   pieces_stay(before, after, plan, at, piece.to)
-  unfold plan.is_built(after, at, piece.to)
-  unfold plan.is_built(after, at + 1, piece.to + piece.count)
 }
 
 proof fn shape_gives_counts(words: [u64], shared: [Size], end: Int, steps: Int, leaf: Int) {
@@ -460,9 +370,6 @@ proof fn shape_gives_counts(words: [u64], shared: [Size], end: Int, steps: Int, 
 
   if leaf > 0 { shape_gives_counts(words, shared, end, steps, leaf - 1) }
   unfold has_shape(words, shared, end)
-  prove has_runs(words, shared, leaf)
-  prove leaf + 1 == shared.size - 1 or has_runs(words, shared, leaf + 1)
-  prove shape_bit(words, down_in(shared, leaf + 1))
   run_ends_after(words, down_in(shared, leaf), up_in(shared, leaf) - 1)
   run_ends_after(words, up_in(shared, leaf), down_in(shared, leaf + 1) - 1)
 }
@@ -470,8 +377,6 @@ proof fn shape_gives_counts(words: [u64], shared: [Size], end: Int, steps: Int, 
 proof fn bit_is_copied(words: [u64], source: [u64], piece: Piece, at: Int) {
   require is_copied(words, source, piece), 0 <= at < piece.count
   claim bit_at(words, piece.to + at) == bit_at(source, piece.from + at)
-
-  unfold is_copied(words, source, piece)
 }
 
 proof fn built_page_has_bit(page: Page, plan: Plan, end: Int, leaf: Int, at: Int) {
@@ -495,19 +400,10 @@ proof fn built_page_has_bit(page: Page, plan: Plan, end: Int, leaf: Int, at: Int
     leaf,
   )
   prove page.shared_bits(leaf) == shared_bits and page.path_bits(leaf) == path_bits
-  unfold page.key_bit(leaf, at)
   if at < shared_bits {
     built_page_has_bit(page, plan, end, leaf - 1, at)
-    bit_is_copied(
-      plan.source,
-      plan.source,
-      Piece { to: 64 * plan.starts[leaf - 1], from: 64 * plan.starts[leaf], count: shared_bits },
-      at,
-    )
   } else if at < path_bits {
     bit_is_copied(words, plan.source, plan.piece(leaf), at - shared_bits)
-  } else {
-    bit_is_copied(words, plan.source, plan.piece(plan.starts.size + leaf), at - path_bits)
   }
 }
 
@@ -523,11 +419,6 @@ proof fn copy_has_keys(other: Page, page: Page, plan: Plan) {
 
   claim other.has_keys(plan.source, plan.starts)
 
-  same_bytes_agree(
-    page.padded,
-    other.padded,
-    (tails_start_of(plan.outline) + whole_words(plan.outline.tail_bits)) / 8,
-  )
   pieces_stay(page.words(), other.words(), plan, 2 * plan.starts.size, end)
   prove every leaf, start in plan.starts {
     every at in 0..other.key_bits() {
