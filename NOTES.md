@@ -32,7 +32,8 @@
 - Commands other than `add` answer each line from a pipe as it arrives, from the register as it was at the start.
 - `add` refuses an existing file that isn't a register, even an empty one.
 - `add` writes to the register in place, so it needs permission to write the file, and changes its time even when
-  nothing is new. Only a merge or a conversion replaces the file, which parts it from any hard links.
+  nothing is new. Only a merge, a conversion or keeping an unfinished `add`'s diagrams replaces the file, which
+  parts it from any hard links.
 - If the first `add` crashes or the disk fails, it may leave an empty register.
 - What an unfinished `add` left at the file's end is ignored, so a copy made during one opens. Anything else there
   is damage. If it had written all of its diagrams and the link to them, they count as added.

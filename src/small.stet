@@ -199,8 +199,7 @@ inline fn Batch.find_first_tracings(self, edit tracings: Tracings) {
       invariant every j in done..64 { starts[j] == at_first[j] }
 
       i = Int(waiting[turn])
-      spec (was_waiting, was_count, were_left, so_far) = (waiting, count, starts, tracings[i])
-
+      spec so_far = tracings[i]
       left = masks.clear_first_set_bit(starts[i])
       waiting[count] = u8(i)
       count += Int(left != 0)
