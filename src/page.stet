@@ -371,6 +371,14 @@ inline fn Walk.pass_run(edit self, bytes: [u8]) -> Int {
     // The run goes on through every window that has been passed.
     invariant every at in from..8 * @window { not is_run_end(words_in(bytes), at) }
 
+    // The prover can do without this, but then takes a quarter of a minute.
+    invariant @next_bit() == from
+      and 0 <= @window
+      and from <= 8 * @window + 56
+      and are_run_ends(@run_ends, words_in(bytes), @window, from)
+
+    // So the run goes on through this window too.
+    proof window_is_passed(words_in(bytes), @window, from)
     @window += 7
     @last_end -= 56
     @run_ends = run_ends_at(bytes, @window)

@@ -61,6 +61,13 @@ proof fn window_has_run_ends(bytes: [u8], window: Int) {
   }
 }
 
+proof fn window_is_passed(words: [u64], window: Int, from: Int) {
+  require are_run_ends(0, words, window, from)
+  claim every at in max(from, 8 * window)..8 * window + 56 { not is_run_end(words, at) } by {
+    prove not has_bit(0, at - 8 * window)  // This names the mask's bit for that place.
+  }
+}
+
 proof fn run_ends_after(words: [u64], from: Int, last: Int) {
   require 0 <= from <= last,
     is_run_end(words, last),
