@@ -1,6 +1,7 @@
 import file_details
 import random
 import system { FakeDisk }
+import tasks
 import ./answers { Answers }
 import ./bits
 import ./keys { Keys }
@@ -170,6 +171,18 @@ test "an add removes what an unfinished one left, even if that's longer than its
 
   _ = add_steps(model.all_tracings(each(0, 1)))
   expect Stored.open("r").head.is_finished() and Stored.open("r").head.last.end == io.read("r").size
+}
+
+// The other add found no register, but a crowd of adds made and filled one before its turn came.
+test "an add that has to merge waits for one that's come to make the register" {
+  diagrams = List.filled_by(3, crossings => model.all_tracings(crossings)[0])
+  for at in 0..2 { _ = add_steps(diagrams[at..at + 1]) }
+  simulate(only: [:slow], () => {
+    (_, numbers) = tasks.all(() => create_or_convert("r"), () => add_steps(diagrams, 2))
+    expect numbers == [1, 2, 3]
+  })
+
+  expect numbers_of(diagrams) == [1, 2, 3]
 }
 
 test "a merge refuses a register that has one diagram under two numbers" {
