@@ -63,8 +63,14 @@ fn open_locked(path: Path, max_segments: Size) -> Stored {
       return contents
     }
 
-    io.save(path, merging.merged(contents))
+    merge(path, contents)
   }
+}
+
+// `io.save` would fail if another add were in `create_or_convert`, where this waits for its turn.
+fn merge(path: Path, contents: Stored) {
+  merged = merging.merged(contents)
+  io.update(path, _ => copy merged)
 }
 
 data AlreadyDone {}
