@@ -1,10 +1,12 @@
 // These tests run the real main on a simulated machine.
+import io
 import random
+import sim
 import ./model
 import ./samples
 import server/scenarios {
-  CommandResult, check_all_or_nothing, check_concurrent, read_file, read_file_bytes, run_command,
-  start_command, write_file,
+  CommandResult, check_all_or_nothing, check_concurrent, main_host, read_file, read_file_bytes,
+  run_command, start_command, write_file,
 }
 
 const trefoil = "O1 U2 O3 U1 O2 U3\n"
@@ -319,6 +321,28 @@ test "two adds at once can make a register" with scenarios {
   with_tool(() => {
     write_file("kink", "O1 U1\n")
     check_concurrent("add r two", "add r kink", reads: ["show r 1 2 3"])
+  })
+}
+
+// This is less than the 30 s after which a write gives up.
+const longest_pause = 10s
+
+const spare_diagram = "O1 O2 O3 O4 U1 U2 U3 U4\n"
+
+test "a merge doesn't overwrite a register that's moved into its place" with scenarios {
+  with_register(:most_segments, () => {
+    _ = run_command("add spare", input: spare_diagram)
+
+    // By this operation, the add is reading the segments.
+    (added, _) = sim.pause_at_file_operation(
+      50,
+      longest_pause,
+      () => run_command("add r kink"),
+      _ => main_host().run_function(() => io.rename("spare", "r")),
+    )
+
+    expect added.stdout == "2\n"
+    expect run_command("show r 1 2").stdout == spare_diagram + "O1 O2 U1 U2\n"
   })
 }
 
