@@ -1,4 +1,5 @@
 // These tests run the real main on a simulated machine.
+import file_details
 import io
 import random
 import sim
@@ -343,6 +344,61 @@ test "a merge doesn't overwrite a register that's moved into its place" with sce
 
     expect added.stdout == "2\n"
     expect run_command("show r 1 2").stdout == spare_diagram + "O1 O2 U1 U2\n"
+  })
+}
+
+// How a program that ignores the lock can make the link "current" lead to the register "spare".
+type Swap = move | relink | overwrite
+
+fn Swap.make(self) {
+  match self {
+    :move => io.rename("spare", "r")
+    :relink => {
+      io.remove("current")
+      file_details.make_symlink("spare", "current")
+    }
+    :overwrite => {
+      file = io.open_to_write("r")
+      file.resize(0)
+      file.write_at(0, io.read("spare"))
+    }
+  }
+}
+
+// No rename can be made to depend on what it replaces. `io.update` looks this many file operations
+// before its own, which is under a millisecond.
+const last_instant = 5
+
+test "an add never discards a register that takes the place of its own" with scenarios {
+  (starting, change) = (each(Starting.all), each(Swap.all))
+  with_register(starting, () => {
+    _ = run_command("add spare", input: spare_diagram)
+    (own, spare) = main_host().run_function(() => (io.read("r"), io.read("spare")))
+    var operation = 0, discarded_at = List<Int>()
+    loop {
+      operation += 1
+      main_host().run_function(() => {
+        io.save("r", own)
+        io.save("spare", spare)
+        io.remove("current")
+        file_details.make_symlink("r", "current")
+      })
+
+      (_, some(_)) = sim.pause_at_file_operation(
+        operation,
+        longest_pause,
+        () => run_command("add current kink"),
+        _ => main_host().run_function(() => change.make()),
+      ) else break
+
+      // Two programs that write to one file at once can damage it, but that has to be reported.
+      shown = run_command("show current 1")
+      if change is :overwrite and shown.stderr == "knots: the register is damaged\n" { continue }
+      if shown.stdout != spare_diagram { discarded_at.push(operation) }
+    }
+
+    expect operation > 20
+    expect discarded_at.size <= if starting is :one_segment { 0 } else { last_instant }
   })
 }
 
