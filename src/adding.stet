@@ -29,7 +29,7 @@ pub fn add(
 
   contents = open_locked(path, max_segments)
   diagrams.look_up(contents, :check)
-  append(contents.file() else panic("it was opened as a file"), contents.head, diagrams)
+  append(locked_file(contents), contents.head, diagrams)
 
   // Whoever made or replaced the file may have been stopped before its name was saved. If the path
   // is a link, that name is in the target's folder.
@@ -55,7 +55,7 @@ fn open_locked(path: Path, max_segments: Size) -> Stored {
 
     // The add that had the lock may have replaced the file.
     file.lock()
-    if not (io.stat(path) is some(named) and named.is_same_file(file.stat())) { continue }
+    if not leads_to(path, file) { continue }
 
     // A segment that was recovered may never have reached the disk, so it's written again.
     contents = Stored.of_locked(file)
@@ -67,21 +67,38 @@ fn open_locked(path: Path, max_segments: Size) -> Stored {
   }
 }
 
-// `io.save` would fail if another add were in `create_or_convert`, where this waits for its turn.
-fn merge(path: Path, contents: Stored) {
-  merged = merging.merged(contents)
-  io.update(path, _ => copy merged)
+fn leads_to(path: Path, file: io.File) -> Bool {
+  io.stat(path) is some(named) and named.is_same_file(file.stat())
 }
 
-data AlreadyDone {}
+fn locked_file(contents: Stored) -> read io.File {
+  contents.file() else panic("it was opened as a file")
+}
+
+// The file has changed since it was looked at, so it's left as it is.
+data Overtaken {}
+
+// The lock only keeps out other adds, so by the end the path may lead to another register.
+// `io.update` asks again if that happens later still, and takes turns with `create_or_convert`.
+fn merge(path: Path, contents: Stored) {
+  merged = merging.merged(contents)
+  io.update(path, saved => {
+    file = saved else fail Overtaken {}
+    if not leads_to(path, locked_file(contents)) or not contents.head.begins(file) {
+      fail Overtaken {}
+    }
+
+    copy merged
+  }) catch Overtaken {} {}
+}
 
 // This takes turns with the adds of the old format, which also used `io.update`.
 fn create_or_convert(path: Path) {
   io.update(path, saved => {
     file = saved else return catalog.file_of([], Numbering.of([]))
-    if file.starts_with(magic) { fail AlreadyDone {} }
+    if file.starts_with(magic) { fail Overtaken {} }
     old_format.converted(file)
-  }) catch AlreadyDone {} {}
+  }) catch Overtaken {} {}
 }
 
 fn append(file: io.File, head: Head, diagrams: Questions) {

@@ -85,6 +85,12 @@ pub fn Head.decode(stored: [u8]) -> Head fails Damaged {
   Head { state, last, spare }
 }
 
+// Since a link has a checksum of all that it leads to, another register has another head.
+pub fn Head.begins(self, file: [u8]) -> Bool {
+  other = Head.decode(file.first_items(head_size)) catch Damaged {} { return false }
+  other == self
+}
+
 pub fn Head.is_finished(self) -> Bool { not @state.is_adding and @spare == retired }
 
 // The link that an add had written, but not yet made to count.
