@@ -406,6 +406,24 @@ test "whatever fails during an add, the register is the old one or the new one" 
   with_register(each(Starting.all), () => check_all_or_nothing("add r more", reads: ["find r all"]))
 }
 
+test "a number that find gave after a killed add survives a power cut" with scenarios {
+  with_register(:one_segment, () => {
+    operation = each(1..=40)
+    (_, killed) = sim.pause_at_file_operation(
+      operation,
+      longest_pause,
+      () => run_command("add r kink"),
+      add => sim.kill(add),
+    )
+    if operation == 40 { expect killed is none }  // So no operation was left out.
+
+    is_found = run_command("find r kink").stdout == "2\n"
+    scenarios.power_loss()
+    _ = run_command("add r", input: trefoil)
+    if is_found { expect run_command("show r 2").stdout == "O1 O2 U1 U2\n" }
+  })
+}
+
 test "a register in the old format keeps its numbers and its statistics" with scenarios {
   with_register(:old_format, () => {
     numbers = CommandResult { stdout: "2\n3\n1\n4\n6\n5\n" }
