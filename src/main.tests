@@ -406,21 +406,72 @@ test "whatever fails during an add, the register is the old one or the new one" 
   with_register(each(Starting.all), () => check_all_or_nothing("add r more", reads: ["find r all"]))
 }
 
+// Returns false if the add ends before this file operation.
+fn kill_add_at(operation: Int) -> Bool {
+  (_, killed) = sim.pause_at_file_operation(
+    operation,
+    longest_pause,
+    () => run_command("add r kink"),
+    add => sim.kill(add),
+  )
+  killed is not none
+}
+
 test "a number that find gave after a killed add survives a power cut" with scenarios {
   with_register(:one_segment, () => {
     operation = each(1..=40)
-    (_, killed) = sim.pause_at_file_operation(
-      operation,
-      longest_pause,
-      () => run_command("add r kink"),
-      add => sim.kill(add),
-    )
-    if operation == 40 { expect killed is none }  // So no operation was left out.
+    is_killed = kill_add_at(operation)
+    if operation == 40 { expect not is_killed }  // So no operation was left out.
 
     is_found = run_command("find r kink").stdout == "2\n"
     scenarios.power_loss()
     _ = run_command("add r", input: trefoil)
     if is_found { expect run_command("show r 2").stdout == "O1 O2 U1 U2\n" }
+  })
+}
+
+// This is what's left by an add that's killed just after it has replaced the file.
+fn leave_unsaved_name() {
+  main_host().run_function(() => {
+    io.save("new", io.read("r"))
+    io.rename("new", "r", durable: false)
+  })
+}
+
+// Kills an add as soon as it has written its link. Only a copy is looked at, so nothing is synced.
+fn leave_unsaved_diagrams() {
+  before = read_file_bytes("r") else panic("add made it")
+  for operation in 1..=40 {
+    main_host().run_function(() => io.save("r", before))
+    _ = kill_add_at(operation)
+    write_file("copy", read_file_bytes("r") else panic("add made it"))
+    if run_command("find copy kink").exit_code == 0 { return }
+  }
+
+  panic("the add never wrote its link")
+}
+
+fn expect_lasting_numbers() {
+  _ = simulate(except: [:power_loss], () => run_command("add r more"))
+  before = run_command("find r all").stdout
+  scenarios.power_loss()
+  after = run_command("find r all").stdout
+
+  expect before.lines().size == 5 and after.lines().size == 5
+  for at, answer in before.lines() {
+    expect answer == "not registered" or answer == after.lines()[at]
+  }
+}
+
+test "whatever fails during an add, a lookup's numbers survive a power cut" with scenarios {
+  with_register(each(Starting.all), expect_lasting_numbers)
+}
+
+test "a lookup's numbers survive a power cut, even if the add before was killed too"
+    with scenarios {
+  with_register(:one_segment, () => {
+    if each(false, true) { leave_unsaved_name() } else { leave_unsaved_diagrams() }
+    expect_lasting_numbers()
   })
 }
 
