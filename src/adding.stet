@@ -29,11 +29,11 @@ pub fn add(
 
   contents = open_locked(path, max_segments)
   diagrams.look_up(contents, :check)
-  append(locked_file(contents), contents.head, diagrams)
 
-  // Whoever made or replaced the file may have been stopped before its name was saved. If the path
-  // is a link, that name is in the target's folder.
+  // Whoever made or replaced the file may have been stopped before its name was saved, and a lookup
+  // can give a number as soon as it's appended. Behind a link, it's the target's name.
   io.sync_parent(file_details.resolve_link(path))
+  append(path, locked_file(contents), contents.head, diagrams)
 
   old_size = contents.catalog.size
   size = old_size + diagrams.piles.sum(pile => pile.order.size)
@@ -81,9 +81,17 @@ data Overtaken {}
 // The lock only keeps out other adds, so by the end the path may lead to another register.
 // `io.update` asks again if that happens later still, and takes turns with `create_or_convert`.
 fn merge(path: Path, contents: Stored) {
+  // If the add is killed before the new file's name is saved, a power cut brings this one back. A
+  // failure is no reason to stop, since only a merge can then save what was recovered.
+  if contents.is_recovered {
+    locked_file(contents).sync() catch _ {}
+  }
+
   merged = merging.merged(contents)
   io.update(path, saved => {
     file = saved else fail Overtaken {}
+
+    // Even an exact copy has to be left, since another add may have its lock.
     if not leads_to(path, locked_file(contents)) or not contents.head.begins(file) {
       fail Overtaken {}
     }
@@ -101,7 +109,7 @@ fn create_or_convert(path: Path) {
   }) catch Overtaken {} {}
 }
 
-fn append(file: io.File, head: Head, diagrams: Questions) {
+fn append(path: Path, file: io.File, head: Head, diagrams: Questions) {
   // Even if nothing is new, the numbers can't be given until the file is on the disk.
   is_nothing_new = diagrams.piles.all(pile => pile.order.is_empty())
   if is_nothing_new and head.is_finished() { return save_state(file, head.state) }
@@ -110,15 +118,21 @@ fn append(file: io.File, head: Head, diagrams: Questions) {
   file.resize(head.last.end)
   if is_nothing_new { return finish(file, head.state.slot) }
 
-  last = write_segment(file, head.last, diagrams) catch io.Error(failure) {
-    file.resize(head.last.end) catch _ {}  // This only frees the room, as the next add would.
+  slot = 1 - head.state.slot
+  save_link(file, slot, write_segment(file, head.last, diagrams)) catch io.Error(failure) {
+    cut_off(path, file, head.last.end) catch _ {}  // The first failure is the one to report.
     fail failure
   }
 
-  slot = 1 - head.state.slot
-  save_link(file, slot, last)
   save_state(file, State { slot, is_adding: true })
   finish(file, slot)
+}
+
+// After a failed sync, a segment still reads back though it isn't on the disk, so a lookup would
+// recover it. The handle that failed can't change the file any more.
+fn cut_off(path: Path, failed: io.File, size: Size) {
+  file = io.open_to_write(path, create: false)
+  if file.stat().is_same_file(failed.stat()) { file.resize(size) }
 }
 
 // Takes the slot that counts.

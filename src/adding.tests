@@ -189,7 +189,7 @@ test "a merge refuses a register that has one diagram under two numbers" {
   _ = add_steps([[]])
   var gathering = Gathering()
   gathering.add(keys_for([[]]))
-  append(io.open_to_write("r"), Stored.open("r").head, gathering.sorted())
+  append("r", io.open_to_write("r"), Stored.open("r").head, gathering.sorted())
   before = io.read("r")
   expect add_steps([], 2) fails catalog.Damaged {}
   expect io.read("r") == before

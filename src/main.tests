@@ -406,22 +406,16 @@ test "whatever fails during an add, the register is the old one or the new one" 
   with_register(each(Starting.all), () => check_all_or_nothing("add r more", reads: ["find r all"]))
 }
 
-// Returns false if the add ends before this file operation.
-fn kill_add_at(operation: Int) -> Bool {
-  (_, killed) = sim.pause_at_file_operation(
-    operation,
-    longest_pause,
-    () => run_command("add r kink"),
-    add => sim.kill(add),
-  )
-  killed is not none
-}
-
 test "a number that find gave after a killed add survives a power cut" with scenarios {
   with_register(:one_segment, () => {
     operation = each(1..=40)
-    is_killed = kill_add_at(operation)
-    if operation == 40 { expect not is_killed }  // So no operation was left out.
+    (_, killed) = sim.pause_at_file_operation(
+      operation,
+      longest_pause,
+      () => run_command("add r kink"),
+      add => sim.kill(add),
+    )
+    if operation == 40 { expect killed is none }  // So no operation was left out.
 
     is_found = run_command("find r kink").stdout == "2\n"
     scenarios.power_loss()
@@ -438,21 +432,46 @@ fn leave_unsaved_name() {
   })
 }
 
-// Kills an add as soon as it has written its link. Only a copy is looked at, so nothing is synced.
+// This is what's left by one that's killed just after it has written its link.
 fn leave_unsaved_diagrams() {
   before = read_file_bytes("r") else panic("add made it")
-  for operation in 1..=40 {
-    main_host().run_function(() => io.save("r", before))
-    _ = kill_add_at(operation)
-    write_file("copy", read_file_bytes("r") else panic("add made it"))
-    if run_command("find copy kink").exit_code == 0 { return }
+  write_file("copy", before)
+  _ = run_command("add copy kink")
+  var after = read_file_bytes("copy") else panic("add made it")
+
+  head = catalog.Head.decode(before[..catalog.head_size])
+  after[catalog.state_start] = catalog.State { ..head.state, is_adding: true }.encoded()
+  link = head.last.encoded()
+  start = catalog.slot_start(head.state.slot)
+  after[start..start + link.size].copy_from(link)
+  main_host().run_function(() => io.open_to_write("r").write_at(0, after))
+}
+
+// `simulate` would also follow a failed sync with a second fault, which stops the add from cutting
+// off what wasn't saved. No later run can tell that from what was, so the disk fails just once.
+fn add_with_faults() {
+  if each(false, true) {
+    _ = simulate(only: [:crash], () => run_command("add r more"))
+    return
   }
 
-  panic("the add never wrote its link")
+  failing = each(0..30)
+  changes_before = main_host().edit_disk(disk => {
+    disk.failing_changes = [failing]
+    disk.changes_tried
+  })
+
+  _ = run_command("add r more")
+  changes = main_host().edit_disk(disk => {
+    disk.failing_changes = []
+    disk.changes_tried - changes_before
+  })
+
+  if failing == 29 { expect 0 < changes < 30 }  // So no change was left out.
 }
 
 fn expect_lasting_numbers() {
-  _ = simulate(except: [:power_loss], () => run_command("add r more"))
+  add_with_faults()
   before = run_command("find r all").stdout
   scenarios.power_loss()
   after = run_command("find r all").stdout

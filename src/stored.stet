@@ -34,6 +34,13 @@ fn settled_head_of(file: io.File) -> Head {
 
   file.lock(shared: true)
   settled = head_of(file)
+
+  // That add may have been killed, and its numbers can't be given until they're on the disk. One
+  // that can't be synced, such as a DVD, has nothing to lose.
+  if settled.pending() is not none {
+    file.sync() catch io.Error { reason: :read_only | :invalid | :unsupported, .. } {}
+  }
+
   file.unlock()
   settled
 }
