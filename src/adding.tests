@@ -49,7 +49,7 @@ type Listed { codes: List<List<model.Step>> = [] }
 fn Listed.add(edit self, diagrams: [List<model.Step>]) {
   for steps in diagrams
       .map(steps => model.standard(steps))
-      .sorted_by(steps => (steps.size, steps)) {
+      .sorted_by(steps => model.order_of(steps)) {
     @codes.push_unique(steps)
   }
 }

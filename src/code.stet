@@ -1,14 +1,17 @@
 // A diagram's standard code: of all its tracings, each renumbered in the order that it meets the
-// crossings, the alphabetically first.
+// crossings, the alphabetically first. If several tie, it's the one whose signs come first.
 part proofs/code
 
-import ./diagram { Diagram, Passage, is_diagram }
+import ./diagram { Diagram, Passage, Sign, is_diagram }
 import ./standard { best, met_before, rank_at, standard_code, standard_tracing, step_at, traced }
 
 // With n crossings, the steps O1 to On are 0 to n - 1, and U1 to Un are n to 2n - 1. So
 // alphabetical order is the order of the numbers, and a code has each number below 2n once.
-pub type Code { pub readonly steps: List<Int> }
-  claim is_code(@steps)
+//
+// A signed code has a sign for each crossing in turn, which is true for a minus. Those sort as the
+// signs along the code do, since it meets the crossings in that order.
+pub type Code { pub readonly steps: List<Int>, pub readonly signs: List<Bool> = [] }
+  claim is_code(@steps) and (@signs.size == 0 or 2 * @signs.size == @steps.size)
 
 pub fn Code.crossings(self) -> Size { @steps.size / 2 }
 
@@ -42,7 +45,15 @@ pub fn Code.of(diagram: Diagram) -> Code {
     crossings_met += Int(is_new)
   }
 
-  Code { steps }
+  var signs = List<Bool>()
+  if diagram.has_signs() {
+    signs.grow_to(crossings, false)
+    for distance, stop in track[start..start + size] {
+      signs[steps[distance] - Int(stop.is_under) * crossings] = stop.sign == :minus
+    }
+  }
+
+  Code { steps, signs }
 }
 
 // A code's last step is forced: it's the only one that hasn't been taken. This restores it, or
@@ -84,7 +95,7 @@ pub spec fn are_different_steps(steps: [Int], crossings: Int) -> Bool {
 pub fn Code.without_crossings() -> Code { Code { steps: [] } }
 
 // A passage as it's seen in one direction: the string last met its crossing `gap` steps earlier.
-data Stop { gap: Size, is_under: Bool }
+data Stop { gap: Size, is_under: Bool, sign: Sign }
 
 // Lays out two laps forward and then two laps backward, so that every tracing is a slice that
 // starts in the first lap or the third.
@@ -92,14 +103,14 @@ fn track_of(diagram: Diagram) -> List<Stop> {
   claim is_track(result, diagram.passages)
 
   size = diagram.passages.size
-  var track = List.filled(4 * size, Stop { gap: 0, is_under: false })
+  var track = List.filled(4 * size, Stop { gap: 0, is_under: false, sign: :unsigned })
   for at, passage in diagram.passages {
     invariant every i in 0..4 * size {
       if passage_at(i, size) < at { is_stop(track[i], diagram.passages, i) }
     }
 
     gap = at - passage.partner + if passage.partner > at { size } else { 0 }
-    forward = Stop { gap, is_under: not passage.is_over }
+    forward = Stop { gap, is_under: not passage.is_over, sign: passage.sign }
     backward = Stop { ..forward, gap: size - gap }
     track[at] = forward
     track[size + at] = forward
@@ -118,7 +129,7 @@ fn Stop.order(self, distance: Int) -> Int {
 }
 
 // Runs all the tracings side by side, and at each step drops those that aren't first. Any that are
-// left at the end have the same code.
+// left at the end have the same steps, so only their signs can part them.
 fn first_start(track: [Stop], size: Size, passages: ProofOnly<List<Passage>>) -> Int {
   proved require is_diagram(passages) and size == passages.size > 0 and is_track(track, passages)
   claim ties_with_best(passages, result, size)
@@ -163,16 +174,37 @@ fn first_start(track: [Stop], size: Size, passages: ProofOnly<List<Passage>>) ->
     if kept == 1 { break }
   }
 
-  starts[0]
+  if track[0].sign == :unsigned { starts[0] } else { first_by_signs(track, size, starts) }
 }
 
-// Appends the code as text, such as O1 U2 O3 U1 O2 U3.
+fn first_by_signs(track: [Stop], size: Size, starts: [Int]) -> Int {
+  var first = starts[0]
+  for start in starts[1..] {
+    if has_earlier_signs(track[start..start + size], track[first..first + size]) { first = start }
+  }
+
+  first
+}
+
+fn has_earlier_signs(stops: [Stop], others: [Stop]) -> Bool {
+  for at, stop in stops {
+    if stop.sign != others[at].sign { return Int(stop.sign) < Int(others[at].sign) }
+  }
+
+  false
+}
+
+// Appends the code as text, such as O1 U2 O3 U1 O2 U3, or O1- U1-.
 pub fn Code.write(self, edit output: List<u8>) {
   if @steps.is_empty() { output.extend("[]") }
   for at, step in @steps {
     if at > 0 { output.push(' ') }
     is_over = step < @crossings()
     output.push(if is_over { 'O' } else { 'U' })
-    output.extend_number(1 + if is_over { step } else { step - @crossings() }, 10)
+    crossing = if is_over { step } else { step - @crossings() }
+    output.extend_number(1 + crossing, 10)
+    if @signs.get(crossing) is some(is_minus) {
+      output.push(if is_minus { '-' } else { '+' })
+    }
   }
 }

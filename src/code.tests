@@ -48,3 +48,45 @@ test "the start, the direction and the labels don't matter" (crossings: u8, seed
   expect standard_text(model.text_of(model.retraced(steps, edit rng)))
     == standard_text(model.text_of(steps))
 }
+
+fn signed_text(steps: [model.Step]) -> Text {
+  var output = List<u8>()
+  visits = steps.map(step => diagram.Visit {
+    crossing: u64(step.label),
+    is_over: not step.is_under,
+    sign: if step.sign > 0 { :plus } else { :minus },
+  })
+
+  Code.of(Diagram.of(visits)).write(edit output)
+  output.into_text_lossy()
+}
+
+fn expect_signed_as_model(steps: [model.Step]) {
+  text = signed_text(steps)
+  expect text == model.text_of(model.standard(steps))
+  expect text.replace("+", "").replace("-", "")
+    == standard_text(model.text_of(model.without_signs(steps)))
+}
+
+test "every tracing of up to three crossings gets the model's code, with every choice of signs" {
+  crossings = each(1..=3)
+  for steps in model.all_tracings(crossings) {
+    for minuses in 0..1 << crossings {
+      expect_signed_as_model(model.with_signs(steps, u64(minuses)))
+    }
+  }
+}
+
+// With only a few minuses, the signs of the tracings that tie agree for long too.
+test "signs choose among a symmetric diagram's tracings, and never change its steps" (
+  crossings: Few,
+  copies: Few,
+  has_flaw: Bool,
+  seed: u16,
+) {
+  var rng = random.new(seed)
+  steps = model.symmetric_diagram(crossings, copies, has_flaw, edit rng)
+  for minuses in [0, rng.next() & rng.next() & rng.next(), rng.next()] {
+    expect_signed_as_model(model.with_signs(steps, minuses))
+  }
+}

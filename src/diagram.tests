@@ -32,3 +32,27 @@ test "each passage leads to the other one through its crossing" {
   expect diagram.passages.map(passage => passage.is_over) == [true, false, true, false]
   expect diagram.mirrored().passages.map(passage => passage.is_over) == [false, true, false, true]
 }
+
+test "a paired code is accepted just when it has no signs, or one for each crossing" {
+  signs = List.filled_by(4, _ => each(Sign.all))
+  other = each(u64(1), u64.max_value())
+  visits = List.filled_by(4, at => Visit {
+    crossing: if at % 2 == 0 { 0 } else { other },
+    is_over: at < 2,
+    sign: signs[at],
+  })
+
+  if signs.count(sign => sign == :unsigned) is 1..=3 {
+    expect Diagram.of(visits) fails PartlySigned { .. }
+  } else if signs[..2] != signs[2..] {
+    expect Diagram.of(visits) fails SignsDisagree { .. }
+  } else {
+    expect Diagram.of(visits).passages.map(passage => passage.sign) == signs
+  }
+}
+
+test "a mirror image has every sign reversed" {
+  (sign, reversed) = each((Sign.plus, Sign.minus), (:minus, :plus), (:unsigned, :unsigned))
+  kink = Diagram.of([true, false].map(is_over => Visit { crossing: 1, is_over, sign }))
+  expect kink.mirrored().passages.map(passage => passage.sign) == [reversed, reversed]
+}

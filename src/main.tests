@@ -269,7 +269,7 @@ test "mirror and show match the model" (sizes: List<Crossings>, seed: u16) with 
   diagrams = sizes.map(crossings => model.random_diagram(crossings, edit rng))
   added = diagrams + diagrams.filter(_ => rng.chance(0.5)).map(steps => model.mirrored(steps))
   for steps in added { listed.push_unique(model.standard(steps)) }
-  listed.sort_by(steps => (steps.size, steps[..]))
+  listed.sort_by(steps => model.order_of(steps))
 
   images = diagrams.map(steps => {
     image = model.standard(model.mirrored(steps))

@@ -1,21 +1,34 @@
 // The spec's words, done slowly and plainly, and diagrams to try. Nothing here calls the program.
 import random
 
-pub data Step { is_under: Bool, label: Int }
-pub Step is Ordered
+// A sign is 1 for a plus, -1 for a minus, or 0 if there's none.
+pub data Step { is_under: Bool, label: Int, sign: Int = 0 }
 
 pub fn text_of(steps: [Step]) -> Text {
   if steps.is_empty() { return "[]" }
-  steps.map(step => "{if step.is_under { "U" } else { "O" }}{step.label}").join(" ")
+  steps.map(step => "{if step.is_under { "U" } else { "O" }}{step.label}{sign_of(step)}").join(" ")
 }
 
-// Tries every starting point and direction, renumbers, and keeps the alphabetically first.
+pub fn sign_of(step: Step) -> Str { ["-", "", "+"][step.sign + 1] }
+
+// By crossings, then unsigned before signed, then alphabetically with signs ignored, and then by
+// signs, with a plus before a minus.
+pub fn order_of(steps: [Step]) -> (Int, Bool, List<(Bool, Int)>, List<Int>) {
+  (
+    steps.size,
+    steps.any(step => step.sign != 0),
+    steps.map(step => (step.is_under, step.label)),
+    steps.map(step => -step.sign),
+  )
+}
+
+// Tries every starting point and direction, renumbers, and keeps the first.
 pub fn standard(steps: [Step]) -> List<Step> {
   var first = renumbered(steps)
   for start in 0..steps.size {
     for is_backward in [false, true] {
       candidate = renumbered(traced(steps, start, is_backward))
-      if candidate < first { first = candidate }
+      if order_of(candidate) < order_of(first) { first = candidate }
     }
   }
 
@@ -23,7 +36,18 @@ pub fn standard(steps: [Step]) -> List<Step> {
 }
 
 pub fn mirrored(steps: [Step]) -> List<Step> {
-  steps.map(step => Step { ..step, is_under: not step.is_under })
+  steps.map(step => Step { ..step, is_under: not step.is_under, sign: -step.sign })
+}
+
+pub fn without_signs(steps: [Step]) -> List<Step> { steps.map(step => Step { ..step, sign: 0 }) }
+
+// Gives a minus to each crossing that has a bit in `minuses`, in the order that they're met.
+pub fn with_signs(steps: [Step], minuses: u64) -> List<Step> {
+  var met = Map<Int, Int>()
+  steps.map(step => {
+    place = met.get_or_insert(step.label, met.size)
+    Step { ..step, sign: if (minuses >> (place % 64)) & 1 == 1 { -1 } else { 1 } }
+  })
 }
 
 fn traced(steps: [Step], start: Int, is_backward: Bool) -> List<Step> {

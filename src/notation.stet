@@ -3,7 +3,7 @@
 //   O1 U2 O3 U1 O2 U3      o1u2o3u1o2u3      [1, -2, 3, -1, 2, -3]
 //
 // `[]` is the diagram with no crossings.
-import ./diagram { Diagram, Passage, Visit, is_paired, joins, passages_of }
+import ./diagram { Diagram, Passage, Visit, is_paired, joins, passages_of, signs_agree }
 import ./lines { Progress }
 
 // Why a line is refused. A column counts bytes from 1.
@@ -13,6 +13,8 @@ pub type Refusal =
   | label_too_large(column: Int)
   | no_steps
   | unpaired(crossing: u64, overs: Int, unders: Int)
+  | partly_signed(with_sign: Int, without: Int)  // These count steps from 1.
+  | signs_disagree(crossing: u64)
   | not_a_number
 
 pub Refusal is Shown {
@@ -26,6 +28,10 @@ pub Refusal is Shown {
       :unpaired(crossing, overs, unders) =>
         "crossing {crossing} has to appear once over and once under, "
           + "but has {overs} over and {unders} under"
+      :partly_signed(with_sign, without) => "either every step has a sign or none does, "
+        + "but step {with_sign} has one and step {without} doesn't"
+      :signs_disagree(crossing) =>
+        "crossing {crossing} has to have the same sign at both of its steps, but has + and -"
       :not_a_number => "expected a register number"
     }
   }
@@ -35,7 +41,7 @@ pub Refusal is Shown {
 pub spec fn diagram_on(line: [u8]) -> [Passage]? {
   opaque
   visits = try visits_on(line)
-  if is_paired(visits) { passages_of(visits) } else { none }
+  if is_paired(visits) and signs_agree(visits) { passages_of(visits) } else { none }
 }
 
 pub spec fn visits_on(line: [u8]) -> [Visit]? {
@@ -106,11 +112,20 @@ pub fn read_diagram(line: [u8]) -> Diagram fails Refusal {
   claim if succeeds { diagram_on(line) == result.passages }
 
   visits = read_visits(line)
-  Diagram.of(visits) catch unpaired {
-    crossing = visits[unpaired.at].crossing
-    overs = visits.count(visit => visit.crossing == crossing and visit.is_over)
-    unders = visits.count(visit => visit.crossing == crossing and not visit.is_over)
-    fail Refusal.unpaired(crossing, overs, unders)
+  Diagram.of(visits) catch flaw {
+    match flaw {
+      diagram.Unpaired(step) => {
+        crossing = visits[step.at].crossing
+        overs = visits.count(visit => visit.crossing == crossing and visit.is_over)
+        unders = visits.count(visit => visit.crossing == crossing and not visit.is_over)
+        fail Refusal.unpaired(crossing, overs, unders)
+      }
+      diagram.PartlySigned(step) => {
+        if visits[0].sign == :unsigned { fail Refusal.partly_signed(step.at + 1, 1) }
+        fail Refusal.partly_signed(1, step.at + 1)
+      }
+      diagram.SignsDisagree(step) => fail Refusal.signs_disagree(visits[step.at].crossing)
+    }
   }
 }
 

@@ -30,7 +30,8 @@ test "a refusal says what's wrong, and where" {
   expect read_diagram("O1 U1 O1 U1") fails :unpaired(1, 2, 2)
 }
 
-test "steps read back as they were written" (visits: List<Visit>, uses_letters: Bool) {
+test "steps read back as they were written" (drawn: List<(u64, Bool)>, uses_letters: Bool) {
+  visits = drawn.map(((crossing, is_over)) => Visit { crossing, is_over })
   (over, under) = if uses_letters { ("O", "U") } else { ("", "-") }
   steps = visits.map(visit => "{if visit.is_over { over } else { under }}{visit.crossing}")
   expect read_visits("[{steps.join(" ")}]") == visits
