@@ -4,7 +4,7 @@ import system { FakeDisk }
 import tasks
 import ./answers { Answers }
 import ./bits
-import ./keys { Keys }
+import ./keys { Keys, Kind }
 import ./loaded { Loaded }
 import ./model
 import ./questions { Gathering }
@@ -213,7 +213,7 @@ test "a key that differs only at its end never gets a registered one's number" {
       14,
       bits.field(row, last_bits % 512, 14) ^ u64(change),
     )
-    near.push_rows(crossings, other)
+    near.push_rows(Kind { crossings }, other)
   }
 
   file = Stored.open("r")
@@ -224,6 +224,6 @@ test "a key that differs only at its end never gets a registered one's number" {
 
 test "a key that isn't a code's is reported as damage, and not shown" {
   var found = Keys()
-  found.push_row(each(3, 32), rows.blank)
+  found.push_row(Kind { crossings: each(3, 32), is_signed: each(false, true) }, rows.blank)
   expect Answers.of_diagrams([1], 1, found) fails catalog.Damaged {}
 }

@@ -26,7 +26,7 @@ pub simd fn Answers.of_numbers(numbers: [Size]) -> Answers {
 pub simd fn Answers.of_codes(asked: Keys) -> Answers {
   var output = Output.with_room(code_bytes(asked))
   for at in 0..asked.size() {
-    if not output.add_code(asked.key(at), asked.crossings(at)) { panic("it's a code's key") }
+    if not output.add_code(asked.key(at), asked.kind(at)) { panic("it's a code's key") }
     output.add("\n")
   }
 
@@ -39,7 +39,7 @@ pub simd fn Answers.of_mirrors(images: Reading, numbers: [Size]) -> Answers {
   for at, number in numbers {
     answers.add_number(number)
     answers.output.add("\t")
-    if not answers.output.add_code(images.keys.key(at), images.keys.crossings(at)) {
+    if not answers.output.add_code(images.keys.key(at), images.keys.kind(at)) {
       panic("it's a code's key")
     }
 
@@ -55,7 +55,7 @@ pub simd fn Answers.of_diagrams(numbers: [Int], size: Size, found: Keys) -> Answ
   var answers = Answers { output: Output.with_room(code_bytes(found)) }, at = 0
   for number in numbers {
     if 1 <= number <= size {
-      if not answers.output.add_code(found.key(at), found.crossings(at)) { fail Damaged {} }
+      if not answers.output.add_code(found.key(at), found.kind(at)) { fail Damaged {} }
       at += 1
     } else {
       answers.add_number(0)
@@ -69,9 +69,12 @@ pub simd fn Answers.of_diagrams(numbers: [Int], size: Size, found: Keys) -> Answ
 
 // About how much room the codes take.
 fn code_bytes(codes: Keys) -> Size {
-  var crossings = 0
-  for at in 0..codes.size() { crossings += codes.crossings(at) }
-  15 * crossings / 2
+  var halves = 0
+  for at in 0..codes.size() {
+    halves += codes.kind(at).crossings * if codes.kind(at).is_signed { 19 } else { 15 }
+  }
+
+  halves / 2
 }
 
 inline fn Answers.add_number(edit self, number: Size) {

@@ -4,16 +4,16 @@
 //   segment  a marker, some pages, and a directory that lists them and links to the one before
 //   segment  …
 //
-// A segment is one tree, which first branches on the number of crossings. Each add appends one, and
-// now and then they're all merged into the first. A diagram's rank is its place among the leaves of
-// all the pages. That gives its number, except in a merged segment, which has a Numbering.
+// A segment is one tree, which first branches on the kind of key. Each add appends one, and now and
+// then they're all merged into the first. A diagram's rank is its place among the leaves of all the
+// pages. That gives its number, except in a merged segment, which has a Numbering.
 //
 // A link has its directory's checksum, and a directory has its pages', so every byte is covered
 // but the state byte. That one has to agree with the slots, as `Head.decode` describes.
 import bytes { Bytes }
 import crc
 import ./bits { Bits }
-import ./keys
+import ./keys { Kind }
 import ./numbering { Numbering }
 import ./page { Outline, Page }
 
@@ -124,13 +124,19 @@ pub data Entry {
   low_word: u64,
   high_word: u64,
   checksum: u64,
+  is_signed: Bool = false,
 }
 
+Entry is Bytes { skip is_signed }
+
+pub fn Entry.kind(self) -> Kind { Kind { crossings: @crossings, is_signed: @is_signed } }
+
 // Makes a page as `Page.of` does, along with its entry.
-pub fn entered_page(crossings: Size, words: [u64], starts: [Size]) -> (Entry, Page) {
-  made = Page.of(keys.layout_for(crossings), words, starts)
+pub fn entered_page(kind: Kind, words: [u64], starts: [Size]) -> (Entry, Page) {
+  made = Page.of(kind.layout(), words, starts)
   entry = Entry {
-    crossings,
+    crossings: kind.crossings,
+    is_signed: kind.is_signed,
     leaves: starts.size,
     nodes: made.outline.nodes,
     tail_bits: made.outline.tail_bits,
@@ -143,12 +149,7 @@ pub fn entered_page(crossings: Size, words: [u64], starts: [Size]) -> (Entry, Pa
 }
 
 pub fn Entry.outline(self) -> Outline {
-  Outline {
-    layout: keys.layout_for(@crossings),
-    leaves: @leaves,
-    nodes: @nodes,
-    tail_bits: @tail_bits,
-  }
+  Outline { layout: @kind().layout(), leaves: @leaves, nodes: @nodes, tail_bits: @tail_bits }
 }
 
 // Keeps a wild count from overflowing, or from asking for more memory than the file's size
@@ -163,7 +164,7 @@ fn Entry.could_fit(self, room: Size) -> Bool {
 }
 
 fn Entry.can_follow(self, before: Entry) -> Bool {
-  (before.crossings, before.high_word) <= (@crossings, @low_word)
+  (before.kind(), before.high_word) <= (@kind(), @low_word)
 }
 
 pub data SavedBits { words: List<u64>, size: Size }
@@ -175,7 +176,30 @@ pub fn SavedBits.of(string: Bits) -> SavedBits {
 pub data Directory { previous: Link, pages: List<Entry> = [], numbering: List<SavedBits> = [] }
 Directory is Bytes { is_saved = true }
 
-pub fn Directory.encoded(self) -> List<u8> { bytes.encode(self) }
+// If any page is signed, a byte follows for each, which is 1 for those that are. So an unsigned
+// segment is just as it was before there were signs, and earlier versions refuse any other.
+pub fn Directory.encoded(self) -> List<u8> {
+  var encoded = bytes.encode(self)
+  if @pages.any(entry => entry.is_signed) {
+    for entry in @pages { encoded.push(u8(Int(entry.is_signed))) }
+  }
+
+  encoded
+}
+
+fn Directory.decode(stored: [u8]) -> Directory fails Damaged {
+  var end = 0
+  var directory = bytes.try_decode_at<Directory>(stored, edit end) else fail Damaged {}
+  flags = stored[end..]
+  if not flags.is_empty() and flags.size != directory.pages.size { fail Damaged {} }
+  for at, flag in flags {
+    edit entry = directory.pages[at]
+    if flag > min(entry.crossings, 1) { fail Damaged {} }  // `[]` has nothing to sign.
+    entry.is_signed = flag == 1
+  }
+
+  directory
+}
 
 pub fn Link.to(encoded: [u8], start: Size) -> Link {
   Link { start, end: start + encoded.size, checksum: checksum_of(encoded) }
@@ -223,7 +247,7 @@ pub fn Catalog.read<E>(
     stored = bytes_at(link.start, link.end - link.start)
     if checksum_of(stored) != link.checksum { fail Damaged {} }
 
-    directory = bytes.try_decode<Directory>(stored) else fail Damaged {}
+    directory = Directory.decode(stored)
     previous = directory.previous
     if previous.end > link.start - marker.size
         or bytes_at(previous.end, marker.size) != marker.bytes {
@@ -296,10 +320,10 @@ pub fn Catalog.page_with(self, rank: Size) -> Size {
   @pages.partition_point(listing => listing.first_rank <= rank) - 1
 }
 
-// The pages' positions, in a list for each number of crossings, from the fewest.
-pub fn Catalog.pages_by_crossings(self) -> List<List<Size>> {
-  sorted = List.filled_by(@pages.size, at => Size(at)).sorted_by(at => @pages[at].entry.crossings)
-  sorted.chunks_by(at => @pages[at].entry.crossings).map(same => same.list())
+// The pages' positions, in a list for each kind, in the kinds' order.
+pub fn Catalog.pages_by_kind(self) -> List<List<Size>> {
+  sorted = List.filled_by(@pages.size, at => Size(at)).sorted_by(at => @pages[at].entry.kind())
+  sorted.chunks_by(at => @pages[at].entry.kind()).map(same => same.list())
 }
 
 // For each rank, the add that brought its diagram, counting from 0.

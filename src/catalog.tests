@@ -1,7 +1,11 @@
 // A page of three-crossing keys that begin with these steps.
-fn page_of(first_steps: [u64]) -> (Entry, Page) {
+fn page_of(first_steps: [u64], is_signed: Bool = false) -> (Entry, Page) {
   words = first_steps.map(step => step << 61) + List.filled(page.slack_words, u64(0))
-  entered_page(3, words, List.filled_by(first_steps.size, at => Size(at)))
+  entered_page(
+    Kind { crossings: 3, is_signed },
+    words,
+    List.filled_by(first_steps.size, at => Size(at)),
+  )
 }
 
 fn catalog_in(file: [u8]) -> Catalog {
@@ -90,4 +94,27 @@ test "a directory that doesn't fit its segment is damage, even with a good check
   })
 
   expect catalog_in(file) fails Damaged {}
+}
+
+test "a directory says which pages are signed, and they come after the unsigned ones" {
+  (unsigned, signed) = (page_of([1, 2]), page_of([0], is_signed: true))
+  catalog = catalog_in(file_of([unsigned, signed], Numbering.of([])))
+  expect catalog.pages.map(listing => listing.entry) == [unsigned.0, signed.0]
+  expect catalog.pages_by_kind() == [[0], [1]]
+  expect catalog_in(file_of([signed, unsigned], Numbering.of([]))) fails Damaged {}
+}
+
+test "earlier versions read a directory just when it has no signed page" {
+  is_signed = each(false, true)
+  directory = Directory { previous: no_link, pages: [page_of([0]).0, page_of([1], is_signed).0] }
+  expect (bytes.try_decode<Directory>(directory.encoded()) is none) == is_signed
+}
+
+test "flags that don't fit a directory's pages are damage" {
+  entry = page_of([0]).0
+  encoded =
+    Directory { previous: no_link, pages: [Entry { ..entry, crossings: 0 }, entry] }.encoded()
+  expect Directory.decode(concat([encoded, [0, 1]])).pages[1].is_signed
+  flags = each<List<u8>>([0], [0, 1, 0], [0, 2], [1, 1])
+  expect Directory.decode(encoded + flags) fails Damaged {}
 }

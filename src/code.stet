@@ -58,8 +58,8 @@ pub fn Code.of(diagram: Diagram) -> Code {
 
 // A code's last step is forced: it's the only one that hasn't been taken. This restores it, or
 // returns none if the other steps aren't those of a code with this many crossings.
-pub fn Code.completed(take steps: List<Int>, crossings: Size) -> Code? {
-  require steps.size + 1 == 2 * crossings
+pub fn Code.completed(take steps: List<Int>, take signs: List<Bool>, crossings: Size) -> Code? {
+  require steps.size + 1 == 2 * crossings, signs.size == 0 or signs.size == crossings
 
   // The steps that were kept are unchanged, and with the last one each step is there exactly once.
   claim if result is some(code) {
@@ -79,7 +79,7 @@ pub fn Code.completed(take steps: List<Int>, crossings: Size) -> Code? {
   }
 
   steps.push(is_taken.find(false) else panic("there's one more step than has been taken"))
-  Code { steps }
+  Code { steps, signs }
 }
 
 pub spec fn is_code(steps: [Int]) -> Bool {

@@ -1,5 +1,6 @@
 // Standard codes packed as the tree's keys: every step but the forced last one, each in as few bits
-// as the number of crossings allows.
+// as the number of crossings allows. A signed code's key goes on with a bit for each crossing's
+// sign, so the keys that differ only in their signs are neighbors.
 part proofs/keys
 
 import ./bits { Width, bit_at, field_at }
@@ -19,6 +20,23 @@ pub fn layout_for(crossings: Size) -> Layout {
 
   highest_step = max(2 * crossings - 1, 1)
   Layout { steps: highest_step, width: highest_step.bit_width() }
+}
+
+// Keys of one kind have the same layout, and are kept together. The tree has them in this order.
+pub data Kind { crossings: Size, is_signed: Bool = false }
+pub Kind is Ordered
+
+// The kind's place in that order.
+pub inline fn Kind.place(self) -> Int { 2 * @crossings + Int(@is_signed) }
+
+// The signs are padded to whole fields, which the tree takes for more steps.
+pub fn Kind.layout(self) -> Layout {
+  Layout { steps, width } = layout_for(@crossings)
+  Layout { steps: steps + if @is_signed { @crossings.ceil_div(width) } else { 0 }, width }
+}
+
+pub fn kind_of(code: Code) -> Kind {
+  Kind { crossings: code.crossings(), is_signed: not code.signs.is_empty() }
 }
 
 // The words have each of the code's steps but the last, and then zeros.
@@ -42,7 +60,7 @@ pub fn key_of(code: Code) -> List<u64> {
   claim is_key(result, code.steps) and result.size == (key_bits_for(code.steps.size) + 63) / 64
 
   layout = layout_for(code.crossings())
-  var words = List.filled(layout.key_words(), u64(0))
+  var words = List.filled(kind_of(code).layout().key_words(), u64(0))
   for at, step in code.steps.first_items(layout.steps) {
     invariant words.size == layout.key_words() and has_steps(words, code.steps, at, layout.width)
 
@@ -51,25 +69,35 @@ pub fn key_of(code: Code) -> List<u64> {
     proof one_more_step(before, words, code.steps, at, layout.width)
   }
 
+  for at, is_minus in code.signs {
+    bits.set_field(edit words, layout.key_bits() + at, 1, u64(Int(is_minus)))
+  }
+
   words
 }
 
 // Returns none if the key isn't a code's.
-pub fn code_of(key: [u64], crossings: Size) -> Code? {
+pub fn code_of(key: [u64], kind: Kind) -> Code? {
   // A code's key gives back that code, with its last step.
   claim every steps: List<Int> {
-    if is_code(steps) and steps.size == 2 * crossings and is_key(key, steps) {
+    if is_code(steps) and steps.size == 2 * kind.crossings and is_key(key, steps) {
       result is some(found) and found.steps == steps
     }
   }
 
+  crossings = kind.crossings
   if crossings == 0 {
     return if key.all(word => word == 0) { Code.without_crossings() } else { none }
   }
 
   layout = layout_for(crossings)
   steps = List.filled_by(layout.steps, at => Int(bits.field(key, at * layout.width, layout.width)))
-  completed = Code.completed(steps, crossings)
+  signs = List.filled_by(
+    if kind.is_signed { crossings } else { 0 },
+    at => bits.field(key, layout.key_bits() + at, 1) == 1,
+  )
+
+  completed = Code.completed(steps, signs, crossings)
   prove every whole: List<Int> {
     if is_code(whole) and whole.size == 2 * crossings and is_key(key, whole) {
       completed is some(found) and found.steps == whole
@@ -88,17 +116,17 @@ pub type Keys { entries: List<Entry> = [], rows: List<Row> = [] }
 pub Keys is Equal
 
 // What stands for a diagram wherever it's stored or looked for.
-pub spec data Key { crossings: Int, rows: List<Row> }
+pub spec data Key { kind: Kind, rows: List<Row> }
 
 pub spec fn Key.is_of(self, steps: [Int]) -> Bool {
-  2 * @crossings == steps.size
+  2 * @kind.crossings == steps.size
     and @rows.size == (key_bits_for(steps.size) + row_bits - 1) / row_bits
     and is_key(words_of(@rows), steps)
 }
 
 pub spec fn Keys.listed(self) -> [Key] {
   @entries.map(entry => Key {
-    crossings: entry.crossings,
+    kind: entry.kind,
     rows: @rows.slice(entry.first_row, entry.end_row) else [],
   })
 }
@@ -115,7 +143,7 @@ pub proof fn keys_match_codes(key: Key, steps: [Int], other_key: Key, other_step
   }
 }
 
-data Entry { crossings: Size, first_row: Size, end_row: Size }
+data Entry { kind: Kind, first_row: Size, end_row: Size }
 
 pub fn Keys.new() -> Keys { Keys {} }
 
@@ -129,7 +157,7 @@ pub fn Keys.with_room(count: Size) -> Keys {
 }
 
 pub inline fn Keys.size(self) -> Size { @entries.size }
-pub inline fn Keys.crossings(self, at: Size) -> Size { @entries[at].crossings }
+pub inline fn Keys.kind(self, at: Size) -> Kind { @entries[at].kind }
 
 pub inline fn Keys.key(self, at: Size) -> [Row] {
   @rows[@entries[at].first_row..@entries[at].end_row]
@@ -143,19 +171,19 @@ pub fn Keys.push(edit self, code: Code) {
   words = key_of(code)
   key = List.filled_by(words.size.ceil_div(8), at => rows.row_of(k => words.get(8 * at + k) else 0))
   proof padding_keeps_key(words, words_of(key), code.steps)
-  @push_rows(code.crossings(), key)
+  @push_rows(kind_of(code), key)
 }
 
-pub fn Keys.push_rows(edit self, crossings: Size, key: [Row]) {
-  claim @listed() == (old self).listed() + [Key { crossings, rows: key }]
+pub fn Keys.push_rows(edit self, kind: Kind, key: [Row]) {
+  claim @listed() == (old self).listed() + [Key { kind, rows: key }]
 
-  @entries.push(Entry { crossings, first_row: @rows.size, end_row: @rows.size + key.size })
+  @entries.push(Entry { kind, first_row: @rows.size, end_row: @rows.size + key.size })
   @rows.extend(key)
 }
 
-pub inline fn Keys.push_row(edit self, crossings: Size, key: Row) {
-  claim @listed() == (old self).listed() + [Key { crossings, rows: [key] }]
+pub inline fn Keys.push_row(edit self, kind: Kind, key: Row) {
+  claim @listed() == (old self).listed() + [Key { kind, rows: [key] }]
 
-  @entries.push(Entry { crossings, first_row: @rows.size, end_row: @rows.size + 1 })
+  @entries.push(Entry { kind, first_row: @rows.size, end_row: @rows.size + 1 })
   @rows.push(key)
 }

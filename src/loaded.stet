@@ -5,16 +5,16 @@
 import cores
 import ./catalog { Catalog }
 import ./index { Index, hash_of }
-import ./keys { Keys }
+import ./keys { Keys, Kind }
 import ./page { Leaf, MarkedPage, max_leaves }
 import ./rows { Column, Row, only_row }
 import ./stored { Stored }
 
 const lookahead = 4
 
-// Some pages that have the same number of crossings, from any segments, and an index of them. A
-// place in the index counts `max_leaves` for each page.
-data Shelf { crossings: Size, pages: List<Size>, index: Index }
+// Some pages of one kind, from any segments, and an index of them. A place in the index counts
+// `max_leaves` for each page.
+data Shelf { kind: Kind, pages: List<Size>, index: Index }
 
 const max_shelf_pages = (1 << index.place_bits) / max_leaves
 
@@ -46,7 +46,7 @@ pub fn Loaded.of(stored: Stored, purpose: Purpose) -> Loaded {
   merged_ranks = if purpose.has_ranks { catalog.numbering.all_ranks() } else { [] }
 
   // The largest keys go first, so that the cores finish together.
-  groups = catalog.pages_by_crossings()
+  groups = catalog.pages_by_kind()
     .flat_map(same => same.chunks(max_shelf_pages).map(some_pages => some_pages.list()))
   var results = cores.map(groups.reversed(), group => load_shelf(stored, group, purpose))
 
@@ -69,7 +69,7 @@ pub fn Loaded.of(stored: Stored, purpose: Purpose) -> Loaded {
 
   shelf_hints = List.filled_by(
     hinted_crossings + 1,
-    least => Size(shelves.count(shelf => shelf.crossings < least)),
+    least => Size(shelves.count(shelf => shelf.kind.crossings < least)),
   )
   Loaded { catalog, pages, shelves, page_hints, shelf_hints, merged_ranks, purpose }
 }
@@ -87,10 +87,7 @@ fn load_shelf(stored: Stored, group: [Size], purpose: Purpose) -> (Shelf, List<M
     pages.push(MarkedPage.of(page, unpacked))
   }
 
-  (
-    Shelf { crossings: stored.catalog.pages[group[0]].entry.crossings, pages: group, index: table },
-    pages,
-  )
+  (Shelf { kind: stored.catalog.pages[group[0]].entry.kind(), pages: group, index: table }, pages)
 }
 
 // A leaf to look at, and the question that it's for.
@@ -117,11 +114,11 @@ pub simd fn Loaded.numbers_of(self, asked: Keys) -> List<Size> {
   var probes = List<Probe>()
   probes.reserve(asked.size())
   for question in 0..asked.size() {
-    crossings = asked.crossings(question)
+    kind = asked.kind(question)
     hash = hash_of(asked.key(question))
-    for shelf in @shelf_hints[min(crossings, hinted_crossings)]..@shelves.size {
-      if @shelves[shelf].crossings == crossings { probes.push(Probe { shelf, hash, question }) }
-      if @shelves.get(shelf + 1) is some(next) and next.crossings > crossings { break }
+    for shelf in @shelf_hints[min(kind.crossings, hinted_crossings)]..@shelves.size {
+      if @shelves[shelf].kind == kind { probes.push(Probe { shelf, hash, question }) }
+      if @shelves.get(shelf + 1) is some(next) and next.kind.crossings > kind.crossings { break }
     }
   }
 
@@ -180,11 +177,11 @@ pub simd fn Loaded.keys_of(self, numbers: [Int]) -> Keys {
 
   var found = Keys.with_room(visits.size)
   @each_leaf(visits, (visit, page) => {
-    crossings = @catalog.pages[visit.page].entry.crossings
+    kind = @catalog.pages[visit.page].entry.kind()
     if page.key_rows == 1 {
-      found.push_row(crossings, page.key_row(visit.leaf, only_row))
+      found.push_row(kind, page.key_row(visit.leaf, only_row))
     } else {
-      found.push_rows(crossings, long_key(page, visit.leaf))
+      found.push_rows(kind, long_key(page, visit.leaf))
     }
   })
 

@@ -1,6 +1,7 @@
 // Makes one tree of all of a register's segments.
 import cores
 import ./catalog { Damaged, Entry }
+import ./keys { Kind }
 import ./numbering { Numbering }
 import ./page { Outline, Page }
 import ./pile { Pile, SortedPile }
@@ -10,7 +11,7 @@ import ./stored { Stored }
 // The file of a register that has the same diagrams and numbers, in one segment.
 pub fn merged(stored: Stored) -> List<u8> {
   old_batches = stored.catalog.batches()
-  shelves = cores.map(stored.catalog.pages_by_crossings(), group => {
+  shelves = cores.map(stored.catalog.pages_by_kind(), group => {
     pile = pile_of(stored, group)
     by_index = group.flat_map(at => {
       listing = stored.catalog.pages[at]
@@ -32,19 +33,19 @@ pub fn merged(stored: Stored) -> List<u8> {
   catalog.file_of(pages, Numbering.of(batches))
 }
 
-// The part of the one tree that has this many crossings, as if it weren't cut into pages.
-pub data Branch { crossings: Size, outline: Outline }
+// The part of the one tree that has this kind of key, as if it weren't cut into pages.
+pub data Branch { kind: Kind, outline: Outline }
 
 pub fn branches(stored: Stored) -> List<Branch> {
-  cores.map(stored.catalog.pages_by_crossings(), group => {
+  cores.map(stored.catalog.pages_by_kind(), group => {
     pile = pile_of(stored, group)
-    Branch { crossings: pile.crossings, outline: pile.outline() }
+    Branch { kind: pile.kind, outline: pile.outline() }
   })
 }
 
-// Takes pages that have the same number of crossings.
+// Takes pages of one kind.
 fn pile_of(stored: Stored, pages: [Size]) -> SortedPile {
-  var pile = Pile(stored.catalog.pages[pages[0]].entry.crossings), unpacked = List<Row>()
+  var pile = Pile(stored.catalog.pages[pages[0]].entry.kind()), unpacked = List<Row>()
   for at in pages {
     key_rows = stored.unpack(at, edit unpacked).outline.layout.key_rows()
     for key in unpacked.chunks(key_rows) { pile.push(key) }

@@ -57,7 +57,7 @@ fn pages_of(shelf: SavedShelf) -> List<(Entry, Page)> fails Damaged {
     starts =
       List.filled_by(some_keys.size / layout.key_rows(), i => Size(8 * i * layout.key_rows()))
     words.grow_by(page.slack_words, 0)
-    catalog.entered_page(shelf.crossings, words, starts)
+    catalog.entered_page(keys.Kind { crossings: shelf.crossings }, words, starts)
   })
 }
 

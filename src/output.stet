@@ -1,7 +1,7 @@
 // Text that's being put together. It keeps spare room at its end, so that numbers and codes can be
 // written a word or a vector at a time.
 import masks
-import ./keys
+import ./keys { Kind }
 import ./rows { Lanes, Row, has_bit, lanes_of, picked }
 import ./small
 
@@ -40,15 +40,17 @@ pub inline fn Output.add_number(edit self, number: Size) {
 }
 
 // Adds the key's code, such as O1 U2 O3 U1 O2 U3. Returns false if the key isn't a code's.
-pub inline fn Output.add_code(edit self, key: [Row], crossings: Size) -> Bool {
-  few = small.Crossings.of(crossings) else return @add_plainly(key, crossings)
+pub inline fn Output.add_code(edit self, key: [Row], kind: Kind) -> Bool {
+  if kind.is_signed { return @add_plainly(key, kind) }
+
+  few = small.Crossings.of(kind.crossings) else return @add_plainly(key, kind)
   steps = small.steps_of(key[0], few) else return false
   @add_steps(steps, few)
   true
 }
 
-fn Output.add_plainly(edit self, key: [Row], crossings: Size) -> Bool {
-  code = keys.code_of(key.flat_map(row => row.list()), crossings) else return false
+fn Output.add_plainly(edit self, key: [Row], kind: Kind) -> Bool {
+  code = keys.code_of(key.flat_map(row => row.list()), kind) else return false
   var text = List<u8>()
   code.write(edit text)
   @add(text)

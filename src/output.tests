@@ -37,7 +37,7 @@ test "codes are written as the plain version writes them" (sizes: List<Crossings
   var rng = random.new(seed), fast = Output {}, plain = Output {}
   for crossings in sizes {
     key = random_key(crossings, edit rng)
-    expect fast.add_code(key, crossings) and plain.add_plainly(key, crossings)
+    expect fast.add_code(key, Kind { crossings }) and plain.add_plainly(key, Kind { crossings })
   }
 
   expect fast.text() == plain.text()
@@ -50,7 +50,8 @@ test "a key with a flipped bit is taken or refused as the plain version does it"
   for at in 0..keys.layout_for(crossings).key_bits() {
     var flipped = copy key, fast = Output {}, plain = Output {}
     flipped[0][at / 64] ^= u64(1) << (63 - at % 64)
-    expect fast.add_code(flipped, crossings) == plain.add_plainly(flipped, crossings)
+    expect fast.add_code(flipped, Kind { crossings })
+      == plain.add_plainly(flipped, Kind { crossings })
     expect fast.text() == plain.text()
   }
 }

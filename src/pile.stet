@@ -1,23 +1,21 @@
-// Keys that have the same number of crossings, packed without gaps, to be sorted and then searched
-// for or made into pages. A key's index says when it was put on the pile.
+// Keys of one kind, packed without gaps, to be sorted and then searched for or made into pages. A
+// key's index says when it was put on the pile.
 import sorted/numbers
 import ./bits
 import ./catalog { Damaged, Entry }
 import ./index { Index, hash_of }
-import ./keys { Layout }
+import ./keys { Kind, Layout }
 import ./page { Outline, Page, slack_words }
 import ./rows { Column, Row, only_row }
 
 pub type Pile {
-  pub readonly crossings: Size,
+  pub readonly kind: Kind,
   key_words: Size,
   words: List<u64> = [],
   pub readonly size: Size = 0,
 }
 
-pub fn Pile.new(crossings: Size) -> Pile {
-  Pile { crossings, key_words: keys.layout_for(crossings).key_words() }
-}
+pub fn Pile.new(kind: Kind) -> Pile { Pile { kind, key_words: kind.layout().key_words() } }
 
 pub inline fn Pile.push(edit self, key: [Row]) {
   for row in key { @words.extend(row) }
@@ -28,7 +26,7 @@ pub inline fn Pile.push(edit self, key: [Row]) {
 // `order` has the index of each different key, in the keys' order. Each repeat has the index of a
 // key that's left out of it, and that of the same key in it.
 pub type SortedPile {
-  pub readonly crossings: Size,
+  pub readonly kind: Kind,
   layout: Layout,
   key_bits: Size,
   key_words: Size,
@@ -44,7 +42,7 @@ data Tie { from: Size, to: Size, bit: Size }
 // Sorts plain numbers, each of which is as much of a key as fits above its index. The keys that tie
 // are then sorted by their next bits.
 pub fn Pile.sorted(take self) -> SortedPile {
-  layout = keys.layout_for(@crossings)
+  layout = @kind.layout()
   index_bits = @size.bit_width()
   index_mask = (1 << index_bits) - 1
   @words.grow_by(slack_words, 0)
@@ -91,7 +89,7 @@ pub fn Pile.sorted(take self) -> SortedPile {
 
   order.truncate(kept)
   SortedPile {
-    crossings: @crossings,
+    kind: @kind,
     layout,
     key_bits: layout.key_bits(),
     key_words: @key_words,
@@ -200,5 +198,5 @@ pub fn SortedPile.page_count(self) -> Size { @order.size.ceil_div(page.capacity(
 
 pub fn SortedPile.page(self, at: Size) -> (Entry, Page) {
   starts = @starts_of(@order.chunk_up_to(at, page.capacity(@layout)))
-  catalog.entered_page(@crossings, @words, starts)
+  catalog.entered_page(@kind, @words, starts)
 }

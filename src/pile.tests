@@ -1,4 +1,5 @@
 import random
+import ./keys
 
 // Their keys have from one word to three rows.
 type Crossings = Int where 0 <= it <= 80
@@ -19,7 +20,7 @@ fn related_keys(layout: Layout, count: Size, edit rng: random.Rng) -> List<List<
 fn rows_of(key: [u64]) -> List<Row> { key.chunks(8).map(words => rows.row_at(words, 0)) }
 
 fn sorted_pile(crossings: Size, all: [List<u64>]) -> SortedPile {
-  var pile = Pile(crossings)
+  var pile = Pile(Kind { crossings })
   for key in all { pile.push(rows_of(key)) }
   pile.sorted()
 }

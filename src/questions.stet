@@ -1,7 +1,7 @@
 // Diagrams that are gathered and sorted, so that one pass over a register can look them all up.
 import parallel
 import ./catalog { Listing }
-import ./keys { Keys }
+import ./keys { Keys, Kind }
 import ./pile { Pile, SortedPile }
 import ./stored { Stored }
 
@@ -10,11 +10,11 @@ import ./stored { Stored }
 type Arrivals { piles: List<u8> = [], far_piles: List<Size> = [] }
 const far = u8(255)
 
-// `near_piles` has 1 more than the pile for each small number of crossings, or 0 if there's none.
+// `near_piles` has 1 more than the pile for each kind with few crossings, or 0 if there's none.
 pub type Gathering {
   piles: List<Pile> = [],
-  near_piles: [Size; 64] = [0; 64],
-  pile_by_crossings: Map<Size, Size> = Map(),
+  near_piles: [Size; 128] = [0; 128],
+  pile_by_kind: Map<Kind, Size> = Map(),
   arrivals: Arrivals = Arrivals {},
 }
 
@@ -22,19 +22,19 @@ pub fn Gathering.new() -> Gathering { Gathering {} }
 
 pub simd fn Gathering.add(edit self, asked: Keys) {
   for question in 0..asked.size() {
-    at = @pile_for(asked.crossings(question))
+    at = @pile_for(asked.kind(question))
     @piles[at].push(asked.key(question))
     @arrivals.piles.push(u8(min(at, far)))
     if at >= far { @arrivals.far_piles.push(at) }
   }
 }
 
-inline fn Gathering.pile_for(edit self, crossings: Size) -> Size {
-  if @near_piles.get(crossings) is some(next) and next > 0 { return next - 1 }
+inline fn Gathering.pile_for(edit self, kind: Kind) -> Size {
+  if @near_piles.get(kind.place()) is some(next) and next > 0 { return next - 1 }
 
-  at = @pile_by_crossings.get_or_insert(crossings, @piles.size)
-  if at == @piles.size { @piles.push(Pile(crossings)) }
-  if crossings < @near_piles.size { @near_piles[crossings] = at + 1 }
+  at = @pile_by_kind.get_or_insert(kind, @piles.size)
+  if at == @piles.size { @piles.push(Pile(kind)) }
+  if kind.place() < @near_piles.size { @near_piles[kind.place()] = at + 1 }
   at
 }
 
@@ -42,25 +42,27 @@ inline fn Gathering.pile_for(edit self, crossings: Size) -> Size {
 pub type Questions {
   pub readonly piles: List<SortedPile>,
   known: List<List<(Size, Size)>>,
-  pile_by_crossings: Map<Size, Size>,
+  pile_by_kind: Map<Kind, Size>,
   arrivals: Arrivals,
 }
 
 pub fn Gathering.sorted(take self) -> Questions {
   bounds = List.filled_by(@piles.size + 1, at => at)
-  piles =
-    parallel.map_parts(edit @piles, bounds, (_, edit one) => replace(edit one[0], Pile(0)).sorted())
+  piles = parallel.map_parts(edit @piles, bounds, (_, edit one) => {
+    replace(edit one[0], Pile(Kind { crossings: 0 })).sorted()
+  })
+
   Questions {
     known: List.filled(piles.size, []),
     piles,
-    pile_by_crossings: take @pile_by_crossings,
+    pile_by_kind: take @pile_by_kind,
     arrivals: take @arrivals,
   }
 }
 
-// The piles' positions, from the fewest crossings.
+// The piles' positions, in their kinds' order.
 pub fn Questions.piles_in_order(self) -> List<Size> {
-  List.filled_by(@piles.size, at => Size(at)).sorted_by(at => @piles[at].crossings)
+  List.filled_by(@piles.size, at => Size(at)).sorted_by(at => @piles[at].kind)
 }
 
 // What to do with the pages that can't have any of the diagrams.
@@ -86,7 +88,7 @@ fn Questions.found_in(self, stored: Stored, pages: [Size], others: OtherPages) -
   var found = List<Found>(), buffer = List<u8>()
   for at in pages {
     Listing { entry, first_rank, .. } = stored.catalog.pages[at]
-    if @pile_by_crossings.get(entry.crossings) is some(pile)
+    if @pile_by_kind.get(entry.kind()) is some(pile)
         and @piles[pile].places_between(entry.low_word, entry.high_word) is some(places) {
       matches = @piles[pile].matches(places, stored.page(at))
       for i, number in stored.catalog.numbers_at(matches.map(same => first_rank + same.leaf)) {

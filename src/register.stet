@@ -42,7 +42,7 @@ pub fn Register.keys_of(self, numbers: [Int]) -> Keys {
         at = stored.catalog.page_with(rank)
         key_rows = stored.unpack(at, edit unpacked).outline.layout.key_rows()
         key = unpacked.chunk(rank - stored.catalog.pages[at].first_rank, key_rows)
-        found.push_rows(stored.catalog.pages[at].entry.crossings, key)
+        found.push_rows(stored.catalog.pages[at].entry.kind(), key)
       }
 
       found

@@ -6,7 +6,7 @@ import masks
 import ./bits { is_set }
 import ./code { Code }
 import ./diagram { Passage, Visit, is_paired, joins, mirror_of }
-import ./keys { Key, Keys }
+import ./keys { Key, Keys, Kind }
 import ./lines { Progress }
 import ./notation { diagram_on }
 import ./standard { standard_code }
@@ -154,13 +154,13 @@ simd fn Reading.add_batch(
       prove batch.diagrams[i] == mirror_of(diagrams[i])
       proof same_key_is_same_code(images[i], found[i], batch.crossings_of(i), diagrams[i])
       @is_same_code.push(rows.differences(images[i], found[i]) == 0)
-      @keys.push_row(batch.crossings_of(i), images[i])
+      @keys.push_row(Kind { crossings: batch.crossings_of(i) }, images[i])
     }
   } else {
     for i in 0..batch.size {
       invariant @is_of(done + diagrams[..i], false)
 
-      @keys.push_row(batch.crossings_of(i), found[i])
+      @keys.push_row(Kind { crossings: batch.crossings_of(i) }, found[i])
     }
   }
 

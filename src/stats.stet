@@ -10,7 +10,9 @@ const headings: List<Text> = [
 pub fn table_of(stored: Stored) -> Text {
   branches = merging.branches(stored)
   var rows: List<List<Text>> = [headings]
-  for at, branch in branches { rows.push(row("{branch.crossings}", branches[at..at + 1])) }
+  for same in branches.chunks_by(branch => branch.kind.crossings) {
+    rows.push(row("{same[0].kind.crossings}", same))
+  }
 
   rows.push(row("all", branches))
 

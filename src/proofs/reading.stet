@@ -17,17 +17,17 @@ proof fn opposites_pair_up(tokens: Lanes, partners: Lanes, size: Int) {
   code.standard_code_is_code(passages)
 }
 
-proof fn same_key_is_same_code(image: Row, own: Row, crossings: Int, passages: [Passage]) {
+proof fn same_key_is_same_code(image: Row, own: Row, crossings: Size, passages: [Passage]) {
   require diagram.is_diagram(passages),
-    Key { crossings, rows: [own] }.is_of(standard_code(passages))
-  require Key { crossings, rows: [image] }.is_of(standard_code(mirror_of(passages)))
+    Key { kind: Kind { crossings }, rows: [own] }.is_of(standard_code(passages))
+  require Key { kind: Kind { crossings }, rows: [image] }.is_of(standard_code(mirror_of(passages)))
   claim (image == own) == (standard_code(mirror_of(passages)) == standard_code(passages))
 
   code.standard_code_is_code(mirror_of(passages))
   keys.keys_match_codes(
-    Key { crossings, rows: [image] },
+    Key { kind: Kind { crossings }, rows: [image] },
     standard_code(mirror_of(passages)),
-    Key { crossings, rows: [own] },
+    Key { kind: Kind { crossings }, rows: [own] },
     standard_code(passages),
   )
 }
