@@ -72,7 +72,7 @@ fn expect_as_listed(adds: [List<List<model.Step>>], max_segments: Size, edit rng
       == all
     expect text_of(all) == listed.codes.map(steps => model.text_of(steps) + "\n").join("")
 
-    other = model.random_diagram(rng.below(7), edit rng)
+    other = model.random_of_either_kind(rng.below(7), edit rng)
     expect numbers_of([other]) == listed.numbers_of([other])
   }
 }
@@ -84,7 +84,8 @@ test "matches a plain list, after every add" (
 ) {
   set_time_limit(120s)
   var rng = random.new(seed)
-  diagrams = adds.map(sizes => sizes.map(crossings => model.random_diagram(crossings, edit rng)))
+  diagrams =
+    adds.map(sizes => sizes.map(crossings => model.random_of_either_kind(crossings, edit rng)))
   expect_as_listed(diagrams, max_segments, edit rng)
 }
 
@@ -94,6 +95,16 @@ test "large diagrams match a plain list too" {
   first = sizes.map(crossings => model.random_diagram(crossings, edit rng))
   second = first.map(steps => model.mirrored(steps))
   expect_as_listed([first, second + first, [first[0]].list()], 2, edit rng)
+}
+
+// From 35 crossings on, the signs run into a second row, though the steps fit in one up to 37.
+test "large signed diagrams match a plain list, beside the same ones without signs" {
+  var rng = random.new(1)
+  sizes: List<Size> = [31, 32, 34, 35, 36, 37, 64, 70]
+  unsigned = sizes.map(crossings => model.random_diagram(crossings, edit rng))
+  first = unsigned.map(steps => model.with_signs(steps, rng.next()))
+  second = unsigned.map(steps => model.with_signs(steps, rng.next()))
+  expect_as_listed([first, second + unsigned + first, [first[0]].list()], 2, edit rng)
 }
 
 test "each of hundreds of sizes keeps its place in the input" {

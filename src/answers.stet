@@ -33,7 +33,8 @@ pub simd fn Answers.of_codes(asked: Keys) -> Answers {
   Answers { output }
 }
 
-// A code has no handedness, so having the same one doesn't make a knot its own mirror image.
+// An unsigned code has no handedness, so having the same one doesn't make a knot its own mirror
+// image.
 pub simd fn Answers.of_mirrors(images: Reading, numbers: [Size]) -> Answers {
   var answers = Answers { output: Output.with_room(code_bytes(images.keys) + 16 * numbers.size) }
   for at, number in numbers {

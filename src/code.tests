@@ -44,25 +44,13 @@ test "a symmetric or nearly symmetric diagram gets the model's code" (
 
 test "the start, the direction and the labels don't matter" (crossings: u8, seed: u16) {
   var rng = random.new(seed)
-  steps = model.random_diagram(crossings, edit rng)
+  steps = model.random_of_either_kind(crossings, edit rng)
   expect standard_text(model.text_of(model.retraced(steps, edit rng)))
     == standard_text(model.text_of(steps))
 }
 
-fn signed_text(steps: [model.Step]) -> Text {
-  var output = List<u8>()
-  visits = steps.map(step => diagram.Visit {
-    crossing: u64(step.label),
-    is_over: not step.is_under,
-    sign: if step.sign > 0 { :plus } else { :minus },
-  })
-
-  Code.of(Diagram.of(visits)).write(edit output)
-  output.into_text_lossy()
-}
-
 fn expect_signed_as_model(steps: [model.Step]) {
-  text = signed_text(steps)
+  text = standard_text(model.text_of(steps))
   expect text == model.text_of(model.standard(steps))
   expect text.replace("+", "").replace("-", "")
     == standard_text(model.text_of(model.without_signs(steps)))

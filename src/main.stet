@@ -17,8 +17,9 @@ import ./stats
 import ./stored { Stored }
 
 // Keeps a register of knot diagrams. Write one diagram on each line, as the crossings that are met
-// along the string, over or under: O1 U2 O3 U1 O2 U3, or 1 -2 3 -1 2 -3. With no FILE or NUMBERS,
-// they're read from standard input.
+// along the string, over or under: O1 U2 O3 U1 O2 U3, or 1 -2 3 -1 2 -3. To give the crossings'
+// signs, put + or - after every step: O1+ U1+. With no FILE or NUMBERS, they're read from standard
+// input.
 data Knots { command: Command }
 
 type Command =

@@ -266,7 +266,7 @@ fn as_lines(diagrams: [List<model.Step>]) -> Text {
 
 test "mirror and show match the model" (sizes: List<Crossings>, seed: u16) with scenarios {
   var rng = random.new(seed), listed = List<List<model.Step>>()
-  diagrams = sizes.map(crossings => model.random_diagram(crossings, edit rng))
+  diagrams = sizes.map(crossings => model.random_of_either_kind(crossings, edit rng))
   added = diagrams + diagrams.filter(_ => rng.chance(0.5)).map(steps => model.mirrored(steps))
   for steps in added { listed.push_unique(model.standard(steps)) }
   listed.sort_by(steps => model.order_of(steps))
@@ -506,5 +506,144 @@ test "a register in the old format keeps its numbers and its statistics" with sc
     )
     expect run_command("add r more").stdout == "7\n2\n"
     expect run_command("find r", input: samples.old_diagrams) == numbers
+  })
+}
+
+test "code reads signs in every notation, and refuses those that disagree" with scenarios {
+  input = """
+    U5- O8- U2- O5- U8- O2-
+    o1+u2+o3+u1+o2+u3+
+    [7-, -8-, 9+, -4+, 8-, -7-, 4+, -9+]
+    O1- U2- O3- U1- O2- U3- O4+ U5+ O6+ U4+ O5+ U6+
+    O1- O2+ U2+ O3+ U3+ U1-
+    U5 O8 U2 O5 U8 O2
+    []
+    O1+ U2+ O3+ U1- O2+ U3+
+    O1+ U2+ O3+ U1+ O2+ U3+
+
+    """
+
+  codes = """
+    O1- U2- O3- U1- O2- U3-
+    O1+ U2+ O3+ U1+ O2+ U3+
+    O1+ U2- O3- U1+ O4+ U3- O2- U4+
+    O1+ U2+ O3+ U1+ O2+ U3+ O4- U5- O6- U4- O5- U6-
+    O1- O2+ U2+ O3+ U3+ U1-
+    O1 U2 O3 U1 O2 U3
+    []
+
+    """
+
+  with_tool(() => {
+    expect run_command("code", input: input) == CommandResult {
+      exit_code: 2,
+      stdout: codes,
+      stderr: "knots: line 8: crossing 1 has to have the same sign at both of its steps, "
+        + "but has + and -\n",
+    }
+  })
+}
+
+const left_trefoil = "O1- U2- O3- U1- O2- U3-\n"
+const right_trefoil = "O1+ U2+ O3+ U1+ O2+ U3+\n"
+const signed_eight = "O1+ U2+ O3- U4- O2+ U1+ O4- U3-\n"
+const granny = "O1+ U2+ O3+ U1+ O2+ U3+ O4+ U5+ O6+ U4+ O5+ U6+\n"
+const square = "O1- U2- O3- U1- O2- U3- O4+ U5+ O6+ U4+ O5+ U6+\n"
+const two_trefoils = "O1 U2 O3 U1 O2 U3 O4 U5 O6 U4 O5 U6\n"
+
+fn add_first_signed() {
+  input = square
+    + left_trefoil
+    + "1 -2 3 -4 2 -1 4 -3\nO1 U1 O2 U2 O3 U3\n"
+    + trefoil
+    + granny
+    + "U5- O8- U2- O5- U8- O2-\n"
+  expect run_command("add r", input: input) == CommandResult {
+    stdout: "6\n3\n4\n1\n2\n5\n3\n",
+    stderr: "knots: 6 diagrams added, 6 in the register\n",
+  }
+}
+
+fn with_signed_register(scene: fn()) {
+  with_tool(() => {
+    add_first_signed()
+    expect run_command("add r", input: signed_eight + right_trefoil + left_trefoil)
+      == CommandResult {
+        stdout: "8\n7\n3\n",
+        stderr: "knots: 2 diagrams added, 8 in the register\n",
+      }
+
+    scene()
+  })
+}
+
+test "a partly signed line is refused, and find matches signs exactly" with scenarios {
+  with_tool(() => {
+    add_first_signed()
+    expect run_command("add r", input: "O1+ U1+\nO1+ U2+ O3+ U1 O2+ U3+\n") == CommandResult {
+      exit_code: 2,
+      stderr: "knots: line 2: either every step has a sign or none does, "
+        + "but step 1 has one and step 4 doesn't\n",
+    }
+
+    input = "U3- O2- U1- O3- U2- O1-\n"
+      + right_trefoil
+      + trefoil
+      + signed_eight
+      + two_trefoils
+      + "O1+ U1+\n"
+    found = run_command("find r", input: input)
+    expect found.exit_code == 1
+    expect found.stdout == "3\nnot registered\n2\n" + "not registered\n".repeat(3)
+  })
+}
+
+test "a mirror image has its signs reversed, and the same code only if they agree" with scenarios {
+  images = """
+    7\tO1+ U2+ O3+ U1+ O2+ U3+
+    3\tO1- U2- O3- U1- O2- U3-
+    2\tO1 U2 O3 U1 O2 U3\tsame code
+    8\tO1+ U2- O3- U1+ O4+ U3- O2- U4+\tsame code
+    6\tO1+ U2+ O3+ U1+ O2+ U3+ O4- U5- O6- U4- O5- U6-\tsame code
+    not registered\tO1- U2- O3- U1- O2- U3- O4- U5- O6- U4- O5- U6-
+
+    """
+
+  with_signed_register(() => {
+    input = left_trefoil + right_trefoil + trefoil + signed_eight + square + granny
+    expect run_command("mirror r", input: input)
+      == CommandResult { exit_code: 1, stdout: images, stderr: one_missing }
+  })
+}
+
+test "show gives the signs back" with scenarios {
+  codes = """
+    O1 U1 O2 U2 O3 U3
+    O1 U2 O3 U1 O2 U3
+    O1- U2- O3- U1- O2- U3-
+    O1 U2 O3 U1 O4 U3 O2 U4
+    O1+ U2+ O3+ U1+ O2+ U3+ O4+ U5+ O6+ U4+ O5+ U6+
+    O1+ U2+ O3+ U1+ O2+ U3+ O4- U5- O6- U4- O5- U6-
+    O1+ U2+ O3+ U1+ O2+ U3+
+    O1+ U2- O3- U1+ O4+ U3- O2- U4+
+    not registered
+
+    """
+
+  with_signed_register(() => {
+    shown = run_command("show r 1 2 3 4 5 6 7 8 9")
+    expect shown.exit_code == 1 and shown.stdout == codes
+  })
+}
+
+test "every kind of register takes signed diagrams, and keeps its numbers" with scenarios {
+  (starting, size) = each((Starting.one_segment, 1), (:most_segments, 32), (:old_format, 6))
+  with_register(starting, () => {
+    all = List.filled_by(size, i => "{i + 1}\n").join("")
+    before = run_command("show r", input: all).stdout
+    numbers = run_command("add r", input: left_trefoil + right_trefoil).stdout
+    expect numbers == "{size + 2}\n{size + 1}\n"
+    expect run_command("show r", input: all + numbers).stdout
+      == before + left_trefoil + right_trefoil
   })
 }

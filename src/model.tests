@@ -66,6 +66,11 @@ pub fn random_diagram(crossings: Size, edit rng: random.Rng) -> List<Step> {
   steps
 }
 
+pub fn random_of_either_kind(crossings: Size, edit rng: random.Rng) -> List<Step> {
+  steps = random_diagram(crossings, edit rng)
+  if rng.chance(0.5) { with_signs(steps, rng.next()) } else { steps }
+}
+
 // A pattern that's repeated around the string. A flaw spoils the symmetry at just one place.
 pub fn symmetric_diagram(
   crossings: Size,

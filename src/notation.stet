@@ -2,14 +2,14 @@
 //
 //   O1 U2 O3 U1 O2 U3      o1u2o3u1o2u3      [1, -2, 3, -1, 2, -3]
 //
-// `[]` is the diagram with no crossings.
-import ./diagram { Diagram, Passage, Visit, is_paired, joins, passages_of, signs_agree }
+// A + or - straight after a label is that crossing's sign, as in `O1+ U1+` or `[7-, -7-]`. `[]` is
+// the diagram with no crossings.
+import ./diagram { Diagram, Passage, Sign, Visit, is_paired, joins, passages_of, signs_agree }
 import ./lines { Progress }
 
 // Why a line is refused. A column counts bytes from 1.
 pub type Refusal =
   | not_a_step(column: Int)
-  | has_handedness(column: Int)
   | label_too_large(column: Int)
   | no_steps
   | unpaired(crossing: u64, overs: Int, unders: Int)
@@ -21,8 +21,6 @@ pub Refusal is Shown {
   fn text(self) -> Text {
     match self {
       :not_a_step(column) => "column {column}: expected a step such as O1, U1, 1 or -1"
-      :has_handedness(column) =>
-        "column {column}: a sign can't follow a step, as handedness isn't recorded"
       :label_too_large(column) => "column {column}: a crossing's label has to be below 2^64"
       :no_steps => "there are no steps; the diagram with no crossings is written []"
       :unpaired(crossing, overs, unders) =>
@@ -67,13 +65,15 @@ pub spec fn visits_from(text: [u8], at: Int) -> [Visit]? {
 pub spec fn visit_at(text: [u8], at: Int) -> Visit? {
   require 0 <= at < text.size
 
-  (start, end) = (label_start(text, at), step_end(text, at))
+  (start, end) = (label_start(text, at), label_end(text, at))
   label = value_of_digits(text[start..end], 10)
-  if end == start or not 0 <= label <= u64.max_value() or text.get(end) is some('+' | '-') {
-    return none
-  }
+  if end == start or not 0 <= label <= u64.max_value() { return none }
 
-  Visit { crossing: u64(label), is_over: text[at] is not 'U' | 'u' | '-' }
+  Visit { crossing: u64(label), is_over: text[at] is not 'U' | 'u' | '-', sign: sign_at(text, end) }
+}
+
+pub spec fn sign_at(text: [u8], at: Int) -> Sign {
+  if text.get(at) == '+' { :plus } else if text.get(at) == '-' { :minus } else { :unsigned }
 }
 
 pub spec fn label_start(text: [u8], at: Int) -> Int {
@@ -83,6 +83,12 @@ pub spec fn label_start(text: [u8], at: Int) -> Int {
 }
 
 pub spec fn step_end(text: [u8], at: Int) -> Int {
+  require 0 <= at < text.size
+
+  label_end(text, at) + Int(sign_at(text, label_end(text, at)) != :unsigned)
+}
+
+pub spec fn label_end(text: [u8], at: Int) -> Int {
   require 0 <= at < text.size
 
   digits_end(text, label_start(text, at))
@@ -187,8 +193,8 @@ inline fn read_visit(text: [u8], edit at: Int) -> Visit fails Refusal {
     crossing = text[start..at].to_u64() else fail Refusal.label_too_large(column)
   }
 
-  // Otherwise O1-2 would be read as two steps.
-  if text.get(at) is some('+' | '-') { fail Refusal.has_handedness(at + 1) }
+  if text.get(at) is not some('+' | '-') { return Visit { crossing, is_over } }
 
-  Visit { crossing, is_over }
+  at += 1
+  Visit { crossing, is_over, sign: if text[at - 1] == '+' { :plus } else { :minus } }
 }

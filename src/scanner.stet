@@ -1,5 +1,5 @@
-// Reads a block of diagrams. Vector code takes the lines that are small, correct and plainly
-// written, and leaves every other line to notation.stet, which alone refuses any.
+// Reads a block of diagrams. Vector code takes the lines that are small, correct, unsigned and
+// plainly written, and leaves every other line to notation.stet, which alone refuses any.
 part reading_rules, proofs/tokens, proofs/reading
 
 import masks
@@ -123,7 +123,7 @@ fn Reading.add_line(edit self, line: [u8], is_mirrored: Bool, done: ProofOnly<Li
     prove mirrored.passages == mirror_of(diagram.passages)
     image = Code.of(mirrored)
     @keys.push(image)
-    @is_same_code.push(image.steps == code.steps)
+    @is_same_code.push(image == code)
   } else {
     @keys.push(code)
   }

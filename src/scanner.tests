@@ -7,7 +7,7 @@ fn plain_reading(text: [u8]) -> (Keys, Reading, Progress) {
     diagram = notation.read_diagram(line)
     keys.push(Code.of(diagram))
     images.keys.push(Code.of(diagram.mirrored()))
-    images.is_same_code.push(Code.of(diagram.mirrored()).steps == Code.of(diagram).steps)
+    images.is_same_code.push(Code.of(diagram.mirrored()) == Code.of(diagram))
   })
 
   (keys, images, progress)
@@ -34,14 +34,37 @@ test "the vector code takes the usual ways of writing a diagram, wherever they s
 }
 
 test "the plain code takes the rest" {
-  line = each("[]", "[1 -1]", "+1\t-1", "O100 U100", "O1 O33 U1 U33", "# O1 U1", "", "\rO1 U1")
+  line = each(
+    "[]",
+    "[1 -1]",
+    "+1\t-1",
+    "O100 U100",
+    "O1 O33 U1 U33",
+    "# O1 U1",
+    "",
+    "\rO1 U1",
+    "O1+ U1+",
+    "1--1-",
+  )
   expect small_count(line) == 0
   expect_as_plain("O1 U1\n{line}\nU1 O2 O1 U2")
 }
 
 test "a line that's nearly right is refused" {
-  line =
-    each("O1 U33", "O1 U1 O1", "O1 U1 O1 U1", "1-1", "O 1 U1", "O1 U1 U", "O1\rU1", ",", "1 --1")
+  line = each(
+    "O1 U33",
+    "O1 U1 O1",
+    "O1 U1 O1 U1",
+    "1-1",
+    "O 1 U1",
+    "O1 U1 U",
+    "O1\rU1",
+    ",",
+    "1 --1",
+    "O1+ U1",
+    "1 -1-",
+    "1- -1+",
+  )
   text = "O1 U1 O2 U2\n".repeat(20) + line + "\nU1 O1\n"
   expect read_keys(text).1.refusal is not none
   expect_as_plain(text)
@@ -52,8 +75,10 @@ type Crossings = Int where 0 <= it <= 34
 fn random_line(crossings: Size, edit rng: random.Rng) -> Text {
   (over, under_mark, separator) = [("O", "U", " "), ("o", "u", ""), ("", "-", ", ")][rng.below(3)]
   offset = [0, 0, 40, 90][rng.below(4)]
-  steps = model.random_diagram(crossings, edit rng)
-    .map(step => "{if step.is_under { under_mark } else { over }}{step.label + offset}")
+  steps = model.random_of_either_kind(crossings, edit rng).map(step => {
+    "{if step.is_under { under_mark } else { over }}{step.label + offset}{model.sign_of(step)}"
+  })
+
   steps.join(separator) + if rng.chance(0.2) { "\r\n" } else { "\n" }
 }
 
@@ -71,7 +96,7 @@ test "a block is read as the plain version reads it, even with a byte changed" (
 }
 
 test "any byte in any place is read as the plain version reads it" {
-  var text = copy "O1 u12,-1 12\r\n".bytes
+  var text = copy each("O1 u12,-1 12\r\n", "O1- u12+,-1-12+\n").bytes
   at = each(0..text.size)
   for byte in 0..256 {
     text[at] = u8(byte)
