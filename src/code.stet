@@ -134,10 +134,10 @@ fn first_start(track: [Stop], size: Size, passages: ProofOnly<List<Passage>>) ->
   proved require is_diagram(passages) and size == passages.size > 0 and is_track(track, passages)
   claim ties_with_best(passages, result, size)
 
-  var starts = List.filled_by(2 * size, i => if i < size { i } else { size + i })
+  var starts = over_starts(track, size)
   spec winner = start_of(standard_tracing(passages), size)
   spec var winner_at = standard_tracing(passages)
-  for distance in 0..size {
+  for distance in 1..size {
     invariant 0 <= winner_at < starts.size and starts[winner_at] == winner
     invariant every start in starts { ties_with_best(passages, start, distance) }
 
@@ -175,6 +175,19 @@ fn first_start(track: [Stop], size: Size, passages: ProofOnly<List<Passage>>) ->
   }
 
   if track[0].sign == :unsigned { starts[0] } else { first_by_signs(track, size, starts) }
+}
+
+// The tracings that begin with O1, which are those that are left after the first step.
+fn over_starts(track: [Stop], size: Size) -> List<Int> {
+  var starts = List.filled(size + 2, 0), kept = 0
+  for at in 0..size {
+    starts[kept] = at
+    starts[kept + 1] = 3 * size - 1 - at
+    kept += 2 * Int(not track[at].is_under)
+  }
+
+  starts.truncate(kept)
+  starts
 }
 
 fn first_by_signs(track: [Stop], size: Size, starts: [Int]) -> Int {

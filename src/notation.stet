@@ -193,8 +193,9 @@ inline fn read_visit(text: [u8], edit at: Int) -> Visit fails Refusal {
     crossing = text[start..at].to_u64() else fail Refusal.label_too_large(column)
   }
 
-  if text.get(at) is not some('+' | '-') { return Visit { crossing, is_over } }
-
-  at += 1
-  Visit { crossing, is_over, sign: if text[at - 1] == '+' { :plus } else { :minus } }
+  // A branch on which sign it is would be unpredictable.
+  next = text.get(at) else ' '
+  (is_plus, is_minus) = (next == '+', next == '-')
+  at += Int(is_plus | is_minus)
+  Visit { crossing, is_over, sign: Sign.all[Int(is_plus) + 2 * Int(is_minus)] }
 }
