@@ -647,3 +647,25 @@ test "every kind of register takes signed diagrams, and keeps its numbers" with 
       == before + left_trefoil + right_trefoil
   })
 }
+
+test "stats counts both kinds in one row, and then says how many are signed" with scenarios {
+  with_tool(() => {
+    _ = run_command("add r two")
+    _ = run_command("add r", input: left_trefoil)
+    expect run_command("stats r").stdout.ends_with("more bits.\n1 diagram is signed.\n")
+
+    // The signed trefoils share a path of five steps, and their signs are a sixth.
+    _ = run_command("add r", input: right_trefoil)
+    expect run_command("stats r") == CommandResult {
+      stdout: """
+        crossings  diagrams  nodes  shape bits  label bits  tail bits
+                3         3      8          16          24         12
+                4         1      1           2           3         18
+              all         4      9          18          27         30
+        Keeping the numbers fixed takes 8 more bits.
+        2 diagrams are signed.
+
+        """,
+    }
+  })
+}

@@ -27,7 +27,14 @@ pub fn table_of(stored: Stored) -> Text {
   }
 
   numbering_bits = stored.catalog.size * (stored.catalog.batches().max() else 0).bit_width()
-  text + "Keeping the numbers fixed takes {numbering_bits.with_commas()} more bits.\n"
+  text.add("Keeping the numbers fixed takes {numbering_bits.with_commas()} more bits.\n")
+
+  signed = branches.filter(branch => branch.kind.is_signed).sum(branch => branch.outline.leaves)
+  if signed > 0 {
+    text.add("{signed.with_noun("diagram is", "diagrams are")} signed.\n")
+  }
+
+  text
 }
 
 fn row(name: Str, branches: [Branch]) -> List<Text> {
