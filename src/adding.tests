@@ -11,6 +11,7 @@ import ./questions { Gathering }
 import ./register { Register }
 import ./rows
 import ./scanner
+import ./variants
 
 with Fs, Disk, FileInfo, FileControl = FakeDisk.new()
 
@@ -36,6 +37,16 @@ fn numbers_of(diagrams: [List<model.Step>]) -> List<Size> {
   numbers
 }
 
+fn variants_of(diagrams: [List<model.Step>]) -> Text {
+  (file, asked) = (Stored.open("r"), keys_for(diagrams))
+  contents = Loaded.of(file, :finding_variants)
+  text = text_in(Answers.of_variants(Register.in_memory(contents).variants_of(asked)))
+  expect text_in(Answers.of_variants(Register.in_file(file).variants_of(asked))) == text
+  text
+}
+
+fn text_in(answers: Answers) -> Text { answers.text().utf8_lossy() }
+
 fn text_of(numbers: [Int]) -> Text {
   file = Stored.open("r")
   contents = Loaded.of(file, :finding_keys)
@@ -58,6 +69,21 @@ fn Listed.numbers_of(self, diagrams: [List<model.Step>]) -> List<Size> {
   diagrams.map(steps => Size(1 + (@codes.find(model.standard(steps)) else -1)))
 }
 
+fn Listed.variants_of(self, diagrams: [List<model.Step>]) -> Text {
+  var numbers = Map<Text, List<Text>>()
+  for at, code in @codes {
+    numbers.get_or_insert(unsigned_text(code), []).push("{at + 1}")
+  }
+
+  diagrams
+    .map(steps => (numbers.get(unsigned_text(steps))?.join(" ") else "not registered") + "\n")
+    .join("")
+}
+
+fn unsigned_text(steps: [model.Step]) -> Text {
+  model.text_of(model.standard(model.without_signs(steps)))
+}
+
 fn expect_as_listed(adds: [List<List<model.Step>>], max_segments: Size, edit rng: random.Rng) {
   var listed = Listed {}
   for diagrams in adds {
@@ -74,6 +100,7 @@ fn expect_as_listed(adds: [List<List<model.Step>>], max_segments: Size, edit rng
 
     other = model.random_of_either_kind(rng.below(7), edit rng)
     expect numbers_of([other]) == listed.numbers_of([other])
+    expect variants_of(diagrams + [other]) == listed.variants_of(diagrams + [other])
   }
 }
 
@@ -129,6 +156,22 @@ test "of all diagrams with four crossings, just those that were added are found"
   expected = listed.numbers_of(tracings)
   expect listed.codes.size > 64 and expected.has(0)
   expect numbers_of(tracings) == expected
+}
+
+test "of all signed diagrams with three crossings, just those that were added are variants" {
+  var rng = random.new(1), listed = Listed {}
+  tracings = model.all_tracings(3)
+  max_segments = each(2, 5)
+  for _ in 0..4 {
+    batch = List.filled_by(12, _ => model.with_signs(tracings[rng.below(40)], rng.next()))
+      + [tracings[rng.below(40)]].list()
+    _ = add_steps(batch, max_segments)
+    listed.add(batch)
+  }
+
+  expected = listed.variants_of(tracings)
+  expect expected.contains("not registered") and expected.lines().any(line => line.count(" ") > 3)
+  expect variants_of(tracings) == expected
 }
 
 test "a number that isn't in use has no diagram" {
@@ -231,6 +274,10 @@ test "a key that differs only at its end never gets a registered one's number" {
   numbers = Loaded.of(file, :finding_numbers).numbers_of(near)
   expect numbers[0] == 1 and numbers[1..].all(number => number == 0)
   expect Register.in_file(file).numbers_of(near) == numbers
+
+  just_first = [variants.Run { question: 0, first_rank: 0, size: 1 }].list()
+  expect Loaded.of(file, :finding_variants).runs_of(near) == just_first
+  expect variants.runs_in(file, near) == just_first
 }
 
 test "a key that isn't a code's is reported as damage, and not shown" {

@@ -4,6 +4,7 @@ import ./keys { Keys }
 import ./output { Output }
 import ./catalog { Damaged }
 import ./scanner { Reading }
+import ./variants { Variants }
 
 // A line for each question, and how many of them were about something that isn't registered.
 pub type Answers { output: Output, pub readonly missing: Size = 0 }
@@ -17,6 +18,22 @@ pub simd fn Answers.of_numbers(numbers: [Size]) -> Answers {
   var answers = Answers { output: Output.with_room(12 * numbers.size) }
   for number in numbers {
     answers.add_number(number)
+    answers.output.add("\n")
+  }
+
+  answers
+}
+
+pub simd fn Answers.of_variants(found: Variants) -> Answers {
+  var answers = Answers { output: Output.with_room(9 * (found.ends.last() else 0)) }
+  for question in 0..found.ends.size {
+    numbers = found.numbers_for(question)
+    if numbers.is_empty() { answers.add_number(0) }
+    for at, number in numbers {
+      if at > 0 { answers.output.add(" ") }
+      answers.output.add_number(number)
+    }
+
     answers.output.add("\n")
   }
 

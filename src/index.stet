@@ -78,7 +78,7 @@ inline fn tag_of(hash: u64) -> u32 { max(u32.wrap(hash) >> place_bits, 1) }
 pub inline fn Index.prefetch(self, hash: u64) { @buckets.prefetch(@home_of(hash)) }
 
 // There has to be room.
-inline fn Index.add(edit self, hash: u64, place: Place) {
+pub inline fn Index.add(edit self, hash: u64, place: Place) {
   claim @has(hash, place)
   claim (old @added).is_prefix_of(@added)
 

@@ -5,7 +5,7 @@ part proofs/keys
 
 import ./bits { Width, bit_at, field_at }
 import ./code { Code, are_different_steps, is_code }
-import ./rows { Row, row_bits }
+import ./rows { Column, Row, row_bits }
 
 // A key is a string of bits: `steps` fields of `width` bits, padded with zeros to whole words.
 pub data Layout { steps: Size, width: Width } where steps > 0
@@ -109,6 +109,16 @@ pub fn code_of(key: [u64], kind: Kind) -> Code? {
   completed
 }
 
+// Makes `unsigned` the key of the same code without its signs.
+pub inline fn write_unsigned(key: [Row], crossings: Size, edit unsigned: List<Row>) {
+  layout = layout_for(crossings)
+  unsigned.clear()
+  for at in 0..layout.key_rows() {
+    kept = Column { at, of: layout.key_rows() }.share_of(layout.key_bits())
+    unsigned.push(rows.spliced(key[at], kept, rows.blank))
+  }
+}
+
 // Any number of keys in the order that they came, each in whole rows.
 pub type Keys { entries: List<Entry> = [], rows: List<Row> = [] }
   claim every entry in @entries { entry.first_row <= entry.end_row <= @rows.size }
@@ -161,6 +171,16 @@ pub inline fn Keys.kind(self, at: Size) -> Kind { @entries[at].kind }
 
 pub inline fn Keys.key(self, at: Size) -> [Row] {
   @rows[@entries[at].first_row..@entries[at].end_row]
+}
+
+pub simd fn Keys.without_signs(self) -> Keys {
+  var codes = Keys.with_room(@size()), unsigned = List<Row>()
+  for at in 0..@size() {
+    write_unsigned(@key(at), @kind(at).crossings, edit unsigned)
+    codes.push_rows(Kind { crossings: @kind(at).crossings }, unsigned)
+  }
+
+  codes
 }
 
 pub fn Keys.push(edit self, code: Code) {

@@ -34,6 +34,14 @@ test "a signed trefoil's key has three more bits" {
   expect kind_of(trefoil).layout().key_bits() == 18
 }
 
+test "a signed key without its signs is the unsigned key" (more: u8, seed: u16) {
+  var rng = random.new(seed), with_signs = Keys(), without = Keys()
+  code = random_code(1 + Size(more), edit rng)
+  with_signs.push(signed(code, List.filled(code.crossings(), true)))
+  without.push(code)
+  expect with_signs.without_signs() == without and without.without_signs() == without
+}
+
 test "a signed key gives back its signs, which take a bit each" (more: u8, seed: u16) {
   var rng = random.new(seed)
   crossings = 1 + Size(more)

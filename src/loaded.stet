@@ -3,23 +3,28 @@
 // Nearly every step of a lookup misses the cache. So questions come in blocks, and each loop starts
 // the misses of the questions that are some way ahead.
 import cores
-import ./catalog { Catalog }
+import ./catalog { Catalog, Entry }
 import ./index { Index, hash_of }
 import ./keys { Keys, Kind }
 import ./page { Leaf, MarkedPage, max_leaves }
 import ./rows { Column, Row, only_row }
 import ./stored { Stored }
+import ./variants { Run }
 
 const lookahead = 4
 
 // Some pages of one kind, from any segments, and an index of them. A place in the index counts
 // `max_leaves` for each page.
+//
+// For finding variants, the index has just the first leaf of each run, by its key without signs. So
+// a code's thousands of variants don't crowd one bucket.
 data Shelf { kind: Kind, pages: List<Size>, index: Index }
 
 const max_shelf_pages = (1 << index.place_bits) / max_leaves
 
 // `page_hints` has the page of every so many ranks, and `shelf_hints` the first shelf that has at
 // least so many crossings. `merged_ranks` has the rank of each number in a merged segment.
+// `run_sizes` has a list for each page, as `variants.sizes_of_runs` makes it.
 pub type Loaded {
   pub readonly catalog: Catalog,
   pages: List<MarkedPage>,
@@ -27,16 +32,18 @@ pub type Loaded {
   page_hints: List<Size>,
   shelf_hints: List<Size>,
   merged_ranks: List<Int>,
+  run_sizes: List<List<u16>>,
   pub readonly purpose: Purpose,
 }
 
 const ranks_per_hint = 256
 const hinted_crossings = 64
 
-// Only `numbers_of` needs the index, and only `keys_of` needs the ranks.
-pub table Purpose | is_indexed: Bool | has_ranks: Bool {
-  finding_numbers | true             | false
-  finding_keys    | false            | true
+// `keys_of` needs the ranks, and the others each need their own index.
+pub table Purpose  | is_indexed: Bool | has_ranks: Bool {
+  finding_numbers  | true             | false
+  finding_variants | true             | false
+  finding_keys     | false            | true
 }
 
 pub fn Loaded.of(stored: Stored, purpose: Purpose) -> Loaded {
@@ -51,8 +58,10 @@ pub fn Loaded.of(stored: Stored, purpose: Purpose) -> Loaded {
   var results = cores.map(groups.reversed(), group => load_shelf(stored, group, purpose))
 
   var shelves = List<Shelf>(), found = List<(Size, MarkedPage)>()
+  var run_sizes = List.filled(catalog.pages.size, List<u16>())
   while results.pop() is some(result) {
-    (shelf, pages) = take result
+    (shelf, pages, sizes) = take result
+    for at, own in take sizes { run_sizes[shelf.pages[at]] = own }
     for at, page in take pages { found.push((shelf.pages[at], page)) }
     shelves.push(shelf)
   }
@@ -71,23 +80,39 @@ pub fn Loaded.of(stored: Stored, purpose: Purpose) -> Loaded {
     hinted_crossings + 1,
     least => Size(shelves.count(shelf => shelf.kind.crossings < least)),
   )
-  Loaded { catalog, pages, shelves, page_hints, shelf_hints, merged_ranks, purpose }
+  Loaded { catalog, pages, shelves, page_hints, shelf_hints, merged_ranks, run_sizes, purpose }
 }
 
-fn load_shelf(stored: Stored, group: [Size], purpose: Purpose) -> (Shelf, List<MarkedPage>) {
+fn load_shelf(
+  stored: Stored,
+  group: [Size],
+  purpose: Purpose,
+) -> (Shelf, List<MarkedPage>, List<List<u16>>) {
   leaves = group.sum(at => stored.catalog.pages[at].entry.leaves)
   var table = Index.with_room(if purpose.is_indexed { leaves } else { 0 })
-  var pages = List<MarkedPage>(), unpacked = List<Row>()
+  var pages = List<MarkedPage>(), run_sizes = List<List<u16>>(), unpacked = List<Row>()
   for place, at in group {
     page = stored.unpack(at, edit unpacked)
-    if purpose.is_indexed {
-      table.add_keys(unpacked, page.outline.layout.key_rows(), place * max_leaves)
+    first = place * max_leaves
+    match purpose {
+      :finding_numbers => table.add_keys(unpacked, page.outline.layout.key_rows(), first)
+      :finding_variants =>
+        run_sizes.push(index_runs(edit table, stored.catalog.pages[at].entry, unpacked, first))
+      :finding_keys => {}
     }
 
     pages.push(MarkedPage.of(page, unpacked))
   }
 
-  (Shelf { kind: stored.catalog.pages[group[0]].entry.kind(), pages: group, index: table }, pages)
+  (
+    Shelf { kind: stored.catalog.pages[group[0]].entry.kind(), pages: group, index: table },
+    pages,
+    run_sizes,
+  )
+}
+
+simd fn index_runs(edit table: Index, entry: Entry, unpacked: [Row], first: Size) -> List<u16> {
+  variants.sizes_of_runs(entry, unpacked, (leaf, code) => table.add(hash_of(code), first + leaf))
 }
 
 // A leaf to look at, and the question that it's for.
@@ -107,17 +132,20 @@ fn long_key(page: MarkedPage, leaf: Leaf) -> List<Row> {
 
 data Probe { shelf: Size, hash: u64, question: Size }
 
-// Has 0 for each diagram that isn't registered.
-pub simd fn Loaded.numbers_of(self, asked: Keys) -> List<Size> {
-  require @purpose.is_indexed
-
+// The leaves that the indexes offer, in the order of the questions. It looks on the shelves of each
+// question's kind, or if it `ignores_signs`, of both kinds.
+inline fn Loaded.candidates(self, asked: Keys, ignores_signs: Bool) -> List<Visit> {
   var probes = List<Probe>()
   probes.reserve(asked.size())
   for question in 0..asked.size() {
     kind = asked.kind(question)
     hash = hash_of(asked.key(question))
     for shelf in @shelf_hints[min(kind.crossings, hinted_crossings)]..@shelves.size {
-      if @shelves[shelf].kind == kind { probes.push(Probe { shelf, hash, question }) }
+      own = @shelves[shelf].kind
+      if own.crossings == kind.crossings and (ignores_signs or own.is_signed == kind.is_signed) {
+        probes.push(Probe { shelf, hash, question })
+      }
+
       if @shelves.get(shelf + 1) is some(next) and next.kind.crossings > kind.crossings { break }
     }
   }
@@ -137,6 +165,14 @@ pub simd fn Loaded.numbers_of(self, asked: Keys) -> List<Size> {
     })
   }
 
+  visits
+}
+
+// Has 0 for each diagram that isn't registered.
+pub simd fn Loaded.numbers_of(self, asked: Keys) -> List<Size> {
+  require @purpose is :finding_numbers
+
+  visits = @candidates(asked, false)
   var answered = List<Size>(), ranks = List<Int>()
   answered.reserve(visits.size)
   ranks.reserve(visits.size)
@@ -157,6 +193,30 @@ pub simd fn Loaded.numbers_of(self, asked: Keys) -> List<Size> {
   var numbers: List<Size> = List.filled(asked.size(), 0)
   for at, number in @catalog.numbers_at(ranks) { numbers[answered[at]] = number }
   numbers
+}
+
+// Takes unsigned keys, and returns their runs in the order of the questions.
+pub simd fn Loaded.runs_of(self, codes: Keys) -> List<Run> {
+  require @purpose is :finding_variants
+
+  var runs = List<Run>(), key = List<Row>(), code = List<Row>()
+  @each_leaf(@candidates(codes, true), (visit, page) => {
+    key.clear()
+    for at in 0..page.key_rows {
+      key.push(page.key_row(visit.leaf, Column { at, of: page.key_rows }))
+    }
+
+    keys.write_unsigned(key, codes.kind(visit.question).crossings, edit code)
+    if code == codes.key(visit.question) {
+      runs.push(Run {
+        question: visit.question,
+        first_rank: @catalog.pages[visit.page].first_rank + visit.leaf,
+        size: @run_sizes[visit.page][visit.leaf],
+      })
+    }
+  })
+
+  runs
 }
 
 // Skips the numbers that aren't in use.

@@ -23,9 +23,11 @@ import ./stored { Stored }
 data Knots { command: Command }
 
 type Command =
-  | code(file: cli.FileOrDash?)  // print each diagram's standard code
-  | add(register: cli.File, file: cli.FileOrDash?)  // register each diagram, and print its number
+  | code(file: cli.FileOrDash?)                      // print each diagram's standard code
+  | add(register: cli.File, file: cli.FileOrDash?)   // register each diagram, and print its number
   | find(register: cli.File, file: cli.FileOrDash?)  // print each diagram's number
+  // print the numbers of all that are the same diagram when signs are ignored
+  | variants(register: cli.File, file: cli.FileOrDash?)
   | mirror(register: cli.File, file: cli.FileOrDash?)  // print each mirror image's number and code
   | show(register: cli.File, numbers: List<Int>)  // rebuild the diagram with each number
   | stats(register: cli.File)  // print how many diagrams there are, and the room they take
@@ -133,6 +135,13 @@ fn find(path: Path, file: cli.FileOrDash?) -> u8 {
   }))
 }
 
+fn variants(path: Path, file: cli.FileOrDash?) -> u8 {
+  report_missing(answer_from(Stored.open(path), :finding_variants, file, (register, text) => {
+    (asked, progress) = scanner.read_keys(text)
+    (Answers.of_variants(register.variants_of(asked)), progress)
+  }))
+}
+
 fn mirror(path: Path, file: cli.FileOrDash?) -> u8 {
   report_missing(answer_from(Stored.open(path), :finding_numbers, file, (register, text) => {
     (images, progress) = scanner.read_images(text)
@@ -182,6 +191,7 @@ fn run(command: Command) -> u8 {
     :code(file) => print_codes(file)
     :add(path, file) => add(path.path(), file)
     :find(path, file) => find(path.path(), file)
+    :variants(path, file) => variants(path.path(), file)
     :mirror(path, file) => mirror(path.path(), file)
     :show(path, numbers) => show(path.path(), numbers)
     :stats(path) => print_stats(path.path())

@@ -117,7 +117,7 @@ test "a missing, mistaken or damaged register is reported and left alone" with s
     expect run_command("find r two")
       == CommandResult { exit_code: 3, stderr: "knots: \"r\": no such file or folder\n" }
 
-    command = each("add", "find")
+    command = each("add", "find", "variants")
     expect run_command("{command} two two") == CommandResult {
       exit_code: 3,
       stderr: "knots: the file named as REGISTER isn't a knot register\n",
@@ -151,6 +151,11 @@ test "every way of asking reports damage in a page that it doesn't need" with sc
       ("find r", "junk"),
       ("find r long", ""),
       ("find r missing", ""),
+      ("variants r", trefoil),
+      ("variants r", ""),
+      ("variants r", trefoil.repeat(300)),
+      ("variants r long", ""),
+      ("variants r missing", ""),
       ("mirror r", trefoil),
       ("mirror r long", ""),
       ("show r", "2"),
@@ -177,7 +182,7 @@ test "a changed state byte doesn't undo the last add" with scenarios {
     expect damaged[8] == 0x0f
     damaged[8] = each(0x55, 0x96)
     write_file("r", damaged)
-    for command in ["show r 2", "find r", "mirror r", "stats r", "add r"] {
+    for command in ["show r 2", "find r", "variants r", "mirror r", "stats r", "add r"] {
       expect run_command(command, input: "1 -1")
         == CommandResult { exit_code: 3, stderr: "knots: the register is damaged\n" }
     }
@@ -613,6 +618,34 @@ test "a mirror image has its signs reversed, and the same code only if they agre
     input = left_trefoil + right_trefoil + trefoil + signed_eight + square + granny
     expect run_command("mirror r", input: input)
       == CommandResult { exit_code: 1, stdout: images, stderr: one_missing }
+  })
+}
+
+test "variants lists each diagram that's the same when signs are ignored" with scenarios {
+  with_signed_register(() => {
+    // The second count is too many to answer from the file.
+    count = each(1, 100)
+    input = trefoil
+      + "U5+ O8+ U2+ O5+ U8+ O2+\nO1+ U2- O3+ U1+ O2- U3+\n"
+      + signed_eight
+      + two_trefoils
+      + "O1+ U1+\n"
+    listed = run_command("variants r", input: input.repeat(count))
+    expect listed.stdout == "2 3 7\n2 3 7\n2 3 7\n4 8\n5 6\nnot registered\n".repeat(count)
+    expect listed.exit_code == 1 and listed.stderr.starts_with("knots: {count} diagram")
+  })
+}
+
+test "variants ends as find does, and is in the help" with scenarios {
+  with_signed_register(() => {
+    expect run_command("variants r two") == CommandResult { stdout: "4 8\n2 3 7\n" }
+    expect run_command("variants r -", input: "# none\n[]")
+      == CommandResult { exit_code: 1, stdout: "not registered\n", stderr: one_missing }
+
+    refused = trefoil + "O1+ U1-\n" + trefoil
+    expect run_command("variants r", input: refused)
+      == CommandResult { ..run_command("find r", input: refused), exit_code: 2, stdout: "2 3 7\n" }
+    expect run_command("--help").stdout.contains("variants")
   })
 }
 

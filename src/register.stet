@@ -5,6 +5,7 @@ import ./loaded { Loaded }
 import ./questions { Gathering }
 import ./rows { Row }
 import ./stored { Stored }
+import ./variants { Variants }
 
 // A file's pages are checked as they're used, but call `check_all` first, to report damage
 // anywhere.
@@ -30,6 +31,15 @@ pub fn Register.numbers_of(self, asked: Keys) -> List<Size> {
       numbers.next(asked.size())
     }
     :in_memory(contents) => contents.numbers_of(asked)
+  }
+}
+
+// The diagrams that are each of these when signs are ignored.
+pub fn Register.variants_of(self, asked: Keys) -> Variants {
+  codes = asked.without_signs()
+  match self {
+    :in_file(stored) => Variants.of(codes.size(), variants.runs_in(stored, codes), stored.catalog)
+    :in_memory(contents) => Variants.of(codes.size(), contents.runs_of(codes), contents.catalog)
   }
 }
 

@@ -226,5 +226,7 @@ fn use_fully(file: [u8]) {
   expect Loaded.of(stored, :finding_numbers).numbers_of(found).map(number => Int(number)) == numbers
   expect Register.in_file(stored).numbers_of(found).map(number => Int(number)) == numbers
   _ = Answers.of_diagrams(numbers, numbers.size, found)
+  runs = Loaded.of(stored, :finding_variants).runs_of(found.without_signs())
+  expect runs.sum(run => run.size) >= numbers.size
   _ = merging.merged(stored)
 }
