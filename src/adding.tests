@@ -45,7 +45,11 @@ fn variants_of(diagrams: [List<model.Step>]) -> Text {
   text
 }
 
-fn text_in(answers: Answers) -> Text { answers.text().utf8_lossy() }
+fn text_in(answers: Answers) -> Text {
+  var text = List<u8>()
+  answers.write(piece => text.extend(piece))
+  text.into_text_lossy()
+}
 
 fn text_of(numbers: [Int]) -> Text {
   file = Stored.open("r")
@@ -172,6 +176,26 @@ test "of all signed diagrams with three crossings, just those that were added ar
   expected = listed.variants_of(tracings)
   expect expected.contains("not registered") and expected.lines().any(line => line.count(" ") > 3)
   expect variants_of(tracings) == expected
+}
+
+// The variants come from three adds, and one code's run on from one page into the next.
+test "thousands of variants are listed in order, each time that they're asked for" {
+  var rng = random.new(1), expected = List.filled(2, List<Size>())
+  codes = List.filled_by(2, _ => model.random_diagram(13, edit rng))
+  max_segments = each(2, 3)
+  for (from, to) in [(0, 3000), (3000, 3100), (3100, 3200)] {
+    batch = List.filled_by(2 * (to - from), i => model.with_signs(codes[i % 2], u64(from + i / 2)))
+    for i, number in add_steps(batch, max_segments) { expected[i % 2].push(number) }
+  }
+
+  lines = expected.map(numbers => numbers.sorted().map(number => "{number}").join(" ") + "\n")
+  asked = [codes[0], codes[0], [], codes[1], model.with_signs(codes[0], 5), codes[1]].list()
+  expect variants_of(asked)
+    == lines[0] + lines[0] + "not registered\n" + lines[1] + lines[0] + lines[1]
+
+  file = Stored.open("r")
+  expect file.catalog.size == 6400
+  expect Register.in_file(file).variants_of(keys_for(asked)).numbers.size == 6400
 }
 
 test "a number that isn't in use has no diagram" {

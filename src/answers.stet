@@ -7,9 +7,29 @@ import ./scanner { Reading }
 import ./variants { Variants }
 
 // A line for each question, and how many of them were about something that isn't registered.
-pub type Answers { output: Output, pub readonly missing: Size = 0 }
+pub type Answers { output: Output, repeats: List<Repeat> = [], pub readonly missing: Size = 0 }
 
-pub fn Answers.text(self) -> [u8] { @output.text() }
+// A long line that's in the output once, and is printed again at `at`.
+data Repeat { at: Size, from: Size, to: Size }
+
+pub fn Answers.text(self) -> [u8] {
+  require @repeats.is_empty()
+
+  @output.text()
+}
+
+// Passes on the text in pieces.
+pub fn Answers.write<E>(self, add: fn([u8]) fails E) {
+  text = @output.text()
+  var done = 0
+  for repeat in @repeats {
+    add(text[done..repeat.at])
+    add(text[repeat.from..repeat.to])
+    done = repeat.at
+  }
+
+  add(text[done..])
+}
 
 const not_registered = "not registered"
 
@@ -25,19 +45,28 @@ pub simd fn Answers.of_numbers(numbers: [Size]) -> Answers {
 }
 
 pub simd fn Answers.of_variants(found: Variants) -> Answers {
-  var answers = Answers { output: Output.with_room(9 * (found.ends.last() else 0)) }
-  for question in 0..found.ends.size {
-    numbers = found.numbers_for(question)
-    if numbers.is_empty() { answers.add_number(0) }
-    for at, number in numbers {
-      if at > 0 { answers.output.add(" ") }
-      answers.output.add_number(number)
+  var answers = Answers { output: Output.with_room(9 * found.numbers.size) }, starts = List<Size>()
+  for listed in found.questions {
+    at = answers.output.text().size
+    starts.push(at)
+    match listed {
+      :own(from, to) => answers.add_list(found.numbers[from..to])
+      :same_as(first) =>
+        answers.repeats.push(Repeat { at, from: starts[first], to: starts[first + 1] })
     }
-
-    answers.output.add("\n")
   }
 
   answers
+}
+
+inline fn Answers.add_list(edit self, numbers: [Size]) {
+  if numbers.is_empty() { @add_number(0) }
+  for at, number in numbers {
+    if at > 0 { @output.add(" ") }
+    @output.add_number(number)
+  }
+
+  @output.add("\n")
 }
 
 pub simd fn Answers.of_codes(asked: Keys) -> Answers {

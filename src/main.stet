@@ -26,7 +26,7 @@ type Command =
   | code(file: cli.FileOrDash?)                      // print each diagram's standard code
   | add(register: cli.File, file: cli.FileOrDash?)   // register each diagram, and print its number
   | find(register: cli.File, file: cli.FileOrDash?)  // print each diagram's number
-  // print the numbers of all that are the same diagram when signs are ignored
+  // print every number that each diagram has when signs are ignored
   | variants(register: cli.File, file: cli.FileOrDash?)
   | mirror(register: cli.File, file: cli.FileOrDash?)  // print each mirror image's number and code
   | show(register: cli.File, numbers: List<Int>)  // rebuild the diagram with each number
@@ -46,7 +46,7 @@ fn open(file: cli.FileOrDash?) -> Input {
 
 // Prints the answers, and counts those about something that isn't registered.
 fn print(edit missing: Int, answers: Answers) {
-  io.write_stdout(answers.text())
+  answers.write(piece => io.write_stdout(piece))
   missing += answers.missing
 }
 

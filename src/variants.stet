@@ -70,27 +70,42 @@ pub inline fn sizes_of_runs(entry: Entry, unpacked: [Row], begin: fn(Leaf, [Row]
   sizes
 }
 
-// Each question's numbers, from the smallest. They end at its place in `ends`.
-pub type Variants { numbers: List<Size>, pub readonly ends: List<Size> }
+// A question's numbers are at some places in a list, or are the same as an earlier question's.
+pub type Listed = own(from: Size, to: Size) | same_as(question: Size)
+
+// Each question's numbers go from the smallest.
+pub data Variants { numbers: List<Size>, questions: List<Listed> }
+
+// A block may ask hundreds of times about a code with thousands of variants, and would then need
+// gigabytes. So a list that's this long is only made once.
+const long_list = 256
 
 // Takes the runs in the order of the questions.
 pub fn Variants.of(question_count: Size, runs: [Run], catalog: Catalog) -> Variants {
-  var ranks = List<Int>(), ends = List<Size>()
+  var questions = List.filled(question_count, Listed.own(0, 0))
+  var ranks = List<Int>(), first_asked = Map<Size, Size>()
   for own in runs.chunks_by(run => run.question) {
-    ends.grow_to(own[0].question, ranks.size)
+    (question, size) = (own[0].question, own.sum(run => run.size))
+
+    // A rank has just one code, so it can stand for it.
+    if size >= long_list {
+      first = first_asked.get_or_insert(own[0].first_rank, question)
+      if first != question {
+        questions[question] = :same_as(first)
+        continue
+      }
+    }
+
+    questions[question] = :own(ranks.size, ranks.size + size)
     for run in own {
       for rank in run.first_rank..run.first_rank + run.size { ranks.push(rank) }
     }
-
-    ends.push(ranks.size)
   }
 
-  ends.grow_to(question_count, ranks.size)
-  var numbers = catalog.numbers_at(ranks), start = 0
-  for end in ends { numbers[replace(edit start, end)..end].sort() }
-  Variants { numbers, ends }
-}
+  var numbers = catalog.numbers_at(ranks)
+  for listed in questions {
+    if listed is :own(from, to) { numbers[from..to].sort() }
+  }
 
-pub inline fn Variants.numbers_for(self, question: Size) -> [Size] {
-  @numbers[(@ends.get(question - 1) else 0)..@ends[question]]
+  Variants { numbers, questions }
 }
