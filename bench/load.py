@@ -3,7 +3,7 @@
 #
 #   bench/load.py PROGRAM FOLDER
 #
-# The first run writes 2 GB of input in FOLDER, and later ones use it again.
+# The first run writes 3 GB of input in FOLDER, and later ones use it again.
 import os
 import subprocess
 import sys
@@ -21,6 +21,7 @@ if not os.path.exists("ready"):
         ./search 0 5000000 > first &
         for i in $(seq 20); do ./search $i 100000 > more$i; done &
         (./search 0 2500000 2; ./search 21 2500000) | shuf > half
+        ./search 0 5000000 1 1 > signed
         wait
         head -100 half | split -l 1 -d - one
         touch ready""", shell=True, check=True)
@@ -60,3 +61,8 @@ total += part("show", ["show register"], stdin="numbers")
 total += part("100 finds", [f"find register one{i:02}" for i in range(100)])
 print(f"{'total':10} {total:7.3f} s, with a register of {os.path.getsize('register') / 1e6:.0f} MB")
 part("stats", ["stats register"])
+
+part("signed add", ["add register signed"])
+part("and find", ["find register signed"])
+part("variants", ["variants register signed"])
+print(f"With the signed diagrams, the register is {os.path.getsize('register') / 1e6:.0f} MB")

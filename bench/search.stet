@@ -1,14 +1,15 @@
 // Prints what a search might: closures of random braids, each with 20 choices of over and under.
 //
-//   search SEED COUNT [TRACING_SEED]
+//   search SEED COUNT [TRACING_SEED [SIGNED]]
 //
-// The seed chooses the diagrams. Another tracing seed writes the same ones in other ways.
+// The seed chooses the diagrams. Another tracing seed writes the same ones in other ways. If SIGNED
+// is 1, they have their signs.
 import io
 import random
 
 const choices_per_braid = 20
 
-data Step { label: Int, is_under: Bool }
+data Step { label: Int, is_under: Bool, is_minus: Bool = false }
 
 // Follows the closed braid once around, or returns none if it has more than one component. Letter
 // `i` exchanges strands `i` and `i + 1`, with the left one going over.
@@ -46,7 +47,7 @@ fn torus_knot(edit rng: random.Rng) -> List<Step> {
   }
 }
 
-fn write_traced(steps: [Step], edit rng: random.Rng, edit text: List<u8>) {
+fn write_traced(steps: [Step], is_signed: Bool, edit rng: random.Rng, edit text: List<u8>) {
   var labels = List.filled_by(steps.size / 2, i => i + 1)
   rng.shuffle(edit labels)
   start = rng.below(steps.size)
@@ -55,6 +56,10 @@ fn write_traced(steps: [Step], edit rng: random.Rng, edit text: List<u8>) {
     step = steps[(start + i * stride) % steps.size]
     text.push(if step.is_under { 'U' } else { 'O' })
     text.extend_number(labels[step.label], 10)
+    if is_signed {
+      text.push(if step.is_minus { '-' } else { '+' })
+    }
+
     text.push(if i + 1 < steps.size { ' ' } else { '\n' })
   }
 }
@@ -71,10 +76,13 @@ fn main() {
     } else if rng.chance(0.02) and rng.choice(earlier) is some(repeat) {
       repeat
     } else {
-      knot.map(step => Step { ..step, is_under: step.is_under != ((flips >> step.label) & 1 == 1) })
+      knot.map(step => {
+        is_flipped = (flips >> step.label) & 1 == 1
+        Step { ..step, is_under: step.is_under != is_flipped, is_minus: is_flipped }
+      })
     }
 
-    write_traced(steps, edit tracing_rng, edit text)
+    write_traced(steps, numbers.get(3) == 1, edit tracing_rng, edit text)
     if rng.chance(0.05) { earlier.push(steps) }
     if text.size > 1 << 16 { io.write_stdout(text.take()) }
   }

@@ -59,6 +59,20 @@ wait $session || code=$?
 expect_text session_err 'line 81:'
 exec 3>&-
 
+# `variants` answers each line as it arrives too, before and after it loads the register.
+echo 'O1- U1-' > signed_kink
+expect_exit 0 "$PROGRAM" add register signed_kink
+timeout 60 "$PROGRAM" variants register < questions > answers &
+session=$!
+exec 3> questions 4< answers
+for round in $(seq 40); do
+  echo 'U7+ O7+' >&3
+  read -r answer <&4
+  [ "$answer" = '2 3' ]
+done
+exec 3>&-
+wait $session
+
 # The program's limits let it make a register, and sync its folder, at the far end of a link.
 mkdir elsewhere
 ln -s elsewhere/register link
