@@ -2,8 +2,11 @@
 // crossings, the alphabetically first. If several tie, it's the one whose signs come first.
 part proofs/code
 
-import ./diagram { Diagram, Passage, Sign, is_diagram }
-import ./standard { best, met_before, rank_at, standard_code, standard_tracing, step_at, traced }
+import ./diagram { Diagram, Passage, Sign, is_diagram, is_signed }
+import ./standard {
+  best, best_signs, is_at_most, met_before, rank_at, signs_from, standard_code, standard_signs,
+  standard_tracing, step_at, traced,
+}
 
 // With n crossings, the steps O1 to On are 0 to n - 1, and U1 to Un are n to 2n - 1. So
 // alphabetical order is the order of the numbers, and a code has each number below 2n once.
@@ -17,6 +20,7 @@ pub fn Code.crossings(self) -> Size { @steps.size / 2 }
 
 pub fn Code.of(diagram: Diagram) -> Code {
   claim result.steps == standard_code(diagram.passages)
+  claim result.signs == standard_signs(diagram.passages)
 
   size = diagram.passages.size
   proof standard_code_is_code(diagram.passages)
@@ -45,15 +49,42 @@ pub fn Code.of(diagram: Diagram) -> Code {
     crossings_met += Int(is_new)
   }
 
-  var signs = List<Bool>()
-  if diagram.has_signs() {
-    signs.grow_to(crossings, false)
-    for distance, stop in track[start..start + size] {
-      signs[steps[distance] - Int(stop.is_under) * crossings] = stop.sign == :minus
+  if not diagram.has_signs() { return Code { steps } }
+
+  proof stops_have_signs(track, diagram.passages, start)
+  signs = signs_by_crossing(steps, track[start..start + size], proof_only(diagram.passages))
+  Code { steps, signs }
+}
+
+fn signs_by_crossing(
+  steps: [Int],
+  stops: [Stop],
+  passages: ProofOnly<List<Passage>>,
+) -> List<Bool> {
+  proved require is_diagram(passages) and is_signed(passages)
+  proved require steps == standard_code(passages) and signs_of(stops) == best_signs(passages)
+  claim result == standard_signs(passages)
+
+  proof standard_code_is_code(passages)
+  crossings = steps.size / 2
+  var signs = List.filled(crossings, false)
+  for at, step in steps {
+    invariant signs.size == crossings and every k in 0..at {
+      steps[k] >= crossings or signs[steps[k]] == standard_signs(passages)[steps[k]]
     }
+
+    proof standard.step_has_sign(passages, at)
+    signs[step - Int(step >= crossings) * crossings] = stops[at].sign == :minus
   }
 
-  Code { steps, signs }
+  proof pigeonhole_in_range(steps, step => step, 0, steps.size)
+  prove every crossing in 0..crossings {
+    signs[crossing] == standard_signs(passages)[crossing]
+  } by {
+    prove any step in steps { step == crossing }
+  }
+
+  signs
 }
 
 // A code's last step is forced: it's the only one that hasn't been taken. This restores it, or
@@ -66,6 +97,7 @@ pub fn Code.completed(take steps: List<Int>, take signs: List<Bool>, crossings: 
     code.steps.size == 2 * crossings
       and code.steps[..2 * crossings - 1] == old steps
       and are_different_steps(code.steps, crossings)
+      and code.signs == old signs
   }
 
   claim (result is not none) == are_different_steps(old steps, crossings)
@@ -133,10 +165,12 @@ fn Stop.order(self, distance: Int) -> Int {
 fn first_start(track: [Stop], size: Size, passages: ProofOnly<List<Passage>>) -> Int {
   proved require is_diagram(passages) and size == passages.size > 0 and is_track(track, passages)
   claim ties_with_best(passages, result, size)
+  claim signs_from(passages, tracing_at(result, size)) == best_signs(passages)
 
   var starts = over_starts(track, size)
   spec winner = start_of(standard_tracing(passages), size)
-  spec var winner_at = standard_tracing(passages)
+  proof overs_begin_best(track, passages, starts)
+  spec var winner_at = starts.find(winner) else 0
   for distance in 1..size {
     invariant 0 <= winner_at < starts.size and starts[winner_at] == winner
     invariant every start in starts { ties_with_best(passages, start, distance) }
@@ -174,13 +208,22 @@ fn first_start(track: [Stop], size: Size, passages: ProofOnly<List<Passage>>) ->
     if kept == 1 { break }
   }
 
-  if track[0].sign == :unsigned { starts[0] } else { first_by_signs(track, size, starts) }
+  if track[0].sign == :unsigned { return starts[0] }
+
+  first = first_by_signs(track, size, starts)
+  proof first_signs_are_best(track, passages, first)
+  first
 }
 
 // The tracings that begin with O1, which are those that are left after the first step.
 fn over_starts(track: [Stop], size: Size) -> List<Int> {
+  proved require size <= track.size
+  claim are_over_starts(result, track, size, size)
+
   var starts = List.filled(size + 2, 0), kept = 0
   for at in 0..size {
+    invariant 0 <= kept <= starts.size and are_over_starts(starts[..kept], track, size, at)
+
     starts[kept] = at
     starts[kept + 1] = 3 * size - 1 - at
     kept += 2 * Int(not track[at].is_under)
@@ -191,8 +234,19 @@ fn over_starts(track: [Stop], size: Size) -> List<Int> {
 }
 
 fn first_by_signs(track: [Stop], size: Size, starts: [Int]) -> Int {
+  claim starts.has(result)
+  claim every start in starts {
+    is_at_most(signs_at(track, result, size), signs_at(track, start, size))
+  }
+
   var first = starts[0]
-  for start in starts[1..] {
+  for at in 1..starts.size {
+    invariant starts.has(first)
+    invariant every k in 0..at {
+      is_at_most(signs_at(track, first, size), signs_at(track, starts[k], size))
+    }
+
+    start = starts[at]
     if has_earlier_signs(track[start..start + size], track[first..first + size]) { first = start }
   }
 
@@ -200,7 +254,12 @@ fn first_by_signs(track: [Stop], size: Size, starts: [Int]) -> Int {
 }
 
 fn has_earlier_signs(stops: [Stop], others: [Stop]) -> Bool {
+  proved require stops.size == others.size
+  claim result == not is_at_most(signs_of(others), signs_of(stops))
+
   for at, stop in stops {
+    invariant every k in 0..at { stops[k].sign == others[k].sign }
+
     if stop.sign != others[at].sign { return Int(stop.sign) < Int(others[at].sign) }
   }
 

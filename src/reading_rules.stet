@@ -4,7 +4,7 @@ part of scanner
 
 pub spec fn are_keys(found: [Key], diagrams: [[Passage]], is_mirrored: Bool) -> Bool {
   found.size == diagrams.size and every at, passages in diagrams {
-    found[at].is_of(standard_code(if is_mirrored { mirror_of(passages) } else { passages }))
+    found[at].is_for(if is_mirrored { mirror_of(passages) } else { passages })
   }
 }
 
@@ -14,9 +14,13 @@ pub spec fn Reading.is_of(self, diagrams: [[Passage]], is_mirrored: Bool) -> Boo
 }
 
 spec fn are_same_codes(is_same: [Bool], diagrams: [[Passage]]) -> Bool {
-  is_same.size == diagrams.size and every at, passages in diagrams {
-    is_same[at] == (standard_code(mirror_of(passages)) == standard_code(passages))
-  }
+  is_same.size == diagrams.size
+    and every at, passages in diagrams { is_same[at] == has_code_of_mirror(passages) }
+}
+
+spec fn has_code_of_mirror(passages: [Passage]) -> Bool {
+  standard_code(mirror_of(passages)) == standard_code(passages)
+    and standard_signs(mirror_of(passages)) == standard_signs(passages)
 }
 
 // It got to the end of the text, or to the first line that has to be refused.
@@ -89,13 +93,11 @@ spec fn length_from(bytes: [u8], start: Int, ending: u8) -> Int {
 
 // The line is accepted with these steps, and `read_keys` would give it this key.
 pub spec fn is_read_as(line: [u8], visits: [Visit], key: Key) -> Bool {
-  notation.visits_on(line) == visits
-    and diagram_on(line) is some(passages)
-    and key.is_of(standard_code(passages))
+  notation.visits_on(line) == visits and diagram_on(line) is some(passages) and key.is_for(passages)
 }
 
 // Two lines get the same key just when one is the other from another start, in either direction,
-// and with any labels, however each is written.
+// with any labels and with the same signs, however each is written.
 pub proof fn one_key_for_each_diagram(
   line: [u8],
   visits: [Visit],
@@ -112,9 +114,7 @@ pub proof fn one_key_for_each_diagram(
   unfold diagram_on(line)
   unfold diagram_on(other_line)
   (passages, other_passages) = (diagram.passages_of(visits), diagram.passages_of(other))
-  code.standard_code_is_code(passages)
-  code.standard_code_is_code(other_passages)
-  keys.keys_match_codes(key, standard_code(passages), other_key, standard_code(other_passages))
+  keys_match_diagrams(key, passages, other_key, other_passages)
   if key == other_key {
     standard.same_code_is_retracing(visits, passages, other, other_passages)
   }
@@ -124,4 +124,29 @@ pub proof fn one_key_for_each_diagram(
   } by {
     standard.retracing_keeps_code(visits, passages, other, other_passages, tracing)
   }
+}
+
+// Stripping a line's key, as `variants` does, leaves the key of the same line written without
+// signs.
+pub proof fn signs_come_off(
+  line: [u8],
+  visits: [Visit],
+  key: Key,
+  stripped: Key,
+  unsigned_line: [u8],
+  unsigned_key: Key,
+) {
+  spec unsigned = visits.map(visit => Visit { ..visit, sign: :unsigned })
+
+  require visits.size <= Size.max_items(), is_read_as(line, visits, key), stripped.is_left_of(key)
+  require is_read_as(unsigned_line, unsigned, unsigned_key)
+
+  claim stripped == unsigned_key
+
+  unfold diagram_on(line)
+  unfold diagram_on(unsigned_line)
+  (passages, bare) = (diagram.passages_of(visits), diagram.passages_of(unsigned))
+  standard.signs_keep_steps(passages, bare)
+  keys.stripping_keeps_steps(stripped, key, standard_code(passages), standard_signs(passages))
+  keys_match_diagrams(stripped, bare, unsigned_key, bare)
 }

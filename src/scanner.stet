@@ -9,7 +9,7 @@ import ./diagram { Passage, Visit, is_paired, joins, mirror_of }
 import ./keys { Key, Keys, Kind }
 import ./lines { Progress }
 import ./notation { diagram_on }
-import ./standard { standard_code }
+import ./standard { standard_code, standard_signs }
 import ./rows { Lanes, Row, has_bit, lanes_of, picked }
 import ./small { Batch, batch_size, under }
 

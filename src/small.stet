@@ -5,7 +5,7 @@ part proofs/small, proofs/tracings, proofs/packing, proofs/unpacking
 import masks
 import ./bits { bit_at, field_at }
 import ./code { are_different_steps, is_code }
-import ./diagram { Passage, is_diagram, is_mirror, mirror_of }
+import ./diagram { Passage, is_diagram, is_mirror, is_signed, mirror_of }
 import ./keys { Key, Kind }
 import ./rows { Lanes, Row, as_lanes, as_row, has_bit, lanes_of, picked, row_of }
 import ./standard {
@@ -97,9 +97,7 @@ type Tracings = [Lanes; batch_size]
 // Sets the first `size` keys to those of the diagrams' standard codes.
 pub simd fn Batch.write_keys(self, edit keys: [Row; batch_size]) {
   claim every i in 0..@size {
-    Key { kind: Kind { crossings: @crossings_of(i) }, rows: [keys[i]] }.is_of(
-      standard_code(@diagrams[i])
-    )
+    Key { kind: Kind { crossings: @crossings_of(i) }, rows: [keys[i]] }.is_for(@diagrams[i])
   }
 
   var tracings: Tracings = [[0; 64]; batch_size]
@@ -113,9 +111,7 @@ pub simd fn Batch.write_keys(self, edit keys: [Row; batch_size]) {
 
   for i in 0..@size {
     invariant every j in 0..i {
-      Key { kind: Kind { crossings: @crossings[j] }, rows: [keys[j]] }.is_of(
-        standard_code(@diagrams[j])
-      )
+      Key { kind: Kind { crossings: @crossings[j] }, rows: [keys[j]] }.is_for(@diagrams[j])
     }
 
     proof code.standard_code_is_code(@diagrams[i])

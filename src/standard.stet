@@ -1,7 +1,8 @@
 // The spec's definition of a diagram's standard code, for claims to use. None of this is compiled.
 part proofs/standard
 
-import ./diagram { Passage, Visit, is_diagram, is_paired, joins }
+import ./code
+import ./diagram { Passage, Visit, is_diagram, is_paired, is_signed, joins, signs_agree }
 
 // Tries every starting point and direction, renumbers, and keeps the alphabetically first.
 pub spec fn standard_code(passages: [Passage]) -> [Int] {
@@ -9,16 +10,56 @@ pub spec fn standard_code(passages: [Passage]) -> [Int] {
   renumbered(traced(passages, first_tracing(passages, 2 * passages.size - 1)))
 }
 
-// Of the tracings from 0 to `last`, the one whose code is first.
+// The signs that go with those steps, as a Code has them: whether each crossing in turn is a minus.
+pub spec fn standard_signs(passages: [Passage]) -> [Bool] {
+  opaque
+
+  claim result.size == if is_signed(passages) { passages.size / 2 } else { 0 }
+
+  if not is_signed(passages) { return [] }
+  by_crossing(standard_code(passages), signs_from(passages, standard_tracing(passages)))
+}
+
+spec fn by_crossing(steps: [Int], signs: [Int]) -> [Bool] {
+  range_list(0, signs.size / 2).map(crossing => signs.get(steps.find(crossing) else 0) == minus)
+}
+
+// The signs along a tracing, as numbers that sort as the signs do.
+pub spec fn signs_from(passages: [Passage], tracing: Int) -> [Int] {
+  opaque
+
+  claim result.size == passages.size
+  claim every k in 0..result.size { result[k] == sign_after(passages, tracing, k) }
+
+  range_list(0, passages.size).map(k => sign_after(passages, tracing, k))
+}
+
+pub const minus = 2
+
+pub spec fn sign_after(passages: [Passage], tracing: Int, distance: Int) -> Int {
+  passage = passages.get(place(passages.size, tracing, distance)) else return 0
+  match passage.sign {
+    :unsigned => 0
+    :plus => 1
+    :minus => minus
+  }
+}
+
+// Tracings go by their codes with signs ignored, and then by their signs.
+spec fn is_no_later(passages: [Passage], a: Int, b: Int) -> Bool {
+  is_at_most(code_from(passages, a), code_from(passages, b))
+    and (code_from(passages, a) != code_from(passages, b)
+      or is_at_most(signs_from(passages, a), signs_from(passages, b)))
+}
+
+// Of the tracings from 0 to `last`, the one that's first.
 spec fn first_tracing(passages: [Passage], last: Int) -> Int {
   decreases last
   claim 0 <= result <= max(last, 0)
 
   if last <= 0 { return 0 }
   so_far = first_tracing(passages, last - 1)
-  is_still_first =
-    is_at_most(renumbered(traced(passages, so_far)), renumbered(traced(passages, last)))
-  if is_still_first { so_far } else { last }
+  if is_no_later(passages, so_far, last) { so_far } else { last }
 }
 
 // Where a tracing is after `distance` steps. The tracings below `size` go forward from each place,
@@ -102,14 +143,17 @@ pub spec fn parting(a: [Int], b: [Int], from: Int) -> Int {
   if from == min(a.size, b.size) or a[from] != b[from] { from } else { parting(a, b, from + 1) }
 }
 
-// `other` is `visits` from another start, in either direction, and with any other labels.
+// `other` is `visits` from another start, in either direction, and with any other labels. Each
+// step keeps its sign.
 pub spec fn is_retracing(other: [Visit], visits: [Visit], tracing: Int) -> Bool {
   size = visits.size
   other.size == size and 0 <= tracing < max(2 * size, 1) and every i in 0..size {
-    other[i].is_over == visits[place(size, tracing, i)].is_over and every j in 0..size {
-      (other[i].crossing == other[j].crossing)
-        == (visits[place(size, tracing, i)].crossing == visits[place(size, tracing, j)].crossing)
-    }
+    other[i].is_over == visits[place(size, tracing, i)].is_over
+      and other[i].sign == visits[place(size, tracing, i)].sign
+      and every j in 0..size {
+        (other[i].crossing == other[j].crossing)
+          == (visits[place(size, tracing, i)].crossing == visits[place(size, tracing, j)].crossing)
+      }
   }
 }
 
@@ -121,9 +165,13 @@ pub proof fn retracing_keeps_code(
   other_passages: [Passage],
   tracing: Int,
 ) {
-  require is_paired(visits), joins(passages, visits), joins(other_passages, other)
+  require is_paired(visits),
+    signs_agree(visits),
+    joins(passages, visits),
+    joins(other_passages, other)
   require is_retracing(other, visits, tracing)
   claim standard_code(other_passages) == standard_code(passages)
+  claim standard_signs(other_passages) == standard_signs(passages)
 
   size = passages.size
   if size > 0 { moving_keeps_code(other_passages, passages, tracing) }
@@ -136,12 +184,31 @@ pub proof fn same_code_is_retracing(
   other: [Visit],
   other_passages: [Passage],
 ) {
-  require is_paired(visits), joins(passages, visits)
-  require is_paired(other), joins(other_passages, other)
+  require is_paired(visits), signs_agree(visits), joins(passages, visits)
+  require is_paired(other), signs_agree(other), joins(other_passages, other)
   require standard_code(other_passages) == standard_code(passages)
+  require standard_signs(other_passages) == standard_signs(passages)
   claim is_retracing(other, visits, tracing_between(other_passages, passages))
 
   size = passages.size
 
   if size > 0 { same_code_is_moved(other_passages, passages) }
+}
+
+// Signs never change a standard code's steps.
+pub proof fn signs_keep_steps(passages: [Passage], other: [Passage]) {
+  require other.size == passages.size,
+    every at in 0..other.size {
+      other[at].partner == passages[at].partner and other[at].is_over == passages[at].is_over
+    }
+
+  claim standard_code(other) == standard_code(passages)
+
+  (own, first) = (standard_tracing(other), standard_tracing(passages))
+  prove traced(other, own) == traced(passages, own)
+    and traced(other, first) == traced(passages, first)
+  if passages.size > 0 {
+    first_tracing_is_first(passages, 2 * passages.size - 1, own)
+    first_tracing_is_first(other, 2 * passages.size - 1, first)
+  }
 }

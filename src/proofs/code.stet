@@ -25,6 +25,7 @@ spec fn is_stop(stop: Stop, passages: [Passage], at: Int) -> Bool {
 
   gap = standard.in_lap(own + size - passages[own].partner, size)
   stop.is_under != passages[own].is_over
+    and stop.sign == passages[own].sign
     and stop.gap == if at < 2 * size { gap } else { size - gap }
 }
 
@@ -65,6 +66,74 @@ proof fn orders_follow_ranks(track: [Stop], passages: [Passage], start: Int, dis
   stop_is_turn(track, passages, winner, distance)
   standard.tracing_is_whole(passages, tracing_at(start, passages.size))
   standard.best_is_never_beaten(passages, tracing_at(start, passages.size), distance)
+}
+
+// The starts are those of both tracings from each over that's before `end`.
+spec fn are_over_starts(starts: [Int], track: [Stop], size: Int, end: Int) -> Bool {
+  0 <= end <= size <= track.size
+    and (every start in starts {
+      is_start(start, size) and not track[passage_at(start, size)].is_under
+    })
+    and every at in 0..end {
+      track[at].is_under or (starts.has(at) and starts.has(3 * size - 1 - at))
+    }
+}
+
+proof fn overs_begin_best(track: [Stop], passages: [Passage], starts: [Int]) {
+  spec size = passages.size
+
+  require is_diagram(passages), size > 0, is_track(track, passages)
+  require are_over_starts(starts, track, size, size)
+
+  claim starts.has(start_of(standard_tracing(passages), size))
+  claim every start in starts { ties_with_best(passages, start, 1) }
+
+  an_over = if passages[0].is_over { 0 } else { Int(passages[0].partner) }
+  standard.best_is_never_beaten(passages, an_over, 0)
+  standard.code_is_best(passages)
+  prove best(passages)[0].is_over
+  prove not track[standard.place(size, standard_tracing(passages), 0)].is_under
+  prove every start in starts { ties_with_best(passages, start, 1) } by {
+    standard.tracing_is_whole(passages, tracing_at(start, size))
+    prove traced(passages, tracing_at(start, size))[0].is_over
+  }
+}
+
+spec fn signs_of(stops: [Stop]) -> [Int] {
+  opaque
+
+  claim result.size == stops.size and every k in 0..stops.size { result[k] == Int(stops[k].sign) }
+
+  stops.map(stop => Int(stop.sign))
+}
+
+spec fn signs_at(track: [Stop], start: Int, size: Int) -> [Int] {
+  signs_of(track.slice(start, start + size) else [])
+}
+
+proof fn stops_have_signs(track: [Stop], passages: [Passage], start: Int) {
+  require is_track(track, passages), is_start(start, passages.size)
+  claim signs_at(track, start, passages.size)
+    == signs_from(passages, tracing_at(start, passages.size))
+
+  prove every k in 0..passages.size {
+    Int(track[start + k].sign) == standard.sign_after(passages, tracing_at(start, passages.size), k)
+  }
+}
+
+proof fn first_signs_are_best(track: [Stop], passages: [Passage], start: Int) {
+  spec size = passages.size
+  spec winner = start_of(standard_tracing(passages), size)
+
+  require is_diagram(passages), is_track(track, passages), ties_with_best(passages, start, size)
+  require is_at_most(signs_at(track, start, size), signs_at(track, winner, size))
+
+  claim signs_from(passages, tracing_at(start, size)) == best_signs(passages)
+
+  stops_have_signs(track, passages, start)
+  stops_have_signs(track, passages, winner)
+  standard.best_signs_are_first(passages, tracing_at(start, size))
+  standard.order_is_total(signs_from(passages, tracing_at(start, size)), best_signs(passages))
 }
 
 pub proof fn standard_code_is_code(passages: [Passage]) {

@@ -54,10 +54,38 @@ proof fn one_more_step(before: [u64], after: [u64], steps: [Int], at: Int, width
   bits.same_bits(field_at(after, at * width, width), u64(steps[at]))
 }
 
-proof fn padding_keeps_key(words: [u64], padded: [u64], steps: [Int]) {
-  require is_key(words, steps), padded.size >= words.size
+proof fn one_more_sign(before: [u64], after: [u64], steps: [Int], signs: [Bool], at: Int) {
+  spec (kept, width) = (steps.size - 1, width_for(steps.size))
+
+  require 0 <= at < signs.size, steps.size > 0, is_key(before, steps, signs[..at])
+  require after.size == before.size, kept * width + at < 64 * before.size
+  require every i in 0..64 * after.size {
+    bit_at(after, i) == if i == kept * width + at { signs[at] } else { bit_at(before, i) }
+  }
+
+  claim is_key(after, steps, signs[..at + 1])
+
+  prove every k in 0..kept { field_at(after, k * width, width) == steps[k] } by {
+    bits.same_field(before, after, k * width, width)
+  }
+}
+
+proof fn key_has_signs(words: [u64], steps: [Int], signs: [Bool]) {
+  require is_key(words, steps, signs)
+  claim every at in 0..signs.size {
+    signs[at] == bit_at(words, max(steps.size - 1, 0) * width_for(steps.size) + at)
+  }
+}
+
+proof fn rows_have_bits(key: [Row], at: Int) {
+  require 0 <= at < row_bits * key.size
+  claim bit_at(words_of(key), at) == bit_at(key[at / row_bits], at % row_bits)
+}
+
+proof fn padding_keeps_key(words: [u64], padded: [u64], steps: [Int], signs: [Bool]) {
+  require is_key(words, steps, signs), padded.size >= words.size
   require every k in 0..padded.size { padded[k] == bits.word_at(words, k) }
-  claim is_key(padded, steps)
+  claim is_key(padded, steps, signs)
 }
 
 proof fn same_fields_same_bits(a: [u64], b: [u64], count: Int, width: Int) {
@@ -75,8 +103,8 @@ proof fn same_fields_same_bits(a: [u64], b: [u64], count: Int, width: Int) {
   }
 }
 
-proof fn one_key_per_code(a: [u64], b: [u64], steps: [Int]) {
-  require a.size == b.size, is_key(a, steps), is_key(b, steps)
+proof fn one_key_per_code(a: [u64], b: [u64], steps: [Int], signs: [Bool]) {
+  require a.size == b.size, is_key(a, steps, signs), is_key(b, steps, signs)
   claim a == b
 
   same_fields_same_bits(a, b, max(steps.size - 1, 0), width_for(steps.size))

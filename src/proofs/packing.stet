@@ -202,7 +202,7 @@ proof fn packed_is_key(key: Row, lanes: Lanes, steps: [Int], crossings: Crossing
     are_kept_steps(lanes, steps),
     is_packed(key, lanes, width)
 
-  claim Key { kind: Kind { crossings }, rows: [key] }.is_of(steps)
+  claim Key { kind: Kind { crossings }, rows: [key] }.is_of(steps, [])
 
   prove keys.words_of([key]) == key[..]
   prove every i in (steps.size - 1) * width..64 * width { not bit_at(key, i) } by {

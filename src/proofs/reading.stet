@@ -17,19 +17,36 @@ proof fn opposites_pair_up(tokens: Lanes, partners: Lanes, size: Int) {
   code.standard_code_is_code(passages)
 }
 
-proof fn same_key_is_same_code(image: Row, own: Row, crossings: Size, passages: [Passage]) {
-  require diagram.is_diagram(passages),
-    Key { kind: Kind { crossings }, rows: [own] }.is_of(standard_code(passages))
-  require Key { kind: Kind { crossings }, rows: [image] }.is_of(standard_code(mirror_of(passages)))
-  claim (image == own) == (standard_code(mirror_of(passages)) == standard_code(passages))
+proof fn keys_match_diagrams(key: Key, passages: [Passage], other_key: Key, other: [Passage]) {
+  require diagram.is_diagram(passages), key.is_for(passages)
+  require diagram.is_diagram(other), other_key.is_for(other)
+  claim (key == other_key)
+    == (standard_code(passages) == standard_code(other)
+      and standard_signs(passages) == standard_signs(other))
 
-  code.standard_code_is_code(mirror_of(passages))
+  code.standard_code_is_code(passages)
+  code.standard_code_is_code(other)
   keys.keys_match_codes(
-    Key { kind: Kind { crossings }, rows: [image] },
-    standard_code(mirror_of(passages)),
-    Key { kind: Kind { crossings }, rows: [own] },
+    key,
     standard_code(passages),
+    standard_signs(passages),
+    other_key,
+    standard_code(other),
+    standard_signs(other),
   )
+}
+
+proof fn same_key_is_same_code(image: Row, own: Row, crossings: Size, passages: [Passage]) {
+  spec image_key = Key { kind: Kind { crossings }, rows: [image] }
+  spec own_key = Key { kind: Kind { crossings }, rows: [own] }
+
+  require diagram.is_diagram(passages),
+    own_key.is_for(passages),
+    image_key.is_for(mirror_of(passages))
+
+  claim (image == own) == has_code_of_mirror(passages)
+
+  keys_match_diagrams(image_key, mirror_of(passages), own_key, passages)
 }
 
 // Where the tokens of a line begin, `count` lines after the one at `first`.

@@ -17,11 +17,15 @@ spec fn side_of(is_over: Bool) -> Int {
 
 spec fn are_stops(forward: Lanes, backward: Lanes, crossings: Int, passages: [Passage]) -> Bool {
   size = passages.size
-  size == 2 * crossings and 0 < size < 64 and is_diagram(passages) and every k in 0..size {
-    gap = in_lap(k + size - passages[k].partner, size)
-    forward[k] == side_of(passages[k].is_over) + 64 - gap
-      and backward[k] == side_of(passages[k].is_over) + 64 - size + gap
-  }
+  size == 2 * crossings
+    and 0 < size < 64
+    and is_diagram(passages)
+    and not is_signed(passages)
+    and every k in 0..size {
+      gap = in_lap(k + size - passages[k].partner, size)
+      forward[k] == side_of(passages[k].is_over) + 64 - gap
+        and backward[k] == side_of(passages[k].is_over) + 64 - size + gap
+    }
 }
 
 proof fn flipping_mirrors(

@@ -18,10 +18,29 @@ pub spec fn code_from(passages: [Passage], tracing: Int) -> [Int] {
 proof fn first_tracing_is_first(passages: [Passage], last: Int, other: Int) {
   require 0 <= other <= last
   decreases last
-  claim is_at_most(code_from(passages, first_tracing(passages, last)), code_from(passages, other))
+  claim is_no_later(passages, first_tracing(passages, last), other)
 
   if last > 0 {
-    if other < last { first_tracing_is_first(passages, last - 1, other) }
+    so_far = first_tracing(passages, last - 1)
+    order_is_total(code_from(passages, so_far), code_from(passages, last))
+    order_is_total(signs_from(passages, so_far), signs_from(passages, last))
+    if other < last {
+      first_tracing_is_first(passages, last - 1, other)
+      if not is_no_later(passages, so_far, last) {
+        no_later_is_transitive(passages, last, so_far, other)
+      }
+    }
+  }
+}
+
+proof fn no_later_is_transitive(passages: [Passage], a: Int, b: Int, c: Int) {
+  require is_no_later(passages, a, b), is_no_later(passages, b, c)
+  claim is_no_later(passages, a, c)
+
+  order_is_transitive(code_from(passages, a), code_from(passages, b), code_from(passages, c))
+  order_is_total(code_from(passages, a), code_from(passages, b))
+  if code_from(passages, a) == code_from(passages, c) {
+    order_is_transitive(signs_from(passages, a), signs_from(passages, b), signs_from(passages, c))
   }
 }
 
@@ -37,6 +56,7 @@ spec fn is_moved(other: [Passage], passages: [Passage], tracing: Int) -> Bool {
   size = passages.size
   other.size == size and 0 <= tracing < 2 * size and every i in 0..size {
     other[i].is_over == passages[place(size, tracing, i)].is_over
+      and other[i].sign == passages[place(size, tracing, i)].sign
       and other[i].partner < size
       and passages[place(size, tracing, i)].partner < size
       and other[i].partner == distance_to(size, tracing, passages[place(size, tracing, i)].partner)
@@ -55,8 +75,13 @@ proof fn tracings_match(other: [Passage], passages: [Passage], moved_by: Int, ow
     == place(passages.size, moved_by, place(passages.size, own, 0))
   require (same >= passages.size) == ((own >= passages.size) != (moved_by >= passages.size))
   claim traced(other, own) == traced(passages, same)
+  claim signs_from(other, own) == signs_from(passages, same)
 
   size = passages.size
+  prove every k in 0..size { sign_after(other, own, k) == sign_after(passages, same, k) } by {
+    places_compose(size, moved_by, own, same, k)
+  }
+
   prove every k in 0..size { turn_at(other, own, k) == turn_at(passages, same, k) } by {
     places_compose(size, moved_by, own, same, k)
     distances_compose(size, moved_by, own, same, passages[place(size, same, k)].partner)
@@ -79,8 +104,9 @@ proof fn distances_compose(size: Int, moved_by: Int, own: Int, same: Int, at: In
 
 // Each diagram has a tracing that gives the other's standard code, so neither code is later.
 proof fn moving_keeps_code(other: [Passage], passages: [Passage], moved_by: Int) {
-  require is_moved(other, passages, moved_by)
+  require is_diagram(passages), is_moved(other, passages, moved_by)
   claim standard_code(other) == standard_code(passages)
+  claim standard_signs(other) == standard_signs(passages)
 
   size = passages.size
   is_turned = moved_by >= size
@@ -94,6 +120,12 @@ proof fn moving_keeps_code(other: [Passage], passages: [Passage], moved_by: Int)
   back = tracing_from(size, start, (first >= size) != is_turned)
   tracings_match(other, passages, moved_by, back, first)
   first_tracing_is_first(other, 2 * size - 1, back)
+
+  order_is_total(standard_code(other), standard_code(passages))
+  order_is_total(signs_from(other, own), signs_from(passages, first))
+  prove is_signed(other) == is_signed(passages)
+  unfold standard_signs(other)
+  unfold standard_signs(passages)
 }
 
 // The turns come in pairs that lead to each other, one over and one under.
@@ -228,6 +260,43 @@ pub proof fn best_is_never_beaten(passages: [Passage], tracing: Int, at: Int) {
   ranks_sort_as_steps(traced(passages, tracing), best(passages), at)
 }
 
+pub spec fn best_signs(passages: [Passage]) -> [Int] {
+  signs_from(passages, standard_tracing(passages))
+}
+
+// No tracing that has matched the best one to the end has earlier signs.
+pub proof fn best_signs_are_first(passages: [Passage], tracing: Int) {
+  require is_diagram(passages), 0 <= tracing < 2 * passages.size
+  require agree_before(traced(passages, tracing), best(passages), passages.size)
+  claim is_at_most(best_signs(passages), signs_from(passages, tracing))
+
+  tracing_is_whole(passages, tracing)
+  code_is_best(passages)
+  same_ranks_same_code(traced(passages, tracing), best(passages))
+  first_tracing_is_first(passages, 2 * passages.size - 1, tracing)
+}
+
+// Each step of the standard code has its crossing's sign.
+pub proof fn step_has_sign(passages: [Passage], at: Int) {
+  spec crossing = standard_code(passages)[at]
+    - if best(passages)[at].is_over { 0 } else { passages.size / 2 }
+
+  require is_diagram(passages), is_signed(passages), 0 <= at < passages.size
+
+  claim 0 <= crossing < passages.size / 2
+  claim best_signs(passages)[at] == if standard_signs(passages)[crossing] { minus } else { 1 }
+
+  (turns, steps) = (best(passages), standard_code(passages))
+  code_is_best(passages)
+  code.standard_code_is_code(passages)
+  label_is_in_range(turns, at)
+  over = if turns[at].is_over { at } else { turns[at].partner }
+  prove steps[over] == crossing
+  prove steps.find(crossing) == over
+  prove best_signs(passages)[over] == best_signs(passages)[at]
+  unfold standard_signs(passages)
+}
+
 proof fn same_code_same_turns(a: [Turn], b: [Turn]) {
   require is_whole(a), is_whole(b), renumbered(a) == renumbered(b)
   claim a == b
@@ -253,6 +322,7 @@ spec fn tracing_between(other: [Passage], passages: [Passage]) -> Int {
 proof fn same_code_is_moved(other: [Passage], passages: [Passage]) {
   require is_diagram(other), is_diagram(passages), other.size == passages.size > 0
   require standard_code(other) == standard_code(passages)
+  require standard_signs(other) == standard_signs(passages)
   claim is_moved(other, passages, tracing_between(other, passages))
 
   size = passages.size
@@ -262,6 +332,16 @@ proof fn same_code_is_moved(other: [Passage], passages: [Passage]) {
   tracing_is_whole(passages, first)
   same_code_same_turns(best(other), best(passages))
   prove 0 <= moved_by < 2 * size and (first >= size) == ((own >= size) != (moved_by >= size))
+  prove every i in 0..size { other[i].sign == passages[place(size, moved_by, i)].sign } by {
+    k = distance_to(size, own, i)
+    prove place(size, own, k) == i
+    places_compose(size, moved_by, own, first, k)
+    if is_signed(passages) {
+      step_has_sign(other, k)
+      step_has_sign(passages, k)
+    }
+  }
+
   prove every i in 0..size {
     other[i].is_over == passages[place(size, moved_by, i)].is_over
       and other[i].partner
