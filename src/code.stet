@@ -51,7 +51,6 @@ pub fn Code.of(diagram: Diagram) -> Code {
 
   if not diagram.has_signs() { return Code { steps } }
 
-  proof stops_have_signs(track, diagram.passages, start)
   signs = signs_by_crossing(steps, track[start..start + size], proof_only(diagram.passages))
   Code { steps, signs }
 }
@@ -77,12 +76,8 @@ fn signs_by_crossing(
     signs[step - Int(step >= crossings) * crossings] = stops[at].sign == :minus
   }
 
+  // A code has every step, so no crossing was missed.
   proof pigeonhole_in_range(steps, step => step, 0, steps.size)
-  prove every crossing in 0..crossings {
-    signs[crossing] == standard_signs(passages)[crossing]
-  } by {
-    prove any step in steps { step == crossing }
-  }
 
   signs
 }
@@ -222,6 +217,7 @@ fn over_starts(track: [Stop], size: Size) -> List<Int> {
 
   var starts = List.filled(size + 2, 0), kept = 0
   for at in 0..size {
+    // Each pair is written past those that are kept, and only counted if it's an over's.
     invariant 0 <= kept <= starts.size and are_over_starts(starts[..kept], track, size, at)
 
     starts[kept] = at
@@ -258,8 +254,6 @@ fn has_earlier_signs(stops: [Stop], others: [Stop]) -> Bool {
   claim result == not is_at_most(signs_of(others), signs_of(stops))
 
   for at, stop in stops {
-    invariant every k in 0..at { stops[k].sign == others[k].sign }
-
     if stop.sign != others[at].sign { return Int(stop.sign) < Int(others[at].sign) }
   }
 

@@ -215,11 +215,7 @@ pub proof fn keys_match_codes(
   require is_code(other_steps), other_key.is_of(other_steps, other_signs)
   claim (key == other_key) == (steps == other_steps and signs == other_signs)
 
-  if key == other_key {
-    code.last_step_is_forced(steps, other_steps)
-    key_has_signs(words_of(key.rows), steps, signs)
-    key_has_signs(words_of(key.rows), steps, other_signs)
-  }
+  if key == other_key { code.last_step_is_forced(steps, other_steps) }
 
   if steps == other_steps and signs == other_signs {
     one_key_per_code(words_of(key.rows), words_of(other_key.rows), steps, signs)

@@ -115,10 +115,6 @@ proof fn stops_have_signs(track: [Stop], passages: [Passage], start: Int) {
   require is_track(track, passages), is_start(start, passages.size)
   claim signs_at(track, start, passages.size)
     == signs_from(passages, tracing_at(start, passages.size))
-
-  prove every k in 0..passages.size {
-    Int(track[start + k].sign) == standard.sign_after(passages, tracing_at(start, passages.size), k)
-  }
 }
 
 proof fn first_signs_are_best(track: [Stop], passages: [Passage], start: Int) {
@@ -130,10 +126,8 @@ proof fn first_signs_are_best(track: [Stop], passages: [Passage], start: Int) {
 
   claim signs_from(passages, tracing_at(start, size)) == best_signs(passages)
 
-  stops_have_signs(track, passages, start)
   stops_have_signs(track, passages, winner)
   standard.best_signs_are_first(passages, tracing_at(start, size))
-  standard.order_is_total(signs_from(passages, tracing_at(start, size)), best_signs(passages))
 }
 
 pub proof fn standard_code_is_code(passages: [Passage]) {

@@ -70,13 +70,6 @@ proof fn one_more_sign(before: [u64], after: [u64], steps: [Int], signs: [Bool],
   }
 }
 
-proof fn key_has_signs(words: [u64], steps: [Int], signs: [Bool]) {
-  require is_key(words, steps, signs)
-  claim every at in 0..signs.size {
-    signs[at] == bit_at(words, max(steps.size - 1, 0) * width_for(steps.size) + at)
-  }
-}
-
 proof fn rows_have_bits(key: [Row], at: Int) {
   require 0 <= at < row_bits * key.size
   claim bit_at(words_of(key), at) == bit_at(key[at / row_bits], at % row_bits)

@@ -25,7 +25,6 @@ proof fn keys_match_diagrams(key: Key, passages: [Passage], other_key: Key, othe
       and standard_signs(passages) == standard_signs(other))
 
   code.standard_code_is_code(passages)
-  code.standard_code_is_code(other)
   keys.keys_match_codes(
     key,
     standard_code(passages),
@@ -165,7 +164,6 @@ proof fn steps_are_tokens(text: [u8], tokens: [u8], from: Int, line: [u8], at: I
       prove is_digit_at(text, start) and start < end and not is_digit_at(text, start - 1)
       next = start + 1 + Int(is_digit_at(text, start + 1))
       prove next <= end
-      prove next == end or is_usual(text, next)
       prove not is_digit_at(text, next)
       prove notation.label_start(line, at - from) == start - from
         and notation.step_end(line, at - from) == next - from

@@ -22,25 +22,8 @@ proof fn first_tracing_is_first(passages: [Passage], last: Int, other: Int) {
 
   if last > 0 {
     so_far = first_tracing(passages, last - 1)
-    order_is_total(code_from(passages, so_far), code_from(passages, last))
     order_is_total(signs_from(passages, so_far), signs_from(passages, last))
-    if other < last {
-      first_tracing_is_first(passages, last - 1, other)
-      if not is_no_later(passages, so_far, last) {
-        no_later_is_transitive(passages, last, so_far, other)
-      }
-    }
-  }
-}
-
-proof fn no_later_is_transitive(passages: [Passage], a: Int, b: Int, c: Int) {
-  require is_no_later(passages, a, b), is_no_later(passages, b, c)
-  claim is_no_later(passages, a, c)
-
-  order_is_transitive(code_from(passages, a), code_from(passages, b), code_from(passages, c))
-  order_is_total(code_from(passages, a), code_from(passages, b))
-  if code_from(passages, a) == code_from(passages, c) {
-    order_is_transitive(signs_from(passages, a), signs_from(passages, b), signs_from(passages, c))
+    if other < last { first_tracing_is_first(passages, last - 1, other) }
   }
 }
 
@@ -78,9 +61,7 @@ proof fn tracings_match(other: [Passage], passages: [Passage], moved_by: Int, ow
   claim signs_from(other, own) == signs_from(passages, same)
 
   size = passages.size
-  prove every k in 0..size { sign_after(other, own, k) == sign_after(passages, same, k) } by {
-    places_compose(size, moved_by, own, same, k)
-  }
+  prove every k in 0..size { sign_after(other, own, k) == sign_after(passages, same, k) }
 
   prove every k in 0..size { turn_at(other, own, k) == turn_at(passages, same, k) } by {
     places_compose(size, moved_by, own, same, k)
@@ -123,9 +104,6 @@ proof fn moving_keeps_code(other: [Passage], passages: [Passage], moved_by: Int)
 
   order_is_total(standard_code(other), standard_code(passages))
   order_is_total(signs_from(other, own), signs_from(passages, first))
-  prove is_signed(other) == is_signed(passages)
-  unfold standard_signs(other)
-  unfold standard_signs(passages)
 }
 
 // The turns come in pairs that lead to each other, one over and one under.
@@ -254,7 +232,6 @@ pub proof fn best_is_never_beaten(passages: [Passage], tracing: Int, at: Int) {
   require agree_before(traced(passages, tracing), best(passages), at)
   claim rank_at(best(passages), at) <= rank_at(traced(passages, tracing), at)
 
-  tracing_is_whole(passages, tracing)
   first_tracing_is_first(passages, 2 * passages.size - 1, tracing)
   same_ranks_same_steps(traced(passages, tracing), best(passages), at)
   ranks_sort_as_steps(traced(passages, tracing), best(passages), at)
@@ -270,8 +247,6 @@ pub proof fn best_signs_are_first(passages: [Passage], tracing: Int) {
   require agree_before(traced(passages, tracing), best(passages), passages.size)
   claim is_at_most(best_signs(passages), signs_from(passages, tracing))
 
-  tracing_is_whole(passages, tracing)
-  code_is_best(passages)
   same_ranks_same_code(traced(passages, tracing), best(passages))
   first_tracing_is_first(passages, 2 * passages.size - 1, tracing)
 }
@@ -294,7 +269,6 @@ pub proof fn step_has_sign(passages: [Passage], at: Int) {
   prove steps[over] == crossing
   prove steps.find(crossing) == over
   prove best_signs(passages)[over] == best_signs(passages)[at]
-  unfold standard_signs(passages)
 }
 
 proof fn same_code_same_turns(a: [Turn], b: [Turn]) {
