@@ -28,3 +28,16 @@ const unretired_hex =
     + "9312010160"
 
 pub fn unretired_register() -> List<u8> { codec.from_hex(unretired_hex) else panic("it's hex") }
+
+// A register from the first version that had signs, which added these diagrams at once.
+pub const signed_diagrams = "O1- U1-\n1 -1\nO1+ U1+\nO1+ U2+ O3- U4- O2+ U1+ O4- U3-"
+
+const signed_hex =
+  "4b4e4f5452454732550000000000000000000000000000000000000000000000006c734843ec8296b6890000"
+    + "0000000000f600000000000000bd083cb3b9b87acfb83bc99832dbc54b5345474d454e540a05000000000000"
+    + "0000000000000000004b00000000000000000000000000002005000000000000000000000000000000000000"
+    + "0000583caa8373112f3ee05d83241ff46187ab1849184900a307d61a7d1c877b87abdeab14c1f1fc0000011f"
+    + "1dcfab4788e73aad0001011f000000000000004000011f75ea7341bb1d3bea0003021f00000000008b47151f"
+    + "00000000008b4715041f151d25fbbf59002c1818010160000101"
+
+pub fn signed_register() -> List<u8> { codec.from_hex(signed_hex) else panic("it's hex") }

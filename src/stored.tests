@@ -39,8 +39,15 @@ test "the format hasn't changed" {
   expect numbers_in(Stored.of_bytes(io.read("r"))) == [2, 1, 3, 4, 5]
 }
 
+test "the format of signed diagrams hasn't changed" {
+  expect add(samples.signed_diagrams) == 4 and io.read("r") == samples.signed_register()
+
+  asked = scanner.read_keys(samples.signed_diagrams).0
+  expect Register.in_file(Stored.open("r")).numbers_of(asked) == [3, 1, 2, 4]
+}
+
 test "any flipped bit or lost ending is noticed" {
-  file = sample()
+  file = if each(false, true) { samples.signed_register() } else { sample() }
   at = each(0..file.size)
   for bit in 0..8 {
     var flipped = copy file
