@@ -67,7 +67,9 @@ pub spec fn is_paired(visits: [Visit]) -> Bool {
 spec fn is_paired_at(visits: [Visit], at: Int) -> Bool {
   0 <= at < visits.size
     and (every i in 0..visits.size {
-      if visits[i].side() == visits[at].side() { i == at }
+      if visits[i].crossing == visits[at].crossing and visits[i].is_over == visits[at].is_over {
+        i == at
+      }
     })
     and any i in 0..visits.size {
       visits[i].crossing == visits[at].crossing and visits[i].is_over != visits[at].is_over
