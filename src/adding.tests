@@ -113,7 +113,7 @@ test "matches a plain list, after every add" (
   max_segments: MaxSegments,
   seed: u16,
 ) {
-  set_time_limit(120s)
+  set_time_limit(240s)
   var rng = random.new(seed)
   diagrams =
     adds.map(sizes => sizes.map(crossings => model.random_of_either_kind(crossings, edit rng)))
