@@ -1,7 +1,12 @@
 # Notes
 
 ## Open questions about the spec
-None.
+- What should `show --dt` print for a diagram that has no DT code? The register accepts codes that meet a crossing at
+  two odd steps, though they can't be drawn in the plane. The ticket's recipe would give `[5, 7, -1, -3]` for both
+  `O1 O2 O3 O4 U1 U2 U3 U4` and `O1 O2 O3 O4 U1 U4 U3 U2`, which gives back neither, against rule 3. For now such a
+  diagram's line is `no DT code`, the run goes on, and it ends with a count on standard error and exit code 1.
+- Should `show --dt` give a signed diagram's handedness somehow? A DT code has no place for it. For now it's left out,
+  so the left, right and unsigned trefoils are all `[4, 6, 2]`, and only plain `show` gives the signs back.
 
 ## Rules that must always hold
 1. My diagram has one number, wherever I start tracing, whichever way I go and however I label the crossings.
@@ -15,12 +20,15 @@ None.
    overwritten.
 7. Taking the signs off a signed standard code leaves exactly the unsigned standard code, and `variants` lists every
    registered diagram with that code, and no other.
+8. `show --dt` gives each number that I ask for one line, in the order that I asked. Two diagrams get the same DT code
+   only if they're the same when signs are ignored.
 
 ## Other rules that a user would notice
 - Alphabetically, O comes before U, and then crossings compare as numbers, so O2 is before O10.
 - Of the tracings that give the standard code when signs are ignored, a signed diagram keeps the one whose signs come
   first, with `+` before `-`.
 - A code that can't be drawn in the plane, such as `O1 O2 U1 U2`, is accepted, with any signs.
+- A diagram gets a DT code whenever each crossing has one odd step and one even one, even if it can't be drawn.
 - Numbers start at 1, have no gaps and never change. One `add` numbers its unregistered diagrams by their number of
   crossings, then unsigned before signed, then alphabetically with signs ignored, and then by their signs.
 - `find` never gives a signed diagram's number for an unsigned one, or the reverse. `[]` is unsigned.
