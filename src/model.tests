@@ -35,6 +35,21 @@ pub fn standard(steps: [Step]) -> List<Step> {
   first
 }
 
+// For steps 1, 3, 5 and so on, the position of the other step at that crossing, with a minus if it
+// goes over. It's only a DT code if those positions are all even.
+pub fn dt_text_of(steps: [Step]) -> Text {
+  var entries = List<Text>()
+  for own in 1..=steps.size by 2 {
+    for other in 1..=steps.size {
+      if other == own or steps[other - 1].label != steps[own - 1].label { continue }
+      if other % 2 == 1 { return "no DT code" }
+      entries.push("{if steps[other - 1].is_under { "" } else { "-" }}{other}")
+    }
+  }
+
+  "[{entries.join(", ")}]"
+}
+
 pub fn mirrored(steps: [Step]) -> List<Step> {
   steps.map(step => Step { ..step, is_under: not step.is_under, sign: -step.sign })
 }
@@ -69,6 +84,14 @@ pub fn random_diagram(crossings: Size, edit rng: random.Rng) -> List<Step> {
 pub fn random_of_either_kind(crossings: Size, edit rng: random.Rng) -> List<Step> {
   steps = random_diagram(crossings, edit rng)
   if rng.chance(0.5) { with_signs(steps, rng.next()) } else { steps }
+}
+
+// Each crossing has an odd step and an even one, which is rare in a large random diagram.
+pub fn random_with_dt_code(crossings: Size, edit rng: random.Rng) -> List<Step> {
+  odds = List.filled_by(crossings, i => Step { is_under: rng.chance(0.5), label: 1 + i })
+  var evens = mirrored(odds)
+  rng.shuffle(edit evens)
+  List.filled_by(2 * crossings, i => if i % 2 == 0 { odds[i / 2] } else { evens[i / 2] })
 }
 
 // A pattern that's repeated around the string. A flaw spoils the symmetry at just one place.
