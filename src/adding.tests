@@ -308,4 +308,5 @@ test "a key that isn't a code's is reported as damage, and not shown" {
   var found = Keys()
   found.push_row(Kind { crossings: each(3, 32), is_signed: each(false, true) }, rows.blank)
   expect Answers.of_diagrams([1], 1, found) fails catalog.Damaged {}
+  expect Answers.of_dt_codes([1], 1, found) fails catalog.Damaged {}
 }

@@ -1,13 +1,26 @@
 // All the wording of answers. A register knows diagrams and not knots, so nothing here may call a
 // knot new.
+import ./dt { DtCode }
 import ./keys { Keys }
 import ./output { Output }
 import ./catalog { Damaged }
 import ./scanner { Reading }
 import ./variants { Variants }
 
-// A line for each question, and how many of them were about something that isn't registered.
-pub type Answers { output: Output, repeats: List<Repeat> = [], pub readonly missing: Size = 0 }
+// A line for each question.
+pub type Answers {
+  output: Output,
+  repeats: List<Repeat> = [],
+  pub readonly misses: Misses = Misses {},
+}
+
+// How many lines couldn't give what was asked for, for each reason.
+pub data Misses { not_registered: Size = 0, no_dt_code: Size = 0 }
+
+pub fn Misses.add(edit self, more: Misses) {
+  @not_registered += more.not_registered
+  @no_dt_code += more.no_dt_code
+}
 
 // A long line that's in the output once, and is printed again at `at`.
 data Repeat { at: Size, from: Size, to: Size }
@@ -99,10 +112,36 @@ pub simd fn Answers.of_mirrors(images: Reading, numbers: [Size]) -> Answers {
 
 // `found` has the key for each of the numbers that's in use, which are those from 1 to `size`.
 pub simd fn Answers.of_diagrams(numbers: [Int], size: Size, found: Keys) -> Answers fails Damaged {
+  shown(numbers, size, found, (edit answers, at) => {
+    if not answers.output.add_code(found.key(at), found.kind(at)) { fail Damaged {} }
+  })
+}
+
+// Takes the same as `of_diagrams`.
+pub simd fn Answers.of_dt_codes(numbers: [Int], size: Size, found: Keys) -> Answers fails Damaged {
+  shown(numbers, size, found, (edit answers, at) => {
+    words = found.key(at).flat_map(row => row.list())
+    code = keys.code_of(words, found.kind(at)) else fail Damaged {}
+    if DtCode.of(code) is some(dt_code) {
+      dt_code.write(edit answers.output)
+    } else {
+      answers.output.add("no DT code")
+      answers.misses.no_dt_code += 1
+    }
+  })
+}
+
+// Gives each number a line. For one that's in use, `add_diagram` gets its key's place in `found`.
+inline fn shown(
+  numbers: [Int],
+  size: Size,
+  found: Keys,
+  add_diagram: fn(edit Answers, Size) fails Damaged,
+) -> Answers {
   var answers = Answers { output: Output.with_room(code_bytes(found)) }, at = 0
   for number in numbers {
     if 1 <= number <= size {
-      if not answers.output.add_code(found.key(at), found.kind(at)) { fail Damaged {} }
+      add_diagram(edit answers, at)
       at += 1
     } else {
       answers.add_number(0)
@@ -127,7 +166,7 @@ fn code_bytes(codes: Keys) -> Size {
 inline fn Answers.add_number(edit self, number: Size) {
   if number == 0 {
     @output.add(not_registered)
-    @missing += 1
+    @misses.not_registered += 1
   } else {
     @output.add_number(number)
   }
@@ -145,4 +184,9 @@ pub fn addition_summary(old_size: Size, size: Size) -> Text {
 pub fn unused_summary(count: Int, size: Size) -> Text {
   "{count.with_noun("number", "numbers")} not in use; "
     + "the register has {size.with_noun("diagram", "diagrams")}"
+}
+
+pub fn no_dt_code_summary(count: Int) -> Text {
+  "{count.with_noun("diagram", "diagrams")} with no DT code; "
+    + "that needs one odd step and one even step at every crossing"
 }

@@ -4,7 +4,9 @@ import cores
 import io
 import system
 import ./adding { Addition }
-import ./answers { Answers, addition_summary, missing_summary, unused_summary }
+import ./answers {
+  Answers, Misses, addition_summary, missing_summary, no_dt_code_summary, unused_summary,
+}
 import ./catalog { Damaged }
 import ./lines { Input, Progress }
 import ./loaded { Loaded, Purpose }
@@ -29,14 +31,19 @@ type Command =
   // print every number that each diagram has when signs are ignored
   | variants(register: cli.File, file: cli.FileOrDash?)
   | mirror(register: cli.File, file: cli.FileOrDash?)  // print each mirror image's number and code
-  | show(register: cli.File, numbers: List<Int>)  // rebuild the diagram with each number
+  // rebuild the diagram with each number, or with --dt its DT code
+  | show(register: cli.File, numbers: List<Int>, Show)
   | stats(register: cli.File)  // print how many diagrams there are, and the room they take
+
+data Show {
+  dt: Bool,  // print Dowker-Thistlethwaite codes, such as [4, 6, 2], which leave out handedness
+}
 
 Knots is cli.Cli { command as "COMMAND" }
 
 const numbers_per_write = 16 << 10
 
-const exit_not_registered = 1
+const exit_missing = 1
 const exit_refused = 2
 const exit_file_trouble = 3
 
@@ -44,53 +51,54 @@ fn open(file: cli.FileOrDash?) -> Input {
   lines.open(if file is some(named) { named.path() } else { none })
 }
 
-// Prints the answers, and counts those about something that isn't registered.
-fn print(edit missing: Int, answers: Answers) {
+// Prints the answers, and counts their misses.
+fn print(edit misses: Misses, answers: Answers) {
   answers.write(piece => io.write_stdout(piece))
-  missing += answers.missing
+  misses.add(answers.misses)
 }
 
 fn answer_each<E: Copy>(
   take input: Input,
   answer: concurrent fn([u8]) -> (Answers, Progress) fails E,
-) -> Int {
+) -> Misses {
   lines.fold(
     input,
-    0,
+    Misses {},
     text => answer(text),
-    (edit missing, take answers) => print(edit missing, answers),
+    (edit misses, take answers) => print(edit misses, answers),
   )
 }
 
 // About this many questions are answered from the register's file, before it's loaded.
 const few_questions = 256
 
-// Answers each line, and returns how many were about something that isn't registered. The whole
-// register is checked before any answer, and before any trouble with the input is reported.
+// Answers each line, and returns the misses. The whole register is checked before any answer, and
+// before any trouble with the input is reported.
 fn answer_from(
   stored: Stored,
   purpose: Purpose,
   file: cli.FileOrDash?,
   answer: concurrent fn(Register, [u8]) -> (Answers, Progress) fails io.Error | Damaged,
-) -> Int {
+) -> Misses {
   var input = open(file) catch failure {
     stored.check_all()
     fail failure
   }
 
-  var missing = 0
+  var misses = Misses {}
   if not input.is_long_file() {
     stored.check_all()
     is_all = input.take_first(
       few_questions,
       text => answer(:in_file(stored), text),
-      (take answers) => print(edit missing, answers),
+      (take answers) => print(edit misses, answers),
     )
-    if is_all { return missing }
+    if is_all { return misses }
   }
 
   contents = Loaded.of(stored, purpose)
-  missing + answer_each(input, text => answer(:in_memory(contents), text))
+  misses.add(answer_each(input, text => answer(:in_memory(contents), text)))
+  misses
 }
 
 fn print_codes(file: cli.FileOrDash?) -> u8 {
@@ -149,31 +157,41 @@ fn mirror(path: Path, file: cli.FileOrDash?) -> u8 {
   }))
 }
 
-fn diagrams_of(register: Register, numbers: [Int]) -> Answers {
-  Answers.of_diagrams(numbers, register.size(), register.keys_of(numbers))
+fn diagrams_of(register: Register, numbers: [Int], options: Show) -> Answers {
+  found = register.keys_of(numbers)
+  if options.dt {
+    Answers.of_dt_codes(numbers, register.size(), found)
+  } else {
+    Answers.of_diagrams(numbers, register.size(), found)
+  }
 }
 
-fn show(path: Path, numbers: [Int]) -> u8 {
+fn show(path: Path, numbers: [Int], options: Show) -> u8 {
   stored = Stored.open(path)
-  var unused = 0
+  var misses = Misses {}
   if numbers.is_empty() {
-    unused = answer_from(stored, :finding_keys, none, (register, text) => {
+    misses = answer_from(stored, :finding_keys, none, (register, text) => {
       (asked, progress) = notation.read_numbers(text)
-      (diagrams_of(register, asked), progress)
+      (diagrams_of(register, asked, options), progress)
     })
   } else if numbers.size <= few_questions {
     stored.check_all()
-    print(edit unused, diagrams_of(:in_file(stored), numbers))
+    print(edit misses, diagrams_of(:in_file(stored), numbers, options))
   } else {
     contents = Loaded.of(stored, :finding_keys)
-    print(edit unused, diagrams_of(:in_memory(contents), numbers))
+    print(edit misses, diagrams_of(:in_memory(contents), numbers, options))
   }
 
-  if unused == 0 {
-    0
-  } else {
-    report(exit_not_registered, unused_summary(unused, stored.catalog.size))
+  var exit_code: u8 = 0
+  if misses.not_registered > 0 {
+    exit_code = report(exit_missing, unused_summary(misses.not_registered, stored.catalog.size))
   }
+
+  if misses.no_dt_code > 0 {
+    exit_code = report(exit_missing, no_dt_code_summary(misses.no_dt_code))
+  }
+
+  exit_code
 }
 
 fn print_stats(path: Path) -> u8 {
@@ -193,13 +211,14 @@ fn run(command: Command) -> u8 {
     :find(path, file) => find(path.path(), file)
     :variants(path, file) => variants(path.path(), file)
     :mirror(path, file) => mirror(path.path(), file)
-    :show(path, numbers) => show(path.path(), numbers)
+    :show(path, numbers, options) => show(path.path(), numbers, options)
     :stats(path) => print_stats(path.path())
   }
 }
 
-fn report_missing(count: Int) -> u8 {
-  if count == 0 { 0 } else { report(exit_not_registered, missing_summary(count)) }
+fn report_missing(misses: Misses) -> u8 {
+  count = misses.not_registered
+  if count == 0 { 0 } else { report(exit_missing, missing_summary(count)) }
 }
 
 fn report(exit_code: u8, message: Str) -> u8 {
