@@ -61,6 +61,7 @@ total += part("show", ["show register"], stdin="numbers")
 total += part("100 finds", [f"find register one{i:02}" for i in range(100)])
 print(f"{'total':10} {total:7.3f} s, with a register of {os.path.getsize('register') / 1e6:.0f} MB")
 part("stats", ["stats register"])
+part("show --dt", ["show --dt register"], stdin="numbers")
 
 part("signed add", ["add register signed"])
 part("and find", ["find register signed"])

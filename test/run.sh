@@ -73,6 +73,18 @@ done
 exec 3>&-
 wait $session
 
+# So does `show --dt`.
+timeout 60 "$PROGRAM" show --dt register < questions > answers &
+session=$!
+exec 3> questions 4< answers
+for round in $(seq 40); do
+  echo 1 >&3
+  read -r answer <&4
+  [ "$answer" = '[4, 6, 2]' ]
+done
+exec 3>&-
+wait $session
+
 # The program's limits let it make a register, and sync its folder, at the far end of a link.
 mkdir elsewhere
 ln -s elsewhere/register link
