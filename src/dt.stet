@@ -1,24 +1,42 @@
 // A code's Dowker-Thistlethwaite (DT) code: for steps 1, 3, 5 and so on, the position of the other
 // step at that crossing, with a minus if the step there goes over. Positions count from 1, so the
 // odd steps are at a list's even indexes.
-import ./code { Code }
+import ./code { Code, is_code }
 import ./output { Output }
 
 // It has no place for the crossings' signs.
-pub type DtCode { entries: List<Int> }
+pub type DtCode { pub readonly entries: List<Int> }
 
 // Returns none if two odd steps share a crossing, which can't happen in the plane. Two even steps
 // then share one too, and the entries would say nothing of it.
 pub fn DtCode.of(code: Code) -> DtCode? {
+  claim (result is not none) == are_odd_steps_apart(code.steps)
+  claim if result is some(found) { is_dt_code(found.entries, code.steps) }
+
   var positions = List.filled(code.steps.size, 0)
-  for at, step in code.steps { positions[step] = at + 1 }
+  for at, step in code.steps {
+    invariant positions.size == code.steps.size
+    invariant every k in 0..at { positions[code.steps[k]] == k + 1 }
+
+    positions[step] = at + 1
+  }
+
+  // A code has every step, so each has its position.
+  proof pigeonhole_in_range(code.steps, step => step, 0, code.steps.size)
+  prove every step in 0..positions.size {
+    1 <= positions[step] <= positions.size and code.steps[positions[step] - 1] == step
+  }
 
   crossings = code.crossings()
   var entries = List.filled(crossings, 0)
   for at in 0..crossings {
+    invariant entries.size == crossings
+    invariant every k in 0..at { is_entry(entries[k], code.steps, 2 * k) }
+
     step = code.steps[2 * at]
     is_under = step >= crossings
     other = positions[if is_under { step - crossings } else { step + crossings }]
+    prove share_crossing(code.steps, 2 * at, other - 1)
     if other % 2 == 1 { return none }
     entries[at] = if is_under { -other } else { other }
   }
@@ -36,4 +54,55 @@ pub fn DtCode.write(self, edit output: Output) {
   }
 
   output.add("]")
+}
+
+// The steps at these indexes are the over and the under of one crossing.
+pub spec fn share_crossing(steps: [Int], a: Int, b: Int) -> Bool {
+  0 <= a < steps.size and 0 <= b < steps.size and (steps[a] - steps[b]).abs() == steps.size / 2
+}
+
+pub spec fn goes_over(steps: [Int], at: Int) -> Bool {
+  0 <= at < steps.size and steps[at] < steps.size / 2
+}
+
+pub spec fn are_odd_steps_apart(steps: [Int]) -> Bool {
+  every a in 0..steps.size {
+    every b in 0..steps.size {
+      not (a % 2 == 0 and b % 2 == 0 and share_crossing(steps, a, b))
+    }
+  }
+}
+
+pub spec fn is_dt_code(entries: [Int], steps: [Int]) -> Bool {
+  2 * entries.size == steps.size
+    and every k in 0..entries.size { is_entry(entries[k], steps, 2 * k) }
+}
+
+spec fn is_entry(entry: Int, steps: [Int], at: Int) -> Bool {
+  other = entry.abs() - 1
+  other % 2 == 1 and share_crossing(steps, at, other) and (entry < 0) == goes_over(steps, other)
+}
+
+// A DT code never stands for two diagrams: it settles which steps share a crossing, and which go
+// over.
+pub proof fn dt_code_settles_diagram(entries: [Int], steps: [Int], others: [Int], a: Int, b: Int) {
+  require is_code(steps), is_dt_code(entries, steps)
+  require is_code(others), is_dt_code(entries, others)
+  claim steps.size == others.size
+  claim share_crossing(steps, a, b) == share_crossing(others, a, b)
+  claim goes_over(steps, a) == goes_over(others, a)
+
+  if 0 <= a < steps.size {
+    if a % 2 == 1 { even_step_has_entry(entries, steps, a) }
+    k = if a % 2 == 0 { a / 2 } else { entries.find_where(entry => entry.abs() == a + 1) else 0 }
+    prove is_entry(entries[k], steps, 2 * k) and is_entry(entries[k], others, 2 * k)
+  }
+}
+
+proof fn even_step_has_entry(entries: [Int], steps: [Int], at: Int) {
+  require is_code(steps), is_dt_code(entries, steps), 0 <= at < steps.size, at % 2 == 1
+  claim any entry in entries { entry.abs() == at + 1 }
+
+  pigeonhole_in_range(entries, entry => entry.abs() / 2, 1, entries.size + 1)
+  prove any entry in entries { entry.abs() / 2 == (at + 1) / 2 }
 }
