@@ -14,12 +14,7 @@ pub fn DtCode.of(code: Code) -> DtCode? {
   claim if result is some(found) { is_dt_code(found.entries, code.steps) }
 
   var positions = List.filled(code.steps.size, 0)
-  for at, step in code.steps {
-    invariant positions.size == code.steps.size
-    invariant every k in 0..at { positions[code.steps[k]] == k + 1 }
-
-    positions[step] = at + 1
-  }
+  for at, step in code.steps { positions[step] = at + 1 }
 
   // A code has every step, so each has its position.
   proof pigeonhole_in_range(code.steps, step => step, 0, code.steps.size)
@@ -30,13 +25,11 @@ pub fn DtCode.of(code: Code) -> DtCode? {
   crossings = code.crossings()
   var entries = List.filled(crossings, 0)
   for at in 0..crossings {
-    invariant entries.size == crossings
     invariant every k in 0..at { is_entry(entries[k], code.steps, 2 * k) }
 
     step = code.steps[2 * at]
     is_under = step >= crossings
     other = positions[if is_under { step - crossings } else { step + crossings }]
-    prove share_crossing(code.steps, 2 * at, other - 1)
     if other % 2 == 1 { return none }
     entries[at] = if is_under { -other } else { other }
   }
@@ -92,11 +85,7 @@ pub proof fn dt_code_settles_diagram(entries: [Int], steps: [Int], others: [Int]
   claim share_crossing(steps, a, b) == share_crossing(others, a, b)
   claim goes_over(steps, a) == goes_over(others, a)
 
-  if 0 <= a < steps.size {
-    if a % 2 == 1 { even_step_has_entry(entries, steps, a) }
-    k = if a % 2 == 0 { a / 2 } else { entries.find_where(entry => entry.abs() == a + 1) else 0 }
-    prove is_entry(entries[k], steps, 2 * k) and is_entry(entries[k], others, 2 * k)
-  }
+  if 0 <= a < steps.size and a % 2 == 1 { even_step_has_entry(entries, steps, a) }
 }
 
 proof fn even_step_has_entry(entries: [Int], steps: [Int], at: Int) {
