@@ -62,3 +62,60 @@ README.md or NOTES.md allows each of these, so they aren't counted as bugs. But 
   three earlier versions.
 - A line at a time from a pipe and a terminal, on one, two and four cores. Odd text, numbers and file names, and closed
   or full output.
+
+## 2027-01-07, a second review, of d94c492
+
+The code is the same, so the bug above is still open.
+
+### One bug: `flock REGISTER cp …` can leave the register damaged, if the `add` merges
+
+NOTES.md says that a plain copy over a register during an `add` may damage it, and to use `mv` or
+`flock REGISTER cp …` instead. The second isn't safe during an `add` that merges, which is about one in 31. Here
+strace only makes the disk slow, and ten runs of ten ended the same way.
+
+    $ kinks() { for i in $(seq $1); do printf "O$i U$i "; done; echo; }
+    $ for n in $(seq 32); do kinks $n | knots add r.knots; done >/dev/null 2>&1
+    $ echo 'O1 U2 O3 U1 O2 U3' | knots add backup >/dev/null 2>&1
+    $ slow='strace -f --seccomp-bpf -o /dev/null -e trace=fsync -e inject=fsync:delay_exit=1s'
+    $ kinks 33 | $slow knots add r.knots &
+    $ sleep 0.5; flock r.knots cp backup r.knots; wait
+    33
+    knots: 1 diagram added, 33 in the register
+    $ knots show r.knots 1
+    knots: the register is damaged
+
+**The right answer** is the backup's trefoil, `O1 U2 O3 U1 O2 U3`, as it is with `seq 31`. The ticket on handedness
+says that a plain copy needn't be safe, but this is the way that NOTES.md offers to make it safe.
+
+**The program** left a file that's neither the old register nor the backup, though `add` and `flock` both exited
+with 0. The backup itself is unharmed, so it can be copied again.
+
+It happens without strace too. I started `flock` while an `add` of 100,000 had the lock, on registers of up to 16,000
+diagrams. Of 400 adds that merged, 11 left the register damaged. Of 400 that didn't merge, none did. On a register of
+five million, all 20 merging adds failed with `the register is damaged`, though the copy came out whole.
+
+### For the owner to decide
+
+- **`mv` has a gap at a merge too,** which NOTES.md names. With the merge's rename held up for a second, the register
+  that I moved into place was lost, and `add` exited with 0. So neither way of restoring a backup is always safe.
+- **`variants` is slow for a huge code with many variants.** With 19,992 variants of one code of 10,000 crossings,
+  asking about 1,000 of them took 172 s, where `find` took 0.9 s. At 1,000 crossings, with 99,700 variants, 300 lines
+  took 1.2 s. I doubt that a search would give the first, so it isn't counted as a bug.
+- **`show` can take more memory than all that it prints.** For 100,000 diagrams of 10,000 crossings, it took 18 GB of
+  the 19 that I allowed, to print 12 GB from a register of 3.7 GB.
+- **A merge needs about three times the register's size in memory.** At 4.9 GB, the 32nd `add` took 183 MB, and the
+  33rd took 13.8 GB. An `add` has no way to skip its merge.
+
+### What else I tried, with no fault found
+
+- Every code of up to 7 crossings, and every signed one of up to 6: 62 million lines and 2.5 million diagrams. `add`,
+  `find`, `show`, `mirror`, `variants` and the order of the numbers agreed with a brute-force model of my own.
+- Those again in the release build, and in one without AVX-512, with the same answers and the same register. The
+  latter also agreed at 8 to 10,000 crossings. Each command that uses a register gave the same answers under valgrind.
+- A register of 4.9 GB through a merge, one from 4,200 adds, and a code with 1.9 million variants.
+- 129 kills and errors, one at a time, at the system calls of an `add` that merges. No number was lost or changed, and
+  the next `add` left no stray file. A register that was moved into place during a slow sync kept its diagrams.
+- A merge through two links, or under a name of 255 bytes or one that isn't UTF-8. It keeps the file's owner, mode and
+  extended attributes. A folder, a named pipe and a loop of links as the register.
+- Sockets, non-blocking pipes, input in small pieces, a file that's partly read already, lines that end near a block's
+  edge, and the largest and smallest numbers in `show`.
