@@ -457,6 +457,27 @@ fn leave_unsaved_diagrams() {
   main_host().run_function(() => io.open_to_write("r").write_at(0, after))
 }
 
+const damage_report = CommandResult { exit_code: 3, stderr: "knots: the register is damaged\n" }
+
+fn expect_reported(damaged: [u8]) {
+  write_file("r", damaged)
+  for command in ["find r", "show r 1", "variants r", "mirror r", "stats r", "add r"] {
+    expect run_command(command, input: trefoil) == damage_report
+    expect read_file_bytes("r") == damaged
+  }
+}
+
+test "a number that find gave after a killed add isn't lost with the last byte" with scenarios {
+  with_register(:one_segment, () => {
+    leave_unsaved_diagrams()
+    expect run_command("find r kink") == CommandResult { stdout: "2\n" }
+
+    var file = read_file_bytes("r") else panic("add made it")
+    if each(false, true) { file.truncate(file.size - 1) } else { file[file.size - 1] ^= 1 }
+    expect_reported(file)
+  })
+}
+
 // `simulate` would also follow a failed sync with a second fault, which stops the add from cutting
 // off what wasn't saved. No later run can tell that from what was, so the disk fails just once.
 fn add_with_faults() {
