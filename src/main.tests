@@ -483,9 +483,12 @@ test "a number that find gave after a killed add isn't lost with the last byte" 
 fn add_with_faults() {
   if each(false, true) {
     _ = simulate(only: [:crash], () => run_command("add r more"))
-    return
+  } else {
+    add_with_disk_failure()
   }
+}
 
+fn add_with_disk_failure() {
   failing = each(0..30)
   changes_before = main_host().edit_disk(disk => {
     disk.failing_changes = [failing]
@@ -522,6 +525,107 @@ test "a lookup's numbers survive a power cut, even if the add before was killed 
   with_register(:one_segment, () => {
     if each(false, true) { leave_unsaved_name() } else { leave_unsaved_diagrams() }
     expect_lasting_numbers()
+  })
+}
+
+// The file cut at each length, with a bit flipped in each byte, and with every state byte. The
+// first bytes say that it's a register at all, so they're tried in stored.tests.
+fn each_damage(file: [u8], visit: fn([u8])) {
+  var changed = file.list()
+  for at in catalog.magic.size..file.size {
+    visit(file[..at])
+    for change in 1..if at == catalog.state_start { 256 } else { 2 } {
+      changed[at] ^= u8(change)
+      visit(changed)
+      changed[at] ^= u8(change)
+    }
+  }
+}
+
+fn is_damaged(file: [u8]) -> Bool {
+  Stored.of_bytes(file).check_all() catch Damaged {} { return true }
+  false
+}
+
+// Asks for numbers, perhaps cuts the power, and then tries each damage on a file that's not yet in
+// `tried`. Running every command on them all would be slow, so the last stands for those refused.
+fn expect_damage_takes_no_number(is_power_cut: Bool, edit tried: Set<List<u8>>) {
+  given = run_command("find r all")
+  expect given.exit_code <= 1
+  if is_power_cut { scenarios.power_loss() }
+
+  file = read_file_bytes("r") else panic("add made it")
+  if not file.starts_with(catalog.magic) or tried.has(file) { return }
+
+  var refused = List<u8>()
+  each_damage(file, damaged => {
+    if is_damaged(damaged) {
+      refused = damaged.list()
+    } else {
+      write_file("r", damaged)
+      expect run_command("find r all") == given
+    }
+  })
+
+  expect_reported(refused)
+  tried.add(file)
+}
+
+// Kills the command before each of its file operations in turn, and calls `check` after each.
+fn kill_at_each_operation<E>(command: Str, prepare: fn() fails E, check: fn()) {
+  file = read_file_bytes("r") else panic("it's there")
+  var operation = 1
+  loop {
+    main_host().run_function(() => io.save("r", file))
+    prepare()
+    (_, killed) = sim.pause_at_file_operation(
+      operation,
+      longest_pause,
+      () => run_command(command),
+      process => sim.kill(process),
+    )
+
+    check()
+    if killed is none { break }
+    operation += 1
+  }
+
+  expect operation > 10
+}
+
+test "wherever an add is stopped, damage takes away no number that's given later" with scenarios {
+  set_time_limit(240s)
+  with_register(each(Starting.all), () => {
+    (is_cut_before, is_cut_after) = each((false, false), (true, false), (false, true))
+    var tried = Set<List<u8>>()
+    kill_at_each_operation(
+      "add r more",
+      () => {},
+      () => {
+        if is_cut_before { scenarios.power_loss() }
+        expect_damage_takes_no_number(is_cut_after, edit tried)
+      },
+    )
+  })
+}
+
+test "damage takes away no number, even if the command after an add is stopped too" with scenarios {
+  set_time_limit(240s)
+  with_register(:one_segment, () => {
+    (command, is_power_cut) = (each("find r all", "add r more"), each(false, true))
+    var tried = Set<List<u8>>()
+    kill_at_each_operation(command, leave_unsaved_diagrams, () => {
+      expect_damage_takes_no_number(is_power_cut, edit tried)
+    })
+  })
+}
+
+test "damage takes away no number that's given after the disk failed an add" with scenarios {
+  set_time_limit(240s)
+  with_register(:one_segment, () => {
+    add_with_disk_failure()
+    var tried = Set<List<u8>>()
+    expect_damage_takes_no_number(each(false, true), edit tried)
   })
 }
 
