@@ -7,6 +7,9 @@
   diagram's line is `no DT code`, the run goes on, and it ends with a count on standard error and exit code 1.
 - Should `show --dt` give a signed diagram's handedness somehow? A DT code has no place for it. For now it's left out,
   so the left, right and unsigned trefoils are all `[4, 6, 2]`, and only plain `show` gives the signs back.
+- What should a lookup do if an interrupted `add`'s diagrams count, but it can't write the register to finish that
+  `add`? It could give their numbers, as it used to, but damage could then take them back unnoticed, against rule 9. For
+  now it answers about every other diagram, and ends with exit code 3 if it's asked about one of those.
 
 ## Rules that must always hold
 1. My diagram has one number, wherever I start tracing, whichever way I go and however I label the crossings.
@@ -22,6 +25,8 @@
    registered diagram with that code, and no other.
 8. `show --dt` gives each number that I ask for one line, in the order that I asked. Two diagrams get the same DT code
    only if they're the same when signs are ignored.
+9. Damage never silently takes away a number that I was given, or gives it to another diagram. An interrupted `add` or
+   a power cut alone isn't damage.
 
 ## Other rules that a user would notice
 - Alphabetically, O comes before U, and then crossings compare as numbers, so O2 is before O10.
@@ -44,12 +49,12 @@
   parts it from any hard links.
 - If the first `add` crashes or the disk fails, it may leave an empty register.
 - What an unfinished `add` left at the file's end is ignored, so a copy made during one opens. Anything else there
-  is damage. If it had written all of its diagrams and the link to them, they count as added, and a lookup syncs
-  the file before it answers.
+  is damage. If it had written all of its diagrams and the link to them, they count as added, and the next command
+  finishes that `add` before it answers. So even a lookup or `stats` may then write or replace the file.
 - A register whose head is older than the rest looks just like such a copy. It opens without the later adds, and the
   next `add` cuts them off and gives their numbers again.
-- If the disk fails to save them, `add` takes them back. Rule 4 has one exception: if the disk fails a sync, and a
-  kill or a second failure comes too, lookups may give numbers that a power cut loses, until an `add` succeeds.
+- If the disk fails to save an `add`'s diagrams, it takes them back. Rule 9 has one exception: if the disk fails a
+  later sync, and a lookup can't finish that `add` either, a power cut and then damage may take its numbers away.
 - A change that leaves just what an unfinished `add` would can't be told from one, so it isn't reported. One value
   of the state byte does that, or two if an earlier version made the last `add`. They change no answer.
 - A lookup that starts while an `add` is saving its diagrams may wait for it.

@@ -11,7 +11,7 @@ import ./merging
 import ./numbering { Numbering }
 import ./old_format
 import ./page { Page }
-import ./questions { Numbers, Questions }
+import ./questions { Gathering, Numbers, Questions }
 import ./stored { Stored }
 
 // Every segment slows an add and a small lookup, and repeats the top of the tree.
@@ -40,6 +40,21 @@ pub fn add(
   Addition { numbers: diagrams.into_numbers(old_size + 1), old_size, size }
 }
 
+// Opens a register to answer from it. Until a stopped add has been finished, damage to its segment
+// would look like a power cut during it, and take its numbers back. So this finishes it, by adding
+// nothing. If that fails, as it does without permission to write, the other numbers are still good.
+pub fn open_finished(path: Path) -> Stored {
+  loop {
+    opened = Stored.open(path)
+    has_switched = opened.head.is_switching() and opened.head.pending() is none
+    if opened.file() is none or not (opened.is_recovered() or has_switched) { return opened }
+
+    _ = add(path, Gathering().sorted(), max_segments: Size.max_items()) catch io.Error(_) {
+      return opened
+    }
+  }
+}
+
 // Returns a register that has room for a segment. No other add changes it until it's dropped.
 fn open_locked(path: Path, max_segments: Size) -> Stored {
   loop {
@@ -59,7 +74,7 @@ fn open_locked(path: Path, max_segments: Size) -> Stored {
 
     // A segment that was recovered may never have reached the disk, so it's written again.
     contents = Stored.of_locked(file)
-    if contents.catalog.segment_count() < max_segments and not contents.is_recovered {
+    if contents.catalog.segment_count() < max_segments and not contents.is_recovered() {
       return contents
     }
 
@@ -83,11 +98,14 @@ data Overtaken {}
 fn merge(path: Path, contents: Stored) {
   // If the add is killed before the new file's name is saved, a power cut brings this one back. A
   // failure is no reason to stop, since only a merge can then save what was recovered.
-  if contents.is_recovered {
+  if contents.is_recovered() {
     locked_file(contents).sync() catch _ {}
   }
 
-  merged = merging.merged(contents)
+  // Until that name is saved, a lookup has to see that there's an add to finish.
+  var merged = merging.merged(contents)
+  if contents.is_recovered() { catalog.mark_as_switching(edit merged) }
+
   io.update(path, saved => {
     file = saved else fail Overtaken {}
 

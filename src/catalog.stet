@@ -93,6 +93,11 @@ pub fn Head.begins(self, file: [u8]) -> Bool {
 
 pub fn Head.is_finished(self) -> Bool { not @state.is_adding and @spare == retired }
 
+// An add has begun, and both slots have links. Which of them counts may not be on the disk yet.
+pub fn Head.is_switching(self) -> Bool {
+  @state.is_adding and @spare is some(link) and link != retired
+}
+
 // The link that an add had written, but not yet made to count.
 pub fn Head.pending(self) -> Link? {
   if @spare is some(link) and link.end > @last.end { link } else { none }
@@ -113,6 +118,12 @@ pub proof fn state_byte_loses_nothing(stored: [u8], head: Head, byte: u8, change
 
 fn new_head(last: Link) -> List<u8> {
   concat([magic, [State { slot: 0 }.encoded()], last.encoded(), retired.encoded()])
+}
+
+// Gives a new file the head that it would have if an add had only just switched to its segment.
+pub fn mark_as_switching(edit file: [u8]) {
+  file[state_start] = State { slot: 0, is_adding: true }.encoded()
+  file[slot_start(1)..head_size].copy_from(no_link.encoded())
 }
 
 // The words are the first of the page's lowest key, and of its highest.
@@ -227,12 +238,14 @@ pub fn file_of(pages: [(Entry, Page)], numbering: Numbering) -> List<u8> {
 // A page, where its bytes begin, and the rank of its first leaf.
 pub data Listing { entry: Entry, start: Size, first_rank: Size }
 
-// The numbers in use are 1 to `size`.
+// The numbers in use are 1 to `size`. The last `recovered` of them are an add's whose link doesn't
+// count yet.
 pub type Catalog {
   segment_ends: List<Size> = [],  // These are ranks.
   pub readonly pages: List<Listing> = [],
   pub readonly size: Size = 0,
   pub readonly numbering: Numbering = Numbering.of([]),
+  pub recovered: Size = 0,
 }
 
 // Follows the links back from the last directory. `bytes_at` takes a start and a size, which are

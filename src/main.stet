@@ -13,7 +13,7 @@ import ./loaded { Loaded, Purpose }
 import ./notation
 import ./old_format { NotARegister }
 import ./questions { Gathering }
-import ./register { Register }
+import ./register { Register, Unfinished }
 import ./scanner
 import ./stats
 import ./stored { Stored }
@@ -78,7 +78,10 @@ fn answer_from(
   stored: Stored,
   purpose: Purpose,
   file: cli.FileOrDash?,
-  answer: concurrent fn(Register, [u8]) -> (Answers, Progress) fails io.Error | Damaged,
+  answer: concurrent fn(
+    Register,
+    [u8],
+  ) -> (Answers, Progress) fails io.Error | Damaged | Unfinished,
 ) -> Misses {
   var input = open(file) catch failure {
     stored.check_all()
@@ -137,24 +140,30 @@ fn add(path: Path, file: cli.FileOrDash?) -> u8 {
 }
 
 fn find(path: Path, file: cli.FileOrDash?) -> u8 {
-  report_missing(answer_from(Stored.open(path), :finding_numbers, file, (register, text) => {
-    (asked, progress) = scanner.read_keys(text)
-    (Answers.of_numbers(register.numbers_of(asked)), progress)
-  }))
+  report_missing(
+    answer_from(adding.open_finished(path), :finding_numbers, file, (register, text) => {
+      (asked, progress) = scanner.read_keys(text)
+      (Answers.of_numbers(register.numbers_of(asked)), progress)
+    })
+  )
 }
 
 fn variants(path: Path, file: cli.FileOrDash?) -> u8 {
-  report_missing(answer_from(Stored.open(path), :finding_variants, file, (register, text) => {
-    (asked, progress) = scanner.read_keys(text)
-    (Answers.of_variants(register.variants_of(asked)), progress)
-  }))
+  report_missing(
+    answer_from(adding.open_finished(path), :finding_variants, file, (register, text) => {
+      (asked, progress) = scanner.read_keys(text)
+      (Answers.of_variants(register.variants_of(asked)), progress)
+    })
+  )
 }
 
 fn mirror(path: Path, file: cli.FileOrDash?) -> u8 {
-  report_missing(answer_from(Stored.open(path), :finding_numbers, file, (register, text) => {
-    (images, progress) = scanner.read_images(text)
-    (Answers.of_mirrors(images, register.numbers_of(images.keys)), progress)
-  }))
+  report_missing(
+    answer_from(adding.open_finished(path), :finding_numbers, file, (register, text) => {
+      (images, progress) = scanner.read_images(text)
+      (Answers.of_mirrors(images, register.numbers_of(images.keys)), progress)
+    })
+  )
 }
 
 fn diagrams_of(register: Register, numbers: [Int], options: Show) -> Answers {
@@ -167,7 +176,7 @@ fn diagrams_of(register: Register, numbers: [Int], options: Show) -> Answers {
 }
 
 fn show(path: Path, numbers: [Int], options: Show) -> u8 {
-  stored = Stored.open(path)
+  stored = adding.open_finished(path)
   var misses = Misses {}
   if numbers.is_empty() {
     misses = answer_from(stored, :finding_keys, none, (register, text) => {
@@ -195,7 +204,7 @@ fn show(path: Path, numbers: [Int], options: Show) -> u8 {
 }
 
 fn print_stats(path: Path) -> u8 {
-  io.write_stdout(stats.table_of(Stored.open(path)))
+  io.write_stdout(stats.table_of(adding.open_finished(path)))
   0
 }
 
@@ -233,6 +242,10 @@ fn main() -> u8 {
       NotARegister(_) =>
         report(exit_file_trouble, "the file named as REGISTER isn't a knot register")
       Damaged(_) => report(exit_file_trouble, "the register is damaged")
+      Unfinished(_) => report(
+        exit_file_trouble,
+        "an interrupted add has to be finished first, by `knots add REGISTER /dev/null`",
+      )
       // The reader has gone, as after `| head`, so end quietly with SIGPIPE's code.
       io.Error(e) if e.reason is :closed => 141
       io.Error(e) => report(exit_file_trouble, "{e}")

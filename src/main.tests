@@ -478,6 +478,42 @@ test "a number that find gave after a killed add isn't lost with the last byte" 
   })
 }
 
+test "a lookup that can't finish a killed add gives all but that add's numbers" with scenarios {
+  unfinished = CommandResult {
+    exit_code: 3,
+    stderr: "knots: an interrupted add has to be finished first, by `knots add REGISTER /dev/null`\n",
+  }
+
+  with_register(:one_segment, () => {
+    leave_unsaved_diagrams()
+    before = read_file_bytes("r")
+    main_host().run_function(() => file_details.chmod("r", 0x124))
+
+    // The second count is too many to answer from the file.
+    count = each(1, 300)
+    expect run_command("find r", input: ("[]\n" + trefoil).repeat(count)).stdout
+      == "1\nnot registered\n".repeat(count)
+    expect run_command("show r{" 1 3".repeat(count)}").stdout
+      == "[]\nnot registered\n".repeat(count)
+    expect run_command("show r{" 2".repeat(count)}") == unfinished
+    for command in ["find r", "variants r", "mirror r"] {
+      expect run_command(command, input: "O1 O2 U1 U2\n".repeat(count)) == unfinished
+    }
+
+    expect read_file_bytes("r") == before
+
+    main_host().run_function(() => file_details.chmod("r", 0x1a4))
+    expect run_command("find r kink") == CommandResult { stdout: "2\n" }
+  })
+}
+
+test "a lookup that finishes a killed add takes turns with another add" with scenarios {
+  with_register(:one_segment, () => {
+    leave_unsaved_diagrams()
+    check_concurrent("find r all", "add r more", reads: ["find r all"])
+  })
+}
+
 // `simulate` would also follow a failed sync with a second fault, which stops the add from cutting
 // off what wasn't saved. No later run can tell that from what was, so the disk fails just once.
 fn add_with_faults() {

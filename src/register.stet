@@ -1,5 +1,6 @@
 // Answers questions about a register: a few from its file, and many from memory. Loading it takes
 // several times as long as checking it, and far more memory.
+import ./catalog { Catalog }
 import ./keys { Keys }
 import ./loaded { Loaded }
 import ./questions { Gathering }
@@ -11,17 +12,30 @@ import ./variants { Variants }
 // anywhere.
 pub type Register = in_file(read Stored) | in_memory(read Loaded)
 
-// The numbers in use are 1 to this.
-pub fn Register.size(self) -> Size {
+// A question needs the number of a diagram whose add was stopped, and couldn't be finished.
+pub data Unfinished {}
+
+fn Register.catalog(self) -> read Catalog {
   match self {
-    :in_file(stored) => stored.catalog.size
-    :in_memory(contents) => contents.catalog.size
+    :in_file(stored) => stored.catalog
+    :in_memory(contents) => contents.catalog
+  }
+}
+
+// The numbers in use are 1 to this.
+pub fn Register.size(self) -> Size { @catalog().size }
+
+// Damage could take a recovered number away unnoticed, so no answer may have one.
+fn Register.refuse_recovered(self, numbers: [Int]) fails Unfinished {
+  (size, recovered) = (@size(), @catalog().recovered)
+  if recovered > 0 and numbers.any(number => size - recovered < number <= size) {
+    fail Unfinished {}
   }
 }
 
 // Has 0 for each diagram that isn't registered.
 pub fn Register.numbers_of(self, asked: Keys) -> List<Size> {
-  match self {
+  found = match self {
     :in_file(stored) => {
       var gathering = Gathering()
       gathering.add(asked)
@@ -32,19 +46,26 @@ pub fn Register.numbers_of(self, asked: Keys) -> List<Size> {
     }
     :in_memory(contents) => contents.numbers_of(asked)
   }
+
+  @refuse_recovered(found)
+  found
 }
 
 // The diagrams that are each of these when signs are ignored.
 pub fn Register.variants_of(self, asked: Keys) -> Variants {
   codes = asked.without_signs()
-  match self {
+  found = match self {
     :in_file(stored) => Variants.of(codes.size(), variants.runs_in(stored, codes), stored.catalog)
     :in_memory(contents) => Variants.of(codes.size(), contents.runs_of(codes), contents.catalog)
   }
+
+  @refuse_recovered(found.numbers)
+  found
 }
 
 // Skips the numbers that aren't in use.
 pub fn Register.keys_of(self, numbers: [Int]) -> Keys {
+  @refuse_recovered(numbers)
   match self {
     :in_file(stored) => {
       var found = Keys(), unpacked = List<Row>()

@@ -10,14 +10,12 @@ import ./rows { Row }
 // A register in the old format, or one from a pipe, is held as the bytes of a new one.
 type Source = file(io.File) | image(List<u8>)
 
-// If it `is_recovered`, the catalog is that of the head's pending link.
-pub type Stored {
-  source: Source,
-  pub readonly head: Head,
-  pub readonly catalog: Catalog,
-  pub readonly is_recovered: Bool = false,
-}
+pub type Stored { source: Source, pub readonly head: Head, pub readonly catalog: Catalog }
 
+// Whether the catalog is that of the head's pending link.
+pub fn Stored.is_recovered(self) -> Bool { @catalog.recovered > 0 }
+
+// This only reads. To answer from a register, open it with `adding.open_finished`.
 pub fn Stored.open(path: Path) -> Stored {
   if io.stat(path)?.kind is not some(:file) { return Stored.of_bytes(io.read(path)) }
 
@@ -30,14 +28,14 @@ pub fn Stored.open(path: Path) -> Stored {
 // If an add may be writing the head, or still saving what it links to, this waits for it to end.
 fn settled_head_of(file: io.File) -> Head {
   glimpse: Head? = head_of(file) catch Damaged {} { none }
-  if glimpse is some(head) and head.pending() is none { return head }
+  if glimpse is some(head) and not head.is_switching() { return head }
 
   file.lock(shared: true)
   settled = head_of(file)
 
   // That add may have been killed, and its numbers can't be given until they're on the disk. One
   // that can't be synced, such as a DVD, has nothing to lose.
-  if settled.pending() is not none {
+  if settled.is_switching() {
     file.sync() catch io.Error { reason: :read_only | :invalid | :unsupported, .. } {}
   }
 
@@ -77,7 +75,7 @@ fn Stored.recover(edit self, pending: Link) {
     return
   }
 
-  @is_recovered = true
+  @catalog.recovered = max(@catalog.size - shorter.size, 0)
 }
 
 fn Source.catalog_at(self, last: Link) -> Catalog {
