@@ -514,11 +514,9 @@ test "a lookup that finishes a killed add takes turns with another add" with sce
   })
 }
 
-// `simulate` would also follow a failed sync with a second fault, which stops the add from cutting
-// off what wasn't saved. No later run can tell that from what was, so the disk fails just once.
 fn add_with_faults() {
   if each(false, true) {
-    _ = simulate(only: [:crash], () => run_command("add r more"))
+    _ = simulate(() => run_command("add r more"))
   } else {
     add_with_disk_failure()
   }
