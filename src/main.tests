@@ -953,6 +953,42 @@ test "a diagram with no DT code gets a line that says so, and the rest go on" wi
   })
 }
 
+test "show --dt follows a signed diagram's code with its signs" with scenarios {
+  input = """
+    O1+ U2+ O3+ U1+ O2+ U3+ O4+ U5+ O6+ U4+ O5+ U6+
+    O1+ U2+ O3+ U1+ O2+ U3+ O4- U5- O6- U4- O5- U6-
+    U5- O8- U2- O5- U8- O2-
+    O1 U2 O3 U1 O2 U3
+    O1+ U2+ O3- U4- O2+ U1+ O4- U3-
+    O1+ O2- U2- U1+
+    O1+ O2+ U1+ U2+
+    []
+    [7-, -7-]
+    """
+
+  codes = """
+    [4, 6, 2, 10, 12, 8]\t++++++
+    [4, 6, 2, 10, 12, 8]\t+++---
+    [4, 6, 2]\t---
+    [4, 6, 2]
+    [4, 6, 8, 2]\t+-+-
+    [4, -2]\t+-
+    [2]\t-
+    []
+
+    """
+
+  with_tool(() => {
+    expect run_command("add r", input: input).stdout == "8\n9\n6\n5\n7\n4\n3\n1\n2\n"
+    expect run_command("show --dt r 8 9 6 5 7 4 2 1") == CommandResult { stdout: codes }
+
+    shown = run_command("show --dt r", input: "9\n3\n10\n6\n")
+    expect shown.exit_code == 1
+    expect shown.stdout
+      == "[4, 6, 2, 10, 12, 8]\t+++---\nno DT code\nnot registered\n[4, 6, 2]\t---\n"
+  })
+}
+
 test "--dt is in the help, and only show takes it" with scenarios {
   with_tool(() => {
     expect run_command("--help").stdout.contains("--dt")
