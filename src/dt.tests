@@ -26,9 +26,17 @@ test "a diagram that meets a crossing at two odd steps has no DT code" {
   expect dt_text("O1 O2 O3 O4 U1 U4 U3 U2") is none
 }
 
-test "every diagram of up to four crossings gets the model's DT code, and no other diagram's" {
+// Each diagram with no signs, and with every choice of them.
+fn all_signings(crossings: Size) -> List<List<model.Step>> {
+  model.all_tracings(crossings).flat_map(steps => {
+    [steps].list()
+      + List.filled_by(1 << crossings, minuses => model.with_signs(steps, u64(minuses)))
+  })
+}
+
+test "every diagram of up to four crossings gets the model's line, and no other diagram's" {
   var owners = Map<Text, Text>()
-  for steps in model.all_tracings(each(0..=4)) {
+  for steps in all_signings(each(0..=4)) {
     standard = model.standard(steps)
     found = dt_text(model.text_of(steps))
     expect (found else "no DT code") == model.dt_text_of(standard)
