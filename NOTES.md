@@ -1,12 +1,6 @@
 # Notes
 
 ## Open questions about the spec
-- What should `show --dt` print for a diagram that has no DT code? The register accepts codes that meet a crossing at
-  two odd steps, though they can't be drawn in the plane. The ticket's recipe would give `[5, 7, -1, -3]` for both
-  `O1 O2 O3 O4 U1 U2 U3 U4` and `O1 O2 O3 O4 U1 U4 U3 U2`, which gives back neither, against rule 3. For now such a
-  diagram's line is `no DT code`, the run goes on, and it ends with a count on standard error and exit code 1.
-- Should `show --dt` give a signed diagram's handedness somehow? A DT code has no place for it. For now it's left out,
-  so the left, right and unsigned trefoils are all `[4, 6, 2]`, and only plain `show` gives the signs back.
 - What should a lookup do if an interrupted `add`'s diagrams count, but it can't write the register to finish that
   `add`? It could give their numbers, as it used to, but damage could then take them back unnoticed, against rule 9. For
   now it answers about every other diagram, and ends with exit code 3 if it's asked about one of those.
@@ -23,8 +17,8 @@
    overwritten.
 7. Taking the signs off a signed standard code leaves exactly the unsigned standard code, and `variants` lists every
    registered diagram with that code, and no other.
-8. `show --dt` gives each number that I ask for one line, in the order that I asked. Two diagrams get the same DT code
-   only if they're the same when signs are ignored.
+8. `show --dt` gives each number that I ask for one line, in the order that I asked. No two registered diagrams that have
+   DT codes print the same line.
 9. Damage never silently takes away a number that I was given, or gives it to another diagram. An interrupted `add` or
    a power cut alone isn't damage.
 

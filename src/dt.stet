@@ -4,14 +4,16 @@
 import ./code { Code, is_code }
 import ./output { Output }
 
-// It has no place for the crossings' signs.
-pub type DtCode { pub readonly entries: List<Int> }
+// A signed code's has the sign of each entry's crossing, which is true for a minus.
+pub type DtCode { pub readonly entries: List<Int>, pub readonly signs: List<Bool> }
 
 // Returns none if two odd steps share a crossing, which can't happen in the plane. Two even steps
 // then share one too, and the entries would say nothing of it.
 pub fn DtCode.of(code: Code) -> DtCode? {
   claim (result is not none) == are_odd_steps_apart(code.steps)
-  claim if result is some(found) { is_dt_code(found.entries, code.steps) }
+  claim if result is some(found) {
+    is_dt_code(found.entries, code.steps) and are_entry_signs(found.signs, code)
+  }
 
   var positions = List.filled(code.steps.size, 0)
   for at, step in code.steps { positions[step] = at + 1 }
@@ -34,10 +36,15 @@ pub fn DtCode.of(code: Code) -> DtCode? {
     entries[at] = if is_under { -other } else { other }
   }
 
-  DtCode { entries }
+  signs = List.filled_by(code.signs.size, at => {
+    step = code.steps[2 * at]
+    code.signs[step - Int(step >= crossings) * crossings]
+  })
+
+  DtCode { entries, signs }
 }
 
-// Appends the DT code as text, such as [4, -2].
+// Appends the DT code as text, such as [4, -2]. Any signs follow a tab, as in +-.
 pub fn DtCode.write(self, edit output: Output) {
   output.add("[")
   for at, entry in @entries {
@@ -47,6 +54,10 @@ pub fn DtCode.write(self, edit output: Output) {
   }
 
   output.add("]")
+  if not @signs.is_empty() { output.add("\t") }
+  for is_minus in @signs {
+    output.add([if is_minus { '-' } else { '+' }])
+  }
 }
 
 // The steps at these indexes are the over and the under of one crossing.
@@ -76,6 +87,16 @@ spec fn is_entry(entry: Int, steps: [Int], at: Int) -> Bool {
   other % 2 == 1 and share_crossing(steps, at, other) and (entry < 0) == goes_over(steps, other)
 }
 
+// Whether the crossing at this index has a minus, or none if the code is unsigned.
+pub spec fn sign_at(code: Code, at: Int) -> Bool? {
+  step = try code.steps.get(at)
+  code.signs.get(if goes_over(code.steps, at) { step } else { step - code.crossings() })
+}
+
+pub spec fn are_entry_signs(signs: [Bool], code: Code) -> Bool {
+  signs.size == code.signs.size and every k in 0..signs.size { sign_at(code, 2 * k) == signs[k] }
+}
+
 // A DT code never stands for two diagrams: it settles which steps share a crossing, and which go
 // over.
 pub proof fn dt_code_settles_diagram(entries: [Int], steps: [Int], others: [Int], a: Int, b: Int) {
@@ -86,6 +107,17 @@ pub proof fn dt_code_settles_diagram(entries: [Int], steps: [Int], others: [Int]
   claim goes_over(steps, a) == goes_over(others, a)
 
   if 0 <= a < steps.size and a % 2 == 1 { even_step_has_entry(entries, steps, a) }
+}
+
+// With its signs, it also settles whether the diagram is signed, and the sign at every step.
+pub proof fn dt_code_settles_signs(dt_code: DtCode, code: Code, other: Code, at: Int) {
+  require is_dt_code(dt_code.entries, code.steps), are_entry_signs(dt_code.signs, code)
+  require is_dt_code(dt_code.entries, other.steps), are_entry_signs(dt_code.signs, other)
+  claim sign_at(code, at) == sign_at(other, at)
+
+  if 0 <= at < code.steps.size and at % 2 == 1 {
+    even_step_has_entry(dt_code.entries, code.steps, at)
+  }
 }
 
 proof fn even_step_has_entry(entries: [Int], steps: [Int], at: Int) {

@@ -15,7 +15,7 @@ test "DT codes worked by hand" {
   expect dt_text("U7 O7") == "[2]"
   expect dt_text("O1 O2 U2 U1") == "[4, -2]"
   expect dt_text("O1 U2 O3 U1 O2 U3") == "[4, 6, 2]"
-  expect dt_text("O1- U2- O3- U1- O2- U3-") == "[4, 6, 2]"
+  expect dt_text("O1- U2- O3- U1- O2- U3-") == "[4, 6, 2]\t---"
 }
 
 test "a diagram that meets a crossing at two odd steps has no DT code" {
@@ -49,7 +49,7 @@ test "every diagram of up to four crossings gets the model's line, and no other 
 test "a larger diagram gets the model's DT code, with any signs" (crossings: Crossings, seed: u16) {
   var rng = random.new(seed)
   steps = model.random_with_dt_code(crossings, edit rng)
-  expected = model.dt_text_of(model.standard(steps))
-  expect dt_text(model.text_of(steps)) == expected
-  expect dt_text(model.text_of(model.with_signs(steps, rng.next()))) == expected
+  for asked in [steps, model.with_signs(steps, rng.next())] {
+    expect dt_text(model.text_of(asked)) == model.dt_text_of(model.standard(asked))
+  }
 }

@@ -36,7 +36,7 @@ type Command =
   | stats(register: cli.File)  // print how many diagrams there are, and the room they take
 
 data Show {
-  dt: Bool,  // print Dowker-Thistlethwaite codes, such as [4, 6, 2], which leave out handedness
+  dt: Bool,  // print Dowker-Thistlethwaite codes, such as [4, 6, 2], and then any signs
 }
 
 Knots is cli.Cli { command as "COMMAND" }

@@ -939,14 +939,14 @@ test "a diagram with no DT code gets a line that says so, and the rest go on" wi
     _ = run_command("add r", input: "O1 O2 U1 U2\n" + left_trefoil)
     expect run_command("show --dt r 1 2") == CommandResult {
       exit_code: 1,
-      stdout: "no DT code\n[4, 6, 2]\n",
+      stdout: "no DT code\n[4, 6, 2]\t---\n",
       stderr: "knots: 1 diagram {why}",
     }
 
     count = each(2, 200)
     expect run_command("show --dt r", input: "1\n3\n1\n2\n".repeat(count)) == CommandResult {
       exit_code: 1,
-      stdout: "no DT code\nnot registered\nno DT code\n[4, 6, 2]\n".repeat(count),
+      stdout: "no DT code\nnot registered\nno DT code\n[4, 6, 2]\t---\n".repeat(count),
       stderr: "knots: {count} numbers not in use; the register has 2 diagrams\n"
         + "knots: {2 * count} diagrams {why}",
     }

@@ -36,18 +36,20 @@ pub fn standard(steps: [Step]) -> List<Step> {
 }
 
 // For steps 1, 3, 5 and so on, the position of the other step at that crossing, with a minus if it
-// goes over. It's only a DT code if those positions are all even.
+// goes over. It's only a DT code if those positions are all even. A signed diagram's is followed by
+// a tab, and the sign of each entry's crossing.
 pub fn dt_text_of(steps: [Step]) -> Text {
-  var entries = List<Text>()
+  var entries = List<Text>(), signs = ""
   for own in 1..=steps.size by 2 {
     for other in 1..=steps.size {
       if other == own or steps[other - 1].label != steps[own - 1].label { continue }
       if other % 2 == 1 { return "no DT code" }
       entries.push("{if steps[other - 1].is_under { "" } else { "-" }}{other}")
+      signs.add(sign_of(steps[other - 1]))
     }
   }
 
-  "[{entries.join(", ")}]"
+  "[{entries.join(", ")}]" + if signs.is_empty() { "" } else { "\t{signs}" }
 }
 
 pub fn mirrored(steps: [Step]) -> List<Step> {

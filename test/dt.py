@@ -18,7 +18,10 @@ def plain_dt_code(line):
     steps = [(word[0], word[1:]) for word in line.split()]
     positions = {step: position for position, step in enumerate(steps, 1)}
     entries = [positions["U", label] if side == "O" else -positions["O", label] for side, label in steps[::2]]
-    return "no DT code\n" if any(entry % 2 for entry in entries) else f"{entries}\n"
+    if any(entry % 2 for entry in entries):
+        return "no DT code\n"
+    signs = "".join(label.lstrip("0123456789") for _, label in steps[::2])
+    return f"{entries}\t{signs}\n" if signs else f"{entries}\n"
 
 
 def random_line(crossings, is_signed, is_spoiled):
@@ -39,6 +42,7 @@ def check_millions():
     numbers = [f"{number}\n" for number in range(size + 1)]
     codes = knots("show", "register", text="".join(numbers[1:])).stdout.splitlines()
     expected = ["not registered\n", *map(plain_dt_code, codes)]
+    assert len(set(expected)) == len(expected) - expected.count("no DT code\n") + 1
 
     # Most of the questions are about the smaller diagrams, to keep the output small.
     asked = rng.sample(range(size + 1), size + 1) + rng.choices(range(size // 4), k=5_000_000)
