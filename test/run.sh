@@ -93,3 +93,16 @@ expect_exit 0 "$PROGRAM" add link kink
 expect_exit 0 "$PROGRAM" show elsewhere/register 2
 expect_text out 'O1 U1'
 [ -L link ]
+
+# What an add prints is known to the lookups that it's piped into, on a new register and an old one.
+(sleep 0.5; cat trefoil) | "$PROGRAM" add piped 2> err | "$PROGRAM" show --dt piped > out
+expect_text out '[4, 6, 2]'
+(sleep 0.5; cat kink trefoil) | "$PROGRAM" add piped 2> err | "$PROGRAM" show piped | "$PROGRAM" find piped > out
+[ "$(cat out)" = "$(printf '2\n1')" ]
+
+# So it is through a named pipe, which is opened before the add begins.
+"$PROGRAM" find piped questions > out &
+session=$!
+(sleep 0.5; "$PROGRAM" add piped signed_kink 2> err | "$PROGRAM" show piped) > questions
+wait $session
+[ "$(cat out)" = 3 ]
