@@ -21,6 +21,7 @@
    DT codes print the same line.
 9. Damage never silently takes away a number that I was given, or gives it to another diagram. An interrupted `add` or
    a power cut alone isn't damage.
+10. A number that `add` prints is known to the lookup that it's piped into.
 
 ## Other rules that a user would notice
 - Alphabetically, O comes before U, and then crossings compare as numbers, so O2 is before O10.
@@ -36,7 +37,9 @@
 - `stats` counts signed and unsigned diagrams in the same rows. If any are signed, its last line says how many.
 - The first refused line ends a run. The answers to earlier lines are still printed, but `add` saves nothing.
 - `add` prints numbers only once they're saved. If that output is lost, adding the same input again prints them.
-- Commands other than `add` answer each line from a pipe as it arrives, from the register as it was at the start.
+- Commands other than `add` answer each line from a pipe as it arrives.
+- A lookup's first input is the first byte from its pipe, even a comment's. One that reads a terminal or a file opens
+  the register at once.
 - `add` refuses an existing file that isn't a register, even an empty one.
 - `add` writes to the register in place, so it needs permission to write the file, and changes its time even when
   nothing is new. Only a merge, a conversion or keeping an unfinished `add`'s diagrams replaces the file, which

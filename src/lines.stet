@@ -1,6 +1,7 @@
 // Works through an input's lines on all cores, and hands over the results in order.
 import cores
 import io
+import unix { Terminal }
 
 // One core takes about this much of a file at a time, which fits in its cache.
 const block_bytes = 96 << 10
@@ -21,6 +22,15 @@ pub fn Input.is_long_file(self) -> Bool { @source is :long_file(_, _) }
 
 // Opens standard input if there's no path.
 pub fn open(path: Path?) -> Input { Input { source: source_of(path) } }
+
+// Opens the input as `open` does. If it's a pipe, this waits until something has arrived, or it has
+// ended.
+pub fn open_when_ready(path: Path?) -> Input {
+  var input = open(path)
+  is_typed = path is none and Terminal.is_terminal(:input)
+  if edit input.source is :stream(reader) and not is_typed { _ = reader.fill(1) }
+  input
+}
 
 fn source_of(path: Path?) -> Source {
   if path is some(named) {

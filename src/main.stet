@@ -47,8 +47,8 @@ const exit_missing = 1
 const exit_refused = 2
 const exit_file_trouble = 3
 
-fn open(file: cli.FileOrDash?) -> Input {
-  lines.open(if file is some(named) { named.path() } else { none })
+fn path_of(file: cli.FileOrDash?) -> Path? {
+  if file is some(named) { named.path() } else { none }
 }
 
 // Prints the answers, and counts their misses.
@@ -72,40 +72,45 @@ fn answer_each<E: Copy>(
 // About this many questions are answered from the register's file, before it's loaded.
 const few_questions = 256
 
-// Answers each line, and returns the misses. The whole register is checked before any answer, and
-// before any trouble with the input is reported.
+// What a lookup couldn't answer, and how many diagrams the register had.
+data Outcome { misses: Misses, size: Size }
+
+// Answers each line. The whole register is checked before any answer, and before any trouble with
+// the input is reported.
 fn answer_from(
-  stored: Stored,
+  path: Path,
   purpose: Purpose,
   file: cli.FileOrDash?,
   answer: concurrent fn(
     Register,
     [u8],
   ) -> (Answers, Progress) fails io.Error | Damaged | Unfinished,
-) -> Misses {
-  var input = open(file) catch failure {
-    stored.check_all()
+) -> Outcome {
+  // The input may come from an add, which prints nothing until the register has its diagrams.
+  var input = lines.open_when_ready(path_of(file)) catch failure {
+    adding.open_finished(path).check_all()
     fail failure
   }
 
-  var misses = Misses {}
+  stored = adding.open_finished(path)
+  var outcome = Outcome { misses: Misses {}, size: stored.catalog.size }
   if not input.is_long_file() {
     stored.check_all()
     is_all = input.take_first(
       few_questions,
       text => answer(:in_file(stored), text),
-      (take answers) => print(edit misses, answers),
+      (take answers) => print(edit outcome.misses, answers),
     )
-    if is_all { return misses }
+    if is_all { return outcome }
   }
 
   contents = Loaded.of(stored, purpose)
-  misses.add(answer_each(input, text => answer(:in_memory(contents), text)))
-  misses
+  outcome.misses.add(answer_each(input, text => answer(:in_memory(contents), text)))
+  outcome
 }
 
 fn print_codes(file: cli.FileOrDash?) -> u8 {
-  _ = answer_each(open(file), text => {
+  _ = answer_each(lines.open(path_of(file)), text => {
     (asked, progress) = scanner.read_keys(text)
     (Answers.of_codes(asked), progress)
   })
@@ -118,7 +123,7 @@ fn add(path: Path, file: cli.FileOrDash?) -> u8 {
   claim before io.write_stdout(_) { adding.add returned _ }
 
   gathered = lines.fold(
-    open(file),
+    lines.open(path_of(file)),
     Gathering(),
     text => scanner.read_keys(text),
     (edit all, take part) => all.add(part),
@@ -140,30 +145,24 @@ fn add(path: Path, file: cli.FileOrDash?) -> u8 {
 }
 
 fn find(path: Path, file: cli.FileOrDash?) -> u8 {
-  report_missing(
-    answer_from(adding.open_finished(path), :finding_numbers, file, (register, text) => {
-      (asked, progress) = scanner.read_keys(text)
-      (Answers.of_numbers(register.numbers_of(asked)), progress)
-    })
-  )
+  report_missing(answer_from(path, :finding_numbers, file, (register, text) => {
+    (asked, progress) = scanner.read_keys(text)
+    (Answers.of_numbers(register.numbers_of(asked)), progress)
+  }))
 }
 
 fn variants(path: Path, file: cli.FileOrDash?) -> u8 {
-  report_missing(
-    answer_from(adding.open_finished(path), :finding_variants, file, (register, text) => {
-      (asked, progress) = scanner.read_keys(text)
-      (Answers.of_variants(register.variants_of(asked)), progress)
-    })
-  )
+  report_missing(answer_from(path, :finding_variants, file, (register, text) => {
+    (asked, progress) = scanner.read_keys(text)
+    (Answers.of_variants(register.variants_of(asked)), progress)
+  }))
 }
 
 fn mirror(path: Path, file: cli.FileOrDash?) -> u8 {
-  report_missing(
-    answer_from(adding.open_finished(path), :finding_numbers, file, (register, text) => {
-      (images, progress) = scanner.read_images(text)
-      (Answers.of_mirrors(images, register.numbers_of(images.keys)), progress)
-    })
-  )
+  report_missing(answer_from(path, :finding_numbers, file, (register, text) => {
+    (images, progress) = scanner.read_images(text)
+    (Answers.of_mirrors(images, register.numbers_of(images.keys)), progress)
+  }))
 }
 
 fn diagrams_of(register: Register, numbers: [Int], options: Show) -> Answers {
@@ -175,15 +174,10 @@ fn diagrams_of(register: Register, numbers: [Int], options: Show) -> Answers {
   }
 }
 
-fn show(path: Path, numbers: [Int], options: Show) -> u8 {
+fn show_operands(path: Path, numbers: [Int], options: Show) -> Outcome {
   stored = adding.open_finished(path)
   var misses = Misses {}
-  if numbers.is_empty() {
-    misses = answer_from(stored, :finding_keys, none, (register, text) => {
-      (asked, progress) = notation.read_numbers(text)
-      (diagrams_of(register, asked, options), progress)
-    })
-  } else if numbers.size <= few_questions {
+  if numbers.size <= few_questions {
     stored.check_all()
     print(edit misses, diagrams_of(:in_file(stored), numbers, options))
   } else {
@@ -191,9 +185,22 @@ fn show(path: Path, numbers: [Int], options: Show) -> u8 {
     print(edit misses, diagrams_of(:in_memory(contents), numbers, options))
   }
 
+  Outcome { misses, size: stored.catalog.size }
+}
+
+fn show(path: Path, numbers: [Int], options: Show) -> u8 {
+  Outcome { misses, size } = if numbers.is_empty() {
+    answer_from(path, :finding_keys, none, (register, text) => {
+      (asked, progress) = notation.read_numbers(text)
+      (diagrams_of(register, asked, options), progress)
+    })
+  } else {
+    show_operands(path, numbers, options)
+  }
+
   var exit_code: u8 = 0
   if misses.not_registered > 0 {
-    exit_code = report(exit_missing, unused_summary(misses.not_registered, stored.catalog.size))
+    exit_code = report(exit_missing, unused_summary(misses.not_registered, size))
   }
 
   if misses.no_dt_code > 0 {
@@ -225,8 +232,8 @@ fn run(command: Command) -> u8 {
   }
 }
 
-fn report_missing(misses: Misses) -> u8 {
-  count = misses.not_registered
+fn report_missing(outcome: Outcome) -> u8 {
+  count = outcome.misses.not_registered
   if count == 0 { 0 } else { report(exit_missing, missing_summary(count)) }
 }
 

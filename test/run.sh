@@ -37,7 +37,7 @@ exec 3>&-
 wait $!
 
 # A long session begins by reading the register's file, and goes on from memory. It doesn't see an
-# add that comes after its start, and a refusal ends it though the pipe is still open.
+# add that comes after its first input, and a refusal ends it though the pipe is still open.
 expect_exit 0 "$PROGRAM" add register trefoil
 echo 'O1 U1' > kink
 timeout 60 "$PROGRAM" find register < questions > answers 2> session_err &
