@@ -451,6 +451,68 @@ test "an add never discards a register that takes the place of its own" with sce
   })
 }
 
+// Restores the backup "spare" in the way that README.md gives: it renames it into place, while it
+// has the lock of the file that's there.
+fn restore() {
+  main_host().run_function(() => {
+    loop {
+      file = io.open_to_write("r")
+      file.lock()
+      if io.stat("r") is some(named) and named.is_same_file(file.stat()) {
+        return io.rename("spare", "r")
+      }
+    }
+  })
+}
+
+// Each of these would replace the register's file, apart from the first.
+type Rival = append | merge | convert | create | finish
+
+test "a restore comes wholly before or after an add, whatever the add is doing" with scenarios {
+  set_time_limit(120s)
+  rival = each(Rival.all)
+  starting = match rival {
+    :merge => Starting.most_segments
+    :convert => :old_format
+    else => :one_segment
+  }
+
+  with_register(starting, () => {
+    _ = run_command("add spare", input: spare_diagram)
+    if rival is :finish { leave_unsaved_diagrams() }
+    (own, spare) = main_host().run_function(() => (io.read("r"), io.read("spare")))
+    var operation = 0, orders = Set<Bool>()
+    loop {
+      operation += 1
+      main_host().run_function(() => {
+        if rival is :create { io.remove("r") } else { io.save("r", own) }
+        io.save("spare", spare)
+      })
+
+      (added, some(_)) = sim.pause_at_file_operation(
+        operation,
+        longest_pause,
+        () => run_command("add r", input: trefoil + five_crossings),
+        _ => restore(),
+      ) else break
+
+      shown = run_command("show r 1 2 3 4").stdout
+      is_after = shown.contains(trefoil)
+      expect added.exit_code == 0
+      if is_after {
+        expect added.stdout == "2\n3\n"
+        expect shown == spare_diagram + trefoil + five_crossings + "not registered\n"
+      } else {
+        expect shown == spare_diagram + "not registered\n".repeat(3)
+      }
+
+      orders.add(is_after)
+    }
+
+    expect operation > 20 and orders.size == 2
+  })
+}
+
 test "whatever fails during an add, the register is the old one or the new one" with scenarios {
   with_register(each(Starting.all), () => check_all_or_nothing("add r more", reads: ["find r all"]))
 }
