@@ -56,10 +56,9 @@
   of the state byte does that, or two if an earlier version made the last `add`. They change no answer.
 - A lookup that starts while an `add` is saving its diagrams may wait for it.
 - If another program overwrites a register while a command has it open, the command may report damage.
-- Copying over a register during an `add` may damage it, which the next command reports, though the `add` may not.
-  Use `mv`, or `flock REGISTER cp …`.
-- If another register is moved or linked into place during an `add`, that one keeps its diagrams, unless it comes in
-  the instant before a merge or a conversion renames its file. The `add` goes to one of the two, or fails.
+- Only README.md's way of restoring a backup is safe beside an `add`. A copy over the register may damage it, which the
+  next command reports, though the `add` may not. A register that's moved or linked into place keeps its diagrams,
+  unless it comes in the instant before a merge or a conversion renames its file.
 - Once an `add` has converted a register from the old format, the old program can't read it.
 - Once a register has a signed diagram, the versions from before signs call it damaged, and leave it alone.
 - `mirror` doesn't need the diagram itself to be registered, and never adds its image.

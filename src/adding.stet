@@ -3,6 +3,9 @@
 // An add locks the file, says in the head that it has begun, and writes a segment and the slot that
 // isn't in use. Once those are saved, it changes the one byte that makes that slot count. Last,
 // it retires the other slot, so that damage to that byte can't bring the old register back.
+//
+// The file is only changed or replaced by whoever has its lock, and has since seen that the path
+// still leads to it. The way to restore a backup in README.md relies on that, and does the same.
 import cores
 import file_details
 import io
@@ -59,18 +62,18 @@ pub fn open_finished(path: Path) -> Stored {
 fn open_locked(path: Path, max_segments: Size) -> Stored {
   loop {
     file = io.open_to_write(path, create: false) catch io.Error { reason: :missing, .. } {
-      create_or_convert(path)
+      create(path)
       continue
     }
 
-    if not stored.has_magic(file) {
-      create_or_convert(path)
-      continue
-    }
-
-    // The add that had the lock may have replaced the file.
+    // Whoever had the lock may have replaced the file.
     file.lock()
     if not leads_to(path, file) { continue }
+
+    if not stored.has_magic(file) {
+      convert(path, file)
+      continue
+    }
 
     // A segment that was recovered may never have reached the disk, so it's written again.
     contents = Stored.of_locked(file)
@@ -93,8 +96,8 @@ fn locked_file(contents: Stored) -> read io.File {
 // The file has changed since it was looked at, so it's left as it is.
 data Overtaken {}
 
-// The lock only keeps out other adds, so by the end the path may lead to another register.
-// `io.update` asks again if that happens later still, and takes turns with `create_or_convert`.
+// Another program may ignore the lock, so by the end the path may lead to another register.
+// `io.update` asks again if that happens later still, and takes turns with `create`.
 fn merge(path: Path, contents: Stored) {
   // If the add is killed before the new file's name is saved, a power cut brings this one back. A
   // failure is no reason to stop, since only a merge can then save what was recovered.
@@ -118,11 +121,17 @@ fn merge(path: Path, contents: Stored) {
   }) catch Overtaken {} {}
 }
 
-// This takes turns with the adds of the old format, which also used `io.update`.
-fn create_or_convert(path: Path) {
+// There's no file to lock yet, so this never replaces one.
+fn create(path: Path) {
+  empty = catalog.file_of([], Numbering.of([]))
+  io.save_new(file_details.resolve_link(path), empty) catch io.Error { reason: :exists, .. } {}
+}
+
+// This takes turns with the adds of the old format, which used `io.update` and not the lock.
+fn convert(path: Path, locked: io.File) {
   io.update(path, saved => {
-    file = saved else return catalog.file_of([], Numbering.of([]))
-    if file.starts_with(magic) { fail Overtaken {} }
+    file = saved else fail Overtaken {}
+    if not leads_to(path, locked) or file.starts_with(magic) { fail Overtaken {} }
     old_format.converted(file)
   }) catch Overtaken {} {}
 }

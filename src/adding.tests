@@ -256,7 +256,7 @@ test "an add that has to merge waits for one that's come to make the register" {
   diagrams = List.filled_by(3, crossings => model.all_tracings(crossings)[0])
   for at in 0..2 { _ = add_steps(diagrams[at..at + 1]) }
   simulate(only: [:slow], () => {
-    (_, numbers) = tasks.all(() => create_or_convert("r"), () => add_steps(diagrams, 2))
+    (_, numbers) = tasks.all(() => create("r"), () => add_steps(diagrams, 2))
     expect numbers == [1, 2, 3]
   })
 
