@@ -60,6 +60,30 @@ test "a line may be longer than one read" with scenarios {
   })
 }
 
+test "every command refuses a comment that has more after a carriage return" with scenarios {
+  with_tool(() => {
+    _ = run_command("add r", input: "O1- U1-\n" + trefoil)
+    before = read_file_bytes("r")
+    why = "a comment goes on after a carriage return; lines have to end with LF or CR LF\n"
+
+    search = "# search\rO1 U1\rO1 U2 O3 U1 O2 U3\r"
+    write_file("search.txt", search)
+    for command in ["add r search.txt", "code", "find r", "variants r", "mirror r", "show --dt r"] {
+      expect run_command(command, input: search)
+        == CommandResult { exit_code: 2, stderr: "knots: line 1: {why}" }
+    }
+
+    expect run_command("show r", input: "2\n# wanted\r6\r7\n1\n")
+      == CommandResult { exit_code: 2, stdout: trefoil, stderr: "knots: line 2: {why}" }
+    expect run_command("code", input: "U7 O7\n  # one\r# two\nO1 O2 U2 U1\n")
+      == CommandResult { exit_code: 2, stdout: "O1 U1\n", stderr: "knots: line 2: {why}" }
+
+    padded = "# search\r\nO1 U2 O3 U1 O2 U3\r\n# padded\r \t\r\nO1- U1-\r\n\r# late\n# the end\r"
+    expect run_command("find r", input: padded) == CommandResult { stdout: "2\n1\n" }
+    expect read_file_bytes("r") == before
+  })
+}
+
 test "a missing input is reported" with scenarios {
   with_tool(() => {
     expect run_command("code x")
