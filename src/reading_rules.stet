@@ -44,7 +44,15 @@ spec fn accepted_count(progress: Progress) -> Int {
 }
 
 spec fn is_ignored(line: [u8]) -> Bool {
-  line.trim_start().size == 0 or line.trim_start()[0] == '#'
+  text = line.trim_start()
+  text.size == 0 or (text[0] == '#' and hides_nothing(text))
+}
+
+// Other programs end a line at a CR, so what follows one may have been meant to be read.
+spec fn hides_nothing(comment: [u8]) -> Bool {
+  every cr in 0..comment.size {
+    every at in cr..comment.size { comment[cr] != '\r' or comment[at] is ' ' | '\t' | '\r' }
+  }
 }
 
 spec fn is_accepted(line: [u8]) -> Bool { is_ignored(line) or diagram_on(line) is not none }

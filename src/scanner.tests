@@ -104,6 +104,25 @@ test "any byte in any place is read as the plain version reads it" {
   }
 }
 
+// Both readers get a line that they accept, among comments and blanks, with any line endings.
+test "whatever ends its lines, a text is refused or all of it is read" {
+  pieces: List<Text> = ["#", " # note", "", " \t", "?"]
+  var text = "", count = 0
+  for _ in 0..3 {
+    piece = each(pieces)
+    text.add(piece + each("\n", "\r\n", "\r"))
+    count += Int(piece == "?")
+  }
+
+  (keys, progress) = read_keys(text.replace("?", "O1 U1"))
+  expect progress.refusal is not none or keys.size() == count
+  (numbers, number_progress) = notation.read_numbers(text.replace("?", "7"))
+  expect number_progress.refusal is not none or numbers.size == count
+
+  has_lone_cr = text.replace("\r\n", "\n").contains("\r")
+  expect has_lone_cr or (progress.refusal is none and number_progress.refusal is none)
+}
+
 test "a block may have a token for every byte" {
   expect_as_plain(each("\n", "x").repeat(1000) + "O1 U1")
 }
