@@ -63,4 +63,4 @@
 - Once a register has a signed diagram, the versions from before signs call it damaged, and leave it alone.
 - `mirror` doesn't need the diagram itself to be registered, and never adds its image.
 - Steps may be in lower case or run together, as in `o1u1`. Leading zeros don't change a label.
-- A line ends with LF or CR LF. A lone CR doesn't end a comment, and a byte-order mark is refused.
+- A line ends with LF or CR LF. A byte-order mark is refused.

@@ -183,17 +183,39 @@ fn fill_with_lines(edit reader: io.Reader) -> Size {
   }
 }
 
-pub fn is_skipped(line: [u8]) -> Bool { line.trim_start().first() is none | some('#') }
+// A comment has more than blanks after a CR. That may be all of a file whose lines end in CR.
+pub data HiddenLine {}
 
-// Calls `handle` on each line that isn't blank or a comment, until it refuses one.
+pub HiddenLine is Shown {
+  fn text(self) -> Text {
+    "a comment goes on after a carriage return; lines have to end with LF or CR LF"
+  }
+}
+
+// Whether the line is blank or a comment.
+pub fn is_skipped(line: [u8]) -> Bool fails HiddenLine {
+  text = line.trim_start()
+  if text.first() != '#' { return text.is_empty() }
+
+  if text[text.find_or_end('\r')..].any(byte => byte is not ' ' | '\t' | '\r') {
+    fail HiddenLine {}
+  }
+
+  true
+}
+
+// Calls `handle` on each line that isn't blank or a comment, until one is refused.
 pub fn each_line<R: Shown>(text: [u8], handle: fn([u8]) fails R) -> Progress {
   var line_count = 0, rest = text
   while not rest.is_empty() {
     (line, after) = rest.cut('\n')
     rest = after else []
     line_count += 1
-    if is_skipped(line) { continue }
-    handle(line) catch refusal { return Progress { line_count, refusal: "{refusal}" } }
+    {
+      if not is_skipped(line) { handle(line) }
+    } catch refusal {
+      return Progress { line_count, refusal: "{refusal}" }
+    }
   }
 
   Progress { line_count }

@@ -1,5 +1,6 @@
 // Reads a block of diagrams. Vector code takes the lines that are small, correct, unsigned and
-// plainly written, and leaves every other line to notation.stet, which alone refuses any.
+// plainly written, and leaves every other line to lines.stet and notation.stet, which alone refuse
+// any.
 part reading_rules, proofs/tokens, proofs/reading
 
 import masks
@@ -110,7 +111,7 @@ simd fn read(text: [u8], is_mirrored: Bool) -> (Reading, Progress) {
 }
 
 fn Reading.add_line(edit self, line: [u8], is_mirrored: Bool, done: ProofOnly<List<List<Passage>>>)
-    fails notation.Refusal {
+    fails notation.Refusal | lines.HiddenLine {
   proved require @is_of(done, is_mirrored)
   claim succeeds == is_accepted(line) and @is_of(done + diagrams_on(line), is_mirrored)
 
