@@ -189,7 +189,6 @@ fn first_start(track: [Stop], size: Size, passages: ProofOnly<List<Passage>>) ->
 
     spec (before, was_at) = (starts, winner_at)
     for i in 0..starts.size {
-      invariant starts.size == before.size and 0 <= kept <= i
       invariant every j in i..starts.size { starts[j] == before[j] }
       invariant if was_at < i { 0 <= winner_at < kept and starts[winner_at] == winner }
 

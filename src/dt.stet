@@ -27,6 +27,7 @@ pub fn DtCode.of(code: Code) -> DtCode? {
   crossings = code.crossings()
   var entries = List.filled(crossings, 0)
   for at in 0..crossings {
+    // The odd steps so far have their entries.
     invariant every k in 0..at { is_entry(entries[k], code.steps, 2 * k) }
 
     step = code.steps[2 * at]

@@ -152,7 +152,6 @@ simd fn Reading.add_batch(
     for i in 0..batch.size {
       invariant @is_of(done + diagrams[..i], true)
 
-      prove batch.diagrams[i] == mirror_of(diagrams[i])
       proof same_key_is_same_code(images[i], found[i], batch.crossings_of(i), diagrams[i])
       @is_same_code.push(rows.differences(images[i], found[i]) == 0)
       @keys.push_row(Kind { crossings: batch.crossings_of(i) }, images[i])

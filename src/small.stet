@@ -160,6 +160,7 @@ inline fn Batch.find_first_tracings(self, edit tracings: Tracings) {
   // Each round tries one more run of the diagrams that have any left, with no branch to mispredict.
   var waiting = [u8(0); batch_size], count = 0
   for i in 0..@size {
+    // The diagrams before this one have had their first run tried, and the rest have had none.
     invariant every j in 0..i {
       is_searched(@diagrams[j], origins[j], lengths[j], starts[j], tracings[j])
     }
@@ -189,10 +190,6 @@ inline fn Batch.find_first_tracings(self, edit tracings: Tracings) {
     spec (queue, queue_size, at_first) = (waiting, count, starts)
     spec var done = 0
     for turn in 0..replace(edit count, 0) {
-      invariant every j in 0..@size {
-        is_searched(@diagrams[j], origins[j], lengths[j], starts[j], tracings[j])
-      }
-
       invariant 0 <= count <= turn and are_waiting(waiting, count, starts, done)
       invariant done == if turn == 0 { 0 } else { queue[turn - 1] + 1 }
       invariant every t in turn..64 { waiting[t] == queue[t] }
@@ -232,7 +229,6 @@ inline fn longest_runs(ones: u64) -> (u64, u64) {
   two = ones & (ones >> 1)
   four = two & (two >> 2)
   eight = four & (four >> 4)
-  prove are_runs(ones, ones, 1)
 
   // Each mask has the runs that are twice as long as the last one's.
   proof {

@@ -67,14 +67,6 @@ spec fn is_bookmark(bookmarks: [u64], page: Page, at: Int, stride: Int) -> Bool 
     }
 }
 
-proof fn bookmark_stays(before: [u64], after: [u64], page: Page, at: Int, stride: Int, end: Int) {
-  require is_bookmark(before, page, at, stride),
-    0 <= at,
-    at * stride + stride <= end <= before.size == after.size
-  require every j in 0..end { after[j] == before[j] }
-  claim is_bookmark(after, page, at, stride)
-}
-
 proof fn one_more_bookmark(
   before: [u64],
   after: [u64],
@@ -97,9 +89,7 @@ proof fn one_more_bookmark(
 
   claim every j in 0..at + 1 { is_bookmark(after, page, j, stride) }
 
-  prove every j in 0..at { is_bookmark(after, page, j, stride) } by {
-    bookmark_stays(before, after, page, j, stride, at * stride)
-  }
+  prove every j in 0..at { is_bookmark(after, page, j, stride) }
 
   prove every i in 0..min(page.shared_bits(leaf), page.key_bits()) {
     bit_at(after, 64 * (at * stride + 1) + i) == page.key_bit(leaf, i)

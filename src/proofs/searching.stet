@@ -90,7 +90,6 @@ proof fn leaf_falls_short(
   matched = parting(digits_of(own), digits_of(keys[at]), 0)
   prove every i in 0..matched + 1 { page.digits_of(leaf)[i] == digits_of(own)[i] }
 
-  prove parting(digits_of(keys[at]), page.digits_of(leaf), 0) == matched
   if is_ordered {
     prove every i in at..keys.size { not page.has_row(leaf, 0, keys[i]) } by {
       row_is_leaf(page, leaf, keys[i])

@@ -264,7 +264,6 @@ pub proof fn step_has_sign(passages: [Passage], at: Int) {
   (turns, steps) = (best(passages), standard_code(passages))
   code_is_best(passages)
   code.standard_code_is_code(passages)
-  label_is_in_range(turns, at)
   over = if turns[at].is_over { at } else { turns[at].partner }
   prove steps[over] == crossing
   prove steps.find(crossing) == over

@@ -103,9 +103,6 @@ proof fn overs_are_rotated(in_place: u64, origin: Int, overs: u64, passages: [Pa
     == ((in_place >> origin) | (in_place <<% ((passages.size - origin) & 63)))
       & ((u64(1) << passages.size) - 1)
   claim are_overs(overs, origin, passages)
-
-  an_under = if passages[0].is_over { Int(passages[0].partner) } else { 0 }
-  prove not is_set(in_place, an_under)
 }
 
 spec fn is_run(ones: u64, from: Int, length: Int) -> Bool {
@@ -192,7 +189,6 @@ proof fn best_begins_with_run(
   size = passages.size
   prove is_set(overs, in_lap(passages[origin].partner + size - origin, size))
   first = starts.trailing_zeros()
-  prove is_set(overs, first + length - 1)
 
   nothing_is_above(starts, size)
 

@@ -10,9 +10,7 @@ proof fn fields_make_row(row: Row, words: [u64], from: Int) {
     row[k] == bits.field_in(words[from / 64 + k], words[from / 64 + k + 1], from % 64, 64)
   }
 
-  claim every i in 0..row_bits { bit_at(row, i) == bit_at(words, from + i) } by {
-    bits.field_has_bits(words, from + 64 * (i / 64), 64)
-  }
+  claim every i in 0..row_bits { bit_at(row, i) == bit_at(words, from + i) }
 }
 
 proof fn loads_have_bits(bytes: [u8], at: Int, k: Int) {
