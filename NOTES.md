@@ -50,8 +50,9 @@
   finishes that `add` before it answers. So even a lookup or `stats` may then write or replace the file.
 - A register whose head is older than the rest looks just like such a copy. It opens without the later adds, and the
   next `add` cuts them off and gives their numbers again.
-- If the disk fails to save an `add`'s diagrams, it takes them back. Rule 9 has one exception: if the disk fails a
-  later sync, and a lookup can't finish that `add` either, a power cut and then damage may take its numbers away.
+- If the disk fails to save an `add`'s diagrams, it takes them back. Rule 9 has one exception: if an `add` is stopped
+  in its last step, by a kill or a failed sync, and a lookup can't finish it either, that lookup may give its numbers.
+  A power cut and then damage may take those away.
 - A change that leaves just what an unfinished `add` would can't be told from one, so it isn't reported. One value
   of the state byte does that, or two if an earlier version made the last `add`. They change no answer.
 - A lookup that starts while an `add` is saving its diagrams may wait for it.
