@@ -17,8 +17,8 @@
    overwritten.
 7. Taking the signs off a signed standard code leaves exactly the unsigned standard code, and `variants` lists every
    registered diagram with that code, and no other.
-8. `show --dt` gives each number that I ask for one line, in the order that I asked. No two registered diagrams that have
-   DT codes print the same line.
+8. `show --dt` gives each number that I ask for one line, in the order that I asked. No two registered diagrams that
+   have DT codes print the same line.
 9. Damage never silently takes away a number that I was given, or gives it to another diagram. An interrupted `add` or
    a power cut alone isn't damage.
 10. A number that `add` prints is known to the lookup that it's piped into.
