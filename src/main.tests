@@ -1124,3 +1124,93 @@ test "--dt is in the help, and only show takes it" with scenarios {
     }
   })
 }
+
+test "code takes any label that fits in 64 bits, however it's spaced or padded" with scenarios {
+  input = """
+    O0\tU007 O18446744073709551615 U0 O7 U0018446744073709551615
+    1--1-
+    [+1, -2, +2, -1]
+    O1 O33 U1 U33
+     [ ]{" "}
+    O18446744073709551616 U18446744073709551616
+    O1 U1
+
+    """
+
+  with_tool(() => {
+    coded = run_command("code", input: input)
+    expect coded.stdout == "O1 U2 O3 U1 O2 U3\nO1- U1-\nO1 U1 O2 U2\nO1 O2 U1 U2\n[]\n"
+    expect coded.exit_code == 2 and coded.stderr.starts_with("knots: line 6: ")
+  })
+}
+
+// The two largest diagrams first differ where one has U2 and the other has U10.
+fn with_mixed_sizes(scene: fn()) {
+  overs = "O1 O2 O3 O4 O5 O6 O7 O8 O9 O10 O11"
+  earlier = "{overs} U2 U10 U3 U4 U5 U6 U7 U8 U9 U11 U1\n"
+  later = "{overs} U10 U2 U3 U4 U5 U6 U7 U8 U9 U11 U1\n"
+  with_tool(() => {
+    write_file("first", later + earlier + "O1 O2 U2 O3 U1 U3\nU5 O8 U2 O5 U8 O2\n1 -2 3 -1 2 -3\n")
+    expect run_command("add r first") == CommandResult {
+      stdout: "4\n3\n1\n2\n2\n",
+      stderr: "knots: 4 diagrams added, 4 in the register\n",
+    }
+
+    expect run_command("add r -", input: "1 -2 3 -4 2 -1 4 -3\n[]\n" + earlier) == CommandResult {
+      stdout: "6\n5\n3\n",
+      stderr: "knots: 2 diagrams added, 6 in the register\n",
+    }
+
+    scene()
+  })
+}
+
+test "stats has a row for the diagram with no crossings, and sorts rows by size" with scenarios {
+  with_mixed_sizes(() => {
+    expect run_command("stats r") == CommandResult {
+      stdout: """
+        crossings  diagrams  nodes  shape bits  label bits  tail bits
+                0         1      1           2           1          0
+                3         2      3           6           9         18
+                4         1      1           2           3         18
+               11         2     13          26          65         90
+              all         6     18          36          78        126
+        Keeping the numbers fixed takes 6 more bits.
+
+        """,
+    }
+  })
+}
+
+test "mirror says same code even of a diagram that isn't registered" with scenarios {
+  with_mixed_sizes(() => {
+    write_file("asked", "U1 U2 O2 U3 O1 O3\nO1 O2 U2 O3 U1 U3\nU4 O4\n")
+    expect run_command("mirror r asked") == CommandResult {
+      exit_code: 1,
+      stdout: "1\tO1 O2 U2 O3 U1 U3\nnot registered\tO1 O2 U1 O3 U3 U2\n"
+        + "not registered\tO1 U1\tsame code\n",
+      stderr: "knots: 2 diagrams not registered; the same knot may be there as another diagram\n",
+    }
+  })
+}
+
+test "find refuses 1-1, since a minus straight after a label is its sign" with scenarios {
+  with_mixed_sizes(() => {
+    found = run_command("find r", input: trefoil + "1-1\n[]\n")
+    expect found.stdout == "2\n"
+    expect found.exit_code == 2 and found.stderr.starts_with("knots: line 2: ")
+  })
+}
+
+test "an empty file isn't a register, and one with just the magic bytes is damaged" with scenarios {
+  with_tool(() => {
+    write_file("empty", "")
+    expect run_command("add empty", input: "O1 U1\n") == CommandResult {
+      exit_code: 3,
+      stderr: "knots: the file named as REGISTER isn't a knot register\n",
+    }
+
+    write_file("cut", "KNOTREG2")
+    expect run_command("variants cut", input: "O1 U1\n") == damage_report
+  })
+}
