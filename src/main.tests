@@ -18,6 +18,15 @@ fn with_tool(scene: fn()) {
   scenarios.run(main, autostart: false, files: [("two", figure_eight + trefoil)], scene)
 }
 
+fn bytes_of(name: Str) -> List<u8> { read_file_bytes(name) else panic("the test made it") }
+
+const damage_report = CommandResult { exit_code: 3, stderr: "knots: the register is damaged\n" }
+
+const not_a_register_report = CommandResult {
+  exit_code: 3,
+  stderr: "knots: the file named as REGISTER isn't a knot register\n",
+}
+
 test "code prints a line for each diagram, and skips blank lines and comments" with scenarios {
   with_tool(() => {
     expect run_command("code two") == CommandResult { stdout: figure_eight + trefoil }
@@ -143,19 +152,15 @@ test "a missing, mistaken or damaged register is reported and left alone" with s
       == CommandResult { exit_code: 3, stderr: "knots: \"r\": no such file or folder\n" }
 
     command = each("add", "find", "variants")
-    expect run_command("{command} two two") == CommandResult {
-      exit_code: 3,
-      stderr: "knots: the file named as REGISTER isn't a knot register\n",
-    }
+    expect run_command("{command} two two") == not_a_register_report
 
     expect read_file("two") == figure_eight + trefoil
 
     _ = run_command("add r two")
-    var damaged = read_file_bytes("r") else panic("add made it")
+    var damaged = bytes_of("r")
     damaged[40] ^= 1
     write_file("r", damaged)
-    expect run_command("{command} r two")
-      == CommandResult { exit_code: 3, stderr: "knots: the register is damaged\n" }
+    expect run_command("{command} r two") == damage_report
     expect read_file_bytes("r") == damaged
   })
 }
@@ -165,7 +170,7 @@ test "every way of asking reports damage in a page that it doesn't need" with sc
   with_tool(() => {
     _ = run_command("add r", input: "[]")
     _ = run_command("add r two")
-    var damaged = read_file_bytes("r") else panic("add made it")
+    var damaged = bytes_of("r")
     damaged[catalog.head_size + catalog.marker.size + 7] ^= 1
     write_file("r", damaged)
     write_file("long", trefoil.repeat(6000))
@@ -196,8 +201,7 @@ test "every way of asking reports damage in a page that it doesn't need" with sc
       ("add r", "O1 U1"),
     )
 
-    expect run_command(command, input: input)
-      == CommandResult { exit_code: 3, stderr: "knots: the register is damaged\n" }
+    expect run_command(command, input: input) == damage_report
     expect read_file_bytes("r") == damaged
   })
 }
@@ -206,13 +210,12 @@ test "a changed state byte doesn't undo the last add" with scenarios {
   with_tool(() => {
     _ = run_command("add r", input: trefoil)
     _ = run_command("add r", input: "1 -2 3 -4 2 -1 4 -3")
-    var damaged = read_file_bytes("r") else panic("add made it")
+    var damaged = bytes_of("r")
     expect damaged[8] == 0x0f
     damaged[8] = each(0x55, 0x96)
     write_file("r", damaged)
     for command in ["show r 2", "find r", "variants r", "mirror r", "stats r", "add r"] {
-      expect run_command(command, input: "1 -1")
-        == CommandResult { exit_code: 3, stderr: "knots: the register is damaged\n" }
+      expect run_command(command, input: "1 -1") == damage_report
     }
 
     expect read_file_bytes("r") == damaged
@@ -401,6 +404,42 @@ test "two adds at once can make a register" with scenarios {
 // This is less than the 30 s after which a write gives up.
 const longest_pause = 10s
 
+// Runs the command, and calls `meanwhile` with its process just before this file operation. Returns
+// none if the command ended first.
+fn run_with_pause(
+  command: Str,
+  input: Str = "",
+  operation: Int,
+  meanwhile: concurrent fn(Int),
+) -> CommandResult? {
+  (result, paused) = sim.pause_at_file_operation(
+    operation,
+    longest_pause,
+    () => run_command(command, input: input),
+    process => meanwhile(process),
+  )
+
+  if paused is none { none } else { result }
+}
+
+// Runs the command with a pause at each of its file operations in turn, and returns how many there
+// were. It ends with a run that has no pause, and that isn't checked.
+fn pause_at_each_operation<E>(
+  command: Str,
+  input: Str = "",
+  prepare: fn() fails E,
+  meanwhile: concurrent fn(Int),
+  check: fn(CommandResult),
+) -> Int {
+  var count = 0
+  loop {
+    prepare()
+    result = run_with_pause(command, input, count + 1, process => meanwhile(process))
+    check(result else return count)
+    count += 1
+  }
+}
+
 const spare_diagram = "O1 O2 O3 O4 U1 U2 U3 U4\n"
 
 test "a merge doesn't overwrite a register that's moved into its place" with scenarios {
@@ -408,14 +447,11 @@ test "a merge doesn't overwrite a register that's moved into its place" with sce
     _ = run_command("add spare", input: spare_diagram)
 
     // By this operation, the add is reading the segments.
-    (added, _) = sim.pause_at_file_operation(
-      50,
-      longest_pause,
-      () => run_command("add r kink"),
-      _ => main_host().run_function(() => io.rename("spare", "r")),
-    )
+    added = run_with_pause("add r kink", operation: 50, meanwhile: _ => {
+      main_host().run_function(() => io.rename("spare", "r"))
+    })
 
-    expect added.stdout == "2\n"
+    expect added?.stdout == "2\n"
     expect run_command("show r 1 2").stdout == spare_diagram + "O1 O2 U1 U2\n"
   })
 }
@@ -446,32 +482,27 @@ test "an add never discards a register that takes the place of its own" with sce
   (starting, change) = (each(Starting.all), each(Swap.all))
   with_register(starting, () => {
     _ = run_command("add spare", input: spare_diagram)
-    (own, spare) = main_host().run_function(() => (io.read("r"), io.read("spare")))
-    var operation = 0, discarded_at = List<Int>()
-    loop {
-      operation += 1
-      main_host().run_function(() => {
+    (own, spare) = (bytes_of("r"), bytes_of("spare"))
+    var discards = 0
+    operations = pause_at_each_operation(
+      "add current kink",
+      prepare: () => main_host().run_function(() => {
         io.save("r", own)
         io.save("spare", spare)
         io.remove("current")
         file_details.make_symlink("r", "current")
-      })
+      }),
+      meanwhile: _ => main_host().run_function(() => change.make()),
+      check: _ => {
+        // Two programs that write to one file at once can damage it, but that has to be reported.
+        shown = run_command("show current 1")
+        is_reported = change is :overwrite and shown.stderr == damage_report.stderr
+        if shown.stdout != spare_diagram and not is_reported { discards += 1 }
+      },
+    )
 
-      (_, some(_)) = sim.pause_at_file_operation(
-        operation,
-        longest_pause,
-        () => run_command("add current kink"),
-        _ => main_host().run_function(() => change.make()),
-      ) else break
-
-      // Two programs that write to one file at once can damage it, but that has to be reported.
-      shown = run_command("show current 1")
-      if change is :overwrite and shown.stderr == "knots: the register is damaged\n" { continue }
-      if shown.stdout != spare_diagram { discarded_at.push(operation) }
-    }
-
-    expect operation > 20
-    expect discarded_at.size <= if starting is :one_segment { 0 } else { last_instant }
+    expect operations >= 20
+    expect discards <= if starting is :one_segment { 0 } else { last_instant }
   })
 }
 
@@ -504,36 +535,32 @@ test "a restore comes wholly before or after an add, whatever the add is doing" 
   with_register(starting, () => {
     _ = run_command("add spare", input: spare_diagram)
     if rival is :finish { leave_unsaved_diagrams() }
-    (own, spare) = main_host().run_function(() => (io.read("r"), io.read("spare")))
-    var operation = 0, orders = Set<Bool>()
-    loop {
-      operation += 1
-      main_host().run_function(() => {
+    (own, spare) = (bytes_of("r"), bytes_of("spare"))
+    var orders = Set<Bool>()
+    operations = pause_at_each_operation(
+      "add r",
+      input: trefoil + five_crossings,
+      prepare: () => main_host().run_function(() => {
         if rival is :create { io.remove("r") } else { io.save("r", own) }
         io.save("spare", spare)
-      })
+      }),
+      meanwhile: _ => restore(),
+      check: added => {
+        shown = run_command("show r 1 2 3 4").stdout
+        is_after = shown.contains(trefoil)
+        expect added.exit_code == 0
+        if is_after {
+          expect added.stdout == "2\n3\n"
+          expect shown == spare_diagram + trefoil + five_crossings + "not registered\n"
+        } else {
+          expect shown == spare_diagram + "not registered\n".repeat(3)
+        }
 
-      (added, some(_)) = sim.pause_at_file_operation(
-        operation,
-        longest_pause,
-        () => run_command("add r", input: trefoil + five_crossings),
-        _ => restore(),
-      ) else break
+        orders.add(is_after)
+      },
+    )
 
-      shown = run_command("show r 1 2 3 4").stdout
-      is_after = shown.contains(trefoil)
-      expect added.exit_code == 0
-      if is_after {
-        expect added.stdout == "2\n3\n"
-        expect shown == spare_diagram + trefoil + five_crossings + "not registered\n"
-      } else {
-        expect shown == spare_diagram + "not registered\n".repeat(3)
-      }
-
-      orders.add(is_after)
-    }
-
-    expect operation > 20 and orders.size == 2
+    expect operations >= 20 and orders.size == 2
   })
 }
 
@@ -543,19 +570,12 @@ test "whatever fails during an add, the register is the old one or the new one" 
 
 test "a number that find gave after a killed add survives a power cut" with scenarios {
   with_register(:one_segment, () => {
-    operation = each(1..=40)
-    (_, killed) = sim.pause_at_file_operation(
-      operation,
-      longest_pause,
-      () => run_command("add r kink"),
-      add => sim.kill(add),
-    )
-    if operation == 40 { expect killed is none }  // So no operation was left out.
-
-    is_found = run_command("find r kink").stdout == "2\n"
-    scenarios.power_loss()
-    _ = run_command("add r", input: trefoil)
-    if is_found { expect run_command("show r 2").stdout == "O1 O2 U1 U2\n" }
+    kill_at_each_operation("add r kink", check: () => {
+      is_found = run_command("find r kink").stdout == "2\n"
+      scenarios.power_loss()
+      _ = run_command("add r", input: trefoil)
+      if is_found { expect run_command("show r 2").stdout == "O1 O2 U1 U2\n" }
+    })
   })
 }
 
@@ -569,10 +589,10 @@ fn leave_unsaved_name() {
 
 // This is what's left by one that's killed just after it has written its link.
 fn leave_unsaved_diagrams() {
-  before = read_file_bytes("r") else panic("add made it")
+  before = bytes_of("r")
   write_file("copy", before)
   _ = run_command("add copy kink")
-  var after = read_file_bytes("copy") else panic("add made it")
+  var after = bytes_of("copy")
 
   head = catalog.Head.decode(before[..catalog.head_size])
   after[catalog.state_start] = catalog.State { ..head.state, is_adding: true }.encoded()
@@ -581,8 +601,6 @@ fn leave_unsaved_diagrams() {
   after[start..start + link.size].copy_from(link)
   main_host().run_function(() => io.open_to_write("r").write_at(0, after))
 }
-
-const damage_report = CommandResult { exit_code: 3, stderr: "knots: the register is damaged\n" }
 
 fn expect_reported(damaged: [u8]) {
   write_file("r", damaged)
@@ -597,7 +615,7 @@ test "a number that find gave after a killed add isn't lost with the last byte" 
     leave_unsaved_diagrams()
     expect run_command("find r kink") == CommandResult { stdout: "2\n" }
 
-    var file = read_file_bytes("r") else panic("add made it")
+    var file = bytes_of("r")
     if each(false, true) { file.truncate(file.size - 1) } else { file[file.size - 1] ^= 1 }
     expect_reported(file)
   })
@@ -713,7 +731,7 @@ fn expect_damage_takes_no_number(is_power_cut: Bool, edit tried: Set<List<u8>>) 
   expect given.exit_code <= 1
   if is_power_cut { scenarios.power_loss() }
 
-  file = read_file_bytes("r") else panic("add made it")
+  file = bytes_of("r")
   if not file.starts_with(catalog.magic) or tried.has(file) { return }
 
   var refused = List<u8>()
@@ -730,41 +748,35 @@ fn expect_damage_takes_no_number(is_power_cut: Bool, edit tried: Set<List<u8>>) 
   tried.add(file)
 }
 
-// Kills the command before each of its file operations in turn, and calls `check` after each.
-fn kill_at_each_operation<E>(command: Str, prepare: fn() fails E, check: fn()) {
-  file = read_file_bytes("r") else panic("it's there")
-  var operation = 1
-  loop {
-    main_host().run_function(() => io.save("r", file))
-    prepare()
-    (_, killed) = sim.pause_at_file_operation(
-      operation,
-      longest_pause,
-      () => run_command(command),
-      process => sim.kill(process),
-    )
+// Kills the command before each of its file operations in turn, and then lets it run to its end. It
+// starts from the same register each time, and `check` follows every run.
+fn kill_at_each_operation<E>(command: Str, prepare: fn() fails E = nothing, check: fn()) {
+  file = bytes_of("r")
+  operations = pause_at_each_operation(
+    command,
+    prepare: () => {
+      main_host().run_function(() => io.save("r", file))
+      prepare()
+    },
+    meanwhile: process => sim.kill(process),
+    check: _ => check(),
+  )
 
-    check()
-    if killed is none { break }
-    operation += 1
-  }
-
-  expect operation > 10
+  check()
+  expect operations >= 10
 }
+
+fn nothing() {}
 
 test "wherever an add is stopped, damage takes away no number that's given later" with scenarios {
   set_time_limit(240s)
   with_register(each(Starting.all), () => {
     (is_cut_before, is_cut_after) = each((false, false), (true, false), (false, true))
     var tried = Set<List<u8>>()
-    kill_at_each_operation(
-      "add r more",
-      () => {},
-      () => {
-        if is_cut_before { scenarios.power_loss() }
-        expect_damage_takes_no_number(is_cut_after, edit tried)
-      },
-    )
+    kill_at_each_operation("add r more", check: () => {
+      if is_cut_before { scenarios.power_loss() }
+      expect_damage_takes_no_number(is_cut_after, edit tried)
+    })
   })
 }
 
@@ -1205,10 +1217,7 @@ test "find refuses 1-1, since a minus straight after a label is its sign" with s
 test "an empty file isn't a register, and one with just the magic bytes is damaged" with scenarios {
   with_tool(() => {
     write_file("empty", "")
-    expect run_command("add empty", input: "O1 U1\n") == CommandResult {
-      exit_code: 3,
-      stderr: "knots: the file named as REGISTER isn't a knot register\n",
-    }
+    expect run_command("add empty", input: "O1 U1\n") == not_a_register_report
 
     write_file("cut", "KNOTREG2")
     expect run_command("variants cut", input: "O1 U1\n") == damage_report
