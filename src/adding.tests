@@ -5,7 +5,7 @@ import tasks
 import ./answers { Answers }
 import ./bits
 import ./keys { Keys, Kind }
-import ./loaded { Loaded }
+import ./loaded { Loaded, Purpose }
 import ./model
 import ./questions { Gathering }
 import ./register { Register }
@@ -30,18 +30,22 @@ fn add_steps(diagrams: [List<model.Step>], max_segments: Size = usual_max_segmen
   addition.numbers.next(diagrams.size)
 }
 
+fn from_file(purpose: Purpose) -> Register { Register.of(Stored.open("r"), purpose) }
+
+fn from_memory(purpose: Purpose) -> Register {
+  Register.of(Stored.open("r"), purpose, expects_many: true)
+}
+
 fn numbers_of(diagrams: [List<model.Step>]) -> List<Size> {
-  file = Stored.open("r")
-  numbers = Loaded.of(file, :finding_numbers).numbers_of(keys_for(diagrams))
-  expect Register.in_file(file).numbers_of(keys_for(diagrams)) == numbers
+  numbers = from_memory(:finding_numbers).numbers_of(keys_for(diagrams))
+  expect from_file(:finding_numbers).numbers_of(keys_for(diagrams)) == numbers
   numbers
 }
 
 fn variants_of(diagrams: [List<model.Step>]) -> Text {
-  (file, asked) = (Stored.open("r"), keys_for(diagrams))
-  contents = Loaded.of(file, :finding_variants)
-  text = text_in(Answers.of_variants(Register.in_memory(contents).variants_of(asked)))
-  expect text_in(Answers.of_variants(Register.in_file(file).variants_of(asked))) == text
+  asked = keys_for(diagrams)
+  text = text_in(Answers.of_variants(from_memory(:finding_variants).variants_of(asked)))
+  expect text_in(Answers.of_variants(from_file(:finding_variants).variants_of(asked))) == text
   text
 }
 
@@ -52,10 +56,10 @@ fn text_in(answers: Answers) -> Text {
 }
 
 fn text_of(numbers: [Int]) -> Text {
-  file = Stored.open("r")
-  contents = Loaded.of(file, :finding_keys)
-  expect Register.in_file(file).keys_of(numbers) == contents.keys_of(numbers)
-  Answers.of_diagrams(numbers, contents.catalog.size, contents.keys_of(numbers)).text().utf8_lossy()
+  register = from_memory(:finding_keys)
+  found = register.keys_of(numbers)
+  expect from_file(:finding_keys).keys_of(numbers) == found
+  text_in(Answers.of_diagrams(numbers, register.size(), found))
 }
 
 // The model is a list of standard codes that only ever grows at its end.
@@ -193,9 +197,9 @@ test "thousands of variants are listed in order, each time that they're asked fo
   expect variants_of(asked)
     == lines[0] + lines[0] + "not registered\n" + lines[1] + lines[0] + lines[1]
 
-  file = Stored.open("r")
-  expect file.catalog.size == 6400
-  expect Register.in_file(file).variants_of(keys_for(asked)).numbers.size == 6400
+  register = from_file(:finding_variants)
+  expect register.size() == 6400
+  expect register.variants_of(keys_for(asked)).numbers.size == 6400
 }
 
 test "a number that isn't in use has no diagram" {
@@ -297,7 +301,7 @@ test "a key that differs only at its end never gets a registered one's number" {
   file = Stored.open("r")
   numbers = Loaded.of(file, :finding_numbers).numbers_of(near)
   expect numbers[0] == 1 and numbers[1..].all(number => number == 0)
-  expect Register.in_file(file).numbers_of(near) == numbers
+  expect from_file(:finding_numbers).numbers_of(near) == numbers
 
   just_first = [variants.Run { question: 0, first_rank: 0, size: 1 }].list()
   expect Loaded.of(file, :finding_variants).runs_of(near) == just_first

@@ -15,10 +15,11 @@ pub type Answers {
 }
 
 // How many lines couldn't give what was asked for, for each reason.
-pub data Misses { not_registered: Size = 0, no_dt_code: Size = 0 }
+pub data Misses { not_registered: Size = 0, not_in_use: Size = 0, no_dt_code: Size = 0 }
 
 pub fn Misses.add(edit self, more: Misses) {
   @not_registered += more.not_registered
+  @not_in_use += more.not_in_use
   @no_dt_code += more.no_dt_code
 }
 
@@ -144,7 +145,8 @@ inline fn shown(
       add_diagram(edit answers, at)
       at += 1
     } else {
-      answers.add_number(0)
+      answers.output.add(not_registered)
+      answers.misses.not_in_use += 1
     }
 
     answers.output.add("\n")
@@ -172,21 +174,33 @@ inline fn Answers.add_number(edit self, number: Size) {
   }
 }
 
-pub fn missing_summary(count: Int) -> Text {
-  "{count.with_noun("diagram", "diagrams")} not registered; "
-    + "the same knot may be there as another diagram"
-}
-
 pub fn addition_summary(old_size: Size, size: Size) -> Text {
-  "{(size - old_size).with_noun("diagram", "diagrams")} added, {size.with_commas()} in the register"
+  "{diagrams(size - old_size)} added, {size.with_commas()} in the register"
 }
 
-pub fn unused_summary(count: Int, size: Size) -> Text {
-  "{count.with_noun("number", "numbers")} not in use; "
-    + "the register has {size.with_noun("diagram", "diagrams")}"
+// A message for each reason that came up. `size` is how many diagrams the register has.
+pub fn Misses.summaries(self, size: Size) -> List<Text> {
+  var summaries = List<Text>()
+  if @not_registered > 0 {
+    summaries.push(
+      "{diagrams(@not_registered)} not registered; the same knot may be there as another diagram"
+    )
+  }
+
+  if @not_in_use > 0 {
+    summaries.push(
+      "{@not_in_use.with_noun("number", "numbers")} not in use; the register has {diagrams(size)}"
+    )
+  }
+
+  if @no_dt_code > 0 {
+    summaries.push(
+      "{diagrams(@no_dt_code)} with no DT code; "
+        + "that needs one odd step and one even step at every crossing"
+    )
+  }
+
+  summaries
 }
 
-pub fn no_dt_code_summary(count: Int) -> Text {
-  "{count.with_noun("diagram", "diagrams")} with no DT code; "
-    + "that needs one odd step and one even step at every crossing"
-}
+fn diagrams(count: Int) -> Text { count.with_noun("diagram", "diagrams") }

@@ -4,16 +4,14 @@ import cores
 import io
 import system
 import ./adding { Addition }
-import ./answers {
-  Answers, Misses, addition_summary, missing_summary, no_dt_code_summary, unused_summary,
-}
+import ./answers { Answers, Misses, addition_summary }
 import ./catalog { Damaged }
 import ./lines { Input, Progress }
 import ./loaded { Loaded, Purpose }
 import ./notation
 import ./old_format { NotARegister }
 import ./questions { Gathering }
-import ./register { Register, Unfinished }
+import ./register { Register, Unfinished, few_questions }
 import ./scanner
 import ./stats
 import ./stored { Stored }
@@ -69,15 +67,9 @@ fn answer_each<E: Copy>(
   )
 }
 
-// About this many questions are answered from the register's file, before it's loaded.
-const few_questions = 256
-
-// What a lookup couldn't answer, and how many diagrams the register had.
-data Outcome { misses: Misses, size: Size }
-
-// Answers each line. The whole register is checked before any answer, and before any trouble with
-// the input is reported.
-fn answer_from(
+// Answers each line, and returns the exit code. The whole register is checked before any answer,
+// and before any trouble with the input is reported.
+fn look_up(
   path: Path,
   purpose: Purpose,
   file: cli.FileOrDash?,
@@ -85,28 +77,27 @@ fn answer_from(
     Register,
     [u8],
   ) -> (Answers, Progress) fails io.Error | Damaged | Unfinished,
-) -> Outcome {
+) -> u8 {
   // The input may come from an add, which prints nothing until the register has its diagrams.
   var input = lines.open_when_ready(path_of(file)) catch failure {
-    adding.open_finished(path).check_all()
+    _ = Register.open(path, purpose)
     fail failure
   }
 
-  stored = adding.open_finished(path)
-  var outcome = Outcome { misses: Misses {}, size: stored.catalog.size }
-  if not input.is_long_file() {
-    stored.check_all()
-    is_all = input.take_first(
-      few_questions,
-      text => answer(:in_file(stored), text),
-      (take answers) => print(edit outcome.misses, answers),
-    )
-    if is_all { return outcome }
+  var register = Register.open(path, purpose, expects_many: input.is_long_file())
+  var misses = Misses {}
+  is_all = input.take_first(
+    few_questions,
+    text => answer(register, text),
+    (take answers) => print(edit misses, answers),
+  )
+
+  if not is_all {
+    register.load()
+    misses.add(answer_each(input, text => answer(register, text)))
   }
 
-  contents = Loaded.of(stored, purpose)
-  outcome.misses.add(answer_each(input, text => answer(:in_memory(contents), text)))
-  outcome
+  report_misses(misses, register)
 }
 
 fn print_codes(file: cli.FileOrDash?) -> u8 {
@@ -145,24 +136,24 @@ fn add(path: Path, file: cli.FileOrDash?) -> u8 {
 }
 
 fn find(path: Path, file: cli.FileOrDash?) -> u8 {
-  report_missing(answer_from(path, :finding_numbers, file, (register, text) => {
+  look_up(path, :finding_numbers, file, (register, text) => {
     (asked, progress) = scanner.read_keys(text)
     (Answers.of_numbers(register.numbers_of(asked)), progress)
-  }))
+  })
 }
 
 fn variants(path: Path, file: cli.FileOrDash?) -> u8 {
-  report_missing(answer_from(path, :finding_variants, file, (register, text) => {
+  look_up(path, :finding_variants, file, (register, text) => {
     (asked, progress) = scanner.read_keys(text)
     (Answers.of_variants(register.variants_of(asked)), progress)
-  }))
+  })
 }
 
 fn mirror(path: Path, file: cli.FileOrDash?) -> u8 {
-  report_missing(answer_from(path, :finding_numbers, file, (register, text) => {
+  look_up(path, :finding_numbers, file, (register, text) => {
     (images, progress) = scanner.read_images(text)
     (Answers.of_mirrors(images, register.numbers_of(images.keys)), progress)
-  }))
+  })
 }
 
 fn diagrams_of(register: Register, numbers: [Int], options: Show) -> Answers {
@@ -174,40 +165,18 @@ fn diagrams_of(register: Register, numbers: [Int], options: Show) -> Answers {
   }
 }
 
-fn show_operands(path: Path, numbers: [Int], options: Show) -> Outcome {
-  stored = adding.open_finished(path)
-  var misses = Misses {}
-  if numbers.size <= few_questions {
-    stored.check_all()
-    print(edit misses, diagrams_of(:in_file(stored), numbers, options))
-  } else {
-    contents = Loaded.of(stored, :finding_keys)
-    print(edit misses, diagrams_of(:in_memory(contents), numbers, options))
-  }
-
-  Outcome { misses, size: stored.catalog.size }
-}
-
-fn show(path: Path, numbers: [Int], options: Show) -> u8 {
-  Outcome { misses, size } = if numbers.is_empty() {
-    answer_from(path, :finding_keys, none, (register, text) => {
+fn show(path: Path, operands: [Int], options: Show) -> u8 {
+  if operands.is_empty() {
+    return look_up(path, :finding_keys, none, (register, text) => {
       (asked, progress) = notation.read_numbers(text)
       (diagrams_of(register, asked, options), progress)
     })
-  } else {
-    show_operands(path, numbers, options)
   }
 
-  var exit_code: u8 = 0
-  if misses.not_registered > 0 {
-    exit_code = report(exit_missing, unused_summary(misses.not_registered, size))
-  }
-
-  if misses.no_dt_code > 0 {
-    exit_code = report(exit_missing, no_dt_code_summary(misses.no_dt_code))
-  }
-
-  exit_code
+  register = Register.open(path, :finding_keys, expects_many: operands.size > few_questions)
+  var misses = Misses {}
+  print(edit misses, diagrams_of(register, operands, options))
+  report_misses(misses, register)
 }
 
 fn print_stats(path: Path) -> u8 {
@@ -232,9 +201,10 @@ fn run(command: Command) -> u8 {
   }
 }
 
-fn report_missing(outcome: Outcome) -> u8 {
-  count = outcome.misses.not_registered
-  if count == 0 { 0 } else { report(exit_missing, missing_summary(count)) }
+fn report_misses(misses: Misses, register: Register) -> u8 {
+  var exit_code: u8 = 0
+  for summary in misses.summaries(register.size()) { exit_code = report(exit_missing, summary) }
+  exit_code
 }
 
 fn report(exit_code: u8, message: Str) -> u8 {

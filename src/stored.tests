@@ -43,7 +43,7 @@ test "the format of signed diagrams hasn't changed" {
   expect add(samples.signed_diagrams) == 4 and io.read("r") == samples.signed_register()
 
   asked = scanner.read_keys(samples.signed_diagrams).0
-  expect Register.in_file(Stored.open("r")).numbers_of(asked) == [3, 1, 2, 4]
+  expect Register.of(Stored.open("r"), :finding_numbers).numbers_of(asked) == [3, 1, 2, 4]
 }
 
 test "any flipped bit or lost ending is noticed" {
@@ -231,7 +231,8 @@ fn use_fully(file: [u8]) {
   numbers = List.filled_by(contents.catalog.size, at => at + 1)
   found = contents.keys_of(numbers)
   expect Loaded.of(stored, :finding_numbers).numbers_of(found).map(number => Int(number)) == numbers
-  expect Register.in_file(stored).numbers_of(found).map(number => Int(number)) == numbers
+  from_file = Register.of(Stored.of_bytes(file), :finding_numbers)
+  expect from_file.numbers_of(found).map(number => Int(number)) == numbers
   _ = Answers.of_diagrams(numbers, numbers.size, found)
   runs = Loaded.of(stored, :finding_variants).runs_of(found.without_signs())
   expect runs.sum(run => run.size) >= numbers.size
