@@ -26,12 +26,6 @@ pub fn Misses.add(edit self, more: Misses) {
 // A long line that's in the output once, and is printed again at `at`.
 data Repeat { at: Size, from: Size, to: Size }
 
-pub fn Answers.text(self) -> [u8] {
-  require @repeats.is_empty()
-
-  @output.text()
-}
-
 // Passes on the text in pieces.
 pub fn Answers.write<E>(self, add: fn([u8]) fails E) {
   text = @output.text()

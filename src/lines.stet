@@ -82,6 +82,17 @@ pub fn Input.take_first<T: Owned, E>(
 
 data Tally<S> { state: S, line_count: Int }
 
+// Adds a block's result to the state, even if one of its lines was refused.
+inline fn Tally.add<S, T: Owned, E>(
+  edit self,
+  take part: (T, Progress),
+  add: fn(edit S, take T) fails E | BadLine,
+) {
+  (result, progress) = take part
+  add(edit @state, result)
+  count_lines(edit @line_count, progress)
+}
+
 // Calls `handle` on blocks of whole lines, and `add` on each result in order. If a line is refused,
 // the results before it are still added.
 pub inline fn fold<S: Owned, T: Owned + Copy, E: Copy>(
@@ -100,11 +111,7 @@ pub inline fn fold<S: Owned, T: Owned + Copy, E: Copy>(
         (text, first) = read_block(file, size, at, block_bytes)
         handle(text[first..])
       },
-      (edit tally, take part) => {
-        (result, progress) = take part
-        add(edit tally.state, result)
-        count_lines(edit tally.line_count, progress)
-      },
+      (edit tally, take part) => tally.add(part, add),
     )
     :stream(reader) => cores.fold_stream(
       reader,
@@ -112,11 +119,7 @@ pub inline fn fold<S: Owned, T: Owned + Copy, E: Copy>(
       :in_order,
       start,
       (take text) => handle(text),
-      (edit tally, take part) => {
-        (result, progress) = take part
-        add(edit tally.state, result)
-        count_lines(edit tally.line_count, progress)
-      },
+      (edit tally, take part) => tally.add(part, add),
     ).0
   }
 

@@ -129,7 +129,7 @@ fn add(path: Path, file: cli.FileOrDash?) -> u8 {
     :in_order,
     (),
     (take next) => Answers.of_numbers(next),
-    (edit _state, take answers) => io.write_stdout(answers.text()),
+    (edit _state, take answers) => answers.write(piece => io.write_stdout(piece)),
   )
 
   report(0, addition_summary(old_size, size))
