@@ -3,6 +3,7 @@
 // An add locks the file, says in the head that it has begun, and writes a segment and the slot that
 // isn't in use. Once those are saved, it changes the one byte that makes that slot count. Last,
 // it retires the other slot, so that damage to that byte can't bring the old register back.
+// interrupted.stet names those stages, and says what's done if an add ends at one of them.
 //
 // The file is only changed or replaced by whoever has its lock, and has since seen that the path
 // still leads to it. The way to restore a backup in README.md relies on that, and does the same.
@@ -10,6 +11,7 @@ import cores
 import file_details
 import io
 import ./catalog { Directory, Entry, Head, Link, Slot, State, magic, marker }
+import ./interrupted { Stage }
 import ./merging
 import ./numbering { Numbering }
 import ./old_format
@@ -33,8 +35,8 @@ pub fn add(
   contents = open_locked(path, max_segments)
   diagrams.look_up(contents, :check)
 
-  // Whoever made or replaced the file may have been stopped before its name was saved, and a lookup
-  // can give a number as soon as it's appended. Behind a link, it's the target's name.
+  // Whoever made or replaced the file may have been interrupted before its name was saved, and a
+  // lookup can give a number as soon as it's appended. Behind a link, it's the target's name.
   io.sync_parent(file_details.resolve_link(path))
   append(path, locked_file(contents), contents.head, diagrams)
 
@@ -43,15 +45,15 @@ pub fn add(
   Addition { numbers: diagrams.into_numbers(old_size + 1), old_size, size }
 }
 
-// Opens a register to answer from it. Until a stopped add has been finished, damage to its segment
-// would look like a power cut during it, and take its numbers back. So this finishes it, by adding
-// nothing. If that fails, as it does without permission to write, the other numbers are still good.
+// Opens a register to answer from it, and first finishes an interrupted add if its stage calls for
+// that. A register that can't be written, or that isn't a file, is returned as it is.
 pub fn open_finished(path: Path) -> Stored {
   loop {
     opened = Stored.open(path)
-    has_switched = opened.head.is_switching() and opened.head.pending() is none
-    if opened.file() is none or not (opened.is_recovered() or has_switched) { return opened }
+    if opened.file() is none or opened.last_add().stage.lookup is :answer { return opened }
 
+    // This writes no segment, so it needs no room for one. With the usual limit, a lookup would
+    // merge a full register for nothing.
     _ = add(path, Gathering().sorted(), max_segments: Size.max_items()) catch io.Error(_) {
       return opened
     }
@@ -75,11 +77,9 @@ fn open_locked(path: Path, max_segments: Size) -> Stored {
       continue
     }
 
-    // A segment that was recovered may never have reached the disk, so it's written again.
     contents = Stored.of_locked(file)
-    if contents.catalog.segment_count() < max_segments and not contents.is_recovered() {
-      return contents
-    }
+    has_room = contents.catalog.segment_count() < max_segments
+    if has_room and contents.last_add().stage.add is not :merge { return contents }
 
     merge(path, contents)
   }
@@ -99,15 +99,15 @@ data Overtaken {}
 // Another program may ignore the lock, so by the end the path may lead to another register.
 // `io.update` asks again if that happens later still, and takes turns with `create`.
 fn merge(path: Path, contents: Stored) {
-  // If the add is killed before the new file's name is saved, a power cut brings this one back. A
-  // failure is no reason to stop, since only a merge can then save what was recovered.
-  if contents.is_recovered() {
+  // If this is interrupted before the new file's name is saved, a power cut brings the old one
+  // back. A failure is no reason to stop, since only a merge can then save the linked segment.
+  is_linked = contents.last_add().stage is :linked
+  if is_linked {
     locked_file(contents).sync() catch _ {}
   }
 
-  // Until that name is saved, a lookup has to see that there's an add to finish.
   var merged = merging.merged(contents)
-  if contents.is_recovered() { catalog.mark_as_switching(edit merged) }
+  if is_linked { interrupted.mark_as_switched(edit merged) }
 
   io.update(path, saved => {
     file = saved else fail Overtaken {}
@@ -139,7 +139,7 @@ fn convert(path: Path, locked: io.File) {
 fn append(path: Path, file: io.File, head: Head, diagrams: Questions) {
   // Even if nothing is new, the numbers can't be given until the file is on the disk.
   is_nothing_new = diagrams.piles.all(pile => pile.order.is_empty())
-  if is_nothing_new and head.is_finished() { return save_state(file, head.state) }
+  if is_nothing_new and Stage.of_head(head).add is :append { return save_state(file, head.state) }
 
   save_state(file, State { ..head.state, is_adding: true })
   file.resize(head.last.end)
@@ -156,7 +156,7 @@ fn append(path: Path, file: io.File, head: Head, diagrams: Questions) {
 }
 
 // After a failed sync, a segment still reads back though it isn't on the disk, so a lookup would
-// recover it. The handle that failed can't change the file any more.
+// find the file linked. The handle that failed can't change the file any more.
 fn cut_off(path: Path, failed: io.File, size: Size) {
   file = io.open_to_write(path, create: false)
   if file.stat().is_same_file(failed.stat()) { file.resize(size) }

@@ -215,7 +215,7 @@ test "a power cut loses nothing that was added through a link to another folder"
   file_details.make_symlink("elsewhere/r", "r")
   io.sync_parent("r")
 
-  // This is what's left by an add that was killed just after it made or replaced the file.
+  // This is what's left by an add that was interrupted just after it made or replaced the file.
   io.save("elsewhere/r", catalog.file_of([], Numbering.of([])), durable: false)
 
   expect add_steps([[]]) == [1]
@@ -245,14 +245,15 @@ test "an add with nothing new still saves a register that was only just copied" 
   expect text_of([1]) == "[]\n"
 }
 
-test "an add removes what an unfinished one left, even if that's longer than its own segment" {
+test "an add removes what an interrupted one left, even if that's longer than its own segment" {
   _ = add_steps([[]])
   var file = io.read("r")
   file[catalog.state_start] = State { ..Stored.open("r").head.state, is_adding: true }.encoded()
   io.save("r", file + List.filled(5000, u8(7)))
 
   _ = add_steps(model.all_tracings(each(0, 1)))
-  expect Stored.open("r").head.is_finished() and Stored.open("r").head.last.end == io.read("r").size
+  expect Stored.open("r").last_add().stage is :finished
+  expect Stored.open("r").head.last.end == io.read("r").size
 }
 
 // The other add found no register, but a crowd of adds made and filled one before its turn came.

@@ -10,6 +10,7 @@
 //
 // A link has its directory's checksum, and a directory has its pages', so every byte is covered
 // but the state byte. That one has to agree with the slots, as `Head.decode` describes.
+// interrupted.stet has the stages that a head goes through during an add.
 import bytes { Bytes }
 import crc
 import ./bits { Bits }
@@ -32,7 +33,7 @@ pub fn checksum_of(stored: [u8]) -> u64 { crc.crc64(0, stored) }
 pub data Link { start: Size, end: Size, checksum: u64 }
 
 // This ends where the first segment begins.
-const no_link = Link { start: head_size, end: head_size, checksum: 0 }
+pub const no_link = Link { start: head_size, end: head_size, checksum: 0 }
 
 // What a finished add leaves in the slot that doesn't count.
 pub const retired = Link { start: 0, end: 0, checksum: 0 }
@@ -91,39 +92,8 @@ pub fn Head.begins(self, file: [u8]) -> Bool {
   other == self
 }
 
-pub fn Head.is_finished(self) -> Bool { not @state.is_adding and @spare == retired }
-
-// An add has begun, and both slots have links. Which of them counts may not be on the disk yet.
-pub fn Head.is_switching(self) -> Bool {
-  @state.is_adding and @spare is some(link) and link != retired
-}
-
-// The link that an add had written, but not yet made to count.
-pub fn Head.pending(self) -> Link? {
-  if @spare is some(link) and link.end > @last.end { link } else { none }
-}
-
-// Whatever the state byte is changed to, the head is refused or still has the newest link. If it
-// was finished, then it's refused unless the same slot counts.
-pub proof fn state_byte_loses_nothing(stored: [u8], head: Head, byte: u8, changed: Head) {
-  require stored.size == head_size, Head.decode(stored) returns first and first == head
-  require Head.decode(stored.with_item_at(state_start, byte)) returns second and second == changed
-  claim (changed.pending() else changed.last).end == (head.pending() else head.last).end
-  claim if head.is_finished() {
-    changed.last == head.last
-      and changed.state.slot == head.state.slot
-      and changed.pending() is none
-  }
-}
-
 fn new_head(last: Link) -> List<u8> {
   concat([magic, [State { slot: 0 }.encoded()], last.encoded(), retired.encoded()])
-}
-
-// Gives a new file the head that it would have if an add had only just switched to its segment.
-pub fn mark_as_switching(edit file: [u8]) {
-  file[state_start] = State { slot: 0, is_adding: true }.encoded()
-  file[slot_start(1)..head_size].copy_from(no_link.encoded())
 }
 
 // The words are the first of the page's lowest key, and of its highest.
@@ -238,14 +208,12 @@ pub fn file_of(pages: [(Entry, Page)], numbering: Numbering) -> List<u8> {
 // A page, where its bytes begin, and the rank of its first leaf.
 pub data Listing { entry: Entry, start: Size, first_rank: Size }
 
-// The numbers in use are 1 to `size`. The last `recovered` of them are an add's whose link doesn't
-// count yet.
+// The numbers in use are 1 to `size`.
 pub type Catalog {
   segment_ends: List<Size> = [],  // These are ranks.
   pub readonly pages: List<Listing> = [],
   pub readonly size: Size = 0,
   pub readonly numbering: Numbering = Numbering.of([]),
-  pub recovered: Size = 0,
 }
 
 // Follows the links back from the last directory. `bytes_at` takes a start and a size, which are

@@ -6,12 +6,13 @@ import system
 import ./adding { Addition }
 import ./answers { Answers, Misses, addition_summary }
 import ./catalog { Damaged }
+import ./interrupted { Withheld }
 import ./lines { Input, Progress }
 import ./loaded { Loaded, Purpose }
 import ./notation
 import ./old_format { NotARegister }
 import ./questions { Gathering }
-import ./register { Register, Unfinished, few_questions }
+import ./register { Register, few_questions }
 import ./scanner
 import ./stats
 import ./stored { Stored }
@@ -73,10 +74,7 @@ fn look_up(
   path: Path,
   purpose: Purpose,
   file: cli.FileOrDash?,
-  answer: concurrent fn(
-    Register,
-    [u8],
-  ) -> (Answers, Progress) fails io.Error | Damaged | Unfinished,
+  answer: concurrent fn(Register, [u8]) -> (Answers, Progress) fails io.Error | Damaged | Withheld,
 ) -> u8 {
   // The input may come from an add, which prints nothing until the register has its diagrams.
   var input = lines.open_when_ready(path_of(file)) catch failure {
@@ -219,7 +217,7 @@ fn main() -> u8 {
       NotARegister(_) =>
         report(exit_file_trouble, "the file named as REGISTER isn't a knot register")
       Damaged(_) => report(exit_file_trouble, "the register is damaged")
-      Unfinished(_) => report(
+      Withheld(_) => report(
         exit_file_trouble,
         "an interrupted add has to be finished first, by `knots add REGISTER /dev/null`",
       )

@@ -33,21 +33,10 @@ pub fn Register.load(edit self) {
   if @contents is none { @contents = Loaded.of(@stored, @purpose) }
 }
 
-// A question needs the number of a diagram whose add was stopped, and couldn't be finished.
-pub data Unfinished {}
-
 pub fn Register.catalog(self) -> read Catalog { @stored.catalog }
 
 // The numbers in use are 1 to this.
 pub fn Register.size(self) -> Size { @catalog().size }
-
-// Damage could take a recovered number away unnoticed, so no answer may have one.
-fn Register.refuse_recovered(self, numbers: [Int]) fails Unfinished {
-  (size, recovered) = (@size(), @catalog().recovered)
-  if recovered > 0 and numbers.any(number => size - recovered < number <= size) {
-    fail Unfinished {}
-  }
-}
 
 // Has 0 for each diagram that isn't registered.
 pub fn Register.numbers_of(self, asked: Keys) -> List<Size> {
@@ -57,7 +46,7 @@ pub fn Register.numbers_of(self, asked: Keys) -> List<Size> {
     numbers_in(@stored, asked)
   }
 
-  @refuse_recovered(found)
+  @stored.last_add().withhold(found)
   found
 }
 
@@ -71,13 +60,13 @@ pub fn Register.variants_of(self, asked: Keys) -> Variants {
   }
 
   found = Variants.of(codes.size(), runs, @catalog())
-  @refuse_recovered(found.numbers)
+  @stored.last_add().withhold(found.numbers)
   found
 }
 
 // Skips the numbers that aren't in use.
 pub fn Register.keys_of(self, numbers: [Int]) -> Keys {
-  @refuse_recovered(numbers)
+  @stored.last_add().withhold(numbers)
   if @contents is some(contents) { contents.keys_of(numbers) } else { keys_in(@stored, numbers) }
 }
 

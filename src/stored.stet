@@ -3,6 +3,7 @@
 import cores
 import io
 import ./catalog { Catalog, Damaged, Head, Link, checksum_of, head_size, magic, marker }
+import ./interrupted { LastAdd, Stage }
 import ./old_format { NotARegister }
 import ./page { Page }
 import ./rows { Row }
@@ -10,10 +11,15 @@ import ./rows { Row }
 // A register in the old format, or one from a pipe, is held as the bytes of a new one.
 type Source = file(io.File) | image(List<u8>)
 
-pub type Stored { source: Source, pub readonly head: Head, pub readonly catalog: Catalog }
+// `counted_size` is how many of the catalog's diagrams the slot that counts leads to.
+pub type Stored {
+  source: Source,
+  pub readonly head: Head,
+  pub readonly catalog: Catalog,
+  counted_size: Size,
+}
 
-// Whether the catalog is that of the head's pending link.
-pub fn Stored.is_recovered(self) -> Bool { @catalog.recovered > 0 }
+pub fn Stored.last_add(self) -> LastAdd { LastAdd.of(@head, @counted_size, @catalog.size) }
 
 // This only reads. To answer from a register, open it with `adding.open_finished`.
 pub fn Stored.open(path: Path) -> Stored {
@@ -28,14 +34,14 @@ pub fn Stored.open(path: Path) -> Stored {
 // If an add may be writing the head, or still saving what it links to, this waits for it to end.
 fn settled_head_of(file: io.File) -> Head {
   glimpse: Head? = head_of(file) catch Damaged {} { none }
-  if glimpse is some(head) and not head.is_switching() { return head }
+  if glimpse is some(head) and Stage.of_head(head).lookup is :answer { return head }
 
   file.lock(shared: true)
   settled = head_of(file)
 
-  // That add may have been killed, and its numbers can't be given until they're on the disk. One
-  // that can't be synced, such as a DVD, has nothing to lose.
-  if settled.is_switching() {
+  // That add may have been interrupted, and its numbers can't be given until they're on the disk.
+  // One that can't be synced, such as a DVD, has nothing to lose.
+  if Stage.of_head(settled).lookup is :finish {
     file.sync() catch io.Error { reason: :read_only | :invalid | :unsupported, .. } {}
   }
 
@@ -58,24 +64,19 @@ pub fn Stored.of_bytes(take file: List<u8>) -> Stored {
 }
 
 fn Stored.of(head: Head, take source: Source) -> Stored {
-  var stored = Stored { catalog: source.catalog_at(head.last), source, head }
-  if head.pending() is some(link) { stored.recover(link) }
+  counted = source.catalog_at(head.last)
+  var stored = Stored { counted_size: counted.size, catalog: counted, source, head }
+  if interrupted.newer_link(head) is some(link) { stored.follow_if_whole(link) }
   stored
 }
 
-// An add that was stopped just before its link counted looks the same as one that an earlier
-// version finished, if the state byte has changed since. So its segment is kept, if it's whole.
-fn Stored.recover(edit self, pending: Link) {
-  if pending.end > @source.size() { return }
+// Takes the catalog that the link leads to, unless any of its pages is missing or damaged.
+fn Stored.follow_if_whole(edit self, newer: Link) {
+  if newer.end > @source.size() { return }
 
-  longer = @source.catalog_at(pending) catch Damaged {} { return }
+  longer = @source.catalog_at(newer) catch Damaged {} { return }
   shorter = replace(edit @catalog, longer)
-  @check_all() catch Damaged {} {
-    @catalog = shorter
-    return
-  }
-
-  @catalog.recovered = max(@catalog.size - shorter.size, 0)
+  @check_all() catch Damaged {} { @catalog = shorter }
 }
 
 fn Source.catalog_at(self, last: Link) -> Catalog {
@@ -107,8 +108,8 @@ fn up_to(size: Size, file: io.File, start: Size) -> List<u8> {
   found
 }
 
-// Only an add that hasn't finished may have left anything after the last directory. A copy that
-// was made during one can have the head from before it, but then the marker comes next.
+// Only an interrupted add may have left anything after the last directory. A copy that was
+// made during one can have the head from before it, but then the marker comes next.
 fn check_ending(head: Head, file_size: Size, next: [u8]) {
   if file_size < head.last.end { fail Damaged {} }
   if not head.state.is_adding and not marker.starts_with(next) { fail Damaged {} }

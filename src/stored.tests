@@ -79,7 +79,8 @@ fn new_register() -> List<u8> {
 test "an earlier version's register opens, and any add retires its slot" {
   Fs.files["r"] = samples.unretired_register()
   expect numbers_in(Stored.open("r")) == [2, 1, 3, 4, 5]
-  expect adding.add("r", Gathering().sorted()).size == 5 and Stored.open("r").head.is_finished()
+  expect adding.add("r", Gathering().sorted()).size == 5
+  expect Stored.open("r").last_add().stage is :finished
   expect numbers_in(Stored.open("r")) == [2, 1, 3, 4, 5]
 }
 

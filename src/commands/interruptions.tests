@@ -5,21 +5,21 @@ import server/scenarios {
 }
 import ../catalog { Damaged }
 import ../stored { Stored }
-import ./pausing { kill_at_each_operation, leave_unsaved_diagrams, leave_unsaved_name }
+import ./pausing { kill_at_each_operation, leave_linked, leave_unsaved_name }
 import ./scenes { Starting, bytes_of, damage_report, trefoil, with_register }
 
 test "whatever fails during an add, the register is the old one or the new one" with scenarios {
   with_register(each(Starting.all), () => check_all_or_nothing("add r more", reads: ["find r all"]))
 }
 
-test "a lookup that can't finish a killed add gives all but that add's numbers" with scenarios {
-  unfinished = CommandResult {
+test "a lookup that can't finish an interrupted add gives all but its numbers" with scenarios {
+  withheld = CommandResult {
     exit_code: 3,
     stderr: "knots: an interrupted add has to be finished first, by `knots add REGISTER /dev/null`\n",
   }
 
   with_register(:one_segment, () => {
-    leave_unsaved_diagrams()
+    leave_linked()
     before = read_file_bytes("r")
     main_host().run_function(() => file_details.chmod("r", 0x124))
 
@@ -29,9 +29,9 @@ test "a lookup that can't finish a killed add gives all but that add's numbers" 
       == "1\nnot registered\n".repeat(count)
     expect run_command("show r{" 1 3".repeat(count)}").stdout
       == "[]\nnot registered\n".repeat(count)
-    expect run_command("show r{" 2".repeat(count)}") == unfinished
+    expect run_command("show r{" 2".repeat(count)}") == withheld
     for command in ["find r", "variants r", "mirror r"] {
-      expect run_command(command, input: "O1 O2 U1 U2\n".repeat(count)) == unfinished
+      expect run_command(command, input: "O1 O2 U1 U2\n".repeat(count)) == withheld
     }
 
     expect read_file_bytes("r") == before
@@ -41,7 +41,7 @@ test "a lookup that can't finish a killed add gives all but that add's numbers" 
   })
 }
 
-test "a number that find gave after a killed add survives a power cut" with scenarios {
+test "a number that find gave after an interrupted add survives a power cut" with scenarios {
   with_register(:one_segment, () => {
     kill_at_each_operation("add r kink", prepare: () => {}, check: () => {
       is_found = run_command("find r kink").stdout == "2\n"
@@ -92,10 +92,9 @@ test "whatever fails during an add, a lookup's numbers survive a power cut" with
   with_register(each(Starting.all), expect_lasting_numbers)
 }
 
-test "a lookup's numbers survive a power cut, even if the add before was killed too"
-    with scenarios {
+test "a lookup's numbers survive a power cut, even after two interrupted adds" with scenarios {
   with_register(:one_segment, () => {
-    if each(false, true) { leave_unsaved_name() } else { leave_unsaved_diagrams() }
+    if each(false, true) { leave_unsaved_name() } else { leave_linked() }
     expect_lasting_numbers()
   })
 }
@@ -108,9 +107,9 @@ fn expect_reported(damaged: [u8]) {
   }
 }
 
-test "a number that find gave after a killed add isn't lost with the last byte" with scenarios {
+test "a number given after an interrupted add isn't lost with the last byte" with scenarios {
   with_register(:one_segment, () => {
-    leave_unsaved_diagrams()
+    leave_linked()
     expect run_command("find r kink") == CommandResult { stdout: "2\n" }
 
     var file = bytes_of("r")
@@ -162,7 +161,7 @@ fn expect_damage_takes_no_number(is_power_cut: Bool, edit tried: Set<List<u8>>) 
   tried.add(file)
 }
 
-test "wherever an add is stopped, damage takes away no number that's given later" with scenarios {
+test "wherever an add is interrupted, damage takes away no number given later" with scenarios {
   set_time_limit(240s)
   with_register(each(Starting.all), () => {
     (is_cut_before, is_cut_after) = each((false, false), (true, false), (false, true))
@@ -174,12 +173,12 @@ test "wherever an add is stopped, damage takes away no number that's given later
   })
 }
 
-test "damage takes away no number, even if the command after an add is stopped too" with scenarios {
+test "damage takes away no number, even if the next command is interrupted too" with scenarios {
   set_time_limit(240s)
   with_register(:one_segment, () => {
     (command, is_power_cut) = (each("find r all", "add r more"), each(false, true))
     var tried = Set<List<u8>>()
-    kill_at_each_operation(command, prepare: leave_unsaved_diagrams, check: () => {
+    kill_at_each_operation(command, prepare: leave_linked, check: () => {
       expect_damage_takes_no_number(is_power_cut, edit tried)
     })
   })

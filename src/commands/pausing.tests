@@ -62,7 +62,7 @@ pub fn kill_at_each_operation<E>(command: Str, prepare: fn() fails E, check: fn(
   expect operations >= 10
 }
 
-// This is what's left by an add that's killed just after it has replaced the file.
+// This is what's left by an add that's interrupted just after it has replaced the file.
 pub fn leave_unsaved_name() {
   main_host().run_function(() => {
     io.save("new", io.read("r"))
@@ -70,8 +70,9 @@ pub fn leave_unsaved_name() {
   })
 }
 
-// This is what's left by one that's killed just after it has written its link.
-pub fn leave_unsaved_diagrams() {
+// This is what's left by one that's interrupted just after it has written its link, and before a
+// sync.
+pub fn leave_linked() {
   before = bytes_of("r")
   write_file("copy", before)
   _ = run_command("add copy kink")

@@ -3,7 +3,7 @@ import io
 import tasks
 import server/scenarios { check_concurrent, main_host, run_command, start_command, write_file }
 import ../catalog
-import ./pausing { leave_unsaved_diagrams }
+import ./pausing { leave_linked }
 import ./scenes { Starting, five_crossings, with_register, with_tool }
 
 test "two commands at once act as if one ran after the other" with scenarios {
@@ -20,9 +20,9 @@ test "two adds at once can make a register" with scenarios {
   })
 }
 
-test "a lookup that finishes a killed add takes turns with another add" with scenarios {
+test "a lookup that finishes an interrupted add takes turns with another add" with scenarios {
   with_register(:one_segment, () => {
-    leave_unsaved_diagrams()
+    leave_linked()
     check_concurrent("find r all", "add r more", reads: ["find r all"])
   })
 }

@@ -2,7 +2,7 @@
 import file_details
 import io
 import server/scenarios { main_host, run_command }
-import ./pausing { leave_unsaved_diagrams, pause_at_each_operation, run_with_pause }
+import ./pausing { leave_linked, pause_at_each_operation, run_with_pause }
 import ./scenes { Starting, bytes_of, damage_report, five_crossings, trefoil, with_register }
 
 const spare_diagram = "O1 O2 O3 O4 U1 U2 U3 U4\n"
@@ -99,7 +99,7 @@ test "a restore comes wholly before or after an add, whatever the add is doing" 
 
   with_register(starting, () => {
     _ = run_command("add spare", input: spare_diagram)
-    if rival is :finish { leave_unsaved_diagrams() }
+    if rival is :finish { leave_linked() }
     (own, spare) = (bytes_of("r"), bytes_of("spare"))
     var orders = Set<Bool>()
     operations = pause_at_each_operation(
