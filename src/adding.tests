@@ -59,7 +59,7 @@ fn text_of(numbers: [Int]) -> Text {
   register = from_memory(:finding_keys)
   found = register.keys_of(numbers)
   expect from_file(:finding_keys).keys_of(numbers) == found
-  text_in(Answers.of_diagrams(numbers, register.size(), found))
+  text_in(Answers.of_diagrams(numbers, register.catalog(), found))
 }
 
 // The model is a list of standard codes that only ever grows at its end.
@@ -198,7 +198,7 @@ test "thousands of variants are listed in order, each time that they're asked fo
     == lines[0] + lines[0] + "not registered\n" + lines[1] + lines[0] + lines[1]
 
   register = from_file(:finding_variants)
-  expect register.size() == 6400
+  expect register.catalog().size == 6400
   expect register.variants_of(keys_for(asked)).numbers.size == 6400
 }
 
@@ -310,8 +310,10 @@ test "a key that differs only at its end never gets a registered one's number" {
 }
 
 test "a key that isn't a code's is reported as damage, and not shown" {
+  _ = add_steps([[]])
+  file = Stored.open("r")
   var found = Keys()
   found.push_row(Kind { crossings: each(3, 32), is_signed: each(false, true) }, rows.blank)
-  expect Answers.of_diagrams([1], 1, found) fails catalog.Damaged {}
-  expect Answers.of_dt_codes([1], 1, found) fails catalog.Damaged {}
+  expect Answers.of_diagrams([1], file.catalog, found) fails catalog.Damaged {}
+  expect Answers.of_dt_codes([1], file.catalog, found) fails catalog.Damaged {}
 }

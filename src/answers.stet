@@ -3,7 +3,7 @@
 import ./dt { DtCode }
 import ./keys { Keys }
 import ./output { Output }
-import ./catalog { Damaged }
+import ./catalog { Catalog, Damaged }
 import ./scanner { Reading }
 import ./variants { Variants }
 
@@ -105,16 +105,18 @@ pub simd fn Answers.of_mirrors(images: Reading, numbers: [Size]) -> Answers {
   answers
 }
 
-// `found` has the key for each of the numbers that's in use, which are those from 1 to `size`.
-pub simd fn Answers.of_diagrams(numbers: [Int], size: Size, found: Keys) -> Answers fails Damaged {
-  shown(numbers, size, found, (edit answers, at) => {
+// `found` has the key for each of the numbers that's in use.
+pub simd fn Answers.of_diagrams(numbers: [Int], catalog: Catalog, found: Keys) -> Answers
+    fails Damaged {
+  shown(numbers, catalog, found, (edit answers, at) => {
     if not answers.output.add_code(found.key(at), found.kind(at)) { fail Damaged {} }
   })
 }
 
 // Takes the same as `of_diagrams`.
-pub simd fn Answers.of_dt_codes(numbers: [Int], size: Size, found: Keys) -> Answers fails Damaged {
-  shown(numbers, size, found, (edit answers, at) => {
+pub simd fn Answers.of_dt_codes(numbers: [Int], catalog: Catalog, found: Keys) -> Answers
+    fails Damaged {
+  shown(numbers, catalog, found, (edit answers, at) => {
     words = found.key(at).flat_map(row => row.list())
     code = keys.code_of(words, found.kind(at)) else fail Damaged {}
     if DtCode.of(code) is some(dt_code) {
@@ -129,13 +131,13 @@ pub simd fn Answers.of_dt_codes(numbers: [Int], size: Size, found: Keys) -> Answ
 // Gives each number a line. For one that's in use, `add_diagram` gets its key's place in `found`.
 inline fn shown(
   numbers: [Int],
-  size: Size,
+  catalog: Catalog,
   found: Keys,
   add_diagram: fn(edit Answers, Size) fails Damaged,
 ) -> Answers {
   var answers = Answers { output: Output.with_room(code_bytes(found)) }, at = 0
   for number in numbers {
-    if 1 <= number <= size {
+    if catalog.is_in_use(number) {
       add_diagram(edit answers, at)
       at += 1
     } else {

@@ -208,7 +208,6 @@ pub fn file_of(pages: [(Entry, Page)], numbering: Numbering) -> List<u8> {
 // A page, where its bytes begin, and the rank of its first leaf.
 pub data Listing { entry: Entry, start: Size, first_rank: Size }
 
-// The numbers in use are 1 to `size`.
 pub type Catalog {
   segment_ends: List<Size> = [],  // These are ranks.
   pub readonly pages: List<Listing> = [],
@@ -278,6 +277,10 @@ pub fn Catalog.numbers_at(self, take ranks: List<Int>) -> List<Size> {
   ranks.map(index => Size(index + 1))
 }
 
+// A list of keys leaves out the numbers that aren't in use, so whatever makes or reads one has to
+// ask this. Otherwise lines would get the wrong diagrams.
+pub inline fn Catalog.is_in_use(self, number: Int) -> Bool { 1 <= number <= @size }
+
 // Skips the numbers that aren't in use.
 pub fn Catalog.ranks_of(self, numbers: [Int]) -> List<Int> {
   // These are the ranks that `numbers_at` gives those numbers for.
@@ -288,7 +291,7 @@ pub fn Catalog.ranks_of(self, numbers: [Int]) -> List<Int> {
   var ranks = List<Int>()
   ranks.reserve(numbers.size)
   for number in numbers {
-    if 1 <= number <= @size { ranks.push(number - 1) }
+    if @is_in_use(number) { ranks.push(number - 1) }
   }
 
   @numbering.to_ranks(edit ranks)

@@ -226,7 +226,7 @@ pub simd fn Loaded.keys_of(self, numbers: [Int]) -> Keys {
   var visits = List<Visit>()
   visits.reserve(numbers.size)
   for question, number in numbers {
-    if not 1 <= number <= @catalog.size { continue }
+    if not @catalog.is_in_use(number) { continue }
     if numbers.get(question + 4 * lookahead) is some(ahead) { @merged_ranks.prefetch(ahead) }
 
     rank = @merged_ranks.get(number - 1) else number - 1

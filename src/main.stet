@@ -157,9 +157,9 @@ fn mirror(path: Path, file: cli.FileOrDash?) -> u8 {
 fn diagrams_of(register: Register, numbers: [Int], options: Show) -> Answers {
   found = register.keys_of(numbers)
   if options.dt {
-    Answers.of_dt_codes(numbers, register.size(), found)
+    Answers.of_dt_codes(numbers, register.catalog(), found)
   } else {
-    Answers.of_diagrams(numbers, register.size(), found)
+    Answers.of_diagrams(numbers, register.catalog(), found)
   }
 }
 
@@ -201,7 +201,10 @@ fn run(command: Command) -> u8 {
 
 fn report_misses(misses: Misses, register: Register) -> u8 {
   var exit_code: u8 = 0
-  for summary in misses.summaries(register.size()) { exit_code = report(exit_missing, summary) }
+  for summary in misses.summaries(register.catalog().size) {
+    exit_code = report(exit_missing, summary)
+  }
+
   exit_code
 }
 

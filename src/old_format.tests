@@ -91,7 +91,7 @@ fn use_fully(file: [u8]) {
   numbers = List.filled_by(contents.catalog.size, at => at + 1)
   found = contents.keys_of(numbers)
   expect loaded(file, :finding_numbers).numbers_of(found).map(number => Int(number)) == numbers
-  _ = answers.Answers.of_diagrams(numbers, numbers.size, found)
+  _ = answers.Answers.of_diagrams(numbers, contents.catalog, found)
   _ = merging.merged(Stored.of_bytes(file))
 }
 

@@ -35,9 +35,6 @@ pub fn Register.load(edit self) {
 
 pub fn Register.catalog(self) -> read Catalog { @stored.catalog }
 
-// The numbers in use are 1 to this.
-pub fn Register.size(self) -> Size { @catalog().size }
-
 // Has 0 for each diagram that isn't registered.
 pub fn Register.numbers_of(self, asked: Keys) -> List<Size> {
   found = if @contents is some(contents) {

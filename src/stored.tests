@@ -234,7 +234,7 @@ fn use_fully(file: [u8]) {
   expect Loaded.of(stored, :finding_numbers).numbers_of(found).map(number => Int(number)) == numbers
   from_file = Register.of(Stored.of_bytes(file), :finding_numbers)
   expect from_file.numbers_of(found).map(number => Int(number)) == numbers
-  _ = Answers.of_diagrams(numbers, numbers.size, found)
+  _ = Answers.of_diagrams(numbers, stored.catalog, found)
   runs = Loaded.of(stored, :finding_variants).runs_of(found.without_signs())
   expect runs.sum(run => run.size) >= numbers.size
   _ = merging.merged(stored)
