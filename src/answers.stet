@@ -117,8 +117,7 @@ pub simd fn Answers.of_diagrams(numbers: [Int], catalog: Catalog, found: Keys) -
 pub simd fn Answers.of_dt_codes(numbers: [Int], catalog: Catalog, found: Keys) -> Answers
     fails Damaged {
   shown(numbers, catalog, found, (edit answers, at) => {
-    words = found.key(at).flat_map(row => row.list())
-    code = keys.code_of(words, found.kind(at)) else fail Damaged {}
+    code = keys.code_of_rows(found.key(at), found.kind(at)) else fail Damaged {}
     if DtCode.of(code) is some(dt_code) {
       dt_code.write(edit answers.output)
     } else {

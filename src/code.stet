@@ -18,6 +18,11 @@ pub type Code { pub readonly steps: List<Int>, pub readonly signs: List<Bool> = 
 
 pub fn Code.crossings(self) -> Size { @steps.size / 2 }
 
+// The crossing that a step meets, counting from 0, in a code with this many.
+pub inline fn crossing_of(step: Int, crossings: Size) -> Int {
+  step - Int(step >= crossings) * crossings
+}
+
 pub fn Code.of(diagram: Diagram) -> Code {
   claim result.steps == standard_code(diagram.passages)
   claim result.signs == standard_signs(diagram.passages)
@@ -73,7 +78,7 @@ fn signs_by_crossing(
     }
 
     proof standard.step_has_sign(passages, at)
-    signs[step - Int(step >= crossings) * crossings] = stops[at].sign == :minus
+    signs[crossing_of(step, crossings)] = stops[at].sign == :minus
   }
 
   // A code has every step, so no crossing was missed.
@@ -264,9 +269,8 @@ pub fn Code.write(self, edit output: List<u8>) {
   if @steps.is_empty() { output.extend("[]") }
   for at, step in @steps {
     if at > 0 { output.push(' ') }
-    is_over = step < @crossings()
-    output.push(if is_over { 'O' } else { 'U' })
-    crossing = if is_over { step } else { step - @crossings() }
+    output.push(if step < @crossings() { 'O' } else { 'U' })
+    crossing = crossing_of(step, @crossings())
     output.extend_number(1 + crossing, 10)
     if @signs.get(crossing) is some(is_minus) {
       output.push(if is_minus { '-' } else { '+' })

@@ -1,7 +1,7 @@
 // A code's Dowker-Thistlethwaite (DT) code: for steps 1, 3, 5 and so on, the position of the other
 // step at that crossing, with a minus if the step there goes over. Positions count from 1, so the
 // odd steps are at a list's even indexes.
-import ./code { Code, is_code }
+import ./code { Code, crossing_of, is_code }
 import ./output { Output }
 
 // A signed code's has the sign of each entry's crossing, which is true for a minus.
@@ -37,11 +37,8 @@ pub fn DtCode.of(code: Code) -> DtCode? {
     entries[at] = if is_under { -other } else { other }
   }
 
-  signs = List.filled_by(code.signs.size, at => {
-    step = code.steps[2 * at]
-    code.signs[step - Int(step >= crossings) * crossings]
-  })
-
+  signs =
+    List.filled_by(code.signs.size, at => code.signs[crossing_of(code.steps[2 * at], crossings)])
   DtCode { entries, signs }
 }
 

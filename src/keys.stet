@@ -141,6 +141,11 @@ pub fn code_of(key: [u64], kind: Kind) -> Code? {
   completed
 }
 
+// Does the same for a key that's in whole rows.
+pub inline fn code_of_rows(key: [Row], kind: Kind) -> Code? {
+  code_of(key.flat_map(row => row.list()), kind)
+}
+
 // The rows have the key's bits up to its signs, and then zeros.
 pub spec fn is_stripped(unsigned: [Row], key: [Row], crossings: Int) -> Bool {
   kept = key_bits_for(2 * crossings, 0)

@@ -126,8 +126,12 @@ inline fn Loaded.each_leaf(self, visits: [Visit], visit: fn(Visit, MarkedPage)) 
   }
 }
 
-fn long_key(page: MarkedPage, leaf: Leaf) -> List<Row> {
-  List.filled_by(page.key_rows, at => page.key_row(leaf, Column { at, of: page.key_rows }))
+// Makes `key` the leaf's key. Callers use one list again and again, so that no lookup allocates.
+inline fn read_key(page: MarkedPage, leaf: Leaf, edit key: List<Row>) {
+  key.clear()
+  for at in 0..page.key_rows {
+    key.push(page.key_row(leaf, Column { at, of: page.key_rows }))
+  }
 }
 
 data Probe { shelf: Size, hash: u64, question: Size }
@@ -173,7 +177,7 @@ pub simd fn Loaded.numbers_of(self, asked: Keys) -> List<Size> {
   require @purpose is :finding_numbers
 
   visits = @candidates(asked, false)
-  var answered = List<Size>(), ranks = List<Int>()
+  var answered = List<Size>(), ranks = List<Int>(), long_key = List<Row>()
   answered.reserve(visits.size)
   ranks.reserve(visits.size)
   @each_leaf(visits, (visit, page) => {
@@ -181,7 +185,8 @@ pub simd fn Loaded.numbers_of(self, asked: Keys) -> List<Size> {
     is_same = if key.size == 1 {
       rows.differences(key[0], page.key_row(visit.leaf, only_row)) == 0
     } else {
-      long_key(page, visit.leaf) == key
+      read_key(page, visit.leaf, edit long_key)
+      long_key == key
     }
 
     if is_same {
@@ -201,11 +206,7 @@ pub simd fn Loaded.runs_of(self, codes: Keys) -> List<Run> {
 
   var runs = List<Run>(), key = List<Row>(), code = List<Row>()
   @each_leaf(@candidates(codes, true), (visit, page) => {
-    key.clear()
-    for at in 0..page.key_rows {
-      key.push(page.key_row(visit.leaf, Column { at, of: page.key_rows }))
-    }
-
+    read_key(page, visit.leaf, edit key)
     keys.write_unsigned(key, codes.kind(visit.question).crossings, edit code)
     if code == codes.key(visit.question) {
       runs.push(Run {
@@ -235,13 +236,14 @@ pub simd fn Loaded.keys_of(self, numbers: [Int]) -> Keys {
     visits.push(Visit { page, leaf: rank - @catalog.pages[page].first_rank, question })
   }
 
-  var found = Keys.with_room(visits.size)
+  var found = Keys.with_room(visits.size), long_key = List<Row>()
   @each_leaf(visits, (visit, page) => {
     kind = @catalog.pages[visit.page].entry.kind()
     if page.key_rows == 1 {
       found.push_row(kind, page.key_row(visit.leaf, only_row))
     } else {
-      found.push_rows(kind, long_key(page, visit.leaf))
+      read_key(page, visit.leaf, edit long_key)
+      found.push_rows(kind, long_key)
     }
   })
 

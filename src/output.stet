@@ -50,7 +50,7 @@ pub inline fn Output.add_code(edit self, key: [Row], kind: Kind) -> Bool {
 }
 
 fn Output.add_plainly(edit self, key: [Row], kind: Kind) -> Bool {
-  code = keys.code_of(key.flat_map(row => row.list()), kind) else return false
+  code = keys.code_of_rows(key, kind) else return false
   var text = List<u8>()
   code.write(edit text)
   @add(text)
