@@ -1,5 +1,10 @@
 #!/usr/bin/env python3
-# Times TICKET.md's load, and prints a checksum of each part's output for comparing builds.
+# Times the work of a large search, and prints a checksum of each part's output for comparing builds.
+#
+# The diagrams are search.stet's braid closures, of 12 to 24 crossings. It adds 5 million to a new
+# register, and then 100,000 more, 20 times. It runs find and mirror on 5 million, about half of them
+# registered, show on every number in random order, and find on one diagram, 100 times. Those make
+# the total. Then come stats and show --dt, and add, find and variants of 5 million signed diagrams.
 #
 #   bench/load.py PROGRAM FOLDER
 #

@@ -175,8 +175,8 @@ pub inline fn write_unsigned(key: [Row], crossings: Size, edit unsigned: List<Ro
 }
 
 // Any number of keys in the order that they came, each in whole rows.
-pub type Keys { entries: List<Entry> = [], rows: List<Row> = [] }
-  claim every entry in @entries { entry.first_row <= entry.end_row <= @rows.size }
+pub type Keys { spans: List<Span> = [], rows: List<Row> = [] }
+  claim every span in @spans { span.first_row <= span.end_row <= @rows.size }
 
 pub Keys is Equal
 
@@ -201,9 +201,9 @@ pub spec fn Key.is_left_of(self, other: Key) -> Bool {
 }
 
 pub spec fn Keys.listed(self) -> [Key] {
-  @entries.map(entry => Key {
-    kind: entry.kind,
-    rows: @rows.slice(entry.first_row, entry.end_row) else [],
+  @spans.map(span => Key {
+    kind: span.kind,
+    rows: @rows.slice(span.first_row, span.end_row) else [],
   })
 }
 
@@ -247,7 +247,8 @@ pub proof fn stripping_keeps_steps(unsigned: Key, key: Key, steps: [Int], signs:
   }
 }
 
-data Entry { kind: Kind, first_row: Size, end_row: Size }
+// Where one of the keys is in `rows`.
+data Span { kind: Kind, first_row: Size, end_row: Size }
 
 pub fn Keys.new() -> Keys { Keys {} }
 
@@ -255,17 +256,15 @@ pub fn Keys.with_room(count: Size) -> Keys {
   claim result.listed().size == 0
 
   var keys = Keys {}
-  keys.entries.reserve(count)
+  keys.spans.reserve(count)
   keys.rows.reserve(count)
   keys
 }
 
-pub inline fn Keys.size(self) -> Size { @entries.size }
-pub inline fn Keys.kind(self, at: Size) -> Kind { @entries[at].kind }
+pub inline fn Keys.size(self) -> Size { @spans.size }
+pub inline fn Keys.kind(self, at: Size) -> Kind { @spans[at].kind }
 
-pub inline fn Keys.key(self, at: Size) -> [Row] {
-  @rows[@entries[at].first_row..@entries[at].end_row]
-}
+pub inline fn Keys.key(self, at: Size) -> [Row] { @rows[@spans[at].first_row..@spans[at].end_row] }
 
 pub simd fn Keys.without_signs(self) -> Keys {
   claim result.listed().size == @listed().size
@@ -297,13 +296,13 @@ pub fn Keys.push(edit self, code: Code) {
 pub fn Keys.push_rows(edit self, kind: Kind, key: [Row]) {
   claim @listed() == (old self).listed() + [Key { kind, rows: key }]
 
-  @entries.push(Entry { kind, first_row: @rows.size, end_row: @rows.size + key.size })
+  @spans.push(Span { kind, first_row: @rows.size, end_row: @rows.size + key.size })
   @rows.extend(key)
 }
 
 pub inline fn Keys.push_row(edit self, kind: Kind, key: Row) {
   claim @listed() == (old self).listed() + [Key { kind, rows: [key] }]
 
-  @entries.push(Entry { kind, first_row: @rows.size, end_row: @rows.size + 1 })
+  @spans.push(Span { kind, first_row: @rows.size, end_row: @rows.size + 1 })
   @rows.push(key)
 }

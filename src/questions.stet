@@ -73,7 +73,7 @@ data Found { pile: Size, place: Size, number: Size }
 // Searches the pages that might have one of the diagrams. Afterward, each pile's order has just the
 // diagrams that aren't registered.
 pub fn Questions.look_up(edit self, stored: Stored, others: OtherPages) {
-  matches = stored.map_runs(run => @found_in(stored, run, others))
+  matches = stored.map_page_groups(pages => @found_in(stored, pages, others))
 
   var places = List.filled(@piles.size, List<Size>())
   for found in matches.flatten() {

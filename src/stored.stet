@@ -108,8 +108,8 @@ fn up_to(size: Size, file: io.File, start: Size) -> List<u8> {
   found
 }
 
-// Only an interrupted add may have left anything after the last directory. A copy that was
-// made during one can have the head from before it, but then the marker comes next.
+// Only an interrupted add may have left anything after the last directory. A copy that was made
+// during one can have the head from before it, but then the marker comes next.
 fn check_ending(head: Head, file_size: Size, next: [u8]) {
   if file_size < head.last.end { fail Damaged {} }
   if not head.state.is_adding and not marker.starts_with(next) { fail Damaged {} }
@@ -128,21 +128,21 @@ fn Stored.read_checked(self, at: Size, edit into: [u8]) {
   if checksum_of(into) != listing.entry.checksum { fail Damaged {} }
 }
 
-const pages_per_run = 16
+const pages_per_group = 16
 
-// Shares the pages among the cores, by their positions.
-pub inline fn Stored.map_runs<R: Copy + Owned, E: Copy>(
+// Shares the pages among the cores, as groups of their positions.
+pub inline fn Stored.map_page_groups<R: Copy + Owned, E: Copy>(
   self,
   visit: concurrent fn([Size]) -> R fails E,
 ) -> List<R> {
   pages = List.filled_by(@catalog.pages.size, at => Size(at))
-  cores.map(pages.chunks(pages_per_run).list(), run => visit(run))
+  cores.map(pages.chunks(pages_per_group).list(), group => visit(group))
 }
 
 pub fn Stored.check_all(self) {
-  _ = @map_runs(run => {
+  _ = @map_page_groups(group => {
     var buffer = List<u8>()
-    for at in run { @check(at, edit buffer) }
+    for at in group { @check(at, edit buffer) }
   })
 }
 

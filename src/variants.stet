@@ -11,7 +11,7 @@ pub data Run { question: Size, first_rank: Size, size: Size }
 
 // Takes unsigned keys, and returns their runs in the order of the questions.
 pub fn runs_in(stored: Stored, codes: Keys) -> List<Run> {
-  found = stored.map_runs(pages => pages.flat_map(at => runs_in_page(stored, at, codes)))
+  found = stored.map_page_groups(pages => pages.flat_map(at => runs_in_page(stored, at, codes)))
   found.flatten().sorted_by(run => run.question)
 }
 

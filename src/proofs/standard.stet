@@ -6,11 +6,6 @@ pub proof fn order_is_total(a: [Int], b: [Int]) {
   claim if is_at_most(a, b) and is_at_most(b, a) { a == b }
 }
 
-pub proof fn order_is_transitive(a: [Int], b: [Int], c: [Int]) {
-  require a.size == b.size == c.size, is_at_most(a, b), is_at_most(b, c)
-  claim is_at_most(a, c)
-}
-
 pub spec fn code_from(passages: [Passage], tracing: Int) -> [Int] {
   renumbered(traced(passages, tracing))
 }
