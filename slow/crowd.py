@@ -3,16 +3,12 @@
 # again. Run it in an empty folder, with PROGRAM naming what `stet build` made.
 import os
 import random
-import subprocess
+import sys
+
+sys.path.insert(0, os.path.join(os.path.dirname(os.path.abspath(__file__)), "..", "test"))
+from common import knots
 
 rng = random.Random(1)
-
-
-def knots(*arguments, text=""):
-    command = [os.environ["PROGRAM"], *arguments]
-    return subprocess.run(command, input=text, stdout=subprocess.PIPE, text=True, check=True).stdout
-
-
 steps = [f"{side}{label}" for label in range(1, 11) for side in "OU"]
 rng.shuffle(steps)
 endings = [" ".join(rng.sample(steps[10:], 10)) + "\n" for _ in range(2100)]

@@ -1,17 +1,11 @@
 #!/usr/bin/env python3
 # Asks the built program for five million DT codes and for huge ones, and compares them all with a
 # plain version's.
-import os
 import random
-import subprocess
+
+from common import knots
 
 rng = random.Random(1)
-
-
-def knots(*arguments, text="", exit_code=0):
-    run = subprocess.run([os.environ["PROGRAM"], *arguments], input=text, capture_output=True, text=True)
-    assert run.returncode == exit_code, (arguments, run.returncode, run.stderr)
-    return run
 
 
 def plain_dt_code(line):
@@ -38,24 +32,25 @@ def random_line(crossings, is_signed, is_spoiled):
 
 def check_millions():
     lines = [random_line(rng.randint(1, 60), rng.random() < 0.5, rng.random() < 0.1) for _ in range(50_000)]
-    size = max(map(int, knots("add", "register", text="".join(lines)).stdout.split()))
+    size = max(map(int, knots("add", "register", text="".join(lines)).split()))
     numbers = [f"{number}\n" for number in range(size + 1)]
-    codes = knots("show", "register", text="".join(numbers[1:])).stdout.splitlines()
+    codes = knots("show", "register", text="".join(numbers[1:])).splitlines()
     expected = ["not registered\n", *map(plain_dt_code, codes)]
     assert len(set(expected)) == len(expected) - expected.count("no DT code\n") + 1
 
     # Most of the questions are about the smaller diagrams, to keep the output small.
     asked = rng.sample(range(size + 1), size + 1) + rng.choices(range(size // 4), k=5_000_000)
-    shown = knots("show", "--dt", "register", text="".join(numbers[at] for at in asked), exit_code=1)
-    assert shown.stdout == "".join(expected[at] for at in asked)
-    assert f"knots: {shown.stdout.count('no DT code'):,} diagrams with no DT code" in shown.stderr
+    answers = "".join(expected[at] for at in asked)
+    summary = f"knots: {answers.count('no DT code'):,} diagrams with no DT code"
+    questions = "".join(numbers[at] for at in asked)
+    assert knots("show", "--dt", "register", text=questions, exit_code=1, error_has=summary) == answers
 
 
 def check_huge_diagrams():
     for is_signed, is_spoiled in ((False, False), (True, False), (False, True)):
-        number = knots("add", "huge", text=random_line(300_000, is_signed, is_spoiled)).stdout
-        expected = plain_dt_code(knots("show", "huge", text=number).stdout)
-        assert knots("show", "--dt", "huge", text=number, exit_code=int(is_spoiled)).stdout == expected
+        number = knots("add", "huge", text=random_line(300_000, is_signed, is_spoiled))
+        expected = plain_dt_code(knots("show", "huge", text=number))
+        assert knots("show", "--dt", "huge", text=number, exit_code=int(is_spoiled)) == expected
 
 
 check_millions()

@@ -8,24 +8,9 @@ import subprocess
 import time
 from concurrent.futures import ThreadPoolExecutor
 
+from common import knots, plain_code, program
+
 rng = random.Random(1)
-
-
-def knots(*arguments, text="", exit_code=0):
-    run = subprocess.run([os.environ["PROGRAM"], *arguments], input=text, capture_output=True, text=True)
-    assert run.returncode == exit_code, (arguments, run.returncode, run.stderr)
-    return run.stdout
-
-
-def plain_code(line):
-    steps = [(word[0], word[1:]) for word in line.split()]
-    tracings = []
-    for way in (steps, steps[::-1]):
-        for start in range(len(way)):
-            numbers = {}
-            tracing = way[start:] + way[:start]
-            tracings.append([(side, numbers.setdefault(label, len(numbers) + 1)) for side, label in tracing])
-    return " ".join(f"{side}{number}" for side, number in min(tracings))
 
 
 def relabeled_backward(steps):
@@ -108,7 +93,7 @@ def check_lookup_waits_for_add():
         with open("waiting", "r+b", buffering=0) as file:
             fcntl.flock(file, fcntl.LOCK_EX)
             file.write(meanwhile)
-            show = subprocess.Popen([os.environ["PROGRAM"], "show", "waiting", "1", "2"], stdout=subprocess.PIPE)
+            show = subprocess.Popen([program, "show", "waiting", "1", "2"], stdout=subprocess.PIPE)
             time.sleep(0.5)
             file.seek(0)
             file.write(before)

@@ -7,15 +7,10 @@ import sys
 import time
 from concurrent.futures import ThreadPoolExecutor
 
+from common import knots, program
+
 rng = random.Random(1)
-program = os.environ["PROGRAM"]
 trefoil = "O1 U2 O3 U1 O2 U3\n"
-
-
-def knots(*arguments, text=""):
-    run = subprocess.run([program, *arguments], input=text, capture_output=True, text=True)
-    assert run.returncode <= 1, (arguments, run.returncode, run.stderr)
-    return run.stdout
 
 
 def kinks(count):
@@ -42,7 +37,9 @@ def check_slow_add(register, earlier_adds, calls, delay):
     # With no earlier adds, this one may meet the empty file that the restore locks, and fail.
     before = {f"{earlier_adds + 1}\n"} if earlier_adds else {"1\n", ""}
     assert number == "2\n" or number in before, number
-    assert knots("show", register, "1", "2") == trefoil + (kinks(33) if number == "2\n" else "not registered\n")
+    is_after = number == "2\n"
+    shown = knots("show", register, "1", "2", exit_code=0 if is_after else 1)
+    assert shown == trefoil + (kinks(33) if is_after else "not registered\n")
 
 
 def check_crowd():
@@ -56,7 +53,7 @@ def check_crowd():
         restore("link")
 
     # Each add that's there has the number that it printed, and nothing else is there but the backup's.
-    shown = knots("show", "link", *map(str, range(1, 153))).splitlines(keepends=True)
+    shown = knots("show", "link", *map(str, range(1, 153)), exit_code=1).splitlines(keepends=True)
     kept = [count for count, add in enumerate(adds, 1) if shown[int(add.result()) - 1] == kinks(count)]
     assert shown[0] == trefoil and shown.count("not registered\n") == 151 - len(kept)
     assert os.path.islink("link") and os.stat("crowded").st_mode & 0o777 == 0o640

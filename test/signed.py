@@ -3,29 +3,12 @@
 # on huge ones, and compares a sample of its codes with a plain version's.
 import os
 import random
-import subprocess
 from concurrent.futures import ThreadPoolExecutor
+
+from common import knots, plain_code
 
 rng = random.Random(1)
 NO_SIGNS = str.maketrans("", "", "+-")
-
-
-def knots(*arguments, text=""):
-    run = subprocess.run([os.environ["PROGRAM"], *arguments], input=text, capture_output=True, text=True)
-    assert run.returncode == 0, (arguments, run.returncode, run.stderr)
-    return run.stdout
-
-
-def plain_code(line):
-    words = line.split()
-    tracings = []
-    for way in (words, words[::-1]):
-        for start in range(len(way)):
-            numbers = {}
-            tracing = way[start:] + way[:start]
-            steps = [(word[0], numbers.setdefault(word[1:-1], len(numbers) + 1)) for word in tracing]
-            tracings.append((steps, [word[-1] for word in tracing]))  # In ASCII, + is before -.
-    return " ".join(f"{side}{number}{sign}" for (side, number), sign in zip(*min(tracings)))
 
 
 def random_steps(crossings):
