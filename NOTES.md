@@ -16,6 +16,8 @@
    have DT codes print the same line.
 8. A number that `add` prints is known to the lookup that it's piped into.
 
+Rules 3 and 4 have just the three exceptions that README.md gives under "Limits".
+
 ## Other rules that a user would notice
 **Input**
 - Steps may be in lower case or run together, as in `o1u1`, and leading zeros don't change a label. A `+` or `-`
@@ -43,20 +45,8 @@
   nothing is new. Only a merge, a conversion or keeping an interrupted `add`'s diagrams replaces the file, which parts
   it from any hard links.
 - A lookup that starts while an `add` is saving its diagrams may wait for it.
-- An interrupted `add`'s diagrams count if it had written them all, and the link to them. The next command, even a
-  lookup or `stats`, then finishes it before it answers. A lookup that can't do so answers about every other diagram,
-  and exits with 3 if it needs one of that `add`'s numbers. Otherwise what the `add` left at the file's end is ignored,
-  though anything else there is damage, and a first `add` may leave an empty register. An `add` whose diagrams the disk
-  fails to save takes them back.
-- A file that looks just like an interrupted `add`'s is taken for one, and isn't reported. So a copy made during an
-  `add` opens. So does a register whose head is older than the rest, without its later adds, and the next `add` cuts
-  those off and gives their numbers again. One other value of the state byte looks like that too, or two if an earlier
-  version made the last `add`, and they change no answer.
-- Rule 4 has one more exception. If an `add` is interrupted in its last step, by a kill or a failed sync, and a lookup
-  can't finish it either, that lookup may give its numbers. A power cut and then damage may take those away.
-- Only README.md's way of restoring a backup is safe beside other commands. A copy over the register may damage it
-  during an `add`, which the next command reports, though the `add` may not. Any command that has it open may report
-  damage. A register that's moved or linked into place keeps its diagrams, unless it comes in the instant before a merge
-  or a conversion renames its file.
+- An interrupted `add`'s diagrams count only if it had also written the link to them. Otherwise what it left at the
+  file's end is ignored, so a copy made during an `add` opens, but anything else there is damage. An `add` whose
+  diagrams the disk fails to save takes them back, and a first `add` that's interrupted may leave an empty register.
 - Older versions can't read a register that has been converted from their format. Those from before signs call one with
   a signed diagram damaged, and leave it alone.

@@ -12,6 +12,11 @@ def knots(*arguments, text="", exit_code=0, error_has=""):
     return run.stdout
 
 
+def readme():
+    with open(os.path.join(os.path.dirname(os.path.abspath(__file__)), "..", "README.md")) as file:
+        return file.read()
+
+
 def plain_code(line):
     """The standard code, signed or not, found by trying every tracing."""
     steps = [(word[0], word[1:].rstrip("+-"), word[1:].lstrip("0123456789")) for word in line.split()]

@@ -7,7 +7,7 @@ import sys
 import time
 from concurrent.futures import ThreadPoolExecutor
 
-from common import knots, program
+from common import knots, program, readme
 
 rng = random.Random(1)
 trefoil = "O1 U2 O3 U1 O2 U3\n"
@@ -68,9 +68,8 @@ def check_missing_backup():
     assert knots("show", "kept", "1") == "[]\n" and sorted(os.listdir()) == before
 
 
-with open(os.path.join(os.path.dirname(os.path.abspath(__file__)), "..", "README.md")) as readme:
-    with open("restore.sh", "w") as script:
-        script.write(readme.read().split("## Restoring a backup")[1].split("```sh\n")[1].split("```")[0])
+with open("restore.sh", "w") as script:
+    script.write(readme().split("## Restoring a backup")[1].split("```sh\n")[1].split("```")[0])
 
 knots("add", "backup", text=trefoil)
 check_missing_backup()
